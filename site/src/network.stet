@@ -1,0 +1,146 @@
+// The transfers, their packets and the cables. Other modules can only change a Network through
+// these methods, so its rules hold whatever they do.
+import ./cables { Cables, capacity }
+import ./packets { Packet }
+import ./transfers { Transfer }
+import ./tree { Cable, Route, cable_count }
+
+// A sender keeps no more packets than this on their way, which is just enough to fill a route. So
+// it slows down when its packets have to queue.
+const window = 4 * capacity
+
+pub type Network {
+  pub readonly transfers: Map<Int, Transfer> = Map(),
+  pub readonly packets: List<Packet> = [],
+  pub readonly cables: Cables = Cables(),
+  next_id: Int = 0,
+}
+  // Each packet that a transfer began with is in exactly one place, and it has no others.
+  claim every id, transfer in @transfers {
+    every number: Int {
+      transfer.copies(number) + on_the_way(@packets, id, number) == transfer.began_with(number)
+    }
+  }
+  claim every packet in @packets { @transfers.has(packet.transfer) }
+  claim every id, _ in @transfers { id < @next_id }
+
+spec fn on_the_way(all: [Packet], id: Int, number: Int) -> Int {
+  all.count(packet => packet.transfer == id and packet.number == number)
+}
+
+// Each transfer that's in `before` is in `after` too, with the same size and on the same route.
+spec fn keeps_all(before: Map<Int, Transfer>, after: Map<Int, Transfer>) -> Bool {
+  every id, was in before { is_kept(was, after.get(id)) }
+}
+
+spec fn is_kept(was: Transfer, now: Transfer?) -> Bool {
+  now is some(transfer) and transfer.size == was.size and transfer.route == was.route
+}
+
+// What a beat did. `dropped` has the packets that met a snipped cable, and will be sent again.
+pub data Report { delivered: Int, dropped: List<Packet>, finished: Map<Int, Transfer> }
+
+pub fn Network.new() -> Network { Network {} }
+
+// Returns the new transfer's id.
+pub fn Network.start(edit self, route: Route, size: Size) -> Int {
+  claim keeps_all(old @transfers, @transfers)
+  claim @transfers.get(result) is some(new) and new.route == route and new.size == size
+
+  @transfers[@next_id] = Transfer(route, size)
+  @next_id += 1
+  @next_id - 1
+}
+
+pub fn Network.snip(edit self, cable: Cable) { @cables.snip(cable) }
+
+pub fn Network.mend(edit self, cable: Cable) { @cables.mend(cable) }
+
+pub fn Network.beat(edit self) -> Report {
+  claim every cable in 0..cable_count { packets.load(@packets, cable) <= @cables.limit(cable) }
+  claim every _, transfer in result.finished { transfer.is_whole() }
+
+  // A beat moves no transfer, and the only ones that leave are those that have finished.
+  claim every id, was in old @transfers {
+    is_kept(was, @transfers.get(id)) or is_kept(was, result.finished.get(id))
+  }
+
+  @cables.grow()
+  delivered = @packets.count(packet => packet.has_arrived())
+  dropped = @packets.filter(packet => is_blocked(packet, @cables))
+  @take_off_the_tree()
+  finished = @retire()
+  @send_all()
+  @forward()
+  Report { delivered, dropped, finished }
+}
+
+fn is_blocked(packet: Packet, cables: Cables) -> Bool {
+  packet.next_cable() is some(cable) and cables.is_cut(cable)
+}
+
+// A packet that has arrived is received, and one that can't go on is returned to its sender.
+fn Network.take_off_the_tree(edit self) {
+  claim keeps_all(old @transfers, @transfers)
+
+  var at = 0
+  while at < @packets.size {
+    invariant keeps_all(old @transfers, @transfers)
+
+    if @packets[at].has_arrived() or is_blocked(@packets[at], @cables) {
+      @take_off(at)
+    } else {
+      at += 1
+    }
+  }
+}
+
+fn Network.take_off(edit self, at: Int) {
+  require 0 <= at < @packets.size
+
+  packet = @packets.remove(at)
+  edit transfer = @transfers.get(packet.transfer) else panic("a packet has outlived its transfer")
+  if packet.has_arrived() {
+    transfer.received.push(packet.number)
+  } else {
+    transfer.waiting.push(packet.number)
+  }
+}
+
+// Removes the transfers that have nothing left to send and nothing on the way.
+fn Network.retire(edit self) -> Map<Int, Transfer> {
+  claim every _, transfer in result { transfer.is_whole() }
+
+  finished =
+    @transfers.filter((id, transfer) => transfer.waiting.is_empty() and not @is_sending(id))
+  @transfers.retain((id, _) => not finished.has(id))
+  finished
+}
+
+fn Network.is_sending(self, id: Int) -> Bool { @packets.any(packet => packet.transfer == id) }
+
+fn Network.in_flight(self, id: Int) -> Int { @packets.count(packet => packet.transfer == id) }
+
+// A sender whose route is snipped waits until it's mended, or until the transfer is moved.
+fn Network.send_all(edit self) {
+  claim keeps_all(old @transfers, @transfers)
+
+  senders = @transfers.filter((_, transfer) => @cables.is_open(transfer.route)).keys()
+  for id in senders {
+    invariant keeps_all(old @transfers, @transfers)
+
+    for _ in 0..min(capacity, window - @in_flight(id)) {
+      invariant keeps_all(old @transfers, @transfers)
+
+      @send_one(id)
+    }
+  }
+}
+
+fn Network.send_one(edit self, id: Int) {
+  edit transfer = @transfers.get(id) else return
+  number = transfer.waiting.pop() else return
+  @packets.push(Packet { transfer: id, number, route: transfer.route })
+}
+
+fn Network.forward(edit self) { @packets = packets.forward(@packets, @cables) }

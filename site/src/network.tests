@@ -1,0 +1,70 @@
+const across = Route { from: 0, to: 7, trunk: 0 }
+
+// Runs this many beats, and returns how many packets were delivered in the last.
+fn run_for(edit network: Network, beats: Int) -> Int {
+  var delivered = 0
+  for _ in 0..beats { delivered = network.beat().delivered }
+  delivered
+}
+
+test "a small transfer takes a beat for each cable, and finishes in the next" {
+  var network = Network()
+  id = network.start(across, 3)
+  expect run_for(edit network, 4) == 0
+  expect network.beat().finished.get(id)?.received == [0, 1, 2]
+  expect network.transfers.is_empty() and network.packets.is_empty()
+}
+
+test "a huge transfer that's alone fills its route" {
+  var network = Network()
+  _ = network.start(across, 500)
+  expect run_for(edit network, 10) == 12
+  expect network.packets.all(packet => packet.is_moving)
+}
+
+test "two that collide get half each, and a queue builds up where they meet" {
+  var network = Network()
+  ids = [network.start(across, 900), network.start(Route { from: 1, to: 4, trunk: 0 }, 900)]
+  expect run_for(edit network, 44) == 12
+  expect ids.map(id => network.transfers.get(id)?.running_total() else 0) == [240, 240]
+  expect packets.queue(network.packets, tree.bough(0, 0)) == 48
+}
+
+test "packets that meet a snipped cable go back to their sender, which waits" {
+  var network = Network()
+  id = network.start(across, 500)
+  _ = run_for(edit network, 10)
+  network.snip(tree.bough(7, 0))
+  expect network.beat().dropped.size == 12
+  expect run_for(edit network, 5) == 0 and network.packets.is_empty()
+  expect network.transfers.get(id)?.waiting.size == 500 - 96
+
+  network.mend(tree.bough(7, 0))
+  expect run_for(edit network, 5) == 12
+}
+
+type Step = start(Route, u8) | snip(Cable) | mend(Cable) | beat
+
+test "once the snipping stops, every transfer finishes with its own packets" (steps: List<Step>) {
+  var network = Network(), sizes = Map<Int, Int>(), finished = Map<Int, Transfer>()
+  for step in steps {
+    match step {
+      :start(route, size) => {
+        id = network.start(route, size)
+        sizes[id] = size
+      }
+      :snip(cable) => network.snip(cable)
+      :mend(cable) => network.mend(cable)
+      :beat => for id, transfer in network.beat().finished { finished[id] = transfer }
+    }
+  }
+
+  // This is long enough even if all of the packets have to share one cable.
+  for _ in 0..cables.regrowth_beats + sizes.values().sum() / capacity + 5 * sizes.size {
+    for id, transfer in network.beat().finished { finished[id] = transfer }
+  }
+
+  for id, size in sizes {
+    expect finished.get(id)?.received.sorted() == List.filled_by(size, number => number)
+  }
+}
