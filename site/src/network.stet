@@ -1,7 +1,9 @@
 // The transfers, their packets and the cables. Other modules can only change a Network through
 // these methods, so its rules hold whatever they do.
 import ./cables { Cables, capacity }
+import ./demand { Elephant }
 import ./packets { Packet }
+import ./scheduler { Move }
 import ./transfers { Transfer }
 import ./tree { Cable, Route, cable_count }
 
@@ -55,6 +57,54 @@ pub fn Network.start(edit self, route: Route, size: Size) -> Int {
 pub fn Network.snip(edit self, cable: Cable) { @cables.snip(cable) }
 
 pub fn Network.mend(edit self, cable: Cable) { @cables.mend(cable) }
+
+// The transfers that have passed the threshold, oldest first, with their estimated demands.
+pub fn Network.herd(self) -> List<Elephant> {
+  claim every one in result {
+    @transfers.get(one.id) is some(transfer)
+      and transfer.is_elephant()
+      and transfer.route == one.route
+  }
+
+  claim every id, transfer in @transfers {
+    not transfer.is_elephant() or any one in result { one.id == id }
+  }
+
+  var routes = Map<Int, Route>()
+  for id, transfer in @transfers {
+    invariant every seen, route in routes {
+      @transfers.get(seen) is some(known) and known.is_elephant() and known.route == route
+    }
+
+    invariant every seen, known in @transfers {
+      _rest.has(seen) or not known.is_elephant() or routes.has(seen)
+    }
+
+    if transfer.is_elephant() { routes[id] = transfer.route }
+  }
+
+  demand.estimate(routes, @cables)
+}
+
+// Moves at most one transfer to another trunk. No other method changes a route.
+pub fn Network.reschedule(edit self) -> Move? {
+  spec herd = old @herd()
+  claim result == scheduler.choose(herd, @cables)
+  claim every id, was in old @transfers {
+    if result is some(move) and move.elephant.id == id {
+      was.received.size > transfers.threshold
+        and scheduler.fits(move.elephant, move.new_route(), herd, @cables)
+        and @transfers.get(id) == Transfer { ..was, route: was.route.by_way_of(move.to) }
+    } else {
+      @transfers.get(id) == was
+    }
+  }
+
+  move = try scheduler.choose(@herd(), @cables)
+  edit transfer = @transfers.get(move.elephant.id) else panic("an elephant has no transfer")
+  transfer.route = move.new_route()
+  move
+}
 
 pub fn Network.beat(edit self) -> Report {
   claim every cable in 0..cable_count { packets.load(@packets, cable) <= @cables.limit(cable) }

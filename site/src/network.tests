@@ -43,7 +43,7 @@ test "packets that meet a snipped cable go back to their sender, which waits" {
   expect run_for(edit network, 5) == 12
 }
 
-type Step = start(Route, u8) | snip(Cable) | mend(Cable) | beat
+type Step = start(Route, u8) | snip(Cable) | mend(Cable) | reschedule | beat
 
 test "once the snipping stops, every transfer finishes with its own packets" (steps: List<Step>) {
   var network = Network(), sizes = Map<Int, Int>(), finished = Map<Int, Transfer>()
@@ -55,6 +55,7 @@ test "once the snipping stops, every transfer finishes with its own packets" (st
       }
       :snip(cable) => network.snip(cable)
       :mend(cable) => network.mend(cable)
+      :reschedule => _ = network.reschedule()
       :beat => for id, transfer in network.beat().finished { finished[id] = transfer }
     }
   }
@@ -67,4 +68,26 @@ test "once the snipping stops, every transfer finishes with its own packets" (st
   for id, size in sizes {
     expect finished.get(id)?.received.sorted() == List.filled_by(size, number => number)
   }
+}
+
+test "a transfer is moved at 41 packets, and not at 40" {
+  size = each(40, 41)
+  var network = Network()
+  id = network.start(across, 900)
+  for _ in 0..size { network.send_one(id) }
+  for edit packet in network.packets { packet.hops = 4 }
+  network.snip(tree.bough(0, 0))
+  _ = network.beat()
+  expect network.transfers.get(id)?.running_total() == size
+  expect (network.reschedule() is not none) == (size == 41)
+}
+
+test "moving two elephants apart doubles what they deliver" {
+  var network = Network()
+  _ = network.start(across, 900)
+  _ = network.start(Route { from: 1, to: 4, trunk: 0 }, 900)
+  expect run_for(edit network, 20) == 12
+  expect network.reschedule()?.to == 1
+  expect run_for(edit network, 20) == 24
+  expect network.reschedule() is none
 }

@@ -1,0 +1,91 @@
+// Chooses an elephant to move, and where to. It only plans for elephants, and leaves the mice to
+// squeeze in where they can.
+import ./cables { Cables, capacity }
+import ./demand { Elephant }
+import ./tree { Cable, Route, Trunk, trunk_count }
+
+pub data Move { elephant: Elephant, to: Trunk }
+
+pub fn Move.new_route(self) -> Route { @elephant.route.by_way_of(@to) }
+
+// What all of the other elephants want of a cable.
+fn booked(herd: [Elephant], except: Int, cable: Cable) -> Int {
+  herd.sum(other => if other.id != except and other.route.crosses(cable) {
+    other.demand
+  } else {
+    0
+  })
+}
+
+// On this route, each cable could carry the elephant's demand on top of all the others'.
+pub spec fn fits(one: Elephant, route: Route, herd: [Elephant], cables: Cables) -> Bool {
+  every hop in 0..route.length() {
+    booked(herd, one.id, route.cable(hop)) + one.demand <= cables.limit(route.cable(hop))
+  }
+}
+
+// What's left for this elephant on the tightest cable of a route. It's negative if that's
+// overbooked already.
+fn room(one: Elephant, route: Route, herd: [Elephant], cables: Cables) -> Int {
+  claim (result >= one.demand) == fits(one, route, herd, cables)
+
+  var least = capacity
+  for hop in 0..route.length() {
+    cable = route.cable(hop)
+    least = min(least, cables.limit(cable) - booked(herd, one.id, cable))
+  }
+
+  least
+}
+
+// An elephant that's cut off altogether has no demand, and so no reason to move.
+pub fn is_cramped(one: Elephant, herd: [Elephant], cables: Cables) -> Bool {
+  claim result == (one.demand > 0 and not fits(one, one.route, herd, cables))
+
+  one.demand > 0 and room(one, one.route, herd, cables) < one.demand
+}
+
+// The emptiest of the trunks that have room for this elephant.
+fn best_trunk(one: Elephant, herd: [Elephant], cables: Cables) -> Trunk? {
+  claim if result is some(trunk) {
+    fits(one, one.route.by_way_of(trunk), herd, cables)
+  } else {
+    every trunk in 0..trunk_count { not fits(one, one.route.by_way_of(trunk), herd, cables) }
+  }
+
+  var best: Trunk? = none, most_room = one.demand - 1
+  for trunk in 0..trunk_count {
+    found = room(one, one.route.by_way_of(trunk), herd, cables)
+    if found > most_room { (best, most_room) = (trunk, found) }
+  }
+
+  best
+}
+
+// Finds the youngest elephant that's short of room and could have enough on another trunk. So it's
+// the newcomer that gives way.
+pub fn choose(herd: [Elephant], cables: Cables) -> Move? {
+  claim if result is some(move) {
+    herd.has(move.elephant) and fits(move.elephant, move.new_route(), herd, cables)
+  }
+
+  // It never disturbs one that has room already, or sends one to a snipped cable.
+  claim if result is some(move) {
+    not fits(move.elephant, move.elephant.route, herd, cables) and cables.is_open(move.new_route())
+  }
+
+  // It does nothing only if no single move would help.
+  claim if result is none {
+    every one in herd {
+      not is_cramped(one, herd, cables) or best_trunk(one, herd, cables) is none
+    }
+  }
+
+  for one in reverse herd {
+    if is_cramped(one, herd, cables) and best_trunk(one, herd, cables) is some(to) {
+      return Move { elephant: one, to }
+    }
+  }
+
+  none
+}
