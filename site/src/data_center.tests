@@ -1,0 +1,72 @@
+fn idle(seed: u32) -> DataCenter { DataCenter { ..DataCenter(seed), finds_work: false } }
+
+fn DataCenter.beats_to_finish(edit self) -> Int {
+  var beats = 0
+  while not @agenda.is_empty() or not @network.transfers.is_empty() {
+    _ = @beat()
+    beats += 1
+  }
+
+  beats
+}
+
+fn trunks_given(edit center: DataCenter, count: Size) -> List<Int> {
+  expect center.accept(List.filled(count, Order { from: 0, to: 7, size: 1 }))
+  _ = center.beat()
+  routes = center.network.transfers.map((_, transfer) => transfer.route)
+  List.filled_by(trunk_count, trunk => routes.count(route => route.trunk == trunk))
+}
+
+test "new transfers are spread over all of the trunks" {
+  var center = idle(1)
+  expect trunks_given(edit center, 400).all(count => 70 < count < 130)
+}
+
+test "a new transfer avoids a snipped cable if it can" {
+  var center = idle(1)
+  center.snip(tree.bough(7, 2))
+  expect trunks_given(edit center, 100).map(count => count > 0) == [true, true, false, true]
+}
+
+test "the scheduler watches a collision for five beats, and then moves one elephant" {
+  var center = idle(1)
+  for from in 0..2 {
+    _ = center.network.start(Route { from, to: 4 + from, trunk: 0 }, 900)
+  }
+
+  while center.watch is none { expect center.beat().move is none }
+  moves = List.filled_by(20, _ => center.beat().move)
+  expect moves.find_where(move => move is not none) == 3
+  expect moves.count(move => move is not none) == 1
+}
+
+test "the same jobs finish sooner with the scheduler than without it" {
+  var with_it = 0, without_it = 0
+  for seed in 0..12 {
+    var center = idle(u32(seed))
+    for rack in [0, 2, 5, 7] { expect center.run_job(:backup, rack) }
+    var unscheduled = DataCenter { ..center, is_scheduling: false }
+    with_it += center.beats_to_finish()
+    without_it += unscheduled.beats_to_finish()
+  }
+
+  expect with_it * 5 < without_it * 4
+}
+
+test "a crowded tree refuses more elephants, but still takes mice" {
+  var center = idle(1)
+  expect List.filled_by(5, rack => center.run_job(:training, rack))
+    == [true, true, true, true, false]
+  expect not center.run_job(:backup, 0)
+  expect List.filled_by(6, rack => center.run_job(:search, rack)).count(is_taken => is_taken) == 5
+}
+
+test "left alone for ten minutes, it stays busy and never piles up" {
+  var center = DataCenter(1), moves = 0
+  for beat in 0..1000 {
+    if center.beat().move is not none { moves += 1 }
+    expect beat < 10 or 3 <= center.network.transfers.size < 200
+  }
+
+  expect moves > 20
+}
