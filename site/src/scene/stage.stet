@@ -1,0 +1,47 @@
+// Where everything stands. The stage fills the window, and its y runs down. Its units are pixels
+// in a window of 1280 by 800.
+import shading { Vec2, vec2 }
+import ../tree { Fork, Rack, Switch, Trunk }
+
+pub data Stage { size: Vec2 = vec2(1280, 800) }
+
+// A narrow window shrinks what's drawn, until the racks fit side by side.
+pub fn Stage.fitting(window: Vec2) -> Stage {
+  aspect = max(window.x, 1) / max(window.y, 1)
+  Stage { size: vec2(aspect, 1) * max(800, 760 / aspect) }
+}
+
+pub fn Stage.ground(self) -> F32 { @size.y * 0.835 }
+
+// The width of the tree's crown.
+pub fn Stage.span(self) -> F32 { min(@size.x * 0.98, 1500) }
+
+// The x of a place across the crown, which runs from -1.0 to 1.0.
+pub fn Stage.across(self, place: F32) -> F32 { (@size.x + place * @span()) / 2 }
+
+// The crown is a shallow dome. This is the y of its underside.
+pub fn Stage.eaves(self, place: F32) -> F32 { @size.y * 0.225 + place * place * 42 }
+
+pub fn Stage.rack(self, rack: Rack) -> Vec2 {
+  place = pod_place(rack / 2) + (F32(rack % 2) - 0.5) * 0.225
+  vec2(@across(place), @eaves(place))
+}
+
+pub fn Stage.fork(self, fork: Fork) -> Vec2 {
+  place = pod_place(fork / 2) * 0.95 + (F32(fork % 2) - 0.5) * 0.13
+  vec2(@across(place), @eaves(place) + @size.y * 0.16)
+}
+
+pub fn Stage.trunk(self, trunk: Trunk) -> Vec2 {
+  vec2(@across((F32(trunk) - 1.5) * 0.29), @size.y * 0.7)
+}
+
+pub fn Stage.place_of(self, switch: Switch) -> Vec2 {
+  match switch {
+    :rack(rack) => @rack(rack)
+    :fork(fork) => @fork(fork)
+    :trunk(trunk) => @trunk(trunk)
+  }
+}
+
+fn pod_place(pod: Int) -> F32 { (F32(pod) - 1.5) * 0.5 }
