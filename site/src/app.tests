@@ -1,5 +1,6 @@
 import shading { Vec2, vec2 }
 import test_tabs { BrowserTab, TestColor, css, open_blank_tab, open_tab, wait }
+import ./scene/stage { Stage }
 
 with test_tabs
 
@@ -26,16 +27,61 @@ fn color(tab: BrowserTab, at: Vec2) -> TestColor {
 
 fn brightness(seen: TestColor) -> Int { seen.r + seen.g + seen.b }
 
+fn is_red(seen: TestColor) -> Bool { seen.r > 200 and seen.g < 130 and seen.b < 130 }
+
+fn is_jade(seen: TestColor) -> Bool {
+  seen.g > 190 and seen.g > seen.r + 60 and seen.g > seen.b + 20
+}
+
+fn is_leafy(seen: TestColor) -> Bool { seen.g > seen.r + 10 and seen.g >= seen.b - 10 }
+
+fn is_violet(seen: TestColor) -> Bool { seen.b > 200 and seen.b > seen.r > seen.g }
+
+// Branches sway, so this looks a little above and below the place too.
+fn shows_near(tab: BrowserTab, at: Vec2, is_wanted: fn(TestColor) -> Bool) -> Bool {
+  [0, -3, 3, -6, 6, -9, 9].any(down => is_wanted(color(tab, at + vec2(0, F32(down)))))
+}
+
 test "a browser without WebGPU is told so" {
   expect open_tab("/").is_visible("This page needs a browser that has WebGPU.")
 }
 
 test "the sun sets over dark ground, and two minutes later it's night" {
-  set_time_limit(120s)
+  set_time_limit(4m)
   tab = open_world()
   (sun, ground) = (vec2(640, 605), vec2(640, 790))
   expect color(tab, sun).r > 220 and brightness(color(tab, ground)) < 90
   wait(2m)
   look(tab)
   expect color(tab, sun).r < 110 and color(tab, sun).b > color(tab, sun).r
+}
+
+test "a jammed bough sags and glows red until it's cleared, and a busy one has its trunk's color" {
+  set_time_limit(4m)
+  tab = open_world()
+  (jammed, busy) = (vec2(660, 545), vec2(900, 390))
+  expect shows_near(tab, jammed, is_red) and shows_near(tab, busy, is_jade)
+  expect is_jade(color(tab, vec2(367, 560))) and is_violet(color(tab, vec2(731, 560)))
+
+  // The trunk stands out against the sunset.
+  expect color(tab, vec2(912, 640)).r < 140 < color(tab, vec2(960, 630)).r
+
+  wait(10s)
+  look(tab)
+  expect not shows_near(tab, jammed, is_red)
+}
+
+test "eight thatched racks stand in a green crown, over grass" {
+  set_time_limit(4m)
+  tab = open_world()
+  for rack in 0..8 {
+    roof = color(tab, Stage {}.rack(rack) + vec2(5, -52))
+    expect roof.r > roof.g + 20 and roof.g > roof.b
+  }
+
+  expect [170, 330, 640, 950].all(x => shows_near(tab, vec2(F32(x), 150), is_leafy))
+
+  // Bare ground would be the same all the way along.
+  blades = List.filled_by(12, k => brightness(color(tab, vec2(F32(100 + k * 3), 700))))
+  expect (blades.max() else 0) > (blades.min() else 0) + 12
 }

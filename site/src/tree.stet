@@ -3,12 +3,13 @@
 // one fork of every pod, so there are four equal ways from one pod to another.
 
 pub const rack_count = 8
+pub const fork_count = 8
 pub const trunk_count = 4
 pub const twig_count = 16
 pub const cable_count = 32
 
 pub type Rack = Int where 0 <= it < rack_count
-pub type Fork = Int where 0 <= it < 8
+pub type Fork = Int where 0 <= it < fork_count
 pub type Trunk = Int where 0 <= it < trunk_count
 
 // The twigs are numbered first, and then the boughs.

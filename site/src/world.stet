@@ -3,17 +3,61 @@
 import browser
 import graphics { Frame, RenderPass }
 import shading { Camera2d, Vec2, transparent }
+import ./data_center { DataCenter }
+import ./jobs { Order }
 import ./scene/film
+import ./scene/grove { Grove }
 import ./scene/sky { Sky }
 import ./scene/stage { Stage }
 
-pub type World { pub readonly stage: Stage = Stage {}, seconds: F64 = 0.0 }
+const beat_seconds: F32 = 0.6
 
-pub fn World.new() -> World { World {} }
+// `phase` is how much of the current beat has passed.
+pub type World {
+  pub center: DataCenter,
+  pub readonly stage: Stage = Stage {},
+  pub readonly grove: Grove = Grove(),
+  phase: F32 = 0,
+  seconds: F64 = 0.0,
+}
+
+// With this seed, the first two of these happen to get the same trunk.
+const opening_seed = 311
+
+const opening = [
+  Order { from: 0, to: 5, size: 760 },
+  Order { from: 1, to: 3, size: 460 },
+  Order { from: 7, to: 2, size: 620 },
+  Order { from: 4, to: 6, size: 800 },
+]
+
+// The world has been running for a while with no scheduler, so it opens on a collision.
+pub fn World.new() -> World {
+  var world = World { center: DataCenter(opening_seed) }
+  _ = world.center.accept(opening)
+  world.center.is_scheduling = false
+  for _ in 0..16 * 60 { world.step(1.0 / 60.0) }
+  world.center.is_scheduling = true
+  world
+}
 
 pub fn World.resize(edit self, window: Vec2) { @stage = Stage.fitting(window) }
 
-pub fn World.step(edit self, seconds: F32) { @seconds += seconds }
+pub fn World.step(edit self, seconds: F32) {
+  @seconds += seconds
+  @phase += seconds / beat_seconds
+  if @phase >= 1 {
+    @phase -= 1
+    @beat()
+  }
+
+  @grove.step(@stage, seconds)
+}
+
+fn World.beat(edit self) {
+  _ = @center.beat()
+  @grove.weigh(@center.network)
+}
 
 pub fn World.draw(self, canvas: HTMLCanvasElement) {
   var frame = Frame.new(canvas)
@@ -30,4 +74,5 @@ pub fn World.draw(self, canvas: HTMLCanvasElement) {
 
 fn World.draw_scene(self, edit pass: RenderPass, sky: Sky) {
   pass.fill(pixel => sky.color_at(pixel.position_2d()))
+  @grove.draw(edit pass, sky)
 }

@@ -2,7 +2,8 @@
 // that the branches always glow.
 import math { tau }
 import shading {
-  Rgb, Vec2, abs, cos, exp, floor, fract, noise, random, saturate, sin, smoothstep, srgb, vec2,
+  Rgb, Rgba, Vec2, abs, cos, exp, floor, fract, noise, random, saturate, sin, smoothstep, srgb,
+  vec2,
 }
 import ./stage { Stage }
 
@@ -25,6 +26,11 @@ pub fn Sky.new(stage: Stage, time: F32, pixel: F32) -> Sky {
 
 // How much of a pixel a shape covers, given the distance to its edge, which is negative inside.
 pub fn Sky.coverage(self, distance: F32) -> F32 { saturate(0.5 - distance / @pixel) }
+
+// Paints a shape over what's there. Both that and the result are premultiplied.
+pub fn Sky.paint(self, under: Rgba, color: Rgb, distance: F32) -> Rgba {
+  under.mix(color.opaque(), @coverage(distance))
+}
 
 // The light that the horizon throws on the edges of things.
 pub fn Sky.rim_light(self) -> Rgb { horizon.0.mix(horizon.1, @dusk) }

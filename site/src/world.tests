@@ -1,0 +1,29 @@
+import ./packets
+import ./tree
+
+// In the opening, two elephants from the first pod share this bough of the violet trunk.
+const crowded = tree.bough(0, 2)
+
+fn run_for(edit world: World, seconds: Int) {
+  for _ in 0..seconds * 60 { world.step(1.0 / 60.0) }
+}
+
+test "the world opens on a collision, which the scheduler soon clears" {
+  var world = World()
+  expect packets.queue(world.center.network.packets, crowded) > 36
+
+  // A swarm of mice is passing too, so the queue takes a while to drain after the move.
+  run_for(edit world, 15)
+  expect packets.queue(world.center.network.packets, crowded) < 8
+}
+
+test "a branch bends further the more it's asked to carry, and springs back" {
+  var world = World()
+  world.center.finds_work = false
+  jammed = world.grove.branches[crowded].place(0.5).y
+  run_for(edit world, 10)
+  full = world.grove.branches[crowded].place(0.5).y
+  run_for(edit world, 60)
+  idle = world.grove.branches[crowded].place(0.5).y
+  expect jammed > full + 15 and full > idle + 25
+}
