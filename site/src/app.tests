@@ -63,10 +63,14 @@ test "a jammed bough sags and glows red until it's cleared, and a busy one has i
   expect shows_near(tab, jammed, is_red) and shows_near(tab, busy, is_jade)
   expect is_jade(color(tab, vec2(367, 560))) and is_violet(color(tab, vec2(731, 560)))
 
+  // Its queue swarms round the fork, where the sky would otherwise be dark.
+  swarm = List.filled_by(16, k => color(tab, vec2(F32(226 + k), 303)))
+  expect swarm.any(seen => brightness(seen) > 450)
+
   // The trunk stands out against the sunset.
   expect color(tab, vec2(912, 640)).r < 140 < color(tab, vec2(960, 630)).r
 
-  wait(10s)
+  wait(20s)
   look(tab)
   expect not shows_near(tab, jammed, is_red)
 }

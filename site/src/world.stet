@@ -6,17 +6,20 @@ import shading { Camera2d, Vec2, transparent }
 import ./data_center { DataCenter }
 import ./jobs { Order }
 import ./scene/film
+import ./scene/foliage
 import ./scene/grove { Grove }
 import ./scene/sky { Sky }
+import ./scene/sparks { Sparks }
 import ./scene/stage { Stage }
 
-const beat_seconds: F32 = 0.6
+const beat_seconds: F32 = 0.8
 
 // `phase` is how much of the current beat has passed.
 pub type World {
   pub center: DataCenter,
   pub readonly stage: Stage = Stage {},
   pub readonly grove: Grove = Grove(),
+  sparks: Sparks = Sparks(),
   phase: F32 = 0,
   seconds: F64 = 0.0,
 }
@@ -36,7 +39,7 @@ pub fn World.new() -> World {
   var world = World { center: DataCenter(opening_seed) }
   _ = world.center.accept(opening)
   world.center.is_scheduling = false
-  for _ in 0..16 * 60 { world.step(1.0 / 60.0) }
+  for _ in 0..21 * 60 { world.step(1.0 / 60.0) }
   world.center.is_scheduling = true
   world
 }
@@ -45,7 +48,9 @@ pub fn World.resize(edit self, window: Vec2) { @stage = Stage.fitting(window) }
 
 pub fn World.step(edit self, seconds: F32) {
   @seconds += seconds
-  @phase += seconds / beat_seconds
+  beats = seconds / beat_seconds
+  @sparks.step(beats)
+  @phase += beats
   if @phase >= 1 {
     @phase -= 1
     @beat()
@@ -57,6 +62,7 @@ pub fn World.step(edit self, seconds: F32) {
 fn World.beat(edit self) {
   _ = @center.beat()
   @grove.weigh(@center.network)
+  @sparks.follow(@center.network)
 }
 
 pub fn World.draw(self, canvas: HTMLCanvasElement) {
@@ -74,5 +80,9 @@ pub fn World.draw(self, canvas: HTMLCanvasElement) {
 
 fn World.draw_scene(self, edit pass: RenderPass, sky: Sky) {
   pass.fill(pixel => sky.color_at(pixel.position_2d()))
-  @grove.draw(edit pass, sky)
+  foliage.draw_crown(edit pass, sky)
+  @grove.draw_branches(edit pass, sky)
+  @sparks.draw(edit pass, sky, @grove)
+  @grove.draw_switches(edit pass, sky)
+  foliage.draw_grass(edit pass, sky)
 }

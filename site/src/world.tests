@@ -13,7 +13,7 @@ test "the world opens on a collision, which the scheduler soon clears" {
   expect packets.queue(world.center.network.packets, crowded) > 36
 
   // A swarm of mice is passing too, so the queue takes a while to drain after the move.
-  run_for(edit world, 15)
+  run_for(edit world, 20)
   expect packets.queue(world.center.network.packets, crowded) < 8
 }
 
@@ -21,9 +21,9 @@ test "a branch bends further the more it's asked to carry, and springs back" {
   var world = World()
   world.center.finds_work = false
   jammed = world.grove.branches[crowded].place(0.5).y
-  run_for(edit world, 10)
+  run_for(edit world, 20)
   full = world.grove.branches[crowded].place(0.5).y
-  run_for(edit world, 60)
+  run_for(edit world, 80)
   idle = world.grove.branches[crowded].place(0.5).y
   expect jammed > full + 15 and full > idle + 25
 }

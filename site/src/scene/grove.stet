@@ -37,14 +37,7 @@ pub fn Grove.load_at(self, switch: Switch) -> F32 {
   total / count
 }
 
-pub fn Grove.draw(self, edit pass: RenderPass, sky: Sky) {
-  foliage.draw_crown(edit pass, sky)
-  @draw_branches(edit pass, sky)
-  @draw_switches(edit pass, sky)
-  foliage.draw_grass(edit pass, sky)
-}
-
-fn Grove.draw_branches(self, edit pass: RenderPass, sky: Sky) {
+pub fn Grove.draw_branches(self, edit pass: RenderPass, sky: Sky) {
   var leaves = List<Leaf>(), limbs = List<Limb>()
   for branch in @branches { branch.add_leaves(edit leaves, sky.time) }
 
@@ -62,7 +55,7 @@ fn Grove.draw_branches(self, edit pass: RenderPass, sky: Sky) {
   )
 }
 
-fn Grove.draw_switches(self, edit pass: RenderPass, sky: Sky) {
+pub fn Grove.draw_switches(self, edit pass: RenderPass, sky: Sky) {
   pass.draw_quads(
     Buffer.of(@houses(sky.stage)),
     :premultiplied,
