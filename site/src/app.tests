@@ -1,6 +1,8 @@
 import shading { Vec2, vec2 }
 import test_tabs { BrowserTab, TestColor, css, open_blank_tab, open_tab, wait }
+import ./scene/figures { Figure }
 import ./scene/stage { Stage }
+import ./world { World }
 
 with test_tabs
 
@@ -12,6 +14,14 @@ fn open_world() -> BrowserTab {
   tab.visit("/")
   look(tab)
   tab
+}
+
+// The page's world is the same on every visit, so this twin knows where its animals are. `look`
+// takes two frames.
+fn twin_after(frames: Int) -> World {
+  var twin = World()
+  for _ in 0..frames * 15 { twin.step(1.0 / 60.0) }
+  twin
 }
 
 fn look(tab: BrowserTab) {
@@ -88,4 +98,24 @@ test "eight thatched racks stand in a green crown, over grass" {
   // Bare ground would be the same all the way along.
   blades = List.filled_by(12, k => brightness(color(tab, vec2(F32(100 + k * 3), 700))))
   expect (blades.max() else 0) > (blades.min() else 0) + 12
+}
+
+fn blanket_of(elephant: Figure) -> Vec2 {
+  elephant.center() + vec2(elephant.facing * -8, -8).rotate(shading.direction(elephant.tilt))
+}
+
+test "elephants are gray under a blanket of their trunk's color, and mice are cream" {
+  set_time_limit(4m)
+  tab = open_world()
+  figures = twin_after(2).animals.all.map((_, animal) => animal.figure)
+  expect is_violet(color(tab, blanket_of(figures[0])))
+    and is_jade(color(tab, blanket_of(figures[2])))
+  belly = color(tab, figures[2].center().mix(figures[2].feet, 0.35))
+  expect 300 < brightness(belly) < 560 and (belly.r - belly.b).abs() < 45
+
+  mice = figures.filter(figure => figure.bulk == 0 and figure.size > 8)
+  creams = mice
+    .map(mouse => color(tab, mouse.center()))
+    .count(seen => seen.r > 185 and seen.r > seen.b > 150)
+  expect mice.size > 8 and creams == mice.size
 }

@@ -5,6 +5,7 @@ import graphics { Frame, RenderPass }
 import shading { Camera2d, Vec2, transparent }
 import ./data_center { DataCenter }
 import ./jobs { Order }
+import ./scene/animals { Animals }
 import ./scene/film
 import ./scene/foliage
 import ./scene/grove { Grove }
@@ -19,6 +20,7 @@ pub type World {
   pub center: DataCenter,
   pub readonly stage: Stage = Stage {},
   pub readonly grove: Grove = Grove(),
+  pub readonly animals: Animals = Animals(),
   sparks: Sparks = Sparks(),
   phase: F32 = 0,
   seconds: F64 = 0.0,
@@ -30,8 +32,8 @@ const opening_seed = 311
 const opening = [
   Order { from: 0, to: 5, size: 760 },
   Order { from: 1, to: 3, size: 460 },
-  Order { from: 7, to: 2, size: 620 },
-  Order { from: 4, to: 6, size: 800 },
+  Order { from: 7, to: 2, size: 1100 },
+  Order { from: 4, to: 6, size: 390 },
 ]
 
 // The world has been running for a while with no scheduler, so it opens on a collision.
@@ -57,12 +59,14 @@ pub fn World.step(edit self, seconds: F32) {
   }
 
   @grove.step(@stage, seconds)
+  @animals.step(edit @grove, beats)
 }
 
 fn World.beat(edit self) {
   _ = @center.beat()
   @grove.weigh(@center.network)
   @sparks.follow(@center.network)
+  @animals.follow(@center.network)
 }
 
 pub fn World.draw(self, canvas: HTMLCanvasElement) {
@@ -84,5 +88,6 @@ fn World.draw_scene(self, edit pass: RenderPass, sky: Sky) {
   @grove.draw_branches(edit pass, sky)
   @sparks.draw(edit pass, sky, @grove)
   @grove.draw_switches(edit pass, sky)
+  @animals.draw(edit pass, sky)
   foliage.draw_grass(edit pass, sky)
 }

@@ -17,8 +17,8 @@ const damping: F32 = 2.6
 // `load` and `jam` run from 0.0 to 1.0.
 pub data Strain { load: F32 = 0, jam: F32 = 0, color: Rgb }
 
-// A joint has been pushed `sag` away from where it rests.
-data Joint { at: Vec2 = Vec2.zero(), sag: F32 = 0, speed: F32 = 0 }
+// A joint has been pushed `sag` away from where it rests. `burden` is what stands on it.
+data Joint { at: Vec2 = Vec2.zero(), sag: F32 = 0, speed: F32 = 0, burden: F32 = 0 }
 
 // The joints run from the lower end to the upper. `shown` eases toward `strain`.
 pub type Branch {
@@ -72,16 +72,26 @@ pub fn Branch.step(edit self, stage: Stage, seconds: F32) {
   }
 }
 
+// Weighs on one place until the next step.
+pub fn Branch.press(edit self, along: F32, weight: F32) {
+  for k, edit joint in @joints {
+    joint.burden += weight * saturate(1 - (F32(k) - along * pieces).abs() / 2) / 2
+  }
+}
+
 fn Branch.swing(edit self, weight: F32, seconds: F32) {
   for k in 1..pieces {
     pull = (@joints[k - 1].sag + @joints[k + 1].sag - @joints[k].sag * 2) * tension
 
     // Each joint also drags on its neighbors, which smooths out kinks.
     drag = (@joints[k - 1].speed + @joints[k + 1].speed - @joints[k].speed * 2) * 5
-    @joints[k].speed += (pull + drag + weight - @joints[k].speed * damping) * seconds
+    @joints[k].speed += (pull + drag + weight + @joints[k].burden - @joints[k].speed * damping)
+      * seconds
   }
 
-  for edit joint in @joints { joint.sag += joint.speed * seconds }
+  for edit joint in @joints {
+    (joint.sag, joint.burden) = (joint.sag + joint.speed * seconds, 0)
+  }
 }
 
 // Two boughs end at each fork. The one from the farther trunk arches higher, to keep them apart.
@@ -101,6 +111,8 @@ pub fn Branch.place(self, along: F32) -> Vec2 {
   k = (along * pieces).to_int_clamped(0, pieces - 1)
   @joints[k].at.mix(@joints[k + 1].at, along * pieces - F32(k))
 }
+
+pub fn Branch.length(self) -> F32 { (@place(1) - @place(0)).length() }
 
 pub fn Branch.radius(self, along: F32) -> F32 {
   if @cable < twig_count { mix(5.2, 3.4, along) } else { 4.4 + (1 - along).powi(3) * 5.5 }

@@ -2,7 +2,7 @@
 import gpu { Buffer }
 import graphics { RenderPass }
 import ../network { Network }
-import ../tree { Switch }
+import ../tree { Cable, Switch }
 import ./branches { Branch }
 import ./colors
 import ./foliage { Leaf }
@@ -22,6 +22,10 @@ pub fn Grove.weigh(edit self, network: Network) {
 
 pub fn Grove.step(edit self, stage: Stage, seconds: F32) {
   for edit branch in @branches { branch.step(stage, seconds) }
+}
+
+pub fn Grove.press(edit self, cable: Cable, along: F32, weight: F32) {
+  @branches[cable].press(along, weight)
 }
 
 // The mean load of the branches that meet at a switch.

@@ -27,6 +27,9 @@ pub fn Sky.new(stage: Stage, time: F32, pixel: F32) -> Sky {
 // How much of a pixel a shape covers, given the distance to its edge, which is negative inside.
 pub fn Sky.coverage(self, distance: F32) -> F32 { saturate(0.5 - distance / @pixel) }
 
+// The same, for drawing something in units of its own size.
+pub fn Sky.zoomed(self, size: F32) -> Sky { Sky { ..self, pixel: @pixel / size } }
+
 // Paints a shape over what's there. Both that and the result are premultiplied.
 pub fn Sky.paint(self, under: Rgba, color: Rgb, distance: F32) -> Rgba {
   under.mix(color.opaque(), @coverage(distance))
