@@ -119,3 +119,19 @@ test "elephants are gray under a blanket of their trunk's color, and mice are cr
     .count(seen => seen.r > 185 and seen.r > seen.b > 150)
   expect mice.size > 8 and creams == mice.size
 }
+
+fn is_tawny(seen: TestColor) -> Bool { seen.r > 130 and seen.r > seen.g > seen.b + 20 }
+
+test "the owl leaves the top of the tree to light up an elephant" {
+  set_time_limit(4m)
+  tab = open_world()
+  brow = vec2(0, -20)
+  expect is_tawny(color(tab, vec2(640, 56) + brow))
+
+  wait(2s)
+  look(tab)
+  owl = twin_after(12).owl
+  expect is_tawny(color(tab, owl.at + brow)) and not is_tawny(color(tab, vec2(640, 56) + brow))
+  (in_beam, beside_it) = (owl.at.mix(owl.quarry, 0.4), owl.at + vec2(-75, 0))
+  expect color(tab, in_beam).g > color(tab, beside_it).g + 25
+}

@@ -9,6 +9,7 @@ import ./scene/animals { Animals }
 import ./scene/film
 import ./scene/foliage
 import ./scene/grove { Grove }
+import ./scene/owl { Owl }
 import ./scene/sky { Sky }
 import ./scene/sparks { Sparks }
 import ./scene/stage { Stage }
@@ -21,6 +22,7 @@ pub type World {
   pub readonly stage: Stage = Stage {},
   pub readonly grove: Grove = Grove(),
   pub readonly animals: Animals = Animals(),
+  pub readonly owl: Owl = Owl { at: owl.perch(Stage {}) },
   sparks: Sparks = Sparks(),
   phase: F32 = 0,
   seconds: F64 = 0.0,
@@ -43,6 +45,7 @@ pub fn World.new() -> World {
   world.center.is_scheduling = false
   for _ in 0..21 * 60 { world.step(1.0 / 60.0) }
   world.center.is_scheduling = true
+  world.owl.sleep = 0
   world
 }
 
@@ -60,6 +63,13 @@ pub fn World.step(edit self, seconds: F32) {
 
   @grove.step(@stage, seconds)
   @animals.step(edit @grove, beats)
+  @owl.step(@stage, @quarry(), @center.is_scheduling, beats)
+}
+
+// The owl stays with an elephant that it has moved until that has landed.
+fn World.quarry(self) -> Vec2? {
+  herd = @animals.all.filter((id, animal) => animal.is_leaping() or id == @center.watch?.id)
+  herd.values().max_by(animal => animal.is_leaping())?.figure.center()
 }
 
 fn World.beat(edit self) {
@@ -89,5 +99,6 @@ fn World.draw_scene(self, edit pass: RenderPass, sky: Sky) {
   @sparks.draw(edit pass, sky, @grove)
   @grove.draw_switches(edit pass, sky)
   @animals.draw(edit pass, sky)
+  @owl.draw(edit pass, sky)
   foliage.draw_grass(edit pass, sky)
 }

@@ -27,3 +27,13 @@ test "a branch bends further the more it's asked to carry, and springs back" {
   idle = world.grove.branches[crowded].place(0.5).y
   expect jammed > full + 15 and full > idle + 25
 }
+
+test "the owl flies to the elephant that's to be moved, and then back to its perch" {
+  var world = World()
+  world.center.finds_work = false
+  run_for(edit world, 3)
+  watched = world.animals.all.get(1)?.figure.center() else panic("the elephant has gone")
+  expect (world.owl.at - watched).length() < 130 and world.owl.gaze > 0.9
+  run_for(edit world, 8)
+  expect (world.owl.at - owl.perch(world.stage)).length() < 2 and world.owl.gaze < 0.01
+}

@@ -85,6 +85,8 @@ fn lingering_on_boughs(progress: F32) -> F32 {
 
 fn Animal.take_off(edit self) { (@leap, @leap_from) = (1, @figure.feet) }
 
+pub fn Animal.is_leaping(self) -> Bool { @is_elephant and @leap > 0 }
+
 fn Animal.hop(self) -> Int { @along.to_int_clamped(0, @route.length() - 1) }
 
 pub fn Animal.cable(self) -> Cable { @route.cable(@hop()) }
