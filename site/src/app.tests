@@ -2,6 +2,7 @@ import shading { Vec2, vec2 }
 import test_tabs { BrowserTab, TestColor, css, open_blank_tab, open_tab, wait }
 import ./scene/figures { Figure }
 import ./scene/stage { Stage }
+import ./tree
 import ./world { World }
 
 with test_tabs
@@ -134,4 +135,29 @@ test "the owl leaves the top of the tree to light up an elephant" {
   expect is_tawny(color(tab, owl.at + brow)) and not is_tawny(color(tab, vec2(640, 56) + brow))
   (in_beam, beside_it) = (owl.at.mix(owl.quarry, 0.4), owl.at + vec2(-75, 0))
   expect color(tab, in_beam).g > color(tab, beside_it).g + 25
+}
+
+fn click(tab: BrowserTab, at: Vec2) {
+  tab.point_at(css("canvas"), F64(at.x), F64(at.y))
+  tab.pointer_down()
+  tab.pointer_up()
+}
+
+test "a click opens a gap in a branch, with a bud on its stub and embers falling" {
+  set_time_limit(4m)
+  tab = open_world()
+  var twin = twin_after(2)
+  outermost = tree.bough(7, 3)
+  (cut, beside_it) =
+    (twin.grove.branches[outermost].place(0.5), twin.grove.branches[outermost].place(0.6))
+  expect color(tab, beside_it + vec2(2, 3)).b < 90
+
+  click(tab, cut)
+  twin.snip(outermost, 0.5)
+  look(tab)
+  for _ in 0..30 { twin.step(1.0 / 60.0) }
+  branch = twin.grove.branches[outermost]
+  expect color(tab, beside_it + vec2(2, 3)).b > 90
+  expect color(tab, branch.hanging_place(branch.tip(true), true)).g > 230
+  expect twin.embers.streaks().count(ember => color(tab, ember.head).g > 200) == 14
 }

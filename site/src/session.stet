@@ -2,16 +2,32 @@
 import browser
 import gpu
 import graphics
-import shading { vec2 }
+import shading { Vec2, vec2 }
+import ./hand { Hand }
 import ./world { World }
 
 const step_seconds = 1.0 / 60.0
 
 var world = World()
+var pointer = Hand()
 var screen: HTMLCanvasElement? = none
 pub var has_gpu: Bool? = none
 
 pub fn show_on(canvas: HTMLCanvasElement) { @screen = canvas }
+
+// The place on the stage that an event on the canvas is about.
+fn place_of(event: PointerEvent) -> Vec2 {
+  vec2(F32(event.x / max(event.width, 1.0)), F32(event.y / max(event.height, 1.0)))
+    * @world.stage.size
+}
+
+pub fn press(event: PointerEvent) { @pointer.press(edit @world, place_of(event)) }
+
+pub fn move(event: PointerEvent) { @pointer.move(edit @world, place_of(event)) }
+
+pub fn release() { @pointer.release() }
+
+pub fn leave() { @pointer.leave() }
 
 // A browser may take its GPU away, as after a long sleep, and then have none for a while.
 task find_gpu {

@@ -5,14 +5,19 @@ import graphics { Frame, RenderPass }
 import shading { Camera2d, Vec2, transparent }
 import ./data_center { DataCenter }
 import ./jobs { Order }
+import ./packets { Packet }
 import ./scene/animals { Animals }
+import ./scene/colors
+import ./scene/embers { Embers }
 import ./scene/film
 import ./scene/foliage
 import ./scene/grove { Grove }
+import ./scene/limbs
 import ./scene/owl { Owl }
 import ./scene/sky { Sky }
 import ./scene/sparks { Sparks }
 import ./scene/stage { Stage }
+import ./tree { Cable }
 
 const beat_seconds: F32 = 0.8
 
@@ -24,6 +29,7 @@ pub type World {
   pub readonly animals: Animals = Animals(),
   pub readonly owl: Owl = Owl { at: owl.perch(Stage {}) },
   sparks: Sparks = Sparks(),
+  pub readonly embers: Embers = Embers(),
   phase: F32 = 0,
   seconds: F64 = 0.0,
 }
@@ -51,6 +57,22 @@ pub fn World.new() -> World {
 
 pub fn World.resize(edit self, window: Vec2) { @stage = Stage.fitting(window) }
 
+// `along` is how far up its branch the cable is snipped.
+pub fn World.snip(edit self, cable: Cable, along: F32) {
+  if @center.network.cables.is_cut(cable) { return }
+  @center.snip(cable)
+  @grove.notch(cable, along)
+  @grove.weigh(@center.network)
+  for _ in 0..14 {
+    @embers.drop(@grove.branches[cable].place(along), colors.candle)
+  }
+}
+
+pub fn World.mend(edit self, cable: Cable) {
+  @center.mend(cable)
+  @grove.weigh(@center.network)
+}
+
 pub fn World.step(edit self, seconds: F32) {
   @seconds += seconds
   beats = seconds / beat_seconds
@@ -62,6 +84,7 @@ pub fn World.step(edit self, seconds: F32) {
   }
 
   @grove.step(@stage, seconds)
+  @embers.step(seconds)
   @animals.step(edit @grove, beats)
   @owl.step(@stage, @quarry(), @center.is_scheduling, beats)
 }
@@ -73,10 +96,21 @@ fn World.quarry(self) -> Vec2? {
 }
 
 fn World.beat(edit self) {
-  _ = @center.beat()
+  news = @center.beat()
+  for packet in news.report.dropped { @spill(packet) }
   @grove.weigh(@center.network)
   @sparks.follow(@center.network)
   @animals.follow(@center.network)
+}
+
+// A packet that meets a snipped cable falls from the tip of its stub.
+fn World.spill(edit self, packet: Packet) {
+  branch = @grove.branches[packet.route.cable(packet.hops)]
+  is_upper = not packet.route.is_climbing(packet.hops)
+  @embers.drop(
+    branch.hanging_place(branch.tip(is_upper), is_upper),
+    colors.of_trunk(packet.route.trunk),
+  )
 }
 
 pub fn World.draw(self, canvas: HTMLCanvasElement) {
@@ -100,5 +134,6 @@ fn World.draw_scene(self, edit pass: RenderPass, sky: Sky) {
   @grove.draw_switches(edit pass, sky)
   @animals.draw(edit pass, sky)
   @owl.draw(edit pass, sky)
+  sparks.draw_streaks(edit pass, @embers.streaks() + @grove.branches.flat_map(limbs.scars))
   foliage.draw_grass(edit pass, sky)
 }

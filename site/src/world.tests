@@ -37,3 +37,13 @@ test "the owl flies to the elephant that's to be moved, and then back to its per
   run_for(edit world, 8)
   expect (world.owl.at - owl.perch(world.stage)).length() < 2 and world.owl.gaze < 0.01
 }
+
+test "with every cable snipped nothing moves, and it all starts again once they've regrown" {
+  var world = World()
+  for cable in 0..tree.cable_count { world.snip(cable, 0.5) }
+  run_for(edit world, 30)
+  expect world.center.network.packets.is_empty()
+  run_for(edit world, 10)
+  expect world.center.network.packets.count(packet => packet.is_moving) > 100
+  expect world.grove.branches.all(branch => branch.shown.gap < 0.001)
+}

@@ -102,11 +102,19 @@ fn Animal.is_home(self) -> Bool { @is_finished and @along > @goal - 0.08 }
 fn Animal.step(edit self, edit grove: Grove, beats: F32) {
   @walk(grove.branches[@cable()].length(), beats)
   @leap = max(@leap - beats / leap_beats, 0)
+  if grove.branches[@cable()].is_cut() and not @is_huge { @jump_clear() }
   @stand_on(grove, beats)
   @grow(beats)
   if @is_elephant and @leap == 0 {
     grove.press(@cable(), @height(), @figure.bulk * elephant_weight)
   }
+}
+
+// A mouse on a snipped branch jumps to wherever its packets are. An elephant just hovers.
+fn Animal.jump_clear(edit self) {
+  if (@along - @goal).abs() < 0.2 { return }
+  @take_off()
+  @along = @goal
 }
 
 // An elephant keeps a steady pace. A mouse dashes after its packets, each at a speed of its own.
@@ -131,7 +139,8 @@ fn Animal.stand_on(edit self, grove: Grove, beats: F32) {
   ease = saturate(beats * mix(22, 4, @figure.bulk))
   @figure.facing = mix(@figure.facing, if is_going_up { leaning } else { -leaning }, ease)
   @figure.tilt = mix(@figure.tilt, slope * (1 - @figure.flight), ease)
-  @figure.flight = mix(@figure.flight, if @leap > 0 { 1 } else { 0 }, saturate(beats * 6))
+  @figure.flight =
+    mix(@figure.flight, if @leap > 0 or branch.is_cut() { 1 } else { 0 }, saturate(beats * 6))
 
   footing = branch.place(@height()) - upward.perpendicular() * (leaning * 3)
   @figure.feet = footing.mix(@leap_from, smoothstep(0, 1, @leap)) - vec2(0, sin(@leap * pi) * 80)

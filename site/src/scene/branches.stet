@@ -1,21 +1,19 @@
 // Each cable is shown as a branch, which is a taut string that its load pulls down.
 import math { pi }
-import shading { Rgb, Vec2, direction, mix, random, saturate, sin, vec2 }
-import ../cables { capacity }
+import shading { Rgb, Vec2, clamp, mix, saturate, sin, vec2 }
+import ../cables { capacity, regrowth_beats }
 import ../network { Network }
 import ../packets
 import ../tree { Cable, cable_count, twig_count }
 import ./colors
-import ./foliage { Leaf }
 import ./stage { Stage }
-import ./wood { Limb }
 
-const pieces = 20
+pub const pieces = 20
 const tension: F32 = 1200
 const damping: F32 = 2.6
 
-// `load` and `jam` run from 0.0 to 1.0.
-pub data Strain { load: F32 = 0, jam: F32 = 0, color: Rgb }
+// The numbers run from 0.0 to 1.0. `gap` is widest just after a snip, and closes as it regrows.
+pub data Strain { load: F32 = 0, jam: F32 = 0, gap: F32 = 0, color: Rgb }
 
 // A joint has been pushed `sag` away from where it rests. `burden` is what stands on it.
 data Joint { at: Vec2 = Vec2.zero(), sag: F32 = 0, speed: F32 = 0, burden: F32 = 0 }
@@ -26,6 +24,7 @@ pub type Branch {
   pub readonly shown: Strain,
   strain: Strain,
   joints: List<Joint>,
+  cut_at: F32 = 0.5,
 }
 
 pub fn all() -> List<Branch> {
@@ -46,17 +45,25 @@ pub fn Branch.weigh(edit self, network: Network) {
   crossing = network.packets.filter(packet => packet.is_crossing(@cable))
   var color = idle_color(@cable)
   for packet in crossing { color += colors.of_trunk(packet.route.trunk) * 4 }
+  regrowth = network.cables.regrowth[@cable]
   @strain = Strain {
-    load: F32(crossing.size) / capacity,
+    load: if regrowth > 0 { 0 } else { F32(crossing.size) / capacity },
+    gap: if regrowth > 0 { mix(0.2, 1, F32(regrowth) / regrowth_beats) } else { 0 },
     jam: saturate(F32(packets.queue(network.packets, @cable) - 8) / 14),
     color: color / F32(crossing.size * 4 + 1),
   }
 }
 
+// Chooses where the next gap will open.
+pub fn Branch.notch(edit self, along: F32) { @cut_at = clamp(along, 0.15, 0.85) }
+
+pub fn Branch.is_cut(self) -> Bool { @strain.gap > 0 }
+
 pub fn Branch.step(edit self, stage: Stage, seconds: F32) {
   @shown = Strain {
     load: mix(@shown.load, @strain.load, seconds * 4),
     jam: mix(@shown.jam, @strain.jam, seconds * 3),
+    gap: mix(@shown.gap, @strain.gap, seconds * 7),
     color: @shown.color.mix(@strain.color, seconds * 4),
   }
 
@@ -114,39 +121,55 @@ pub fn Branch.place(self, along: F32) -> Vec2 {
 
 pub fn Branch.length(self) -> F32 { (@place(1) - @place(0)).length() }
 
-pub fn Branch.radius(self, along: F32) -> F32 {
-  if @cable < twig_count { mix(5.2, 3.4, along) } else { 4.4 + (1 - along).powi(3) * 5.5 }
+// How far along the branch it comes nearest to a point.
+pub fn Branch.nearest(self, to: Vec2) -> F32 {
+  var best: F32 = 0
+  for k in 0..pieces {
+    (start, span) = (@joints[k].at, @joints[k + 1].at - @joints[k].at)
+    along = (F32(k) + saturate((to - start).dot(span) / max(span.length_squared(), 0.01))) / pieces
+    if (@place(along) - to).length() < (@place(best) - to).length() { best = along }
+  }
+
+  best
 }
 
-pub fn Branch.glow(self) -> Rgb {
-  @shown.color.mix(colors.jam * 1.5, @shown.jam) * (0.13 + @shown.load * 1.25)
+// The distance to the branch, or if it's snipped, to its old line or its stubs.
+pub fn Branch.distance(self, to: Vec2) -> F32 {
+  along = @nearest(to)
+  on_stub = if along > @cut_at {
+    @hanging_place(max(along, @tip(true)), true)
+  } else {
+    @hanging_place(min(along, @tip(false)), false)
+  }
+
+  min((@place(along) - to).length(), (on_stub - to).length())
 }
 
-// A few sprigs grow along each branch, and its light shines through their leaves.
-pub fn Branch.add_leaves(self, edit leaves: List<Leaf>, time: F32) {
-  for sprig in 0..(if @cable < twig_count { 1 } else { 4 }) {
-    seed = @cable * 8 + sprig
-    along = (F32(sprig) + 1.3 + random(seed) * 0.7) / 5.6
-    base = @place(along)
-    outward = (@place(along + 0.05) - base).normalize_or_zero()
-    turn = (if seed % 2 == @cable % 2 { 0.9 } else { -0.9 }) + foliage.wind(base.x, time)
-    for k in -1..=1 {
-      span = outward.rotate(direction(turn + F32(k) * 0.7)) * (20 - F32(k * k) * 4)
-      color = foliage.green * (0.22 + F32(k) * 0.08) + @glow() * 0.1
-      leaves.push(Leaf { base, span, half_width: 2.7, color })
+// How far along the branch a straight stroke crosses it, if it does.
+pub fn Branch.crossing(self, from: Vec2, to: Vec2) -> F32? {
+  for k in 0..pieces {
+    (start, end) = (@joints[k].at, @joints[k + 1].at)
+    if straddles(start, end, from, to) and straddles(from, to, start, end) {
+      return (F32(k) + 0.5) / pieces
     }
   }
+
+  none
 }
 
-pub fn Branch.add_limbs(self, edit limbs: List<Limb>) {
-  for k in 0..pieces {
-    (start, end) = (F32(k) / pieces, F32(k + 1) / pieces)
-    limbs.push(Limb {
-      from: @place(start),
-      to: @place(end),
-      radii: vec2(@radius(start), @radius(end)),
-      glow: @glow(),
-      load: @shown.load,
-    })
-  }
+// Whether two points are on opposite sides of a line.
+fn straddles(a: Vec2, b: Vec2, from: Vec2, to: Vec2) -> Bool {
+  ((to - from).cross(a - from) > 0) != ((to - from).cross(b - from) > 0)
+}
+
+// A snip leaves two stubs. This says how far along the branch the lower or the upper one's tip is.
+pub fn Branch.tip(self, is_upper: Bool) -> F32 {
+  mix(@cut_at, if is_upper { 1 } else { 0 }, @shown.gap * 0.5)
+}
+
+// Like `place`, but for a stub, which hangs down toward its tip.
+pub fn Branch.hanging_place(self, along: F32, is_upper: Bool) -> Vec2 {
+  from_root = if is_upper { 1 - along } else { along }
+  stub = if is_upper { 1 - @cut_at } else { @cut_at }
+  @place(along) + vec2(0, from_root * from_root / stub * @length() * @shown.gap * 0.6)
 }

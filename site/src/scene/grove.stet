@@ -6,6 +6,7 @@ import ../tree { Cable, Switch }
 import ./branches { Branch }
 import ./colors
 import ./foliage { Leaf }
+import ./limbs
 import ./racks { House }
 import ./sky { Sky }
 import ./stage { Stage }
@@ -23,6 +24,8 @@ pub fn Grove.weigh(edit self, network: Network) {
 pub fn Grove.step(edit self, stage: Stage, seconds: F32) {
   for edit branch in @branches { branch.step(stage, seconds) }
 }
+
+pub fn Grove.notch(edit self, cable: Cable, along: F32) { @branches[cable].notch(along) }
 
 pub fn Grove.press(edit self, cable: Cable, along: F32, weight: F32) {
   @branches[cable].press(along, weight)
@@ -42,17 +45,17 @@ pub fn Grove.load_at(self, switch: Switch) -> F32 {
 }
 
 pub fn Grove.draw_branches(self, edit pass: RenderPass, sky: Sky) {
-  var leaves = List<Leaf>(), limbs = List<Limb>()
-  for branch in @branches { branch.add_leaves(edit leaves, sky.time) }
+  var leaves = List<Leaf>(), pieces = List<Limb>()
+  for branch in @branches { leaves.extend(limbs.sprigs(branch, sky.time)) }
 
   // The busiest branches go in front, where they can be followed.
   for branch in @branches.sorted_by(branch => branch.shown.load > 0.45) {
-    branch.add_limbs(edit limbs)
+    pieces.extend(limbs.of(branch))
   }
 
   foliage.draw_leaves(edit pass, sky, Buffer.of(leaves))
   pass.draw_quads(
-    Buffer.of(limbs),
+    Buffer.of(pieces),
     :alpha,
     limb => limb.quad(),
     (pixel, limb) => limb.color_at(pixel.position_2d(), sky),

@@ -61,8 +61,14 @@ pub fn Sparks.step(edit self, beats: F32) {
 // A short line of light.
 pub data Streak { head: Vec2, tail: Vec2, radius: F32, color: Rgb }
 
+pub fn Streak.dot(at: Vec2, radius: F32, color: Rgb) -> Streak {
+  Streak { head: at, tail: at, radius, color }
+}
+
 fn Sparks.streaks(self, grove: Grove, sky: Sky) -> List<Streak> {
-  running = @runners.filter(runner => runner.progress >= 0).map(runner => runner.streak(grove))
+  running = @runners
+    .filter(runner => runner.progress >= 0 and not grove.branches[runner.cable].is_cut())
+    .map(runner => runner.streak(grove))
   running + @waiters.map(waiter => waiter.streak(sky))
 }
 
@@ -82,7 +88,7 @@ fn Waiter.streak(self, sky: Sky) -> Streak {
   distance = sqrt(290 + k * 17)
   at = sky.stage.place_of(@switch)
     + direction(k * golden_angle + sky.time * 22 / distance) * distance
-  Streak { head: at, tail: at, radius: 2.1, color: @color.mix(white, 0.05) * 2 }
+  Streak.dot(at, 2.1, @color.mix(white, 0.05) * 2)
 }
 
 pub fn Sparks.draw(self, edit pass: RenderPass, sky: Sky, grove: Grove) {
