@@ -5,3 +5,23 @@
 html, body { margin: 0; height: 100%; overflow: hidden; background: #070b24; }
 canvas { position: fixed; inset: 0; width: 100%; height: 100%; touch-action: none; }
 .no-gpu { position: fixed; inset: 40% 1rem auto; width: fit-content; margin: auto; }
+
+main { --glass: rgb(13 12 30 / 78%); --edge: rgb(255 226 176 / 16%); --candle: #ffe2b0; color: #efeaff; user-select: none; }
+
+/* The bars lie over the canvas, and only their controls catch the pointer. */
+.top, .bottom { position: fixed; inset-inline: 0; padding: 14px 18px; pointer-events: none; }
+.top { top: 0; display: flex; justify-content: space-between; align-items: start; gap: 12px; }
+.bottom { bottom: 0; display: grid; grid-template-columns: 1fr minmax(0, 500px) 1fr; align-items: end; gap: 14px; }
+.middle { grid-column: 2; display: grid; gap: 10px; }
+.top h1 { margin: 0; font: 500 24px/1.2 Georgia, "Times New Roman", serif; color: var(--candle); }
+.top p { margin: 2px 0 0; font-size: 13px; color: #bdb6e2; }
+
+.tray { display: grid; grid-template-columns: repeat(4, 1fr); gap: 8px; }
+.job { height: 46px; padding: 0 6px; border: 1px solid var(--edge); border-radius: 12px; color: inherit; background: var(--glass); cursor: grab; touch-action: none; pointer-events: auto; }
+.job svg { width: 20px; height: 20px; color: var(--candle); }
+.job:hover { background: #2a2548; }
+.job[aria-pressed="true"], .carried { border-color: #ffb45e; box-shadow: 0 0 14px rgb(255 180 94 / 35%); }
+.carried { position: fixed; width: 46px; display: grid; place-items: center; translate: -50% -50%; pointer-events: none; }
+
+.label { position: fixed; translate: -50% -50%; font-size: 12px; font-weight: 600; white-space: nowrap; pointer-events: none; }
+.rack { width: 20px; height: 20px; display: grid; place-items: center; line-height: 1; border-radius: 50%; color: var(--candle); background: #1a1226; }

@@ -1,5 +1,9 @@
 // The page: a canvas that fills the window, with the controls laid over it.
 import browser
+import widgets/toasts
+import widgets/tooltips
+import ./panels/labels { RackLabels }
+import ./panels/tray { Carried, Tray }
 import ./session
 
 view Page() {
@@ -10,12 +14,30 @@ view Page() {
       on.mount={session.show_on(element)}
       on.pointerdown={session.press(event)}
       on.pointermove={session.move(event)}
-      on.pointerup={session.release()}
+      on.pointerup={session.release(event)}
       on.pointerleave={session.leave()}
       on.pointercancel={session.leave()}
     ></canvas>
     if session.has_gpu == false {
       <p class="alert no-gpu">"This page needs a browser that has WebGPU."</p>
+    } else {
+      <Overlay/>
     }
+    <tooltips.Tooltips/>
+    <toasts.ToastList/>
   </main>
+}
+
+view Overlay() {
+  <header class="top">
+    <hgroup>
+      <h1>"Elephants in the Switch Tree"</h1>
+      <p>"Drag a job onto a rack. Click or swipe a branch to snip it."</p>
+    </hgroup>
+  </header>
+  <footer class="bottom">
+    <div class="middle"><Tray/></div>
+  </footer>
+  <RackLabels/>
+  <Carried/>
 }

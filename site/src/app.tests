@@ -161,3 +161,30 @@ test "a click opens a gap in a branch, with a bud on its stub and embers falling
   expect color(tab, branch.hanging_place(branch.tip(true), true)).g > 230
   expect twin.embers.streaks().count(ember => color(tab, ember.head).g > 200) == 14
 }
+
+test "a card that's dragged to a rack rings it with dots, and starts a job there" {
+  set_time_limit(4m)
+  tab = open_world()
+  tab.hover("Training")
+  tab.pointer_down()
+  tab.point_at(css("canvas"), 553.0, 150.0)
+  look(tab)
+  expect tab.is_visible(css(".carried"))
+  dot = vec2(553, 150) + shading.direction(twin_after(4).time() * 0.5) * 48
+  expect brightness(color(tab, dot)) > 600
+
+  tab.pointer_up()
+  expect not tab.is_visible(css(".carried"))
+  expect tab.attribute("Training", "aria-pressed") == "true"
+}
+
+test "jobs can be started from the keyboard, until the tree is full" {
+  set_time_limit(4m)
+  tab = open_world()
+  refusal = "The tree is full. Let some transfers finish first."
+  tab.press_in("Shuffle", "enter")
+  for _ in 0..3 { tab.press_in("Run Shuffle on rack C", "enter") }
+  expect not tab.is_visible(refusal)
+  tab.press_in("Run Shuffle on rack C", "enter")
+  expect tab.is_visible(refusal)
+}

@@ -1,29 +1,52 @@
 // What the pointer is over, and what pressing or dragging it does.
 import shading { Vec2 }
-import ./tree { Cable }
+import ./jobs { Job }
+import ./tree { Cable, Rack }
 import ./world { World }
 
-// How far from a branch's middle the pointer can be, and still be on it.
-const reach: F32 = 13
+// How far the pointer can be from the middle of a thing, and still be on it.
+const branch_reach: F32 = 13
+const rack_reach: F32 = 44
 
-pub type Target = branch(cable: Cable, along: F32)
+pub type Target = rack(Rack) | branch(cable: Cable, along: F32)
 
-// While it's slashing, it snips every branch that it crosses.
-pub type Grip = open | slashing
+// Slashing snips every branch that's crossed. Linking draws a line out from a rack, to send an
+// elephant along.
+pub type Grip = open | slashing | carrying | linking(from: Rack)
 
-pub type Hand { pub readonly at: Vec2? = none, pub readonly grip: Grip = :open }
+// `job` is the one that's carried, or that a click on a rack would start.
+pub type Hand {
+  pub readonly at: Vec2? = none,
+  pub readonly grip: Grip = :open,
+  pub job: Job = :backup,
+}
 
 pub fn Hand.new() -> Hand { Hand {} }
 
 pub fn Hand.target(self, world: World) -> Target? {
   at = try @at
+  is_placing = @grip is :carrying | :linking(_)
+  for rack in 0..tree.rack_count {
+    if (world.stage.house(rack) - at).length() < rack_reach * (if is_placing { 1.4 } else { 1 }) {
+      return :rack(rack)
+    }
+  }
+
+  if is_placing { return none }
   nearest = try world.grove.branches.min_by(branch => branch.distance(at))
-  if nearest.distance(at) < reach { :branch(nearest.cable, nearest.nearest(at)) } else { none }
+  if nearest.distance(at) < branch_reach {
+    :branch(nearest.cable, nearest.nearest(at))
+  } else {
+    none
+  }
 }
+
+pub fn Hand.pick_up(edit self, job: Job, at: Vec2) { (@job, @grip, @at) = (job, :carrying, at) }
 
 pub fn Hand.press(edit self, edit world: World, at: Vec2) {
   @at = at
   match @target(world) {
+    some(:rack(rack)) => @grip = :linking(rack)
     some(:branch(cable, _)) if world.center.network.cables.is_cut(cable) => world.mend(cable)
     some(:branch(cable, along)) => world.snip(cable, along)
     none => @grip = :slashing
@@ -39,6 +62,16 @@ pub fn Hand.move(edit self, edit world: World, to: Vec2) {
   }
 }
 
-pub fn Hand.release(edit self) { @grip = :open }
+// Returns false if it was let go on a rack, and the tree was too crowded to take the work.
+pub fn Hand.release(edit self, edit world: World) -> Bool {
+  target = @target(world)
+  grip = replace(edit @grip, :open)
+  some(:rack(rack)) = target else return true
+  match grip {
+    :linking(from) if from != rack => world.send_elephant(from, rack)
+    :linking(_) | :carrying => world.run_job(@job, rack)
+    :open | :slashing => true
+  }
+}
 
 pub fn Hand.leave(edit self) { (@at, @grip) = (none, :open) }

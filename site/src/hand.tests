@@ -10,7 +10,7 @@ fn drag(edit world: World, from: Vec2, to: Vec2) {
   var hand = Hand()
   hand.press(edit world, from)
   hand.move(edit world, to)
-  hand.release()
+  expect hand.release(edit world)
 }
 
 test "a click snips a branch, and another mends it" {
@@ -31,7 +31,35 @@ test "a swipe snips just the branches that it crosses" {
 test "moving without pressing snips nothing" {
   var world = World(), hand = Hand()
   hand.press(edit world, vec2(20, 400))
-  hand.release()
+  expect hand.release(edit world)
   hand.move(edit world, vec2(1260, 400))
   expect snipped(world).is_empty()
+}
+
+// The racks of the huge transfers that have started since the opening's four, after the next beat.
+fn newcomers(edit world: World) -> List<(Int, Int)> {
+  world.center.finds_work = false
+  _ = world.center.beat()
+  huge = world.center.network.transfers.filter((id, transfer) => id > 3 and transfer.size > 200)
+  huge.map((_, transfer) => (transfer.route.from, transfer.route.to))
+}
+
+test "a job that's carried to a rack starts there, and one that's dropped elsewhere doesn't" {
+  var world = World(), hand = Hand()
+  for place in [vec2(640, 420), vec2(870, 150)] {
+    hand.pick_up(:backup, vec2(600, 760))
+    hand.move(edit world, place)
+    expect hand.release(edit world)
+  }
+
+  expect newcomers(edit world).map(racks => racks.0) == [5]
+  expect snipped(world).is_empty()
+}
+
+test "a click on a rack starts the chosen job, and a drag to another sends an elephant" {
+  var world = World()
+  drag(edit world, vec2(412, 150), vec2(412, 152))
+  drag(edit world, vec2(1180, 180), vec2(100, 180))
+  started = newcomers(edit world)
+  expect started.size == 2 and started[0].0 == 2 and started[1] == (7, 0)
 }

@@ -65,8 +65,10 @@ pub fn stray_mouse(edit rng: Rng) -> Order {
   Order { from, to: other_rack(from, edit rng), size: mouse_size(edit rng) }
 }
 
-pub fn elephant_between(from: Rack, to: Rack) -> Order? {
-  if from == to { none } else { Order { from, to, size: 600 } }
+pub fn elephant_between(from: Rack, to: Rack) -> Order {
+  require from != to
+
+  Order { from, to, size: 600 }
 }
 
 fn mouse_size(edit rng: Rng) -> Size { rng.between(1, largest_mouse) }

@@ -2,32 +2,82 @@
 import browser
 import gpu
 import graphics
+import page
 import shading { Vec2, vec2 }
+import widgets/toasts
 import ./hand { Hand }
+import ./jobs { Job }
+import ./scene/marks
+import ./tree { Rack }
 import ./world { World }
 
 const step_seconds = 1.0 / 60.0
 
 var world = World()
 var pointer = Hand()
+var finger = 0
 var screen: HTMLCanvasElement? = none
 pub var has_gpu: Bool? = none
 
-pub fn show_on(canvas: HTMLCanvasElement) { @screen = canvas }
+pub live stage = @world.stage
+pub live chosen_job = @pointer.job
 
-// The place on the stage that an event on the canvas is about.
-fn place_of(event: PointerEvent) -> Vec2 {
-  vec2(F32(event.x / max(event.width, 1.0)), F32(event.y / max(event.height, 1.0)))
-    * @world.stage.size
+pub live carried_at = if @pointer.grip == :carrying {
+  @pointer.at.map(at => @stage.in_percent(at))
+} else {
+  none
 }
 
-pub fn press(event: PointerEvent) { @pointer.press(edit @world, place_of(event)) }
+pub fn show_on(canvas: HTMLCanvasElement) { @screen = canvas }
 
-pub fn move(event: PointerEvent) { @pointer.move(edit @world, place_of(event)) }
+// ## The pointer
 
-pub fn release() { @pointer.release() }
+// The canvas fills the window, so this works for an event on any element.
+fn place_of(event: PointerEvent) -> Vec2 {
+  window = page.rect("canvas") else return Vec2.zero()
+  vec2(F32(event.client_x), F32(event.client_y)) * (@stage.size.y / F32(max(window.height, 1.0)))
+}
+
+// Only the main button counts, and only the first finger.
+fn grabs(event: PointerEvent) -> Bool {
+  if event.button != 0 or @pointer.grip != :open { return false }
+  @finger = event.id
+  true
+}
+
+fn is_followed(event: PointerEvent) -> Bool { @pointer.grip == :open or event.id == @finger }
+
+pub fn pick_up(job: Job, event: PointerEvent) {
+  if grabs(event) { @pointer.pick_up(job, place_of(event)) }
+}
+
+pub fn press(event: PointerEvent) {
+  if grabs(event) { @pointer.press(edit @world, place_of(event)) }
+}
+
+pub fn move(event: PointerEvent) {
+  if is_followed(event) { @pointer.move(edit @world, place_of(event)) }
+}
+
+pub fn release(event: PointerEvent) {
+  if is_followed(event) and not @pointer.release(edit @world) { refuse() }
+}
 
 pub fn leave() { @pointer.leave() }
+
+// ## The controls
+
+pub fn choose(job: Job) { @pointer.job = job }
+
+pub fn run_job(rack: Rack) {
+  if not @world.run_job(@pointer.job, rack) { refuse() }
+}
+
+fn refuse() {
+  toasts.show("The tree is full. Let some transfers finish first.", kind: :warning)
+}
+
+// ## Running
 
 // A browser may take its GPU away, as after a long sleep, and then have none for a while.
 task find_gpu {
@@ -59,6 +109,6 @@ task play {
       unspent -= step_seconds
     }
 
-    @world.draw(canvas)
+    @world.draw(canvas, marks.of(@pointer, @world))
   }
 }

@@ -4,7 +4,7 @@ import browser
 import graphics { Frame, RenderPass }
 import shading { Camera2d, Vec2, transparent }
 import ./data_center { DataCenter }
-import ./jobs { Order }
+import ./jobs { Job, Order }
 import ./packets { Packet }
 import ./scene/animals { Animals }
 import ./scene/colors
@@ -15,9 +15,9 @@ import ./scene/grove { Grove }
 import ./scene/limbs
 import ./scene/owl { Owl }
 import ./scene/sky { Sky }
-import ./scene/sparks { Sparks }
+import ./scene/sparks { Sparks, Streak }
 import ./scene/stage { Stage }
-import ./tree { Cable }
+import ./tree { Cable, Rack }
 
 const beat_seconds: F32 = 0.8
 
@@ -56,6 +56,19 @@ pub fn World.new() -> World {
 }
 
 pub fn World.resize(edit self, window: Vec2) { @stage = Stage.fitting(window) }
+
+// These two return false if the tree is too crowded to take the work.
+pub fn World.run_job(edit self, job: Job, rack: Rack) -> Bool {
+  if not @center.run_job(job, rack) { return false }
+  @embers.burst(@stage.house(rack), colors.candle)
+  true
+}
+
+pub fn World.send_elephant(edit self, from: Rack, to: Rack) -> Bool {
+  if not @center.accept([jobs.elephant_between(from, to)]) { return false }
+  for rack in [from, to] { @embers.burst(@stage.house(rack), colors.candle) }
+  true
+}
 
 // `along` is how far up its branch the cable is snipped.
 pub fn World.snip(edit self, cable: Cable, along: F32) {
@@ -113,14 +126,17 @@ fn World.spill(edit self, packet: Packet) {
   )
 }
 
-pub fn World.draw(self, canvas: HTMLCanvasElement) {
-  var frame = Frame.new(canvas)
+// The shaders' clock starts again each hour, before an F32 gets too coarse for smooth motion.
+pub fn World.time(self) -> F32 { F32(@seconds % 3600.0) }
 
-  // The shaders' clock starts again each hour, before an F32 gets too coarse for smooth motion.
-  sky = Sky(@stage, F32(@seconds % 3600.0), @stage.size.y / F32(frame.height))
+// `marks` are drawn over everything else.
+pub fn World.draw(self, canvas: HTMLCanvasElement, marks: [Streak]) {
+  var frame = Frame.new(canvas)
+  sky = Sky(@stage, @time(), @stage.size.y / F32(frame.height))
   scene = frame.render_to_texture(frame.width, frame.height, transparent, (edit pass) => {
     pass.camera = Camera2d { top_left: Vec2.zero(), size: @stage.size }
     @draw_scene(edit pass, sky)
+    sparks.draw_streaks(edit pass, marks)
   })
 
   film.develop(frame, scene)

@@ -11,6 +11,9 @@ pub fn Stage.fitting(window: Vec2) -> Stage {
   Stage { size: vec2(aspect, 1) * max(800, 760 / aspect) }
 }
 
+// A place as CSS needs it, for a label.
+pub fn Stage.in_percent(self, at: Vec2) -> Vec2 { at / @size * 100 }
+
 pub fn Stage.ground(self) -> F32 { @size.y * 0.835 }
 
 // The width of the tree's crown.
@@ -26,6 +29,9 @@ pub fn Stage.rack(self, rack: Rack) -> Vec2 {
   place = pod_place(rack / 2) + (F32(rack % 2) - 0.5) * 0.225
   vec2(@across(place), @eaves(place))
 }
+
+// The middle of the house that stands on a rack's twigs.
+pub fn Stage.house(self, rack: Rack) -> Vec2 { @rack(rack) - vec2(0, 30) }
 
 pub fn Stage.fork(self, fork: Fork) -> Vec2 {
   place = pod_place(fork / 2) * 0.95 + (F32(fork % 2) - 0.5) * 0.13

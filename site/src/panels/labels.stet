@@ -1,0 +1,21 @@
+// Words that are laid over the picture. The pointer passes through them to the canvas.
+import shading { vec2 }
+import ../names
+import ../session
+import ../tree
+
+// These are buttons so that a job can be started from the keyboard.
+pub view RackLabels() {
+  for rack in 0..tree.rack_count {
+    at = session.stage.in_percent(session.stage.rack(rack) - vec2(0, 76))
+    <button
+      class="plain label rack"
+      aria-label="Run {session.chosen_job.title} on rack {names.of_rack(rack)}"
+      style.left="{at.x}%"
+      style.top="{at.y}%"
+      on.click={session.run_job(rack)}
+    >
+      {names.of_rack(rack)}
+    </button>
+  }
+}

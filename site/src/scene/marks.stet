@@ -1,0 +1,63 @@
+// Marks that show what the pointer is on, and where a thing that it holds can go.
+import math { pi, tau }
+import shading { Vec2, direction, fract, sin, vec2 }
+import ../hand { Hand }
+import ../tree
+import ../world { World }
+import ./branches { Branch, pieces }
+import ./colors
+import ./sparks { Streak }
+
+pub fn of(hand: Hand, world: World) -> List<Streak> {
+  on_target = match hand.target(world) {
+    some(:rack(rack)) => ring(world.stage.house(rack), 2.6, world.time())
+    some(:branch(cable, _)) => outline(world.grove.branches[cable])
+    none => []
+  }
+
+  on_target + match hand.grip {
+    :carrying => landing_places(world)
+    :linking(from) => landing_places(world) + arc(world.stage.house(from), hand.at, world.time())
+    :open | :slashing => []
+  }
+}
+
+fn landing_places(world: World) -> List<Streak> {
+  List
+    .filled_by(tree.rack_count, rack => ring(world.stage.house(rack), 1.4, world.time()))
+    .flat_map(dots => dots)
+}
+
+fn ring(center: Vec2, dot_radius: F32, time: F32) -> List<Streak> {
+  List.filled_by(
+    24,
+    k => Streak.dot(
+      center + direction(F32(k) / 24 * tau + time * 0.5) * 48,
+      dot_radius,
+      colors.candle * 2,
+    ),
+  )
+}
+
+// A line of dots that march from a rack to the pointer.
+fn arc(from: Vec2, pointer: Vec2?, time: F32) -> List<Streak> {
+  to = pointer else from
+  count = ((to - from).length() / 16).to_int_clamped(0, 200)
+  List.filled_by(count, k => {
+    along = (F32(k) + fract(time * 2)) / F32(count)
+    Streak.dot(
+      from.mix(to, along) - vec2(0, sin(along * pi) * F32(count) * 1.4),
+      2.6,
+      colors.candle * 2.5,
+    )
+  })
+}
+
+// A thin line along each side of a branch.
+fn outline(branch: Branch) -> List<Streak> {
+  List.filled_by(pieces * 2, k => {
+    (tail, head) = (branch.place(F32(k / 2) / pieces), branch.place(F32(k / 2 + 1) / pieces))
+    aside = (head - tail).normalize_or_zero().perpendicular() * (if k % 2 == 0 { 8 } else { -8 })
+    Streak { head: head + aside, tail: tail + aside, radius: 1, color: colors.candle * 0.8 }
+  })
+}
