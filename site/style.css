@@ -25,3 +25,25 @@ main { --glass: rgb(13 12 30 / 78%); --edge: rgb(255 226 176 / 16%); --candle: #
 
 .label { position: fixed; translate: -50% -50%; font-size: 12px; font-weight: 600; white-space: nowrap; pointer-events: none; }
 .rack { width: 20px; height: 20px; display: grid; place-items: center; line-height: 1; border-radius: 50%; color: var(--candle); background: #1a1226; }
+.tag { padding: 0 6px; font-size: 11px; line-height: 16px; border-radius: 8px; background: rgb(13 12 30 / 70%); }
+.tag.cramped { background: #b3261e; }
+
+.story { margin: 0; padding: 0; list-style: none; text-align: center; font-size: 13px; line-height: 19px; text-shadow: 0 0 4px black, 0 1px 2px black; }
+.story li { margin: 0; opacity: 0.75; animation: appear 0.5s; }
+.story li:last-child, .story .move { opacity: 1; }
+.story .move { color: #ffd35c; }
+@keyframes appear { from { opacity: 0; } }
+
+.panel { box-sizing: border-box; width: min(100%, 350px); border: 1px solid var(--edge); border-radius: 12px; background: var(--glass); font-size: 12px; overflow: hidden; pointer-events: auto; }
+.ledger { grid-column: 3; justify-self: end; }
+.ledger > div { max-height: 178px; border: 0; background: none; }
+.ledger table { min-width: 0; font-size: 12px; background: none; }
+.ledger tr { height: auto; background: none; }
+.ledger :is(th, td) { height: 21px; padding: 0 7px; border: 0; font-size: 12px; line-height: 21px; background: none; }
+.ledger th { height: 28px; background: #17142f; }
+.ledger .cramped { color: #ff7b6e; font-weight: 700; }
+.hue::before { content: "● "; }
+[data-trunk="jade"] { color: #35e89a; }
+[data-trunk="azure"] { color: #5cb9ff; }
+[data-trunk="violet"] { color: #c495ff; }
+[data-trunk="amber"] { color: #ffc233; }

@@ -2,7 +2,8 @@
 import browser
 import widgets/toasts
 import widgets/tooltips
-import ./panels/labels { RackLabels }
+import ./panels/labels { NameTags, RackLabels }
+import ./panels/ledger { Ledger, Story }
 import ./panels/tray { Carried, Tray }
 import ./session
 
@@ -29,6 +30,7 @@ view Page() {
 }
 
 view Overlay() {
+  <NameTags/>
   <header class="top">
     <hgroup>
       <h1>"Elephants in the Switch Tree"</h1>
@@ -36,7 +38,8 @@ view Overlay() {
     </hgroup>
   </header>
   <footer class="bottom">
-    <div class="middle"><Tray/></div>
+    <div class="middle"><Story/><Tray/></div>
+    <Ledger/>
   </footer>
   <RackLabels/>
   <Carried/>

@@ -188,3 +188,23 @@ test "jobs can be started from the keyboard, until the tree is full" {
   tab.press_in("Run Shuffle on rack C", "enter")
   expect tab.is_visible(refusal)
 }
+
+test "the notebook shows two cramped elephants, and then tells of the move" {
+  set_time_limit(4m)
+  tab = open_world()
+  expect tab.texts(css("tbody td:nth-child(-n+3)")) == [
+    "Kibo", "A → F", "violet", "Zuri", "B → D", "violet", "Amara", "H → C", "jade", "Tembo",
+    "E → G", "azure",
+  ]
+  expect tab.texts(css("tbody td:nth-child(5)")) == ["12", "12", "12", "12"]
+  expect tab.texts(css(".tag.cramped")) == ["Kibo", "Zuri"]
+
+  // Each tag is just over its elephant.
+  tag = tab.bounding_box(css(".tag", text: "Kibo"))
+  expect (tag.x + tag.width / 2.0 - 333.0).abs() < 15.0 and 370.0 < tag.y < 405.0
+
+  wait(4s)
+  expect tab.texts(css(".story .move"))
+    == ["The owl moved Zuri from violet to azure, which has room for 12 a beat."]
+  expect tab.count(css(".tag.cramped")) == 0
+}

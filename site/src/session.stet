@@ -28,6 +28,10 @@ pub live carried_at = if @pointer.grip == :carrying {
   none
 }
 
+pub live rows = @world.notebook.rows.values().sorted_by(row => row.id)
+pub live lines = @world.notebook.lines
+pub live name_tags = @world.name_tags()
+
 pub fn show_on(canvas: HTMLCanvasElement) { @screen = canvas }
 
 // ## The pointer

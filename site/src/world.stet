@@ -2,9 +2,11 @@
 // carries on if the browser takes that away for a while.
 import browser
 import graphics { Frame, RenderPass }
-import shading { Camera2d, Vec2, transparent }
-import ./data_center { DataCenter }
+import shading { Camera2d, Vec2, transparent, vec2 }
+import ./data_center { DataCenter, News }
 import ./jobs { Job, Order }
+import ./names
+import ./notebook { Notebook }
 import ./packets { Packet }
 import ./scene/animals { Animals }
 import ./scene/colors
@@ -24,6 +26,7 @@ const beat_seconds: F32 = 0.8
 // `phase` is how much of the current beat has passed.
 pub type World {
   pub center: DataCenter,
+  pub readonly notebook: Notebook = Notebook(),
   pub readonly stage: Stage = Stage {},
   pub readonly grove: Grove = Grove(),
   pub readonly animals: Animals = Animals(),
@@ -61,11 +64,13 @@ pub fn World.resize(edit self, window: Vec2) { @stage = Stage.fitting(window) }
 pub fn World.run_job(edit self, job: Job, rack: Rack) -> Bool {
   if not @center.run_job(job, rack) { return false }
   @embers.burst(@stage.house(rack), colors.candle)
+  @notebook.note_job(job, rack)
   true
 }
 
 pub fn World.send_elephant(edit self, from: Rack, to: Rack) -> Bool {
   if not @center.accept([jobs.elephant_between(from, to)]) { return false }
+  @notebook.write("A huge transfer set out from {names.of_rack(from)} to {names.of_rack(to)}.")
   for rack in [from, to] { @embers.burst(@stage.house(rack), colors.candle) }
   true
 }
@@ -110,10 +115,24 @@ fn World.quarry(self) -> Vec2? {
 
 fn World.beat(edit self) {
   news = @center.beat()
+  @celebrate(news)
   for packet in news.report.dropped { @spill(packet) }
+  @notebook.record(@center.network, news)
   @grove.weigh(@center.network)
   @sparks.follow(@center.network)
   @animals.follow(@center.network)
+}
+
+// Embers burst where a job starts, and where an elephant is spotted or arrives.
+fn World.celebrate(edit self, news: News) {
+  if news.found_job is some((_, rack)) { @embers.burst(@stage.house(rack), colors.candle) }
+  for id, animal in @animals.all {
+    if news.report.finished.has(id) and animal.is_elephant {
+      @embers.burst(@stage.house(animal.route.to), animal.figure.color)
+    } else if not animal.is_elephant and @center.network.transfers.get(id)?.is_elephant() == true {
+      @embers.burst(animal.figure.center(), animal.figure.color)
+    }
+  }
 }
 
 // A packet that meets a snipped cable falls from the tip of its stub.
@@ -124,6 +143,17 @@ fn World.spill(edit self, packet: Packet) {
     branch.hanging_place(branch.tip(is_upper), is_upper),
     colors.of_trunk(packet.route.trunk),
   )
+}
+
+// `at` is in percent of the window.
+pub data NameTag { key id: Int, name: Text, at: Vec2, is_cramped: Bool }
+
+pub fn World.name_tags(self) -> List<NameTag> {
+  @notebook.rows.values().filter_map(row => {
+    figure = try @animals.all.get(row.id)?.figure
+    at = @stage.in_percent(figure.center() - vec2(0, figure.size + 9))
+    NameTag { id: row.id, name: row.name, at, is_cramped: row.is_cramped }
+  })
 }
 
 // The shaders' clock starts again each hour, before an F32 gets too coarse for smooth motion.

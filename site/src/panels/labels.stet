@@ -19,3 +19,16 @@ pub view RackLabels() {
     </button>
   }
 }
+
+pub view NameTags() {
+  for tag in session.name_tags {
+    <span
+      class="label tag"
+      class.cramped={tag.is_cramped}
+      style.left="{tag.at.x}%"
+      style.top="{tag.at.y}%"
+    >
+      {tag.name}
+    </span>
+  }
+}

@@ -2,8 +2,6 @@
 import shading { Rgb, srgb }
 import ../tree { Trunk }
 
-pub const trunk_names: [Literal; 4] = ["jade", "azure", "violet", "amber"]
-
 const trunk_colors = [srgb(0x35e89a), srgb(0x3aaaff), srgb(0xb57aff), srgb(0xffc233)]
 
 pub const jam = srgb(0xff3324)

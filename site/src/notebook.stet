@@ -1,0 +1,104 @@
+// The owl's notebook. It names each elephant, keeps its figures, and tells what has happened.
+import fields
+import ./data_center { News }
+import ./demand { Elephant }
+import ./jobs { Job }
+import ./names
+import ./network { Network }
+import ./scheduler
+import ./tree { Rack }
+
+// Packets arrive in clumps, so a rate is the mean over this many beats.
+const rate_beats = 4
+const most_lines = 3
+
+// `total` is the running total. `wants` and `gets` are in packets per beat.
+pub data Row {
+  id: Int,
+  name: Text,
+  racks: Text = "",
+  trunk: Text = "",
+  total: Int = 0,
+  wants: Int = 0,
+  gets: Int = 0,
+  is_cramped: Bool = false,
+}
+
+pub Row is fields.Fields
+
+pub data Line { key number: Int, text: Text, is_move: Bool }
+
+// `arrivals` has what each elephant has delivered in each of the last few beats.
+pub type Notebook {
+  pub readonly rows: Map<Int, Row> = Map(),
+  pub readonly lines: List<Line> = [],
+  arrivals: Map<Int, List<Int>> = Map(),
+  named: Int = 0,
+}
+
+pub fn Notebook.new() -> Notebook { Notebook {} }
+
+pub fn Notebook.record(edit self, network: Network, news: News) {
+  if news.found_job is some((job, rack)) { @note_job(job, rack) }
+  for id, transfer in news.report.finished {
+    row = @rows.swap_remove(id) else continue
+    _ = @arrivals.swap_remove(id)
+    @write(
+      "{row.name} reached {names.of_rack(transfer.route.to)} with {transfer.received.size} of {transfer.size} packets."
+    )
+  }
+
+  herd = network.herd()
+  for one in herd {
+    @update(one, network, scheduler.is_cramped(one, herd, network.cables))
+  }
+
+  if news.move is some(move) { @note_move(move) }
+}
+
+pub fn Notebook.note_job(edit self, job: Job, rack: Rack) {
+  @write("{job.title} started on rack {names.of_rack(rack)}.")
+}
+
+fn Notebook.note_move(edit self, move: scheduler.Move) {
+  name = @rows.get(move.elephant.id)?.name else panic("an elephant has no row")
+  (from, to) = (names.of_trunk(move.elephant.route.trunk), names.of_trunk(move.to))
+  @write(
+    "The owl moved {name} from {from} to {to}, which has room for {move.elephant.demand} a beat.",
+    is_move: true,
+  )
+}
+
+fn Notebook.update(edit self, one: Elephant, network: Network, is_cramped: Bool) {
+  name = @rows.get(one.id)?.name else @christen(one)
+  edit recent = @arrivals.get_or_insert(one.id, [])
+  recent.push(network.packets.count(packet => packet.transfer == one.id and packet.has_arrived()))
+  if recent.size > rate_beats { _ = recent.remove(0) }
+
+  @rows[one.id] = Row {
+    id: one.id,
+    name,
+    racks: names.of_route(one.route),
+    trunk: names.of_trunk(one.route.trunk),
+    total: network.transfers.get(one.id)?.running_total() else panic("an elephant has no transfer"),
+    wants: one.demand,
+    gets: (recent.sum() + recent.size / 2) / recent.size,
+    is_cramped,
+  }
+}
+
+// Takes the next name that isn't in use.
+fn Notebook.christen(edit self, one: Elephant) -> Text {
+  loop {
+    name = names.for_elephants[@named % names.for_elephants.size]
+    @named += 1
+    if @rows.any((_, row) => row.name == name) { continue }
+    @write("The owl spotted {name}, an elephant going {names.of_route(one.route)}.")
+    return name
+  }
+}
+
+pub fn Notebook.write(edit self, text: Str, is_move: Bool = false) {
+  @lines.push(Line { number: (@lines.last()?.number else 0) + 1, text, is_move })
+  if @lines.size > most_lines { _ = @lines.remove(0) }
+}

@@ -1,0 +1,51 @@
+import ./tree { Route }
+
+data Study { network: Network = Network(), notebook: Notebook = Notebook() }
+
+fn Study.run_for(edit self, beats: Int, reschedules: Bool = false) {
+  for _ in 0..beats {
+    report = @network.beat()
+    move = if reschedules { @network.reschedule() } else { none }
+    @notebook.record(@network, News { report, move, found_job: none })
+  }
+}
+
+fn Study.story(self) -> List<Text> { @notebook.lines.map(line => line.text) }
+
+fn Study.figures(self) -> List<(Text, Int, Int, Bool)> {
+  @notebook.rows.map((_, row) => (row.name, row.wants, row.gets, row.is_cramped))
+}
+
+test "it tells of two elephants that collide and are moved apart, and says nothing of a mouse" {
+  var study = Study {}
+  for from in 0..2 {
+    _ = study.network.start(Route { from, to: 4 + from, trunk: 3 }, 400)
+  }
+
+  _ = study.network.start(Route { from: 6, to: 2, trunk: 0 }, 40)
+  study.run_for(30)
+  expect study.figures() == [("Tembo", 12, 6, true), ("Amara", 12, 6, true)]
+
+  study.run_for(14, reschedules: true)
+  expect study.figures() == [("Tembo", 12, 12, false), ("Amara", 12, 12, false)]
+  expect study.story() == [
+    "The owl spotted Tembo, an elephant going A → E.",
+    "The owl spotted Amara, an elephant going B → F.",
+    "The owl moved Amara from amber to jade, which has room for 12 a beat.",
+  ]
+
+  study.run_for(20)
+  expect study.figures().is_empty() and study.notebook.arrivals.is_empty()
+  expect study.story().has("Tembo reached E with 400 of 400 packets.")
+}
+
+test "a name isn't given again while its elephant is still on the tree" {
+  var study = Study {}
+  _ = study.network.start(Route { from: 0, to: 2, trunk: 0 }, 9000)
+  for _ in 0..25 {
+    _ = study.network.start(Route { from: 4, to: 6, trunk: 0 }, 80)
+    study.run_for(9)
+    expect study.figures().size == 2 and study.figures()[1].0 != "Tembo"
+    study.run_for(4)
+  }
+}

@@ -1,0 +1,39 @@
+// The owl's notebook: its table of elephants, and its latest remarks.
+import extra/data_table { column }
+import ../session
+import ../transfers { threshold }
+
+pub view Ledger() {
+  live columns = [
+    column("name", "Elephant", sortable: false, width: 70),
+    column("racks", "Racks", sortable: false),
+    column("trunk", "Trunk", sortable: false, width: 66),
+    column("total", "Total", sortable: false),
+    column("wants", "Wants", sortable: false),
+    column("gets", "Gets", sortable: false),
+  ]
+  live table = data_table.table(session.rows, row => "{row.id}", @columns, is_paged: false)
+
+  <section class="panel ledger">
+    <data_table.Table
+      table={@table}
+      label="Elephants"
+      empty="No transfer has passed {threshold} packets."
+      cards={false}
+    >
+      view cell(row, field) {
+        match field {
+          "trunk" => <span class="hue" data-trunk={row.trunk}>{row.trunk}</span>
+          "gets" => <span class.cramped={row.is_cramped}>"{row.gets}"</span>
+          else => "{@table.cell_text(row, field)}"
+        }
+      }
+    </data_table.Table>
+  </section>
+}
+
+pub view Story() {
+  <ol class="story">
+    for line in session.lines { <li class.move={line.is_move}>{line.text}</li> }
+  </ol>
+}
