@@ -47,3 +47,7 @@ main { --glass: rgb(13 12 30 / 78%); --edge: rgb(255 226 176 / 16%); --candle: #
 [data-trunk="azure"] { color: #5cb9ff; }
 [data-trunk="violet"] { color: #c495ff; }
 [data-trunk="amber"] { color: #ffc233; }
+
+.controls { display: flex; align-items: center; gap: 4px; padding: 3px 4px 3px 12px; border: 1px solid var(--edge); border-radius: 12px; background: var(--glass); font-size: 13px; pointer-events: auto; }
+.controls label { display: flex; align-items: center; gap: 6px; margin-right: 10px; font-size: 13px; white-space: nowrap; }
+.controls select { width: auto; font-size: 13px; background-color: #17142f; border-color: var(--edge); }

@@ -1,14 +1,23 @@
 // The page: a canvas that fills the window, with the controls laid over it.
 import browser
+import widgets/shortcuts
 import widgets/toasts
 import widgets/tooltips
+import ./panels/controls { Controls }
 import ./panels/labels { NameTags, RackLabels }
 import ./panels/ledger { Ledger, Story }
 import ./panels/tray { Carried, Tray }
 import ./session
 
 view Page() {
-  <main class="dark">
+  var keys = shortcuts.Listener()
+
+  <main
+    class="dark"
+    on.keydown={
+      if @keys.press(event, controls.commands) is some(command) { controls.perform(command) }
+    }
+  >
     <canvas
       role="img"
       aria-label="A glowing tree with four trunks and eight racks, where mice and elephants cross the branches."
@@ -36,6 +45,7 @@ view Overlay() {
       <h1>"Elephants in the Switch Tree"</h1>
       <p>"Drag a job onto a rack. Click or swipe a branch to snip it."</p>
     </hgroup>
+    <Controls/>
   </header>
   <footer class="bottom">
     <div class="middle"><Story/><Tray/></div>

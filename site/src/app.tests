@@ -208,3 +208,48 @@ test "the notebook shows two cramped elephants, and then tells of the move" {
     == ["The owl moved Zuri from violet to azure, which has room for 12 a beat."]
   expect tab.count(css(".tag.cramped")) == 0
 }
+
+fn totals(tab: BrowserTab) -> List<Text> { tab.texts(css("tbody td:nth-child(4)")) }
+
+test "the jam lasts while the owl sleeps, and a pause holds the totals still" {
+  set_time_limit(4m)
+  tab = open_world()
+  eye = vec2(650, 43)
+  expect color(tab, eye).r > color(tab, eye).b + 60
+  tab.click("Owl")
+  wait(8s)
+  look(tab)
+  expect tab.texts(css(".tag.cramped")) == ["Kibo", "Zuri"]
+  expect color(tab, eye).r < color(tab, eye).b + 60
+
+  tab.click("Pause")
+  paused = totals(tab)
+  wait(2s)
+  expect totals(tab) == paused
+
+  tab.press("p")
+  tab.press("o")
+  tab.type("Speed", "Fast")
+  wait(2s)
+  expect totals(tab) != paused and tab.count(css(".story .move")) == 1
+}
+
+test "with no background work, the tree empties" {
+  set_time_limit(4m)
+  tab = open_world()
+  tab.click("Background work")
+  tab.type("Speed", "Fast")
+  wait(22s)
+  expect tab.is_visible("No transfer has passed 40 packets.")
+}
+
+test "the world carries on where it was after the GPU is lost" {
+  set_time_limit(4m)
+  tab = open_world()
+  before = totals(tab)
+  tab.click("Pause")
+  tab.lose_gpu()
+  wait(9s)
+  look(tab)
+  expect totals(tab) == before and is_jade(color(tab, vec2(367, 560)))
+}

@@ -7,6 +7,7 @@ import shading { Vec2, vec2 }
 import widgets/toasts
 import ./hand { Hand }
 import ./jobs { Job }
+import ./pace { Pace }
 import ./scene/marks
 import ./tree { Rack }
 import ./world { World }
@@ -28,6 +29,10 @@ pub live carried_at = if @pointer.grip == :carrying {
   none
 }
 
+pub live speed = @world.speed
+pub live is_paused = @world.is_paused
+pub live is_scheduling = @world.center.is_scheduling
+pub live finds_work = @world.center.finds_work
 pub live rows = @world.notebook.rows.values().sorted_by(row => row.id)
 pub live lines = @world.notebook.lines
 pub live name_tags = @world.name_tags()
@@ -75,6 +80,22 @@ pub fn choose(job: Job) { @pointer.job = job }
 
 pub fn run_job(rack: Rack) {
   if not @world.run_job(@pointer.job, rack) { refuse() }
+}
+
+pub fn set_speed(chosen: Pace) { @world.speed = chosen }
+
+pub fn toggle_pause() { @world.is_paused = not @world.is_paused }
+
+pub fn toggle_owl() {
+  @world.center.is_scheduling = not @world.center.is_scheduling
+}
+
+pub fn toggle_work() { @world.center.finds_work = not @world.center.finds_work }
+
+pub fn snip_busiest() { @world.snip_busiest() }
+
+pub fn mend_all() {
+  for cable in 0..tree.cable_count { @world.mend(cable) }
 }
 
 fn refuse() {

@@ -7,6 +7,7 @@ import ./data_center { DataCenter, News }
 import ./jobs { Job, Order }
 import ./names
 import ./notebook { Notebook }
+import ./pace { Pace }
 import ./packets { Packet }
 import ./scene/animals { Animals }
 import ./scene/colors
@@ -21,11 +22,11 @@ import ./scene/sparks { Sparks, Streak }
 import ./scene/stage { Stage }
 import ./tree { Cable, Rack }
 
-const beat_seconds: F32 = 0.8
-
 // `phase` is how much of the current beat has passed.
 pub type World {
   pub center: DataCenter,
+  pub speed: Pace = :usual,
+  pub is_paused: Bool = false,
   pub readonly notebook: Notebook = Notebook(),
   pub readonly stage: Stage = Stage {},
   pub readonly grove: Grove = Grove(),
@@ -86,14 +87,21 @@ pub fn World.snip(edit self, cable: Cable, along: F32) {
   }
 }
 
+pub fn World.snip_busiest(edit self) {
+  whole = @grove.branches.filter(branch => not branch.is_cut())
+  busiest = whole.max_by(branch => branch.shown.load + branch.shown.jam) else return
+  @snip(busiest.cable, 0.5)
+}
+
 pub fn World.mend(edit self, cable: Cable) {
   @center.mend(cable)
   @grove.weigh(@center.network)
 }
 
+// A pause stops the beats, but the leaves and the branches go on moving.
 pub fn World.step(edit self, seconds: F32) {
   @seconds += seconds
-  beats = seconds / beat_seconds
+  beats = if @is_paused { F32(0) } else { seconds * @speed.beats_per_second }
   @sparks.step(beats)
   @phase += beats
   if @phase >= 1 {

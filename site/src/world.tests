@@ -47,3 +47,22 @@ test "with every cable snipped nothing moves, and it all starts again once they'
   expect world.center.network.packets.count(packet => packet.is_moving) > 100
   expect world.grove.branches.all(branch => branch.shown.gap < 0.001)
 }
+
+fn total_after(seconds: Int, speed: Pace, is_paused: Bool = false) -> Int {
+  var world = World { ..World(), speed, is_paused }
+  run_for(edit world, seconds)
+  world.notebook.rows.get(2)?.total else panic("the elephant has gone")
+}
+
+test "a pause stops the packets, and the speeds run them slower or faster" {
+  start = total_after(0, :usual)
+  expect total_after(8, :fast, is_paused: true) == start
+  gains = Pace.all.map(speed => total_after(8, speed) - start)
+  expect 0 < gains[0] * 2 < gains[1] and gains[1] * 2 < gains[2]
+}
+
+test "the busiest cable is the jammed one" {
+  var world = World()
+  world.snip_busiest()
+  expect world.center.network.cables.regrowth.find_where(beats => beats > 0) == crowded
+}

@@ -1,0 +1,55 @@
+// The buttons and keys that change how the world runs.
+import icons { Icon }
+import widgets/shortcuts { Command }
+import ../pace { Pace }
+import ../session
+
+pub type Action = pause | owl | work | snip | mend
+
+pub const commands = [
+  Command { id: Action.pause, label: "Pause or play", keys: "p" },
+  Command { id: Action.owl, label: "Send the owl to sleep, or wake it", keys: "o" },
+  Command { id: Action.work, label: "Stop or start the background work", keys: "b" },
+  Command { id: Action.snip, label: "Snip the busiest cable", keys: "s" },
+  Command { id: Action.mend, label: "Mend every cable", keys: "m" },
+]
+
+pub fn perform(command: Action) {
+  match command {
+    :pause => session.toggle_pause()
+    :owl => session.toggle_owl()
+    :work => session.toggle_work()
+    :snip => session.snip_busiest()
+    :mend => session.mend_all()
+  }
+}
+
+pub view Controls() {
+  <div class="controls">
+    <label data-tip="The owl is the scheduler. Switch it off, and see the jams last.">
+      <input
+        type="checkbox"
+        role="switch"
+        checked={session.is_scheduling}
+        on.change={perform(:owl)}
+      />
+      "Owl"
+    </label>
+    <label data-tip="The racks find jobs of their own. Switch it off for a quiet tree.">
+      <input type="checkbox" role="switch" checked={session.finds_work} on.change={perform(:work)}/>
+      "Background work"
+    </label>
+    <select aria-label="Speed" value={session.speed} on.change={session.set_speed(value)}>
+      for choice in Pace.all {
+        <option value={choice.name}>{choice.label}</option>
+      }
+    </select>
+    <button
+      class="icon ghost"
+      aria-label={if session.is_paused { "Play" } else { "Pause" }}
+      on.click={perform(:pause)}
+    >
+      <Icon name={if session.is_paused { icons.play } else { icons.pause }}/>
+    </button>
+  </div>
+}
