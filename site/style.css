@@ -51,3 +51,11 @@ main { --glass: rgb(13 12 30 / 78%); --edge: rgb(255 226 176 / 16%); --candle: #
 .controls { display: flex; align-items: center; gap: 4px; padding: 3px 4px 3px 12px; border: 1px solid var(--edge); border-radius: 12px; background: var(--glass); font-size: 13px; pointer-events: auto; }
 .controls label { display: flex; align-items: center; gap: 6px; margin-right: 10px; font-size: 13px; white-space: nowrap; }
 .controls select { width: auto; font-size: 13px; background-color: #17142f; border-color: var(--edge); }
+
+.chart { padding: 8px 12px; }
+.chart p { margin: 0; }
+.chart svg { display: block; width: 100%; height: 54px; margin: 4px 0; }
+.chart .got { color: #6fe6c3; fill: #227a6c; }
+.chart .wanted { color: #ff8f82; fill: #d9473b; }
+.chart line { stroke: #ffd35c; stroke-dasharray: 2 3; vector-effect: non-scaling-stroke; }
+.owl-status { color: #ffd35c; }

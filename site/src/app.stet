@@ -3,6 +3,7 @@ import browser
 import widgets/shortcuts
 import widgets/toasts
 import widgets/tooltips
+import ./panels/chart { Chart }
 import ./panels/controls { Controls }
 import ./panels/labels { NameTags, RackLabels }
 import ./panels/ledger { Ledger, Story }
@@ -48,6 +49,7 @@ view Overlay() {
     <Controls/>
   </header>
   <footer class="bottom">
+    <Chart/>
     <div class="middle"><Story/><Tray/></div>
     <Ledger/>
   </footer>

@@ -199,14 +199,20 @@ test "the notebook shows two cramped elephants, and then tells of the move" {
   expect tab.texts(css("tbody td:nth-child(5)")) == ["12", "12", "12", "12"]
   expect tab.texts(css(".tag.cramped")) == ["Kibo", "Zuri"]
 
+  gets = tab.texts(css("tbody td:nth-child(6)")).sum(text => text.to_int() else 0)
+  expect 30 < gets <= 36 and tab.is_visible("Elephants get {gets} of the 48 they want each beat")
+  expect tab.count(css(".chart line")) == 0
+
   // Each tag is just over its elephant.
   tag = tab.bounding_box(css(".tag", text: "Kibo"))
   expect (tag.x + tag.width / 2.0 - 333.0).abs() < 15.0 and 370.0 < tag.y < 405.0
 
-  wait(4s)
+  wait(1s)
+  expect tab.is_visible("The owl has its eye on Zuri.")
+  wait(3s)
   expect tab.texts(css(".story .move"))
     == ["The owl moved Zuri from violet to azure, which has room for 12 a beat."]
-  expect tab.count(css(".tag.cramped")) == 0
+  expect tab.count(css(".tag.cramped")) == 0 and tab.count(css(".chart line")) == 1
 }
 
 fn totals(tab: BrowserTab) -> List<Text> { tab.texts(css("tbody td:nth-child(4)")) }
@@ -220,6 +226,7 @@ test "the jam lasts while the owl sleeps, and a pause holds the totals still" {
   wait(8s)
   look(tab)
   expect tab.texts(css(".tag.cramped")) == ["Kibo", "Zuri"]
+  expect tab.is_visible("The owl is asleep.")
   expect color(tab, eye).r < color(tab, eye).b + 60
 
   tab.click("Pause")

@@ -12,7 +12,8 @@ import ./tree { Rack }
 const rate_beats = 4
 const most_lines = 3
 
-// `total` is the running total. `wants` and `gets` are in packets per beat.
+// `total` is the running total. `wants` and `gets` are in packets per beat. A cramped elephant is
+// stuck if no trunk has room for it.
 pub data Row {
   id: Int,
   name: Text,
@@ -22,6 +23,7 @@ pub data Row {
   wants: Int = 0,
   gets: Int = 0,
   is_cramped: Bool = false,
+  is_stuck: Bool = false,
 }
 
 pub Row is fields.Fields
@@ -49,9 +51,7 @@ pub fn Notebook.record(edit self, network: Network, news: News) {
   }
 
   herd = network.herd()
-  for one in herd {
-    @update(one, network, scheduler.is_cramped(one, herd, network.cables))
-  }
+  for one in herd { @update(one, herd, network) }
 
   if news.move is some(move) { @note_move(move) }
 }
@@ -69,12 +69,13 @@ fn Notebook.note_move(edit self, move: scheduler.Move) {
   )
 }
 
-fn Notebook.update(edit self, one: Elephant, network: Network, is_cramped: Bool) {
+fn Notebook.update(edit self, one: Elephant, herd: [Elephant], network: Network) {
   name = @rows.get(one.id)?.name else @christen(one)
   edit recent = @arrivals.get_or_insert(one.id, [])
   recent.push(network.packets.count(packet => packet.transfer == one.id and packet.has_arrived()))
   if recent.size > rate_beats { _ = recent.remove(0) }
 
+  is_cramped = scheduler.is_cramped(one, herd, network.cables)
   @rows[one.id] = Row {
     id: one.id,
     name,
@@ -84,6 +85,7 @@ fn Notebook.update(edit self, one: Elephant, network: Network, is_cramped: Bool)
     wants: one.demand,
     gets: (recent.sum() + recent.size / 2) / recent.size,
     is_cramped,
+    is_stuck: is_cramped and scheduler.best_trunk(one, herd, network.cables) is none,
   }
 }
 

@@ -49,3 +49,13 @@ test "a name isn't given again while its elephant is still on the tree" {
     study.run_for(4)
   }
 }
+
+test "three elephants can't all have two thirds of a rack's two cables" {
+  var study = Study {}
+  for to in [2, 4, 6] {
+    _ = study.network.start(Route { from: 0, to, trunk: 0 }, 900)
+  }
+
+  study.run_for(30, reschedules: true)
+  expect study.notebook.rows.count((_, row) => row.is_stuck and row.wants == 8) == 2
+}

@@ -46,7 +46,7 @@ pub fn is_cramped(one: Elephant, herd: [Elephant], cables: Cables) -> Bool {
 }
 
 // The emptiest of the trunks that have room for this elephant.
-fn best_trunk(one: Elephant, herd: [Elephant], cables: Cables) -> Trunk? {
+pub fn best_trunk(one: Elephant, herd: [Elephant], cables: Cables) -> Trunk? {
   claim if result is some(trunk) {
     fits(one, one.route.by_way_of(trunk), herd, cables)
   } else {

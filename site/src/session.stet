@@ -6,6 +6,7 @@ import page
 import shading { Vec2, vec2 }
 import widgets/toasts
 import ./hand { Hand }
+import ./history
 import ./jobs { Job }
 import ./pace { Pace }
 import ./scene/marks
@@ -35,6 +36,8 @@ pub live is_scheduling = @world.center.is_scheduling
 pub live finds_work = @world.center.finds_work
 pub live rows = @world.notebook.rows.values().sorted_by(row => row.id)
 pub live lines = @world.notebook.lines
+pub live samples = @world.history.samples
+pub live owl_status = history.owl_status(@world.center, @rows)
 pub live name_tags = @world.name_tags()
 
 pub fn show_on(canvas: HTMLCanvasElement) { @screen = canvas }

@@ -4,6 +4,7 @@ import browser
 import graphics { Frame, RenderPass }
 import shading { Camera2d, Vec2, transparent, vec2 }
 import ./data_center { DataCenter, News }
+import ./history { History }
 import ./jobs { Job, Order }
 import ./names
 import ./notebook { Notebook }
@@ -28,6 +29,7 @@ pub type World {
   pub speed: Pace = :usual,
   pub is_paused: Bool = false,
   pub readonly notebook: Notebook = Notebook(),
+  pub readonly history: History = History(),
   pub readonly stage: Stage = Stage {},
   pub readonly grove: Grove = Grove(),
   pub readonly animals: Animals = Animals(),
@@ -126,6 +128,7 @@ fn World.beat(edit self) {
   @celebrate(news)
   for packet in news.report.dropped { @spill(packet) }
   @notebook.record(@center.network, news)
+  @history.record(@notebook.rows.values(), news.move is not none)
   @grove.weigh(@center.network)
   @sparks.follow(@center.network)
   @animals.follow(@center.network)
