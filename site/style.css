@@ -59,3 +59,9 @@ main { --glass: rgb(13 12 30 / 78%); --edge: rgb(255 226 176 / 16%); --candle: #
 .chart .wanted { color: #ff8f82; fill: #d9473b; }
 .chart line { stroke: #ffd35c; stroke-dasharray: 2 3; vector-effect: non-scaling-stroke; }
 .owl-status { color: #ffd35c; }
+
+canvas { cursor: crosshair; }
+canvas.pointing { cursor: pointer; }
+.tip { width: 100%; padding: 5px 10px; text-align: center; font-size: 13px; line-height: 18px; pointer-events: none; }
+.tip p { margin: 0; }
+.tip .hint { color: #ffd35c; }

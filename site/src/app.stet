@@ -22,6 +22,7 @@ view Page() {
     <canvas
       role="img"
       aria-label="A glowing tree with four trunks and eight racks, where mice and elephants cross the branches."
+      class.pointing={session.tip is not none}
       on.mount={session.show_on(element)}
       on.pointerdown={session.press(event)}
       on.pointermove={session.move(event)}

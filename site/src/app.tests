@@ -260,3 +260,19 @@ test "the world carries on where it was after the GPU is lost" {
   look(tab)
   expect totals(tab) == before and is_jade(color(tab, vec2(367, 560)))
 }
+
+test "pointing at an elephant tells of it, and outlines its path" {
+  set_time_limit(4m)
+  tab = open_world()
+  twin = twin_after(4)
+  last_twig = twin.grove.branches[tree.twig(5, 2)]
+  beside_it = last_twig.place(0.525)
+    + (last_twig.place(0.55) - last_twig.place(0.5)).normalize_or_zero().perpendicular() * 8
+  before = brightness(color(tab, beside_it))
+
+  tab.point_at(css("canvas"), 335.0, 430.0)
+  look(tab)
+  expect tab.texts(css(".tip b")) == ["Kibo, A → F by violet"]
+  expect tab.has_text(css(".tip"), "It could use 12 a beat")
+  expect brightness(color(tab, beside_it)) > before + 120
+}

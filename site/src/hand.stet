@@ -8,7 +8,7 @@ import ./world { World }
 const branch_reach: F32 = 13
 const rack_reach: F32 = 44
 
-pub type Target = rack(Rack) | branch(cable: Cable, along: F32)
+pub type Target = rack(Rack) | elephant(id: Int) | branch(cable: Cable, along: F32)
 
 // Slashing snips every branch that's crossed. Linking draws a line out from a rack, to send an
 // elephant along.
@@ -33,6 +33,12 @@ pub fn Hand.target(self, world: World) -> Target? {
   }
 
   if is_placing { return none }
+  for id, animal in world.animals.all {
+    if animal.is_elephant and (animal.figure.center() - at).length() < animal.figure.size {
+      return :elephant(id)
+    }
+  }
+
   nearest = try world.grove.branches.min_by(branch => branch.distance(at))
   if nearest.distance(at) < branch_reach {
     :branch(nearest.cable, nearest.nearest(at))
@@ -49,6 +55,7 @@ pub fn Hand.press(edit self, edit world: World, at: Vec2) {
     some(:rack(rack)) => @grip = :linking(rack)
     some(:branch(cable, _)) if world.center.network.cables.is_cut(cable) => world.mend(cable)
     some(:branch(cable, along)) => world.snip(cable, along)
+    some(:elephant(_)) => {}
     none => @grip = :slashing
   }
 }

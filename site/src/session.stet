@@ -10,6 +10,7 @@ import ./history
 import ./jobs { Job }
 import ./pace { Pace }
 import ./scene/marks
+import ./tips
 import ./tree { Rack }
 import ./world { World }
 
@@ -24,12 +25,9 @@ pub var has_gpu: Bool? = none
 pub live stage = @world.stage
 pub live chosen_job = @pointer.job
 
-pub live carried_at = if @pointer.grip == :carrying {
-  @pointer.at.map(at => @stage.in_percent(at))
-} else {
-  none
-}
-
+pub live pointer_at = @pointer.at.map(at => @stage.in_percent(at))
+pub live is_carrying = @pointer.grip == :carrying
+pub live tip = tips.of(@pointer, @world)
 pub live speed = @world.speed
 pub live is_paused = @world.is_paused
 pub live is_scheduling = @world.center.is_scheduling

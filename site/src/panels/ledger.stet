@@ -32,7 +32,17 @@ pub view Ledger() {
   </section>
 }
 
+// A tip takes the story's place, where it can't cover the thing that it's about.
 pub view Story() {
+  if session.tip is some(tip) {
+    <aside class="panel tip">
+      <b>{tip.title}</b>
+      <p>{tip.facts}</p>
+      <p class="hint">{tip.hint}</p>
+    </aside>
+    return
+  }
+
   <ol class="story">
     for line in session.lines { <li class.move={line.is_move}>{line.text}</li> }
   </ol>

@@ -25,7 +25,9 @@ pub view Tray() {
 
 // The card that follows the pointer.
 pub view Carried() {
-  at = session.carried_at else return
+  if not session.is_carrying { return }
+
+  at = session.pointer_at else return
 
   <div class="job carried" style.left="{at.x}%" style.top="{at.y}%">
     <JobIcon job={session.chosen_job}/>

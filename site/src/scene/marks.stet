@@ -12,6 +12,7 @@ pub fn of(hand: Hand, world: World) -> List<Streak> {
   on_target = match hand.target(world) {
     some(:rack(rack)) => ring(world.stage.house(rack), 2.6, world.time())
     some(:branch(cable, _)) => outline(world.grove.branches[cable])
+    some(:elephant(id)) => path_of(id, world)
     none => []
   }
 
@@ -51,6 +52,11 @@ fn arc(from: Vec2, pointer: Vec2?, time: F32) -> List<Streak> {
       colors.candle * 2.5,
     )
   })
+}
+
+fn path_of(id: Int, world: World) -> List<Streak> {
+  route = world.animals.all.get(id)?.route else return []
+  world.grove.branches.filter(branch => route.crosses(branch.cable)).flat_map(outline)
 }
 
 // A thin line along each side of a branch.

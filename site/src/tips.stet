@@ -1,0 +1,72 @@
+// What the page says about the thing under the pointer.
+import ./cables { capacity }
+import ./hand { Hand, Target }
+import ./names
+import ./network { Network }
+import ./notebook { Row }
+import ./packets
+import ./tree { Cable, Rack, twig_count }
+import ./world { World }
+
+pub data Tip { title: Text, facts: Text, hint: Text = "" }
+
+pub fn of(hand: Hand, world: World) -> Tip? {
+  if hand.grip != :open { return none }
+  match try hand.target(world) {
+    :rack(rack) => about_rack(rack, world.center.network, hand.job.title)
+    :branch(cable, _) => about_cable(cable, world.center.network)
+    :elephant(id) => about_elephant(try world.notebook.rows.get(id))
+  }
+}
+
+fn about_rack(rack: Rack, network: Network, job: Str) -> Tip {
+  sending = network.transfers.count((_, transfer) => transfer.route.from == rack)
+  receiving = network.transfers.count((_, transfer) => transfer.route.to == rack)
+  Tip {
+    title: "Rack {names.of_rack(rack)}",
+    facts: "Sending {sending.with_noun("transfer", "transfers")} and receiving {receiving}.",
+    hint: "Click to run {job} here, or drag to another rack to send an elephant.",
+  }
+}
+
+fn about_cable(cable: Cable, network: Network) -> Tip {
+  title = name_of(cable)
+  if network.cables.is_cut(cable) {
+    beats = network.cables.regrowth[cable].with_noun("beat", "beats")
+    return Tip { title, facts: "Snipped. It grows back in {beats}.", hint: "Click to mend it now." }
+  }
+
+  (load, queue) = (packets.load(network.packets, cable), packets.queue(network.packets, cable))
+  Tip {
+    title,
+    facts: "Carrying {load} of {capacity} packets, with {queue} waiting.",
+    hint: "Click to snip it.",
+  }
+}
+
+fn name_of(cable: Cable) -> Text {
+  if cable < twig_count {
+    return "Rack {names.of_rack(cable / 2)}'s twig to the {if cable % 2 == 0 { "left" } else { "right" }} fork"
+  }
+
+  first_rack = (cable - twig_count) / 4 * 2
+  "The {names.of_trunk(cable % 4)} bough to {names.of_rack(first_rack)} and {names.of_rack(first_rack + 1)}"
+}
+
+fn about_elephant(row: Row) -> Tip {
+  hint = if row.is_stuck {
+    "No trunk has room for it, so it has to stay."
+  } else if row.is_cramped {
+    "It's short of room, and another trunk has enough."
+  } else if row.wants == 0 {
+    "One of its racks is cut off."
+  } else {
+    "Its path has room for it."
+  }
+
+  Tip {
+    title: "{row.name}, {row.racks} by {row.trunk}",
+    facts: "{row.total} packets so far. It could use {row.wants} a beat, and gets {row.gets}.",
+    hint,
+  }
+}

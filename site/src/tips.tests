@@ -1,0 +1,29 @@
+import shading { vec2 }
+
+fn tip_at(edit world: World, x: F32, y: F32) -> Tip? {
+  var pointer = Hand()
+  pointer.move(edit world, vec2(x, y))
+  of(pointer, world)
+}
+
+test "each kind of thing has its own tip, and the sky has none" {
+  var world = World()
+  expect tip_at(edit world, 60, 450) is none
+  expect tip_at(edit world, 1040, 170)?.title == "Rack G"
+  expect tip_at(edit world, 1037, 270)?.title == "Rack G's twig to the left fork"
+  expect tip_at(edit world, 660, 546)?.title == "The violet bough to A and B"
+  expect tip_at(edit world, 333, 428)?.title == "Kibo, A → F by violet"
+  expect tip_at(edit world, 333, 428)?.hint == "It's short of room, and another trunk has enough."
+}
+
+test "the tips count transfers, packets and beats" {
+  var network = Network()
+  for from in 0..2 { _ = network.start(tree.Route { from, to: 4, trunk: 2 }, 900) }
+  for _ in 0..20 { _ = network.beat() }
+  expect about_rack(4, network, "Search").facts == "Sending 0 transfers and receiving 2."
+  expect about_cable(tree.bough(0, 2), network).facts
+    == "Carrying 12 of 12 packets, with 48 waiting."
+  network.snip(5)
+  _ = network.beat()
+  expect about_cable(5, network).facts == "Snipped. It grows back in 39 beats."
+}
