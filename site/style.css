@@ -14,7 +14,7 @@ main { --glass: rgb(13 12 30 / 78%); --edge: rgb(255 226 176 / 16%); --candle: #
 .bottom { bottom: 0; display: grid; grid-template-columns: 1fr minmax(0, 500px) 1fr; align-items: end; gap: 14px; }
 .middle { grid-column: 2; display: grid; gap: 10px; }
 .top h1 { margin: 0; font: 500 24px/1.2 Georgia, "Times New Roman", serif; color: var(--candle); }
-.top p { margin: 2px 0 0; font-size: 13px; color: #bdb6e2; }
+.top hgroup p { margin: 2px 0 0; font-size: 13px; color: #bdb6e2; }
 
 .tray { display: grid; grid-template-columns: repeat(4, 1fr); gap: 8px; }
 .job { height: 46px; padding: 0 6px; border: 1px solid var(--edge); border-radius: 12px; color: inherit; background: var(--glass); cursor: grab; touch-action: none; pointer-events: auto; }
@@ -65,3 +65,5 @@ canvas.pointing { cursor: pointer; }
 .tip { width: 100%; padding: 5px 10px; text-align: center; font-size: 13px; line-height: 18px; pointer-events: none; }
 .tip p { margin: 0; }
 .tip .hint { color: #ffd35c; }
+
+.help { width: min(640px, 100vw - 24px); max-width: none; font-size: 14px; background: #17142f; user-select: text; pointer-events: auto; }

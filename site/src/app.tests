@@ -276,3 +276,23 @@ test "pointing at an elephant tells of it, and outlines its path" {
   expect tab.has_text(css(".tip"), "It could use 12 a beat")
   expect brightness(color(tab, beside_it)) > before + 120
 }
+
+test "the help gives the rules' numbers and the keys, which snip and mend" {
+  set_time_limit(4m)
+  tab = open_world()
+  tab.click("How it works")
+  expect tab.has_text(css("dialog"), "up to 12 packets a beat")
+    and tab.has_text(css("dialog"), "more than 40 packets")
+  expect tab.has_text(css("dialog"), "Snip the busiest cable")
+  tab.click("Back to the tree")
+
+  tab.press("s")
+  look(tab)
+  expect not shows_near(tab, vec2(660, 545), is_red)
+  tab.click("Owl")
+  wait(7s)
+  expect tab.texts(css("tbody td:nth-child(6)"))[..2] == ["0", "0"]
+  tab.press("m")
+  wait(8s)
+  expect not tab.texts(css("tbody td:nth-child(6)")).has("0")
+}

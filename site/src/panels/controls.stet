@@ -3,6 +3,7 @@ import icons { Icon }
 import widgets/shortcuts { Command }
 import ../pace { Pace }
 import ../session
+import ./help { Help }
 
 pub type Action = pause | owl | work | snip | mend
 
@@ -25,6 +26,8 @@ pub fn perform(command: Action) {
 }
 
 pub view Controls() {
+  var shows_help = false
+
   <div class="controls">
     <label data-tip="The owl is the scheduler. Switch it off, and see the jams last.">
       <input
@@ -37,7 +40,7 @@ pub view Controls() {
     </label>
     <label data-tip="The racks find jobs of their own. Switch it off for a quiet tree.">
       <input type="checkbox" role="switch" checked={session.finds_work} on.change={perform(:work)}/>
-      "Background work"
+      <span>"Background" <span class="optional">" work"</span></span>
     </label>
     <select aria-label="Speed" value={session.speed} on.change={session.set_speed(value)}>
       for choice in Pace.all {
@@ -51,5 +54,9 @@ pub view Controls() {
     >
       <Icon name={if session.is_paused { icons.play } else { icons.pause }}/>
     </button>
+    <button class="icon ghost" aria-label="How it works" on.click={@shows_help = true}>
+      <Icon name={icons.circle_question_mark}/>
+    </button>
   </div>
+  if @shows_help { <Help on.close={@shows_help = false}/> }
 }
