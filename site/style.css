@@ -67,3 +67,34 @@ canvas.pointing { cursor: pointer; }
 .tip .hint { color: #ffd35c; }
 
 .help { width: min(640px, 100vw - 24px); max-width: none; font-size: 14px; background: #17142f; user-select: text; pointer-events: auto; }
+
+@media (width < 1150px) {
+  .bottom { grid-template-columns: minmax(0, 1fr) minmax(0, 500px); }
+  .ledger { display: none; }
+}
+
+@media (width < 820px), (height < 520px) {
+  .top, .bottom { padding: 8px 10px; gap: 8px; }
+  .top h1 { font-size: 19px; }
+  .top hgroup p, .story, .tip { font-size: 12px; line-height: 16px; }
+  .controls label { margin-right: 4px; }
+  .optional { display: none; }
+  .job { height: 42px; gap: 4px; padding: 0; font-size: 13px; }
+  .rack { width: 15px; height: 15px; font-size: 10px; }
+  .tag { font-size: 9px; line-height: 12px; margin-top: -2px; }
+}
+
+@media (width < 820px) and (height >= 520px) {
+  .top { flex-direction: column; align-items: center; text-align: center; }
+  .bottom { grid-template-columns: minmax(0, 500px); justify-content: center; }
+  .middle { grid-column: 1; }
+  .chart { order: 1; width: 100%; padding: 5px 10px; }
+  .chart svg { height: 26px; margin: 2px 0; }
+}
+
+@media (height < 520px) {
+  .bottom { grid-template-columns: 1fr minmax(0, 420px) 1fr; }
+  .chart, .ledger, .top hgroup p, .story li:not(:last-child) { display: none; }
+  .controls { zoom: 0.8; }
+  .job { height: 34px; }
+}

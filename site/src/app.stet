@@ -27,8 +27,8 @@ view Page() {
       on.pointerdown={session.press(event)}
       on.pointermove={session.move(event)}
       on.pointerup={session.release(event)}
-      on.pointerleave={session.leave()}
-      on.pointercancel={session.leave()}
+      on.pointerleave={session.leave(event)}
+      on.pointercancel={session.leave(event)}
     ></canvas>
     if session.has_gpu == false {
       <p class="alert no-gpu">"This page needs a browser that has WebGPU."</p>

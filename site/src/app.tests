@@ -53,6 +53,11 @@ fn shows_near(tab: BrowserTab, at: Vec2, is_wanted: fn(TestColor) -> Bool) -> Bo
   [0, -3, 3, -6, 6, -9, 9].any(down => is_wanted(color(tab, at + vec2(0, F32(down)))))
 }
 
+// These places are on the bough that's jammed in the opening. A spark may be passing any one.
+fn shows_jam(tab: BrowserTab) -> Bool {
+  [vec2(640, 540), vec2(660, 545), vec2(680, 549)].any(at => shows_near(tab, at, is_red))
+}
+
 test "a browser without WebGPU is told so" {
   expect open_tab("/").is_visible("This page needs a browser that has WebGPU.")
 }
@@ -70,8 +75,7 @@ test "the sun sets over dark ground, and two minutes later it's night" {
 test "a jammed bough sags and glows red until it's cleared, and a busy one has its trunk's color" {
   set_time_limit(4m)
   tab = open_world()
-  (jammed, busy) = (vec2(660, 545), vec2(900, 390))
-  expect shows_near(tab, jammed, is_red) and shows_near(tab, busy, is_jade)
+  expect shows_jam(tab) and shows_near(tab, vec2(900, 390), is_jade)
   expect is_jade(color(tab, vec2(367, 560))) and is_violet(color(tab, vec2(731, 560)))
 
   // Its queue swarms round the fork, where the sky would otherwise be dark.
@@ -83,7 +87,7 @@ test "a jammed bough sags and glows red until it's cleared, and a busy one has i
 
   wait(20s)
   look(tab)
-  expect not shows_near(tab, jammed, is_red)
+  expect not shows_jam(tab)
 }
 
 test "eight thatched racks stand in a green crown, over grass" {
@@ -288,11 +292,45 @@ test "the help gives the rules' numbers and the keys, which snip and mend" {
 
   tab.press("s")
   look(tab)
-  expect not shows_near(tab, vec2(660, 545), is_red)
+  expect not shows_jam(tab)
   tab.click("Owl")
   wait(7s)
   expect tab.texts(css("tbody td:nth-child(6)"))[..2] == ["0", "0"]
   tab.press("m")
   wait(8s)
   expect not tab.texts(css("tbody td:nth-child(6)")).has("0")
+}
+
+test "on a phone the controls fit, and a finger can drag a job to a rack" {
+  set_time_limit(4m)
+  tab = open_world()
+  tab.resize(390, 800)
+  wait(500ms)
+  racks = tab.bounding_boxes(css(".rack"))
+  for box in tab.bounding_boxes(css("h1, .controls, .job, .chart, .story")) {
+    expect box.x >= 0.0 and box.x + box.width <= 390.0 and box.y + box.height <= 800.0
+    expect not racks.any(rack => rack.overlaps(box))
+  }
+
+  card = tab.bounding_box("Shuffle")
+  tab.finger_down("Shuffle", 20.0, 20.0)
+  tab.finger_move("Shuffle", racks[1].x + 8.0 - card.x, racks[1].y + 30.0 - card.y)
+  tab.finger_up()
+  expect tab.is_visible("Shuffle started on rack B.")
+}
+
+test "a second finger doesn't slash from where the first one is" {
+  set_time_limit(4m)
+  tab = open_world()
+  tab.finger_down(css("canvas"), 30.0, 400.0)
+  tab.finger_down(css("canvas"), 1250.0, 400.0, finger: 2)
+  tab.finger_move(css("canvas"), 1250.0, 430.0, finger: 2)
+  tab.finger_up(finger: 2)
+  tab.finger_move(css("canvas"), 30.0, 430.0)
+  look(tab)
+  expect shows_jam(tab)
+
+  tab.finger_move(css("canvas"), 1250.0, 430.0)
+  look(tab)
+  expect not shows_jam(tab)
 }

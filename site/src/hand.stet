@@ -26,10 +26,10 @@ pub fn Hand.new() -> Hand { Hand {} }
 pub fn Hand.target(self, world: World) -> Target? {
   at = try @at
   is_placing = @grip is :carrying | :linking(_)
-  for rack in 0..tree.rack_count {
-    if (world.stage.house(rack) - at).length() < rack_reach * (if is_placing { 1.4 } else { 1 }) {
-      return :rack(rack)
-    }
+  distances = List.filled_by(tree.rack_count, rack => (world.stage.house(rack) - at).length())
+  closest = try distances.min()
+  if closest < rack_reach * (if is_placing { 1.4 } else { 1 }) {
+    return :rack(try distances.find(closest))
   }
 
   if is_placing { return none }
@@ -69,10 +69,12 @@ pub fn Hand.move(edit self, edit world: World, to: Vec2) {
   }
 }
 
+// The hand then points at nothing until it next moves, so no tip hides the news of what it did.
 // Returns false if it was let go on a rack, and the tree was too crowded to take the work.
 pub fn Hand.release(edit self, edit world: World) -> Bool {
   target = @target(world)
-  grip = replace(edit @grip, :open)
+  grip = copy @grip
+  @leave()
   some(:rack(rack)) = target else return true
   match grip {
     :linking(from) if from != rack => world.send_elephant(from, rack)

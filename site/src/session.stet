@@ -73,7 +73,9 @@ pub fn release(event: PointerEvent) {
   if is_followed(event) and not @pointer.release(edit @world) { refuse() }
 }
 
-pub fn leave() { @pointer.leave() }
+pub fn leave(event: PointerEvent) {
+  if is_followed(event) { @pointer.leave() }
+}
 
 // ## The controls
 

@@ -61,7 +61,10 @@ pub fn World.new() -> World {
   world
 }
 
-pub fn World.resize(edit self, window: Vec2) { @stage = Stage.fitting(window) }
+pub fn World.resize(edit self, window: Vec2) {
+  before = replace(edit @stage, Stage.fitting(window))
+  @owl.at += owl.perch(@stage) - owl.perch(before)
+}
 
 // These two return false if the tree is too crowded to take the work.
 pub fn World.run_job(edit self, job: Job, rack: Rack) -> Bool {

@@ -13,7 +13,7 @@ pub view Tray() {
         on.pointerdown={session.pick_up(job, event)}
         on.pointermove={session.move(event)}
         on.pointerup={session.release(event)}
-        on.pointercancel={session.leave()}
+        on.pointercancel={session.leave(event)}
         on.click={session.choose(job)}
       >
         <JobIcon job={job}/>

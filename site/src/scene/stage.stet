@@ -14,7 +14,13 @@ pub fn Stage.fitting(window: Vec2) -> Stage {
 // A place as CSS needs it, for a label.
 pub fn Stage.in_percent(self, at: Vec2) -> Vec2 { at / @size * 100 }
 
-pub fn Stage.ground(self) -> F32 { @size.y * 0.835 }
+// A tall window stretches the tree a little, and keeps the rest for the controls above and below.
+fn Stage.height(self) -> F32 { 800 + (@size.y - 800) * 0.38 }
+
+// The y that's this far down the tree's part of the stage, from 0.0 to 1.0.
+fn Stage.down(self, place: F32) -> F32 { (@size.y - 800) * 0.23 + @height() * place }
+
+pub fn Stage.ground(self) -> F32 { @down(0.835) }
 
 // The width of the tree's crown.
 pub fn Stage.span(self) -> F32 { min(@size.x * 0.98, 1500) }
@@ -23,7 +29,7 @@ pub fn Stage.span(self) -> F32 { min(@size.x * 0.98, 1500) }
 pub fn Stage.across(self, place: F32) -> F32 { (@size.x + place * @span()) / 2 }
 
 // The crown is a shallow dome. This is the y of its underside.
-pub fn Stage.eaves(self, place: F32) -> F32 { @size.y * 0.225 + place * place * 42 }
+pub fn Stage.eaves(self, place: F32) -> F32 { @down(0.225) + place * place * 42 }
 
 pub fn Stage.rack(self, rack: Rack) -> Vec2 {
   place = pod_place(rack / 2) + (F32(rack % 2) - 0.5) * 0.225
@@ -35,11 +41,11 @@ pub fn Stage.house(self, rack: Rack) -> Vec2 { @rack(rack) - vec2(0, 30) }
 
 pub fn Stage.fork(self, fork: Fork) -> Vec2 {
   place = pod_place(fork / 2) * 0.95 + (F32(fork % 2) - 0.5) * 0.13
-  vec2(@across(place), @eaves(place) + @size.y * 0.16)
+  vec2(@across(place), @eaves(place) + @height() * 0.16)
 }
 
 pub fn Stage.trunk(self, trunk: Trunk) -> Vec2 {
-  vec2(@across((F32(trunk) - 1.5) * 0.29), @size.y * 0.7)
+  vec2(@across((F32(trunk) - 1.5) * 0.29), @down(0.7))
 }
 
 pub fn Stage.place_of(self, switch: Switch) -> Vec2 {
