@@ -2,7 +2,7 @@
 import ./data_center { DataCenter }
 import ./notebook { Row }
 
-pub const most_samples = 120
+const most_samples = 120
 
 // These are totals for the whole herd, in packets per beat.
 pub data Sample { wanted: Int, got: Int, has_move: Bool }

@@ -1,5 +1,4 @@
 // A chart of what the elephants want and get. The red between the two is what collisions cost.
-import ../history { Sample, most_samples }
 import ../session
 
 const height = 60
@@ -17,24 +16,25 @@ pub view Chart() {
       <b class="wanted">"{latest.wanted} they want"</b>
       " each beat"
     </p>
-    <svg viewBox="0 0 {most_samples - 1} {height}" preserveAspectRatio="none" aria-hidden="true">
+    <svg
+      viewBox="0 0 {max(samples.size - 1, 1)} {height}"
+      preserveAspectRatio="none"
+      aria-hidden="true"
+    >
       <polygon class="wanted" points={outline(samples.map(sample => sample.wanted), ceiling)}/>
       <polygon class="got" points={outline(samples.map(sample => sample.got), ceiling)}/>
       for k, sample in samples key k {
-        x = most_samples - samples.size + k
-        if sample.has_move { <line x1={x} x2={x} y1="0" y2={height}/> }
+        if sample.has_move { <line x1={k} x2={k} y1="0" y2={height}/> }
       }
     </svg>
     <p class="owl-status">{session.owl_status}</p>
   </section>
 }
 
-// The corners of the area under a line, whose latest value is at the right edge.
+// The corners of the area under a line.
 fn outline(values: [Int], ceiling: Int) -> Text {
-  left = most_samples - values.size
-  tops =
-    List.filled_by(values.size, k => "{left + k},{height - values[k] * (height - 4) / ceiling}")
-  "{left},{height} {tops.join(" ")} {most_samples - 1},{height}"
+  tops = List.filled_by(values.size, k => "{k},{height - values[k] * (height - 4) / ceiling}")
+  "0,{height} {tops.join(" ")} {values.size - 1},{height}"
 }
 
-expect outline([0, 24, 48], 48) == "117,60 117,60 118,32 119,4 119,60"
+expect outline([0, 24, 48], 48) == "0,60 0,60 1,32 2,4 2,60"

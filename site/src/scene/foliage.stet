@@ -59,7 +59,10 @@ fn crown_leaf(k: Int, sky: Sky) -> Leaf {
     base: base + vec2(gust * 7, 0),
     span: direction(random(k + 70_000) * tau + gust * 1.3) * vec2(15, 10),
     half_width: 3.4,
-    color: shade.mix(green.mix(sky.rim_light() * 0.3, light * light * 0.16), light),
+    color: shade.mix(
+      green.mix(sky.rim_light() * 0.3, light * light * 0.16),
+      light * mix(0.55, 1, sky.dusk),
+    ),
   }
 }
 

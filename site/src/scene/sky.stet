@@ -9,9 +9,9 @@ import ./stage { Stage }
 
 const night_seconds: F32 = 240
 
-const zenith = (srgb(0x070b24), srgb(0x171a4a))
-const midway = (srgb(0x131d4a), srgb(0x47306e))
-const horizon = (srgb(0x2a4a80), srgb(0xf0764a))
+const zenith = (srgb(0x090f30), srgb(0x171a4a))
+const midway = (srgb(0x1a2c64), srgb(0x47306e))
+const horizon = (srgb(0x3a6a9c), srgb(0xf0764a))
 const sunlight = srgb(0xffc070)
 const moonlight = srgb(0xcfe0ff)
 const earth = srgb(0x0c0a18)
@@ -73,7 +73,8 @@ fn Sky.sun(self, at: Vec2) -> Rgb {
 fn Sky.with_moon(self, at: Vec2, behind: Rgb) -> Rgb {
   center = vec2(@stage.size.x * 0.09, @stage.ground() * (0.68 + @dusk * 0.45))
   offset = at - center
-  face = moonlight * (0.75 - smoothstep(0.45, 0.75, noise(offset * 0.09 + 7)) * 0.28)
+  seas = noise(offset.rotate(vec2(0.06, 0.04)) + 7) * 0.7 + noise(offset * 0.21 + 20) * 0.3
+  face = moonlight * (1.25 - smoothstep(0.4, 0.75, seas) * 0.55)
   halo = moonlight * (exp(-offset.length() / 45) * 0.16)
   behind.mix((behind + halo).mix(face, @coverage(offset.length() - 28)), 1 - @dusk)
 }
