@@ -17,6 +17,11 @@ fn booked(herd: [Elephant], except: Int, cable: Cable) -> Int {
   })
 }
 
+// Whether the elephants on a cable want more than it could carry.
+pub fn is_overbooked(herd: [Elephant], cable: Cable) -> Bool {
+  herd.filter(one => one.route.crosses(cable)).sum(one => one.demand) > capacity
+}
+
 // On this route, each cable could carry the elephant's demand on top of all the others'.
 pub spec fn fits(one: Elephant, route: Route, herd: [Elephant], cables: Cables) -> Bool {
   every hop in 0..route.length() {

@@ -94,7 +94,7 @@ pub fn World.snip(edit self, cable: Cable, along: F32) {
 
 pub fn World.snip_busiest(edit self) {
   whole = @grove.branches.filter(branch => not branch.is_cut())
-  busiest = whole.max_by(branch => branch.shown.load + branch.shown.jam) else return
+  busiest = whole.max_by(branch => branch.shown.load + branch.shown.backlog) else return
   @snip(busiest.cable, 0.5)
 }
 

@@ -13,7 +13,7 @@ const tension: F32 = 1200
 const damping: F32 = 2.6
 
 // The numbers run from 0.0 to 1.0. `gap` is widest just after a snip, and closes as it regrows.
-pub data Strain { load: F32 = 0, jam: F32 = 0, gap: F32 = 0, color: Rgb }
+pub data Strain { load: F32 = 0, backlog: F32 = 0, jam: F32 = 0, gap: F32 = 0, color: Rgb }
 
 // A joint has been pushed `sag` away from where it rests. `burden` is what stands on it.
 data Joint { at: Vec2 = Vec2.zero(), sag: F32 = 0, speed: F32 = 0, burden: F32 = 0 }
@@ -40,16 +40,19 @@ fn idle_color(cable: Cable) -> Rgb {
   colors.of_trunk(cable % 2 * 2).mix(colors.of_trunk(cable % 2 * 2 + 1), 0.5)
 }
 
-// Takes note of the latest beat. The few packets that a passing mouse holds up aren't a jam.
-pub fn Branch.weigh(edit self, network: Network) {
+// Takes note of the latest beat. Any long queue weighs a branch down, but it only turns red if
+// that's from a collision, and not from a rack that's simply busy.
+pub fn Branch.weigh(edit self, network: Network, is_overbooked: Bool) {
   crossing = network.packets.filter(packet => packet.is_crossing(@cable))
   var color = idle_color(@cable)
   for packet in crossing { color += colors.of_trunk(packet.route.trunk) * 4 }
+  backlog = saturate(F32(packets.queue(network.packets, @cable) - 8) / 14)
   regrowth = network.cables.regrowth[@cable]
   @strain = Strain {
     load: if regrowth > 0 { 0 } else { F32(crossing.size) / capacity },
     gap: if regrowth > 0 { mix(0.2, 1, F32(regrowth) / regrowth_beats) } else { 0 },
-    jam: saturate(F32(packets.queue(network.packets, @cable) - 8) / 14),
+    backlog,
+    jam: if is_overbooked { backlog } else { 0 },
     color: color / F32(crossing.size * 4 + 1),
   }
 }
@@ -62,6 +65,7 @@ pub fn Branch.is_cut(self) -> Bool { @strain.gap > 0 }
 pub fn Branch.step(edit self, stage: Stage, seconds: F32) {
   @shown = Strain {
     load: mix(@shown.load, @strain.load, seconds * 4),
+    backlog: mix(@shown.backlog, @strain.backlog, seconds * 3),
     jam: mix(@shown.jam, @strain.jam, seconds * 3),
     gap: mix(@shown.gap, @strain.gap, seconds * 7),
     color: @shown.color.mix(@strain.color, seconds * 4),
@@ -69,7 +73,7 @@ pub fn Branch.step(edit self, stage: Stage, seconds: F32) {
 
   (lower, upper) = tree.ends(@cable)
   (from, to) = (stage.place_of(lower), stage.place_of(upper))
-  @swing((@shown.load + @shown.jam * 0.7) * min((to - from).length(), 520) * 2.1, seconds)
+  @swing((@shown.load + @shown.backlog * 0.7) * min((to - from).length(), 520) * 2.1, seconds)
 
   // It bends at right angles to its length, to whichever side is lower.
   aside = (to - from).normalize_or_zero().perpendicular() * (if to.x > from.x { 1 } else { -1 })

@@ -2,6 +2,7 @@
 import gpu { Buffer }
 import graphics { RenderPass }
 import ../network { Network }
+import ../scheduler
 import ../tree { Cable, Switch }
 import ./branches { Branch }
 import ./colors
@@ -18,7 +19,10 @@ pub type Grove { pub readonly branches: List<Branch> }
 pub fn Grove.new() -> Grove { Grove { branches: branches.all() } }
 
 pub fn Grove.weigh(edit self, network: Network) {
-  for edit branch in @branches { branch.weigh(network) }
+  herd = network.herd()
+  for edit branch in @branches {
+    branch.weigh(network, scheduler.is_overbooked(herd, branch.cable))
+  }
 }
 
 pub fn Grove.step(edit self, stage: Stage, seconds: F32) {
