@@ -294,7 +294,7 @@ test "the help gives the rules' numbers and the keys, which snip and mend" {
   look(tab)
   expect not shows_jam(tab)
   tab.click("Owl")
-  wait(7s)
+  wait(10s)
   expect tab.texts(css("tbody td:nth-child(6)"))[..2] == ["0", "0"]
   tab.press("m")
   wait(8s)

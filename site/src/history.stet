@@ -4,7 +4,8 @@ import ./notebook { Row }
 
 const most_samples = 120
 
-// These are totals for the whole herd, in packets per beat.
+// These are totals for the whole herd, in packets per beat. What one elephant gets over its
+// share isn't counted, since that's at another's expense.
 pub data Sample { wanted: Int, got: Int, has_move: Bool }
 
 pub type History { pub readonly samples: List<Sample> = [] }
@@ -14,7 +15,7 @@ pub fn History.new() -> History { History {} }
 pub fn History.record(edit self, rows: [Row], has_move: Bool) {
   @samples.push(Sample {
     wanted: rows.sum(row => row.wants),
-    got: rows.sum(row => row.gets),
+    got: rows.sum(row => min(row.gets, row.wants)),
     has_move,
   })
 

@@ -12,7 +12,7 @@ expect status([Row { ..content, wants: 0 }]) == "Kibo is cut off."
 test "it adds up the herd, and keeps only the latest samples" {
   var history = History()
   for _ in 0..200 { history.record([content], false) }
-  history.record([content, cramped], true)
+  history.record([content, cramped, Row { ..content, wants: 4 }], true)
   expect history.samples.size == 120
-  expect history.samples.last() == Sample { wanted: 20, got: 14, has_move: true }
+  expect history.samples.last() == Sample { wanted: 24, got: 18, has_move: true }
 }

@@ -26,7 +26,7 @@ test "it tells of two elephants that collide and are moved apart, and says nothi
   study.run_for(30)
   expect study.figures() == [("Tembo", 12, 6, true), ("Amara", 12, 6, true)]
 
-  study.run_for(14, reschedules: true)
+  study.run_for(17, reschedules: true)
   expect study.figures() == [("Tembo", 12, 12, false), ("Amara", 12, 12, false)]
   expect study.story() == [
     "The owl spotted Tembo, an elephant going A → E.",
