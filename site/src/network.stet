@@ -54,9 +54,17 @@ pub fn Network.start(edit self, route: Route, size: Size) -> Int {
   @next_id - 1
 }
 
-pub fn Network.snip(edit self, cable: Cable) { @cables.snip(cable) }
+pub fn Network.snip(edit self, cable: Cable) {
+  claim identical(self, Network { ..old self, cables: @cables })
 
-pub fn Network.mend(edit self, cable: Cable) { @cables.mend(cable) }
+  @cables.snip(cable)
+}
+
+pub fn Network.mend(edit self, cable: Cable) {
+  claim identical(self, Network { ..old self, cables: @cables })
+
+  @cables.mend(cable)
+}
 
 // The transfers that have passed the threshold, oldest first, with their estimated demands.
 pub fn Network.herd(self) -> List<Elephant> {
@@ -107,7 +115,10 @@ pub fn Network.reschedule(edit self) -> Move? {
 }
 
 pub fn Network.beat(edit self) -> Report {
-  claim every cable in 0..cable_count { packets.load(@packets, cable) <= @cables.limit(cable) }
+  claim every cable in 0..cable_count {
+    packets.load(@packets, cable) <= (if @cables.regrowth[cable] > 0 { 0 } else { capacity })
+  }
+
   claim every _, transfer in result.finished { transfer.is_whole() }
 
   // A beat moves no transfer, and the only ones that leave are those that have finished.
@@ -147,6 +158,10 @@ fn Network.take_off_the_tree(edit self) {
 
 fn Network.take_off(edit self, at: Int) {
   require 0 <= at < @packets.size
+
+  // Only a packet that has crossed the whole of its route counts as received.
+  claim (old @packets)[at].hops == (old @packets)[at].route.length()
+    or every id, was in old @transfers { @transfers.get(id)?.received == was.received }
 
   packet = @packets.remove(at)
   edit transfer = @transfers.get(packet.transfer) else panic("a packet has outlived its transfer")
@@ -188,6 +203,10 @@ fn Network.send_all(edit self) {
 }
 
 fn Network.send_one(edit self, id: Int) {
+  claim every packet in @packets[old @packets.size..] {
+    packet.hops == 0 and packet.route == @transfers.get(id)?.route
+  }
+
   edit transfer = @transfers.get(id) else return
   number = transfer.waiting.pop() else return
   @packets.push(Packet { transfer: id, number, route: transfer.route })

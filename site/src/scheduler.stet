@@ -25,8 +25,18 @@ pub fn is_overbooked(herd: [Elephant], cable: Cable) -> Bool {
 // On this route, each cable could carry the elephant's demand on top of all the others'.
 pub spec fn fits(one: Elephant, route: Route, herd: [Elephant], cables: Cables) -> Bool {
   every hop in 0..route.length() {
-    booked(herd, one.id, route.cable(hop)) + one.demand <= cables.limit(route.cable(hop))
+    one.demand + wanted_by_others(one, herd, route.cable(hop))
+      <= (if cables.regrowth[route.cable(hop)] > 0 { 0 } else { capacity })
   }
+}
+
+// The rule has its own sum, so that a slip in `booked` can't change it too.
+spec fn wanted_by_others(one: Elephant, herd: [Elephant], cable: Cable) -> Int {
+  herd.sum(other => if other.id == one.id or not other.route.crosses(cable) {
+    0
+  } else {
+    other.demand
+  })
 }
 
 // What's left for this elephant on the tightest cable of a route. It's negative if that's
