@@ -70,6 +70,7 @@ test "the sun sets over dark ground, and two minutes later it's night" {
   wait(2m)
   look(tab)
   expect color(tab, sun).r < 110 and color(tab, sun).b > color(tab, sun).r
+  expect brightness(color(tab, vec2(115, 454))) > 500  // The moon is up.
 }
 
 test "a jammed bough sags and glows red until it's cleared, and a busy one has its trunk's color" {
@@ -78,7 +79,12 @@ test "a jammed bough sags and glows red until it's cleared, and a busy one has i
   expect shows_jam(tab) and shows_near(tab, vec2(900, 390), is_jade)
   expect is_jade(color(tab, vec2(367, 560))) and is_violet(color(tab, vec2(731, 560)))
 
-  // Its queue swarms round the fork, where the sky would otherwise be dark.
+  // Sparks whiten the busy bough here and there.
+  busy = twin_after(2).grove.branches[tree.bough(7, 0)]
+  along_it = List.filled_by(30, k => color(tab, busy.place(0.75 + F32(k) / 150)))
+  expect 3 <= along_it.count(seen => seen.b > 225) <= 15
+
+  // The jam's queue swarms round the fork, where the sky would otherwise be dark.
   swarm = List.filled_by(16, k => color(tab, vec2(F32(226 + k), 303)))
   expect swarm.any(seen => brightness(seen) > 450)
 
@@ -90,6 +96,12 @@ test "a jammed bough sags and glows red until it's cleared, and a busy one has i
   expect not shows_jam(tab)
 }
 
+fn lights_on(tab: BrowserTab, rack: tree.Rack) -> Int {
+  lamps =
+    List.filled_by(24, k => Stage {}.rack(rack) + vec2(F32(k % 6 * 6 - 15), F32(k / 6 * -10 - 9)))
+  lamps.count(at => color(tab, at).g > 220)
+}
+
 test "eight thatched racks stand in a green crown, over grass" {
   set_time_limit(4m)
   tab = open_world()
@@ -97,6 +109,9 @@ test "eight thatched racks stand in a green crown, over grass" {
     roof = color(tab, Stage {}.rack(rack) + vec2(5, -52))
     expect roof.r > roof.g + 20 and roof.g > roof.b
   }
+
+  // Rack G is busy, and has more lights on than rack D.
+  expect lights_on(tab, 6) > lights_on(tab, 3) > 0
 
   expect [170, 330, 640, 950].all(x => shows_near(tab, vec2(F32(x), 150), is_leafy))
 

@@ -63,3 +63,27 @@ test "a click on a rack starts the chosen job, and a drag to another sends an el
   started = newcomers(edit world)
   expect started.size == 2 and started[0].0 == 2 and started[1] == (7, 0)
 }
+
+// Places run from a little outside the stage on one side to a little outside it on the other.
+type Deed = press(u8, u8) | move(u8, u8) | carry(Job) | release | wait
+
+fn place(x: u8, y: u8) -> Vec2 { vec2(F32(x) * 5.4 - 40, F32(y) * 3.4 - 30) }
+
+test "whatever the hand does, every animal stays by the tree" (deeds: List<Deed>) {
+  set_time_limit(4m)
+  var world = World(), hand = Hand()
+  world.speed = :fast
+  for deed in deeds {
+    match deed {
+      :press(x, y) => hand.press(edit world, place(x, y))
+      :move(x, y) => hand.move(edit world, place(x, y))
+      :carry(job) => hand.pick_up(job, vec2(640, 760))
+      :release => _ = hand.release(edit world)
+      :wait => for _ in 0..20 { world.step(1.0 / 60.0) }
+    }
+
+    expect world.animals.all.all(
+      (_, animal) => 0 < animal.figure.feet.x < 1280 and 60 < animal.figure.feet.y < 660
+    )
+  }
+}

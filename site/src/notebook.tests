@@ -59,3 +59,5 @@ test "three elephants can't all have two thirds of a rack's two cables" {
   study.run_for(30, reschedules: true)
   expect study.notebook.rows.count((_, row) => row.is_stuck and row.wants == 8) == 2
 }
+
+expect names.for_elephants.size > data_center.most_elephants
