@@ -36,8 +36,6 @@ pub fn estimate(routes: Map<Int, Route>, cables: Cables) -> List<Elephant> {
     invariant is_accounted_for(spare, herd, cables)
 
     for at in 0..herd.size {
-      invariant is_accounted_for(spare, herd, cables)
-
       (from, to) = (herd[at].route.from, herd[at].route.to)
       if spare[from] == 0 or spare[to] == 0 { continue }
       herd[at].demand += 1

@@ -194,11 +194,7 @@ fn Network.send_all(edit self) {
   for id in senders {
     invariant keeps_all(old @transfers, @transfers)
 
-    for _ in 0..min(capacity, window - @in_flight(id)) {
-      invariant keeps_all(old @transfers, @transfers)
-
-      @send_one(id)
-    }
+    for _ in 0..min(capacity, window - @in_flight(id)) { @send_one(id) }
   }
 }
 
