@@ -24,7 +24,6 @@ pub var has_gpu: Bool? = none
 
 pub live stage = @world.stage
 pub live chosen_job = @pointer.job
-
 pub live pointer_at = @pointer.at.map(at => @stage.in_percent(at))
 pub live is_carrying = @pointer.grip == :carrying
 pub live tip = tips.of(@pointer, @world)

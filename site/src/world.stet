@@ -34,8 +34,8 @@ pub type World {
   pub readonly grove: Grove = Grove(),
   pub readonly animals: Animals = Animals(),
   pub readonly owl: Owl = Owl { at: owl.perch(Stage {}) },
-  sparks: Sparks = Sparks(),
   pub readonly embers: Embers = Embers(),
+  sparks: Sparks = Sparks(),
   phase: F32 = 0,
   seconds: F64 = 0.0,
 }

@@ -2,11 +2,12 @@
 // all set out as mice. One whose running total keeps rising swells, until it's an elephant.
 import graphics { RenderPass }
 import math { pi }
-import shading { Vec2, clamp, mix, random, saturate, sign, sin, smoothstep, vec2 }
+import shading { Vec2, clamp, mix, random, saturate, sin, smoothstep, vec2 }
 import ../jobs
 import ../network { Network }
 import ../transfers { Transfer, threshold }
 import ../tree { Cable, Route }
+import ./branches { Branch }
 import ./colors
 import ./figures { Figure }
 import ./grove { Grove }
@@ -103,7 +104,7 @@ fn Animal.step(edit self, edit grove: Grove, beats: F32) {
   @walk(grove.branches[@cable()].length(), beats)
   @leap = max(@leap - beats / leap_beats, 0)
   if grove.branches[@cable()].is_cut() and not @is_huge { @jump_clear() }
-  @stand_on(grove, beats)
+  @stand_on(grove.branches[@cable()], beats)
   @grow(beats)
   if @is_elephant and @leap == 0 {
     grove.press(@cable(), @height(), @figure.bulk * elephant_weight)
@@ -126,24 +127,21 @@ fn Animal.walk(edit self, branch_length: F32, beats: F32) {
   @figure.stride += step.abs() * branch_length * mix(0.12, 0.2, @figure.bulk)
 }
 
-fn Animal.stand_on(edit self, grove: Grove, beats: F32) {
-  branch = grove.branches[@cable()]
-  upward = (
-    branch.place(min(@height() + 0.04, 1)) - branch.place(max(@height() - 0.04, 0))
-  ).normalize_or_zero()
-  leaning = sign(branch.place(1).x - branch.place(0).x)
-  is_going_up = @route.is_climbing(@hop()) == (@goal >= @along - 0.01)
+fn Animal.stand_on(edit self, branch: Branch, beats: F32) {
+  rightward = branch.rightward(@height())
+  footing = branch.place(@height()) - rightward.perpendicular() * 3
+  @figure.feet = footing.mix(@leap_from, smoothstep(0, 1, @leap)) - vec2(0, sin(@leap * pi) * 80)
+
+  // A mouse can run straight up, but an elephant stays nearly level.
   steepest = mix(1.5, 0.5, @figure.bulk)
-  slope = clamp((upward.y * leaning).atan2(upward.x * leaning), -steepest, steepest)
+  slope = clamp(rightward.y.atan2(rightward.x), -steepest, steepest)
+  is_going_up = @route.is_climbing(@hop()) == (@goal >= @along - 0.01)
+  is_in_the_air = @leap > 0 or branch.is_cut()
 
   ease = saturate(beats * mix(22, 4, @figure.bulk))
-  @figure.facing = mix(@figure.facing, if is_going_up { leaning } else { -leaning }, ease)
+  @figure.facing = mix(@figure.facing, branch.leaning() * (if is_going_up { 1 } else { -1 }), ease)
   @figure.tilt = mix(@figure.tilt, slope * (1 - @figure.flight), ease)
-  @figure.flight =
-    mix(@figure.flight, if @leap > 0 or branch.is_cut() { 1 } else { 0 }, saturate(beats * 6))
-
-  footing = branch.place(@height()) - upward.perpendicular() * (leaning * 3)
-  @figure.feet = footing.mix(@leap_from, smoothstep(0, 1, @leap)) - vec2(0, sin(@leap * pi) * 80)
+  @figure.flight = mix(@figure.flight, if is_in_the_air { 1 } else { 0 }, saturate(beats * 6))
 }
 
 fn Animal.grow(edit self, beats: F32) {

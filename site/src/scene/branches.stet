@@ -1,6 +1,6 @@
 // Each cable is shown as a branch, which is a taut string that its load pulls down.
 import math { pi }
-import shading { Rgb, Vec2, clamp, mix, saturate, sin, vec2 }
+import shading { Rgb, Vec2, clamp, mix, saturate, sign, sin, vec2 }
 import ../cables { capacity, regrowth_beats }
 import ../network { Network }
 import ../packets
@@ -124,6 +124,14 @@ pub fn Branch.place(self, along: F32) -> Vec2 {
 }
 
 pub fn Branch.length(self) -> F32 { (@place(1) - @place(0)).length() }
+
+// This is 1.0 if the branch rises to the right, and -1.0 if to the left.
+pub fn Branch.leaning(self) -> F32 { sign(@place(1).x - @place(0).x) }
+
+// The branch's direction at one place, toward its right-hand end.
+pub fn Branch.rightward(self, along: F32) -> Vec2 {
+  (@place(min(along + 0.04, 1)) - @place(max(along - 0.04, 0))).normalize_or_zero() * @leaning()
+}
 
 // How far along the branch it comes nearest to a point.
 pub fn Branch.nearest(self, to: Vec2) -> F32 {
