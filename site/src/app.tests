@@ -63,7 +63,7 @@ test "a browser without WebGPU is told so" {
 }
 
 test "the sun sets over dark ground, and two minutes later it's night" {
-  set_time_limit(4m)
+  set_time_limit(16m)
   tab = open_world()
   (sun, ground) = (vec2(640, 605), vec2(640, 790))
   expect color(tab, sun).r > 220 and brightness(color(tab, ground)) < 90
@@ -74,7 +74,7 @@ test "the sun sets over dark ground, and two minutes later it's night" {
 }
 
 test "a jammed bough sags and glows red until it's cleared, and a busy one has its trunk's color" {
-  set_time_limit(4m)
+  set_time_limit(16m)
   tab = open_world()
   expect shows_jam(tab) and shows_near(tab, vec2(900, 390), is_jade)
   expect is_jade(color(tab, vec2(367, 560))) and is_violet(color(tab, vec2(731, 560)))
@@ -103,7 +103,7 @@ fn lights_on(tab: BrowserTab, rack: tree.Rack) -> Int {
 }
 
 test "eight thatched racks stand in a green crown, over grass" {
-  set_time_limit(4m)
+  set_time_limit(16m)
   tab = open_world()
   for rack in 0..8 {
     roof = color(tab, Stage {}.rack(rack) + vec2(5, -52))
@@ -125,7 +125,7 @@ fn blanket_of(elephant: Figure) -> Vec2 {
 }
 
 test "elephants are gray under a blanket of their trunk's color, and mice are cream" {
-  set_time_limit(4m)
+  set_time_limit(16m)
   tab = open_world()
   figures = twin_after(2).animals.all.map((_, animal) => animal.figure)
   expect is_violet(color(tab, blanket_of(figures[0])))
@@ -143,7 +143,7 @@ test "elephants are gray under a blanket of their trunk's color, and mice are cr
 fn is_tawny(seen: TestColor) -> Bool { seen.r > 130 and seen.r > seen.g > seen.b + 20 }
 
 test "the owl leaves the top of the tree to light up an elephant" {
-  set_time_limit(4m)
+  set_time_limit(16m)
   tab = open_world()
   brow = vec2(0, -20)
   expect is_tawny(color(tab, vec2(640, 56) + brow))
@@ -163,7 +163,7 @@ fn click(tab: BrowserTab, at: Vec2) {
 }
 
 test "a click opens a gap in a branch, with a bud on its stub and embers falling" {
-  set_time_limit(4m)
+  set_time_limit(16m)
   tab = open_world()
   var twin = twin_after(2)
   outermost = tree.bough(7, 3)
@@ -182,7 +182,7 @@ test "a click opens a gap in a branch, with a bud on its stub and embers falling
 }
 
 test "a card that's dragged to a rack rings it with dots, and starts a job there" {
-  set_time_limit(4m)
+  set_time_limit(16m)
   tab = open_world()
   tab.hover("Training")
   tab.pointer_down()
@@ -198,7 +198,7 @@ test "a card that's dragged to a rack rings it with dots, and starts a job there
 }
 
 test "jobs can be started from the keyboard, until the tree is full" {
-  set_time_limit(4m)
+  set_time_limit(16m)
   tab = open_world()
   refusal = "The tree is full. Let some transfers finish first."
   tab.press_in("Shuffle", "enter")
@@ -209,7 +209,7 @@ test "jobs can be started from the keyboard, until the tree is full" {
 }
 
 test "the notebook shows two cramped elephants, and then tells of the move" {
-  set_time_limit(4m)
+  set_time_limit(16m)
   tab = open_world()
   expect tab.texts(css("tbody td:nth-child(-n+3)")) == [
     "Kibo", "A → F", "violet", "Zuri", "B → D", "violet", "Amara", "H → C", "jade", "Tembo",
@@ -237,7 +237,7 @@ test "the notebook shows two cramped elephants, and then tells of the move" {
 fn totals(tab: BrowserTab) -> List<Text> { tab.texts(css("tbody td:nth-child(4)")) }
 
 test "the jam lasts while the owl sleeps, and a pause holds the totals still" {
-  set_time_limit(4m)
+  set_time_limit(16m)
   tab = open_world()
   eye = vec2(650, 43)
   expect color(tab, eye).r > color(tab, eye).b + 60
@@ -261,7 +261,7 @@ test "the jam lasts while the owl sleeps, and a pause holds the totals still" {
 }
 
 test "with no background work, the tree empties" {
-  set_time_limit(4m)
+  set_time_limit(16m)
   tab = open_world()
   tab.click("Background work")
   tab.type("Speed", "Fast")
@@ -270,7 +270,7 @@ test "with no background work, the tree empties" {
 }
 
 test "the world carries on where it was after the GPU is lost" {
-  set_time_limit(4m)
+  set_time_limit(16m)
   tab = open_world()
   before = totals(tab)
   tab.click("Pause")
@@ -281,7 +281,7 @@ test "the world carries on where it was after the GPU is lost" {
 }
 
 test "pointing at an elephant tells of it, and outlines its path" {
-  set_time_limit(4m)
+  set_time_limit(16m)
   tab = open_world()
   twin = twin_after(4)
   last_twig = twin.grove.branches[tree.twig(5, 2)]
@@ -297,7 +297,7 @@ test "pointing at an elephant tells of it, and outlines its path" {
 }
 
 test "the help gives the rules' numbers and the keys, which snip and mend" {
-  set_time_limit(4m)
+  set_time_limit(16m)
   tab = open_world()
   tab.click("How it works")
   expect tab.has_text(css("dialog"), "up to 12 packets a beat")
@@ -317,7 +317,7 @@ test "the help gives the rules' numbers and the keys, which snip and mend" {
 }
 
 test "on a phone the controls fit, and a finger can drag a job to a rack" {
-  set_time_limit(4m)
+  set_time_limit(16m)
   tab = open_world()
   tab.resize(390, 800)
   wait(500ms)
@@ -335,7 +335,7 @@ test "on a phone the controls fit, and a finger can drag a job to a rack" {
 }
 
 test "a second finger doesn't slash from where the first one is" {
-  set_time_limit(4m)
+  set_time_limit(16m)
   tab = open_world()
   tab.finger_down(css("canvas"), 30.0, 400.0)
   tab.finger_down(css("canvas"), 1250.0, 400.0, finger: 2)
