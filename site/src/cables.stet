@@ -10,7 +10,29 @@ pub type Regrowth = Int where 0 <= it <= regrowth_beats
 // Each cable has the number of beats until it's whole again.
 pub type Cables { pub readonly regrowth: List<Regrowth> } where regrowth.size == cable_count
 
-pub fn Cables.new() -> Cables { Cables { regrowth: List.filled(cable_count, 0) } }
+// What a cable may carry in a beat. The rules use this and not `limit`, so that a slip in the code
+// can't change them too.
+pub spec fn Cables.allowance(self, cable: Cable) -> Int {
+  if @regrowth[cable] > 0 { 0 } else { capacity }
+}
+
+// This cable now has `beats` to go until it's whole, and no other has changed.
+pub spec fn changes_only(before: Cables, after: Cables, cable: Cable, beats: Int) -> Bool {
+  every other in 0..cable_count {
+    after.regrowth[other] == (if other == cable { beats } else { before.regrowth[other] })
+  }
+}
+
+// Each snipped cable is one beat nearer to being whole, and the others still are.
+pub spec fn is_a_beat_older(before: Cables, after: Cables) -> Bool {
+  every cable in 0..cable_count { after.regrowth[cable] == max(before.regrowth[cable] - 1, 0) }
+}
+
+pub fn Cables.new() -> Cables {
+  claim every beats in result.regrowth { beats == 0 }
+
+  Cables { regrowth: List.filled(cable_count, 0) }
+}
 
 pub fn Cables.is_cut(self, cable: Cable) -> Bool { @regrowth[cable] > 0 }
 
@@ -19,7 +41,7 @@ pub fn Cables.limit(self, cable: Cable) -> Size {
 }
 
 pub fn Cables.is_open(self, route: Route) -> Bool {
-  claim result == every hop in 0..route.length() { not @is_cut(route.cable(hop)) }
+  claim result == every hop in 0..route.length() { @regrowth[route.cable(hop)] == 0 }
 
   for hop in 0..route.length() {
     if @is_cut(route.cable(hop)) { return false }
@@ -28,11 +50,21 @@ pub fn Cables.is_open(self, route: Route) -> Bool {
   true
 }
 
-pub fn Cables.snip(edit self, cable: Cable) { @regrowth[cable] = regrowth_beats }
+pub fn Cables.snip(edit self, cable: Cable) {
+  claim changes_only(old self, self, cable, regrowth_beats)
 
-pub fn Cables.mend(edit self, cable: Cable) { @regrowth[cable] = 0 }
+  @regrowth[cable] = regrowth_beats
+}
+
+pub fn Cables.mend(edit self, cable: Cable) {
+  claim changes_only(old self, self, cable, 0)
+
+  @regrowth[cable] = 0
+}
 
 pub fn Cables.grow(edit self) {
+  claim is_a_beat_older(old self, self)
+
   for edit beats in @regrowth {
     if beats > 0 { beats -= 1 }
   }

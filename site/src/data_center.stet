@@ -1,6 +1,7 @@
 // Runs the network from beat to beat. It starts the transfers that jobs order, finds work of its
 // own when things are quiet, and lets the scheduler act.
 import random { Rng }
+import ./cables
 import ./jobs { Job, Order }
 import ./network { Network, Report }
 import ./scheduler { Move }
@@ -48,11 +49,21 @@ pub fn DataCenter.accept(edit self, orders: [Order]) -> Bool {
   true
 }
 
-pub fn DataCenter.snip(edit self, cable: Cable) { @network.snip(cable) }
+pub fn DataCenter.snip(edit self, cable: Cable) {
+  claim cables.changes_only(old @network.cables, @network.cables, cable, cables.regrowth_beats)
 
-pub fn DataCenter.mend(edit self, cable: Cable) { @network.mend(cable) }
+  @network.snip(cable)
+}
+
+pub fn DataCenter.mend(edit self, cable: Cable) {
+  claim cables.changes_only(old @network.cables, @network.cables, cable, 0)
+
+  @network.mend(cable)
+}
 
 pub fn DataCenter.beat(edit self) -> News {
+  claim cables.is_a_beat_older(old @network.cables, @network.cables)
+
   found_job = if @finds_work { @find_work() } else { none }
   @start_due_orders()
   report = @network.beat()

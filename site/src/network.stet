@@ -25,6 +25,7 @@ pub type Network {
   }
   claim every packet in @packets { @transfers.has(packet.transfer) }
   claim every id, _ in @transfers { id < @next_id }
+  claim every pub method except [snip, mend, beat] { identical(@cables, old @cables) }
 
 spec fn on_the_way(all: [Packet], id: Int, number: Int) -> Int {
   all.count(packet => packet.transfer == id and packet.number == number)
@@ -56,12 +57,14 @@ pub fn Network.start(edit self, route: Route, size: Size) -> Int {
 
 pub fn Network.snip(edit self, cable: Cable) {
   claim identical(self, Network { ..old self, cables: @cables })
+  claim cables.changes_only(old @cables, @cables, cable, cables.regrowth_beats)
 
   @cables.snip(cable)
 }
 
 pub fn Network.mend(edit self, cable: Cable) {
   claim identical(self, Network { ..old self, cables: @cables })
+  claim cables.changes_only(old @cables, @cables, cable, 0)
 
   @cables.mend(cable)
 }
@@ -115,9 +118,8 @@ pub fn Network.reschedule(edit self) -> Move? {
 }
 
 pub fn Network.beat(edit self) -> Report {
-  claim every cable in 0..cable_count {
-    packets.load(@packets, cable) <= (if @cables.regrowth[cable] > 0 { 0 } else { capacity })
-  }
+  claim cables.is_a_beat_older(old @cables, @cables)
+  claim every cable in 0..cable_count { packets.load(@packets, cable) <= @cables.allowance(cable) }
 
   claim every _, transfer in result.finished { transfer.is_whole() }
 

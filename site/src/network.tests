@@ -43,6 +43,19 @@ test "packets that meet a snipped cable go back to their sender, which waits" {
   expect run_for(edit network, 5) == 12
 }
 
+test "a snipped cable is whole again on the fortieth beat, and carries nothing until then" {
+  var network = Network()
+  _ = network.start(across, 500)
+  network.snip(tree.twig(0, 0))
+  for _ in 0..39 {
+    _ = network.beat()
+    expect network.packets.is_empty()
+  }
+
+  _ = network.beat()
+  expect packets.load(network.packets, tree.twig(0, 0)) == 12
+}
+
 type Step = start(Route, u8) | snip(Cable) | mend(Cable) | reschedule | beat
 
 test "once the snipping stops, every transfer finishes with its own packets" (steps: List<Step>) {

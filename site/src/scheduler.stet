@@ -25,8 +25,7 @@ pub fn is_overbooked(herd: [Elephant], cable: Cable) -> Bool {
 // On this route, each cable could carry the elephant's demand on top of all the others'.
 pub spec fn fits(one: Elephant, route: Route, herd: [Elephant], cables: Cables) -> Bool {
   every hop in 0..route.length() {
-    one.demand + wanted_by_others(one, herd, route.cable(hop))
-      <= (if cables.regrowth[route.cable(hop)] > 0 { 0 } else { capacity })
+    one.demand + wanted_by_others(one, herd, route.cable(hop)) <= cables.allowance(route.cable(hop))
   }
 }
 

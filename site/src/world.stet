@@ -3,6 +3,7 @@
 import browser
 import graphics { Frame, RenderPass }
 import shading { Camera2d, Vec2, transparent, vec2 }
+import ./cables
 import ./data_center { DataCenter, News }
 import ./history { History }
 import ./jobs { Job, Order }
@@ -83,6 +84,13 @@ pub fn World.send_elephant(edit self, from: Rack, to: Rack) -> Bool {
 
 // `along` is how far up its branch the cable is snipped.
 pub fn World.snip(edit self, cable: Cable, along: F32) {
+  spec before = old @center.network.cables
+  claim if before.regrowth[cable] > 0 {
+    identical(@center, old @center)
+  } else {
+    cables.changes_only(before, @center.network.cables, cable, cables.regrowth_beats)
+  }
+
   if @center.network.cables.is_cut(cable) { return }
   @center.snip(cable)
   @grove.notch(cable, along)
@@ -99,6 +107,8 @@ pub fn World.snip_busiest(edit self) {
 }
 
 pub fn World.mend(edit self, cable: Cable) {
+  claim cables.changes_only(old @center.network.cables, @center.network.cables, cable, 0)
+
   @center.mend(cable)
   @grove.weigh(@center.network)
 }
