@@ -1,7 +1,7 @@
 // Estimates what each elephant could use if only its two racks held it back. What it's getting now
 // would be a poor guide, since a collision is just what keeps that low.
 import ./cables { Cables, capacity }
-import ./tree { Rack, Route, rack_count }
+import ./tree { Rack, Route, Switch, cable_count, rack_count }
 
 // In packets per beat. A transfer follows one route, so it can't use more than a cable carries.
 pub type Demand = Int where 0 <= it <= capacity
@@ -10,16 +10,43 @@ pub data Elephant { id: Int, route: Route, demand: Demand = 0 }
 
 // What a rack can send and receive in a beat, over those of its two twigs that are whole.
 pub fn supply(cables: Cables, rack: Rack) -> Int {
+  claim result == allowed_at(cables, rack)
+
   cables.limit(tree.twig(rack, 0)) + cables.limit(tree.twig(rack, tree.trunk_count - 1))
 }
 
+// The rule finds a rack's cables for itself, so that a slip in `supply` can't change it too.
+spec fn allowed_at(cables: Cables, rack: Rack) -> Int {
+  range_list(0, cable_count)
+    .sum(cable => if tree.ends(cable).1 == Switch.rack(rack) { cables.allowance(cable) } else { 0 })
+}
+
+spec fn Elephant.uses(self, rack: Rack) -> Bool { @route.from == rack or @route.to == rack }
+
 spec fn asked_of(herd: [Elephant], rack: Rack) -> Int {
-  herd.sum(one => if one.route.from == rack or one.route.to == rack { one.demand } else { 0 })
+  herd.sum(one => if one.uses(rack) { one.demand } else { 0 })
+}
+
+// No rack is asked for more than its cables can carry. An elephant gets less than a whole cable
+// only if one of its racks is full, and none there has more than one packet over it. That's called
+// max-min fairness.
+pub spec fn is_fair(herd: [Elephant], cables: Cables) -> Bool {
+  (every rack in 0..rack_count { asked_of(herd, rack) <= allowed_at(cables, rack) })
+    and every one in herd { one.demand == capacity or is_held_back(one, herd, cables) }
+}
+
+spec fn is_held_back(one: Elephant, herd: [Elephant], cables: Cables) -> Bool {
+  is_bottleneck(one.route.from, one, herd, cables) or is_bottleneck(one.route.to, one, herd, cables)
+}
+
+spec fn is_bottleneck(rack: Rack, one: Elephant, herd: [Elephant], cables: Cables) -> Bool {
+  asked_of(herd, rack) == allowed_at(cables, rack)
+    and every rival in herd { not rival.uses(rack) or rival.demand <= one.demand + 1 }
 }
 
 spec fn is_accounted_for(spare: [Int], herd: [Elephant], cables: Cables) -> Bool {
   every rack in 0..rack_count {
-    spare[rack] >= 0 and spare[rack] + asked_of(herd, rack) == supply(cables, rack)
+    spare[rack] >= 0 and spare[rack] + asked_of(herd, rack) == allowed_at(cables, rack)
   }
 }
 
@@ -28,14 +55,24 @@ spec fn is_accounted_for(spare: [Int], herd: [Elephant], cables: Cables) -> Bool
 pub fn estimate(routes: Map<Int, Route>, cables: Cables) -> List<Elephant> {
   claim result.map(one => one.id) == routes.keys()
   claim every one in result { routes.get(one.id) == one.route }
-  claim every rack in 0..rack_count { asked_of(result, rack) <= supply(cables, rack) }
+  claim is_fair(result, cables)
+  claim never panics
+  claim terminates
 
   var herd = routes.map((id, route) => Elephant { id, route })
   var spare = List.filled_by(rack_count, rack => supply(cables, rack))
-  for _ in 0..capacity {
+  for round in 0..capacity {
     invariant is_accounted_for(spare, herd, cables)
+    invariant every one in herd { one.demand <= round }
+    invariant every one in herd { one.demand == round or is_held_back(one, herd, cables) }
 
     for at in 0..herd.size {
+      invariant is_accounted_for(spare, herd, cables)
+      invariant every k, one in herd { one.demand <= round + Int(k < at) }
+      invariant every k, one in herd {
+        one.demand == round + Int(k < at) or is_held_back(one, herd, cables)
+      }
+
       (from, to) = (herd[at].route.from, herd[at].route.to)
       if spare[from] == 0 or spare[to] == 0 { continue }
       herd[at].demand += 1

@@ -4,7 +4,7 @@ import ./cables { Cables, capacity }
 import ./demand { Elephant }
 import ./packets { Packet }
 import ./scheduler { Move }
-import ./transfers { Transfer }
+import ./transfers { Transfer, threshold }
 import ./tree { Cable, Route, cable_count }
 
 // A sender keeps no more packets than this on their way, which is just enough to fill a route. So
@@ -69,17 +69,30 @@ pub fn Network.mend(edit self, cable: Cable) {
   @cables.mend(cable)
 }
 
-// The transfers that have passed the threshold, oldest first, with their estimated demands.
-pub fn Network.herd(self) -> List<Elephant> {
-  claim every one in result {
+// The herd has each transfer that has passed the threshold once, on its real route, and no others.
+// Their demands are fair shares of the cables as they are now.
+pub spec fn Network.has_herd(self, herd: [Elephant]) -> Bool {
+  has_only_elephants = every one in herd {
     @transfers.get(one.id) is some(transfer)
-      and transfer.is_elephant()
+      and transfer.received.size > threshold
       and transfer.route == one.route
   }
 
-  claim every id, transfer in @transfers {
-    not transfer.is_elephant() or any one in result { one.id == id }
+  has_every_elephant = every id, transfer in @transfers {
+    transfer.received.size <= threshold or any one in herd { one.id == id }
   }
+
+  has_only_elephants
+    and has_every_elephant
+    and herd.all_distinct(one => one.id)
+    and demand.is_fair(herd, @cables)
+}
+
+// The transfers that have passed the threshold, oldest first, with their estimated demands.
+pub fn Network.herd(self) -> List<Elephant> {
+  claim @has_herd(result)
+  claim never panics
+  claim terminates
 
   var routes = Map<Int, Route>()
   for id, transfer in @transfers {
@@ -103,7 +116,7 @@ pub fn Network.reschedule(edit self) -> Move? {
   claim result == scheduler.choose(herd, @cables)
   claim every id, was in old @transfers {
     if result is some(move) and move.elephant.id == id {
-      was.received.size > transfers.threshold
+      was.received.size > threshold
         and scheduler.fits(move.elephant, move.new_route(), herd, @cables)
         and @transfers.get(id) == Transfer { ..was, route: was.route.by_way_of(move.to) }
     } else {

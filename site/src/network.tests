@@ -104,3 +104,16 @@ test "moving two elephants apart doubles what they deliver" {
   expect run_for(edit network, 20) == 24
   expect network.reschedule() is none
 }
+
+test "a snip at a rack lowers its elephants' estimates, and the move is judged by those" {
+  var network = Network()
+  _ = network.start(across, 900)
+  _ = network.start(Route { from: 0, to: 4, trunk: 2 }, 900)
+  _ = run_for(edit network, 10)
+  expect network.herd().map(one => one.demand) == [12, 12]
+
+  // They have to share the one twig that's left, where there's room for half a cable each.
+  network.snip(tree.twig(0, 0))
+  expect network.herd().map(one => one.demand) == [6, 6]
+  expect network.reschedule()?.new_route() == across.by_way_of(2)
+}
