@@ -25,7 +25,9 @@ pub type Network {
   }
   claim every packet in @packets { @transfers.has(packet.transfer) }
   claim every id, _ in @transfers { id < @next_id }
+  // These hold of any method that's added later, too.
   claim every pub method except [snip, mend, beat] { identical(@cables, old @cables) }
+  claim every pub method except [reschedule, beat] { keeps_all(old @transfers, @transfers) }
 
 spec fn on_the_way(all: [Packet], id: Int, number: Int) -> Int {
   all.count(packet => packet.transfer == id and packet.number == number)
@@ -47,7 +49,6 @@ pub fn Network.new() -> Network { Network {} }
 
 // Returns the new transfer's id.
 pub fn Network.start(edit self, route: Route, size: Size) -> Int {
-  claim keeps_all(old @transfers, @transfers)
   claim @transfers.get(result) is some(new) and new.route == route and new.size == size
 
   @transfers[@next_id] = Transfer(route, size)

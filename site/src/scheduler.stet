@@ -6,7 +6,11 @@ import ./tree { Cable, Route, Trunk, trunk_count }
 
 pub data Move { elephant: Elephant, to: Trunk }
 
-pub fn Move.new_route(self) -> Route { @elephant.route.by_way_of(@to) }
+pub fn Move.new_route(self) -> Route {
+  claim result == Route { from: @elephant.route.from, to: @elephant.route.to, trunk: @to }
+
+  @elephant.route.by_way_of(@to)
+}
 
 // What all of the other elephants want of a cable.
 fn booked(herd: [Elephant], except: Int, cable: Cable) -> Int {
@@ -76,6 +80,13 @@ pub fn best_trunk(one: Elephant, herd: [Elephant], cables: Cables) -> Trunk? {
   best
 }
 
+// It's short of room, and would have enough on some other trunk.
+pub spec fn could_be_helped(one: Elephant, herd: [Elephant], cables: Cables) -> Bool {
+  one.demand > 0
+    and not fits(one, one.route, herd, cables)
+    and any trunk in 0..trunk_count { fits(one, one.route.by_way_of(trunk), herd, cables) }
+}
+
 // Finds the youngest elephant that's short of room and could have enough on another trunk. So it's
 // the newcomer that gives way.
 pub fn choose(herd: [Elephant], cables: Cables) -> Move? {
@@ -90,10 +101,11 @@ pub fn choose(herd: [Elephant], cables: Cables) -> Move? {
 
   // It does nothing only if no single move would help.
   claim if result is none {
-    every one in herd {
-      not is_cramped(one, herd, cables) or best_trunk(one, herd, cables) is none
-    }
+    every one in herd { not could_be_helped(one, herd, cables) }
   }
+
+  claim never panics
+  claim terminates
 
   for one in reverse herd {
     if is_cramped(one, herd, cables) and best_trunk(one, herd, cables) is some(to) {
@@ -102,4 +114,64 @@ pub fn choose(herd: [Elephant], cables: Cables) -> Move? {
   }
 
   none
+}
+
+// The harm that a move could do is to cause the next collision. So once it's made, the elephant
+// has room, and so has every other that had room before.
+pub proof fn a_move_cramps_nobody(herd: [Elephant], cables: Cables, at: Int, move: Move) {
+  require herd.all_distinct(one => one.id)
+  require choose(herd, cables) == move and 0 <= at < herd.size and herd[at] == move.elephant
+
+  spec after = herd.with_item_at(at, Elephant { ..move.elephant, route: move.new_route() })
+  claim every k, one in after {
+    if k == at or fits(one, one.route, herd, cables) { fits(one, one.route, after, cables) }
+  }
+
+  prove every k in 0..herd.size {
+    every cable in 0..tree.cable_count {
+      wanted_by_others(herd[k], herd, cable) == wanted_of(herd, cable) - wants(herd[k], cable)
+    }
+  } by {
+    others_want_the_rest(herd, k, cable)
+  }
+
+  prove every k in 0..herd.size {
+    every cable in 0..tree.cable_count {
+      wanted_by_others(after[k], after, cable) == wanted_of(after, cable) - wants(after[k], cable)
+    }
+  } by {
+    others_want_the_rest(after, k, cable)
+  }
+
+  prove every cable in 0..tree.cable_count {
+    wanted_of(after, cable)
+      == wanted_of(herd, cable) - wants(herd[at], cable) + wants(after[at], cable)
+  }
+
+  prove every cable in 0..tree.cable_count {
+    if move.new_route().crosses(cable) { wanted_of(after, cable) <= cables.allowance(cable) }
+  }
+}
+
+spec fn wants(one: Elephant, cable: Cable) -> Int {
+  if one.route.crosses(cable) { one.demand } else { 0 }
+}
+
+spec fn wanted_of(herd: [Elephant], cable: Cable) -> Int { herd.sum(one => wants(one, cable)) }
+
+proof fn others_want_the_rest(herd: [Elephant], at: Int, cable: Cable) {
+  require herd.all_distinct(one => one.id) and 0 <= at < herd.size
+
+  claim wanted_by_others(herd[at], herd, cable) == wanted_of(herd, cable) - wants(herd[at], cable)
+
+  sum_differs_at(
+    herd,
+    at,
+    one => wants(one, cable),
+    other => if other.id == herd[at].id or not other.route.crosses(cable) {
+      0
+    } else {
+      other.demand
+    },
+  )
 }

@@ -49,14 +49,29 @@ pub fn Route.cable(self, hop: Int) -> Cable {
 pub fn Route.is_climbing(self, hop: Int) -> Bool { hop >= @length() / 2 }
 
 pub fn Route.crosses(self, cable: Cable) -> Bool {
-  claim every hop in 0..@length() { result or @cable(hop) != cable }
+  claim result == any hop in 0..@length() { @cable(hop) == cable }
+
+  proof if @length() == 4 {
+    hop_is_crossed(self, 1)
+    hop_is_crossed(self, 2)
+  }
 
   is_twig = cable == twig(@from, @trunk) or cable == twig(@to, @trunk)
   is_bough = cable == bough(@from, @trunk) or cable == bough(@to, @trunk)
   is_twig or (is_bough and @length() == 4)
 }
 
-pub fn Route.by_way_of(self, trunk: Trunk) -> Route { Route { ..self, trunk } }
+proof fn hop_is_crossed(route: Route, hop: Int) {
+  require 0 <= hop < route.length()
+
+  claim any other in 0..route.length() { route.cable(other) == route.cable(hop) }
+}
+
+pub fn Route.by_way_of(self, trunk: Trunk) -> Route {
+  claim result.from == @from and result.to == @to and result.trunk == trunk
+
+  Route { ..self, trunk }
+}
 
 // The switch that a route leaves on this hop, and the one that it comes to.
 pub fn Route.stops(self, hop: Int) -> (Switch, Switch) {
@@ -71,4 +86,10 @@ pub proof fn routes_join_their_racks(route: Route) {
   claim route.stops(0).0 == Switch.rack(route.from)
   claim route.stops(route.length() - 1).1 == Switch.rack(route.to)
   claim every hop in 1..route.length() { route.stops(hop - 1).1 == route.stops(hop).0 }
+
+  // One between pods goes through its own trunk, and none crosses a cable twice.
+  claim route.from / 2 == route.to / 2 or route.stops(1).1 == Switch.trunk(route.trunk)
+  claim every hop in 0..route.length() {
+    every earlier in 0..hop { route.cable(earlier) != route.cable(hop) }
+  }
 }
