@@ -23,11 +23,22 @@ pub type Network {
       transfer.copies(number) + on_the_way(@packets, id, number) == transfer.began_with(number)
     }
   }
-  claim every packet in @packets { @transfers.has(packet.transfer) }
+  // Each packet is on its way between its own transfer's racks.
+  claim every packet in @packets {
+    @transfers.get(packet.transfer) is some(transfer)
+      and transfer.route.from == packet.route.from
+      and transfer.route.to == packet.route.to
+  }
   claim every id, _ in @transfers { id < @next_id }
   // These hold of any method that's added later, too.
   claim every pub method except [snip, mend, beat] { identical(@cables, old @cables) }
-  claim every pub method except [reschedule, beat] { keeps_all(old @transfers, @transfers) }
+  claim every pub method except [beat] { @packets == old @packets }
+  claim every pub method except [reschedule, beat] {
+    every id, was in old @transfers { @transfers.get(id) == was }
+  }
+  claim every pub method except [start] {
+    @next_id == old @next_id and every id, _ in @transfers { (old @transfers).has(id) }
+  }
 
 spec fn on_the_way(all: [Packet], id: Int, number: Int) -> Int {
   all.count(packet => packet.transfer == id and packet.number == number)
@@ -40,6 +51,13 @@ spec fn keeps_all(before: Map<Int, Transfer>, after: Map<Int, Transfer>) -> Bool
 
 spec fn is_kept(was: Transfer, now: Transfer?) -> Bool {
   now is some(transfer) and transfer.size == was.size and transfer.route == was.route
+}
+
+// The numbers of this transfer's packets that have crossed the whole of their routes.
+spec fn arrivals(all: [Packet], id: Int) -> [Int] {
+  all
+    .filter(packet => packet.transfer == id and packet.hops == packet.route.length())
+    .map(packet => packet.number)
 }
 
 // What a beat did. `dropped` has the packets that met a snipped cable, and will be sent again.
@@ -133,9 +151,22 @@ pub fn Network.reschedule(edit self) -> Move? {
 
 pub fn Network.beat(edit self) -> Report {
   claim cables.is_a_beat_older(old @cables, @cables)
-  claim every cable in 0..cable_count { packets.load(@packets, cable) <= @cables.allowance(cable) }
+  claim packets.is_a_beat_on(old @packets, @packets, @cables)
+  claim every id, transfer in result.finished {
+    transfer.is_whole() and (old @transfers).has(id) and not @transfers.has(id)
+  }
 
-  claim every _, transfer in result.finished { transfer.is_whole() }
+  // A new packet takes the route that its transfer has now, so a move takes effect at once.
+  claim every at, packet in @packets {
+    at < (old @packets).filter(was => was.can_go_on(@cables)).size
+      or packet.route == @transfers.get(packet.transfer)?.route
+  }
+
+  // A packet is received only by getting to the end of its route.
+  claim every id, was in old @transfers {
+    (@transfers.get(id)?.received else result.finished.get(id)?.received else [])
+      == was.received + arrivals(old @packets, id)
+  }
 
   // A beat moves no transfer, and the only ones that leave are those that have finished.
   claim every id, was in old @transfers {
@@ -149,6 +180,8 @@ pub fn Network.beat(edit self) -> Report {
   finished = @retire()
   @send_all()
   @forward()
+  spec stayed = (old @packets).filter(packet => packet.can_go_on(@cables))
+  proof packets.loads_are_traffic(stayed, @packets)
   Report { delivered, dropped, finished }
 }
 
@@ -158,10 +191,22 @@ fn is_blocked(packet: Packet, cables: Cables) -> Bool {
 
 // A packet that has arrived is received, and one that can't go on is returned to its sender.
 fn Network.take_off_the_tree(edit self) {
+  claim @packets == (old @packets).filter(packet => packet.can_go_on(@cables))
   claim keeps_all(old @transfers, @transfers)
+  claim every id, was in old @transfers {
+    @transfers.get(id)?.received == was.received + arrivals(old @packets, id)
+  }
 
   var at = 0
+  spec var done = 0
   while at < @packets.size {
+    invariant 0 <= at <= @packets.size and 0 <= done <= old @packets.size
+    invariant @packets[..at] == (old @packets)[..done].filter(packet => packet.can_go_on(@cables))
+    invariant @packets[at..] == (old @packets)[done..]
+    invariant every id, was in old @transfers {
+      @transfers.get(id)?.received == was.received + arrivals((old @packets)[..done], id)
+    }
+
     invariant keeps_all(old @transfers, @transfers)
 
     if @packets[at].has_arrived() or is_blocked(@packets[at], @cables) {
@@ -169,6 +214,8 @@ fn Network.take_off_the_tree(edit self) {
     } else {
       at += 1
     }
+
+    spec done += 1
   }
 }
 
@@ -204,13 +251,26 @@ fn Network.in_flight(self, id: Int) -> Int { @packets.count(packet => packet.tra
 
 // A sender whose route is snipped waits until it's mended, or until the transfer is moved.
 fn Network.send_all(edit self) {
+  claim @has_only_sent_since(old @packets)
+  claim every id, was in old @transfers { @transfers.get(id)?.received == was.received }
   claim keeps_all(old @transfers, @transfers)
 
   senders = @transfers.filter((_, transfer) => @cables.is_open(transfer.route)).keys()
   for id in senders {
+    invariant @has_only_sent_since(old @packets)
     invariant keeps_all(old @transfers, @transfers)
 
     for _ in 0..min(capacity, window - @in_flight(id)) { @send_one(id) }
+  }
+}
+
+spec fn Network.has_only_sent_since(self, before: [Packet]) -> Bool {
+  before.size <= @packets.size and every at, packet in @packets {
+    if at < before.size {
+      packet == before[at]
+    } else {
+      packet.hops == 0 and packet.route == @transfers.get(packet.transfer)?.route
+    }
   }
 }
 
@@ -224,4 +284,8 @@ fn Network.send_one(edit self, id: Int) {
   @packets.push(Packet { transfer: id, number, route: transfer.route })
 }
 
-fn Network.forward(edit self) { @packets = packets.forward(@packets, @cables) }
+fn Network.forward(edit self) {
+  claim @packets == packets.forward(old @packets, @cables)
+
+  @packets = packets.forward(@packets, @cables)
+}

@@ -36,6 +36,54 @@ pub spec fn is_next_step(before: Packet, after: Packet) -> Bool {
     and after.hops == before.hops + (if after.is_moving { 1 } else { 0 })
 }
 
+// It hasn't arrived, and its next cable is whole.
+pub spec fn Packet.can_go_on(self, cables: Cables) -> Bool {
+  @hops < @route.length() and cables.regrowth[@route.cable(@hops)] == 0
+}
+
+// What one beat may do to the packets on the tree. Those that can go on keep their order, and new
+// ones follow them. Each crosses one cable at most, no cable carries more than it's allowed, and a
+// packet waits only for one that's full.
+pub spec fn is_a_beat_on(before: [Packet], after: [Packet], cables: Cables) -> Bool {
+  stayed = before.filter(packet => packet.can_go_on(cables))
+  takes_single_steps(stayed, after)
+    and (every cable in 0..cable_count {
+      traffic(stayed, after, cable) == load(after, cable) <= cables.allowance(cable)
+    })
+    and every packet in after {
+      packet.is_moving
+        or (packet.hops < packet.route.length()
+          and load(after, packet.route.cable(packet.hops))
+            == cables.allowance(packet.route.cable(packet.hops)))
+    }
+}
+
+pub spec fn takes_single_steps(before: [Packet], after: [Packet]) -> Bool {
+  before.size <= after.size and every at, packet in after {
+    if at < before.size {
+      is_next_step(before[at], packet)
+    } else {
+      packet.hops == Int(packet.is_moving)
+    }
+  }
+}
+
+// How many packets got across this cable. This goes by where they were and where they are, and not
+// by their marks. The extra ones at the end of `after` set out from their racks.
+spec fn traffic(before: [Packet], after: [Packet], cable: Cable) -> Int {
+  range_list(0, after.size).count(at => {
+    start = if at < before.size { before[at].hops } else { 0 }
+    any hop in start..after[at].hops { after[at].route.cable(hop) == cable }
+  })
+}
+
+// So the load that the page shows is the real traffic.
+pub proof fn loads_are_traffic(before: [Packet], after: [Packet]) {
+  require takes_single_steps(before, after)
+
+  claim every cable in 0..cable_count { traffic(before, after, cable) == load(after, cable) }
+}
+
 // Moves the packets on by one beat. Earlier ones go first, so with the oldest at the front of the
 // list, none is overtaken for ever.
 pub fn forward(packets: [Packet], cables: Cables) -> List<Packet> {
