@@ -4,7 +4,9 @@ import random { Rng }
 import ./cables
 import ./jobs { Job, Order }
 import ./network { Network, Report }
+import ./packets
 import ./scheduler { Move }
+import ./transfers { Transfer, threshold }
 import ./tree { Cable, Rack, Route, rack_count, trunk_count }
 
 // The scheduler watches an elephant for this many beats before it moves it.
@@ -24,8 +26,45 @@ pub type DataCenter {
   pub readonly watch: Watch? = none,
   pub is_scheduling: Bool = true,
   pub finds_work: Bool = true,
-  agenda: List<Order> = [],
+  pub readonly agenda: List<Order> = [],
   rng: Rng,
+}
+  claim if @watch is some(seen) { 1 <= seen.beats < patience }
+  // Only a beat starts an order or touches a transfer, whatever methods are added later.
+  claim every pub method except [beat] {
+    identical(@network.transfers, old @network.transfers)
+      and @network.packets == old @network.packets
+      and @network.next_id == old @network.next_id
+  }
+  claim every pub method except [beat, accept, run_job] { @agenda == old @agenda }
+  claim every pub method except [beat, snip, mend] {
+    identical(@network.cables, old @network.cables)
+  }
+
+spec fn due_now(agenda: [Order]) -> [Order] { agenda.filter(order => order.delay <= 0) }
+
+spec fn due_later(agenda: [Order]) -> [Order] {
+  agenda.filter(order => order.delay > 0).map(order => Order { ..order, delay: order.delay - 1 })
+}
+
+spec fn fills(found: Transfer?, order: Order) -> Bool {
+  found is some(transfer)
+    and transfer.size == order.size
+    and transfer.route.from == order.from
+    and transfer.route.to == order.to
+}
+
+// The transfer has received what arrived, and is otherwise as it was, unless it's the one that was
+// moved. Then it has passed the threshold, and only its trunk has changed.
+spec fn carries_on(id: Int, was: Transfer, found: Transfer?, arrived: [Int], moved: Move?) -> Bool {
+  found is some(now)
+    and now.size == was.size
+    and now.received == was.received + arrived
+    and if moved is some(move) and move.elephant.id == id {
+      now.received.size > threshold and now.route == was.route.by_way_of(move.to)
+    } else {
+      now.route == was.route
+    }
 }
 
 // What happened in a beat. `found_job` is one that the data center started by itself.
@@ -35,10 +74,23 @@ pub fn DataCenter.new(seed: u32) -> DataCenter { DataCenter { rng: random.new(se
 
 // These two return false if the tree is too crowded to take the work.
 pub fn DataCenter.run_job(edit self, job: Job, rack: Rack) -> Bool {
+  claim last Job.orders(job, rack) returned orders
+    and @agenda == old @agenda + (if result { orders } else { [] })
+
   @accept(job.orders(rack, edit @rng))
 }
 
 pub fn DataCenter.accept(edit self, orders: [Order]) -> Bool {
+  claim @agenda == old @agenda + (if result { orders } else { [] })
+
+  // Work is refused only if it would go over one of the limits.
+  spec sizes = (old @network.transfers).values().map(transfer => transfer.size)
+    + (old @agenda + orders).map(order => order.size)
+  claim result
+    == (sizes.count(size => size > jobs.largest_mouse) <= most_elephants
+      and (sizes.count(size => size <= jobs.largest_mouse) <= most_mice
+        or every order in orders { order.size > jobs.largest_mouse }))
+
   huge = @huge_count() + orders.count(order => order.is_huge())
   mice = @network.transfers.size + @agenda.size + orders.size - huge
   if huge > most_elephants or (mice > most_mice and not orders.all(order => order.is_huge())) {
@@ -64,6 +116,30 @@ pub fn DataCenter.mend(edit self, cable: Cable) {
 pub fn DataCenter.beat(edit self) -> News {
   claim cables.is_a_beat_older(old @network.cables, @network.cables)
 
+  // Each order that's due becomes one transfer, of its size and between its racks. The rest are a
+  // beat nearer to starting. There's nothing else, unless the data center found work of its own.
+  spec due = due_now(old @agenda)
+  spec later = due_later(old @agenda)
+  claim every k, order in due {
+    id = old @network.next_id + k
+    fills(@network.transfers.get(id), order) or fills(result.report.finished.get(id), order)
+  }
+
+  claim later.size <= @agenda.size and @agenda[..later.size] == later
+  claim @finds_work or (@agenda == later and @network.next_id == old @network.next_id + due.size)
+
+  // The network's rules hold of the whole beat, so it's run just once and none of it is lost.
+  claim packets.is_a_beat_on(old @network.packets, @network.packets, @network.cables)
+  claim every _, transfer in result.report.finished { transfer.is_whole() }
+  claim every id, was in old @network.transfers {
+    arrived = network.arrivals(old @network.packets, id)
+    carries_on(id, was, @network.transfers.get(id), arrived, result.move)
+      or carries_on(id, was, result.report.finished.get(id), arrived, none)
+  }
+
+  claim result.move is none
+    or (@is_scheduling and last Network.reschedule returned move and move == result.move)
+
   found_job = if @finds_work { @find_work() } else { none }
   @start_due_orders()
   report = @network.beat()
@@ -76,6 +152,9 @@ fn DataCenter.huge_count(self) -> Int {
 }
 
 fn DataCenter.find_work(edit self) -> (Job, Rack)? {
+  claim identical(self, DataCenter { ..old self, agenda: @agenda, rng: @rng })
+  claim old @agenda.size <= @agenda.size and @agenda[..old @agenda.size] == old @agenda
+
   for _ in 0..@rng.between(1, 3) { _ = @accept([jobs.stray_mouse(edit @rng)]) }
 
   job = try @pick_job()
@@ -90,21 +169,55 @@ fn DataCenter.pick_job(edit self) -> Job? {
 }
 
 fn DataCenter.start_due_orders(edit self) {
+  claim @agenda == due_later(old @agenda)
+  claim every id, was in old @network.transfers { @network.transfers.get(id) == was }
+  claim @network.next_id == old @network.next_id + due_now(old @agenda).size
+  claim every k, order in due_now(old @agenda) {
+    fills(@network.transfers.get(old @network.next_id + k), order)
+  }
+
   due = @agenda.filter(order => order.delay <= 0)
   @agenda.retain(order => order.delay > 0)
   for edit order in @agenda { order.delay -= 1 }
-  for order in due { _ = @network.start(@arbitrary_route(order), order.size) }
+  for done, order in due {
+    invariant @network.next_id == old @network.next_id + done
+    invariant every k in 0..done {
+      fills(@network.transfers.get(old @network.next_id + k), due[k])
+    }
+
+    _ = @network.start(@arbitrary_route(order), order.size)
+  }
 }
 
 // Like a switch that hashes a packet's header, this pays no heed to size or to load. It only steers
 // clear of snipped cables, and not even those if every route has one.
 fn DataCenter.arbitrary_route(edit self, order: Order) -> Route {
+  claim result.from == order.from and result.to == order.to
+  claim @network.cables.is_open(result)
+    or every trunk in 0..trunk_count { not @network.cables.is_open(result.by_way_of(trunk)) }
+
   routes = List.filled_by(trunk_count, trunk => Route { from: order.from, to: order.to, trunk })
   open = routes.filter(route => @network.cables.is_open(route))
   @rng.choice(open) else routes[@rng.below(trunk_count)]
 }
 
 fn DataCenter.schedule(edit self) -> Move? {
+  claim every id, was in old @network.transfers {
+    carries_on(id, was, @network.transfers.get(id), [], result)
+  }
+
+  // An owl that's awake never ignores a move. It makes it on the last beat of its watch.
+  claim if @is_scheduling and scheduler.choose(old @network.herd(), @network.cables) is some(move) {
+    watched = if old @watch is some(seen) and seen.id == move.elephant.id { seen.beats } else { 0 }
+    if watched + 1 == patience {
+      result == move and @watch is none
+    } else {
+      result is none and @watch == Watch { id: move.elephant.id, beats: watched + 1 }
+    }
+  } else {
+    result is none and @watch is none
+  }
+
   plan = if @is_scheduling { scheduler.choose(@network.herd(), @network.cables) } else { none }
   @watch = plan.map(move => keep_watching(@watch, move.elephant.id))
   if @watch?.beats != patience { return none }

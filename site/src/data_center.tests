@@ -70,3 +70,20 @@ test "left alone for ten minutes, it stays busy and never piles up" {
 
   expect moves > 20
 }
+
+test "a backup delivers all 800 of its packets, from the rack that it was run on" {
+  var center = idle(1), finished = List<Transfer>()
+  expect center.run_job(:backup, 3)
+  for _ in 0..75 { finished.extend(center.beat().report.finished.values()) }
+  expect finished.map(transfer => (transfer.route.from, transfer.received.size)) == [(3, 800)]
+}
+
+test "the sixteenth huge transfer is taken and the next isn't, and so for the 400th mouse" {
+  (size, limit) = each((4, 16), (3, 400))
+  order = Order { from: 0, to: 7, size }
+  var center = idle(1)
+  expect center.accept(List.filled(limit - 2, order))
+  _ = center.beat()
+  expect not center.accept([order, order, order])
+  expect center.accept([order, order]) and not center.accept([order])
+}

@@ -15,7 +15,7 @@ pub type Network {
   pub readonly transfers: Map<Int, Transfer> = Map(),
   pub readonly packets: List<Packet> = [],
   pub readonly cables: Cables = Cables(),
-  next_id: Int = 0,
+  pub readonly next_id: Int = 0,
 }
   // Each packet that a transfer began with is in exactly one place, and it has no others.
   claim every id, transfer in @transfers {
@@ -54,7 +54,7 @@ spec fn is_kept(was: Transfer, now: Transfer?) -> Bool {
 }
 
 // The numbers of this transfer's packets that have crossed the whole of their routes.
-spec fn arrivals(all: [Packet], id: Int) -> [Int] {
+pub spec fn arrivals(all: [Packet], id: Int) -> [Int] {
   all
     .filter(packet => packet.transfer == id and packet.hops == packet.route.length())
     .map(packet => packet.number)
@@ -67,7 +67,12 @@ pub fn Network.new() -> Network { Network {} }
 
 // Returns the new transfer's id.
 pub fn Network.start(edit self, route: Route, size: Size) -> Int {
-  claim @transfers.get(result) is some(new) and new.route == route and new.size == size
+  claim result == old @next_id and @next_id == result + 1
+  claim @transfers.get(result) is some(new)
+    and new.route == route
+    and new.size == size
+    and new.received.is_empty()
+  claim every id, _ in @transfers { id == result or (old @transfers).has(id) }
 
   @transfers[@next_id] = Transfer(route, size)
   @next_id += 1

@@ -69,6 +69,9 @@ pub fn World.resize(edit self, window: Vec2) {
 
 // These two return false if the tree is too crowded to take the work.
 pub fn World.run_job(edit self, job: Job, rack: Rack) -> Bool {
+  claim last Job.orders(job, rack) returned orders
+    and @center.agenda == old @center.agenda + (if result { orders } else { [] })
+
   if not @center.run_job(job, rack) { return false }
   @embers.burst(@stage.house(rack), colors.candle)
   @notebook.note_job(job, rack)
@@ -76,6 +79,9 @@ pub fn World.run_job(edit self, job: Job, rack: Rack) -> Bool {
 }
 
 pub fn World.send_elephant(edit self, from: Rack, to: Rack) -> Bool {
+  claim @center.agenda
+    == old @center.agenda + (if result { [Order { from, to, size: 600 }] } else { [] })
+
   if not @center.accept([jobs.elephant_between(from, to)]) { return false }
   @notebook.write("A huge transfer set out from {names.of_rack(from)} to {names.of_rack(to)}.")
   for rack in [from, to] { @embers.burst(@stage.house(rack), colors.candle) }
@@ -115,6 +121,10 @@ pub fn World.mend(edit self, cable: Cable) {
 
 // A pause stops the beats, but the leaves and the branches go on moving.
 pub fn World.step(edit self, seconds: F32) {
+  // A step runs one beat or none, so the picture and the notebook miss nothing.
+  claim DataCenter.beat.calls.size <= 1
+  claim DataCenter.beat called or identical(@center, old @center)
+
   @seconds += seconds
   beats = if @is_paused { F32(0) } else { seconds * @speed.beats_per_second }
   @sparks.step(beats)
