@@ -16,6 +16,10 @@ pub spec fn Cables.allowance(self, cable: Cable) -> Int {
   if @regrowth[cable] > 0 { 0 } else { capacity }
 }
 
+pub spec fn Cables.are_whole(self) -> Bool {
+  every beats in @regrowth { beats == 0 }
+}
+
 // This cable now has `beats` to go until it's whole, and no other has changed.
 pub spec fn changes_only(before: Cables, after: Cables, cable: Cable, beats: Int) -> Bool {
   every other in 0..cable_count {
@@ -29,7 +33,7 @@ pub spec fn is_a_beat_older(before: Cables, after: Cables) -> Bool {
 }
 
 pub fn Cables.new() -> Cables {
-  claim every beats in result.regrowth { beats == 0 }
+  claim result.are_whole()
 
   Cables { regrowth: List.filled(cable_count, 0) }
 }

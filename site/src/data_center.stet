@@ -140,6 +140,11 @@ pub fn DataCenter.beat(edit self) -> News {
   claim result.move is none
     or (@is_scheduling and last Network.reschedule returned move and move == result.move)
 
+  // Once the snipping and the new work have stopped, it gets nearer to finishing with each beat.
+  claim if not @finds_work and due.is_empty() and @network.cables.are_whole() {
+    @network.transfers.is_empty() or @network.work_left() < (old @network).work_left()
+  }
+
   found_job = if @finds_work { @find_work() } else { none }
   @start_due_orders()
   report = @network.beat()
@@ -170,6 +175,7 @@ fn DataCenter.pick_job(edit self) -> Job? {
 
 fn DataCenter.start_due_orders(edit self) {
   claim @agenda == due_later(old @agenda)
+  claim if due_now(old @agenda).is_empty() { identical(@network, old @network) }
   claim every id, was in old @network.transfers { @network.transfers.get(id) == was }
   claim @network.next_id == old @network.next_id + due_now(old @agenda).size
   claim every k, order in due_now(old @agenda) {

@@ -60,6 +60,14 @@ pub spec fn arrivals(all: [Packet], id: Int) -> [Int] {
     .map(packet => packet.number)
 }
 
+// At most this many steps are left until every packet has been received. One that's still with its
+// sender takes a step to be sent, and then up to five more.
+pub spec fn Network.work_left(self) -> Int {
+  claim result >= 0
+
+  @transfers.values().sum(transfer => 6 * transfer.waiting.size) + packets.steps_left(@packets)
+}
+
 // What a beat did. `dropped` has the packets that met a snipped cable, and will be sent again.
 pub data Report { delivered: Int, dropped: List<Packet>, finished: Map<Int, Transfer> }
 
@@ -138,6 +146,8 @@ pub fn Network.herd(self) -> List<Elephant> {
 pub fn Network.reschedule(edit self) -> Move? {
   spec herd = old @herd()
   claim result == scheduler.choose(herd, @cables)
+  claim @work_left() == (old self).work_left()
+  claim never panics
   claim every id, was in old @transfers {
     if result is some(move) and move.elephant.id == id {
       was.received.size > threshold
@@ -178,12 +188,25 @@ pub fn Network.beat(edit self) -> Report {
     is_kept(was, @transfers.get(id)) or is_kept(was, result.finished.get(id))
   }
 
+  // While no cable is snipped, each beat uses up some of the work, until every transfer has
+  // finished.
+  claim if @cables.are_whole() and not @transfers.is_empty() {
+    @work_left() < (old self).work_left()
+  }
+
+  claim never panics
+  claim terminates
+
   @cables.grow()
   delivered = @packets.count(packet => packet.has_arrived())
   dropped = @packets.filter(packet => is_blocked(packet, @cables))
   @take_off_the_tree()
   finished = @retire()
   @send_all()
+  prove if @cables.are_whole() and not @transfers.is_empty() {
+    @packets.size > 0 and @packets[0].can_go_on(@cables)
+  }
+
   @forward()
   spec stayed = (old @packets).filter(packet => packet.can_go_on(@cables))
   proof packets.loads_are_traffic(stayed, @packets)
@@ -196,6 +219,7 @@ fn is_blocked(packet: Packet, cables: Cables) -> Bool {
 
 // A packet that has arrived is received, and one that can't go on is returned to its sender.
 fn Network.take_off_the_tree(edit self) {
+  claim if @cables.are_whole() { @work_left() <= (old self).work_left() }
   claim @packets == (old @packets).filter(packet => packet.can_go_on(@cables))
   claim keeps_all(old @transfers, @transfers)
   claim every id, was in old @transfers {
@@ -205,6 +229,7 @@ fn Network.take_off_the_tree(edit self) {
   var at = 0
   spec var done = 0
   while at < @packets.size {
+    invariant if @cables.are_whole() { @work_left() <= (old self).work_left() }
     invariant 0 <= at <= @packets.size and 0 <= done <= old @packets.size
     invariant @packets[..at] == (old @packets)[..done].filter(packet => packet.can_go_on(@cables))
     invariant @packets[at..] == (old @packets)[done..]
@@ -243,6 +268,10 @@ fn Network.take_off(edit self, at: Int) {
 // Removes the transfers that have nothing left to send and nothing on the way.
 fn Network.retire(edit self) -> Map<Int, Transfer> {
   claim every _, transfer in result { transfer.is_whole() }
+  claim @work_left() <= (old self).work_left()
+  claim every id, transfer in @transfers {
+    not transfer.waiting.is_empty() or any packet in @packets { packet.transfer == id }
+  }
 
   finished =
     @transfers.filter((id, transfer) => transfer.waiting.is_empty() and not @is_sending(id))
@@ -256,16 +285,33 @@ fn Network.in_flight(self, id: Int) -> Int { @packets.count(packet => packet.tra
 
 // A sender whose route is snipped waits until it's mended, or until the transfer is moved.
 fn Network.send_all(edit self) {
+  claim @work_left() == (old self).work_left() - (@packets.size - old @packets.size)
+  claim if @cables.are_whole() and @packets.is_empty() {
+    every _, transfer in @transfers { transfer.waiting.is_empty() }
+  }
+
   claim @has_only_sent_since(old @packets)
   claim every id, was in old @transfers { @transfers.get(id)?.received == was.received }
   claim keeps_all(old @transfers, @transfers)
 
   senders = @transfers.filter((_, transfer) => @cables.is_open(transfer.route)).keys()
-  for id in senders {
+  for done, id in senders {
+    invariant @work_left() == (old self).work_left() - (@packets.size - old @packets.size)
+    invariant if @packets.is_empty() {
+      every sender in senders[..done] { @transfers.get(sender)?.waiting.size == 0 }
+    }
+
     invariant @has_only_sent_since(old @packets)
     invariant keeps_all(old @transfers, @transfers)
 
-    for _ in 0..min(capacity, window - @in_flight(id)) { @send_one(id) }
+    for sent in 0..min(capacity, window - @in_flight(id)) {
+      invariant sent == 0 or not @packets.is_empty() or @transfers.get(id)?.waiting.size == 0
+      invariant if @packets.is_empty() {
+        every sender in senders[..done] { @transfers.get(sender)?.waiting.size == 0 }
+      }
+
+      @send_one(id)
+    }
   }
 }
 
@@ -280,6 +326,7 @@ spec fn Network.has_only_sent_since(self, before: [Packet]) -> Bool {
 }
 
 fn Network.send_one(edit self, id: Int) {
+  claim @work_left() == (old self).work_left() - (@packets.size - old @packets.size)
   claim every packet in @packets[old @packets.size..] {
     packet.hops == 0 and packet.route == @transfers.get(id)?.route
   }
@@ -291,6 +338,9 @@ fn Network.send_one(edit self, id: Int) {
 
 fn Network.forward(edit self) {
   claim @packets == packets.forward(old @packets, @cables)
+  claim if (old @packets).first() is some(oldest) and oldest.can_go_on(@cables) {
+    @work_left() < (old self).work_left()
+  }
 
   @packets = packets.forward(@packets, @cables)
 }

@@ -84,12 +84,24 @@ pub proof fn loads_are_traffic(before: [Packet], after: [Packet]) {
   claim every cable in 0..cable_count { traffic(before, after, cable) == load(after, cable) }
 }
 
+// At most this many steps are left for these packets. Each has up to four cables to cross, and then
+// has to be received.
+pub spec fn steps_left(packets: [Packet]) -> Int {
+  claim result >= 0
+
+  packets.sum(packet => 5 - packet.hops)
+}
+
 // Moves the packets on by one beat. Earlier ones go first, so with the oldest at the front of the
 // list, none is overtaken for ever.
 pub fn forward(packets: [Packet], cables: Cables) -> List<Packet> {
   claim result.size == packets.size
   claim every at in 0..packets.size { is_next_step(packets[at], result[at]) }
   claim every cable in 0..cable_count { load(result, cable) <= cables.limit(cable) }
+  claim steps_left(result) == steps_left(packets) - result.count(packet => packet.is_moving)
+
+  // The oldest packet always gets on, if its cable is whole.
+  claim if packets.first() is some(oldest) and oldest.can_go_on(cables) { result[0].is_moving }
 
   // No packet waits for a cable that has room.
   claim every packet in result {
