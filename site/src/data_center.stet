@@ -2,7 +2,7 @@
 // own when things are quiet, and lets the scheduler act.
 import random { Rng }
 import ./cables
-import ./jobs { Job, Order }
+import ./jobs { Job, Order, largest_mouse }
 import ./network { Network, Report }
 import ./packets
 import ./scheduler { Move }
@@ -29,6 +29,8 @@ pub type DataCenter {
   pub readonly agenda: List<Order> = [],
   rng: Rng,
 }
+  // The limits always hold, whoever the work comes from.
+  claim is_within_limits(@network, @agenda)
   claim if @watch is some(seen) { 1 <= seen.beats < patience }
   // Only a beat starts an order or touches a transfer, whatever methods are added later.
   claim every pub method except [beat] {
@@ -40,6 +42,15 @@ pub type DataCenter {
   claim every pub method except [beat, snip, mend] {
     identical(@network.cables, old @network.cables)
   }
+
+spec fn is_within_limits(network: Network, agenda: [Order]) -> Bool {
+  network.count_over(largest_mouse) + huge_in(agenda) <= most_elephants
+    and network.count_up_to(largest_mouse) + mice_in(agenda) <= most_mice
+}
+
+spec fn huge_in(orders: [Order]) -> Int { orders.count(order => order.size > largest_mouse) }
+
+spec fn mice_in(orders: [Order]) -> Int { orders.count(order => order.size <= largest_mouse) }
 
 spec fn due_now(agenda: [Order]) -> [Order] { agenda.filter(order => order.delay <= 0) }
 
@@ -84,12 +95,7 @@ pub fn DataCenter.accept(edit self, orders: [Order]) -> Bool {
   claim @agenda == old @agenda + (if result { orders } else { [] })
 
   // Work is refused only if it would go over one of the limits.
-  spec sizes = (old @network.transfers).values().map(transfer => transfer.size)
-    + (old @agenda + orders).map(order => order.size)
-  claim result
-    == (sizes.count(size => size > jobs.largest_mouse) <= most_elephants
-      and (sizes.count(size => size <= jobs.largest_mouse) <= most_mice
-        or every order in orders { order.size > jobs.largest_mouse }))
+  claim result == is_within_limits(old @network, old @agenda + orders)
 
   huge = @huge_count() + orders.count(order => order.is_huge())
   mice = @network.transfers.size + @agenda.size + orders.size - huge
@@ -153,7 +159,7 @@ pub fn DataCenter.beat(edit self) -> News {
 
 fn DataCenter.huge_count(self) -> Int {
   @agenda.count(order => order.is_huge())
-    + @network.transfers.count((_, transfer) => transfer.size > jobs.largest_mouse)
+    + @network.transfers.count((_, transfer) => transfer.size > largest_mouse)
 }
 
 fn DataCenter.find_work(edit self) -> (Job, Rack)? {
@@ -186,6 +192,10 @@ fn DataCenter.start_due_orders(edit self) {
   @agenda.retain(order => order.delay > 0)
   for edit order in @agenda { order.delay -= 1 }
   for done, order in due {
+    invariant @network.count_over(largest_mouse) + huge_in(@agenda) + huge_in(due[done..])
+      <= most_elephants
+    invariant @network.count_up_to(largest_mouse) + mice_in(@agenda) + mice_in(due[done..])
+      <= most_mice
     invariant @network.next_id == old @network.next_id + done
     invariant every k in 0..done {
       fills(@network.transfers.get(old @network.next_id + k), due[k])

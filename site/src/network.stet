@@ -36,6 +36,7 @@ pub type Network {
   claim every pub method except [reschedule, beat] {
     every id, was in old @transfers { @transfers.get(id) == was }
   }
+  claim every method except [start] { @is_no_fuller_than(old self) }
   claim every pub method except [start] {
     @next_id == old @next_id and every id, _ in @transfers { (old @transfers).has(id) }
   }
@@ -68,6 +69,21 @@ pub spec fn Network.work_left(self) -> Int {
   @transfers.values().sum(transfer => 6 * transfer.waiting.size) + packets.steps_left(@packets)
 }
 
+pub spec fn Network.count_over(self, size: Int) -> Int {
+  @transfers.values().count(transfer => transfer.size > size)
+}
+
+pub spec fn Network.count_up_to(self, size: Int) -> Int {
+  @transfers.values().count(transfer => transfer.size <= size)
+}
+
+// It has no more transfers than it had, on either side of any size.
+spec fn Network.is_no_fuller_than(self, before: Network) -> Bool {
+  every size: Int {
+    @count_over(size) <= before.count_over(size) and @count_up_to(size) <= before.count_up_to(size)
+  }
+}
+
 // What a beat did. `dropped` has the packets that met a snipped cable, and will be sent again.
 pub data Report { delivered: Int, dropped: List<Packet>, finished: Map<Int, Transfer> }
 
@@ -81,6 +97,10 @@ pub fn Network.start(edit self, route: Route, size: Size) -> Int {
     and new.size == size
     and new.received.is_empty()
   claim every id, _ in @transfers { id == result or (old @transfers).has(id) }
+  claim every line: Int {
+    @count_over(line) == (old self).count_over(line) + Int(size > line)
+      and @count_up_to(line) == (old self).count_up_to(line) + Int(size <= line)
+  }
 
   @transfers[@next_id] = Transfer(route, size)
   @next_id += 1
