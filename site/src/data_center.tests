@@ -87,3 +87,42 @@ test "the sixteenth huge transfer is taken and the next isn't, and so for the 40
   expect not center.accept([order, order, order])
   expect center.accept([order, order]) and not center.accept([order])
 }
+
+type Deed = run(Job, Rack) | snip(Cable) | mend(Cable) | toggle_owl | wait
+type Deeds = List<Deed> where it.size <= 24
+
+// The proof that transfers finish needs the new work to stop, and on the page it seldom does.
+test "no transfer is starved while new work keeps coming" (seed: u32, deeds: Deeds) {
+  set_time_limit(4m)
+  var center = DataCenter(seed)
+  for deed in deeds {
+    match deed {
+      :run(job, rack) => _ = center.run_job(job, rack)
+      :snip(cable) => center.snip(cable)
+      :mend(cable) => center.mend(cable)
+      :toggle_owl => center.is_scheduling = not center.is_scheduling
+      :wait => for _ in 0..8 { _ = center.beat() }
+    }
+  }
+
+  // This is long enough even if sixteen backups have to share one cable.
+  first_latecomer = center.network.next_id + center.agenda.size
+  var beats = 0
+  while center.network.next_id < first_latecomer
+      or center.network.transfers.any((id, _) => id < first_latecomer) {
+    expect beats < 1300
+    _ = center.beat()
+    beats += 1
+  }
+}
+
+test "a mouse gets through sixteen elephants on its own route, behind just their queue" {
+  var center = DataCenter { ..idle(1), is_scheduling: false }
+  route = Route { from: 0, to: 7, trunk: 0 }
+  for _ in 0..16 { _ = center.network.start(route, 800) }
+  for _ in 0..20 { _ = center.beat() }
+
+  // Each elephant has 48 packets on the way, which makes 64 beats' worth, and the route takes four.
+  mouse = center.network.start(route, 1)
+  expect List.filled_by(69, _ => center.beat().report.finished.has(mouse)).has(true)
+}

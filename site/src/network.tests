@@ -117,3 +117,12 @@ test "a snip at a rack lowers its elephants' estimates, and the move is judged b
   expect network.herd().map(one => one.demand) == [6, 6]
   expect network.reschedule()?.new_route() == across.by_way_of(2)
 }
+
+test "the younger of two that collide is moved, even once an older transfer has left" {
+  var network = Network()
+  _ = network.start(Route { from: 2, to: 3, trunk: 0 }, 1)
+  _ = network.start(across, 900)
+  younger = network.start(Route { from: 1, to: 4, trunk: 0 }, 900)
+  _ = run_for(edit network, 20)
+  expect network.reschedule()?.elephant.id == younger
+}
