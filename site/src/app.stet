@@ -3,12 +3,24 @@ import browser
 import widgets/shortcuts
 import widgets/toasts
 import widgets/tooltips
+import ./data_center { DataCenter }
 import ./panels/chart { Chart }
 import ./panels/controls { Controls }
 import ./panels/labels { NameTags, RackLabels }
 import ./panels/ledger { Ledger, Story }
 import ./panels/tray { Carried, Tray }
 import ./session
+import ./world { World }
+
+// No handler runs a beat that isn't shown, or orders work except through the world.
+claim never uses DataCenter.beat except [World.step]
+
+claim never uses DataCenter.accept except [
+  World.new,
+  World.step,
+  World.run_job,
+  World.send_elephant,
+]
 
 view Page() {
   var keys = shortcuts.Listener()

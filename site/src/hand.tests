@@ -87,3 +87,16 @@ test "whatever the hand does, every animal stays by the tree" (deeds: List<Deed>
     )
   }
 }
+
+test "a drag between racks is refused once there are sixteen huge transfers" {
+  var world = World(), hand = Hand()
+  taken = List.filled_by(13, _ => {
+    hand.press(edit world, vec2(1180, 180))
+    hand.move(edit world, vec2(100, 180))
+    hand.release(edit world)
+  })
+
+  // The opening has four already.
+  expect taken == List.filled(12, true) + [false]
+  expect newcomers(edit world) == List.filled(12, (7, 0))
+}

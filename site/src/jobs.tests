@@ -29,3 +29,13 @@ test "training makes a ring through every pod" (rack: Rack, seed: u32) {
   expect ring.map(order => order.from / 2).sorted() == [0, 1, 2, 3]
   for k, order in ring { expect order.to == ring[(k + 1) % 4].from }
 }
+
+test "a shuffle goes to four different racks in other pods, and a backup to one" (
+  rack: Rack,
+  seed: u32,
+) {
+  (job, count) = each((Job.shuffle, 4), (Job.backup, 1))
+  orders = orders_of(job, rack, seed)
+  expect orders.all(order => order.from == rack and order.to / 2 != rack / 2)
+  expect Set.of(orders.map(order => order.to)).size == count
+}

@@ -60,4 +60,17 @@ test "three elephants can't all have two thirds of a rack's two cables" {
   expect study.notebook.rows.count((_, row) => row.is_stuck and row.wants == 8) == 2
 }
 
+test "the story gives the demand that a move was judged by, and each transfer's own size" {
+  var study = Study {}
+  _ = study.network.start(Route { from: 0, to: 7, trunk: 0 }, 210)
+  _ = study.network.start(Route { from: 0, to: 4, trunk: 2 }, 900)
+  study.run_for(10)
+  study.network.snip(tree.twig(0, 0))
+  study.run_for(1, reschedules: true)
+  expect study.story().last()
+    == "The owl moved Tembo from jade to violet, which has room for 6 a beat."
+  study.run_for(35)
+  expect study.story().last() == "Tembo reached H with 210 of 210 packets."
+}
+
 expect names.for_elephants.size > data_center.most_elephants

@@ -96,9 +96,7 @@ pub fn toggle_work() { @world.center.finds_work = not @world.center.finds_work }
 
 pub fn snip_busiest() { @world.snip_busiest() }
 
-pub fn mend_all() {
-  for cable in 0..tree.cable_count { @world.mend(cable) }
-}
+pub fn mend_all() { @world.mend_all() }
 
 fn refuse() {
   toasts.show("The tree is full. Let some transfers finish first.", kind: :warning)

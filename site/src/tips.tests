@@ -27,3 +27,13 @@ test "the tips count transfers, packets and beats" {
   _ = network.beat()
   expect about_cable(5, network).facts == "Snipped. It grows back in 39 beats."
 }
+
+test "an elephant's tip gives its own figures, and says why it has no room" {
+  row = Row { id: 0, name: "Kibo", total: 90, wants: 8, gets: 5, is_cramped: true, is_stuck: true }
+  expect about_elephant(row).facts == "90 packets so far. It could use 8 a beat, and gets 5."
+  expect about_elephant(row).hint == "No trunk has room for it, so it has to stay."
+
+  roomy = Row { ..row, is_cramped: false, is_stuck: false }
+  expect about_elephant(roomy).hint == "Its path has room for it."
+  expect about_elephant(Row { ..roomy, wants: 0 }).hint == "One of its racks is cut off."
+}

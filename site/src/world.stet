@@ -119,6 +119,12 @@ pub fn World.mend(edit self, cable: Cable) {
   @grove.weigh(@center.network)
 }
 
+pub fn World.mend_all(edit self) {
+  claim @center.network.cables.are_whole()
+
+  for cable in 0..tree.cable_count { @mend(cable) }
+}
+
 // A pause stops the beats, but the leaves and the branches go on moving.
 pub fn World.step(edit self, seconds: F32) {
   // A step runs one beat or none, so the picture and the notebook miss nothing.

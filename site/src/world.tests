@@ -66,3 +66,33 @@ test "the busiest cable is the jammed one" {
   world.snip_busiest()
   expect world.center.network.cables.regrowth.find_where(beats => beats > 0) == crowded
 }
+
+test "mending everything leaves no gap in any branch" {
+  var world = World()
+  for cable in 0..tree.cable_count { world.snip(cable, 0.5) }
+  expect world.grove.branches.all(branch => branch.is_cut())
+  world.mend_all()
+  expect not world.grove.branches.any(branch => branch.is_cut())
+}
+
+test "with a full herd each elephant has its own name, and the notebook's figures are the network's" {
+  var world = World()
+  world.speed = :fast
+  for rack in [0, 3, 6] { expect world.run_job(:training, rack) }
+  var most = 0
+  for second in 0..40 {
+    // One of the opening's elephants soon finishes, so this keeps the herd topped up.
+    _ = world.send_elephant(second % 8, (second + 3) % 8)
+    run_for(edit world, 1)
+    world.snip_busiest()
+    if second % 2 == 0 { world.mend_all() }
+    rows = world.notebook.rows.values()
+    elephants = world.center.network.transfers.filter((_, transfer) => transfer.received.size > 40)
+    expect Map.of(rows, row => (row.id, row.total))
+      == Map.of(elephants.keys(), id => (id, elephants[id].received.size))
+    expect Set.of(rows.map(row => row.name)).size == rows.size
+    most = max(most, rows.size)
+  }
+
+  expect most == 16
+}
