@@ -29,9 +29,9 @@ pub type DataCenter {
   pub readonly agenda: List<Order> = [],
   rng: Rng,
 }
+  claim if @watch is some(seen) { 1 <= seen.beats < patience }
   // The limits always hold, whoever the work comes from.
   claim is_within_limits(@network, @agenda)
-  claim if @watch is some(seen) { 1 <= seen.beats < patience }
   // Only a beat starts an order or touches a transfer, whatever methods are added later.
   claim every pub method except [beat] {
     identical(@network.transfers, old @network.transfers)
@@ -150,6 +150,8 @@ pub fn DataCenter.beat(edit self) -> News {
   claim if not @finds_work and due.is_empty() and @network.cables.are_whole() {
     @network.transfers.is_empty() or @network.work_left() < (old @network).work_left()
   }
+
+  claim terminates
 
   found_job = if @finds_work { @find_work() } else { none }
   @start_due_orders()

@@ -62,7 +62,7 @@ pub fn estimate(routes: Map<Int, Route>, cables: Cables) -> List<Elephant> {
   var herd = routes.map((id, route) => Elephant { id, route })
   var spare = List.filled_by(rack_count, rack => supply(cables, rack))
   for round in 0..capacity {
-    invariant is_accounted_for(spare, herd, cables)
+    // Each elephant has had a packet in every round so far, or else it's held back for good.
     invariant every one in herd { one.demand <= round }
     invariant every one in herd { one.demand == round or is_held_back(one, herd, cables) }
 

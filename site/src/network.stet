@@ -223,6 +223,9 @@ pub fn Network.beat(edit self) -> Report {
   @take_off_the_tree()
   finished = @retire()
   @send_all()
+
+  // Any transfer that's left now has a packet to deliver, so the oldest on the tree is about to
+  // move.
   prove if @cables.are_whole() and not @transfers.is_empty() {
     @packets.size > 0 and @packets[0].can_go_on(@cables)
   }
@@ -246,6 +249,7 @@ fn Network.take_off_the_tree(edit self) {
     @transfers.get(id)?.received == was.received + arrivals(old @packets, id)
   }
 
+  // `done` counts the packets that have been looked at, and `at` those of them that are still here.
   var at = 0
   spec var done = 0
   while at < @packets.size {
@@ -316,11 +320,6 @@ fn Network.send_all(edit self) {
 
   senders = @transfers.filter((_, transfer) => @cables.is_open(transfer.route)).keys()
   for done, id in senders {
-    invariant @work_left() == (old self).work_left() - (@packets.size - old @packets.size)
-    invariant if @packets.is_empty() {
-      every sender in senders[..done] { @transfers.get(sender)?.waiting.size == 0 }
-    }
-
     invariant @has_only_sent_since(old @packets)
     invariant keeps_all(old @transfers, @transfers)
 

@@ -127,22 +127,11 @@ pub proof fn a_move_cramps_nobody(herd: [Elephant], cables: Cables, at: Int, mov
     if k == at or fits(one, one.route, herd, cables) { fits(one, one.route, after, cables) }
   }
 
-  prove every k in 0..herd.size {
-    every cable in 0..tree.cable_count {
-      wanted_by_others(herd[k], herd, cable) == wanted_of(herd, cable) - wants(herd[k], cable)
-    }
-  } by {
-    others_want_the_rest(herd, k, cable)
-  }
+  // What the others want of a cable is its total, less the elephant's own part.
+  others_want_the_rest(herd)
+  others_want_the_rest(after)
 
-  prove every k in 0..herd.size {
-    every cable in 0..tree.cable_count {
-      wanted_by_others(after[k], after, cable) == wanted_of(after, cable) - wants(after[k], cable)
-    }
-  } by {
-    others_want_the_rest(after, k, cable)
-  }
-
+  // The totals rise only on the new route, where there was room.
   prove every cable in 0..tree.cable_count {
     wanted_of(after, cable)
       == wanted_of(herd, cable) - wants(herd[at], cable) + wants(after[at], cable)
@@ -159,19 +148,23 @@ spec fn wants(one: Elephant, cable: Cable) -> Int {
 
 spec fn wanted_of(herd: [Elephant], cable: Cable) -> Int { herd.sum(one => wants(one, cable)) }
 
-proof fn others_want_the_rest(herd: [Elephant], at: Int, cable: Cable) {
-  require herd.all_distinct(one => one.id) and 0 <= at < herd.size
+proof fn others_want_the_rest(herd: [Elephant]) {
+  require herd.all_distinct(one => one.id)
 
-  claim wanted_by_others(herd[at], herd, cable) == wanted_of(herd, cable) - wants(herd[at], cable)
-
-  sum_differs_at(
-    herd,
-    at,
-    one => wants(one, cable),
-    other => if other.id == herd[at].id or not other.route.crosses(cable) {
-      0
-    } else {
-      other.demand
-    },
-  )
+  claim every at in 0..herd.size {
+    every cable in 0..tree.cable_count {
+      wanted_by_others(herd[at], herd, cable) == wanted_of(herd, cable) - wants(herd[at], cable)
+    }
+  } by {
+    sum_differs_at(
+      herd,
+      at,
+      one => wants(one, cable),
+      other => if other.id == herd[at].id or not other.route.crosses(cable) {
+        0
+      } else {
+        other.demand
+      },
+    )
+  }
 }

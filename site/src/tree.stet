@@ -61,6 +61,7 @@ pub fn Route.crosses(self, cable: Cable) -> Bool {
   is_twig or (is_bough and @length() == 4)
 }
 
+// This shows the prover which hops to try for the `any` above.
 proof fn hop_is_crossed(route: Route, hop: Int) {
   require 0 <= hop < route.length()
 
