@@ -16,7 +16,7 @@ A data center's network, grown as an acacia at dusk and drawn by WebGPU. Eight r
 These are **proved**, of the network in site/src/network.stet and of the data center that runs it for the page:
 1. **A transfer is moved only after more than 40 of its packets have arrived, and only to a path with room.** That means every cable on it is whole, and could carry the transfer's estimated demand on top of all the other elephants'. By those estimates, one that has room already is never moved, and a move takes no other's room away. The scheduler finds no move only if no single move would give a cramped elephant room, and an owl that's awake makes the move once it has watched that elephant for five beats.
 2. **No cable carries more than 12 packets in a beat,** counting both directions, and a snipped one carries none. That goes by how far each packet gets, which is one cable at most. A packet on the tree waits only for a cable that's at its limit, and is received only at the end of its route.
-3. **Every transfer finishes with exactly the packets it began with.** Packets are numbered, and each is always in just one place: with its sender, on the way, or received. A transfer leaves the network only when each of them has been received once. Once the snipping and the new work stop, they all do leave.
+3. **Every transfer finishes with exactly the packets it began with.** Packets are numbered, and each is always in just one place: with its sender, on the way, or received. A transfer leaves the network only when each of them has been received once. Once the cables are whole and the new work has stopped, each beat leaves less to do, until they've all finished.
 4. **The estimates are fair shares of the cables as they are now,** snips included, among just the transfers that have passed the threshold. Those at a rack never add up to more than its cables can carry. An elephant is given less than a whole cable only if one of its racks is full, and no other there is given more than one packet over it.
 5. **An order that's accepted becomes one transfer,** of its size and between its racks, when its delay is up. Work is refused only if it would make more than 16 huge transfers or 400 mice, and there never are more.
 6. **A snip or a mend changes the cable that was named, and no other.** A snipped one comes a beat nearer to being whole with each beat, and nothing else changes a cable.
@@ -25,7 +25,8 @@ These are **proved**, of the network in site/src/network.stet and of the data ce
 Where the proofs stop:
 - They use the code's own constants. That those are 12, 40 and so on is only tested.
 - A beat of the data center is proved to end, and the network's beat, estimates and moves never to panic. Elsewhere, as in making up a job or starting a transfer, an index or a sum that isn't proved safe is checked as it runs, and the rules cover the calls that return.
-- They begin with an order, or a cable's number. A step of the world is proved to run one beat at most, and no handler can run one by another way. That assumes that the page's runtime and the GPU behave as Stet's models of them say.
+- They begin with an order, or a cable's number. A step of the world is proved to run one beat at most, and no handler can run one by another way. Nothing stops the page's code from replacing the whole data center, though none does.
+- Stet assumes that the page's runtime and the GPU behave as its models of them say.
 
 These are **only tested**:
 - That no transfer is starved while new work keeps coming.

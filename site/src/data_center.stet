@@ -1,7 +1,7 @@
 // Runs the network from beat to beat. It starts the transfers that jobs order, finds work of its
 // own when things are quiet, and lets the scheduler act.
 import random { Rng }
-import ./cables
+import ./cables { Cables }
 import ./jobs { Job, Order, largest_mouse }
 import ./network { Network, Report }
 import ./packets
@@ -63,6 +63,12 @@ spec fn fills(found: Transfer?, order: Order) -> Bool {
     and transfer.size == order.size
     and transfer.route.from == order.from
     and transfer.route.to == order.to
+}
+
+// The route is whole, or else no trunk's is.
+spec fn steers_clear(route: Route, cables: Cables) -> Bool {
+  cables.is_open(route)
+    or every trunk in 0..trunk_count { not cables.is_open(route.by_way_of(trunk)) }
 }
 
 // The transfer has received what arrived, and is otherwise as it was, unless it's the one that was
@@ -133,6 +139,7 @@ pub fn DataCenter.beat(edit self) -> News {
 
   claim later.size <= @agenda.size and @agenda[..later.size] == later
   claim @finds_work or (@agenda == later and @network.next_id == old @network.next_id + due.size)
+  claim never uses Network.start except [DataCenter.start_due_orders]
 
   // The network's rules hold of the whole beat, so it's run just once and none of it is lost.
   claim packets.is_a_beat_on(old @network.packets, @network.packets, @network.cables)
@@ -143,6 +150,8 @@ pub fn DataCenter.beat(edit self) -> News {
       or carries_on(id, was, result.report.finished.get(id), arrived, none)
   }
 
+  // The owl has one turn in each beat, and any move is one that the network has judged.
+  claim DataCenter.schedule.calls.size == 1
   claim result.move is none
     or (@is_scheduling and last Network.reschedule returned move and move == result.move)
 
@@ -190,6 +199,10 @@ fn DataCenter.start_due_orders(edit self) {
     fills(@network.transfers.get(old @network.next_id + k), order)
   }
 
+  claim every id, transfer in @network.transfers {
+    (old @network.transfers).has(id) or steers_clear(transfer.route, @network.cables)
+  }
+
   due = @agenda.filter(order => order.delay <= 0)
   @agenda.retain(order => order.delay > 0)
   for edit order in @agenda { order.delay -= 1 }
@@ -211,8 +224,7 @@ fn DataCenter.start_due_orders(edit self) {
 // clear of snipped cables, and not even those if every route has one.
 fn DataCenter.arbitrary_route(edit self, order: Order) -> Route {
   claim result.from == order.from and result.to == order.to
-  claim @network.cables.is_open(result)
-    or every trunk in 0..trunk_count { not @network.cables.is_open(result.by_way_of(trunk)) }
+  claim steers_clear(result, @network.cables)
 
   routes = List.filled_by(trunk_count, trunk => Route { from: order.from, to: order.to, trunk })
   open = routes.filter(route => @network.cables.is_open(route))
