@@ -96,3 +96,21 @@ test "with a full herd each elephant has its own name, and the notebook's figure
 
   expect most == 16
 }
+
+test "elephants whose shares round down to nothing are rescued from a snip, and aren't called cut off" {
+  var world = World()
+  world.center.finds_work = false
+  world.speed = :fast
+  run_for(edit world, 30)
+  for _ in 0..4 { expect world.run_job(:shuffle, 2) }
+  run_for(edit world, 15)
+
+  // That leaves sixteen elephants with twelve packets a beat between them.
+  world.snip(tree.twig(2, 0), 0.5)
+  run_for(edit world, 9)
+  network = world.center.network
+  youngest = network.herd()[12..]
+  expect youngest.map(one => one.demand) == [0, 0, 0, 0]
+  expect youngest.all(one => network.cables.is_open(one.route))
+  expect not history.owl_status(world.center, world.notebook.rows.values()).contains("cut off")
+}
