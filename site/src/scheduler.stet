@@ -26,10 +26,13 @@ pub fn is_overbooked(herd: [Elephant], cable: Cable) -> Bool {
   herd.filter(one => one.route.crosses(cable)).sum(one => one.demand) > capacity
 }
 
-// On this route, each cable could carry the elephant's demand on top of all the others'.
+// On this route, each cable is whole, and could carry the elephant's demand on top of all the
+// others'.
 pub spec fn fits(one: Elephant, route: Route, herd: [Elephant], cables: Cables) -> Bool {
   every hop in 0..route.length() {
-    one.demand + wanted_by_others(one, herd, route.cable(hop)) <= cables.allowance(route.cable(hop))
+    cable = route.cable(hop)
+    cables.regrowth[cable] == 0
+      and one.demand + wanted_by_others(one, herd, cable) <= cables.allowance(cable)
   }
 }
 
@@ -82,8 +85,7 @@ pub fn best_trunk(one: Elephant, herd: [Elephant], cables: Cables) -> Trunk? {
 
 // It's short of room, and would have enough on some other trunk.
 pub spec fn could_be_helped(one: Elephant, herd: [Elephant], cables: Cables) -> Bool {
-  one.demand > 0
-    and not fits(one, one.route, herd, cables)
+  not fits(one, one.route, herd, cables)
     and any trunk in 0..trunk_count { fits(one, one.route.by_way_of(trunk), herd, cables) }
 }
 
