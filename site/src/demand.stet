@@ -4,6 +4,7 @@ import ./cables { Cables, capacity }
 import ./tree { Rack, Route, Switch, cable_count, rack_count }
 
 // In packets per beat. A transfer follows one route, so it can't use more than a cable carries.
+// It's 0 for one that's cut off, but also at a rack that has more elephants than packets to share.
 pub type Demand = Int where 0 <= it <= capacity
 
 pub data Elephant { id: Int, route: Route, demand: Demand = 0 }
@@ -13,6 +14,13 @@ pub fn supply(cables: Cables, rack: Rack) -> Int {
   claim result == allowed_at(cables, rack)
 
   cables.limit(tree.twig(rack, 0)) + cables.limit(tree.twig(rack, tree.trunk_count - 1))
+}
+
+// One of its racks has no cable left.
+pub fn Elephant.is_cut_off(self, cables: Cables) -> Bool {
+  claim result == (allowed_at(cables, @route.from) == 0 or allowed_at(cables, @route.to) == 0)
+
+  supply(cables, @route.from) == 0 or supply(cables, @route.to) == 0
 }
 
 // The rule finds a rack's cables for itself, so that a slip in `supply` can't change it too.

@@ -33,6 +33,6 @@ pub fn owl_status(center: DataCenter, rows: [Row]) -> Text {
   }
 
   if rows.any(row => row.is_cramped) { return "The owl is looking round." }
-  if rows.first_where(row => row.wants == 0) is some(row) { return "{row.name} is cut off." }
+  if rows.first_where(row => row.is_cut_off) is some(row) { return "{row.name} is cut off." }
   if rows.is_empty() { "The owl is looking out for elephants." } else { "Every elephant has room." }
 }

@@ -7,7 +7,8 @@ expect status([]) == "The owl is looking out for elephants."
 expect status([content]) == "Every elephant has room."
 expect status([content, cramped]) == "The owl is looking round."
 expect status([content, Row { ..cramped, is_stuck: true }]) == "No trunk has room for Zuri."
-expect status([Row { ..content, wants: 0 }]) == "Kibo is cut off."
+expect status([Row { ..content, wants: 0, is_cut_off: true }]) == "Kibo is cut off."
+expect status([Row { ..content, wants: 0 }]) == "Every elephant has room."
 
 test "it adds up the herd, and keeps only the latest samples" {
   var history = History()

@@ -13,7 +13,7 @@ const rate_beats = 8
 const most_lines = 3
 
 // `total` is the running total. `wants` and `gets` are in packets per beat. A cramped elephant is
-// stuck if no trunk has room for it.
+// stuck if no trunk has room for it. One that's cut off is neither.
 pub data Row {
   id: Int,
   name: Text,
@@ -24,6 +24,7 @@ pub data Row {
   gets: Int = 0,
   is_cramped: Bool = false,
   is_stuck: Bool = false,
+  is_cut_off: Bool = false,
 }
 
 pub Row is fields.Fields
@@ -63,8 +64,9 @@ pub fn Notebook.note_job(edit self, job: Job, rack: Rack) {
 fn Notebook.note_move(edit self, move: scheduler.Move) {
   name = @rows.get(move.elephant.id)?.name else panic("an elephant has no row")
   (from, to) = (names.of_trunk(move.elephant.route.trunk), names.of_trunk(move.to))
+  share = if move.elephant.demand == 0 { "under 1" } else { "{move.elephant.demand}" }
   @write(
-    "The owl moved {name} from {from} to {to}, which has room for {move.elephant.demand} a beat.",
+    "The owl moved {name} from {from} to {to}, which has room for {share} a beat.",
     is_move: true,
   )
 }
@@ -75,7 +77,8 @@ fn Notebook.update(edit self, one: Elephant, herd: [Elephant], network: Network)
   recent.push(network.packets.count(packet => packet.transfer == one.id and packet.has_arrived()))
   if recent.size > rate_beats { _ = recent.remove(0) }
 
-  is_cramped = scheduler.is_cramped(one, herd, network.cables)
+  is_cut_off = one.is_cut_off(network.cables)
+  is_cramped = not is_cut_off and scheduler.is_cramped(one, herd, network.cables)
   @rows[one.id] = Row {
     id: one.id,
     name,
@@ -86,6 +89,7 @@ fn Notebook.update(edit self, one: Elephant, herd: [Elephant], network: Network)
     gets: (recent.sum() + recent.size / 2) / recent.size,
     is_cramped,
     is_stuck: is_cramped and scheduler.best_trunk(one, herd, network.cables) is none,
+    is_cut_off,
   }
 }
 

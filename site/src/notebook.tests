@@ -73,4 +73,22 @@ test "the story gives the demand that a move was judged by, and each transfer's 
   expect study.story().last() == "Tembo reached H with 210 of 210 packets."
 }
 
+test "an elephant is cut off only if a rack has lost both twigs, however small its share" {
+  var study = Study {}
+  for _ in 0..13 {
+    _ = study.network.start(Route { from: 0, to: 7, trunk: 0 }, 900)
+  }
+
+  study.run_for(70)
+  study.network.snip(tree.twig(0, 0))
+  study.run_for(1, reschedules: true)
+  expect study.story().last()
+    == "The owl moved Moyo from jade to violet, which has room for under 1 a beat."
+  expect not study.notebook.rows.any((_, row) => row.is_cut_off)
+
+  study.network.snip(tree.twig(0, 2))
+  study.run_for(1)
+  expect study.notebook.rows.all((_, row) => row.is_cut_off and not row.is_cramped)
+}
+
 expect names.for_elephants.size > data_center.most_elephants

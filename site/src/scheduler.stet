@@ -45,25 +45,24 @@ spec fn wanted_by_others(one: Elephant, herd: [Elephant], cable: Cable) -> Int {
   })
 }
 
-// What's left for this elephant on the tightest cable of a route. It's negative if that's
-// overbooked already.
+// What's left for this elephant on the tightest cable of a route. It's negative if that's snipped,
+// or overbooked already.
 fn room(one: Elephant, route: Route, herd: [Elephant], cables: Cables) -> Int {
   claim (result >= one.demand) == fits(one, route, herd, cables)
 
+  if not cables.is_open(route) { return -1 }
   var least = capacity
   for hop in 0..route.length() {
-    cable = route.cable(hop)
-    least = min(least, cables.limit(cable) - booked(herd, one.id, cable))
+    least = min(least, capacity - booked(herd, one.id, route.cable(hop)))
   }
 
   least
 }
 
-// An elephant that's cut off altogether has no demand, and so no reason to move.
 pub fn is_cramped(one: Elephant, herd: [Elephant], cables: Cables) -> Bool {
-  claim result == (one.demand > 0 and not fits(one, one.route, herd, cables))
+  claim result == not fits(one, one.route, herd, cables)
 
-  one.demand > 0 and room(one, one.route, herd, cables) < one.demand
+  room(one, one.route, herd, cables) < one.demand
 }
 
 // The emptiest of the trunks that have room for this elephant.

@@ -58,8 +58,10 @@ fn about_elephant(row: Row) -> Tip {
     "No trunk has room for it, so it has to stay."
   } else if row.is_cramped {
     "It's short of room, and another trunk has enough."
-  } else if row.wants == 0 {
+  } else if row.is_cut_off {
     "One of its racks is cut off."
+  } else if row.wants == 0 {
+    "One of its racks has more elephants than packets to share."
   } else {
     "Its path has room for it."
   }

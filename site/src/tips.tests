@@ -35,5 +35,8 @@ test "an elephant's tip gives its own figures, and says why it has no room" {
 
   roomy = Row { ..row, is_cramped: false, is_stuck: false }
   expect about_elephant(roomy).hint == "Its path has room for it."
-  expect about_elephant(Row { ..roomy, wants: 0 }).hint == "One of its racks is cut off."
+  expect about_elephant(Row { ..roomy, wants: 0, is_cut_off: true }).hint
+    == "One of its racks is cut off."
+  expect about_elephant(Row { ..roomy, wants: 0 }).hint
+    == "One of its racks has more elephants than packets to share."
 }
