@@ -40,3 +40,14 @@ test "an elephant's tip gives its own figures, and says why it has no room" {
   expect about_elephant(Row { ..roomy, wants: 0 }).hint
     == "One of its racks has more elephants than packets to share."
 }
+
+test "a snip and a mend show in an elephant's tip at once, even during a pause" {
+  var world = World()
+  world.is_paused = true
+  amara = world.animals.all.get(2)?.figure.center() else panic("the elephant has gone")
+  expect tip_at(edit world, amara.x, amara.y)?.hint == "Its path has room for it."
+  for trunk in [0, 2] { world.snip(tree.twig(7, trunk), 0.5) }
+  expect tip_at(edit world, amara.x, amara.y)?.hint == "One of its racks is cut off."
+  world.mend_all()
+  expect tip_at(edit world, amara.x, amara.y)?.hint == "Its path has room for it."
+}
