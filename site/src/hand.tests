@@ -38,8 +38,8 @@ test "moving without pressing snips nothing" {
 
 // The racks of the huge transfers that have started since the opening's four, after the next beat.
 fn newcomers(edit world: World) -> List<(Int, Int)> {
-  world.center.finds_work = false
-  _ = world.center.beat()
+  world.toggle_work()
+  for _ in 0..60 { world.step(1.0 / 60.0) }
   huge = world.center.network.transfers.filter((id, transfer) => id > 3 and transfer.size > 200)
   huge.map((_, transfer) => (transfer.route.from, transfer.route.to))
 }

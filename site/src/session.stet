@@ -88,11 +88,9 @@ pub fn set_speed(chosen: Pace) { @world.speed = chosen }
 
 pub fn toggle_pause() { @world.is_paused = not @world.is_paused }
 
-pub fn toggle_owl() {
-  @world.center.is_scheduling = not @world.center.is_scheduling
-}
+pub fn toggle_owl() { @world.toggle_owl() }
 
-pub fn toggle_work() { @world.center.finds_work = not @world.center.finds_work }
+pub fn toggle_work() { @world.toggle_work() }
 
 pub fn snip_busiest() { @world.snip_busiest() }
 

@@ -24,9 +24,10 @@ import ./scene/sparks { Sparks, Streak }
 import ./scene/stage { Stage }
 import ./tree { Cable, Rack }
 
+// Only the world's own methods change `center`, so they can keep what's shown in step with it.
 // `phase` is how much of the current beat has passed.
 pub type World {
-  pub center: DataCenter,
+  pub readonly center: DataCenter,
   pub speed: Pace = :usual,
   pub is_paused: Bool = false,
   pub readonly notebook: Notebook = Notebook(),
@@ -66,6 +67,10 @@ pub fn World.resize(edit self, window: Vec2) {
   before = replace(edit @stage, Stage.fitting(window))
   @owl.at += owl.perch(@stage) - owl.perch(before)
 }
+
+pub fn World.toggle_owl(edit self) { @center.is_scheduling = not @center.is_scheduling }
+
+pub fn World.toggle_work(edit self) { @center.finds_work = not @center.finds_work }
 
 // These two return false if the tree is too crowded to take the work.
 pub fn World.run_job(edit self, job: Job, rack: Rack) -> Bool {

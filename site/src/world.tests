@@ -1,4 +1,5 @@
 import ./packets
+import ./scheduler
 import ./tree
 
 // In the opening, two elephants from the first pod share this bough of the violet trunk.
@@ -113,4 +114,33 @@ test "elephants whose shares round down to nothing are rescued from a snip, and 
   expect youngest.map(one => one.demand) == [0, 0, 0, 0]
   expect youngest.all(one => network.cables.is_open(one.route))
   expect not history.owl_status(world.center, world.notebook.rows.values()).contains("cut off")
+}
+
+type Deed = snip(Cable) | mend(Cable) | mend_all | run(Job, Rack) | toggle_pause | wait
+type Deeds = List<Deed> where it.size <= 24
+
+test "whatever has just been done, the notebook says what's true of the network now" (
+  deeds: Deeds,
+) {
+  set_time_limit(4m)
+  var world = World { ..World(), speed: :fast }
+  for deed in deeds {
+    match deed {
+      :snip(cable) => world.snip(cable, 0.5)
+      :mend(cable) => world.mend(cable)
+      :mend_all => world.mend_all()
+      :run(job, rack) => _ = world.run_job(job, rack)
+      :toggle_pause => world.is_paused = not world.is_paused
+      :wait => run_for(edit world, 1)
+    }
+
+    (herd, now) = (world.center.network.herd(), world.center.network.cables)
+    expect world.notebook.rows.size == herd.size
+    for one in herd {
+      row = world.notebook.rows[one.id]
+      expect row.wants == one.demand and row.is_cut_off == one.is_cut_off(now)
+      expect (row.is_cramped or row.is_cut_off) == scheduler.is_cramped(one, herd, now)
+      expect (row.is_stuck or row.is_cut_off) == (scheduler.best_trunk(one, herd, now) is none)
+    }
+  }
 }
