@@ -51,8 +51,8 @@ pub fn Notebook.record(edit self, network: Network, news: News) {
     )
   }
 
-  herd = network.herd()
-  for one in herd { @update(one, herd, network) }
+  for one in network.herd() { @count(one, network) }
+  @assess(network)
 
   if news.move is some(move) { @note_move(move) }
 }
@@ -71,25 +71,33 @@ fn Notebook.note_move(edit self, move: scheduler.Move) {
   )
 }
 
-fn Notebook.update(edit self, one: Elephant, herd: [Elephant], network: Network) {
-  name = @rows.get(one.id)?.name else @christen(one)
+// Adds the latest beat to an elephant's figures.
+fn Notebook.count(edit self, one: Elephant, network: Network) {
+  if not @rows.has(one.id) {
+    name = @christen(one)
+    @rows[one.id] = Row { id: one.id, name, racks: names.of_route(one.route) }
+  }
+
   edit recent = @arrivals.get_or_insert(one.id, [])
   recent.push(network.packets.count(packet => packet.transfer == one.id and packet.has_arrived()))
   if recent.size > rate_beats { _ = recent.remove(0) }
 
-  is_cut_off = one.is_cut_off(network.cables)
-  is_cramped = not is_cut_off and scheduler.is_cramped(one, herd, network.cables)
-  @rows[one.id] = Row {
-    id: one.id,
-    name,
-    racks: names.of_route(one.route),
-    trunk: names.of_trunk(one.route.trunk),
-    total: network.transfers.get(one.id)?.running_total() else panic("an elephant has no transfer"),
-    wants: one.demand,
-    gets: (recent.sum() + recent.size / 2) / recent.size,
-    is_cramped,
-    is_stuck: is_cramped and scheduler.best_trunk(one, herd, network.cables) is none,
-    is_cut_off,
+  edit row = @rows[one.id]
+  row.total = network.transfers[one.id].running_total()
+  row.gets = (recent.sum() + recent.size / 2) / recent.size
+}
+
+// Works out what each elephant wants, and whether it has room. A snip or a mend changes those
+// without waiting for a beat.
+pub fn Notebook.assess(edit self, network: Network) {
+  herd = network.herd()
+  for one in herd {
+    edit row = @rows.get(one.id) else panic("an elephant has no row")
+    row.trunk = names.of_trunk(one.route.trunk)
+    row.wants = one.demand
+    row.is_cut_off = one.is_cut_off(network.cables)
+    row.is_cramped = not row.is_cut_off and scheduler.is_cramped(one, herd, network.cables)
+    row.is_stuck = row.is_cramped and scheduler.best_trunk(one, herd, network.cables) is none
   }
 }
 

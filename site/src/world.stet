@@ -105,7 +105,7 @@ pub fn World.snip(edit self, cable: Cable, along: F32) {
   if @center.network.cables.is_cut(cable) { return }
   @center.snip(cable)
   @grove.notch(cable, along)
-  @grove.weigh(@center.network)
+  @show_cables()
   for _ in 0..14 {
     @embers.drop(@grove.branches[cable].place(along), colors.candle)
   }
@@ -121,7 +121,13 @@ pub fn World.mend(edit self, cable: Cable) {
   claim cables.changes_only(old @center.network.cables, @center.network.cables, cable, 0)
 
   @center.mend(cable)
+  @show_cables()
+}
+
+// This can't be left to the next beat, which doesn't come during a pause.
+fn World.show_cables(edit self) {
   @grove.weigh(@center.network)
+  @notebook.assess(@center.network)
 }
 
 pub fn World.mend_all(edit self) {
