@@ -12,6 +12,9 @@ import ./panels/tray { Carried, Tray }
 import ./session
 import ./world { World }
 
+// The world is made once, so no handler can throw its transfers away by making another.
+claim never uses World.new except [session.world]
+
 // No handler runs a beat that isn't shown, or orders work except through the world.
 claim never uses DataCenter.beat except [World.step]
 
