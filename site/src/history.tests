@@ -1,3 +1,8 @@
+import ./data_center { News }
+import ./network { Network }
+import ./notebook { Notebook }
+import ./tree { Route }
+
 fn status(rows: [Row]) -> Text { owl_status(DataCenter(1), rows) }
 
 const content = Row { id: 0, name: "Kibo", wants: 12, gets: 11 }
@@ -16,4 +21,27 @@ test "it adds up the herd, and keeps only the latest samples" {
   history.record([content, cramped, Row { ..content, wants: 4 }], true)
   expect history.samples.size == 120
   expect history.samples.last() == Sample { wanted: 24, got: 18, has_move: true }
+}
+
+// Runs a huge transfer on each route, until even sixteen on one cable have long been elephants.
+fn settled(routes: [Route]) -> (Network, Notebook) {
+  var network = Network(), notebook = Notebook()
+  for route in routes { _ = network.start(route, 1200) }
+  for _ in 0..80 {
+    report = network.beat()
+    notebook.record(network, News { report, move: none, found_job: none })
+  }
+
+  (network, notebook)
+}
+
+fn charted(notebook: Notebook) -> Sample {
+  var history = History()
+  history.record(notebook.rows.values(), false)
+  history.samples[0]
+}
+
+test "eight elephants on one cable get no more than it carries" {
+  routes = List.filled_by(8, k => Route { from: k % 2, to: 2 + k % 6, trunk: 0 })
+  expect charted(settled(routes).1) == Sample { wanted: 48, got: 12, has_move: false }
 }

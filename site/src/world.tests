@@ -98,15 +98,28 @@ test "with a full herd each elephant has its own name, and the notebook's figure
   expect most == 16
 }
 
-test "elephants whose shares round down to nothing are rescued from a snip, and aren't called cut off" {
+// Sixteen elephants share rack C, and nothing else is running.
+fn four_shuffles() -> World {
   var world = World()
   world.center.finds_work = false
   world.speed = :fast
   run_for(edit world, 30)
   for _ in 0..4 { expect world.run_job(:shuffle, 2) }
   run_for(edit world, 15)
+  world
+}
 
-  // That leaves sixteen elephants with twelve packets a beat between them.
+test "the chart shows no gap for elephants that all have room, and fill their rack's cables" {
+  var world = four_shuffles()
+  run_for(edit world, 10)
+  expect not world.notebook.rows.any((_, row) => row.is_cramped)
+  expect world.history.samples.reversed()[..16].all(sample => sample.got == sample.wanted == 24)
+}
+
+test "elephants whose shares round down to nothing are rescued from a snip, and aren't called cut off" {
+  var world = four_shuffles()
+
+  // This leaves them twelve packets a beat between them.
   world.snip(tree.twig(2, 0), 0.5)
   run_for(edit world, 9)
   network = world.center.network
