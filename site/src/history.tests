@@ -24,10 +24,10 @@ test "it adds up the herd, and keeps only the latest samples" {
 }
 
 // Runs a huge transfer on each route, until even sixteen on one cable have long been elephants.
-fn settled(routes: [Route]) -> (Network, Notebook) {
+fn settled(routes: [Route], beats: Int = 80) -> (Network, Notebook) {
   var network = Network(), notebook = Notebook()
   for route in routes { _ = network.start(route, 1200) }
-  for _ in 0..80 {
+  for _ in 0..beats {
     report = network.beat()
     notebook.record(network, News { report, move: none, found_job: none })
   }
@@ -44,4 +44,23 @@ fn charted(notebook: Notebook) -> Sample {
 test "eight elephants on one cable get no more than it carries" {
   routes = List.filled_by(8, k => Route { from: k % 2, to: 2 + k % 6, trunk: 0 })
   expect charted(settled(routes).1) == Sample { wanted: 48, got: 12, has_move: false }
+}
+
+type Routes = List<Route> where it.size <= 16
+
+test "the chart's total is what really arrives, less what's taken at another's expense" (
+  routes: Routes,
+) {
+  set_time_limit(4m)
+  notebook = settled(routes).1
+  sample = charted(notebook)
+
+  // What has just arrived is received in the next beat, so this counts the same eight beats.
+  var twin = settled(routes, beats: 73).0, delivered = 0
+  for _ in 0..8 { delivered += twin.beat().delivered }
+  really = min((delivered + 4) / 8, sample.wanted)
+  expect sample.got <= really
+
+  short = notebook.rows.count((_, row) => row.is_cramped)
+  if short == 0 or short == routes.size { expect sample.got == really }
 }
