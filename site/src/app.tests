@@ -218,8 +218,9 @@ test "the notebook shows two cramped elephants, and then tells of the move" {
   expect tab.texts(css("tbody td:nth-child(5)")) == ["12", "12", "12", "12"]
   expect tab.texts(css(".tag.cramped")) == ["Kibo", "Zuri"]
 
-  gets = tab.texts(css("tbody td:nth-child(6)")).sum(text => text.to_int() else 0)
-  expect 30 < gets <= 36 and tab.is_visible("Elephants get {gets} of the 48 they want each beat")
+  // The rates are 5.5, 5.75, 11.5 and 11.625.
+  expect tab.texts(css("tbody td:nth-child(6)")) == ["6", "6", "12", "12"]
+  expect tab.is_visible("Elephants get 34 of the 48 they want each beat")
   expect tab.count(css(".chart line")) == 0
 
   // Each tag is just over its elephant.

@@ -4,8 +4,9 @@ import ./notebook { Row }
 
 const most_samples = 120
 
-// These are totals for the whole herd, in packets per beat. What one elephant gets over its
-// share isn't counted, since that's at another's expense.
+// These are totals for the whole herd, in packets per beat. What the elephants with room get
+// over their shares isn't counted, since that's at the cramped ones' expense, and nor is the
+// reverse.
 pub data Sample { wanted: Int, got: Int, has_move: Bool }
 
 pub type History { pub readonly samples: List<Sample> = [] }
@@ -13,13 +14,21 @@ pub type History { pub readonly samples: List<Sample> = [] }
 pub fn History.new() -> History { History {} }
 
 pub fn History.record(edit self, rows: [Row], has_move: Bool) {
+  wanted = rows.sum(row => row.wants)
+  got = got_by(rows.filter(row => row.is_cramped)) + got_by(rows.filter(row => not row.is_cramped))
   @samples.push(Sample {
-    wanted: rows.sum(row => row.wants),
-    got: rows.sum(row => min(row.gets, row.wants)),
+    wanted,
+    got: got.round().to_int() else panic("a rate isn't a number"),
     has_move,
   })
 
   if @samples.size > most_samples { _ = @samples.remove(0) }
+}
+
+// Elephants take turns on a crowded cable, so in any few beats some are over their shares and some
+// under. Only their total is steady.
+fn got_by(rows: [Row]) -> F64 {
+  min(rows.sum(row => row.gets), F64(rows.sum(row => row.wants)))
 }
 
 pub fn owl_status(center: DataCenter, rows: [Row]) -> Text {

@@ -20,7 +20,7 @@ test "it adds up the herd, and keeps only the latest samples" {
   for _ in 0..200 { history.record([content], false) }
   history.record([content, cramped, Row { ..content, wants: 4 }], true)
   expect history.samples.size == 120
-  expect history.samples.last() == Sample { wanted: 24, got: 18, has_move: true }
+  expect history.samples.last() == Sample { wanted: 24, got: 19, has_move: true }
 }
 
 // Runs a huge transfer on each route, until even sixteen on one cable have long been elephants.

@@ -21,13 +21,16 @@ pub data Row {
   trunk: Text = "",
   total: Int = 0,
   wants: Int = 0,
-  gets: Int = 0,
+  gets: F64 = 0.0,
   is_cramped: Bool = false,
   is_stuck: Bool = false,
   is_cut_off: Bool = false,
 }
 
 pub Row is fields.Fields
+
+// A rate is rounded only to be shown, since rounded ones add up to more than a cable carries.
+pub fn Row.shown_rate(self) -> Text { @gets.round().to_fixed(0) }
 
 pub data Line { key number: Int, text: Text, is_move: Bool }
 
@@ -84,7 +87,7 @@ fn Notebook.count(edit self, one: Elephant, network: Network) {
 
   edit row = @rows[one.id]
   row.total = network.transfers[one.id].running_total()
-  row.gets = (recent.sum() + recent.size / 2) / recent.size
+  row.gets = F64(recent.sum()) / F64(recent.size)
 }
 
 // Works out what each elephant wants, and whether it has room. A snip or a mend changes those

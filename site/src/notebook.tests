@@ -12,7 +12,7 @@ fn Study.run_for(edit self, beats: Int, reschedules: Bool = false) {
 
 fn Study.story(self) -> List<Text> { @notebook.lines.map(line => line.text) }
 
-fn Study.figures(self) -> List<(Text, Int, Int, Bool)> {
+fn Study.figures(self) -> List<(Text, Int, F64, Bool)> {
   @notebook.rows.map((_, row) => (row.name, row.wants, row.gets, row.is_cramped))
 }
 
@@ -24,10 +24,10 @@ test "it tells of two elephants that collide and are moved apart, and says nothi
 
   _ = study.network.start(Route { from: 6, to: 2, trunk: 0 }, 40)
   study.run_for(30)
-  expect study.figures() == [("Tembo", 12, 6, true), ("Amara", 12, 6, true)]
+  expect study.figures() == [("Tembo", 12, 6.0, true), ("Amara", 12, 6.0, true)]
 
   study.run_for(17, reschedules: true)
-  expect study.figures() == [("Tembo", 12, 12, false), ("Amara", 12, 12, false)]
+  expect study.figures() == [("Tembo", 12, 12.0, false), ("Amara", 12, 12.0, false)]
   expect study.story() == [
     "The owl spotted Tembo, an elephant going A → E.",
     "The owl spotted Amara, an elephant going B → F.",

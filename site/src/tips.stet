@@ -68,7 +68,7 @@ fn about_elephant(row: Row) -> Tip {
 
   Tip {
     title: "{row.name}, {row.racks} by {row.trunk}",
-    facts: "{row.total} packets so far. It could use {row.wants} a beat, and gets {row.gets}.",
+    facts: "{row.total} packets so far. It could use {row.wants} a beat, and gets {row.shown_rate()}.",
     hint,
   }
 }

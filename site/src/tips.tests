@@ -29,7 +29,16 @@ test "the tips count transfers, packets and beats" {
 }
 
 test "an elephant's tip gives its own figures, and says why it has no room" {
-  row = Row { id: 0, name: "Kibo", total: 90, wants: 8, gets: 5, is_cramped: true, is_stuck: true }
+  row = Row {
+    id: 0,
+    name: "Kibo",
+    total: 90,
+    wants: 8,
+    gets: 4.5,
+    is_cramped: true,
+    is_stuck: true,
+  }
+
   expect about_elephant(row).facts == "90 packets so far. It could use 8 a beat, and gets 5."
   expect about_elephant(row).hint == "No trunk has room for it, so it has to stay."
 
