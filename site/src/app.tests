@@ -350,3 +350,11 @@ test "a second finger doesn't slash from where the first one is" {
   look(tab)
   expect not shows_jam(tab)
 }
+
+test "a click on a rack's letter runs the job there" {
+  set_time_limit(16m)
+  tab = open_world()
+  letter = tab.bounding_box("Run Backup on rack C")
+  click(tab, vec2(F32(letter.x + letter.width / 2.0), F32(letter.y + letter.height / 2.0)))
+  expect tab.texts(css(".story li")).last() == "Backup started on rack C."
+}
