@@ -1,5 +1,6 @@
 import shading { Vec2, vec2 }
 import test_tabs { BrowserTab, TestColor, css, open_blank_tab, open_tab, wait }
+import ./names
 import ./scene/figures { Figure }
 import ./scene/stage { Stage }
 import ./tree
@@ -357,4 +358,23 @@ test "a click on a rack's letter runs the job there" {
   letter = tab.bounding_box("Run Backup on rack C")
   click(tab, vec2(F32(letter.x + letter.width / 2.0), F32(letter.y + letter.height / 2.0)))
   expect tab.texts(css(".story li")).last() == "Backup started on rack C."
+}
+
+test "every part of a rack's letter points at that rack, in a large window or a small one" {
+  set_time_limit(16m)
+  tab = open_world()
+  for (width, height) in [(1280, 800), (390, 800)] {
+    tab.resize(width, height)
+    wait(500ms)
+    for rack, letter in tab.bounding_boxes(css(".rack")) {
+      for (across, down) in [(0.5, 0.05), (0.05, 0.5), (0.95, 0.5), (0.5, 0.95)] {
+        tab.point_at(
+          css("canvas"),
+          letter.x + letter.width * across,
+          letter.y + letter.height * down,
+        )
+        expect tab.texts(css(".tip b")) == ["Rack {names.of_rack(rack)}"]
+      }
+    }
+  }
 }
