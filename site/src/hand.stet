@@ -1,6 +1,7 @@
 // What the pointer is over, and what pressing or dragging it does.
 import shading { Vec2 }
 import ./jobs { Job }
+import ./scene/stage { Stage }
 import ./tree { Cable, Rack }
 import ./world { World }
 
@@ -26,7 +27,7 @@ pub fn Hand.new() -> Hand { Hand {} }
 pub fn Hand.target(self, world: World) -> Target? {
   at = try @at
   is_placing = @grip is :carrying | :linking(_)
-  distances = List.filled_by(tree.rack_count, rack => (world.stage.house(rack) - at).length())
+  distances = List.filled_by(tree.rack_count, rack => distance_to(rack, at, world.stage))
   closest = try distances.min()
   if closest < rack_reach * (if is_placing { 1.4 } else { 1 }) {
     return :rack(try distances.find(closest))
@@ -45,6 +46,11 @@ pub fn Hand.target(self, world: World) -> Target? {
   } else {
     none
   }
+}
+
+// A rack's letter is part of it too, with half the reach of its house.
+fn distance_to(rack: Rack, at: Vec2, stage: Stage) -> F32 {
+  min((stage.house(rack) - at).length(), (stage.letter(rack) - at).length() * 2)
 }
 
 pub fn Hand.pick_up(edit self, job: Job, at: Vec2) { (@job, @grip, @at) = (job, :carrying, at) }

@@ -1,5 +1,4 @@
 // Words that are laid over the picture. The pointer passes through them to the canvas.
-import shading { vec2 }
 import ../names
 import ../session
 import ../tree
@@ -7,7 +6,7 @@ import ../tree
 // These are buttons so that a job can be started from the keyboard.
 pub view RackLabels() {
   for rack in 0..tree.rack_count {
-    at = session.stage.in_percent(session.stage.rack(rack) - vec2(0, 76))
+    at = session.stage.in_percent(session.stage.letter(rack))
     <button
       class="plain label rack"
       aria-label="Run {session.chosen_job.title} on rack {names.of_rack(rack)}"

@@ -39,6 +39,9 @@ pub fn Stage.rack(self, rack: Rack) -> Vec2 {
 // The middle of the house that stands on a rack's twigs.
 pub fn Stage.house(self, rack: Rack) -> Vec2 { @rack(rack) - vec2(0, 30) }
 
+// The middle of the letter that's over its roof.
+pub fn Stage.letter(self, rack: Rack) -> Vec2 { @rack(rack) - vec2(0, 76) }
+
 pub fn Stage.fork(self, fork: Fork) -> Vec2 {
   place = pod_place(fork / 2) * 0.95 + (F32(fork % 2) - 0.5) * 0.13
   vec2(@across(place), @eaves(place) + @height() * 0.16)
