@@ -378,3 +378,12 @@ test "every part of a rack's letter points at that rack, in a large window or a 
     }
   }
 }
+
+test "in a window that's half of a laptop's screen, the controls don't cover the racks" {
+  set_time_limit(16m)
+  tab = open_world()
+  tab.resize(683, 650)
+  wait(500ms)
+  controls = tab.bounding_box(css(".controls"))
+  expect not tab.bounding_boxes(css(".rack")).any(letter => letter.overlaps(controls))
+}
