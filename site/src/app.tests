@@ -387,3 +387,32 @@ test "in a window that's half of a laptop's screen, the controls don't cover the
   controls = tab.bounding_box(css(".controls"))
   expect not tab.bounding_boxes(css(".rack")).any(letter => letter.overlaps(controls))
 }
+
+// These are on both sides of each size where the layout changes.
+const widths = [320, 375, 519, 520, 568, 679, 680, 819, 820, 1150, 1920]
+const heights = [320, 519, 520, 599, 600, 759, 760, 1024]
+
+test "in any window, all that can be pressed is in view and clear of the racks" {
+  set_time_limit(16m)
+  tab = open_world()
+  tab.click("Pause")
+  var spoiled = List<(Int, Int)>()
+  for width in widths {
+    for height in heights {
+      tab.resize(width, height)
+      wait(250ms)
+      letters = tab.bounding_boxes(css(".rack"))
+      fits = tab.bounding_boxes(css(".controls, .job, .chart, .ledger")).all(box => {
+        is_in_view = box.x >= 0.0
+          and box.x + box.width <= F64(width)
+          and box.y >= 0.0
+          and box.y + box.height <= F64(height)
+        is_in_view and not letters.any(letter => letter.overlaps(box))
+      })
+
+      if not fits { spoiled.push((width, height)) }
+    }
+  }
+
+  expect spoiled == []
+}
