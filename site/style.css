@@ -85,14 +85,31 @@ canvas.pointing { cursor: pointer; }
 }
 
 @media (width < 820px) and (height >= 520px) {
-  .top { flex-direction: column; align-items: center; text-align: center; }
   .bottom { grid-template-columns: minmax(0, 500px); justify-content: center; }
   .middle { grid-column: 1; }
   .chart { order: 1; width: 100%; padding: 5px 10px; }
   .chart svg { height: 26px; margin: 2px 0; }
 }
 
+@media (width < 680px) and (height >= 520px), (width < 520px) {
+  .top { flex-direction: column; align-items: center; text-align: center; }
+}
+
+/* Only a tall window has enough sky over the racks for the title too. */
+@media (width < 680px) and (520px <= height < 600px),
+  (width < 680px) and (520px <= height < 760px) and (aspect-ratio > 2 / 3),
+  (width < 520px) and (height < 520px) {
+  .top { gap: 0; padding-top: 2px; }
+  .top h1 { position: absolute; clip-path: inset(50%); }
+  .controls { zoom: 0.8; }
+}
+
+@media (width < 360px) {
+  .controls { zoom: 0.8; }
+}
+
 @media (height < 520px) {
+  .top { padding-top: 1px; }
   .bottom { grid-template-columns: 1fr minmax(0, 420px) 1fr; }
   .chart, .ledger, .top hgroup p, .story li:not(:last-child) { display: none; }
   .controls { zoom: 0.8; }

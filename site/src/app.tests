@@ -389,7 +389,7 @@ test "in a window that's half of a laptop's screen, the controls don't cover the
 }
 
 // These are on both sides of each size where the layout changes.
-const widths = [320, 375, 519, 520, 568, 679, 680, 819, 820, 1150, 1920]
+const widths = [320, 359, 360, 375, 519, 520, 568, 679, 680, 819, 820, 1150, 1920]
 const heights = [320, 519, 520, 599, 600, 759, 760, 1024]
 
 test "in any window, all that can be pressed is in view and clear of the racks" {
