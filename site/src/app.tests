@@ -416,3 +416,12 @@ test "in any window, all that can be pressed is in view and clear of the racks" 
 
   expect spoiled == []
 }
+
+test "on a phone the help opens at its top" {
+  set_time_limit(16m)
+  tab = open_world()
+  (width, height) = each((390, 660), (844, 390))
+  tab.resize(width, height)
+  tab.click("How it works")
+  expect tab.bounding_box(css("dialog h2")).y > tab.bounding_box(css("dialog")).y
+}
