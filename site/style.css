@@ -66,7 +66,8 @@ canvas.pointing { cursor: pointer; }
 .tip p { margin: 0; }
 .tip .hint { color: #ffd35c; }
 
-.help { width: min(640px, 100vw - 24px); max-width: none; font-size: 14px; background: #17142f; user-select: text; pointer-events: auto; }
+.help { width: min(640px, 100vw - 24px); max-width: none; font-size: 14px; text-align: start; background: #17142f; user-select: text; pointer-events: auto; }
+.help h2 { outline: none; }
 
 @media (width < 1150px) {
   .bottom { grid-template-columns: minmax(0, 1fr) minmax(0, 500px); }

@@ -7,7 +7,8 @@ import ./controls
 
 pub view Help(on.close) {
   <dialog.Dialog class="help" aria-label="How it works" on.close={on.close()}>
-    <h2>"How it works"</h2>
+    // Otherwise the focus would start at the button, and scroll a small window down to it.
+    <h2 tabindex="-1" autofocus>"How it works"</h2>
     <p>
       "This tree is a data center's network. Its branches are cables, and each carries up to "
       "{capacity} packets a beat. The sparks are those packets, and a swarm of them at a switch is a queue."
