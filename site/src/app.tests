@@ -425,3 +425,16 @@ test "on a phone the help opens at its top" {
   tab.click("How it works")
   expect tab.bounding_box(css("dialog h2")).y > tab.bounding_box(css("dialog")).y
 }
+
+fn hold(tab: BrowserTab, key: Str, repeats: Int) {
+  tab.key_down(key)
+  for _ in 0..repeats { tab.key_repeat(key) }
+  tab.key_up(key)
+}
+
+test "holding P for a moment pauses, and doesn't play again" {
+  set_time_limit(16m)
+  tab = open_world()
+  hold(tab, "p", 1)
+  expect tab.is_visible("Play")
+}
