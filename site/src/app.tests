@@ -1,6 +1,7 @@
 import shading { Vec2, vec2 }
 import test_tabs { BrowserTab, TestColor, css, open_blank_tab, open_tab, wait }
 import ./names
+import ./panels/controls
 import ./scene/figures { Figure }
 import ./scene/stage { Stage }
 import ./tree
@@ -437,4 +438,20 @@ test "holding P for a moment pauses, and doesn't play again" {
   tab = open_world()
   hold(tab, "p", 1)
   expect tab.is_visible("Play")
+}
+
+test "holding any shortcut does the same as tapping it" {
+  set_time_limit(16m)
+  (held, tapped) = (open_world(), open_world())
+  for tab in [held, tapped] {
+    tab.reload()
+    tab.set_gpu_drawing(false)
+  }
+
+  wait(500ms)
+  for command in controls.commands {
+    hold(held, command.keys, 9)
+    tapped.press(command.keys)
+    expect held.screen() == tapped.screen()
+  }
 }
