@@ -31,6 +31,7 @@ view Page() {
   <main
     class="dark"
     on.keydown={
+      if event.repeat { return }
       if @keys.press(event, controls.commands) is some(command) { controls.perform(command) }
     }
   >
