@@ -3,7 +3,7 @@ import random { Rng }
 import ./tree { Rack, rack_count }
 
 pub table Job | title: Str | summary: Str {
-  search      | "Search"   | "A swarm of mice, out to every rack and back"
+  search      | "Search"   | "A swarm of mice, out to other racks and back"
   backup      | "Backup"   | "One enormous elephant, to a far rack"
   shuffle     | "Shuffle"  | "Four elephants that share this rack's two cables"
   training    | "Training" | "A ring of four elephants, through every pod"
