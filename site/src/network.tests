@@ -56,6 +56,20 @@ test "a snipped cable is whole again on the fortieth beat, and carries nothing u
   expect packets.load(network.packets, tree.twig(0, 0)) == 12
 }
 
+// The claims only promise progress once every cable is whole.
+test "a transfer runs at full speed whatever is snipped off its route" (
+  route: Route,
+  snipped: List<Cable>,
+) {
+  var network = Network()
+  for cable in snipped {
+    if not route.crosses(cable) { network.snip(cable) }
+  }
+
+  _ = network.start(route, 500)
+  expect run_for(edit network, 10) == 12
+}
+
 type Step = start(Route, u8) | snip(Cable) | mend(Cable) | reschedule | beat
 
 test "once the snipping stops, every transfer finishes with its own packets" (steps: List<Step>) {

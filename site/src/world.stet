@@ -41,6 +41,11 @@ pub type World {
   phase: F32 = 0,
   seconds: F64 = 0.0,
 }
+  // Only a step touches a transfer, whatever methods are added later.
+  claim every pub method except [step] {
+    identical(@center.network.transfers, old @center.network.transfers)
+      and @center.network.packets == old @center.network.packets
+  }
 
 // With this seed, the first two of these happen to get the same trunk.
 const opening_seed = 311
