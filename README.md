@@ -6,6 +6,15 @@ A data center's network, grown as an acacia at dusk and drawn by WebGPU. Eight r
     stet prove   # proves the claims
     stet test    # runs the tests, of which the page's take a few minutes
 
+## Open questions for the owner
+The spec doesn't settle these. Each says what the page does today, and then the alternative.
+1. **Should the keyboard reach everything?** It can run a job on any rack, snip the busiest cable and mend them all. It can't snip or mend a chosen cable, send an elephant between two chosen racks, or read the tips. The shortcuts also rest while Speed has the focus. Arrow keys could move the hand from thing to thing.
+2. **Should an elephant on a snipped cable settle for part of its demand?** A move needs room for all of it, so in about one snip in five the elephant waits for the cable to grow back. Meanwhile it still counts against the room on its other cables. The owl could lower its estimate to what a whole path has left.
+3. **Should a transfer that has never had a whole path be given another?** One that starts while its rack is cut off gets a random trunk, and keeps it even if a mend opens a different one. It could wait to be given a trunk.
+4. **Should the owl finish with one elephant before it turns to another?** It starts its five beats again whenever a younger one needs it. In trials with heavy work, it went up to 19 beats without a move, and one elephant waited 34.
+5. **Should the story say "The owl spotted…" while the owl sleeps?** Elephants are named either way, so that the table and the chart go on. It could use other words then.
+6. **Should a swipe that starts on a branch or an elephant go on cutting?** It counts as a click, so that a shaky hand snips no neighbors. It could become a swipe after a short way.
+
 ## What you can do
 - **Drag a job onto a rack:** a swarm of mice, one enormous elephant, or a herd. A click on a rack runs the chosen job, and a drag from one rack to another sends an elephant between them.
 - **Click or swipe a branch to snip it.** It grows back in 40 beats, or at another click.
@@ -14,7 +23,7 @@ A data center's network, grown as an acacia at dusk and drawn by WebGPU. Eight r
 
 ## Its rules
 These are **proved**, of the network in site/src/network.stet and of the data center that runs it for the page:
-1. **A transfer is moved only after more than 40 of its packets have arrived, and only to a path with room.** That means every cable on it is whole, and could carry the transfer's estimated demand on top of all the other elephants'. By those estimates, one that has room already is never moved, and a move takes no other's room away. The scheduler finds no move only if no single move would give a cramped elephant room, and an owl that's awake makes the move once it has watched that elephant for five beats.
+1. **A transfer is moved only after more than 40 of its packets have arrived, and only to a path with room.** That means every cable on it is whole, and could carry the transfer's estimated demand on top of all the other elephants'. By those estimates, one that has room already is never moved, and a move takes no other's room away. The scheduler finds no move only if no single move would give room to an elephant that lacks it, however small its demand. An owl that's awake makes the move once it has watched that elephant for five beats in a row.
 2. **No cable carries more than 12 packets in a beat,** counting both directions, and a snipped one carries none. That goes by how far each packet gets, which is one cable at most. A packet on the tree waits only for a cable that's at its limit, and is received only at the end of its route.
 3. **Every transfer finishes with exactly the packets it began with.** Packets are numbered, and each is always in just one place: with its sender, on the way, or received. A transfer leaves the network only when each of them has been received once. Once the cables are whole and the new work has stopped, each beat leaves less to do, until they've all finished.
 4. **The estimates are fair shares of the cables as they are now,** snips included, among just the transfers that have passed the threshold. Those at a rack never add up to more than its cables can carry. An elephant is given less than a whole cable only if one of its racks is full, and no other there is given more than one packet over it.
@@ -25,11 +34,11 @@ These are **proved**, of the network in site/src/network.stet and of the data ce
 Where the proofs stop:
 - They use the code's own constants. That those are 12, 40 and so on is only tested.
 - A beat of the data center is proved to end, and the network's beat, estimates and moves never to panic. Elsewhere, as in making up a job or starting a transfer, an index or a sum that isn't proved safe is checked as it runs, and the rules cover the calls that return.
-- They begin with an order, or a cable's number. A step of the world is proved to run one beat at most, and no handler can run one by another way. Nothing stops the page's code from replacing the whole data center, though none does.
+- They begin with an order, or a cable's number. A step of the world is proved to run one beat at most. No handler can run one by another way, touch a transfer or replace the world.
 - Stet assumes that the page's runtime and the GPU behave as its models of them say.
 
 These are **only tested**:
-- That no transfer is starved while new work keeps coming.
+- That senders keep their cables full, even while others are snipped, and that no transfer is starved while new work keeps coming.
 - Which orders each job makes, and how much work the data center finds for itself.
 - That the first trunks are spread evenly, that the youngest elephant gives way, that it goes to the emptiest trunk, that moves come to an end, and that jobs finish sooner with the owl than without it.
 - All that's drawn or written on the page, and all that the pointer and the keys do, such as which cable a click names. The page's tests run on a software GPU, and it hasn't been tried on a real one.
@@ -40,6 +49,8 @@ These are **only tested**:
 - A move needs room for the whole demand, so an elephant can be stuck, and the page says so. Room takes no account of transfers that are under the threshold.
 - The owl moves one elephant at a time, the youngest first, after watching it for five beats.
 - Two racks of one pair meet at a fork, and don't go down to a trunk.
+- Estimates are whole packets. If a rack has more elephants than packets to share, the youngest want 0, and the owl still moves them off a snipped cable.
+- What an elephant gets is its mean over eight beats. Elephants take turns on a crowded cable, so one can show 0 there while it waits. The chart adds up the unrounded rates, for the cramped elephants and the others apart, and counts neither group for more than it wants.
 - Jobs are refused past 16 huge transfers, or 400 mice.
 - Every visit opens on the same collision.
 

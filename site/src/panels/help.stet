@@ -25,7 +25,9 @@ pub view Help(on.close) {
     <h3>"Things to try"</h3>
     <ul>
       <li>"Switch the owl off, drop Training on a rack, and watch the chart. Then wake it."</li>
-      <li>"Snip a cable under an elephant. The owl rescues it, but mice have to wait."</li>
+      <li>
+        "Snip a cable under an elephant. The owl rescues it if another trunk has room, but mice have to wait."
+      </li>
       <li>
         "On a quiet tree, drag from one rack to three others. Why can't the owl help them all?"
       </li>
