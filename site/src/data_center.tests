@@ -126,3 +126,22 @@ test "a mouse gets through sixteen elephants on its own route, behind just their
   mouse = center.network.start(route, 1)
   expect List.filled_by(69, _ => center.beat().report.finished.has(mouse)).has(true)
 }
+
+fn DataCenter.cut_off(edit self, rack: Rack) {
+  for trunk in [0, 2] { @snip(tree.twig(rack, trunk)) }
+}
+
+test "an elephant that's sent from a rack that's cut off takes the twig that's mended" {
+  var center = idle(u32(each(0..40)))
+  center.cut_off(0)
+  expect center.accept([jobs.elephant_between(0, 5)])
+  for _ in 0..2 { _ = center.beat() }
+  center.mend(tree.twig(0, 0))
+  _ = center.beat()
+  expect center.network.packets.size == 12
+  expect center.network.packets.all(packet => packet.route.trunk is 0 | 1)
+
+  news = List.filled_by(60, _ => center.beat())
+  expect news.all(one => one.move is none)
+  expect news.flat_map(one => one.report.finished.map((_, done) => done.received.size)) == [600]
+}
