@@ -91,6 +91,9 @@ pub fn Network.new() -> Network { Network {} }
 
 // Returns the new transfer's id.
 pub fn Network.start(edit self, route: Route, size: Size) -> Int {
+  // Whoever starts a transfer has to show that every cable on its path is whole.
+  proved require every hop in 0..route.length() { @cables.regrowth[route.cable(hop)] == 0 }
+
   claim result == old @next_id and @next_id == result + 1
   claim @transfers.get(result) is some(new)
     and new.route == route
