@@ -6,11 +6,11 @@ A data center's network, grown as an acacia at dusk and drawn by WebGPU. Eight r
     stet prove   # proves the claims
     stet test    # runs the tests, of which the page's take a few minutes
 
-## Open questions for the owner
-The spec doesn't settle these. Each says what the page does today, and then the alternative.
+## What the owner has settled
+The spec doesn't say these things. Those that are still put as questions have yet to be carried out.
 1. **Should the keyboard reach everything?** It can run a job on any rack, snip the busiest cable and mend them all. It can't snip or mend a chosen cable, send an elephant between two chosen racks, or read the tips. The shortcuts also rest while Speed has the focus. Arrow keys could move the hand from thing to thing.
 2. **Should an elephant on a snipped cable settle for part of its demand?** A move needs room for all of it, so in about one snip in five the elephant waits for the cable to grow back. Meanwhile it still counts against the room on its other cables. The owl could lower its estimate to what a whole path has left.
-3. **Should a transfer that has never had a whole path be given another?** One that starts while its rack is cut off gets a random trunk, and keeps it even if a mend opens a different one. It could wait to be given a trunk.
+3. **A transfer that has no whole path waits at its rack, with no trunk.** At the first beat that begins with a path whole, by a mend or by regrowth, it gets a random trunk among those that are, which isn't a move. Meanwhile it counts toward the limits and holds up no other, and its rack's tip counts it. One that has a trunk keeps it, snipped or not, until the owl moves it.
 4. **Should the owl finish with one elephant before it turns to another?** It starts its five beats again whenever a younger one needs it. In trials with heavy work, it went up to 19 beats without a move, and one elephant waited 34.
 5. **Should the story say "The owl spotted…" while the owl sleeps?** Elephants are named either way, so that the table and the chart go on. It could use other words then.
 6. **Should a swipe that starts on a branch or an elephant go on cutting?** It counts as a click, so that a shaky hand snips no neighbors. It could become a swipe after a short way.
@@ -27,9 +27,9 @@ These are **proved**, of the network in site/src/network.stet and of the data ce
 2. **No cable carries more than 12 packets in a beat,** counting both directions, and a snipped one carries none. That goes by how far each packet gets, which is one cable at most. A packet on the tree waits only for a cable that's at its limit, and is received only at the end of its route.
 3. **Every transfer finishes with exactly the packets it began with.** Packets are numbered, and each is always in just one place: with its sender, on the way, or received. A transfer leaves the network only when each of them has been received once. Once the cables are whole and the new work has stopped, each beat leaves less to do, until they've all finished.
 4. **The estimates are fair shares of the cables as they are now,** snips included, among just the transfers that have passed the threshold. Those at a rack never add up to more than its cables can carry. An elephant is given less than a whole cable only if one of its racks is full, and no other there is given more than one packet over it.
-5. **An order that's accepted becomes one transfer,** of its size and between its racks, when its delay is up. Work is refused only if it would make more than 16 huge transfers or 400 mice, and there never are more.
+5. **An order that's accepted becomes one transfer,** of its size and between its racks, at the first beat that begins with its delay up and a whole path for it. Work is refused only if it would make more than 16 huge transfers or 400 mice, counting those that wait, and there never are more.
 6. **A snip or a mend changes the cable that was named, and no other.** A snipped one comes a beat nearer to being whole with each beat, and nothing else changes a cable.
-7. Every route is an unbroken chain of cables between its two racks. A new transfer gets one that's whole, if there is one.
+7. Every route is an unbroken chain of cables between its two racks. **No transfer is ever given one with a snipped cable,** at its start or by a move.
 
 Where the proofs stop:
 - They use the code's own constants. That those are 12, 40 and so on is only tested.
@@ -44,7 +44,7 @@ These are **only tested**:
 - All that's drawn or written on the page, and all that the pointer and the keys do, such as which cable a click names. The page's tests run on a software GPU, and it hasn't been tried on a real one.
 
 ## What was decided
-- A new transfer's trunk is random, among those whose paths are whole if there are any.
+- A transfer that's waiting for a path has no animal yet, and its age counts from when it gets a trunk.
 - A snip is no exception to the first rule. Packets that meet it are sent again, but a transfer that's under the threshold waits for the cable to grow back.
 - A move needs room for the whole demand, so an elephant can be stuck, and the page says so. Room takes no account of transfers that are under the threshold.
 - The owl moves one elephant at a time, the youngest first, after watching it for five beats.

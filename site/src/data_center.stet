@@ -21,6 +21,8 @@ const quiet_herd = 4
 
 pub data Watch { id: Int, beats: Int = 1 }
 
+// `agenda` has the orders that haven't started. One that's due stays there until it has a whole
+// path.
 pub type DataCenter {
   pub readonly network: Network = Network(),
   pub readonly watch: Watch? = none,
@@ -52,10 +54,21 @@ spec fn huge_in(orders: [Order]) -> Int { orders.count(order => order.size > lar
 
 spec fn mice_in(orders: [Order]) -> Int { orders.count(order => order.size <= largest_mouse) }
 
-spec fn due_now(agenda: [Order]) -> [Order] { agenda.filter(order => order.delay <= 0) }
+// It's due, and some trunk gives it a whole path.
+spec fn can_start(order: Order, cables: Cables) -> Bool {
+  order.delay <= 0 and any trunk in 0..trunk_count {
+    cables.is_open(Route { from: order.from, to: order.to, trunk })
+  }
+}
 
-spec fn due_later(agenda: [Order]) -> [Order] {
-  agenda.filter(order => order.delay > 0).map(order => Order { ..order, delay: order.delay - 1 })
+spec fn starting_now(agenda: [Order], cables: Cables) -> [Order] {
+  agenda.filter(order => can_start(order, cables))
+}
+
+spec fn starting_later(agenda: [Order], cables: Cables) -> [Order] {
+  agenda
+    .filter(order => not can_start(order, cables))
+    .map(order => Order { ..order, delay: order.delay - Int(order.delay > 0) })
 }
 
 spec fn fills(found: Transfer?, order: Order) -> Bool {
@@ -63,12 +76,6 @@ spec fn fills(found: Transfer?, order: Order) -> Bool {
     and transfer.size == order.size
     and transfer.route.from == order.from
     and transfer.route.to == order.to
-}
-
-// The route is whole, or else no trunk's is.
-spec fn steers_clear(route: Route, cables: Cables) -> Bool {
-  cables.is_open(route)
-    or every trunk in 0..trunk_count { not cables.is_open(route.by_way_of(trunk)) }
 }
 
 // The transfer has received what arrived, and is otherwise as it was, unless it's the one that was
@@ -128,10 +135,11 @@ pub fn DataCenter.mend(edit self, cable: Cable) {
 pub fn DataCenter.beat(edit self) -> News {
   claim cables.is_a_beat_older(old @network.cables, @network.cables)
 
-  // Each order that's due becomes one transfer, of its size and between its racks. The rest are a
-  // beat nearer to starting. There's nothing else, unless the data center found work of its own.
-  spec due = due_now(old @agenda)
-  spec later = due_later(old @agenda)
+  // Each order that's due and has a whole path becomes one transfer, of its size and between its
+  // racks. The rest are kept, and are a beat nearer to being due. There's nothing else, unless the
+  // data center found work of its own.
+  spec due = starting_now(old @agenda, old @network.cables)
+  spec later = starting_later(old @agenda, old @network.cables)
   claim every k, order in due {
     id = old @network.next_id + k
     fills(@network.transfers.get(id), order) or fills(result.report.finished.get(id), order)
@@ -140,6 +148,11 @@ pub fn DataCenter.beat(edit self) -> News {
   claim later.size <= @agenda.size and @agenda[..later.size] == later
   claim @finds_work or (@agenda == later and @network.next_id == old @network.next_id + due.size)
   claim never uses Network.start except [DataCenter.start_due_orders]
+
+  // Once the snipping has stopped, no order that's due is left waiting.
+  claim if (old @network.cables).are_whole() {
+    due == (old @agenda).filter(order => order.delay <= 0)
+  }
 
   // The network's rules hold of the whole beat, so it's run just once and none of it is lost.
   claim packets.is_a_beat_on(old @network.packets, @network.packets, @network.cables)
@@ -168,6 +181,17 @@ pub fn DataCenter.beat(edit self) -> News {
   News { report, move: @schedule(), found_job }
 }
 
+// How many transfers are due to leave this rack, and have no whole path.
+pub fn DataCenter.waiting_at(self, rack: Rack) -> Int {
+  claim result == @agenda.count(
+    order => order.from == rack and order.delay <= 0 and not can_start(order, @network.cables)
+  )
+
+  @agenda.count(
+    order => order.from == rack and order.delay <= 0 and not is_ready(order, @network.cables)
+  )
+}
+
 fn DataCenter.huge_count(self) -> Int {
   @agenda.count(order => order.is_huge())
     + @network.transfers.count((_, transfer) => transfer.size > largest_mouse)
@@ -191,21 +215,25 @@ fn DataCenter.pick_job(edit self) -> Job? {
 }
 
 fn DataCenter.start_due_orders(edit self) {
-  claim @agenda == due_later(old @agenda)
-  claim if due_now(old @agenda).is_empty() { identical(@network, old @network) }
+  spec starting = starting_now(old @agenda, old @network.cables)
+  claim @agenda == starting_later(old @agenda, old @network.cables)
+  claim if starting.is_empty() { identical(@network, old @network) }
   claim every id, was in old @network.transfers { @network.transfers.get(id) == was }
-  claim @network.next_id == old @network.next_id + due_now(old @agenda).size
-  claim every k, order in due_now(old @agenda) {
+  claim @network.next_id == old @network.next_id + starting.size
+  claim every k, order in starting {
     fills(@network.transfers.get(old @network.next_id + k), order)
   }
 
   claim every id, transfer in @network.transfers {
-    (old @network.transfers).has(id) or steers_clear(transfer.route, @network.cables)
+    (old @network.transfers).has(id) or @network.cables.is_open(transfer.route)
   }
 
-  due = @agenda.filter(order => order.delay <= 0)
-  @agenda.retain(order => order.delay > 0)
-  for edit order in @agenda { order.delay -= 1 }
+  due = @agenda.filter(order => is_ready(order, @network.cables))
+  @agenda.retain(order => not is_ready(order, @network.cables))
+  for edit order in @agenda {
+    if order.delay > 0 { order.delay -= 1 }
+  }
+
   for done, order in due {
     invariant @network.count_over(largest_mouse) + huge_in(@agenda) + huge_in(due[done..])
       <= most_elephants
@@ -220,15 +248,26 @@ fn DataCenter.start_due_orders(edit self) {
   }
 }
 
-// Like a switch that hashes a packet's header, this pays no heed to size or to load. It only steers
-// clear of snipped cables, and not even those if every route has one.
-fn DataCenter.arbitrary_route(edit self, order: Order) -> Route {
-  claim result.from == order.from and result.to == order.to
-  claim steers_clear(result, @network.cables)
+fn is_ready(order: Order, cables: Cables) -> Bool {
+  claim result == can_start(order, cables)
 
+  order.delay <= 0 and not whole_routes(order, cables).is_empty()
+}
+
+fn whole_routes(order: Order, cables: Cables) -> List<Route> {
   routes = List.filled_by(trunk_count, trunk => Route { from: order.from, to: order.to, trunk })
-  open = routes.filter(route => @network.cables.is_open(route))
-  @rng.choice(open) else routes[@rng.below(trunk_count)]
+  routes.filter(route => cables.is_open(route))
+}
+
+// Like a switch that hashes a packet's header, this pays no heed to size or to load. It only steers
+// clear of snipped cables.
+fn DataCenter.arbitrary_route(edit self, order: Order) -> Route {
+  proved require can_start(order, @network.cables)
+
+  claim result.from == order.from and result.to == order.to
+  claim @network.cables.is_open(result)
+
+  @rng.choice(whole_routes(order, @network.cables)) else panic("an order has no whole path")
 }
 
 fn DataCenter.schedule(edit self) -> Move? {

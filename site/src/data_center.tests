@@ -91,25 +91,29 @@ test "the sixteenth huge transfer is taken and the next isn't, and so for the 40
 type Deed = run(Job, Rack) | snip(Cable) | mend(Cable) | toggle_owl | wait
 type Deeds = List<Deed> where it.size <= 24
 
+fn DataCenter.do(edit self, deed: Deed) {
+  match deed {
+    :run(job, rack) => _ = @run_job(job, rack)
+    :snip(cable) => @snip(cable)
+    :mend(cable) => @mend(cable)
+    :toggle_owl => @is_scheduling = not @is_scheduling
+    :wait => for _ in 0..8 { _ = @beat() }
+  }
+}
+
 // The proof that transfers finish needs the new work to stop, and on the page it seldom does.
 test "no transfer is starved while new work keeps coming" (seed: u32, deeds: Deeds) {
   set_time_limit(4m)
   var center = DataCenter(seed)
-  for deed in deeds {
-    match deed {
-      :run(job, rack) => _ = center.run_job(job, rack)
-      :snip(cable) => center.snip(cable)
-      :mend(cable) => center.mend(cable)
-      :toggle_owl => center.is_scheduling = not center.is_scheduling
-      :wait => for _ in 0..8 { _ = center.beat() }
-    }
-  }
+  for deed in deeds { center.do(deed) }
+
+  // By then every cable has grown back, so all that was ordered has started.
+  var beats = cables.regrowth_beats + 1
+  for _ in 0..beats { _ = center.beat() }
 
   // This is long enough even if sixteen backups have to share one cable.
-  first_latecomer = center.network.next_id + center.agenda.size
-  var beats = 0
-  while center.network.next_id < first_latecomer
-      or center.network.transfers.any((id, _) => id < first_latecomer) {
+  first_latecomer = center.network.next_id
+  while center.network.transfers.any((id, _) => id < first_latecomer) {
     expect beats < 1300
     _ = center.beat()
     beats += 1
@@ -144,4 +148,88 @@ test "an elephant that's sent from a rack that's cut off takes the twig that's m
   news = List.filled_by(60, _ => center.beat())
   expect news.all(one => one.move is none)
   expect news.flat_map(one => one.report.finished.map((_, done) => done.received.size)) == [600]
+}
+
+fn DataCenter.routes(self) -> List<Route> {
+  @network.transfers.map((_, transfer) => transfer.route)
+}
+
+test "a transfer with no path holds up no other, and starts at the beat after a mend" {
+  var center = idle(u32(each(0..10)))
+  center.snip(tree.twig(0, 0))
+  center.snip(tree.twig(5, 2))
+  expect center.accept([jobs.elephant_between(0, 5)])
+    and center.accept([jobs.elephant_between(2, 7)])
+  _ = center.beat()
+  expect center.routes().map(route => route.from) == [2] and center.waiting_at(0) == 1
+
+  center.mend(tree.twig(5, 2))
+  expect center.beat().move is none and center.waiting_at(0) == 0
+  expect center.routes() is [_, Route { from: 0, to: 5, trunk: 2 | 3 }]
+}
+
+test "transfers that have waited are spread over the trunks that are whole" {
+  var center = idle(1)
+  center.cut_off(0)
+  expect trunks_given(edit center, 400) == [0, 0, 0, 0]
+  center.mend(tree.twig(0, 2))
+  counts = trunks_given(edit center, 0)
+  expect counts[..2] == [0, 0] and counts[2..].all(count => 160 < count < 240)
+}
+
+test "waiting transfers fill the tree, and all start within a beat of the twigs' growing back" {
+  (size, limit) = each((600, 16), (3, 400))
+  var center = idle(1), finished = List<Int>()
+  center.cut_off(0)
+  for k in 0..limit {
+    expect center.accept([Order { from: 0, to: 1 + k % 7, size }])
+  }
+
+  for _ in 0..40 {
+    expect center.waiting_at(0) == limit and not center.accept([Order { from: 2, to: 7, size }])
+    _ = center.beat()
+  }
+
+  _ = center.beat()
+  expect center.network.transfers.size == limit and center.agenda.is_empty()
+  for _ in 0..820 {
+    finished.extend(center.beat().report.finished.map((_, done) => done.received.size))
+  }
+
+  expect finished == List.filled(limit, size)
+}
+
+// Only racks A to D are used, so that the snips often leave an order with no path.
+type NearRack = Int where 0 <= it < 4
+type Turn = order(NearRack, NearRack) | cut_off(NearRack) | snip(Cable) | mend(Cable) | beat
+type Turns = List<Turn> where it.size <= 40
+
+test "whatever is snipped, each order sets out on a whole path, and finishes just once" (
+  seed: u32,
+  turns: Turns,
+) {
+  var center = idle(seed), ordered = List<(Int, Int, Int)>(), finished = List<(Int, Int, Int)>()
+  for at, turn in turns + List.filled(120, Turn.beat) {
+    match turn {
+      :order(from, to) => if from != to
+          and center.accept([Order { from, to, size: at + 1, delay: at % 3 }]) {
+        ordered.push((from, to, at + 1))
+      }
+      :cut_off(rack) => center.cut_off(rack)
+      :snip(cable) => center.snip(cable)
+      :mend(cable) => center.mend(cable)
+      :beat => {
+        first_new = center.network.next_id
+        for _, done in center.beat().report.finished {
+          finished.push((done.route.from, done.route.to, done.received.size))
+        }
+
+        for id in first_new..center.network.next_id {
+          expect center.network.packets.any(packet => packet.transfer == id)
+        }
+      }
+    }
+  }
+
+  expect finished.sorted() == ordered.sorted()
 }

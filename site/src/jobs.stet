@@ -9,7 +9,7 @@ pub table Job | title: Str | summary: Str {
   training    | "Training" | "A ring of four elephants, through every pod"
 }
 
-// A transfer that's to start after `delay` beats.
+// A transfer that's due to start after `delay` beats.
 pub data Order { from: Rack, to: Rack, size: Size, delay: Int = 0 } where from != to
 
 const mice_in_a_search = 70

@@ -1,5 +1,6 @@
 // What the page says about the thing under the pointer.
 import ./cables { capacity }
+import ./data_center { DataCenter }
 import ./hand { Hand, Target }
 import ./names
 import ./network { Network }
@@ -13,18 +14,24 @@ pub data Tip { title: Text, facts: Text, hint: Text = "" }
 pub fn of(hand: Hand, world: World) -> Tip? {
   if hand.grip != :open { return none }
   match try hand.target(world) {
-    :rack(rack) => about_rack(rack, world.center.network, hand.job.title)
+    :rack(rack) => about_rack(rack, world.center, hand.job.title)
     :branch(cable, _) => about_cable(cable, world.center.network)
     :elephant(id) => about_elephant(try world.notebook.rows.get(id))
   }
 }
 
-fn about_rack(rack: Rack, network: Network, job: Str) -> Tip {
-  sending = network.transfers.count((_, transfer) => transfer.route.from == rack)
-  receiving = network.transfers.count((_, transfer) => transfer.route.to == rack)
+fn about_rack(rack: Rack, center: DataCenter, job: Str) -> Tip {
+  sending = center.network.transfers.count((_, transfer) => transfer.route.from == rack)
+  receiving = center.network.transfers.count((_, transfer) => transfer.route.to == rack)
+  waiting = center.waiting_at(rack)
+  var facts = "Sending {sending.with_noun("transfer", "transfers")} and receiving {receiving}."
+  if waiting > 0 {
+    facts.add(" {waiting.with_noun("transfer is", "transfers are")} waiting for a path.")
+  }
+
   Tip {
     title: "Rack {names.of_rack(rack)}",
-    facts: "Sending {sending.with_noun("transfer", "transfers")} and receiving {receiving}.",
+    facts,
     hint: "Click to run {job} here, or drag to another rack to send an elephant.",
   }
 }

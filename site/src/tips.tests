@@ -1,4 +1,5 @@
 import shading { vec2 }
+import ./jobs
 
 fn tip_at(edit world: World, x: F32, y: F32) -> Tip? {
   var pointer = Hand()
@@ -16,11 +17,38 @@ test "each kind of thing has its own tip, and the sky has none" {
   expect tip_at(edit world, 333, 428)?.hint == "It's short of room, and another trunk has enough."
 }
 
-test "the tips count transfers, packets and beats" {
+fn facts_of(rack: Rack, center: DataCenter) -> Text { about_rack(rack, center, "Search").facts }
+
+test "a rack's tip counts its transfers, and those that wait there for a path" {
+  var center = DataCenter(1)
+  center.finds_work = false
+  for from in 2..4 { expect center.accept([jobs.elephant_between(from, 4)]) }
+
+  // Neither rack is cut off, but no path joins A to F.
+  center.snip(tree.twig(0, 0))
+  center.snip(tree.twig(5, 2))
+  expect center.accept([
+    jobs.elephant_between(0, 5),
+    jobs.Order { from: 0, to: 5, size: 1, delay: 2 },
+  ])
+  _ = center.beat()
+  expect facts_of(4, center) == "Sending 0 transfers and receiving 2."
+  expect facts_of(0, center)
+    == "Sending 0 transfers and receiving 0. 1 transfer is waiting for a path."
+  expect facts_of(5, center) == "Sending 0 transfers and receiving 0."
+
+  for _ in 0..2 { _ = center.beat() }
+  expect facts_of(0, center)
+    == "Sending 0 transfers and receiving 0. 2 transfers are waiting for a path."
+  center.mend(tree.twig(5, 2))
+  _ = center.beat()
+  expect facts_of(0, center) == "Sending 2 transfers and receiving 0."
+}
+
+test "a branch's tip counts packets and beats" {
   var network = Network()
   for from in 0..2 { _ = network.start(tree.Route { from, to: 4, trunk: 2 }, 900) }
   for _ in 0..20 { _ = network.beat() }
-  expect about_rack(4, network, "Search").facts == "Sending 0 transfers and receiving 2."
   expect about_cable(tree.bough(0, 2), network).facts
     == "Carrying 12 of 12 packets, with 48 waiting."
   network.snip(5)
