@@ -233,3 +233,37 @@ test "whatever is snipped, each order sets out on a whole path, and finishes jus
 
   expect finished.sorted() == ordered.sorted()
 }
+
+// A → C and B → D start on violet in beat 1, and E → G and F → H on amber in beat 4, so their ids
+// are 0 to 3. Returns the beat and the id of each watch that begins, and of each move.
+fn two_collisions(snipped_after_13: [Cable]) -> (List<(Int, Int)>, List<(Int, Int)>) {
+  var center = idle(1), watches = List<(Int, Int)>(), moves = List<(Int, Int)>()
+  for beat in 1..=30 {
+    for from in [0, 1, 4, 5] {
+      (start, trunk) = if from < 4 { (1, 2) } else { (4, 3) }
+      if beat == start {
+        _ = center.network.start(Route { from, to: from + 2, trunk }, 600)
+      }
+    }
+
+    if center.beat().move is some(move) { moves.push((beat, move.elephant.id)) }
+    if center.watch is some(seen) and seen.beats == 1 { watches.push((beat, seen.id)) }
+    if beat == 13 {
+      for cable in snipped_after_13 { center.snip(cable) }
+    }
+  }
+
+  (watches, moves)
+}
+
+test "the owl moves the elephant that it's watching before it turns to a younger one" {
+  (watches, moves) = two_collisions([])
+  expect moves == [(16, 1), (21, 3)]
+  expect watches == [(12, 1), (17, 3)]
+}
+
+test "the owl gives up on an elephant once no trunk has room for it" {
+  (watches, moves) = two_collisions([tree.bough(0, 0), tree.bough(0, 1), tree.bough(0, 3)])
+  expect moves == [(19, 3)]
+  expect watches == [(12, 1), (15, 3)]
+}
