@@ -287,6 +287,16 @@ fn DataCenter.schedule(edit self) -> Move? {
     result is none and @watch is none
   }
 
+  // It never drops an elephant that it could still help, whatever the others need.
+  claim if @is_scheduling and old @watch is some(seen) {
+    herd = old @network.herd()
+    every one in herd {
+      if one.id == seen.id and scheduler.could_be_helped(one, herd, @network.cables) {
+        result?.elephant.id == one.id or @watch == Watch { id: one.id, beats: seen.beats + 1 }
+      }
+    }
+  }
+
   plan = if @is_scheduling { scheduler.choose(@network.herd(), @network.cables) } else { none }
   @watch = plan.map(move => keep_watching(@watch, move.elephant.id))
   if @watch?.beats != patience { return none }

@@ -1,3 +1,6 @@
+import ./demand { Elephant }
+import ./tree { Trunk }
+
 fn idle(seed: u32) -> DataCenter { DataCenter { ..DataCenter(seed), finds_work: false } }
 
 fn DataCenter.beats_to_finish(edit self) -> Int {
@@ -266,4 +269,60 @@ test "the owl gives up on an elephant once no trunk has room for it" {
   (watches, moves) = two_collisions([tree.bough(0, 0), tree.bough(0, 1), tree.bough(0, 3)])
   expect moves == [(19, 3)]
   expect watches == [(12, 1), (15, 3)]
+}
+
+// What's left for an elephant on the tightest cable of a trunk's path, if it has room there.
+fn room_on(trunk: Trunk, one: Elephant, herd: [Elephant], cables: Cables) -> Int? {
+  var least = 12
+  for cable in 0..tree.cable_count {
+    if not one.route.by_way_of(trunk).crosses(cable) { continue }
+    if cables.is_cut(cable) { return none }
+    others = herd.filter(other => other.id != one.id and other.route.crosses(cable))
+    least = min(least, 12 - others.sum(other => other.demand))
+  }
+
+  if least >= one.demand { least } else { none }
+}
+
+// A plain owl, which shares no code with the scheduler. It's shown the herd as it was before the
+// real owl's turn, and checks what that one did.
+fn expect_owls_turn(center: DataCenter, watched: Watch?, move: Move?) {
+  now = center.network.cables
+  herd = center.network.herd()
+    .map(one => if move is some(made) and made.elephant.id == one.id { made.elephant } else { one })
+
+  needy = herd.filter(one => {
+    room_on(one.route.trunk, one, herd, now) is none
+      and [0, 1, 2, 3].any(trunk => room_on(trunk, one, herd, now) is not none)
+  })
+
+  // The one that it's watching comes first, and then the youngest.
+  quarry = needy.max_by(one => (one.id == watched?.id, one.id))
+  if center.is_scheduling and quarry is some(one) {
+    beats = if watched is some(seen) and seen.id == one.id { seen.beats + 1 } else { 1 }
+    if beats < 5 {
+      expect move is none and center.watch == Watch { id: one.id, beats }
+    } else {
+      made = move else panic("the owl let its fifth beat pass")
+      rooms = [0, 1, 2, 3].filter_map(trunk => room_on(trunk, one, herd, now))
+      expect made.elephant.id == one.id and room_on(made.to, one, herd, now) == rooms.max()
+      expect center.watch is none
+    }
+  } else {
+    expect move is none and center.watch is none
+  }
+}
+
+test "whatever is done, the owl takes each turn as a plain one would" (seed: u32, deeds: Deeds) {
+  set_time_limit(4m)
+  var center = DataCenter(seed)
+  for rack in [0, 3] { expect center.run_job(:training, rack) }
+  for deed in List.filled(4, Deed.wait) + deeds {
+    if deed is not :wait { center.do(deed) }
+    for _ in 0..3 {
+      watched = copy center.watch
+      move = center.beat().move
+      expect_owls_turn(center, watched, move)
+    }
+  }
 }
