@@ -11,7 +11,7 @@ The spec doesn't say these things. Those that are still put as questions have ye
 1. **Should the keyboard reach everything?** It can run a job on any rack, snip the busiest cable and mend them all. It can't snip or mend a chosen cable, send an elephant between two chosen racks, or read the tips. The shortcuts also rest while Speed has the focus. Arrow keys could move the hand from thing to thing.
 2. **Should an elephant on a snipped cable settle for part of its demand?** A move needs room for all of it, so in about one snip in five the elephant waits for the cable to grow back. Meanwhile it still counts against the room on its other cables. The owl could lower its estimate to what a whole path has left.
 3. **A transfer that has no whole path waits at its rack, with no trunk.** At the first beat that begins with a path whole, by a mend or by regrowth, it gets a random trunk among those that are, which isn't a move. Meanwhile it counts toward the limits and holds up no other, and its rack's tip counts it. One that has a trunk keeps it, snipped or not, until the owl moves it.
-4. **Should the owl finish with one elephant before it turns to another?** It starts its five beats again whenever a younger one needs it. In trials with heavy work, it went up to 19 beats without a move, and one elephant waited 34.
+4. **The owl stays with the elephant that it's watching,** for as long as that one lacks room and some trunk has room for it. On the fifth beat it moves it, to the emptiest trunk with room at that time. Once it has, or that one no longer needs or can have a move, it turns to the youngest that it can help, and counts from one. A beat spent asleep ends a watch.
 5. **Should the story say "The owl spotted…" while the owl sleeps?** Elephants are named either way, so that the table and the chart go on. It could use other words then.
 6. **Should a swipe that starts on a branch or an elephant go on cutting?** It counts as a click, so that a shaky hand snips no neighbors. It could become a swipe after a short way.
 
@@ -23,7 +23,7 @@ The spec doesn't say these things. Those that are still put as questions have ye
 
 ## Its rules
 These are **proved**, of the network in site/src/network.stet and of the data center that runs it for the page:
-1. **A transfer is moved only after more than 40 of its packets have arrived, and only to a path with room.** That means every cable on it is whole, and could carry the transfer's estimated demand on top of all the other elephants'. By those estimates, one that has room already is never moved, and a move takes no other's room away. The scheduler finds no move only if no single move would give room to an elephant that lacks it, however small its demand. An owl that's awake makes the move once it has watched that elephant for five beats in a row.
+1. **A transfer is moved only after more than 40 of its packets have arrived, and only to a path with room.** That means every cable on it is whole, and could carry the transfer's estimated demand on top of all the other elephants'. By those estimates, one that has room already is never moved, and a move takes no other's room away. The scheduler finds no move only if no single move would give room to an elephant that lacks it, however small its demand. An owl that's awake stays with one elephant for as long as a move would help it, and makes the move on the fifth beat.
 2. **No cable carries more than 12 packets in a beat,** counting both directions, and a snipped one carries none. That goes by how far each packet gets, which is one cable at most. A packet on the tree waits only for a cable that's at its limit, and is received only at the end of its route.
 3. **Every transfer finishes with exactly the packets it began with.** Packets are numbered, and each is always in just one place: with its sender, on the way, or received. A transfer leaves the network only when each of them has been received once. Once the cables are whole and the new work has stopped, each beat leaves less to do, until they've all finished.
 4. **The estimates are fair shares of the cables as they are now,** snips included, among just the transfers that have passed the threshold. Those at a rack never add up to more than its cables can carry. An elephant is given less than a whole cable only if one of its racks is full, and no other there is given more than one packet over it.
@@ -40,14 +40,13 @@ Where the proofs stop:
 These are **only tested**:
 - That senders keep their cables full, even while others are snipped, and that no transfer is starved while new work keeps coming.
 - Which orders each job makes, and how much work the data center finds for itself.
-- That the first trunks are spread evenly, that the youngest elephant gives way, that it goes to the emptiest trunk, that moves come to an end, and that jobs finish sooner with the owl than without it.
+- That the first trunks are spread evenly, that the owl turns to the youngest elephant, that it goes to the emptiest trunk, that moves come to an end, and that jobs finish sooner with the owl than without it.
 - All that's drawn or written on the page, and all that the pointer and the keys do, such as which cable a click names. The page's tests run on a software GPU, and it hasn't been tried on a real one.
 
 ## What was decided
 - A transfer that's waiting for a path has no animal yet, and its age counts from when it gets a trunk.
 - A snip is no exception to the first rule. Packets that meet it are sent again, but a transfer that's under the threshold waits for the cable to grow back.
 - A move needs room for the whole demand, so an elephant can be stuck, and the page says so. Room takes no account of transfers that are under the threshold.
-- The owl moves one elephant at a time, the youngest first, after watching it for five beats.
 - Two racks of one pair meet at a fork, and don't go down to a trunk.
 - Estimates are whole packets. If a rack has more elephants than packets to share, the youngest want 0, and the owl still moves them off a snipped cable.
 - What an elephant gets is its mean over eight beats. Elephants take turns on a crowded cable, so one can show 0 there while it waits. The chart adds up the unrounded rates, for the cramped elephants and the others apart, and counts neither group for more than it wants.

@@ -276,7 +276,9 @@ fn DataCenter.schedule(edit self) -> Move? {
   }
 
   // An owl that's awake never ignores a move. It makes it on the last beat of its watch.
-  claim if @is_scheduling and scheduler.choose(old @network.herd(), @network.cables) is some(move) {
+  spec herd = old @network.herd()
+  claim if @is_scheduling
+      and scheduler.choose(herd, @network.cables, (old @watch)?.id) is some(move) {
     watched = if old @watch is some(seen) and seen.id == move.elephant.id { seen.beats } else { 0 }
     if watched + 1 == patience {
       result == move and @watch is none
@@ -289,7 +291,6 @@ fn DataCenter.schedule(edit self) -> Move? {
 
   // It never drops an elephant that it could still help, whatever the others need.
   claim if @is_scheduling and old @watch is some(seen) {
-    herd = old @network.herd()
     every one in herd {
       if one.id == seen.id and scheduler.could_be_helped(one, herd, @network.cables) {
         result?.elephant.id == one.id or @watch == Watch { id: one.id, beats: seen.beats + 1 }
@@ -297,11 +298,17 @@ fn DataCenter.schedule(edit self) -> Move? {
     }
   }
 
-  plan = if @is_scheduling { scheduler.choose(@network.herd(), @network.cables) } else { none }
+  watched_id = @watch?.id
+  plan = if @is_scheduling {
+    scheduler.choose(@network.herd(), @network.cables, watched_id)
+  } else {
+    none
+  }
+
   @watch = plan.map(move => keep_watching(@watch, move.elephant.id))
   if @watch?.beats != patience { return none }
   @watch = none
-  @network.reschedule()
+  @network.reschedule(watched_id)
 }
 
 fn keep_watching(watch: Watch?, id: Int) -> Watch {

@@ -165,10 +165,11 @@ pub fn Network.herd(self) -> List<Elephant> {
   demand.estimate(routes, @cables)
 }
 
-// Moves at most one transfer to another trunk. No other method changes a route.
-pub fn Network.reschedule(edit self) -> Move? {
+// Moves at most one transfer to another trunk, which is the `watched` one if that can be helped.
+// No other method changes a route.
+pub fn Network.reschedule(edit self, watched: Int? = none) -> Move? {
   spec herd = old @herd()
-  claim result == scheduler.choose(herd, @cables)
+  claim result == scheduler.choose(herd, @cables, watched)
   claim @work_left() == (old self).work_left()
   claim never panics
   claim every id, was in old @transfers {
@@ -181,7 +182,7 @@ pub fn Network.reschedule(edit self) -> Move? {
     }
   }
 
-  move = try scheduler.choose(@herd(), @cables)
+  move = try scheduler.choose(@herd(), @cables, watched)
   edit transfer = @transfers.get(move.elephant.id) else panic("an elephant has no transfer")
   transfer.route = move.new_route()
   move

@@ -88,9 +88,9 @@ pub spec fn could_be_helped(one: Elephant, herd: [Elephant], cables: Cables) -> 
     and any trunk in 0..trunk_count { fits(one, one.route.by_way_of(trunk), herd, cables) }
 }
 
-// Finds the youngest elephant that's short of room and could have enough on another trunk. So it's
-// the newcomer that gives way.
-pub fn choose(herd: [Elephant], cables: Cables) -> Move? {
+// Finds an elephant that's short of room and could have enough on another trunk. The one whose id
+// is `watched` comes first. After that it's the youngest, so that the newcomer gives way.
+pub fn choose(herd: [Elephant], cables: Cables, watched: Int? = none) -> Move? {
   claim if result is some(move) {
     herd.has(move.elephant) and fits(move.elephant, move.new_route(), herd, cables)
   }
@@ -105,23 +105,42 @@ pub fn choose(herd: [Elephant], cables: Cables) -> Move? {
     every one in herd { not could_be_helped(one, herd, cables) }
   }
 
+  claim every one in herd {
+    if one.id == watched and could_be_helped(one, herd, cables) { result?.elephant.id == one.id }
+  }
+
   claim never panics
   claim terminates
 
+  for one in herd {
+    if one.id == watched and help(one, herd, cables) is some(move) { return move }
+  }
+
   for one in reverse herd {
-    if is_cramped(one, herd, cables) and best_trunk(one, herd, cables) is some(to) {
-      return Move { elephant: one, to }
-    }
+    if help(one, herd, cables) is some(move) { return move }
   }
 
   none
 }
 
+fn help(one: Elephant, herd: [Elephant], cables: Cables) -> Move? {
+  if not is_cramped(one, herd, cables) { return none }
+  Move { elephant: one, to: try best_trunk(one, herd, cables) }
+}
+
 // The harm that a move could do is to cause the next collision. So once it's made, the elephant
 // has room, and so has every other that had room before.
-pub proof fn a_move_cramps_nobody(herd: [Elephant], cables: Cables, at: Int, move: Move) {
+pub proof fn a_move_cramps_nobody(
+  herd: [Elephant],
+  cables: Cables,
+  watched: Int?,
+  at: Int,
+  move: Move,
+) {
   require herd.all_distinct(one => one.id)
-  require choose(herd, cables) == move and 0 <= at < herd.size and herd[at] == move.elephant
+  require choose(herd, cables, watched) == move
+    and 0 <= at < herd.size
+    and herd[at] == move.elephant
 
   spec after = herd.with_item_at(at, Elephant { ..move.elephant, route: move.new_route() })
   claim every k, one in after {
