@@ -157,3 +157,29 @@ test "whatever has just been done, the notebook says what's true of the network 
     }
   }
 }
+
+fn empty_tree() -> World {
+  var world = World { center: DataCenter(1) }
+  world.toggle_work()
+  world
+}
+
+fn World.story(self) -> List<Text> { @notebook.lines.map(line => line.text) }
+
+test "an elephant is said to have grown while the owl sleeps, and is spotted once it's awake" {
+  var world = empty_tree()
+  world.toggle_owl()
+  expect world.send_elephant(0, 3)
+  while (world.center.network.transfers.get(0)?.running_total() else 0) < 41 {
+    expect world.notebook.rows.is_empty()
+    world.beat()
+  }
+
+  expect world.story().last() == "Tembo has grown into an elephant, going A → D."
+  expect world.notebook.rows.map((_, row) => row.name) == ["Tembo"]
+
+  world.toggle_owl()
+  expect world.send_elephant(4, 7)
+  for _ in 0..8 { world.beat() }
+  expect world.story().last() == "The owl spotted Amara, an elephant going E → H."
+}
