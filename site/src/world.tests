@@ -129,8 +129,20 @@ test "elephants whose shares round down to nothing are rescued from a snip, and 
   expect not history.owl_status(world.center, world.notebook.rows.values()).contains("cut off")
 }
 
-type Deed = snip(Cable) | mend(Cable) | mend_all | run(Job, Rack) | toggle_pause | wait
+type Deed = snip(Cable) | mend(Cable) | mend_all | run(Job, Rack) | toggle_pause | toggle_owl | wait
 type Deeds = List<Deed> where it.size <= 24
+
+fn World.do(edit self, deed: Deed) {
+  match deed {
+    :snip(cable) => @snip(cable, 0.5)
+    :mend(cable) => @mend(cable)
+    :mend_all => @mend_all()
+    :run(job, rack) => _ = @run_job(job, rack)
+    :toggle_pause => @is_paused = not @is_paused
+    :toggle_owl => @toggle_owl()
+    :wait => run_for(edit self, 1)
+  }
+}
 
 test "whatever has just been done, the notebook says what's true of the network now" (
   deeds: Deeds,
@@ -138,15 +150,7 @@ test "whatever has just been done, the notebook says what's true of the network 
   set_time_limit(4m)
   var world = World { ..World(), speed: :fast }
   for deed in deeds {
-    match deed {
-      :snip(cable) => world.snip(cable, 0.5)
-      :mend(cable) => world.mend(cable)
-      :mend_all => world.mend_all()
-      :run(job, rack) => _ = world.run_job(job, rack)
-      :toggle_pause => world.is_paused = not world.is_paused
-      :wait => run_for(edit world, 1)
-    }
-
+    world.do(deed)
     (herd, now) = (world.center.network.herd(), world.center.network.cables)
     expect world.notebook.rows.size == herd.size
     for one in herd {
@@ -182,4 +186,20 @@ test "an elephant is said to have grown while the owl sleeps, and is spotted onc
   expect world.send_elephant(4, 7)
   for _ in 0..8 { world.beat() }
   expect world.story().last() == "The owl spotted Amara, an elephant going E → H."
+}
+
+test "whatever is done, the story credits the owl only while it's awake" (deeds: Deeds) {
+  set_time_limit(4m)
+  var world = World()
+  expect world.run_job(:training, 0)
+  for deed in deeds {
+    world.do(deed)
+    for _ in 0..3 {
+      latest = world.notebook.lines.last()?.number else 0
+      world.beat()
+      for line in world.notebook.lines.filter(line => line.number > latest) {
+        expect not line.text.contains(if world.center.is_scheduling { "has grown" } else { "owl" })
+      }
+    }
+  }
 }
