@@ -12,7 +12,7 @@ The spec doesn't say these things. Those that are still put as questions have ye
 2. **Should an elephant on a snipped cable settle for part of its demand?** A move needs room for all of it, so in about one snip in five the elephant waits for the cable to grow back. Meanwhile it still counts against the room on its other cables. The owl could lower its estimate to what a whole path has left.
 3. **A transfer that has no whole path waits at its rack, with no trunk.** At the first beat that begins with a path whole, by a mend or by regrowth, it gets a random trunk among those that are, which isn't a move. Meanwhile it counts toward the limits and holds up no other, and its rack's tip counts it. One that has a trunk keeps it, snipped or not, until the owl moves it.
 4. **The owl stays with the elephant that it's watching,** for as long as that one lacks room and some trunk has room for it. On the fifth beat it moves it, to the emptiest trunk with room at that time. Once it has, or that one no longer needs or can have a move, it turns to the youngest that it can help, and counts from one. A beat spent asleep ends a watch.
-5. **Should the story say "The owl spotted…" while the owl sleeps?** Elephants are named either way, so that the table and the chart go on. It could use other words then.
+5. **A sleeping owl spots nothing.** The story then says "Jabu has grown into an elephant, going A → D." Elephants are named either way, so that the table and the chart go on.
 6. **Should a swipe that starts on a branch or an elephant go on cutting?** It counts as a click, so that a shaky hand snips no neighbors. It could become a swipe after a short way.
 
 ## What you can do
@@ -51,7 +51,7 @@ These are **only tested**:
 - Estimates are whole packets. If a rack has more elephants than packets to share, the youngest want 0, and the owl still moves them off a snipped cable.
 - What an elephant gets is its mean over eight beats. Elephants take turns on a crowded cable, so one can show 0 there while it waits. The chart adds up the unrounded rates, for the cramped elephants and the others apart, and counts neither group for more than it wants.
 - Jobs are refused past 16 huge transfers, or 400 mice.
-- Every visit opens on the same collision.
+- Every visit opens on the same collision. It built up while the owl slept, so the story opens with elephants that have "grown".
 
 ## The code
 It's all in site/src. The rules are in whole numbers, and know nothing of the picture: start with network.stet, which uses tree, cables, packets, transfers, demand and scheduler. data_center.stet feeds it jobs. world.stet joins that to scene/, where each thing is cut out of a quad by its shader. session.stet has the page's state, hand.stet the pointer, and panels/ the views.

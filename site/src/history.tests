@@ -29,7 +29,7 @@ fn settled(routes: [Route], beats: Int = 80) -> (Network, Notebook) {
   for route in routes { _ = network.start(route, 1200) }
   for _ in 0..beats {
     report = network.beat()
-    notebook.record(network, News { report, move: none, found_job: none })
+    notebook.record(network, News { report, move: none, found_job: none }, false)
   }
 
   (network, notebook)

@@ -44,7 +44,7 @@ pub type Notebook {
 
 pub fn Notebook.new() -> Notebook { Notebook {} }
 
-pub fn Notebook.record(edit self, network: Network, news: News) {
+pub fn Notebook.record(edit self, network: Network, news: News, is_owl_awake: Bool) {
   if news.found_job is some((job, rack)) { @note_job(job, rack) }
   for id, transfer in news.report.finished {
     row = @rows.swap_remove(id) else continue
@@ -54,7 +54,11 @@ pub fn Notebook.record(edit self, network: Network, news: News) {
     )
   }
 
-  for one in network.herd() { @count(one, network) }
+  for one in network.herd() {
+    if not @rows.has(one.id) { @add_row(one, is_owl_awake) }
+    @count(one, network)
+  }
+
   @assess(network)
 
   if news.move is some(move) { @note_move(move) }
@@ -74,13 +78,19 @@ fn Notebook.note_move(edit self, move: scheduler.Move) {
   )
 }
 
+fn Notebook.add_row(edit self, one: Elephant, is_owl_awake: Bool) {
+  name = @next_name()
+  racks = names.of_route(one.route)
+  @rows[one.id] = Row { id: one.id, name, racks }
+  if is_owl_awake {
+    @write("The owl spotted {name}, an elephant going {racks}.")
+  } else {
+    @write("{name} has grown into an elephant, going {racks}.")
+  }
+}
+
 // Adds the latest beat to an elephant's figures.
 fn Notebook.count(edit self, one: Elephant, network: Network) {
-  if not @rows.has(one.id) {
-    name = @christen(one)
-    @rows[one.id] = Row { id: one.id, name, racks: names.of_route(one.route) }
-  }
-
   edit recent = @arrivals.get_or_insert(one.id, [])
   recent.push(network.packets.count(packet => packet.transfer == one.id and packet.has_arrived()))
   if recent.size > rate_beats { _ = recent.remove(0) }
@@ -105,13 +115,11 @@ pub fn Notebook.assess(edit self, network: Network) {
 }
 
 // Takes the next name that isn't in use.
-fn Notebook.christen(edit self, one: Elephant) -> Text {
+fn Notebook.next_name(edit self) -> Text {
   loop {
     name = names.for_elephants[@named % names.for_elephants.size]
     @named += 1
-    if @rows.any((_, row) => row.name == name) { continue }
-    @write("The owl spotted {name}, an elephant going {names.of_route(one.route)}.")
-    return name
+    if not @rows.any((_, row) => row.name == name) { return name }
   }
 }
 

@@ -6,7 +6,7 @@ fn Study.run_for(edit self, beats: Int, reschedules: Bool = false) {
   for _ in 0..beats {
     report = @network.beat()
     move = if reschedules { @network.reschedule() } else { none }
-    @notebook.record(@network, News { report, move, found_job: none })
+    @notebook.record(@network, News { report, move, found_job: none }, true)
   }
 }
 

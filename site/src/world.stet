@@ -172,7 +172,7 @@ fn World.beat(edit self) {
   news = @center.beat()
   @celebrate(news)
   for packet in news.report.dropped { @spill(packet) }
-  @notebook.record(@center.network, news)
+  @notebook.record(@center.network, news, @center.is_scheduling)
   @history.record(@notebook.rows.values(), news.move is not none)
   @grove.weigh(@center.network)
   @sparks.follow(@center.network)
