@@ -7,18 +7,19 @@ A data center's network, grown as an acacia at dusk and drawn by WebGPU. Eight r
     stet test    # runs the tests, of which the page's take a few minutes
 
 ## What the owner has settled
-The spec doesn't say these things. Those that are still put as questions have yet to be carried out.
-1. **Should the keyboard reach everything?** It can run a job on any rack, snip the busiest cable and mend them all. It can't snip or mend a chosen cable, send an elephant between two chosen racks, or read the tips. The shortcuts also rest while Speed has the focus. Arrow keys could move the hand from thing to thing.
-2. **Should an elephant on a snipped cable settle for part of its demand?** A move needs room for all of it, so in about one snip in five the elephant waits for the cable to grow back. Meanwhile it still counts against the room on its other cables. The owl could lower its estimate to what a whole path has left.
+The spec doesn't say these things. No question is open.
+1. **The keyboard reaches every rack, branch and elephant,** even during a pause (see What you can do). The shortcuts rest while Speed has the focus.
+2. **An elephant on a snipped cable needs room for its whole demand,** so it may have to wait for the cable to grow back. Meanwhile it counts against the room on its other cables.
 3. **A transfer that has no whole path waits at its rack, with no trunk.** At the first beat that begins with a path whole, by a mend or by regrowth, it gets a random trunk among those that are, which isn't a move. Meanwhile it counts toward the limits and holds up no other, and its rack's tip counts it. One that has a trunk keeps it, snipped or not, until the owl moves it.
 4. **The owl stays with the elephant that it's watching,** for as long as that one lacks room and some trunk has room for it. On the fifth beat it moves it, to the emptiest trunk with room at that time. Once it has, or that one no longer needs or can have a move, it turns to the youngest that it can help, and counts from one. A beat spent asleep ends a watch.
 5. **A sleeping owl spots nothing.** The story then says "Jabu has grown into an elephant, going A → D." Elephants are named either way, so that the table and the chart go on.
-6. **Should a swipe that starts on a branch or an elephant go on cutting?** It counts as a click, so that a shaky hand snips no neighbors. It could become a swipe after a short way.
+6. **A swipe that starts on a branch or an elephant is a click,** so that a shaky hand snips no neighbors.
 
 ## What you can do
 - **Drag a job onto a rack:** a swarm of mice, one enormous elephant, or a herd. A click on a rack runs the chosen job, and a drag from one rack to another sends an elephant between them.
 - **Click or swipe a branch to snip it.** It grows back in 40 beats, or at another click.
 - **Point at** an elephant, a branch or a rack to read its figures.
+- **Tab to the tree,** and a marker appears. Left and Right step it through the racks, the twigs, the boughs and the elephants, each from left to right, and Up and Down go between those rows. The marked thing shows its tip, which a screen reader is told when the marker arrives. Enter does what a click would. E starts an elephant from the marked rack, Enter on another rack sends it, and Escape cancels it. If the marked elephant finishes, the marker goes to the rack that it reached.
 - **Send the owl to sleep,** and watch the chart's gap open between what the elephants want and what they get. You can also stop the background work, pause, or change the speed. The ? button lists the keys.
 
 ## Its rules
@@ -50,6 +51,9 @@ These are **only tested**:
 - Two racks of one pair meet at a fork, and don't go down to a trunk.
 - Estimates are whole packets. If a rack has more elephants than packets to share, the youngest want 0, and the owl still moves them off a snipped cable.
 - What an elephant gets is its mean over eight beats. Elephants take turns on a crowded cable, so one can show 0 there while it waits. The chart adds up the unrounded rates, for the cramped elephants and the others apart, and counts neither group for more than it wants.
+- While an elephant is being aimed by the keys, the marker keeps to the racks, as a drag does. Enter on its own rack does nothing, and leaving the tree cancels it.
+- The marker takes the elephants in the order that they stand in when a key is pressed, so two that pass each other change places.
+- If the pointer and the marker are both on something, the tip is that of whichever was used last.
 - Jobs are refused past 16 huge transfers, or 400 mice.
 - Every visit opens on the same collision. It built up while the owl slept, so the story opens with elephants that have "grown".
 
