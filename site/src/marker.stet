@@ -1,0 +1,64 @@
+// What the keyboard's marker is on, and where the arrows take it.
+import shading { Vec2 }
+import widgets/list_keys
+import ./hand { Target }
+import ./tree { Rack, cable_count, rack_count, twig_count }
+import ./world { World }
+
+// A branch is marked this far up. Lower down they cross, and aren't in the order of their numbers.
+const branch_height: F32 = 0.78
+
+pub type Arrow = left | right | up | down
+
+// `bound_for` is the rack that the marked elephant is going to, if an elephant is marked.
+pub type Marker { is_shown: Bool = false, mark: Target = :rack(0), bound_for: Rack = 0 }
+
+pub fn Marker.new() -> Marker { Marker {} }
+
+pub fn Marker.show(edit self) { @is_shown = true }
+
+// It keeps its place for next time.
+pub fn Marker.hide(edit self) { @is_shown = false }
+
+pub fn Marker.target(self, world: World) -> Target? {
+  if not @is_shown { return none }
+  if @mark is :elephant(id) and not world.notebook.rows.has(id) { :rack(@bound_for) } else { @mark }
+}
+
+pub fn place_of(target: Target, world: World) -> Vec2 {
+  match target {
+    :rack(rack) => world.stage.house(rack)
+    :branch(cable, along) => world.grove.branches[cable].place(along)
+    :elephant(id) => world.animals.all[id].figure.center()
+  }
+}
+
+// The racks, the twigs, the boughs and any elephants, each from left to right.
+fn rows_of(world: World) -> List<List<Target>> {
+  racks = List.filled_by(rack_count, rack => Target.rack(rack))
+  branches = List.filled_by(cable_count, cable => Target.branch(cable, branch_height))
+  elephants = world.notebook.rows
+    .map((id, _) => Target.elephant(id))
+    .sorted_by(elephant => place_of(elephant, world).x)
+  rows: List<List<Target>> = [racks, branches[..twig_count], branches[twig_count..], elephants]
+  rows.filter(row => not row.is_empty())
+}
+
+// Left and right run on from one row to the next, as in reading. Up and down go to whatever is
+// nearest in the next row.
+pub fn Marker.step(edit self, arrow: Arrow, world: World) {
+  from = @target(world) else return
+  rows = rows_of(world)
+  move: list_keys.Move = if arrow is :left | :up { :previous } else { :next }
+  to = if arrow is :left | :right {
+    all = rows.flat_map(row => row)
+    list_keys.item_after(move, all.find(from), all.size, :wrap, _ => true).map(at => all[at])
+  } else {
+    row = rows.find_where(row => row.has(from))
+    next = list_keys.item_after(move, row, rows.size, :leave, _ => true) else return
+    rows[next].min_by(other => (place_of(other, world).x - place_of(from, world).x).abs())
+  }
+
+  @mark = to else panic("the tree has nothing to mark")
+  if @mark is :elephant(id) { @bound_for = world.center.network.transfers[id].route.to }
+}
