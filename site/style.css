@@ -28,10 +28,17 @@ main { --glass: rgb(13 12 30 / 78%); --edge: rgb(255 226 176 / 16%); --candle: #
 .tag { padding: 0 6px; font-size: 11px; line-height: 16px; border-radius: 8px; background: rgb(13 12 30 / 70%); }
 .tag.cramped { background: #b3261e; }
 
+/* The keyboard's marker is white between two dark lines, so it shows against any sky. */
+.marker { position: fixed; height: calc(var(--size) * min(100vh / 800, 100vw / 760)); aspect-ratio: 1; --size: 76; translate: -50% -50%; border-radius: 50%; pointer-events: none; }
+.marker.on-branch { --size: 30; }
+.marker:focus { outline: 3px solid white; outline-offset: 2px; box-shadow: 0 0 0 7px #070b24; }
+
 .story { margin: 0; padding: 0; list-style: none; text-align: center; font-size: 13px; line-height: 19px; text-shadow: 0 0 4px black, 0 1px 2px black; }
 .story li { margin: 0; opacity: 0.75; animation: appear 0.5s; }
 .story li:last-child, .story .move { opacity: 1; }
 .story .move { color: #ffd35c; }
+.story.brief { justify-self: center; padding: 0 10px; border-radius: 10px; background: var(--glass); }
+.story.brief li:not(:last-child) { display: none; }
 @keyframes appear { from { opacity: 0; } }
 
 .panel { box-sizing: border-box; width: min(100%, 350px); border: 1px solid var(--edge); border-radius: 12px; background: var(--glass); font-size: 12px; overflow: hidden; pointer-events: auto; }

@@ -6,6 +6,7 @@ import widgets/tooltips
 import ./data_center { DataCenter }
 import ./panels/chart { Chart }
 import ./panels/controls { Controls }
+import ./panels/keys { TreeKeys }
 import ./panels/labels { NameTags, RackLabels }
 import ./panels/ledger { Ledger, Story }
 import ./panels/tray { Carried, Tray }
@@ -38,7 +39,7 @@ view Page() {
     <canvas
       role="img"
       aria-label="A glowing tree with four trunks and eight racks, where mice and elephants cross the branches."
-      class.pointing={session.tip is not none}
+      class.pointing={session.pointer_tip is not none}
       on.mount={session.show_on(element)}
       on.pointerdown={session.press(event)}
       on.pointermove={session.move(event)}
@@ -57,6 +58,7 @@ view Page() {
 }
 
 view Overlay() {
+  <TreeKeys/>
   <NameTags/>
   <header class="top">
     <hgroup>

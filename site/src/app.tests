@@ -455,3 +455,42 @@ test "holding any shortcut does the same as tapping it" {
     expect held.screen() == tapped.screen()
   }
 }
+
+fn tip_of(tab: BrowserTab) -> List<Text> { tab.texts(css(".tip > *")) }
+
+fn announced(tab: BrowserTab) -> Text { tab.texts(css(".announcement")).join("") }
+
+fn press_times(tab: BrowserTab, key: Str, times: Int) {
+  for _ in 0..times { tab.press(key) }
+}
+
+test "Tab brings out a marker, whose tip is shown and announced, and a click doesn't" {
+  set_time_limit(16m)
+  tab = open_world()
+  tab.point_at(css("canvas"), 1040.0, 170.0)
+  expect tip_of(tab)[0] == "Rack G"
+  tab.press("tab")
+  expect tab.is_focused(css(".marker")) and tip_of(tab)[0] == "Rack A"
+  expect announced(tab) == "Rack A. {tip_of(tab)[1]} Press Enter to run Backup here, or E to start an elephant."
+
+  // An arrow that's held goes on stepping.
+  hold(tab, "right", 2)
+  expect tip_of(tab)[0] == "Rack D" and announced(tab).starts_with("Rack D.")
+  (ring, house) = (tab.bounding_box(css(".marker")), Stage {}.house(3))
+  expect (ring.x + ring.width / 2.0 - F64(house.x)).abs() < 1.0
+  expect (ring.y + ring.height / 2.0 - F64(house.y)).abs() < 1.0
+  look(tab)
+  dot = house + shading.direction(twin_after(4).time() * 0.5) * 48
+  expect brightness(color(tab, dot)) > 600
+
+  // A screen reader isn't interrupted as the figures change.
+  press_times(tab, "down", 3)
+  (told, figures) = (announced(tab), tip_of(tab)[1])
+  wait(2s)
+  expect told.contains("packets so far") and announced(tab) == told and tip_of(tab)[1] != figures
+
+  tab.point_at(css("canvas"), 1040.0, 170.0)
+  expect tip_of(tab)[0] == "Rack G"
+  click(tab, vec2(60, 450))
+  expect tip_of(tab).is_empty() and not tab.is_focused(css(".marker"))
+}

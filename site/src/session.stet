@@ -8,6 +8,7 @@ import widgets/toasts
 import ./hand { Hand }
 import ./history
 import ./jobs { Job }
+import ./marker { Arrow, Marker }
 import ./pace { Pace }
 import ./scene/marks
 import ./tips
@@ -19,14 +20,21 @@ const step_seconds = 1.0 / 60.0
 var world = World()
 var pointer = Hand()
 var finger = 0
+var keyboard = Marker()
 var screen: HTMLCanvasElement? = none
 pub var has_gpu: Bool? = none
+
+// What a screen reader was last told. It doesn't follow the tip's figures, which change each beat.
+pub var announcement = ""
 
 pub live stage = @world.stage
 pub live chosen_job = @pointer.job
 pub live pointer_at = @pointer.at.map(at => @stage.in_percent(at))
 pub live is_carrying = @pointer.grip == :carrying
-pub live tip = tips.of(@pointer, @world)
+pub live pointer_tip = tips.of(@pointer, @world)
+pub live marker_tip = tips.of_marker(@keyboard, @pointer.job, @world)
+pub live marked = @keyboard.target(@world)
+pub live marker_at = @marked.map(target => @stage.in_percent(marker.place_of(target, @world)))
 pub live speed = @world.speed
 pub live is_paused = @world.is_paused
 pub live is_scheduling = @world.center.is_scheduling
@@ -74,6 +82,32 @@ pub fn release(event: PointerEvent) {
 
 pub fn leave(event: PointerEvent) {
   if is_followed(event) { @pointer.leave() }
+}
+
+// ## The keyboard's marker
+
+pub fn show_marker() {
+  rest_pointer()
+  @keyboard.show()
+}
+
+pub fn hide_marker() { @keyboard.hide() }
+
+pub fn step_marker(arrow: Arrow) {
+  rest_pointer()
+  @keyboard.step(arrow, @world)
+}
+
+// A pointer that's just lying on something gives up the tip, until it next moves.
+fn rest_pointer() {
+  if @pointer.grip == :open { @pointer.leave() }
+}
+
+// The marker also arrives with no key pressed, when its elephant finishes.
+task announce_arrivals {
+  restart on @marked
+
+  @announcement = @marker_tip?.sentences() else ""
 }
 
 // ## The controls
@@ -132,6 +166,6 @@ task play {
       unspent -= step_seconds
     }
 
-    @world.draw(canvas, marks.of(@pointer, @world))
+    @world.draw(canvas, marks.of(@pointer, @world) + marks.of_marker(@keyboard, @world))
   }
 }

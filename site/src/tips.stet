@@ -1,7 +1,9 @@
-// What the page says about the thing under the pointer.
+// What the page says about the thing under the pointer, or the keyboard's marker.
 import ./cables { capacity }
 import ./data_center { DataCenter }
 import ./hand { Hand, Target }
+import ./jobs { Job }
+import ./marker { Marker }
 import ./names
 import ./network { Network }
 import ./notebook { Row }
@@ -11,16 +13,30 @@ import ./world { World }
 
 pub data Tip { title: Text, facts: Text, hint: Text = "" }
 
+// As a screen reader is told it.
+pub fn Tip.sentences(self) -> Text { "{@title}. {@facts} {@hint}" }
+
 pub fn of(hand: Hand, world: World) -> Tip? {
   if hand.grip != :open { return none }
-  match try hand.target(world) {
-    :rack(rack) => about_rack(rack, world.center, hand.job.title)
-    :branch(cable, _) => about_cable(cable, world.center.network)
+  at_rack = "Click to run {hand.job.title} here, or drag to another rack to send an elephant."
+  about(try hand.target(world), world, "Click", at_rack)
+}
+
+pub fn of_marker(marker: Marker, job: Job, world: World) -> Tip? {
+  at_rack = "Press Enter to run {job.title} here, or E to start an elephant."
+  about(try marker.target(world), world, "Press Enter", at_rack)
+}
+
+// `press` is how to act on a branch, and `at_rack` is the hint for a rack.
+fn about(target: Target, world: World, press: Str, at_rack: Str) -> Tip? {
+  match target {
+    :rack(rack) => about_rack(rack, world.center, at_rack)
+    :branch(cable, _) => about_cable(cable, world.center.network, press)
     :elephant(id) => about_elephant(try world.notebook.rows.get(id))
   }
 }
 
-fn about_rack(rack: Rack, center: DataCenter, job: Str) -> Tip {
+fn about_rack(rack: Rack, center: DataCenter, hint: Str) -> Tip {
   sending = center.network.transfers.count((_, transfer) => transfer.route.from == rack)
   receiving = center.network.transfers.count((_, transfer) => transfer.route.to == rack)
   waiting = center.waiting_at(rack)
@@ -29,25 +45,25 @@ fn about_rack(rack: Rack, center: DataCenter, job: Str) -> Tip {
     facts.add(" {waiting.with_noun("transfer is", "transfers are")} waiting for a path.")
   }
 
-  Tip {
-    title: "Rack {names.of_rack(rack)}",
-    facts,
-    hint: "Click to run {job} here, or drag to another rack to send an elephant.",
-  }
+  Tip { title: "Rack {names.of_rack(rack)}", facts, hint }
 }
 
-fn about_cable(cable: Cable, network: Network) -> Tip {
+fn about_cable(cable: Cable, network: Network, press: Str) -> Tip {
   title = name_of(cable)
   if network.cables.is_cut(cable) {
     beats = network.cables.regrowth[cable].with_noun("beat", "beats")
-    return Tip { title, facts: "Snipped. It grows back in {beats}.", hint: "Click to mend it now." }
+    return Tip {
+      title,
+      facts: "Snipped. It grows back in {beats}.",
+      hint: "{press} to mend it now.",
+    }
   }
 
   (load, queue) = (packets.load(network.packets, cable), packets.queue(network.packets, cable))
   Tip {
     title,
     facts: "Carrying {load} of {capacity} packets, with {queue} waiting.",
-    hint: "Click to snip it.",
+    hint: "{press} to snip it.",
   }
 }
 

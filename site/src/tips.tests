@@ -17,7 +17,7 @@ test "each kind of thing has its own tip, and the sky has none" {
   expect tip_at(edit world, 333, 428)?.hint == "It's short of room, and another trunk has enough."
 }
 
-fn facts_of(rack: Rack, center: DataCenter) -> Text { about_rack(rack, center, "Search").facts }
+fn facts_of(rack: Rack, center: DataCenter) -> Text { about_rack(rack, center, "").facts }
 
 test "a rack's tip counts its transfers, and those that wait there for a path" {
   var center = DataCenter(1)
@@ -49,11 +49,11 @@ test "a branch's tip counts packets and beats" {
   var network = Network()
   for from in 0..2 { _ = network.start(tree.Route { from, to: 4, trunk: 2 }, 900) }
   for _ in 0..20 { _ = network.beat() }
-  expect about_cable(tree.bough(0, 2), network).facts
+  expect about_cable(tree.bough(0, 2), network, "Click").facts
     == "Carrying 12 of 12 packets, with 48 waiting."
   network.snip(5)
   _ = network.beat()
-  expect about_cable(5, network).facts == "Snipped. It grows back in 39 beats."
+  expect about_cable(5, network, "Click").facts == "Snipped. It grows back in 39 beats."
 }
 
 test "an elephant's tip gives its own figures, and says why it has no room" {
@@ -87,4 +87,28 @@ test "a snip and a mend show in an elephant's tip at once, even during a pause" 
   expect tip_at(edit world, amara.x, amara.y)?.hint == "One of its racks is cut off."
   world.mend_all()
   expect tip_at(edit world, amara.x, amara.y)?.hint == "Its path has room for it."
+}
+
+test "the marker's tips are the pointer's, with hints that name keys" {
+  var world = World(), keys = Marker()
+  world.snip(0, 0.5)
+  expect of_marker(keys, :search, world) is none
+  keys.show()
+  expect of_marker(keys, :search, world)?.hint
+    == "Press Enter to run Search here, or E to start an elephant."
+  expect tip_at(edit world, 1040, 170)?.hint
+    == "Click to run Backup here, or drag to another rack to send an elephant."
+
+  for _ in 0..44 {
+    target = keys.target(world) else panic("the marker is hidden")
+    place = marker.place_of(target, world)
+    marked = of_marker(keys, :backup, world) else panic("a marked thing has no tip")
+    pointed = tip_at(edit world, place.x, place.y) else panic("the marker is on nothing")
+    expect marked.title == pointed.title and marked.facts == pointed.facts
+    if target is not :rack(_) {
+      expect marked.hint == pointed.hint.replace("Click", "Press Enter")
+    }
+
+    keys.step(:right, world)
+  }
 }

@@ -4,6 +4,7 @@ import widgets/shortcuts
 import ../cables { capacity }
 import ../transfers { threshold }
 import ./controls
+import ./keys
 
 pub view Help(on.close) {
   <dialog.Dialog class="help" aria-label="How it works" on.close={on.close()}>
@@ -33,6 +34,11 @@ pub view Help(on.close) {
       </li>
     </ul>
     <shortcuts.Sheet commands={controls.commands}/>
+    <h3>"Keys on the tree"</h3>
+    <p>
+      "Tab to the tree, and a marker appears. Its rows are the racks, the twigs, the boughs and the elephants."
+    </p>
+    <shortcuts.Sheet commands={keys.commands}/>
     <button class="primary" on.click={on.close()}>"Back to the tree"</button>
   </dialog.Dialog>
 }

@@ -1,6 +1,7 @@
 // The owl's notebook: its table of elephants, and its latest remarks.
 import extra/data_table { column }
 import ../session
+import ../tips { Tip }
 import ../transfers { threshold }
 
 pub view Ledger() {
@@ -32,18 +33,24 @@ pub view Ledger() {
   </section>
 }
 
-// A tip takes the story's place, where it can't cover the thing that it's about.
+// A tip takes the story's place, where it can't cover the thing that it's about. The marker is
+// always on something, so its tip leaves room for the latest line.
 pub view Story() {
-  if session.tip is some(tip) {
-    <aside class="panel tip">
-      <b>{tip.title}</b>
-      <p>{tip.facts}</p>
-      <p class="hint">{tip.hint}</p>
-    </aside>
+  if session.pointer_tip is some(tip) {
+    <TipPanel tip={tip}/>
     return
   }
 
-  <ol class="story">
+  <ol class="story" class.brief={session.marker_tip is not none}>
     for line in session.lines { <li class.move={line.is_move}>{line.text}</li> }
   </ol>
+  if session.marker_tip is some(tip) { <TipPanel tip={tip}/> }
+}
+
+view TipPanel(tip: Tip) {
+  <aside class="panel tip">
+    <b>{tip.title}</b>
+    <p>{tip.facts}</p>
+    <p class="hint">{tip.hint}</p>
+  </aside>
 }

@@ -1,7 +1,9 @@
-// Marks that show what the pointer is on, and where a thing that it holds can go.
+// Marks that show what the pointer or the keyboard's marker is on, and where a thing that it holds
+// can go.
 import math { pi, tau }
 import shading { Vec2, direction, fract, sin, vec2 }
-import ../hand { Hand }
+import ../hand { Hand, Target }
+import ../marker { Marker }
 import ../tree
 import ../world { World }
 import ./branches { Branch, pieces }
@@ -9,17 +11,23 @@ import ./colors
 import ./sparks { Streak }
 
 pub fn of(hand: Hand, world: World) -> List<Streak> {
-  on_target = match hand.target(world) {
+  on_target(hand.target(world), world) + match hand.grip {
+    :carrying => landing_places(world)
+    :linking(from) => landing_places(world) + arc(world.stage.house(from), hand.at, world.time())
+    :open | :slashing => []
+  }
+}
+
+pub fn of_marker(marker: Marker, world: World) -> List<Streak> {
+  on_target(marker.target(world), world)
+}
+
+fn on_target(target: Target?, world: World) -> List<Streak> {
+  match target {
     some(:rack(rack)) => ring(world.stage.house(rack), 2.6, world.time())
     some(:branch(cable, _)) => outline(world.grove.branches[cable])
     some(:elephant(id)) => path_of(id, world)
     none => []
-  }
-
-  on_target + match hand.grip {
-    :carrying => landing_places(world)
-    :linking(from) => landing_places(world) + arc(world.stage.house(from), hand.at, world.time())
-    :open | :slashing => []
   }
 }
 

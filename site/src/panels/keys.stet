@@ -1,0 +1,35 @@
+// The keyboard's way onto the tree. The marker is the element that has the focus, and the pointer
+// passes through it, so only the keyboard brings it out.
+import widgets/shortcuts { Command }
+import ../marker { Arrow }
+import ../session
+
+pub type Action = step(Arrow)
+
+pub const commands = [
+  Command { id: Action.step(:left), label: "Mark the thing to the left", keys: "left" },
+  Command { id: Action.step(:right), label: "Mark the thing to the right", keys: "right" },
+  Command { id: Action.step(:up), label: "Go up a row", keys: "up" },
+  Command { id: Action.step(:down), label: "Go down a row", keys: "down" },
+]
+
+pub view TreeKeys() {
+  var listener = shortcuts.Listener()
+
+  // An application gets the arrows, which a screen reader would otherwise keep for itself.
+  <div
+    class="marker"
+    class.on-branch={session.marked is some(:branch(_, _))}
+    role="application"
+    aria-label="The tree. The arrow keys move a marker over it."
+    tabindex="0"
+    style.left="{session.marker_at?.x else 50}%"
+    style.top="{session.marker_at?.y else 50}%"
+    on.focus={session.show_marker()}
+    on.blur={session.hide_marker()}
+    on.keydown={match @listener.press(event, commands) else return {
+      :step(arrow) => session.step_marker(arrow)
+    }}
+  ></div>
+  <p class="sr-only announcement" aria-live="polite" aria-atomic="true">{session.announcement}</p>
+}
