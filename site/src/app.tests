@@ -2,6 +2,7 @@ import shading { Vec2, vec2 }
 import test_tabs { BrowserTab, TestColor, css, open_blank_tab, open_tab, wait }
 import ./names
 import ./panels/controls
+import ./panels/keys
 import ./scene/figures { Figure }
 import ./scene/stage { Stage }
 import ./tree
@@ -471,7 +472,8 @@ test "Tab brings out a marker, whose tip is shown and announced, and a click doe
   expect tip_of(tab)[0] == "Rack G"
   tab.press("tab")
   expect tab.is_focused(css(".marker")) and tip_of(tab)[0] == "Rack A"
-  expect announced(tab) == "Rack A. {tip_of(tab)[1]} Press Enter to run Backup here, or E to start an elephant."
+  expect announced(tab)
+    == "Rack A. {tip_of(tab)[1]} Press Enter to run Backup here, or E to start an elephant."
 
   // An arrow that's held goes on stepping.
   hold(tab, "right", 2)
@@ -493,4 +495,83 @@ test "Tab brings out a marker, whose tip is shown and announced, and a click doe
   expect tip_of(tab)[0] == "Rack G"
   click(tab, vec2(60, 450))
   expect tip_of(tab).is_empty() and not tab.is_focused(css(".marker"))
+}
+
+test "by the keyboard alone, during a pause, one bough is snipped and mended" {
+  set_time_limit(16m)
+  tab = open_world()
+  tab.press("p")
+  for key in ["tab", "down", "down", "right", "right"] { tab.press(key) }
+  whole = tip_of(tab)
+  expect whole[0] == "The violet bough to A and B" and whole[2] == "Press Enter to snip it."
+  expect whole[1].starts_with("Carrying 12 of 12 packets")
+
+  // Enter doesn't repeat while it's held.
+  hold(tab, "enter", 1)
+  expect tip_of(tab)[1..] == ["Snipped. It grows back in 40 beats.", "Press Enter to mend it now."]
+  expect announced(tab).contains("It grows back in 40 beats.")
+  snipped = List.filled_by(44, _ => {
+    tab.press("right")
+    tip_of(tab)
+  })
+
+  expect snipped.filter(tip => tip[1].starts_with("Snipped")).map(tip => tip[0]) == [whole[0]]
+  tab.press("enter")
+  expect tip_of(tab) == whole
+}
+
+test "by the keyboard alone, an elephant is canceled, sent, read, and followed to its rack" {
+  set_time_limit(16m)
+  tab = open_world()
+  tab.press("b")
+  tab.type("Speed", "Fast")
+  wait(25s)
+  tab.focus(css(".marker"))
+  story = tab.texts(css(".story li"))
+  for key in ["right", "e"] { tab.press(key) }
+  expect announced(tab).ends_with("choose where the elephant goes, or Escape to cancel.")
+  press_times(tab, "right", 5)
+  expect tip_of(tab) == [
+    "Rack G",
+    "Sending 0 transfers and receiving 0.",
+    "Press Enter to send the elephant here from B, or Escape to cancel.",
+  ]
+
+  tab.press("escape")
+  wait(1s)
+  expect tab.texts(css(".story li")) == story
+  expect announced(tab)
+    == "Rack G. Sending 0 transfers and receiving 0. Press Enter to run Backup here, or E to start an elephant."
+
+  press_times(tab, "left", 5)
+  tab.press("e")
+  press_times(tab, "right", 5)
+  tab.press("enter")
+  expect tab.is_visible("A huge transfer set out from B to G.")
+  expect announced(tab).starts_with("A huge transfer set out from B to G. Rack G.")
+  wait(4s)
+  expect tip_of(tab)[1] == "Sending 0 transfers and receiving 1."
+  expect tab.texts(css("tbody td:nth-child(2)")) == ["B → G"]
+
+  press_times(tab, "down", 3)
+  expect tip_of(tab)[0].contains("B → G") and tip_of(tab)[1].contains("It could use 12 a beat")
+  wait(12s)
+  expect tip_of(tab)[0] == "Rack G" and announced(tab).starts_with("Rack G.")
+  expect tab.texts(css(".story li:last-child"))[0].ends_with("reached G with 600 of 600 packets.")
+}
+
+test "a full tree refuses an elephant that's sent by the keys, and the help lists them" {
+  set_time_limit(16m)
+  tab = open_world()
+  refusal = "The tree is full. Let some transfers finish first."
+  for key in ["p", "tab"] { tab.press(key) }
+  for _ in 0..13 {
+    expect not tab.is_visible(refusal)
+    for key in ["e", "right", "enter"] { tab.press(key) }
+  }
+
+  expect tab.is_visible(refusal)
+  tab.press_in("How it works", "enter")
+  expect tab.has_text(css("dialog"), "Tab to the tree")
+  for command in keys.commands { expect tab.has_text(css("dialog"), command.label) }
 }

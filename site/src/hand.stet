@@ -59,8 +59,7 @@ pub fn Hand.press(edit self, edit world: World, at: Vec2) {
   @at = at
   match @target(world) {
     some(:rack(rack)) => @grip = :linking(rack)
-    some(:branch(cable, _)) if world.center.network.cables.is_cut(cable) => world.mend(cable)
-    some(:branch(cable, along)) => world.snip(cable, along)
+    some(:branch(cable, along)) => world.snip_or_mend(cable, along)
     some(:elephant(_)) => {}
     none => @grip = :slashing
   }

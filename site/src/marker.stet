@@ -1,7 +1,8 @@
-// What the keyboard's marker is on, and where the arrows take it.
+// What the keyboard's marker is on, where the arrows take it, and what the other keys do there.
 import shading { Vec2 }
 import widgets/list_keys
 import ./hand { Target }
+import ./jobs { Job }
 import ./tree { Rack, cable_count, rack_count, twig_count }
 import ./world { World }
 
@@ -11,14 +12,20 @@ const branch_height: F32 = 0.78
 pub type Arrow = left | right | up | down
 
 // `bound_for` is the rack that the marked elephant is going to, if an elephant is marked.
-pub type Marker { is_shown: Bool = false, mark: Target = :rack(0), bound_for: Rack = 0 }
+// `sending_from` is where a new one has been started, until it's sent or canceled.
+pub type Marker {
+  is_shown: Bool = false,
+  mark: Target = :rack(0),
+  bound_for: Rack = 0,
+  pub readonly sending_from: Rack? = none,
+}
 
 pub fn Marker.new() -> Marker { Marker {} }
 
 pub fn Marker.show(edit self) { @is_shown = true }
 
 // It keeps its place for next time.
-pub fn Marker.hide(edit self) { @is_shown = false }
+pub fn Marker.hide(edit self) { (@is_shown, @sending_from) = (false, none) }
 
 pub fn Marker.target(self, world: World) -> Target? {
   if not @is_shown { return none }
@@ -33,9 +40,11 @@ pub fn place_of(target: Target, world: World) -> Vec2 {
   }
 }
 
-// The racks, the twigs, the boughs and any elephants, each from left to right.
-fn rows_of(world: World) -> List<List<Target>> {
+// The racks, the twigs, the boughs and any elephants, each from left to right. A new elephant can
+// only be sent to a rack.
+fn Marker.rows(self, world: World) -> List<List<Target>> {
   racks = List.filled_by(rack_count, rack => Target.rack(rack))
+  if @sending_from is not none { return [racks] }
   branches = List.filled_by(cable_count, cable => Target.branch(cable, branch_height))
   elephants = world.notebook.rows
     .map((id, _) => Target.elephant(id))
@@ -48,7 +57,7 @@ fn rows_of(world: World) -> List<List<Target>> {
 // nearest in the next row.
 pub fn Marker.step(edit self, arrow: Arrow, world: World) {
   from = @target(world) else return
-  rows = rows_of(world)
+  rows = @rows(world)
   move: list_keys.Move = if arrow is :left | :up { :previous } else { :next }
   to = if arrow is :left | :right {
     all = rows.flat_map(row => row)
@@ -61,4 +70,27 @@ pub fn Marker.step(edit self, arrow: Arrow, world: World) {
 
   @mark = to else panic("the tree has nothing to mark")
   if @mark is :elephant(id) { @bound_for = world.center.network.transfers[id].route.to }
+}
+
+pub fn Marker.start_elephant(edit self, world: World) {
+  if @target(world) is some(:rack(rack)) { @sending_from = rack }
+}
+
+pub fn Marker.cancel(edit self) { @sending_from = none }
+
+// Does what a click would, or sends the elephant that has been started. Returns false if the tree
+// was too crowded to take the work.
+pub fn Marker.press(edit self, edit world: World, job: Job) -> Bool {
+  match @target(world) {
+    some(:rack(rack)) => {
+      from = @sending_from else return world.run_job(job, rack)
+      if from == rack { return true }
+      @sending_from = none
+      return world.send_elephant(from, rack)
+    }
+    some(:branch(cable, along)) => world.snip_or_mend(cable, along)
+    some(:elephant(_)) | none => {}
+  }
+
+  true
 }

@@ -1,4 +1,7 @@
 import shading { vec2 }
+import ./cables { Cables }
+import ./hand { Hand }
+import ./jobs { Order }
 
 fn shown() -> Marker { Marker { is_shown: true } }
 
@@ -69,4 +72,89 @@ test "a hidden marker is on nothing, and comes back where it was" {
   expect marker.target(world) is none
   marker.show()
   expect marker.on(world) == :rack(1)
+}
+
+fn state_of(world: World) -> (List<Order>, Cables) {
+  (world.center.agenda, world.center.network.cables)
+}
+
+test "Enter does what a click would, on anything that can be marked" {
+  var world = World(), marker = shown()
+  world.snip(0, 0.5)
+  for _ in 0..44 {
+    var clicked = copy world, pressed = copy world, hand = Hand()
+    hand.job = :search
+    hand.press(edit clicked, place_of(marker.on(world), world))
+    expect hand.release(edit clicked) and marker.press(edit pressed, :search)
+    expect state_of(pressed) == state_of(clicked)
+    expect (state_of(pressed) == state_of(world)) == (marker.on(world) is :elephant(_))
+    marker.step(:right, world)
+  }
+}
+
+// The orders that Enter adds.
+fn Marker.orders(edit self, edit world: World) -> List<Order> {
+  before = world.center.agenda.size
+  expect @press(edit world, :backup)
+  world.center.agenda[before..]
+}
+
+test "an elephant that's started keeps the marker to the racks, and only another rack takes it" {
+  var world = World(), marker = shown()
+  marker.start_elephant(world)
+  expect marker.orders(edit world) == []
+  expect marker.walk(world, [:down, :left, :left]) == [Target.rack(0), :rack(7), :rack(6)]
+  expect marker.orders(edit world) == [Order { from: 0, to: 6, size: 600 }]
+  expect marker.orders(edit world).map(order => (order.from, order.size)) == [(6, 800)]
+}
+
+test "Escape cancels an elephant, as does leaving the tree, and a branch can't start one" {
+  var world = World(), marker = shown()
+  marker.start_elephant(world)
+  marker.step(:right, world)
+  if each(true, false) { marker.cancel() } else { marker.hide() }
+  marker.show()
+  expect marker.orders(edit world).map(order => (order.from, order.size)) == [(1, 800)]
+
+  marker.step(:down, world)
+  marker.start_elephant(world)
+  expect marker.sending_from is none
+}
+
+test "a full tree refuses an elephant, which is then dropped as a drag's is" {
+  var world = World(), marker = shown()
+  taken = List.filled_by(13, _ => {
+    marker.start_elephant(world)
+    marker.step(:right, world)
+    marker.press(edit world, :backup)
+  })
+
+  // The opening has four already.
+  expect taken == List.filled(12, true) + [false] and marker.sending_from is none
+}
+
+type Deed = step(Arrow) | press(Job) | start_elephant | cancel | hide | wait
+
+test "whatever the keys do, the marker is on something that's in the picture" (deeds: List<Deed>) {
+  set_time_limit(4m)
+  var world = World(), marker = shown()
+  world.speed = :fast
+
+  // It begins on an elephant, which may finish under it.
+  marker.step(:left, world)
+  for deed in deeds {
+    match deed {
+      :step(arrow) => marker.step(arrow, world)
+      :press(job) => _ = marker.press(edit world, job)
+      :start_elephant => marker.start_elephant(world)
+      :cancel => marker.cancel()
+      :hide => marker.hide()
+      :wait => run_for(edit world, 1)
+    }
+
+    marker.show()
+    expect marker.rows(world).any(row => row.has(marker.on(world)))
+    place = place_of(marker.on(world), world)
+    expect 0 < place.x < 1280 and 0 < place.y < 660
+  }
 }

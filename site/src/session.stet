@@ -98,16 +98,37 @@ pub fn step_marker(arrow: Arrow) {
   @keyboard.step(arrow, @world)
 }
 
+pub fn press_marker() {
+  rest_pointer()
+  latest = copy @lines.last()
+  if not @keyboard.press(edit @world, @pointer.job) { refuse() }
+  announce(news: if @lines.last() is some(line) and line != latest { "{line.text} " } else { "" })
+}
+
+pub fn start_elephant() {
+  rest_pointer()
+  @keyboard.start_elephant(@world)
+  announce()
+}
+
+pub fn cancel_elephant() {
+  rest_pointer()
+  @keyboard.cancel()
+  announce()
+}
+
 // A pointer that's just lying on something gives up the tip, until it next moves.
 fn rest_pointer() {
   if @pointer.grip == :open { @pointer.leave() }
 }
 
+fn announce(news: Str = "") { @announcement = "{news}{@marker_tip?.sentences() else ""}" }
+
 // The marker also arrives with no key pressed, when its elephant finishes.
 task announce_arrivals {
   restart on @marked
 
-  @announcement = @marker_tip?.sentences() else ""
+  announce()
 }
 
 // ## The controls

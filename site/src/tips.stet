@@ -23,8 +23,16 @@ pub fn of(hand: Hand, world: World) -> Tip? {
 }
 
 pub fn of_marker(marker: Marker, job: Job, world: World) -> Tip? {
-  at_rack = "Press Enter to run {job.title} here, or E to start an elephant."
-  about(try marker.target(world), world, "Press Enter", at_rack)
+  target = try marker.target(world)
+  at_rack = match marker.sending_from {
+    none => "Press Enter to run {job.title} here, or E to start an elephant."
+    some(from) if target == :rack(from) =>
+      "Press Left or Right to choose where the elephant goes, or Escape to cancel."
+    some(from) =>
+      "Press Enter to send the elephant here from {names.of_rack(from)}, or Escape to cancel."
+  }
+
+  about(target, world, "Press Enter", at_rack)
 }
 
 // `press` is how to act on a branch, and `at_rack` is the hint for a rack.

@@ -116,6 +116,14 @@ pub fn World.snip(edit self, cable: Cable, along: F32) {
   }
 }
 
+pub fn World.snip_or_mend(edit self, cable: Cable, along: F32) {
+  spec before = old @center.network.cables
+  spec beats = if before.regrowth[cable] > 0 { 0 } else { cables.regrowth_beats }
+  claim cables.changes_only(before, @center.network.cables, cable, beats)
+
+  if @center.network.cables.is_cut(cable) { @mend(cable) } else { @snip(cable, along) }
+}
+
 pub fn World.snip_busiest(edit self) {
   whole = @grove.branches.filter(branch => not branch.is_cut())
   busiest = whole.max_by(branch => branch.shown.load + branch.shown.backlog) else return

@@ -4,14 +4,30 @@ import widgets/shortcuts { Command }
 import ../marker { Arrow }
 import ../session
 
-pub type Action = step(Arrow)
+pub type Action = step(Arrow) | press | start_elephant | cancel
 
 pub const commands = [
   Command { id: Action.step(:left), label: "Mark the thing to the left", keys: "left" },
   Command { id: Action.step(:right), label: "Mark the thing to the right", keys: "right" },
   Command { id: Action.step(:up), label: "Go up a row", keys: "up" },
   Command { id: Action.step(:down), label: "Go down a row", keys: "down" },
+  Command {
+    id: Action.press,
+    label: "Run the job, snip or mend, or send the elephant",
+    keys: "enter",
+  },
+  Command { id: Action.start_elephant, label: "Start an elephant from the marked rack", keys: "e" },
+  Command { id: Action.cancel, label: "Cancel that elephant", keys: "escape" },
 ]
+
+fn perform(command: Action) {
+  match command {
+    :step(arrow) => session.step_marker(arrow)
+    :press => session.press_marker()
+    :start_elephant => session.start_elephant()
+    :cancel => session.cancel_elephant()
+  }
+}
 
 pub view TreeKeys() {
   var listener = shortcuts.Listener()
@@ -27,9 +43,12 @@ pub view TreeKeys() {
     style.top="{session.marker_at?.y else 50}%"
     on.focus={session.show_marker()}
     on.blur={session.hide_marker()}
-    on.keydown={match @listener.press(event, commands) else return {
-      :step(arrow) => session.step_marker(arrow)
-    }}
+    on.keydown={
+      command = @listener.press(event, commands) else return
+
+      // Only an arrow repeats while it's held.
+      if command is :step(_) or not event.repeat { perform(command) }
+    }
   ></div>
   <p class="sr-only announcement" aria-live="polite" aria-atomic="true">{session.announcement}</p>
 }

@@ -13,13 +13,17 @@ import ./sparks { Streak }
 pub fn of(hand: Hand, world: World) -> List<Streak> {
   on_target(hand.target(world), world) + match hand.grip {
     :carrying => landing_places(world)
-    :linking(from) => landing_places(world) + arc(world.stage.house(from), hand.at, world.time())
+    :linking(from) => link(from, hand.at, world)
     :open | :slashing => []
   }
 }
 
-pub fn of_marker(marker: Marker, world: World) -> List<Streak> {
-  on_target(marker.target(world), world)
+pub fn of_marker(keyboard: Marker, world: World) -> List<Streak> {
+  target = keyboard.target(world)
+  on_target(target, world) + match keyboard.sending_from {
+    some(from) => link(from, target.map(to => marker.place_of(to, world)), world)
+    none => []
+  }
 }
 
 fn on_target(target: Target?, world: World) -> List<Streak> {
@@ -29,6 +33,10 @@ fn on_target(target: Target?, world: World) -> List<Streak> {
     some(:elephant(id)) => path_of(id, world)
     none => []
   }
+}
+
+fn link(from: tree.Rack, to: Vec2?, world: World) -> List<Streak> {
+  landing_places(world) + arc(world.stage.house(from), to, world.time())
 }
 
 fn landing_places(world: World) -> List<Streak> {
