@@ -575,3 +575,15 @@ test "a full tree refuses an elephant that's sent by the keys, and the help list
   expect tab.has_text(css("dialog"), "Tab to the tree")
   for command in keys.commands { expect tab.has_text(css("dialog"), command.label) }
 }
+
+test "a marker that had the focus when the GPU was lost isn't left behind without it" {
+  set_time_limit(16m)
+  tab = open_world()
+  for key in ["tab", "right", "e"] { tab.press(key) }
+  tab.lose_gpu()
+  wait(9s)
+  expect tip_of(tab).is_empty()
+  tab.focus(css(".marker"))
+  expect announced(tab).starts_with("Rack B.")
+    and announced(tab).ends_with("E to start an elephant.")
+}
