@@ -41,6 +41,8 @@ pub view TreeKeys() {
     tabindex="0"
     style.left="{session.marker_at?.x else 50}%"
     style.top="{session.marker_at?.y else 50}%"
+    // It gets no blur if it's removed with the focus, as it is while there's no GPU.
+    on.mount={session.hide_marker()}
     on.focus={session.show_marker()}
     on.blur={session.hide_marker()}
     on.keydown={
