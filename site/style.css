@@ -29,7 +29,7 @@ main { --glass: rgb(13 12 30 / 78%); --edge: rgb(255 226 176 / 16%); --candle: #
 .tag.cramped { background: #b3261e; }
 
 /* The keyboard's marker is white between two dark lines, so it shows against any sky. */
-.marker { position: fixed; height: calc(var(--size) * min(100vh / 800, 100vw / 760)); aspect-ratio: 1; --size: 76; translate: -50% -50%; border-radius: 50%; pointer-events: none; }
+.marker { --size: 76; position: fixed; z-index: 1; height: calc(var(--size) * min(100vh / 800, 100vw / 760)); aspect-ratio: 1; translate: -50% -50%; border-radius: 50%; pointer-events: none; }
 .marker.on-branch { --size: 30; }
 .marker:focus { outline: 3px solid white; outline-offset: 2px; box-shadow: 0 0 0 7px #070b24; }
 
@@ -119,7 +119,7 @@ canvas.pointing { cursor: pointer; }
 @media (height < 520px) {
   .top { padding-top: 1px; }
   .bottom { grid-template-columns: 1fr minmax(0, 420px) 1fr; }
-  .chart, .ledger, .top hgroup p, .story li:not(:last-child) { display: none; }
+  .chart, .ledger, .top hgroup p, .story li:not(:last-child), .story.brief { display: none; }
   .controls { zoom: 0.8; }
   .job { height: 34px; }
 }
