@@ -50,7 +50,7 @@ fn about_rack(rack: Rack, center: DataCenter, hint: Str) -> Tip {
   waiting = center.waiting_at(rack)
   var facts = "Sending {sending.with_noun("transfer", "transfers")} and receiving {receiving}."
   if waiting > 0 {
-    facts.add(" {waiting.with_noun("transfer is", "transfers are")} waiting for a path.")
+    facts = "{waiting.with_noun("transfer is", "transfers are")} waiting for a path. {facts}"
   }
 
   Tip { title: "Rack {names.of_rack(rack)}", facts, hint }

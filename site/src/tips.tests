@@ -34,12 +34,12 @@ test "a rack's tip counts its transfers, and those that wait there for a path" {
   _ = center.beat()
   expect facts_of(4, center) == "Sending 0 transfers and receiving 2."
   expect facts_of(0, center)
-    == "Sending 0 transfers and receiving 0. 1 transfer is waiting for a path."
+    == "1 transfer is waiting for a path. Sending 0 transfers and receiving 0."
   expect facts_of(5, center) == "Sending 0 transfers and receiving 0."
 
   for _ in 0..2 { _ = center.beat() }
   expect facts_of(0, center)
-    == "Sending 0 transfers and receiving 0. 2 transfers are waiting for a path."
+    == "2 transfers are waiting for a path. Sending 0 transfers and receiving 0."
   center.mend(tree.twig(5, 2))
   _ = center.beat()
   expect facts_of(0, center) == "Sending 2 transfers and receiving 0."
