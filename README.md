@@ -42,7 +42,7 @@ These are **only tested**:
 - That senders keep their cables full, even while others are snipped, and that no transfer is starved while new work keeps coming.
 - Which orders each job makes, and how much work the data center finds for itself.
 - That the first trunks are spread evenly, that the owl turns to the youngest elephant, that it goes to the emptiest trunk, that moves come to an end, and that jobs finish sooner with the owl than without it.
-- All that's drawn or written on the page, and all that the pointer and the keys do, such as which cable a click names. The page's tests run on a software GPU, and it hasn't been tried on a real one.
+- All that's drawn or written on the page, and all that the pointer and the keys do, such as which cable a click names. The page's tests run on a software GPU, and it hasn't been tried on a real one, or with a real screen reader.
 
 ## What was decided
 - A transfer that's waiting for a path has no animal yet, and its age counts from when it gets a trunk.
@@ -51,13 +51,14 @@ These are **only tested**:
 - Two racks of one pair meet at a fork, and don't go down to a trunk.
 - Estimates are whole packets. If a rack has more elephants than packets to share, the youngest want 0, and the owl still moves them off a snipped cable.
 - What an elephant gets is its mean over eight beats. Elephants take turns on a crowded cable, so one can show 0 there while it waits. The chart adds up the unrounded rates, for the cramped elephants and the others apart, and counts neither group for more than it wants.
+- A held arrow goes on stepping, and no other key repeats.
 - While an elephant is being aimed by the keys, the marker keeps to the racks, as a drag does. Enter on its own rack does nothing, and leaving the tree cancels it.
 - The marker takes the elephants in the order that they stand in when a key is pressed, so two that pass each other change places.
-- If the pointer and the marker are both on something, the tip is that of whichever was used last.
+- If the pointer and the marker are both on something, the tip is that of whichever was used last. The marker's tip leaves room for the story's latest line, except in a short window.
 - Jobs are refused past 16 huge transfers, or 400 mice.
 - Every visit opens on the same collision. It built up while the owl slept, so the story opens with elephants that have "grown".
 
 ## The code
-It's all in site/src. The rules are in whole numbers, and know nothing of the picture: start with network.stet, which uses tree, cables, packets, transfers, demand and scheduler. data_center.stet feeds it jobs. world.stet joins that to scene/, where each thing is cut out of a quad by its shader. session.stet has the page's state, hand.stet the pointer, and panels/ the views.
+It's all in site/src. The rules are in whole numbers, and know nothing of the picture: start with network.stet, which uses tree, cables, packets, transfers, demand and scheduler. data_center.stet feeds it jobs. world.stet joins that to scene/, where each thing is cut out of a quad by its shader. session.stet has the page's state, hand.stet the pointer, marker.stet the keyboard, and panels/ the views.
 
-The page uses Stet's look, icons, data table, dialog, tooltips, toasts and shortcuts. It leaves out extra/sortable, since a job is dropped on a place in the picture and not into a list, and extra/gestures, since nothing pans or zooms. The tips about things in the picture are its own, because a tooltip needs an element to point at.
+The page uses Stet's look, icons, data table, dialog, tooltips, toasts, shortcuts and list keys. It leaves out extra/sortable, since a job is dropped on a place in the picture and not into a list, and extra/gestures, since nothing pans or zooms. The tips about things in the picture are its own, because a tooltip needs an element to point at.

@@ -40,6 +40,7 @@ pub type DataCenter {
       and @network.packets == old @network.packets
       and @network.next_id == old @network.next_id
   }
+  claim every pub method except [beat] { @watch == old @watch }
   claim every pub method except [beat, accept, run_job] { @agenda == old @agenda }
   claim every pub method except [beat, snip, mend] {
     identical(@network.cables, old @network.cables)
@@ -167,6 +168,12 @@ pub fn DataCenter.beat(edit self) -> News {
   claim DataCenter.schedule.calls.size == 1
   claim result.move is none
     or (@is_scheduling and last Network.reschedule returned move and move == result.move)
+
+  // Nothing but that turn touches its watch.
+  claim before DataCenter.schedule(center) { center.watch == old @watch }
+  claim if @is_scheduling and result.move is none {
+    @watch?.id == scheduler.choose(@network.herd(), @network.cables, (old @watch)?.id)?.elephant.id
+  }
 
   // Once the snipping and the new work have stopped, it gets nearer to finishing with each beat.
   claim if not @finds_work and due.is_empty() and @network.cables.are_whole() {
