@@ -10,16 +10,18 @@ A data center's network, grown as an acacia at dusk and drawn by WebGPU. Eight r
 The spec doesn't say these things. No question is open.
 1. **The keyboard reaches every rack, branch and elephant,** even during a pause (see What you can do). The shortcuts rest while Speed has the focus.
 2. **An elephant on a snipped cable needs room for its whole demand,** so it may have to wait for the cable to grow back. Meanwhile it counts against the room on its other cables.
-3. **A transfer that has no whole path waits at its rack, with no trunk.** At the first beat that begins with a path whole, by a mend or by regrowth, it gets a random trunk among those that are, which isn't a move. Meanwhile it counts toward the limits and holds up no other, and its rack's tip counts it. One that has a trunk keeps it, snipped or not, until the owl moves it.
-4. **The owl stays with the elephant that it's watching,** for as long as that one lacks room and some trunk has room for it. On the fifth beat it moves it, to the emptiest trunk with room at that time. Once it has, or that one no longer needs or can have a move, it turns to the youngest that it can help, and counts from one. A beat spent asleep ends a watch.
+3. **A transfer that has no whole path waits at its rack, with no trunk.** At the first beat that begins with a path whole, by a mend or by regrowth, it gets a random trunk among those that are, which isn't a move. Meanwhile it counts toward the limits and holds up no other, and its rack's tip counts it. If it was sent from rack to rack, the story says that it "is waiting for a path". One that has a trunk keeps it, snipped or not, until it's moved.
+4. **The owl stays with the elephant that it's watching,** for as long as that one lacks room and some trunk has room for it. On the fifth beat it moves it, to the emptiest trunk with room at that time. Once it has, or that one no longer needs or can have a move, it turns to the youngest that it can help, and counts from one. A beat spent asleep ends a watch. It leaves a carried elephant alone, though it still counts its demand, and picking up the one that it's watching ends that watch at once.
 5. **A sleeping owl spots nothing.** The story then says "Jabu has grown into an elephant, going A → D." Elephants are named either way, so that the table and the chart go on.
-6. **A swipe that starts on a branch or an elephant is a click,** so that a shaky hand snips no neighbors.
+6. **A swipe that starts on a branch is a click,** so that a shaky hand snips no neighbors. One that starts on an elephant carries it, and snips nothing.
 
 ## What you can do
+- **Be the owl: drag an elephant to a trunk,** by its body or its name tag. It goes on sending, and each trunk shows the first sign that applies: "Here now" if it gives the path that the elephant has, "Snipped" if a cable on its path is, and otherwise "Has room" or "No room" by the owl's rule. Hold it over a trunk to light that path and read the reason.
+- **Drop it on "Has room",** and it moves at once, even during a pause or with the owl asleep. On "No room" or "Snipped" it stays, and the story says why. Anywhere else, or at Escape, it just goes back. If it finishes first, the carry ends.
 - **Drag a job onto a rack:** a swarm of mice, one enormous elephant, or a herd. A click on a rack runs the chosen job, and a drag from one rack to another sends an elephant between them.
 - **Click or swipe a branch to snip it.** It grows back in 40 beats, or at another click.
-- **Point at** an elephant, a branch or a rack to read its figures.
-- **Tab to the tree,** and a marker appears. Left and Right step it through the racks, the twigs, the boughs and the elephants, each from left to right, and Up and Down go between those rows. The marked thing shows its tip, which a screen reader is told when the marker arrives. Enter does what a click would. E starts an elephant from the marked rack, Enter on another rack sends it, and Escape cancels it. If the marked elephant finishes, the marker goes to the rack that it reached.
+- **Point at** an elephant, a branch or a rack to read its figures. An elephant's tip says why it wants what it does, which is a whole cable unless a rack holds it back, and names a snipped cable on its path.
+- **Tab to the tree,** and a marker appears. Left and Right step it through the racks, the twigs, the boughs and the elephants, each from left to right, and Up and Down go between those rows. The marked thing shows its tip, which a screen reader is told when the marker arrives. On a rack or a branch, Enter does what a click would. On an elephant it picks it up: Left and Right then step through the trunks, Enter drops it, and Escape or leaving the tree puts it back. E starts an elephant from the marked rack, Enter on another rack sends it, and Escape cancels it. If the marked elephant finishes, the marker goes to the rack that it reached.
 - **Send the owl to sleep,** and watch the chart's gap open between what the elephants want and what they get. You can also stop the background work, pause, or change the speed. The ? button lists the keys.
 
 ## Its rules
