@@ -255,7 +255,7 @@ fn DataCenter.start_due_orders(edit self) {
   }
 }
 
-fn is_ready(order: Order, cables: Cables) -> Bool {
+pub fn is_ready(order: Order, cables: Cables) -> Bool {
   claim result == can_start(order, cables)
 
   order.delay <= 0 and not whole_routes(order, cables).is_empty()

@@ -92,8 +92,15 @@ pub fn World.send_elephant(edit self, from: Rack, to: Rack) -> Bool {
   claim @center.agenda
     == old @center.agenda + (if result { [Order { from, to, size: 600 }] } else { [] })
 
-  if not @center.accept([jobs.elephant_between(from, to)]) { return false }
-  @notebook.write("A huge transfer set out from {names.of_rack(from)} to {names.of_rack(to)}.")
+  order = jobs.elephant_between(from, to)
+  if not @center.accept([order]) { return false }
+  racks = "from {names.of_rack(from)} to {names.of_rack(to)}"
+  if data_center.is_ready(order, @center.network.cables) {
+    @notebook.write("A huge transfer set out {racks}.")
+  } else {
+    @notebook.write("A huge transfer {racks} is waiting for a path.")
+  }
+
   for rack in [from, to] { @embers.burst(@stage.house(rack), colors.candle) }
   true
 }

@@ -203,3 +203,15 @@ test "whatever is done, the story credits the owl only while it's awake" (deeds:
     }
   }
 }
+
+test "the story says that a transfer with no whole path is waiting, and not that it set out" {
+  var world = empty_tree()
+
+  // Neither rack is cut off, but no path joins A to F.
+  for cable in [tree.twig(0, 0), tree.twig(5, 2)] { world.snip(cable, 0.5) }
+  expect world.send_elephant(0, 5) and world.send_elephant(0, 4)
+  expect world.story() == [
+    "A huge transfer from A to F is waiting for a path.",
+    "A huge transfer set out from A to E.",
+  ]
+}
