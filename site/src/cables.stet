@@ -54,6 +54,23 @@ pub fn Cables.is_open(self, route: Route) -> Bool {
   true
 }
 
+// This cable of the route is snipped, and none that's nearer the sender is.
+pub spec fn Cables.is_first_cut(self, cable: Cable, route: Route) -> Bool {
+  @regrowth[cable] > 0 and any hop in 0..route.length() {
+    route.cable(hop) == cable and every earlier in 0..hop { @regrowth[route.cable(earlier)] == 0 }
+  }
+}
+
+pub fn Cables.first_cut(self, route: Route) -> Cable? {
+  claim if result is some(cable) { @is_first_cut(cable, route) } else { @is_open(route) }
+
+  for hop in 0..route.length() {
+    if @is_cut(route.cable(hop)) { return route.cable(hop) }
+  }
+
+  none
+}
+
 pub fn Cables.snip(edit self, cable: Cable) {
   claim changes_only(old self, self, cable, regrowth_beats)
 

@@ -3,9 +3,9 @@
 import ./cables { Cables, capacity }
 import ./demand { Elephant }
 import ./packets { Packet }
-import ./scheduler { Move }
+import ./scheduler { Move, Sign }
 import ./transfers { Transfer, threshold }
-import ./tree { Cable, Route, cable_count }
+import ./tree { Cable, Route, Trunk, cable_count }
 
 // A sender keeps no more packets than this on their way, which is just enough to fill a route. So
 // it slows down when its packets have to queue.
@@ -33,7 +33,7 @@ pub type Network {
   // These hold of any method that's added later, too.
   claim every pub method except [snip, mend, beat] { identical(@cables, old @cables) }
   claim every pub method except [beat] { @packets == old @packets }
-  claim every pub method except [reschedule, beat] {
+  claim every pub method except [reschedule, move, beat] {
     every id, was in old @transfers { @transfers.get(id) == was }
   }
   claim every method except [start] { @is_no_fuller_than(old self) }
@@ -166,7 +166,7 @@ pub fn Network.herd(self) -> List<Elephant> {
 }
 
 // Moves at most one transfer to another trunk, which is the `watched` one if that can be helped.
-// No other method changes a route.
+// Only this and `move` change a route.
 pub fn Network.reschedule(edit self, watched: Int? = none) -> Move? {
   spec herd = old @herd()
   claim result == scheduler.choose(herd, @cables, watched)
@@ -183,9 +183,61 @@ pub fn Network.reschedule(edit self, watched: Int? = none) -> Move? {
   }
 
   move = try scheduler.choose(@herd(), @cables, watched)
+  @reroute(move)
+  move
+}
+
+// A transfer has no signs until it has passed the threshold, or once it has finished.
+pub fn Network.sign(self, id: Int, trunk: Trunk) -> Sign? {
+  claim (result is not none) == @has_elephant(id)
+  claim every one in @herd() {
+    if one.id == id { result == scheduler.sign(one, trunk, @herd(), @cables) }
+  }
+
+  herd = @herd()
+  scheduler.sign(try herd.first_where(one => one.id == id), trunk, herd, @cables)
+}
+
+pub fn Network.has_elephant(self, id: Int) -> Bool {
+  claim result == (@transfers.get(id) is some(transfer) and transfer.received.size > threshold)
+
+  @transfers.get(id)?.is_elephant() == true
+}
+
+// Moves a transfer to the trunk that someone has chosen, exactly if its sign says that it has room.
+pub fn Network.move(edit self, id: Int, to: Trunk) -> Move? {
+  spec herd = old @herd()
+  claim (result is not none) == ((old self).sign(id, to) == :has_room)
+  claim if result is some(move) {
+    move.elephant.id == id
+      and move.to == to
+      and herd.has(move.elephant)
+      and scheduler.fits(move.elephant, move.new_route(), herd, @cables)
+  }
+
+  claim every other, was in old @transfers {
+    if result is not none and other == id {
+      was.received.size > threshold
+        and @transfers.get(other) == Transfer { ..was, route: was.route.by_way_of(to) }
+    } else {
+      @transfers.get(other) == was
+    }
+  }
+
+  claim @work_left() == (old self).work_left()
+  claim never panics
+
+  if @sign(id, to) != :has_room { return none }
+  move = Move { elephant: try @herd().first_where(one => one.id == id), to }
+  @reroute(move)
+  move
+}
+
+fn Network.reroute(edit self, move: Move) {
+  proved require @transfers.get(move.elephant.id)?.route == move.elephant.route
+
   edit transfer = @transfers.get(move.elephant.id) else panic("an elephant has no transfer")
   transfer.route = move.new_route()
-  move
 }
 
 pub fn Network.beat(edit self) -> Report {

@@ -70,7 +70,7 @@ test "a transfer runs at full speed whatever is snipped off its route" (
   expect run_for(edit network, 10) == 12
 }
 
-type Step = start(Route, u8) | snip(Cable) | mend(Cable) | reschedule | beat
+type Step = start(Route, u8) | snip(Cable) | mend(Cable) | reschedule | move(u8, Trunk) | beat
 
 test "once the snipping stops, every transfer finishes with its own packets" (steps: List<Step>) {
   var network = Network(), sizes = Map<Int, Int>(), finished = Map<Int, Transfer>()
@@ -83,6 +83,7 @@ test "once the snipping stops, every transfer finishes with its own packets" (st
       :snip(cable) => network.snip(cable)
       :mend(cable) => network.mend(cable)
       :reschedule => _ = network.reschedule()
+      :move(which, to) => _ = network.move(Int(which) % max(network.next_id, 1), to)
       :beat => for id, transfer in network.beat().finished { finished[id] = transfer }
     }
   }
@@ -106,6 +107,8 @@ test "a transfer is moved at 41 packets, and not at 40" {
   network.snip(tree.bough(0, 0))
   _ = network.beat()
   expect network.transfers.get(id)?.running_total() == size
+  var by_hand = copy network
+  expect (by_hand.move(id, 1) is not none) == (size == 41)
   expect (network.reschedule() is not none) == (size == 41)
 }
 
@@ -139,4 +142,14 @@ test "the younger of two that collide is moved, even once an older transfer has 
   younger = network.start(Route { from: 1, to: 4, trunk: 0 }, 900)
   _ = run_for(edit network, 20)
   expect network.reschedule()?.elephant.id == younger
+}
+
+test "when an elephant is moved by hand, the packets on their way keep their old path" {
+  var network = Network()
+  id = network.start(across, 900)
+  _ = run_for(edit network, 10)
+  expect network.move(id, 0) is none and network.move(id, 3)?.to == 3
+  expect run_for(edit network, 1) == 12
+  expect network.packets.map(packet => packet.route.trunk)
+    == List.filled(36, 0) + List.filled(12, 3)
 }

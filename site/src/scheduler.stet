@@ -65,6 +65,58 @@ pub fn is_cramped(one: Elephant, herd: [Elephant], cables: Cables) -> Bool {
   room(one, one.route, herd, cables) < one.demand
 }
 
+// What a trunk says to an elephant that's being carried. A refusal has the cable that's to blame.
+pub type Sign = here_now | snipped(Cable) | has_room | no_room(Cable)
+
+// Between two racks of one pod, two trunks give the same cables.
+pub spec fn is_same_path(a: Route, b: Route) -> Bool {
+  a.length() == b.length() and every hop in 0..a.length() { a.cable(hop) == b.cable(hop) }
+}
+
+pub fn sign(one: Elephant, trunk: Trunk, herd: [Elephant], cables: Cables) -> Sign {
+  spec path = one.route.by_way_of(trunk)
+  claim (result == :here_now) == is_same_path(path, one.route)
+  claim (result == :has_room)
+    == (not is_same_path(path, one.route) and fits(one, path, herd, cables))
+  claim if result is :snipped(cable) { cables.is_first_cut(cable, path) }
+  claim if result is :no_room(cable) {
+    cables.is_open(path) and is_most_wanted(cable, one, path, herd)
+  }
+
+  // The cable that's blamed is never one that could have carried them all.
+  claim if result is :no_room(cable) { one.demand + wanted_by_others(one, herd, cable) > capacity }
+
+  route = one.route.by_way_of(trunk)
+
+  // The second cable is as far down the tree as a route goes, so it settles all the others.
+  if route.cable(1) == one.route.cable(1) { return :here_now }
+  if cables.first_cut(route) is some(cable) { return :snipped(cable) }
+  if room(one, route, herd, cables) >= one.demand { return :has_room }
+  :no_room(most_wanted(one, route, herd))
+}
+
+// The others want no more of any cable on the route, and less of each that's nearer the sender.
+spec fn is_most_wanted(cable: Cable, one: Elephant, route: Route, herd: [Elephant]) -> Bool {
+  most = wanted_by_others(one, herd, cable)
+  any at in 0..route.length() {
+    route.cable(at) == cable and every hop in 0..route.length() {
+      wanted = wanted_by_others(one, herd, route.cable(hop))
+      if hop < at { wanted < most } else { wanted <= most }
+    }
+  }
+}
+
+fn most_wanted(one: Elephant, route: Route, herd: [Elephant]) -> Cable {
+  claim is_most_wanted(result, one, route, herd)
+
+  var at = 0
+  for hop in 1..route.length() {
+    if booked(herd, one.id, route.cable(hop)) > booked(herd, one.id, route.cable(at)) { at = hop }
+  }
+
+  route.cable(at)
+}
+
 // The emptiest of the trunks that have room for this elephant.
 pub fn best_trunk(one: Elephant, herd: [Elephant], cables: Cables) -> Trunk? {
   claim if result is some(trunk) {
@@ -129,16 +181,11 @@ fn help(one: Elephant, herd: [Elephant], cables: Cables) -> Move? {
 }
 
 // The harm that a move could do is to cause the next collision. So once it's made, the elephant
-// has room, and so has every other that had room before.
-pub proof fn a_move_cramps_nobody(
-  herd: [Elephant],
-  cables: Cables,
-  watched: Int?,
-  at: Int,
-  move: Move,
-) {
+// has room, and so has every other that had room before. That goes for any move that fits, which
+// the owl's and the student's both do.
+pub proof fn a_move_cramps_nobody(herd: [Elephant], cables: Cables, at: Int, move: Move) {
   require herd.all_distinct(one => one.id)
-  require choose(herd, cables, watched) == move
+  require fits(move.elephant, move.new_route(), herd, cables)
     and 0 <= at < herd.size
     and herd[at] == move.elephant
 

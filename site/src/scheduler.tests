@@ -48,3 +48,29 @@ test "moves come to an end, and none is made twice" (routes: Map<Int, Route>) {
     }
   }
 }
+
+fn signs_of_first(herd: [Elephant], cables: Cables = Cables()) -> List<Sign> {
+  List.filled_by(trunk_count, trunk => sign(herd[0], trunk, herd, cables))
+}
+
+test "between two racks of one pod, two trunks give the path that an elephant has" {
+  expect signs_of_first(herd_of([(0, 1, 0, 12)])) == [:here_now, :here_now, :has_room, :has_room]
+}
+
+test "a sign names the first snip from the sender, unless the elephant is there now" {
+  var cables = Cables()
+  for cable in [tree.twig(0, 0), tree.bough(7, 1), tree.bough(0, 2)] { cables.snip(cable) }
+
+  // Violet has no room either, but the snip comes first.
+  expect signs_of_first(herd_of([(7, 0, 0, 12), (6, 2, 2, 12)]), cables)
+    == [:here_now, :snipped(tree.bough(7, 1)), :snipped(tree.bough(0, 2)), :has_room]
+}
+
+test "a sign blames the cable that the others want most of, and on a tie the first from the sender" {
+  (near, far, expected) = each(
+    (4, 4, Sign.has_room),
+    (5, 5, Sign.no_room(tree.bough(7, 1))),
+    (5, 6, Sign.no_room(tree.bough(0, 1))),
+  )
+  expect signs_of_first(herd_of([(7, 0, 0, 8), (1, 2, 1, far), (6, 4, 1, near)]))[1] == expected
+}
