@@ -1,13 +1,13 @@
 // Runs the network from beat to beat. It starts the transfers that jobs order, finds work of its
-// own when things are quiet, and lets the scheduler act.
+// own when things are quiet, and lets the scheduler and the student move elephants.
 import random { Rng }
 import ./cables { Cables }
 import ./jobs { Job, Order, largest_mouse }
 import ./network { Network, Report }
 import ./packets
-import ./scheduler { Move }
+import ./scheduler { Move, Sign }
 import ./transfers { Transfer, threshold }
-import ./tree { Cable, Rack, Route, rack_count, trunk_count }
+import ./tree { Cable, Rack, Route, Trunk, rack_count, trunk_count }
 
 // The scheduler watches an elephant for this many beats before it moves it.
 pub const patience = 5
@@ -22,25 +22,31 @@ const quiet_herd = 4
 pub data Watch { id: Int, beats: Int = 1 }
 
 // `agenda` has the orders that haven't started. One that's due stays there until it has a whole
-// path.
+// path. `carried` is the id of the elephant that the student has picked up.
 pub type DataCenter {
   pub readonly network: Network = Network(),
   pub readonly watch: Watch? = none,
+  pub readonly carried: Int? = none,
   pub is_scheduling: Bool = true,
   pub finds_work: Bool = true,
   pub readonly agenda: List<Order> = [],
   rng: Rng,
 }
   claim if @watch is some(seen) { 1 <= seen.beats < patience }
+  // What's carried is on the tree and past the threshold, and the owl isn't watching it.
+  claim if @carried is some(id) { @network.has_elephant(id) and @watch?.id != id }
   // The limits always hold, whoever the work comes from.
   claim is_within_limits(@network, @agenda)
-  // Only a beat starts an order or touches a transfer, whatever methods are added later.
+  // Only a beat starts an order or touches a packet, and only that or a drop touches a transfer,
+  // whatever methods are added later.
   claim every pub method except [beat] {
-    identical(@network.transfers, old @network.transfers)
-      and @network.packets == old @network.packets
-      and @network.next_id == old @network.next_id
+    @network.packets == old @network.packets and @network.next_id == old @network.next_id
   }
-  claim every pub method except [beat] { @watch == old @watch }
+  claim every pub method except [beat, drop_on] {
+    identical(@network.transfers, old @network.transfers)
+  }
+  claim every pub method except [beat, pick_up] { @watch == old @watch }
+  claim every pub method except [beat, pick_up, put_back, drop_on] { @carried == old @carried }
   claim every pub method except [beat, accept, run_job] { @agenda == old @agenda }
   claim every pub method except [beat, snip, mend] {
     identical(@network.cables, old @network.cables)
@@ -133,6 +139,50 @@ pub fn DataCenter.mend(edit self, cable: Cable) {
   @network.mend(cable)
 }
 
+// Returns false unless it's an elephant, and no other is being carried.
+pub fn DataCenter.pick_up(edit self, id: Int) -> Bool {
+  claim result == (old @carried is none and @network.has_elephant(id))
+  claim if result { @carried == id } else { identical(self, old self) }
+  claim if result and (old @watch)?.id == id { @watch is none } else { @watch == old @watch }
+
+  if @carried is not none or not @network.has_elephant(id) { return false }
+  @carried = id
+  if @watch?.id == id { @watch = none }
+  true
+}
+
+pub fn DataCenter.put_back(edit self) {
+  claim @carried is none
+
+  @carried = none
+}
+
+// There are signs just while an elephant is carried.
+pub fn DataCenter.sign(self, trunk: Trunk) -> Sign? {
+  claim (result is none) == (@carried is none)
+
+  @network.sign(try @carried, trunk)
+}
+
+pub fn DataCenter.drop_on(edit self, trunk: Trunk) -> Move? {
+  claim @carried is none
+  claim (result is not none) == ((old self).sign(trunk) == :has_room)
+  claim obeys_the_sign(old self, self, trunk)
+
+  @network.move(try @carried.take(), trunk)
+}
+
+// If the trunk's sign said that it had room, the carried elephant now goes by it. Nothing else
+// about any transfer has changed.
+pub spec fn obeys_the_sign(before: DataCenter, after: DataCenter, trunk: Trunk) -> Bool {
+  (every id, _ in after.network.transfers { before.network.transfers.has(id) })
+    and every id, was in before.network.transfers {
+      is_moved = id == before.carried and before.sign(trunk) == :has_room
+      route = if is_moved { was.route.by_way_of(trunk) } else { was.route }
+      after.network.transfers.get(id) == Transfer { ..was, route }
+    }
+}
+
 pub fn DataCenter.beat(edit self) -> News {
   claim cables.is_a_beat_older(old @network.cables, @network.cables)
 
@@ -169,10 +219,19 @@ pub fn DataCenter.beat(edit self) -> News {
   claim result.move is none
     or (@is_scheduling and last Network.reschedule returned move and move == result.move)
 
-  // Nothing but that turn touches its watch.
+  // It never moves a carried elephant, which stays carried until it finishes.
+  claim if result.move is some(move) { move.elephant.id != old @carried }
+  claim if old @carried is some(id) and @network.transfers.has(id) {
+    @carried == id
+  } else {
+    @carried is none
+  }
+
+  // Nothing else in a beat touches its watch.
   claim before DataCenter.schedule(center) { center.watch == old @watch }
   claim if @is_scheduling and result.move is none {
-    @watch?.id == scheduler.choose(@network.herd(), @network.cables, (old @watch)?.id)?.elephant.id
+    @watch?.id
+      == scheduler.choose(@network.herd(), @network.cables, (old @watch)?.id, @carried)?.elephant.id
   }
 
   // Once the snipping and the new work have stopped, it gets nearer to finishing with each beat.
@@ -185,6 +244,7 @@ pub fn DataCenter.beat(edit self) -> News {
   found_job = if @finds_work { @find_work() } else { none }
   @start_due_orders()
   report = @network.beat()
+  if @carried is some(id) and not @network.transfers.has(id) { @carried = none }
   News { report, move: @schedule(), found_job }
 }
 
@@ -285,7 +345,7 @@ fn DataCenter.schedule(edit self) -> Move? {
   // An owl that's awake never ignores a move. It makes it on the last beat of its watch.
   spec herd = old @network.herd()
   claim if @is_scheduling
-      and scheduler.choose(herd, @network.cables, (old @watch)?.id) is some(move) {
+      and scheduler.choose(herd, @network.cables, (old @watch)?.id, @carried) is some(move) {
     watched = if old @watch is some(seen) and seen.id == move.elephant.id { seen.beats } else { 0 }
     if watched + 1 == patience {
       result == move and @watch is none
@@ -307,7 +367,7 @@ fn DataCenter.schedule(edit self) -> Move? {
 
   watched_id = @watch?.id
   plan = if @is_scheduling {
-    scheduler.choose(@network.herd(), @network.cables, watched_id)
+    scheduler.choose(@network.herd(), @network.cables, watched_id, @carried)
   } else {
     none
   }
@@ -315,7 +375,7 @@ fn DataCenter.schedule(edit self) -> Move? {
   @watch = plan.map(move => keep_watching(@watch, move.elephant.id))
   if @watch?.beats != patience { return none }
   @watch = none
-  @network.reschedule(watched_id)
+  @network.reschedule(watched_id, @carried)
 }
 
 fn keep_watching(watch: Watch?, id: Int) -> Watch {

@@ -1,5 +1,4 @@
 import ./demand { Elephant }
-import ./tree { Trunk }
 
 fn idle(seed: u32) -> DataCenter { DataCenter { ..DataCenter(seed), finds_work: false } }
 
@@ -91,7 +90,16 @@ test "the sixteenth huge transfer is taken and the next isn't, and so for the 40
   expect center.accept([order, order]) and not center.accept([order])
 }
 
-type Deed = run(Job, Rack) | snip(Cable) | mend(Cable) | toggle_owl | wait
+type Deed =
+  | run(Job, Rack)
+  | snip(Cable)
+  | mend(Cable)
+  | toggle_owl
+  | pick_up(u8)
+  | put_back
+  | drop_on(Trunk)
+  | wait
+
 type Deeds = List<Deed> where it.size <= 24
 
 fn DataCenter.do(edit self, deed: Deed) {
@@ -100,6 +108,12 @@ fn DataCenter.do(edit self, deed: Deed) {
     :snip(cable) => @snip(cable)
     :mend(cable) => @mend(cable)
     :toggle_owl => @is_scheduling = not @is_scheduling
+    :pick_up(which) => {
+      herd = @network.herd()
+      if not herd.is_empty() { _ = @pick_up(herd[Int(which) % herd.size].id) }
+    }
+    :put_back => @put_back()
+    :drop_on(trunk) => _ = @drop_on(trunk)
     :wait => for _ in 0..8 { _ = @beat() }
   }
 }
@@ -292,7 +306,8 @@ fn expect_owls_turn(center: DataCenter, watched: Watch?, move: Move?) {
     .map(one => if move is some(made) and made.elephant.id == one.id { made.elephant } else { one })
 
   needy = herd.filter(one => {
-    room_on(one.route.trunk, one, herd, now) is none
+    one.id != center.carried
+      and room_on(one.route.trunk, one, herd, now) is none
       and [0, 1, 2, 3].any(trunk => room_on(trunk, one, herd, now) is not none)
   })
 
@@ -325,4 +340,76 @@ test "whatever is done, the owl takes each turn as a plain one would" (seed: u32
       expect_owls_turn(center, watched, move)
     }
   }
+}
+
+fn cables_of(route: Route) -> List<Cable> {
+  List.filled_by(route.length(), hop => route.cable(hop))
+}
+
+// This shares no code with the scheduler either.
+fn plain_sign(trunk: Trunk, one: Elephant, herd: [Elephant], cables: Cables) -> Sign {
+  path = cables_of(Route { ..one.route, trunk })
+  if path == cables_of(one.route) { return :here_now }
+  if path.first_where(cable => cables.is_cut(cable)) is some(cut) { return :snipped(cut) }
+  others = herd.filter(other => other.id != one.id)
+  wanted =
+    path.map(cable => others.sum(other => other.demand * Int(cables_of(other.route).has(cable))))
+  if wanted.all(amount => amount + one.demand <= 12) { return :has_room }
+  :no_room(path[wanted.find_where(amount => amount == wanted.max()) else panic("there's no path")])
+}
+
+fn DataCenter.ids_with_room(self) -> List<Int> {
+  herd = @network.herd()
+  herd
+    .filter(one => room_on(one.route.trunk, one, herd, @network.cables) is not none)
+    .map(one => one.id)
+}
+
+test "whatever is done, each sign is a plain one's, and a drop obeys it and takes nobody's room" (
+  seed: u32,
+  deeds: Deeds,
+) {
+  set_time_limit(4m)
+  var center = idle(seed)
+  expect center.run_job(:training, 0) and center.accept([jobs.elephant_between(2, 3)])
+  for deed in List.filled(2, Deed.wait) + deeds + [Deed.put_back] { center.do(deed) }
+  (herd, had_room) = (center.network.herd(), center.ids_with_room())
+  for one in herd {
+    for trunk in 0..trunk_count {
+      var tried = copy center
+      sign = plain_sign(trunk, one, herd, center.network.cables)
+      expect tried.pick_up(one.id) and tried.sign(trunk) == sign
+      _ = tried.drop_on(trunk)
+      if sign == :has_room {
+        has_room = tried.ids_with_room()
+        expect tried.network.transfers[one.id].route.trunk == trunk
+        expect has_room.has(one.id) and had_room.all(id => has_room.has(id))
+      } else {
+        expect tried.routes() == center.routes()
+      }
+    }
+  }
+}
+
+type Carries = List<(u8, Cable, Trunk)> where it.size <= 24
+
+test "however they're carried, dropped or refused, transfers finish with their own packets" (
+  seed: u32,
+  carries: Carries,
+) {
+  set_time_limit(4m)
+  var center = idle(seed), finished = List<Transfer>()
+  expect center.accept(List.filled_by(5, from => Order { from, to: 5, size: 200 }))
+  center.do(:wait)
+  for (which, cable, trunk) in carries {
+    center.do(:pick_up(which))
+    center.snip(cable)
+    for _ in 0..2 { finished.extend(center.beat().report.finished.values()) }
+    _ = center.drop_on(trunk)
+    center.mend(cable)
+  }
+
+  for _ in 0..100 { finished.extend(center.beat().report.finished.values()) }
+  whole = List.filled_by(200, number => number)
+  expect finished.size == 5 and finished.all(transfer => transfer.received.sorted() == whole)
 }

@@ -167,9 +167,9 @@ pub fn Network.herd(self) -> List<Elephant> {
 
 // Moves at most one transfer to another trunk, which is the `watched` one if that can be helped.
 // Only this and `move` change a route.
-pub fn Network.reschedule(edit self, watched: Int? = none) -> Move? {
+pub fn Network.reschedule(edit self, watched: Int? = none, carried: Int? = none) -> Move? {
   spec herd = old @herd()
-  claim result == scheduler.choose(herd, @cables, watched)
+  claim result == scheduler.choose(herd, @cables, watched, carried)
   claim @work_left() == (old self).work_left()
   claim never panics
   claim every id, was in old @transfers {
@@ -182,7 +182,7 @@ pub fn Network.reschedule(edit self, watched: Int? = none) -> Move? {
     }
   }
 
-  move = try scheduler.choose(@herd(), @cables, watched)
+  move = try scheduler.choose(@herd(), @cables, watched, carried)
   @reroute(move)
   move
 }

@@ -141,8 +141,15 @@ pub spec fn could_be_helped(one: Elephant, herd: [Elephant], cables: Cables) -> 
 }
 
 // Finds an elephant that's short of room and could have enough on another trunk. The one whose id
-// is `watched` comes first. After that it's the youngest, so that the newcomer gives way.
-pub fn choose(herd: [Elephant], cables: Cables, watched: Int? = none) -> Move? {
+// is `watched` comes first. After that it's the youngest, so that the newcomer gives way. The one
+// that's `carried` is left alone, but its demand counts.
+pub fn choose(
+  herd: [Elephant],
+  cables: Cables,
+  watched: Int? = none,
+  carried: Int? = none,
+) -> Move? {
+  claim if result is some(move) { move.elephant.id != carried }
   claim if result is some(move) {
     herd.has(move.elephant) and fits(move.elephant, move.new_route(), herd, cables)
   }
@@ -154,22 +161,26 @@ pub fn choose(herd: [Elephant], cables: Cables, watched: Int? = none) -> Move? {
 
   // It does nothing only if no single move would help.
   claim if result is none {
-    every one in herd { not could_be_helped(one, herd, cables) }
+    every one in herd { one.id == carried or not could_be_helped(one, herd, cables) }
   }
 
   claim every one in herd {
-    if one.id == watched and could_be_helped(one, herd, cables) { result?.elephant.id == one.id }
+    if one.id == watched and one.id != carried and could_be_helped(one, herd, cables) {
+      result?.elephant.id == one.id
+    }
   }
 
   claim never panics
   claim terminates
 
   for one in herd {
-    if one.id == watched and help(one, herd, cables) is some(move) { return move }
+    if one.id == watched and one.id != carried and help(one, herd, cables) is some(move) {
+      return move
+    }
   }
 
   for one in reverse herd {
-    if help(one, herd, cables) is some(move) { return move }
+    if one.id != carried and help(one, herd, cables) is some(move) { return move }
   }
 
   none
