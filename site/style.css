@@ -61,10 +61,11 @@ main { --glass: rgb(13 12 30 / 78%); --edge: rgb(255 226 176 / 16%); --candle: #
 
 .chart { padding: 8px 12px; }
 .chart p { margin: 0; }
-.chart svg { display: block; width: 100%; height: 54px; margin: 4px 0; }
+.chart svg { display: block; width: 100%; height: 54px; margin: 4px 0; overflow: visible; }
 .chart .got { color: #6fe6c3; fill: #227a6c; }
 .chart .wanted { color: #ff8f82; fill: #d9473b; }
 .chart line { stroke: #ffd35c; stroke-dasharray: 2 3; vector-effect: non-scaling-stroke; }
+.chart line.yours { stroke: white; stroke-width: 3; stroke-dasharray: none; }
 .owl-status { color: #ffd35c; }
 
 canvas { cursor: crosshair; }

@@ -4,6 +4,7 @@ import widgets/shortcuts
 import widgets/toasts
 import widgets/tooltips
 import ./data_center { DataCenter }
+import ./network { Network }
 import ./panels/chart { Chart }
 import ./panels/controls { Controls }
 import ./panels/keys { TreeKeys }
@@ -25,6 +26,9 @@ claim never uses DataCenter.accept except [
   World.run_job,
   World.send_elephant,
 ]
+
+// Nor does one move an elephant except by a drop, which obeys the signs.
+claim never uses Network.move except [World.drop_on]
 
 view Page() {
   var keys = shortcuts.Listener()

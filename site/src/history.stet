@@ -6,8 +6,9 @@ const most_samples = 120
 
 // These are totals for the whole herd, in packets per beat. What the elephants with room get
 // over their shares isn't counted, since that's at the cramped ones' expense, and nor is the
-// reverse.
-pub data Sample { wanted: Int, got: Int, has_move: Bool }
+// reverse. `has_move` marks a move of the owl's in that beat, and `has_drop` one of the student's
+// before the next.
+pub data Sample { wanted: Int, got: Int, has_move: Bool, has_drop: Bool = false }
 
 pub type History { pub readonly samples: List<Sample> = [] }
 
@@ -24,6 +25,8 @@ pub fn History.record(edit self, rows: [Row], has_move: Bool) {
 
   if @samples.size > most_samples { _ = @samples.remove(0) }
 }
+
+pub fn History.note_drop(edit self) { @samples[@samples.size - 1].has_drop = true }
 
 // Elephants take turns on a crowded cable, so in any few beats some are over their shares and some
 // under. Only their total is steady.

@@ -100,8 +100,8 @@ fn Notebook.count(edit self, one: Elephant, network: Network) {
   row.gets = F64(recent.sum()) / F64(recent.size)
 }
 
-// Works out what each elephant wants, and whether it has room. A snip or a mend changes those
-// without waiting for a beat.
+// Works out what each elephant wants, and whether it has room. A snip, a mend or a drop changes
+// those without waiting for a beat.
 pub fn Notebook.assess(edit self, network: Network) {
   herd = network.herd()
   for one in herd {

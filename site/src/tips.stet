@@ -8,7 +8,7 @@ import ./names
 import ./network { Network }
 import ./notebook { Row }
 import ./packets
-import ./tree { Cable, Rack, twig_count }
+import ./tree { Cable, Rack }
 import ./world { World }
 
 pub data Tip { title: Text, facts: Text, hint: Text = "" }
@@ -57,7 +57,7 @@ fn about_rack(rack: Rack, center: DataCenter, hint: Str) -> Tip {
 }
 
 fn about_cable(cable: Cable, network: Network, press: Str) -> Tip {
-  title = name_of(cable)
+  title = names.capitalized(names.of_cable(cable))
   if network.cables.is_cut(cable) {
     beats = network.cables.regrowth[cable].with_noun("beat", "beats")
     return Tip {
@@ -73,15 +73,6 @@ fn about_cable(cable: Cable, network: Network, press: Str) -> Tip {
     facts: "Carrying {load} of {capacity} packets, with {queue} waiting.",
     hint: "{press} to snip it.",
   }
-}
-
-fn name_of(cable: Cable) -> Text {
-  if cable < twig_count {
-    return "Rack {names.of_rack(cable / 2)}'s twig to the {if cable % 2 == 0 { "left" } else { "right" }} fork"
-  }
-
-  first_rack = (cable - twig_count) / 4 * 2
-  "The {names.of_trunk(cable % 4)} bough to {names.of_rack(first_rack)} and {names.of_rack(first_rack + 1)}"
 }
 
 fn about_elephant(row: Row) -> Tip {

@@ -22,7 +22,11 @@ import ./scene/owl { Owl }
 import ./scene/sky { Sky }
 import ./scene/sparks { Sparks, Streak }
 import ./scene/stage { Stage }
-import ./tree { Cable, Rack }
+import ./signs
+import ./tree { Cable, Rack, Trunk }
+
+// A carried elephant hangs at the pointer, or over the trunk that the keys have chosen.
+pub type Hold = at(Vec2) | over(Trunk)
 
 // Only the world's own methods change `center`, so they can keep what's shown in step with it.
 // `phase` is how much of the current beat has passed.
@@ -30,6 +34,7 @@ pub type World {
   pub readonly center: DataCenter,
   pub speed: Pace = :usual,
   pub is_paused: Bool = false,
+  pub hold: Hold = :over(0),
   pub readonly notebook: Notebook = Notebook(),
   pub readonly history: History = History(),
   pub readonly stage: Stage = Stage {},
@@ -41,10 +46,11 @@ pub type World {
   phase: F32 = 0,
   seconds: F64 = 0.0,
 }
-  // Only a step touches a transfer, whatever methods are added later.
-  claim every pub method except [step] {
+  // Only a step touches a packet, and only that or a drop touches a transfer, whatever methods are
+  // added later.
+  claim every pub method except [step] { @center.network.packets == old @center.network.packets }
+  claim every pub method except [step, drop_on] {
     identical(@center.network.transfers, old @center.network.transfers)
-      and @center.network.packets == old @center.network.packets
   }
 
 // With this seed, the first two of these happen to get the same trunk.
@@ -117,7 +123,7 @@ pub fn World.snip(edit self, cable: Cable, along: F32) {
   if @center.network.cables.is_cut(cable) { return }
   @center.snip(cable)
   @grove.notch(cable, along)
-  @show_cables()
+  @show_change()
   for _ in 0..14 {
     @embers.drop(@grove.branches[cable].place(along), colors.candle)
   }
@@ -141,11 +147,11 @@ pub fn World.mend(edit self, cable: Cable) {
   claim cables.changes_only(old @center.network.cables, @center.network.cables, cable, 0)
 
   @center.mend(cable)
-  @show_cables()
+  @show_change()
 }
 
 // This can't be left to the next beat, which doesn't come during a pause.
-fn World.show_cables(edit self) {
+fn World.show_change(edit self) {
   @grove.weigh(@center.network)
   @notebook.assess(@center.network)
 }
@@ -154,6 +160,43 @@ pub fn World.mend_all(edit self) {
   claim @center.network.cables.are_whole()
 
   for cable in 0..tree.cable_count { @mend(cable) }
+}
+
+// Returns false unless it's an elephant, and no other is being carried.
+pub fn World.pick_up(edit self, id: Int, hold: Hold) -> Bool {
+  if not @center.pick_up(id) { return false }
+  @hold = hold
+  @animals.lift(id)
+
+  // The owl's beam can't fade during a pause.
+  if @quarry() is none { @owl.gaze = 0 }
+  true
+}
+
+pub fn World.put_back(edit self) { @center.put_back() }
+
+pub fn World.drop_on(edit self, trunk: Trunk) {
+  claim data_center.obeys_the_sign(old @center, @center, trunk)
+
+  (some(id), some(sign)) = (@center.carried, @center.sign(trunk)) else return
+  (name, from) = (@notebook.rows[id].name, @notebook.rows[id].trunk)
+  if @center.drop_on(trunk) is not none {
+    @notebook.write("You moved {name} from {from} to {names.of_trunk(trunk)}.", is_move: true)
+    @history.note_drop()
+    @animals.follow(@center.network)
+    @show_change()
+  } else if sign != :here_now {
+    reason = signs.reason(sign, id, @center.network, @notebook)
+    @notebook.write("{name} stays on {from}. {reason}")
+  }
+}
+
+// It stays in the picture, wherever the pointer goes.
+fn World.hanging_place(self) -> Vec2 {
+  match @hold {
+    :at(pointer) => pointer.max(vec2(30, 50)).min(vec2(@stage.size.x - 30, @stage.ground() - 40))
+    :over(trunk) => @stage.trunk(trunk) - vec2(0, 110)
+  }
 }
 
 // A pause stops the beats, but the leaves and the branches go on moving.
@@ -173,7 +216,8 @@ pub fn World.step(edit self, seconds: F32) {
 
   @grove.step(@stage, seconds)
   @embers.step(seconds)
-  @animals.step(edit @grove, beats)
+  if @center.carried is some(id) { @animals.carry(id, @hanging_place(), seconds) }
+  @animals.step(edit @grove, beats, seconds)
   @owl.step(@stage, @quarry(), @center.is_scheduling, beats)
 }
 

@@ -129,7 +129,16 @@ test "elephants whose shares round down to nothing are rescued from a snip, and 
   expect not history.owl_status(world.center, world.notebook.rows.values()).contains("cut off")
 }
 
-type Deed = snip(Cable) | mend(Cable) | mend_all | run(Job, Rack) | toggle_pause | toggle_owl | wait
+type Deed =
+  | snip(Cable)
+  | mend(Cable)
+  | mend_all
+  | run(Job, Rack)
+  | toggle_pause
+  | toggle_owl
+  | carry(u8, Trunk)
+  | wait
+
 type Deeds = List<Deed> where it.size <= 24
 
 fn World.do(edit self, deed: Deed) {
@@ -140,6 +149,7 @@ fn World.do(edit self, deed: Deed) {
     :run(job, rack) => _ = @run_job(job, rack)
     :toggle_pause => @is_paused = not @is_paused
     :toggle_owl => @toggle_owl()
+    :carry(which, trunk) => if @pick_up(Int(which) % 4, :over(trunk)) { @drop_on(trunk) }
     :wait => run_for(edit self, 1)
   }
 }
@@ -155,6 +165,7 @@ test "whatever has just been done, the notebook says what's true of the network 
     expect world.notebook.rows.size == herd.size
     for one in herd {
       row = world.notebook.rows[one.id]
+      expect row.trunk == names.of_trunk(one.route.trunk)
       expect row.wants == one.demand and row.is_cut_off == one.is_cut_off(now)
       expect (row.is_cramped or row.is_cut_off) == scheduler.is_cramped(one, herd, now)
       expect (row.is_stuck or row.is_cut_off) == (scheduler.best_trunk(one, herd, now) is none)
@@ -214,4 +225,141 @@ test "the story says that a transfer with no whole path is waiting, and not that
     "A huge transfer from A to F is waiting for a path.",
     "A huge transfer set out from A to E.",
   ]
+}
+
+pub const kibo = 0
+pub const zuri = 1
+
+pub fn paused_opening() -> World {
+  var world = World { ..World(), is_paused: true }
+  world.toggle_work()
+  world
+}
+
+// A tree that has just started 600 packets on each route. Seeds are tried until one gives those
+// trunks.
+pub fn tree_with(routes: [tree.Route]) -> World {
+  for seed in 0..10_000 {
+    var world = World { center: DataCenter(u32(seed)) }
+    world.toggle_work()
+    for route in routes { expect world.send_elephant(route.from, route.to) }
+    world.beat()
+    if world.center.network.transfers.map((_, transfer) => transfer.route) == routes {
+      return world
+    }
+  }
+
+  panic("no seed gives those trunks")
+}
+
+pub fn run_beats(edit world: World, beats: Int) {
+  for _ in 0..beats { world.beat() }
+}
+
+// From jade to amber.
+pub fn sign_labels(world: World) -> List<Text> {
+  [0, 1, 2, 3].filter_map(trunk => world.center.sign(trunk).map(sign => "{signs.label(sign)}"))
+}
+
+// All that the story says until the tree is empty.
+fn World.play_out(edit self) -> List<Text> {
+  var told = List<Text>()
+  while not @center.network.transfers.is_empty() {
+    latest = @notebook.lines.last()?.number else 0
+    @beat()
+    told.extend(@notebook.lines.filter(line => line.number > latest).map(line => line.text))
+  }
+
+  told
+}
+
+test "Kibo is refused on azure and moves to amber at once, which leaves the owl nothing to do" {
+  var world = paused_opening()
+  expect world.pick_up(kibo, :over(2)) and not world.pick_up(zuri, :over(2))
+  expect sign_labels(world) == ["Has room", "No room", "Here now", "Has room"]
+  world.drop_on(1)
+  expect world.notebook.rows[kibo].trunk == "violet" and sign_labels(world) == []
+  expect world.story().last()
+    == "Kibo stays on violet. The azure bough to E and F can carry 12 a beat. Tembo wants 12, and Kibo would add 12."
+  expect not world.history.samples.any(sample => sample.has_drop)
+
+  expect world.pick_up(kibo, :over(2))
+  world.drop_on(3)
+  expect world.notebook.rows[kibo].trunk == "amber"
+  expect not world.notebook.rows.any((_, row) => row.is_cramped)
+  expect world.story().last() == "You moved Kibo from violet to amber."
+  expect world.history.samples.last()
+    is some(history.Sample { has_drop: true, has_move: false, .. })
+
+  told = world.play_out()
+  expect told.has("Kibo reached F with 760 of 760 packets.")
+  expect not told.any(line => line.contains("moved"))
+}
+
+test "while Zuri is held the owl helps Kibo, and the signs follow each snip, beat and mend" {
+  var world = paused_opening()
+  world.snip(tree.bough(0, 0), 0.5)
+  expect world.pick_up(zuri, :over(2))
+  total = world.notebook.rows[zuri].total
+  for _ in 0..5 {
+    expect sign_labels(world) == ["Snipped", "Has room", "Here now", "Has room"]
+    world.beat()
+  }
+
+  expect world.notebook.rows[zuri].total > total and world.notebook.rows[kibo].trunk == "amber"
+  expect sign_labels(world) == ["Snipped", "Has room", "Here now", "No room"]
+  world.drop_on(3)
+  expect world.pick_up(zuri, :over(2))
+  world.drop_on(0)
+  expect world.story()[1..] == [
+    "Zuri stays on violet. The amber bough to A and B can carry 12 a beat. Kibo wants 12, and Zuri would add 12.",
+    "Zuri stays on violet. The jade bough to A and B is snipped.",
+  ]
+
+  expect world.pick_up(zuri, :over(2))
+  world.mend_all()
+
+  // Amara fills the jade bough to C and D.
+  expect sign_labels(world) == ["No room", "Has room", "Here now", "No room"]
+}
+
+test "picking up the elephant that the owl is watching ends the watch, and the next counts from one" {
+  var world = World { ..paused_opening(), is_paused: false }
+  while world.center.watch?.beats != 3 { world.step(1.0 / 60.0) }
+  expect world.owl.gaze > 0.5 and world.pick_up(zuri, :over(2)) and world.owl.gaze == 0
+  expect history.owl_status(world.center, world.notebook.rows.values())
+    == "The owl is looking round."
+  world.put_back()
+  run_beats(edit world, 4)
+  expect world.notebook.rows[zuri].trunk == "violet"
+  world.beat()
+  expect world.notebook.rows[zuri].trunk == "azure"
+}
+
+test "moving an elephant that has room already can let the owl help one that was stuck" {
+  wishes = [(0, 3, 2), (0, 7, 2), (1, 4, 0), (2, 6, 1)]
+  var world = tree_with(wishes.map(((from, to, trunk)) => tree.Route { from, to, trunk }))
+  run_beats(edit world, 16)
+  expect [0, 1, 2, 3].map(id => world.notebook.rows[id].is_stuck) == [true, true, false, false]
+  expect not world.notebook.rows[2].is_cramped and world.pick_up(2, :over(0))
+  world.drop_on(3)
+  run_beats(edit world, 4)
+  expect world.center.network.herd().map(one => one.route.trunk) == [2, 2, 3, 1]
+  world.beat()
+  expect world.center.network.herd().map(one => one.route.trunk) == [2, 0, 3, 1]
+  expect not world.notebook.rows.any((_, row) => row.is_cramped)
+}
+
+test "during a pause a carried elephant follows the hand, and lands on its path without the owl" {
+  (trunk, ends_on) = each((1, 2), (3, 3))
+  var world = paused_opening()
+  expect world.pick_up(kibo, :at(vec2(1100, 500)))
+  run_for(edit world, 1)
+  expect (world.animals.all[kibo].figure.center() - vec2(1100, 500)).length() < 2
+  world.drop_on(trunk)
+  expect world.quarry() is none
+  run_for(edit world, 1)
+  figure = world.animals.all[kibo].figure
+  expect world.grove.branches[tree.bough(0, ends_on)].distance(figure.feet) < 4
+  expect figure.flight < 0.01 and (figure.color.b - colors.of_trunk(ends_on).b).abs() < 0.01
 }

@@ -14,9 +14,15 @@ import ./grove { Grove }
 import ./sky { Sky }
 
 const leap_beats: F32 = 2
+
+// An elephant in the student's hands moves at this pace, whatever the speed, and in a pause too.
+const handled_beats_per_second: F32 = 5
 const elephant_weight: F32 = 2600
 
+type Handling = left_alone | held | let_go
+
 // `along` and `goal` are counted in cables. `leap` falls from 1.0 to 0.0 while it's in the air.
+// `handling` says whether the student is the cause of that.
 pub type Animal {
   pub readonly id: Int,
   pub readonly route: Route,
@@ -29,6 +35,7 @@ pub type Animal {
   goal: F32 = 0,
   leap: F32 = 0,
   leap_from: Vec2 = Vec2.zero(),
+  handling: Handling = :left_alone,
 }
 
 pub type Animals { pub readonly all: Map<Int, Animal> = Map() }
@@ -53,8 +60,20 @@ pub fn Animals.follow(edit self, network: Network) {
   }
 }
 
-pub fn Animals.step(edit self, edit grove: Grove, beats: F32) {
-  for _, edit animal in @all { animal.step(edit grove, beats) }
+pub fn Animals.lift(edit self, id: Int) {
+  @all[id].take_off()
+  @all[id].handling = :held
+}
+
+// Holds an elephant up for the next step. After that it goes back to its path.
+pub fn Animals.carry(edit self, id: Int, to: Vec2, seconds: F32) {
+  @lift(id)
+  edit animal = @all[id]
+  animal.leap_from = animal.leap_from.mix(to + vec2(0, animal.figure.size), saturate(seconds * 24))
+}
+
+pub fn Animals.step(edit self, edit grove: Grove, beats: F32, seconds: F32) {
+  for _, edit animal in @all { animal.step(edit grove, beats, seconds) }
   @all.retain((_, animal) => not animal.is_home() or animal.figure.size > 1)
 }
 
@@ -86,7 +105,8 @@ fn lingering_on_boughs(progress: F32) -> F32 {
 
 fn Animal.take_off(edit self) { (@leap, @leap_from) = (1, @figure.feet) }
 
-pub fn Animal.is_leaping(self) -> Bool { @is_elephant and @leap > 0 }
+// The owl has moved it, and it hasn't landed.
+pub fn Animal.is_leaping(self) -> Bool { @is_elephant and @leap > 0 and @handling == :left_alone }
 
 fn Animal.hop(self) -> Int { @along.to_int_clamped(0, @route.length() - 1) }
 
@@ -100,12 +120,24 @@ fn Animal.height(self) -> F32 {
 
 fn Animal.is_home(self) -> Bool { @is_finished and @along > @goal - 0.08 }
 
-fn Animal.step(edit self, edit grove: Grove, beats: F32) {
+fn Animal.step(edit self, edit grove: Grove, beats: F32, seconds: F32) {
   @walk(grove.branches[@cable()].length(), beats)
-  @leap = max(@leap - beats / leap_beats, 0)
+  own_beats = if @handling == :left_alone { beats } else { seconds * handled_beats_per_second }
+  if @handling == :held {
+    @handling = :let_go
+  } else {
+    @leap = max(@leap - own_beats / leap_beats, 0)
+  }
+
   if grove.branches[@cable()].is_cut() and not @is_huge { @jump_clear() }
-  @stand_on(grove.branches[@cable()], beats)
-  @grow(beats)
+  @stand_on(grove.branches[@cable()], own_beats)
+  @grow(own_beats)
+
+  // It has settled once it has folded its ears, which it doesn't over a snipped branch.
+  if @leap == 0 and (@figure.flight < 0.001 or grove.branches[@cable()].is_cut()) {
+    @handling = :left_alone
+  }
+
   if @is_elephant and @leap == 0 {
     grove.press(@cable(), @height(), @figure.bulk * elephant_weight)
   }
@@ -130,7 +162,8 @@ fn Animal.walk(edit self, branch_length: F32, beats: F32) {
 fn Animal.stand_on(edit self, branch: Branch, beats: F32) {
   rightward = branch.rightward(@height())
   footing = branch.place(@height()) - rightward.perpendicular() * 3
-  @figure.feet = footing.mix(@leap_from, smoothstep(0, 1, @leap)) - vec2(0, sin(@leap * pi) * 80)
+  arc = if @handling == :left_alone { sin(@leap * pi) * 80 } else { 0 }
+  @figure.feet = footing.mix(@leap_from, smoothstep(0, 1, @leap)) - vec2(0, arc)
 
   // A mouse can run straight up, but an elephant stays nearly level.
   steepest = mix(1.5, 0.5, @figure.bulk)

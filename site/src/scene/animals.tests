@@ -8,7 +8,7 @@ fn Zoo.run_for(edit self, beats: Int) {
     @animals.follow(@network)
     for _ in 0..48 {
       @grove.step(Stage {}, 1.0 / 60.0)
-      @animals.step(edit @grove, 1.0 / 48.0)
+      @animals.step(edit @grove, 1.0 / 48.0, 1.0 / 60.0)
     }
   }
 }
