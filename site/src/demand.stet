@@ -52,6 +52,25 @@ spec fn is_bottleneck(rack: Rack, one: Elephant, herd: [Elephant], cables: Cable
     and every rival in herd { not rival.uses(rack) or rival.demand <= one.demand + 1 }
 }
 
+// The elephants that a rack sends or receives.
+pub fn sharing(herd: [Elephant], rack: Rack) -> List<Elephant> {
+  herd.filter(one => one.route.from == rack or one.route.to == rack)
+}
+
+// The rack that keeps it from wanting a whole cable, which is the sender if both do.
+pub fn Elephant.held_back_by(self, herd: [Elephant], cables: Cables) -> Rack? {
+  claim (result is none) == (@demand == capacity)
+  claim if result is some(rack) and herd.has(self) and is_fair(herd, cables) {
+    is_bottleneck(rack, self, herd, cables)
+      and rack == (if is_bottleneck(@route.from, self, herd, cables) { @route.from } else { @route.to })
+  }
+
+  if @demand == capacity { return none }
+  rivals = sharing(herd, @route.from)
+  is_full = rivals.sum(rival => rival.demand) == supply(cables, @route.from)
+  if is_full and rivals.all(rival => rival.demand <= @demand + 1) { @route.from } else { @route.to }
+}
+
 spec fn is_accounted_for(spare: [Int], herd: [Elephant], cables: Cables) -> Bool {
   every rack in 0..rack_count {
     spare[rack] >= 0 and spare[rack] + asked_of(herd, rack) == allowed_at(cables, rack)

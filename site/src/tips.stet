@@ -1,6 +1,7 @@
 // What the page says about the thing under the pointer, or the keyboard's marker.
 import ./cables { capacity }
 import ./data_center { DataCenter }
+import ./demand
 import ./hand { Hand, Target }
 import ./jobs { Job }
 import ./marker { Marker }
@@ -40,7 +41,8 @@ fn about(target: Target, world: World, press: Str, at_rack: Str) -> Tip? {
   match target {
     :rack(rack) => about_rack(rack, world.center, at_rack)
     :branch(cable, _) => about_cable(cable, world.center.network, press)
-    :elephant(id) => about_elephant(try world.notebook.rows.get(id))
+    :elephant(id) =>
+      about_elephant(try world.notebook.rows.get(id), why_it_wants(id, world.center.network))
   }
 }
 
@@ -75,7 +77,24 @@ fn about_cable(cable: Cable, network: Network, press: Str) -> Tip {
   }
 }
 
-fn about_elephant(row: Row) -> Tip {
+// What an elephant's demand comes from, and what's snipped on its path.
+fn why_it_wants(id: Int, network: Network) -> Text {
+  herd = network.herd()
+  one = herd.first_where(one => one.id == id) else panic("a row has no elephant")
+  cause = match one.held_back_by(herd, network.cables) {
+    none => "Neither rack holds it back, so it wants a whole cable."
+    some(rack) => {
+      sharers = demand.sharing(herd, rack).size.with_noun("elephant uses", "elephants share")
+      supply = demand.supply(network.cables, rack)
+      "It's held back by rack {names.of_rack(rack)}, which can carry {supply}, and {sharers} it."
+    }
+  }
+
+  cut = network.cables.first_cut(one.route) else return cause
+  "{cause} On its path, {names.of_cable(cut)} is snipped."
+}
+
+fn about_elephant(row: Row, why: Str) -> Tip {
   hint = if row.is_stuck {
     "No trunk has room for it, so it has to stay."
   } else if row.is_cramped {
@@ -90,7 +109,7 @@ fn about_elephant(row: Row) -> Tip {
 
   Tip {
     title: "{row.name}, {row.racks} by {row.trunk}",
-    facts: "{row.total} packets so far. It could use {row.wants} a beat, and gets {row.shown_rate()}.",
+    facts: "{row.total} packets so far. It could use {row.wants} a beat, and gets {row.shown_rate()}. {why}",
     hint,
   }
 }

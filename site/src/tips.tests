@@ -1,5 +1,6 @@
 import shading { vec2 }
 import ./jobs
+import ./world { run_beats, tree_with }
 
 fn tip_at(edit world: World, x: F32, y: F32) -> Tip? {
   var pointer = Hand()
@@ -67,14 +68,15 @@ test "an elephant's tip gives its own figures, and says why it has no room" {
     is_stuck: true,
   }
 
-  expect about_elephant(row).facts == "90 packets so far. It could use 8 a beat, and gets 5."
-  expect about_elephant(row).hint == "No trunk has room for it, so it has to stay."
+  expect about_elephant(row, "Why.").facts
+    == "90 packets so far. It could use 8 a beat, and gets 5. Why."
+  expect about_elephant(row, "").hint == "No trunk has room for it, so it has to stay."
 
   roomy = Row { ..row, is_cramped: false, is_stuck: false }
-  expect about_elephant(roomy).hint == "Its path has room for it."
-  expect about_elephant(Row { ..roomy, wants: 0, is_cut_off: true }).hint
+  expect about_elephant(roomy, "").hint == "Its path has room for it."
+  expect about_elephant(Row { ..roomy, wants: 0, is_cut_off: true }, "").hint
     == "One of its racks is cut off."
-  expect about_elephant(Row { ..roomy, wants: 0 }).hint
+  expect about_elephant(Row { ..roomy, wants: 0 }, "").hint
     == "One of its racks has more elephants than packets to share."
 }
 
@@ -111,4 +113,48 @@ test "the marker's tips are the pointer's, with hints that name keys" {
 
     keys.step(:right, world)
   }
+}
+
+// These have all become elephants, and the owl has moved none.
+fn grown(wishes: [(Rack, Rack, tree.Trunk)]) -> World {
+  var world = tree_with(wishes.map(((from, to, trunk)) => tree.Route { from, to, trunk }))
+  world.toggle_owl()
+  run_beats(edit world, 24)
+  world
+}
+
+fn why(id: Int, world: World) -> Text { why_it_wants(id, world.center.network) }
+
+test "an elephant's tip says what its rack can carry now, how many share it, and what's snipped" {
+  var world = grown([(0, 2, 0), (0, 4, 1), (0, 6, 2)])
+  for (wants, supply) in [(8, 24), (4, 12)] {
+    for id in 0..3 {
+      facts = about(:elephant(id), world, "", "")?.facts else panic("an elephant has no tip")
+      expect facts.contains("It could use {wants} a beat")
+      expect facts.contains("by rack A, which can carry {supply}, and 3 elephants share it.")
+      expect facts.contains("snipped") == (supply == 12 and id == 2)
+    }
+
+    world.snip(tree.twig(0, 2), 0.5)
+  }
+
+  expect why(2, world).ends_with("On its path, rack A's twig to the right fork is snipped.")
+}
+
+test "the rack that holds an elephant back is a full one, and the sender if both are" {
+  var world = grown([(4, 0, 0), (4, 0, 1)])
+  expect why(0, world) == "Neither rack holds it back, so it wants a whole cable."
+  world.snip(tree.twig(0, 2), 0.5)
+  expect why(0, world) == "It's held back by rack A, which can carry 12, and 2 elephants share it."
+  world.snip(tree.twig(4, 2), 0.5)
+  expect why(0, world) == "It's held back by rack E, which can carry 12, and 2 elephants share it."
+}
+
+test "a full sender isn't blamed if another elephant gets much more there" {
+  var world = grown([(0, 2, 0), (0, 4, 0), (6, 2, 1), (2, 7, 1)])
+  for rack in [0, 2] { world.snip(tree.twig(rack, 2), 0.5) }
+
+  // Rack C holds its three to 4 each, which leaves 8 at rack A for the second.
+  expect why(0, world) == "It's held back by rack C, which can carry 12, and 3 elephants share it."
+  expect why(1, world) == "It's held back by rack A, which can carry 12, and 2 elephants share it."
 }
