@@ -25,7 +25,7 @@ main { --glass: rgb(13 12 30 / 78%); --edge: rgb(255 226 176 / 16%); --candle: #
 
 .label { position: fixed; translate: -50% -50%; font-size: 12px; font-weight: 600; white-space: nowrap; pointer-events: none; }
 .rack { width: 20px; height: 20px; display: grid; place-items: center; line-height: 1; border-radius: 50%; color: var(--candle); background: #1a1226; }
-.tag { padding: 0 6px; font-size: 11px; line-height: 16px; border-radius: 8px; background: rgb(13 12 30 / 70%); }
+.tag { display: grid; place-content: center; line-height: 1; border-radius: 8px; background: rgb(13 12 30 / 70%); }
 .tag.cramped { background: #b3261e; }
 
 /* The keyboard's marker is white between two dark lines, so it shows against any sky. */
@@ -90,7 +90,6 @@ canvas.pointing { cursor: pointer; }
   .optional { display: none; }
   .job { height: 42px; gap: 4px; padding: 0; font-size: 13px; }
   .rack { width: 15px; height: 15px; font-size: 10px; }
-  .tag { font-size: 9px; line-height: 12px; margin-top: -2px; }
 }
 
 @media (width < 820px) and (height >= 520px) {

@@ -62,7 +62,8 @@ pub fn Elephant.held_back_by(self, herd: [Elephant], cables: Cables) -> Rack? {
   claim (result is none) == (@demand == capacity)
   claim if result is some(rack) and herd.has(self) and is_fair(herd, cables) {
     is_bottleneck(rack, self, herd, cables)
-      and rack == (if is_bottleneck(@route.from, self, herd, cables) { @route.from } else { @route.to })
+      and rack
+        == (if is_bottleneck(@route.from, self, herd, cables) { @route.from } else { @route.to })
   }
 
   if @demand == capacity { return none }

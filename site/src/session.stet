@@ -181,12 +181,13 @@ task play {
     unspent = min(unspent + (now - last_frame) / 1000.0, 15.25 * step_seconds)
     last_frame = now
     graphics.resize_to_display(canvas)
-    @world.resize(vec2(F32(canvas.width), F32(canvas.height)))
+    @world.resize(vec2(F32(canvas.client_width), F32(canvas.client_height)))
     while unspent >= step_seconds {
       @world.step(F32(step_seconds))
       unspent -= step_seconds
     }
 
-    @world.draw(canvas, marks.of(@pointer, @world) + marks.of_marker(@keyboard, @world))
+    pointing = marks.of(@pointer, @world) + marks.of_marker(@keyboard, @world)
+    @world.draw(canvas, pointing + marks.tethers(@name_tags, @world))
   }
 }

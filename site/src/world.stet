@@ -22,6 +22,7 @@ import ./scene/owl { Owl }
 import ./scene/sky { Sky }
 import ./scene/sparks { Sparks, Streak }
 import ./scene/stage { Stage }
+import ./scene/tags { NameTag }
 import ./signs
 import ./tree { Cable, Rack, Trunk }
 
@@ -260,15 +261,19 @@ fn World.spill(edit self, packet: Packet) {
   )
 }
 
-// `at` is in percent of the window.
-pub data NameTag { key id: Int, name: Text, at: Vec2, is_cramped: Bool }
-
+// Older elephants choose their plots first, and a carried one last, so that it shoves no others.
 pub fn World.name_tags(self) -> List<NameTag> {
-  @notebook.rows.values().filter_map(row => {
-    figure = try @animals.all.get(row.id)?.figure
-    at = @stage.in_percent(figure.center() - vec2(0, figure.size + 9))
-    NameTag { id: row.id, name: row.name, at, is_cramped: row.is_cramped }
-  })
+  var taken = List.filled_by(tree.rack_count, rack => @stage.premises(rack))
+  var placed = List<NameTag>()
+  for row in @notebook.rows.values().sorted_by(row => (row.id == @center.carried, row.id)) {
+    home = tags.home(row.name, @animals.all[row.id].figure, @stage)
+    plot = tags.clear_of(taken, home, @stage)
+    is_astray = (plot.center - home.center).length() > home.size.y / 2
+    taken.push(plot)
+    placed.push(NameTag { id: row.id, name: row.name, plot, is_astray, is_cramped: row.is_cramped })
+  }
+
+  placed
 }
 
 // The shaders' clock starts again each hour, before an F32 gets too coarse for smooth motion.

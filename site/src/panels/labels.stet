@@ -1,5 +1,6 @@
 // Words that are laid over the picture. The pointer passes through them to the canvas.
 import ../names
+import ../scene/tags
 import ../session
 import ../tree
 
@@ -21,11 +22,16 @@ pub view RackLabels() {
 
 pub view NameTags() {
   for tag in session.name_tags {
+    (at, size) =
+      (session.stage.in_percent(tag.plot.center), session.stage.in_percent(tag.plot.size))
     <span
       class="label tag"
       class.cramped={tag.is_cramped}
-      style.left="{tag.at.x}%"
-      style.top="{tag.at.y}%"
+      style.left="{at.x}%"
+      style.top="{at.y}%"
+      style.width="{size.x}%"
+      style.height="{size.y}%"
+      style.font-size="{tags.font_size(session.stage)}px"
     >
       {tag.name}
     </span>

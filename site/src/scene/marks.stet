@@ -9,6 +9,7 @@ import ../world { World }
 import ./branches { Branch, pieces }
 import ./colors
 import ./sparks { Streak }
+import ./tags { NameTag }
 
 pub fn of(hand: Hand, world: World) -> List<Streak> {
   on_target(hand.target(world), world) + match hand.grip {
@@ -24,6 +25,16 @@ pub fn of_marker(keyboard: Marker, world: World) -> List<Streak> {
     some(from) => link(from, target.map(to => marker.place_of(to, world)), world)
     none => []
   }
+}
+
+// A thread joins a name tag to its elephant, if they've had to part.
+pub fn tethers(all: [NameTag], world: World) -> List<Streak> {
+  all.filter(tag => tag.is_astray).map(tag => Streak {
+    head: tag.plot.center,
+    tail: world.animals.all[tag.id].figure.center(),
+    radius: world.stage.pixels(1),
+    color: colors.candle,
+  })
 }
 
 fn on_target(target: Target?, world: World) -> List<Streak> {

@@ -3,13 +3,25 @@
 import shading { Vec2, vec2 }
 import ../tree { Fork, Rack, Switch, Trunk }
 
-pub data Stage { size: Vec2 = vec2(1280, 800) }
+// `window` is in CSS pixels.
+pub data Stage { size: Vec2 = vec2(1280, 800), window: Vec2 = vec2(1280, 800) }
+
+// A rectangle on the stage.
+pub data Plot { center: Vec2, size: Vec2 }
+
+pub fn Plot.overlaps(self, other: Plot) -> Bool {
+  gap = (@center - other.center).abs() - (@size + other.size) / 2
+  gap.x < 0 and gap.y < 0
+}
 
 // A narrow window shrinks what's drawn, until the racks fit side by side.
 pub fn Stage.fitting(window: Vec2) -> Stage {
   aspect = max(window.x, 1) / max(window.y, 1)
-  Stage { size: vec2(aspect, 1) * max(800, 760 / aspect) }
+  Stage { size: vec2(aspect, 1) * max(800, 760 / aspect), window }
 }
+
+// Words don't shrink with the picture, so their sizes are in pixels. This gives one in units.
+pub fn Stage.pixels(self, count: F32) -> F32 { count * @size.y / max(@window.y, 1) }
 
 // A place as CSS needs it, for a label.
 pub fn Stage.in_percent(self, at: Vec2) -> Vec2 { at / @size * 100 }
@@ -41,6 +53,12 @@ pub fn Stage.house(self, rack: Rack) -> Vec2 { @rack(rack) - vec2(0, 30) }
 
 // The middle of the letter that's over its roof.
 pub fn Stage.letter(self, rack: Rack) -> Vec2 { @rack(rack) - vec2(0, 76) }
+
+// A rack's house and its letter.
+pub fn Stage.premises(self, rack: Rack) -> Plot {
+  height = @rack(rack).y - @letter(rack).y + @pixels(10)
+  Plot { center: @rack(rack) - vec2(0, height / 2), size: vec2(56, height) }
+}
 
 pub fn Stage.fork(self, fork: Fork) -> Vec2 {
   place = pod_place(fork / 2) * 0.95 + (F32(fork % 2) - 0.5) * 0.13
