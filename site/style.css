@@ -27,6 +27,11 @@ main { --glass: rgb(13 12 30 / 78%); --edge: rgb(255 226 176 / 16%); --candle: #
 .rack { width: 20px; height: 20px; display: grid; place-items: center; line-height: 1; border-radius: 50%; color: var(--candle); background: #1a1226; }
 .tag { display: grid; place-content: center; line-height: 1; border-radius: 8px; background: rgb(13 12 30 / 70%); }
 .tag.cramped { background: #b3261e; }
+.sign { display: grid; place-content: center; line-height: 1; border-radius: 5px; color: white; background: #2a2548; box-shadow: 0 0 0 1px #070b24; }
+.sign[data-sign="Has room"] { color: #04261a; background: #6fe6c3; }
+.sign[data-sign="No room"] { background: #b3261e; }
+.sign[data-sign="Snipped"] { background: #70451c; }
+.sign.aimed { box-shadow: 0 0 0 2px white; }
 
 /* The keyboard's marker is white between two dark lines, so it shows against any sky. */
 .marker { --size: 76; position: fixed; z-index: 1; height: calc(var(--size) * min(100vh / 800, 100vw / 760)); aspect-ratio: 1; translate: -50% -50%; border-radius: 50%; pointer-events: none; }
@@ -70,6 +75,7 @@ main { --glass: rgb(13 12 30 / 78%); --edge: rgb(255 226 176 / 16%); --candle: #
 
 canvas { cursor: crosshair; }
 canvas.pointing { cursor: pointer; }
+canvas.lifting { cursor: grabbing; }
 .tip { width: 100%; padding: 5px 10px; text-align: center; font-size: 13px; line-height: 18px; pointer-events: none; }
 .tip p { margin: 0; }
 .tip .hint { color: #ffd35c; }

@@ -8,7 +8,7 @@ import ./network { Network }
 import ./panels/chart { Chart }
 import ./panels/controls { Controls }
 import ./panels/keys { TreeKeys }
-import ./panels/labels { NameTags, RackLabels }
+import ./panels/labels { NameTags, RackLabels, Signs }
 import ./panels/ledger { Ledger, Story }
 import ./panels/tray { Carried, Tray }
 import ./session
@@ -37,6 +37,7 @@ view Page() {
     class="dark"
     on.keydown={
       if event.repeat { return }
+      if event.key == "Escape" { session.put_back() }
       if @keys.press(event, controls.commands) is some(command) { controls.perform(command) }
     }
   >
@@ -44,6 +45,7 @@ view Page() {
       role="img"
       aria-label="A glowing tree with four trunks and eight racks, where mice and elephants cross the branches."
       class.pointing={session.pointer_tip is not none}
+      class.lifting={session.is_lifting}
       on.mount={session.show_on(element)}
       on.pointerdown={session.press(event)}
       on.pointermove={session.move(event)}
@@ -77,5 +79,6 @@ view Overlay() {
     <Ledger/>
   </footer>
   <RackLabels/>
+  <Signs/>
   <Carried/>
 }

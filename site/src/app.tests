@@ -1,5 +1,5 @@
 import shading { Vec2, vec2 }
-import test_tabs { BrowserTab, TestColor, css, open_blank_tab, open_tab, wait }
+import test_tabs { BrowserTab, TestColor, becomes_true, css, open_blank_tab, open_tab, wait }
 import ./names
 import ./panels/controls
 import ./panels/keys
@@ -586,4 +586,105 @@ test "a marker that had the focus when the GPU was lost isn't left behind withou
   tab.focus(css(".marker"))
   expect announced(tab).starts_with("Rack B.")
     and announced(tab).ends_with("E to start an elephant.")
+}
+
+fn point(tab: BrowserTab, at: Vec2) { tab.point_at(css("canvas"), F64(at.x), F64(at.y)) }
+
+fn middle_of(box: test_tabs.BoundingBox) -> Vec2 {
+  vec2(F32(box.x + box.width / 2.0), F32(box.y + box.height / 2.0))
+}
+
+fn lift(tab: BrowserTab, name: Str, to: Vec2) {
+  point(tab, middle_of(tab.bounding_box(css(".tag", text: name))))
+  tab.pointer_down()
+  point(tab, to)
+}
+
+fn signs_of(tab: BrowserTab) -> List<Text> { tab.texts(css(".sign")) }
+
+fn trunks_of(tab: BrowserTab) -> List<Text> { tab.texts(css("tbody td:nth-child(3)")) }
+
+fn open_paused() -> BrowserTab {
+  tab = open_world()
+  for key in ["p", "b"] { tab.press(key) }
+  tab
+}
+
+test "a dragged elephant brings out the signs, lights a path, and is refused or moved" {
+  set_time_limit(16m)
+  tab = open_paused()
+  bough = twin_after(4).grove.branches[tree.bough(5, 3)]
+  beside_it = bough.place(0.725)
+    + (bough.place(0.75) - bough.place(0.7)).normalize_or_zero().perpendicular() * 8
+  unlit = brightness(color(tab, beside_it))
+  expect signs_of(tab) == []
+  lift(tab, "Kibo", Stage {}.trunk(3))
+  look(tab)
+  expect signs_of(tab) == ["Has room", "No room", "Here now", "Has room"]
+  expect brightness(color(tab, beside_it)) > unlit + 120
+  expect tip_of(tab)[2] == "Let go to move Kibo here."
+
+  point(tab, Stage {}.trunk(1))
+  reason = "The azure bough to E and F can carry 12 a beat. Tembo wants 12, and Kibo would add 12."
+  expect tip_of(tab)[..2] == ["No room on azure", reason]
+  tab.pointer_up()
+  expect signs_of(tab) == [] and tab.is_visible("Kibo stays on violet. {reason}")
+
+  wait(1s)
+  lift(tab, "Kibo", Stage {}.trunk(3))
+  tab.pointer_up()
+  expect trunks_of(tab)[0] == "amber" and tab.count(css(".tag.cramped")) == 0
+  expect tab.is_visible("You moved Kibo from violet to amber.")
+  expect tab.count(css(".chart line.yours")) == tab.count(css(".chart line")) == 1
+}
+
+test "Escape or a canceled touch puts a dragged elephant back, and the owl's watch is over" {
+  set_time_limit(16m)
+  tab = open_world()
+  wait(2s)
+  tab.press("p")
+  expect tab.is_visible("The owl has its eye on Zuri.")
+  lift(tab, "Zuri", Stage {}.trunk(3))
+  expect signs_of(tab)[3] == "Has room" and not tab.is_visible("The owl has its eye on Zuri.")
+  tab.press("escape")
+  expect signs_of(tab) == []
+  tab.pointer_up()
+
+  tag = tab.bounding_box(css(".tag", text: "Zuri"))
+  tab.finger_down(css("canvas"), tag.x + 5.0, tag.y + 5.0)
+  tab.finger_move(css("canvas"), 912.0, 560.0)
+  expect signs_of(tab).size == 4
+  tab.cancel_touch()
+  expect signs_of(tab) == [] and trunks_of(tab)[1] == "violet"
+}
+
+test "with twelve elephants, each tag is clear and picks up its own, and the signs can be read" {
+  set_time_limit(16m)
+  tab = open_world()
+  for button in ["Training", "Run Training on rack A", "Run Training on rack D"] {
+    tab.press_in(button, "enter")
+  }
+
+  expect becomes_true(30s, () => tab.count(css(".tag")) == 12)
+  tab.press("p")
+  for (width, height) in [(1366, 768), (390, 800)] {
+    tab.resize(width, height)
+    wait(2s)
+    tags = tab.bounding_boxes(css(".tag"))
+    for k, tag in tags { expect not tags[..k].any(other => other.overlaps(tag)) }
+    for k, name in tab.texts(css(".tag")) {
+      tag = middle_of(tab.bounding_box(css(".tag", text: name)))
+      tab.finger_down(css("canvas"), F64(tag.x), F64(tag.y))
+      tab.finger_move(css("canvas"), F64(tag.x), F64(tag.y) + 20.0)
+      signs = tab.bounding_boxes(css(".sign"))
+      tab.finger_move(css("canvas"), signs[k % 4].x + 9.0, signs[k % 4].y + 9.0)
+      expect tip_of(tab)[2].contains(name) and signs.size == 4
+      others = tab.bounding_boxes(css(".sign, .tag, .panel"))
+      for sign in signs {
+        expect sign.width > 50.0 and others.count(other => other.overlaps(sign)) == 1
+      }
+
+      tab.cancel_touch()
+    }
+  }
 }

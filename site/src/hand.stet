@@ -2,18 +2,28 @@
 import shading { Vec2 }
 import ./jobs { Job }
 import ./scene/stage { Stage }
-import ./tree { Cable, Rack }
+import ./tree { Cable, Rack, Trunk }
 import ./world { World }
 
 // How far the pointer can be from the middle of a thing, and still be on it.
 const branch_reach: F32 = 13
 const rack_reach: F32 = 44
 
-pub type Target = rack(Rack) | elephant(id: Int) | branch(cable: Cable, along: F32)
+// A press on an elephant is still a click until it has moved this many pixels.
+const click_slack: F32 = 5
+
+// A trunk is only a target for a carried elephant.
+pub type Target = rack(Rack) | elephant(id: Int) | branch(cable: Cable, along: F32) | trunk(Trunk)
 
 // Slashing snips every branch that's crossed. Linking draws a line out from a rack, to send an
-// elephant along.
-pub type Grip = open | slashing | carrying | linking(from: Rack)
+// elephant along. Carrying is for a job. An elephant is first pinched, and lifted by a drag.
+pub type Grip =
+  | open
+  | slashing
+  | carrying
+  | linking(from: Rack)
+  | pinching(id: Int, at: Vec2)
+  | lifting(id: Int)
 
 // `job` is the one that's carried, or that a click on a rack would start.
 pub type Hand {
@@ -26,20 +36,22 @@ pub fn Hand.new() -> Hand { Hand {} }
 
 pub fn Hand.target(self, world: World) -> Target? {
   at = try @at
+  if @grip is :pinching(id, _) { return :elephant(id) }
+  if @grip is :lifting(id) {
+    if world.center.carried != id { return none }
+    landings = List.filled_by(tree.trunk_count, trunk => world.stage.landing(trunk))
+    return :trunk(try landings.find_where(landing => landing.has(at)))
+  }
+
   is_placing = @grip is :carrying | :linking(_)
   distances = List.filled_by(tree.rack_count, rack => distance_to(rack, at, world.stage))
   closest = try distances.min()
+  if not is_placing and elephant_at(at, closest, world) is some(id) { return :elephant(id) }
   if closest < rack_reach * (if is_placing { 1.4 } else { 1 }) {
     return :rack(try distances.find(closest))
   }
 
   if is_placing { return none }
-  for id, animal in world.animals.all {
-    if animal.is_elephant and (animal.figure.center() - at).length() < animal.figure.size {
-      return :elephant(id)
-    }
-  }
-
   nearest = try world.grove.branches.min_by(branch => branch.distance(at))
   if nearest.distance(at) < branch_reach {
     :branch(nearest.cable, nearest.nearest(at))
@@ -48,9 +60,28 @@ pub fn Hand.target(self, world: World) -> Target? {
   }
 }
 
+// A name tag is in front of any body. A body counts only if it's nearer than the nearest rack.
+fn elephant_at(at: Vec2, to_rack: F32, world: World) -> Int? {
+  if world.name_tags().first_where(tag => tag.plot.has(at)) is some(tag) { return tag.id }
+  var nearest: Int? = none, least = to_rack
+  for id, animal in world.animals.all {
+    distance = (animal.figure.center() - at).length()
+    if animal.is_elephant and distance < min(animal.figure.size, least) {
+      (nearest, least) = (id, distance)
+    }
+  }
+
+  nearest
+}
+
 // A rack's letter is part of it too, with half the reach of its house.
 fn distance_to(rack: Rack, at: Vec2, stage: Stage) -> F32 {
   min((stage.house(rack) - at).length(), (stage.letter(rack) - at).length() * 2)
+}
+
+// The grip outlasts an elephant that finishes in it, so that the rest of that drag does nothing.
+pub fn Hand.has_elephant(self, world: World) -> Bool {
+  @grip is :lifting(id) and world.center.carried == id
 }
 
 pub fn Hand.pick_up(edit self, job: Job, at: Vec2) { (@job, @grip, @at) = (job, :carrying, at) }
@@ -60,7 +91,8 @@ pub fn Hand.press(edit self, edit world: World, at: Vec2) {
   match @target(world) {
     some(:rack(rack)) => @grip = :linking(rack)
     some(:branch(cable, along)) => world.snip_or_mend(cable, along)
-    some(:elephant(_)) => {}
+    some(:elephant(id)) => @grip = :pinching(id, at)
+    some(:trunk(_)) => {}
     none => @grip = :slashing
   }
 }
@@ -68,6 +100,11 @@ pub fn Hand.press(edit self, edit world: World, at: Vec2) {
 pub fn Hand.move(edit self, edit world: World, to: Vec2) {
   from = @at else to
   @at = to
+  if @grip is :pinching(id, start) and (to - start).length() > world.stage.pixels(click_slack) {
+    @grip = if world.pick_up(id, :at(to)) { :lifting(id) } else { :open }
+  }
+
+  if @has_elephant(world) { world.hold = :at(to) }
   if @grip != :slashing { return }
   for cable in 0..tree.cable_count {
     if world.grove.branches[cable].crossing(from, to) is some(along) { world.snip(cable, along) }
@@ -79,13 +116,17 @@ pub fn Hand.move(edit self, edit world: World, to: Vec2) {
 pub fn Hand.release(edit self, edit world: World) -> Bool {
   target = @target(world)
   grip = copy @grip
-  @leave()
+  if target is some(:trunk(trunk)) { world.drop_on(trunk) }
+  @leave(edit world)
   some(:rack(rack)) = target else return true
   match grip {
     :linking(from) if from != rack => world.send_elephant(from, rack)
     :linking(_) | :carrying => world.run_job(@job, rack)
-    :open | :slashing => true
+    :open | :slashing | :pinching(_, _) | :lifting(_) => true
   }
 }
 
-pub fn Hand.leave(edit self) { (@at, @grip) = (none, :open) }
+pub fn Hand.leave(edit self, edit world: World) {
+  if @has_elephant(world) { world.put_back() }
+  (@at, @grip) = (none, :open)
+}

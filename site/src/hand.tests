@@ -1,4 +1,5 @@
 import shading { vec2 }
+import ./world { kibo, paused_opening, run_beats, sign_labels, tree_with, zuri }
 
 fn snipped(world: World) -> List<Int> {
   List
@@ -99,4 +100,56 @@ test "a drag between racks is refused once there are sixteen huge transfers" {
   // The opening has four already.
   expect taken == List.filled(12, true) + [false]
   expect newcomers(edit world) == List.filled(12, (7, 0))
+}
+
+fn body_of(id: Int, world: World) -> Vec2 { world.animals.all[id].figure.center() }
+
+test "a drag from an elephant's body or tag moves it only if it ends on a trunk, and snips nothing" {
+  var world = paused_opening()
+  from = each(body_of(kibo, world), world.name_tags()[0].plot.center)
+  (to, ends_on) = each(
+    (Stage {}.sign(0).center, "jade"),
+    (vec2(912, 660), "amber"),
+    (vec2(1200, 420), "violet"),
+    (Stage {}.house(7), "violet"),
+  )
+  agenda = copy world.center.agenda
+  drag(edit world, from, to)
+  expect world.notebook.rows[kibo].trunk == ends_on and world.center.carried is none
+  expect snipped(world).is_empty() and world.center.agenda == agenda
+}
+
+test "a click on an elephant, even a shaky one, doesn't end the owl's watch" {
+  var world = paused_opening()
+  run_beats(edit world, 3)
+  body = body_of(zuri, world)
+  drag(edit world, body, body + vec2(3, 3))
+  expect world.center.watch?.beats == 3
+  drag(edit world, body, body + vec2(6, 0))
+  expect world.center.watch is none
+}
+
+test "a transfer can be carried only from the threshold until it finishes, and then the drag is spent" {
+  var world = tree_with([tree.Route { from: 0, to: 1, trunk: 0 }]), hand = Hand()
+  while world.center.network.transfers[0].received.size <= 40 {
+    expect not world.pick_up(0, :over(0))
+    world.step(1.0 / 60.0)
+  }
+
+  story = copy world.notebook.lines
+  hand.press(edit world, body_of(0, world))
+  hand.move(edit world, Stage {}.trunk(1))
+  expect sign_labels(world) == ["Here now", "Here now", "Has room", "Has room"]
+  expect hand.release(edit world)
+  expect world.notebook.rows[0].trunk == "jade" and world.notebook.lines == story
+
+  hand.press(edit world, body_of(0, world))
+  hand.move(edit world, Stage {}.trunk(3))
+  expect hand.has_elephant(world)
+  run_beats(edit world, 50)
+  expect sign_labels(world) == [] and hand.target(world) is none
+  for to in [vec2(100, 400), Stage {}.house(6)] { hand.move(edit world, to) }
+  expect hand.release(edit world)
+  expect snipped(world).is_empty() and world.center.agenda.is_empty()
+  expect world.notebook.lines.last()?.text == "Tembo reached B with 600 of 600 packets."
 }

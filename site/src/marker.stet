@@ -37,6 +37,7 @@ pub fn place_of(target: Target, world: World) -> Vec2 {
     :rack(rack) => world.stage.house(rack)
     :branch(cable, along) => world.grove.branches[cable].place(along)
     :elephant(id) => world.animals.all[id].figure.center()
+    :trunk(trunk) => world.stage.trunk(trunk)
   }
 }
 
@@ -89,7 +90,7 @@ pub fn Marker.press(edit self, edit world: World, job: Job) -> Bool {
       return world.send_elephant(from, rack)
     }
     some(:branch(cable, along)) => world.snip_or_mend(cable, along)
-    some(:elephant(_)) | none => {}
+    some(:elephant(_) | :trunk(_)) | none => {}
   }
 
   true

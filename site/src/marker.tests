@@ -74,6 +74,16 @@ test "a hidden marker is on nothing, and comes back where it was" {
   expect marker.on(world) == :rack(1)
 }
 
+// Where to point at a marked thing. A name tag takes the pointer from a branch that's behind it.
+pub fn bare_place_of(target: Target, world: World) -> Vec2 {
+  place = place_of(target, world)
+  if target is :branch(cable, along) and world.name_tags().any(tag => tag.plot.has(place)) {
+    return bare_place_of(:branch(cable, along + 0.05), world)
+  }
+
+  place
+}
+
 fn state_of(world: World) -> (List<Order>, Cables) {
   (world.center.agenda, world.center.network.cables)
 }
@@ -84,7 +94,7 @@ test "Enter does what a click would, on anything that can be marked" {
   for _ in 0..44 {
     var clicked = copy world, pressed = copy world, hand = Hand()
     hand.job = :search
-    hand.press(edit clicked, place_of(marker.on(world), world))
+    hand.press(edit clicked, bare_place_of(marker.on(world), world))
     expect hand.release(edit clicked) and marker.press(edit pressed, :search)
     expect state_of(pressed) == state_of(clicked)
     expect (state_of(pressed) == state_of(world)) == (marker.on(world) is :elephant(_))

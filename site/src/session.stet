@@ -31,6 +31,8 @@ pub live stage = @world.stage
 pub live chosen_job = @pointer.job
 pub live pointer_at = @pointer.at.map(at => @stage.in_percent(at))
 pub live is_carrying = @pointer.grip == :carrying
+pub live is_lifting = @pointer.has_elephant(@world)
+pub live pointed = @pointer.target(@world)
 pub live pointer_tip = tips.of(@pointer, @world)
 pub live marker_tip = tips.of_marker(@keyboard, @pointer.job, @world)
 pub live marked = @keyboard.target(@world)
@@ -43,6 +45,7 @@ pub live rows = @world.notebook.rows.values().sorted_by(row => row.id)
 pub live lines = @world.notebook.lines
 pub live samples = @world.history.samples
 pub live owl_status = history.owl_status(@world.center, @rows)
+pub live signs = List.filled_by(tree.trunk_count, trunk => @world.center.sign(trunk))
 pub live name_tags = @world.name_tags()
 
 pub fn show_on(canvas: HTMLCanvasElement) { @screen = canvas }
@@ -81,7 +84,11 @@ pub fn release(event: PointerEvent) {
 }
 
 pub fn leave(event: PointerEvent) {
-  if is_followed(event) { @pointer.leave() }
+  if is_followed(event) { @pointer.leave(edit @world) }
+}
+
+pub fn put_back() {
+  if @is_lifting { @pointer.leave(edit @world) }
 }
 
 // ## The keyboard's marker
@@ -119,7 +126,7 @@ pub fn cancel_elephant() {
 
 // A pointer that's just lying on something gives up the tip, until it next moves.
 fn rest_pointer() {
-  if @pointer.grip == :open { @pointer.leave() }
+  if @pointer.grip == :open { @pointer.leave(edit @world) }
 }
 
 fn announce(news: Str = "") { @announcement = "{news}{@marker_tip?.sentences() else ""}" }

@@ -9,7 +9,8 @@ import ./names
 import ./network { Network }
 import ./notebook { Row }
 import ./packets
-import ./tree { Cable, Rack }
+import ./signs
+import ./tree { Cable, Rack, Trunk }
 import ./world { World }
 
 pub data Tip { title: Text, facts: Text, hint: Text = "" }
@@ -18,9 +19,9 @@ pub data Tip { title: Text, facts: Text, hint: Text = "" }
 pub fn Tip.sentences(self) -> Text { "{@title}. {@facts} {@hint}" }
 
 pub fn of(hand: Hand, world: World) -> Tip? {
-  if hand.grip != :open { return none }
+  if hand.grip is :slashing | :carrying | :linking(_) { return none }
   at_rack = "Click to run {hand.job.title} here, or drag to another rack to send an elephant."
-  about(try hand.target(world), world, "Click", at_rack)
+  about(try hand.target(world), world, "Click", "Let go", at_rack)
 }
 
 pub fn of_marker(marker: Marker, job: Job, world: World) -> Tip? {
@@ -33,16 +34,32 @@ pub fn of_marker(marker: Marker, job: Job, world: World) -> Tip? {
       "Press Enter to send the elephant here from {names.of_rack(from)}, or Escape to cancel."
   }
 
-  about(target, world, "Press Enter", at_rack)
+  about(target, world, "Press Enter", "Press Enter", at_rack)
 }
 
-// `press` is how to act on a branch, and `at_rack` is the hint for a rack.
-fn about(target: Target, world: World, press: Str, at_rack: Str) -> Tip? {
+// `press` is how to act on a branch, `drop` is how to drop an elephant, and `at_rack` is the hint
+// for a rack.
+fn about(target: Target, world: World, press: Str, drop: Str, at_rack: Str) -> Tip? {
   match target {
+    :trunk(trunk) => about_trunk(trunk, world, drop)
     :rack(rack) => about_rack(rack, world.center, at_rack)
     :branch(cable, _) => about_cable(cable, world.center.network, press)
     :elephant(id) =>
       about_elephant(try world.notebook.rows.get(id), why_it_wants(id, world.center.network))
+  }
+}
+
+fn about_trunk(trunk: Trunk, world: World, drop: Str) -> Tip? {
+  (id, sign) = (try world.center.carried, try world.center.sign(trunk))
+  name = world.notebook.rows[id].name
+  Tip {
+    title: signs.heading(sign, trunk),
+    facts: signs.reason(sign, id, world.center.network, world.notebook),
+    hint: if sign == :has_room {
+      "{drop} to move {name} here."
+    } else {
+      "Try another trunk, or press Escape to put {name} back."
+    },
   }
 }
 

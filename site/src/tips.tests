@@ -103,7 +103,7 @@ test "the marker's tips are the pointer's, with hints that name keys" {
 
   for _ in 0..44 {
     target = keys.target(world) else panic("the marker is hidden")
-    place = marker.place_of(target, world)
+    place = marker.bare_place_of(target, world)
     marked = of_marker(keys, :backup, world) else panic("a marked thing has no tip")
     pointed = tip_at(edit world, place.x, place.y) else panic("the marker is on nothing")
     expect marked.title == pointed.title and marked.facts == pointed.facts
@@ -129,7 +129,7 @@ test "an elephant's tip says what its rack can carry now, how many share it, and
   var world = grown([(0, 2, 0), (0, 4, 1), (0, 6, 2)])
   for (wants, supply) in [(8, 24), (4, 12)] {
     for id in 0..3 {
-      facts = about(:elephant(id), world, "", "")?.facts else panic("an elephant has no tip")
+      facts = about(:elephant(id), world, "", "", "")?.facts else panic("an elephant has no tip")
       expect facts.contains("It could use {wants} a beat")
       expect facts.contains("by rack A, which can carry {supply}, and 3 elephants share it.")
       expect facts.contains("snipped") == (supply == 12 and id == 2)
@@ -157,4 +157,36 @@ test "a full sender isn't blamed if another elephant gets much more there" {
   // Rack C holds its three to 4 each, which leaves 8 at rack A for the second.
   expect why(0, world) == "It's held back by rack C, which can carry 12, and 3 elephants share it."
   expect why(1, world) == "It's held back by rack A, which can carry 12, and 2 elephants share it."
+}
+
+// What the tip says over each trunk, while this elephant is carried.
+fn reasons(id: Int, take world: World) -> List<Text> {
+  expect world.pick_up(id, :over(0))
+  [0, 1, 2, 3]
+    .filter_map(trunk => about_trunk(trunk, world, ""))
+    .map(tip => "{tip.title}. {tip.facts}")
+}
+
+test "each trunk's tip gives the reason for its sign" {
+  var world = grown([(0, 2, 0), (0, 4, 1), (0, 6, 2)])
+  expect [0, 1, 2].map(id => world.notebook.rows[id].name) == ["Amara", "Kibo", "Tembo"]
+  expect reasons(1, world) == [
+    "No room on jade. Rack A's twig to the left fork can carry 12 a beat. Amara wants 8, and Kibo would add 8.",
+    "Here now on azure. This trunk gives the path that Kibo has.",
+    "No room on violet. Rack A's twig to the right fork can carry 12 a beat. Tembo wants 8, and Kibo would add 8.",
+    "No room on amber. Rack A's twig to the right fork can carry 12 a beat. Tembo wants 8, and Kibo would add 8.",
+  ]
+
+  world.snip(tree.twig(0, 2), 0.5)
+  expect reasons(2, world) == [
+    "Has room on jade. Every cable on this path has room for Tembo's 4 a beat.",
+    "Has room on azure. Every cable on this path has room for Tembo's 4 a beat.",
+    "Here now on violet. This trunk gives the path that Tembo has.",
+    "Snipped on amber. Rack A's twig to the right fork is snipped.",
+  ]
+}
+
+test "a refusal names each elephant that wants the cable" {
+  expect reasons(2, grown([(0, 2, 0), (0, 4, 1), (0, 6, 2)]))[0]
+    .ends_with("Amara wants 8, Kibo wants 8, and Tembo would add 8.")
 }

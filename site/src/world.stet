@@ -196,7 +196,7 @@ pub fn World.drop_on(edit self, trunk: Trunk) {
 fn World.hanging_place(self) -> Vec2 {
   match @hold {
     :at(pointer) => pointer.max(vec2(30, 50)).min(vec2(@stage.size.x - 30, @stage.ground() - 40))
-    :over(trunk) => @stage.trunk(trunk) - vec2(0, 110)
+    :over(trunk) => @stage.sign(trunk).center - vec2(0, 52)
   }
 }
 
@@ -264,6 +264,10 @@ fn World.spill(edit self, packet: Packet) {
 // Older elephants choose their plots first, and a carried one last, so that it shoves no others.
 pub fn World.name_tags(self) -> List<NameTag> {
   var taken = List.filled_by(tree.rack_count, rack => @stage.premises(rack))
+  if @center.carried is not none {
+    for trunk in 0..tree.trunk_count { taken.push(@stage.sign(trunk)) }
+  }
+
   var placed = List<NameTag>()
   for row in @notebook.rows.values().sorted_by(row => (row.id == @center.carried, row.id)) {
     home = tags.home(row.name, @animals.all[row.id].figure, @stage)

@@ -2,6 +2,7 @@
 import ../names
 import ../scene/tags
 import ../session
+import ../signs
 import ../tree
 
 // These are buttons so that a job can be started from the keyboard.
@@ -34,6 +35,26 @@ pub view NameTags() {
       style.font-size="{tags.font_size(session.stage)}px"
     >
       {tag.name}
+    </span>
+  }
+}
+
+pub view Signs() {
+  for trunk, shown in session.signs key trunk {
+    sign = shown else continue
+    plot = session.stage.sign(trunk)
+    (at, size) = (session.stage.in_percent(plot.center), session.stage.in_percent(plot.size))
+    <span
+      class="label sign"
+      class.aimed={session.pointed == :trunk(trunk) or session.marked == :trunk(trunk)}
+      data-sign={signs.label(sign)}
+      style.left="{at.x}%"
+      style.top="{at.y}%"
+      style.width="{size.x}%"
+      style.height="{size.y}%"
+      style.font-size="min(14px, {size.x * 0.19}vw)"
+    >
+      {signs.label(sign)}
     </span>
   }
 }

@@ -1,7 +1,7 @@
 // Marks that show what the pointer or the keyboard's marker is on, and where a thing that it holds
 // can go.
 import math { pi, tau }
-import shading { Vec2, direction, fract, sin, vec2 }
+import shading { Rgb, Vec2, direction, fract, sin, vec2 }
 import ../hand { Hand, Target }
 import ../marker { Marker }
 import ../tree
@@ -15,7 +15,7 @@ pub fn of(hand: Hand, world: World) -> List<Streak> {
   on_target(hand.target(world), world) + match hand.grip {
     :carrying => landing_places(world)
     :linking(from) => link(from, hand.at, world)
-    :open | :slashing => []
+    :open | :slashing | :pinching(_, _) | :lifting(_) => []
   }
 }
 
@@ -42,6 +42,7 @@ fn on_target(target: Target?, world: World) -> List<Streak> {
     some(:rack(rack)) => ring(world.stage.house(rack), 2.6, world.time())
     some(:branch(cable, _)) => outline(world.grove.branches[cable])
     some(:elephant(id)) => path_of(id, world)
+    some(:trunk(trunk)) => path_by(trunk, world)
     none => []
   }
 }
@@ -83,14 +84,26 @@ fn arc(from: Vec2, pointer: Vec2?, time: F32) -> List<Streak> {
 
 fn path_of(id: Int, world: World) -> List<Streak> {
   route = world.animals.all.get(id)?.route else return []
-  world.grove.branches.filter(branch => route.crosses(branch.cable)).flat_map(outline)
+  world.grove.branches
+    .filter(branch => route.crosses(branch.cable))
+    .flat_map(branch => outline(branch))
+}
+
+// The path that the carried elephant would have, in red on the cable that its sign blames.
+fn path_by(trunk: tree.Trunk, world: World) -> List<Streak> {
+  id = world.center.carried else return []
+  (route, sign) = (world.animals.all[id].route.by_way_of(trunk), world.center.sign(trunk))
+  world.grove.branches.filter(branch => route.crosses(branch.cable)).flat_map(branch => {
+    is_blamed = sign == :snipped(branch.cable) or sign == :no_room(branch.cable)
+    outline(branch, radius: 1.8, color: if is_blamed { colors.jam * 2.5 } else { colors.candle })
+  })
 }
 
 // A thin line along each side of a branch.
-fn outline(branch: Branch) -> List<Streak> {
+fn outline(branch: Branch, radius: F32 = 1, color: Rgb = colors.candle * 0.8) -> List<Streak> {
   List.filled_by(pieces * 2, k => {
     (tail, head) = (branch.place(F32(k / 2) / pieces), branch.place(F32(k / 2 + 1) / pieces))
     aside = (head - tail).normalize_or_zero().perpendicular() * (if k % 2 == 0 { 8 } else { -8 })
-    Streak { head: head + aside, tail: tail + aside, radius: 1, color: colors.candle * 0.8 }
+    Streak { head: head + aside, tail: tail + aside, radius, color }
   })
 }

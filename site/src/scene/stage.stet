@@ -14,6 +14,8 @@ pub fn Plot.overlaps(self, other: Plot) -> Bool {
   gap.x < 0 and gap.y < 0
 }
 
+pub fn Plot.has(self, at: Vec2) -> Bool { @overlaps(Plot { center: at, size: Vec2.zero() }) }
+
 // A narrow window shrinks what's drawn, until the racks fit side by side.
 pub fn Stage.fitting(window: Vec2) -> Stage {
   aspect = max(window.x, 1) / max(window.y, 1)
@@ -67,6 +69,23 @@ pub fn Stage.fork(self, fork: Fork) -> Vec2 {
 
 pub fn Stage.trunk(self, trunk: Trunk) -> Vec2 {
   vec2(@across((F32(trunk) - 1.5) * 0.29), @down(0.7))
+}
+
+// A trunk's sign stands over it, where the tips don't reach. It shrinks to clear its neighbors.
+pub fn Stage.sign(self, trunk: Trunk) -> Plot {
+  width = min(@pixels(84), @trunk(1).x - @trunk(0).x - @pixels(2))
+  size = vec2(width, width * 0.2 + @pixels(8))
+  Plot { center: @trunk(trunk) - vec2(0, 20 + @pixels(7) + size.y / 2), size }
+}
+
+// Where an elephant can be dropped on a trunk, which is from its sign down to its roots.
+pub fn Stage.landing(self, trunk: Trunk) -> Plot {
+  sign = @sign(trunk)
+  (top, bottom) = (sign.center.y - sign.size.y, @ground() + 30)
+  Plot {
+    center: vec2(sign.center.x, (top + bottom) / 2),
+    size: vec2(max(sign.size.x, 100), bottom - top),
+  }
 }
 
 pub fn Stage.place_of(self, switch: Switch) -> Vec2 {
