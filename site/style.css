@@ -36,6 +36,7 @@ main { --glass: rgb(13 12 30 / 78%); --edge: rgb(255 226 176 / 16%); --candle: #
 /* The keyboard's marker is white between two dark lines, so it shows against any sky. */
 .marker { --size: 76; position: fixed; z-index: 1; height: calc(var(--size) * min(100vh / 800, 100vw / 760)); aspect-ratio: 1; translate: -50% -50%; border-radius: 50%; pointer-events: none; }
 .marker.on-branch { --size: 30; }
+.marker.on-trunk { --size: 36; }
 .marker:focus { outline: 3px solid white; outline-offset: 2px; box-shadow: 0 0 0 7px #070b24; }
 
 .story { margin: 0; padding: 0; list-style: none; text-align: center; font-size: 13px; line-height: 19px; text-shadow: 0 0 4px black, 0 1px 2px black; }

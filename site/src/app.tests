@@ -688,3 +688,42 @@ test "with twelve elephants, each tag is clear and picks up its own, and the sig
     }
   }
 }
+
+fn mark(tab: BrowserTab, name: Str) {
+  tab.press("tab")
+  while not tip_of(tab)[0].starts_with(name) { tab.press("left") }
+}
+
+test "by the keyboard alone, with the owl asleep, an elephant is carried and each sign is told" {
+  set_time_limit(16m)
+  tab = open_paused()
+  tab.press("o")
+  mark(tab, "Kibo")
+  tab.press("enter")
+  expect (middle_of(tab.bounding_box(css(".marker"))) - Stage {}.trunk(2)).length() < 1
+  expect announced(tab).starts_with("Here now on violet.")
+  tab.press("left")
+  expect announced(tab)
+    == "No room on azure. The azure bough to E and F can carry 12 a beat. Tembo wants 12, and Kibo would add 12. Try another trunk, or press Escape to put Kibo back."
+  for key in ["left", "enter"] { tab.press(key) }
+  wait(1s)
+  expect announced(tab).starts_with("You moved Kibo from violet to jade. Kibo, A → F by jade.")
+
+  for way_out in ["escape", "tab"] {
+    for key in ["enter", "left"] { tab.press(key) }
+    expect tab.texts(css(".sign.aimed")) == ["Has room"]
+    tab.press(way_out)
+    expect signs_of(tab) == [] and trunks_of(tab)[0] == "jade"
+  }
+}
+
+test "a screen reader is told when the marked sign changes" {
+  set_time_limit(16m)
+  tab = open_paused()
+  for key in ["tab", "down", "down", "enter", "down"] { tab.press(key) }
+  while not tip_of(tab)[0].starts_with("Zuri") { tab.press("right") }
+  for key in ["enter", "right", "p"] { tab.press(key) }
+  expect signs_of(tab)[0] == "Snipped" and announced(tab).starts_with("Has room on amber.")
+  wait(5s)
+  expect trunks_of(tab)[0] == "amber" and announced(tab).starts_with("No room on amber.")
+}

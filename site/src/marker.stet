@@ -3,7 +3,7 @@ import shading { Vec2 }
 import widgets/list_keys
 import ./hand { Target }
 import ./jobs { Job }
-import ./tree { Rack, cable_count, rack_count, twig_count }
+import ./tree { Rack, cable_count, rack_count, trunk_count, twig_count }
 import ./world { World }
 
 // A branch is marked this far up. Lower down they cross, and aren't in the order of their numbers.
@@ -12,11 +12,13 @@ const branch_height: F32 = 0.78
 pub type Arrow = left | right | up | down
 
 // `bound_for` is the rack that the marked elephant is going to, if an elephant is marked.
-// `sending_from` is where a new one has been started, until it's sent or canceled.
+// `sending_from` is where a new one has been started, until it's sent or canceled. A trunk is
+// marked while the keys carry an elephant, and `picked_up` then says which.
 pub type Marker {
   is_shown: Bool = false,
   mark: Target = :rack(0),
   bound_for: Rack = 0,
+  picked_up: Int = 0,
   pub readonly sending_from: Rack? = none,
 }
 
@@ -25,11 +27,22 @@ pub fn Marker.new() -> Marker { Marker {} }
 pub fn Marker.show(edit self) { @is_shown = true }
 
 // It keeps its place for next time.
-pub fn Marker.hide(edit self) { (@is_shown, @sending_from) = (false, none) }
+pub fn Marker.hide(edit self, edit world: World) {
+  @cancel(edit world)
+  @is_shown = false
+}
+
+fn Marker.has_elephant(self, world: World) -> Bool {
+  @mark is :trunk(_) and world.center.carried == @picked_up
+}
 
 pub fn Marker.target(self, world: World) -> Target? {
   if not @is_shown { return none }
-  if @mark is :elephant(id) and not world.notebook.rows.has(id) { :rack(@bound_for) } else { @mark }
+  match @mark {
+    :elephant(id) if not world.notebook.rows.has(id) => :rack(@bound_for)
+    :trunk(_) if not @has_elephant(world) => :rack(@bound_for)
+    else => @mark
+  }
 }
 
 pub fn place_of(target: Target, world: World) -> Vec2 {
@@ -42,8 +55,12 @@ pub fn place_of(target: Target, world: World) -> Vec2 {
 }
 
 // The racks, the twigs, the boughs and any elephants, each from left to right. A new elephant can
-// only be sent to a rack.
+// only be sent to a rack, and a carried one dropped on a trunk.
 fn Marker.rows(self, world: World) -> List<List<Target>> {
+  if @has_elephant(world) {
+    return [List.filled_by(trunk_count, trunk => Target.trunk(trunk))]
+  }
+
   racks = List.filled_by(rack_count, rack => Target.rack(rack))
   if @sending_from is not none { return [racks] }
   branches = List.filled_by(cable_count, cable => Target.branch(cable, branch_height))
@@ -56,7 +73,7 @@ fn Marker.rows(self, world: World) -> List<List<Target>> {
 
 // Left and right run on from one row to the next, as in reading. Up and down go to whatever is
 // nearest in the next row.
-pub fn Marker.step(edit self, arrow: Arrow, world: World) {
+pub fn Marker.step(edit self, arrow: Arrow, edit world: World) {
   from = @target(world) else return
   rows = @rows(world)
   move: list_keys.Move = if arrow is :left | :up { :previous } else { :next }
@@ -71,16 +88,22 @@ pub fn Marker.step(edit self, arrow: Arrow, world: World) {
 
   @mark = to else panic("the tree has nothing to mark")
   if @mark is :elephant(id) { @bound_for = world.center.network.transfers[id].route.to }
+  if @mark is :trunk(trunk) { world.hold = :over(trunk) }
 }
 
 pub fn Marker.start_elephant(edit self, world: World) {
   if @target(world) is some(:rack(rack)) { @sending_from = rack }
 }
 
-pub fn Marker.cancel(edit self) { @sending_from = none }
+pub fn Marker.cancel(edit self, edit world: World) {
+  @sending_from = none
+  if not @has_elephant(world) { return }
+  world.put_back()
+  @mark = :elephant(@picked_up)
+}
 
-// Does what a click would, or sends the elephant that has been started. Returns false if the tree
-// was too crowded to take the work.
+// Does what a click would, or sends, picks up or drops an elephant. Returns false if the tree was
+// too crowded to take the work.
 pub fn Marker.press(edit self, edit world: World, job: Job) -> Bool {
   match @target(world) {
     some(:rack(rack)) => {
@@ -90,7 +113,15 @@ pub fn Marker.press(edit self, edit world: World, job: Job) -> Bool {
       return world.send_elephant(from, rack)
     }
     some(:branch(cable, along)) => world.snip_or_mend(cable, along)
-    some(:elephant(_) | :trunk(_)) | none => {}
+    some(:elephant(id)) => {
+      trunk = world.center.network.transfers[id].route.trunk
+      if world.pick_up(id, :over(trunk)) { (@mark, @picked_up) = (:trunk(trunk), id) }
+    }
+    some(:trunk(trunk)) => {
+      world.drop_on(trunk)
+      @mark = :elephant(@picked_up)
+    }
+    none => {}
   }
 
   true

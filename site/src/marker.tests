@@ -2,14 +2,15 @@ import shading { vec2 }
 import ./cables { Cables }
 import ./hand { Hand }
 import ./jobs { Order }
+import ./world { kibo, paused_opening, run_beats, zuri }
 
 fn shown() -> Marker { Marker { is_shown: true } }
 
 fn Marker.on(self, world: World) -> Target { @target(world) else panic("the marker is hidden") }
 
-fn Marker.walk(edit self, world: World, arrows: [Arrow]) -> List<Target> {
+fn Marker.walk(edit self, edit world: World, arrows: [Arrow]) -> List<Target> {
   arrows.map(arrow => {
-    @step(arrow, world)
+    @step(arrow, edit world)
     @on(world)
   })
 }
@@ -24,7 +25,7 @@ test "Right visits each rack, branch and elephant once, row by row, and Left goe
   var world = World(), marker = shown()
   world.resize(each(vec2(1280, 800), vec2(390, 800), vec2(1920, 600)))
   run_for(edit world, 2)
-  tour = [marker.on(world)] + marker.walk(world, List.filled(43, Arrow.right))
+  tour = [marker.on(world)] + marker.walk(edit world, List.filled(43, Arrow.right))
   expect tour[..8] == List.filled_by(8, rack => Target.rack(rack))
   expect tour[8..40] == List.filled_by(32, cable => branch(cable))
   expect [0, 1, 2, 3].all(id => tour[40..].has(:elephant(id)))
@@ -33,19 +34,19 @@ test "Right visits each rack, branch and elephant once, row by row, and Left goe
     expect across == across.sorted()
   }
 
-  expect marker.walk(world, [:right]) == [Target.rack(0)]
-  expect marker.walk(world, List.filled(44, Arrow.left)) == tour.reversed()
+  expect marker.walk(edit world, [:right]) == [Target.rack(0)]
+  expect marker.walk(edit world, List.filled(44, Arrow.left)) == tour.reversed()
 }
 
 test "Down and Up go to what's nearest in the next row, and stop at the ends" {
-  world = World()
+  var world = World()
   var marker = Marker { ..shown(), mark: :rack(7) }
-  expect marker.walk(world, [:up, :down, :down])
+  expect marker.walk(edit world, [:up, :down, :down])
     == [:rack(7), branch(tree.twig(7, 2)), branch(tree.bough(7, 3))]
 
   // That bough leans in toward its trunk, so it's marked under G.
-  expect marker.walk(world, [:up, :up]) == [branch(tree.twig(6, 2)), :rack(6)]
-  lowest = marker.walk(world, List.filled(4, Arrow.down))
+  expect marker.walk(edit world, [:up, :up]) == [branch(tree.twig(6, 2)), :rack(6)]
+  lowest = marker.walk(edit world, List.filled(4, Arrow.down))
   expect lowest[2] is :elephant(_) and lowest[3] == lowest[2]
 }
 
@@ -54,21 +55,21 @@ test "when the marked elephant finishes, the marker goes to the rack that it rea
   world.speed = :fast
 
   // This is Zuri, going from B to D.
-  while marker.on(world) != :elephant(1) { marker.step(:left, world) }
+  while marker.on(world) != :elephant(1) { marker.step(:left, edit world) }
   while world.center.network.transfers.has(1) {
     expect marker.on(world) == :elephant(1)
     world.step(1.0 / 60.0)
   }
 
   expect marker.on(world) == :rack(3)
-  expect marker.walk(world, [:right]) == [Target.rack(4)]
+  expect marker.walk(edit world, [:right]) == [Target.rack(4)]
 }
 
 test "a hidden marker is on nothing, and comes back where it was" {
-  world = World()
+  var world = World()
   var marker = shown()
-  marker.step(:right, world)
-  marker.hide()
+  marker.step(:right, edit world)
+  marker.hide(edit world)
   expect marker.target(world) is none
   marker.show()
   expect marker.on(world) == :rack(1)
@@ -92,13 +93,13 @@ test "Enter does what a click would, on anything that can be marked" {
   var world = World(), marker = shown()
   world.snip(0, 0.5)
   for _ in 0..44 {
-    var clicked = copy world, pressed = copy world, hand = Hand()
+    var clicked = copy world, pressed = copy world, keys = copy marker, hand = Hand()
     hand.job = :search
     hand.press(edit clicked, bare_place_of(marker.on(world), world))
-    expect hand.release(edit clicked) and marker.press(edit pressed, :search)
+    expect hand.release(edit clicked) and keys.press(edit pressed, :search)
     expect state_of(pressed) == state_of(clicked)
     expect (state_of(pressed) == state_of(world)) == (marker.on(world) is :elephant(_))
-    marker.step(:right, world)
+    marker.step(:right, edit world)
   }
 }
 
@@ -113,7 +114,7 @@ test "an elephant that's started keeps the marker to the racks, and only another
   var world = World(), marker = shown()
   marker.start_elephant(world)
   expect marker.orders(edit world) == []
-  expect marker.walk(world, [:down, :left, :left]) == [Target.rack(0), :rack(7), :rack(6)]
+  expect marker.walk(edit world, [:down, :left, :left]) == [Target.rack(0), :rack(7), :rack(6)]
   expect marker.orders(edit world) == [Order { from: 0, to: 6, size: 600 }]
   expect marker.orders(edit world).map(order => (order.from, order.size)) == [(6, 800)]
 }
@@ -121,12 +122,12 @@ test "an elephant that's started keeps the marker to the racks, and only another
 test "Escape cancels an elephant, as does leaving the tree, and a branch can't start one" {
   var world = World(), marker = shown()
   marker.start_elephant(world)
-  marker.step(:right, world)
-  if each(true, false) { marker.cancel() } else { marker.hide() }
+  marker.step(:right, edit world)
+  if each(true, false) { marker.cancel(edit world) } else { marker.hide(edit world) }
   marker.show()
   expect marker.orders(edit world).map(order => (order.from, order.size)) == [(1, 800)]
 
-  marker.step(:down, world)
+  marker.step(:down, edit world)
   marker.start_elephant(world)
   expect marker.sending_from is none
 }
@@ -135,7 +136,7 @@ test "a full tree refuses an elephant, which is then dropped as a drag's is" {
   var world = World(), marker = shown()
   taken = List.filled_by(13, _ => {
     marker.start_elephant(world)
-    marker.step(:right, world)
+    marker.step(:right, edit world)
     marker.press(edit world, :backup)
   })
 
@@ -151,20 +152,69 @@ test "whatever the keys do, the marker is on something that's in the picture" (d
   world.speed = :fast
 
   // It begins on an elephant, which may finish under it.
-  marker.step(:left, world)
+  marker.step(:left, edit world)
   for deed in deeds {
     match deed {
-      :step(arrow) => marker.step(arrow, world)
+      :step(arrow) => marker.step(arrow, edit world)
       :press(job) => _ = marker.press(edit world, job)
       :start_elephant => marker.start_elephant(world)
-      :cancel => marker.cancel()
-      :hide => marker.hide()
+      :cancel => marker.cancel(edit world)
+      :hide => marker.hide(edit world)
       :wait => run_for(edit world, 1)
     }
 
     marker.show()
     expect marker.rows(world).any(row => row.has(marker.on(world)))
+    expect (marker.on(world) is :trunk(_)) == (world.center.carried is not none)
     place = place_of(marker.on(world), world)
     expect 0 < place.x < 1280 and 0 < place.y < 660
   }
+}
+
+fn on_elephant(id: Int, edit world: World) -> Marker {
+  var marker = shown()
+  while marker.on(world) != :elephant(id) { marker.step(:left, edit world) }
+  marker
+}
+
+test "Enter picks up an elephant, the arrows keep to the trunks, and the marker then returns to it" {
+  var world = paused_opening(), marker = on_elephant(kibo, edit world)
+  expect marker.press(edit world, :backup) and marker.on(world) == :trunk(2)
+  expect marker.walk(edit world, [:up, :down, :right, :right, :left])
+    == [2, 2, 3, 0, 3].map(trunk => Target.trunk(trunk))
+  ending = each(Deed.press(:backup), Deed.cancel, Deed.hide)
+  match ending {
+    :press(job) => expect marker.press(edit world, job)
+    :cancel => marker.cancel(edit world)
+    else => marker.hide(edit world)
+  }
+
+  marker.show()
+  expect marker.on(world) == :elephant(kibo) and world.center.carried is none
+  expect world.notebook.rows[kibo].trunk == (if ending is :press(_) { "amber" } else { "violet" })
+}
+
+test "when a carried elephant finishes, the marker goes to the rack that it reached" {
+  var world = paused_opening(), marker = on_elephant(zuri, edit world)
+  expect marker.press(edit world, :backup)
+  while world.notebook.rows.has(zuri) { run_beats(edit world, 1) }
+  expect marker.on(world) == :rack(3) and marker.walk(edit world, [:right]) == [Target.rack(4)]
+}
+
+test "the keys and the pointer can't take or put back what the other is carrying" {
+  var world = paused_opening(), marker = on_elephant(each(kibo, zuri), edit world), hand = Hand()
+  (marked, body) = (marker.on(world), place_of(:elephant(kibo), world))
+  hand.press(edit world, body)
+  hand.move(edit world, world.stage.trunk(3))
+  expect marker.press(edit world, :backup) and marker.on(world) == marked
+  marker.hide(edit world)
+  expect hand.has_elephant(world)
+  hand.leave(edit world)
+
+  marker.show()
+  expect marker.press(edit world, :backup)
+  hand.press(edit world, body)
+  hand.move(edit world, world.stage.trunk(3))
+  expect hand.release(edit world) and marker.has_elephant(world)
+  expect [kibo, zuri].all(id => world.notebook.rows[id].trunk == "violet")
 }

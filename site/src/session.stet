@@ -5,12 +5,13 @@ import graphics
 import page
 import shading { Vec2, vec2 }
 import widgets/toasts
-import ./hand { Hand }
+import ./hand { Hand, Target }
 import ./history
 import ./jobs { Job }
 import ./marker { Arrow, Marker }
 import ./pace { Pace }
 import ./scene/marks
+import ./scheduler { Sign }
 import ./tips
 import ./tree { Rack }
 import ./world { World }
@@ -26,6 +27,7 @@ pub var has_gpu: Bool? = none
 
 // What a screen reader was last told. It doesn't follow the tip's figures, which change each beat.
 pub var announcement = ""
+var announced_topic: (Target?, Sign?) = (none, none)
 
 pub live stage = @world.stage
 pub live chosen_job = @pointer.job
@@ -36,6 +38,7 @@ pub live pointed = @pointer.target(@world)
 pub live pointer_tip = tips.of(@pointer, @world)
 pub live marker_tip = tips.of_marker(@keyboard, @pointer.job, @world)
 pub live marked = @keyboard.target(@world)
+live topic = (@marked, if @marked is some(:trunk(trunk)) { @signs[trunk] } else { none })
 pub live marker_at = @marked.map(target => @stage.in_percent(marker.place_of(target, @world)))
 pub live speed = @world.speed
 pub live is_paused = @world.is_paused
@@ -98,11 +101,11 @@ pub fn show_marker() {
   @keyboard.show()
 }
 
-pub fn hide_marker() { @keyboard.hide() }
+pub fn hide_marker() { @keyboard.hide(edit @world) }
 
 pub fn step_marker(arrow: Arrow) {
   rest_pointer()
-  @keyboard.step(arrow, @world)
+  @keyboard.step(arrow, edit @world)
 }
 
 pub fn press_marker() {
@@ -120,7 +123,7 @@ pub fn start_elephant() {
 
 pub fn cancel_elephant() {
   rest_pointer()
-  @keyboard.cancel()
+  @keyboard.cancel(edit @world)
   announce()
 }
 
@@ -129,13 +132,16 @@ fn rest_pointer() {
   if @pointer.grip == :open { @pointer.leave(edit @world) }
 }
 
-fn announce(news: Str = "") { @announcement = "{news}{@marker_tip?.sentences() else ""}" }
+fn announce(news: Str = "") {
+  (@announcement, @announced_topic) = ("{news}{@marker_tip?.sentences() else ""}", @topic)
+}
 
-// The marker also arrives with no key pressed, when its elephant finishes.
+// With no key pressed, the marker's elephant can finish, or its sign can change. This doesn't talk
+// over a key that has already told of its own result.
 task announce_arrivals {
-  restart on @marked
+  restart on @topic
 
-  announce()
+  if @topic != @announced_topic { announce() }
 }
 
 // ## The controls

@@ -111,7 +111,7 @@ test "the marker's tips are the pointer's, with hints that name keys" {
       expect marked.hint == pointed.hint.replace("Click", "Press Enter")
     }
 
-    keys.step(:right, world)
+    keys.step(:right, edit world)
   }
 }
 

@@ -13,11 +13,15 @@ pub const commands = [
   Command { id: Action.step(:down), label: "Go down a row", keys: "down" },
   Command {
     id: Action.press,
-    label: "Run the job, snip or mend, or send the elephant",
+    label: "Run the job, snip or mend, or send, pick up or drop an elephant",
     keys: "enter",
   },
   Command { id: Action.start_elephant, label: "Start an elephant from the marked rack", keys: "e" },
-  Command { id: Action.cancel, label: "Cancel that elephant", keys: "escape" },
+  Command {
+    id: Action.cancel,
+    label: "Cancel that elephant, or put back a carried one",
+    keys: "escape",
+  },
 ]
 
 fn perform(command: Action) {
@@ -36,6 +40,7 @@ pub view TreeKeys() {
   <div
     class="marker"
     class.on-branch={session.marked is some(:branch(_, _))}
+    class.on-trunk={session.marked is some(:trunk(_))}
     role="application"
     aria-label="The tree. The arrow keys move a marker over it."
     tabindex="0"
