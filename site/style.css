@@ -21,11 +21,12 @@ main { --glass: rgb(13 12 30 / 78%); --edge: rgb(255 226 176 / 16%); --candle: #
 .job svg { width: 20px; height: 20px; color: var(--candle); }
 .job:hover { background: #2a2548; }
 .job[aria-pressed="true"], .carried { border-color: #ffb45e; box-shadow: 0 0 14px rgb(255 180 94 / 35%); }
-.carried { position: fixed; width: 46px; display: grid; place-items: center; translate: -50% -50%; pointer-events: none; }
+.carried { position: fixed; z-index: 3; width: 46px; display: grid; place-items: center; translate: -50% -50%; pointer-events: none; }
 
-.label { position: fixed; translate: -50% -50%; font-size: 12px; font-weight: 600; white-space: nowrap; pointer-events: none; }
+/* Labels are solid and in front of the marker, so its ring hides no name or letter. */
+.label { position: fixed; z-index: 2; translate: -50% -50%; font-size: 12px; font-weight: 600; white-space: nowrap; pointer-events: none; }
 .rack { width: 20px; height: 20px; display: grid; place-items: center; line-height: 1; border-radius: 50%; color: var(--candle); background: #1a1226; }
-.tag { display: grid; place-content: center; line-height: 1; border-radius: 8px; background: rgb(13 12 30 / 70%); }
+.tag { display: grid; place-content: center; line-height: 1; border-radius: 8px; background: #17142f; }
 .tag.cramped { background: #b3261e; }
 .sign { display: grid; place-content: center; line-height: 1; border-radius: 5px; color: white; background: #2a2548; box-shadow: 0 0 0 1px #070b24; }
 .sign[data-sign="Has room"] { color: #04261a; background: #6fe6c3; }
@@ -39,11 +40,10 @@ main { --glass: rgb(13 12 30 / 78%); --edge: rgb(255 226 176 / 16%); --candle: #
 .marker.on-trunk { --size: 36; }
 .marker:focus { outline: 3px solid white; outline-offset: 2px; box-shadow: 0 0 0 7px #070b24; }
 
-.story { margin: 0; padding: 0; list-style: none; text-align: center; font-size: 13px; line-height: 19px; text-shadow: 0 0 4px black, 0 1px 2px black; }
+.story { justify-self: center; margin: 0; padding: 0 10px; list-style: none; text-align: center; font-size: 13px; line-height: 19px; border-radius: 10px; background: rgb(13 12 30 / 92%); }
 .story li { margin: 0; opacity: 0.75; animation: appear 0.5s; }
 .story li:last-child, .story .move { opacity: 1; }
 .story .move { color: #ffd35c; }
-.story.brief { justify-self: center; padding: 0 10px; border-radius: 10px; background: var(--glass); }
 .story.brief li:not(:last-child) { display: none; }
 @keyframes appear { from { opacity: 0; } }
 
