@@ -86,7 +86,7 @@ canvas.lifting { cursor: grabbing; }
 
 @media (width < 1150px) {
   .bottom { grid-template-columns: minmax(0, 1fr) minmax(0, 500px); }
-  .ledger { display: none; }
+  .ledger, hgroup .optional { display: none; }
 }
 
 @media (width < 820px), (height < 520px) {

@@ -69,7 +69,12 @@ view Overlay() {
   <header class="top">
     <hgroup>
       <h1>"Elephants in the Switch Tree"</h1>
-      <p>"Drag a job onto a rack. Click or swipe a branch to snip it."</p>
+      <p>
+        <span class="optional">"Be the owl! "</span>
+        "Drag an elephant to a trunk or a job to a rack. Snip a branch"
+        <span class="optional">" by a click or swipe"</span>
+        "."
+      </p>
     </hgroup>
     <Controls/>
   </header>

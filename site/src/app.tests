@@ -727,3 +727,13 @@ test "a screen reader is told when the marked sign changes" {
   wait(5s)
   expect trunks_of(tab)[0] == "amber" and announced(tab).starts_with("No room on amber.")
 }
+
+test "the subtitle and the help invite a student to be the owl, and the help explains the red" {
+  set_time_limit(16m)
+  tab = open_world()
+  expect tab.has_text(css("hgroup p"), "Be the owl! Drag an elephant to a trunk")
+  tab.click("How it works")
+  for words in ["Drag an elephant", "Enter picks up", "red even when every elephant has room"] {
+    expect tab.has_text(css("dialog"), words)
+  }
+}

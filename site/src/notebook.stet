@@ -9,7 +9,7 @@ import ./scheduler
 import ./tree { Rack }
 
 // Packets arrive in clumps, so a rate is the mean over this many beats.
-const rate_beats = 8
+pub const rate_beats = 8
 const most_lines = 3
 
 // `total` is the running total. `wants` and `gets` are in packets per beat. A cramped elephant is

@@ -21,7 +21,12 @@ pub fn Tip.sentences(self) -> Text { "{@title}. {@facts} {@hint}" }
 pub fn of(hand: Hand, world: World) -> Tip? {
   if hand.grip is :slashing | :carrying | :linking(_) { return none }
   at_rack = "Click to run {hand.job.title} here, or drag to another rack to send an elephant."
-  about(try hand.target(world), world, "Click", "Let go", at_rack)
+  about(try hand.target(world), world, Gestures {
+    press: "Click",
+    pick_up: "Drag",
+    drop: "Let go",
+    at_rack,
+  })
 }
 
 pub fn of_marker(marker: Marker, job: Job, world: World) -> Tip? {
@@ -34,18 +39,22 @@ pub fn of_marker(marker: Marker, job: Job, world: World) -> Tip? {
       "Press Enter to send the elephant here from {names.of_rack(from)}, or Escape to cancel."
   }
 
-  about(target, world, "Press Enter", "Press Enter", at_rack)
+  enter = "Press Enter"
+  about(target, world, Gestures { press: enter, pick_up: enter, drop: enter, at_rack })
 }
 
-// `press` is how to act on a branch, `drop` is how to drop an elephant, and `at_rack` is the hint
-// for a rack.
-fn about(target: Target, world: World, press: Str, drop: Str, at_rack: Str) -> Tip? {
+// What the hints say to do. `press` is for a branch, and `at_rack` is the whole hint for a rack.
+data Gestures { press: Str, pick_up: Str, drop: Str, at_rack: Str }
+
+fn about(target: Target, world: World, how: Gestures) -> Tip? {
   match target {
-    :trunk(trunk) => about_trunk(trunk, world, drop)
-    :rack(rack) => about_rack(rack, world.center, at_rack)
-    :branch(cable, _) => about_cable(cable, world.center.network, press)
-    :elephant(id) =>
-      about_elephant(try world.notebook.rows.get(id), why_it_wants(id, world.center.network))
+    :rack(rack) => about_rack(rack, world.center, how.at_rack)
+    :branch(cable, _) => about_cable(cable, world.center.network, how.press)
+    :trunk(trunk) => about_trunk(trunk, world, how.drop)
+    :elephant(id) => {
+      tip = about_elephant(try world.notebook.rows.get(id), why_it_wants(id, world.center.network))
+      Tip { ..tip, hint: "{tip.hint} {how.pick_up} to carry it." }
+    }
   }
 }
 

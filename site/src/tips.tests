@@ -15,7 +15,8 @@ test "each kind of thing has its own tip, and the sky has none" {
   expect tip_at(edit world, 1037, 270)?.title == "Rack G's twig to the left fork"
   expect tip_at(edit world, 660, 546)?.title == "The violet bough to A and B"
   expect tip_at(edit world, 333, 428)?.title == "Kibo, A → F by violet"
-  expect tip_at(edit world, 333, 428)?.hint == "It's short of room, and another trunk has enough."
+  expect tip_at(edit world, 333, 428)?.hint
+    == "It's short of room, and another trunk has enough. Drag to carry it."
 }
 
 fn facts_of(rack: Rack, center: DataCenter) -> Text { about_rack(rack, center, "").facts }
@@ -84,11 +85,12 @@ test "a snip and a mend show in an elephant's tip at once, even during a pause" 
   var world = World()
   world.is_paused = true
   amara = world.animals.all.get(2)?.figure.center() else panic("the elephant has gone")
-  expect tip_at(edit world, amara.x, amara.y)?.hint == "Its path has room for it."
+  expect tip_at(edit world, amara.x, amara.y)?.hint == "Its path has room for it. Drag to carry it."
   for trunk in [0, 2] { world.snip(tree.twig(7, trunk), 0.5) }
-  expect tip_at(edit world, amara.x, amara.y)?.hint == "One of its racks is cut off."
+  expect tip_at(edit world, amara.x, amara.y)?.hint
+    == "One of its racks is cut off. Drag to carry it."
   world.mend_all()
-  expect tip_at(edit world, amara.x, amara.y)?.hint == "Its path has room for it."
+  expect tip_at(edit world, amara.x, amara.y)?.hint == "Its path has room for it. Drag to carry it."
 }
 
 test "the marker's tips are the pointer's, with hints that name keys" {
@@ -108,7 +110,8 @@ test "the marker's tips are the pointer's, with hints that name keys" {
     pointed = tip_at(edit world, place.x, place.y) else panic("the marker is on nothing")
     expect marked.title == pointed.title and marked.facts == pointed.facts
     if target is not :rack(_) {
-      expect marked.hint == pointed.hint.replace("Click", "Press Enter")
+      expect marked.hint
+        == pointed.hint.replace("Click", "Press Enter").replace("Drag", "Press Enter")
     }
 
     keys.step(:right, edit world)
@@ -123,13 +126,15 @@ fn grown(wishes: [(Rack, Rack, tree.Trunk)]) -> World {
   world
 }
 
+const no_hints = Gestures { press: "", pick_up: "", drop: "", at_rack: "" }
+
 fn why(id: Int, world: World) -> Text { why_it_wants(id, world.center.network) }
 
 test "an elephant's tip says what its rack can carry now, how many share it, and what's snipped" {
   var world = grown([(0, 2, 0), (0, 4, 1), (0, 6, 2)])
   for (wants, supply) in [(8, 24), (4, 12)] {
     for id in 0..3 {
-      facts = about(:elephant(id), world, "", "", "")?.facts else panic("an elephant has no tip")
+      facts = about(:elephant(id), world, no_hints)?.facts else panic("an elephant has no tip")
       expect facts.contains("It could use {wants} a beat")
       expect facts.contains("by rack A, which can carry {supply}, and 3 elephants share it.")
       expect facts.contains("snipped") == (supply == 12 and id == 2)

@@ -2,6 +2,7 @@
 import widgets/dialog
 import widgets/shortcuts
 import ../cables { capacity }
+import ../notebook { rate_beats }
 import ../transfers { threshold }
 import ./controls
 import ./keys
@@ -23,8 +24,22 @@ pub view Help(on.close) {
       "{threshold} packets have arrived. It estimates what each elephant could use, and moves a cramped "
       "one only to a trunk with room for all of that."
     </p>
+    <h3>"Be the owl"</h3>
+    <p>
+      "Drag an elephant by its body or its name tag, and each trunk shows what the owl sees: Here now, "
+      "Snipped, Has room or No room. Hold it over a trunk to light that path and read why, and drop it "
+      "on Has room to move it. Point at an elephant to learn why it wants as much as it does."
+    </p>
+    <p>
+      "On the chart, the owl's moves are gold dashes and yours are white bars. It can show red even when "
+      "every elephant has room. Room counts only elephants, but smaller transfers use the same cables. "
+      "And what an elephant gets is its mean over {rate_beats} beats, so it lags after a move, while the old queue drains."
+    </p>
     <h3>"Things to try"</h3>
     <ul>
+      <li>
+        "When an elephant is stuck, see who's in its way, and move that one. The owl never moves one that has room, but you can."
+      </li>
       <li>"Switch the owl off, drop Training on a rack, and watch the chart. Then wake it."</li>
       <li>
         "Snip a cable under an elephant. The owl rescues it if another trunk has room, but mice have to wait."
@@ -36,7 +51,8 @@ pub view Help(on.close) {
     <shortcuts.Sheet commands={controls.commands}/>
     <h3>"Keys on the tree"</h3>
     <p>
-      "Tab to the tree, and a marker appears. Its rows are the racks, the twigs, the boughs and the elephants."
+      "Tab to the tree, and a marker appears. Its rows are the racks, the twigs, the boughs and the elephants. "
+      "Enter picks up a marked elephant, Left and Right choose a trunk, and Enter drops it."
     </p>
     <shortcuts.Sheet commands={keys.commands}/>
     <button class="primary" on.click={on.close()}>"Back to the tree"</button>
