@@ -160,6 +160,7 @@ pub fn DataCenter.put_back(edit self) {
 // There are signs just while an elephant is carried.
 pub fn DataCenter.sign(self, trunk: Trunk) -> Sign? {
   claim (result is none) == (@carried is none)
+  claim if @carried is some(id) { result == @network.sign(id, trunk) }
 
   @network.sign(try @carried, trunk)
 }

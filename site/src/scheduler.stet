@@ -73,6 +73,13 @@ pub spec fn is_same_path(a: Route, b: Route) -> Bool {
   a.length() == b.length() and every hop in 0..a.length() { a.cable(hop) == b.cable(hop) }
 }
 
+// This shows the prover which hop to try for the `every` above.
+proof fn hop_is_shared(a: Route, b: Route, hop: Int) {
+  require 0 <= hop < a.length()
+
+  claim if is_same_path(a, b) { a.cable(hop) == b.cable(hop) }
+}
+
 pub fn sign(one: Elephant, trunk: Trunk, herd: [Elephant], cables: Cables) -> Sign {
   spec path = one.route.by_way_of(trunk)
   claim (result == :here_now) == is_same_path(path, one.route)
@@ -89,6 +96,7 @@ pub fn sign(one: Elephant, trunk: Trunk, herd: [Elephant], cables: Cables) -> Si
   route = one.route.by_way_of(trunk)
 
   // The second cable is as far down the tree as a route goes, so it settles all the others.
+  proof hop_is_shared(route, one.route, 1)
   if route.cable(1) == one.route.cable(1) { return :here_now }
   if cables.first_cut(route) is some(cable) { return :snipped(cable) }
   if room(one, route, herd, cables) >= one.demand { return :has_room }
@@ -111,6 +119,11 @@ fn most_wanted(one: Elephant, route: Route, herd: [Elephant]) -> Cable {
 
   var at = 0
   for hop in 1..route.length() {
+    invariant 0 <= at < hop and every seen in 0..hop {
+      wanted_by_others(one, herd, route.cable(seen)) + Int(seen < at)
+        <= wanted_by_others(one, herd, route.cable(at))
+    }
+
     if booked(herd, one.id, route.cable(hop)) > booked(herd, one.id, route.cable(at)) { at = hop }
   }
 
