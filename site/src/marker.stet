@@ -36,6 +36,11 @@ fn Marker.has_elephant(self, world: World) -> Bool {
   @mark is :trunk(_) and world.center.carried == @picked_up
 }
 
+// The elephant that it was carrying has finished, and no key has been pressed since.
+pub fn Marker.is_empty_handed(self, world: World) -> Bool {
+  @mark is :trunk(_) and not @has_elephant(world)
+}
+
 pub fn Marker.target(self, world: World) -> Target? {
   if not @is_shown { return none }
   match @mark {
@@ -92,11 +97,12 @@ pub fn Marker.step(edit self, arrow: Arrow, edit world: World) {
 }
 
 pub fn Marker.start_elephant(edit self, world: World) {
-  if @target(world) is some(:rack(rack)) { @sending_from = rack }
+  if @target(world) is some(:rack(rack)) { (@mark, @sending_from) = (:rack(rack), rack) }
 }
 
 pub fn Marker.cancel(edit self, edit world: World) {
   @sending_from = none
+  if @is_empty_handed(world) { @mark = :rack(@bound_for) }
   if not @has_elephant(world) { return }
   world.put_back()
   @mark = :elephant(@picked_up)
@@ -105,6 +111,12 @@ pub fn Marker.cancel(edit self, edit world: World) {
 // Does what a click would, or sends, picks up or drops an elephant. Returns false if the tree was
 // too crowded to take the work.
 pub fn Marker.press(edit self, edit world: World, job: Job) -> Bool {
+  // A press that was meant as a drop mustn't run a job.
+  if @is_empty_handed(world) {
+    @cancel(edit world)
+    return true
+  }
+
   match @target(world) {
     some(:rack(rack)) => {
       from = @sending_from else return world.run_job(job, rack)

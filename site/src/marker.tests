@@ -2,6 +2,7 @@ import shading { vec2 }
 import ./cables { Cables }
 import ./hand { Hand }
 import ./jobs { Order }
+import ./tips
 import ./world { kibo, paused_opening, run_beats, zuri }
 
 fn shown() -> Marker { Marker { is_shown: true } }
@@ -194,11 +195,14 @@ test "Enter picks up an elephant, the arrows keep to the trunks, and the marker 
   expect world.notebook.rows[kibo].trunk == (if ending is :press(_) { "amber" } else { "violet" })
 }
 
-test "when a carried elephant finishes, the marker goes to the rack that it reached" {
+test "when a carried elephant finishes, the marker goes to its rack, and the drop runs no job there" {
   var world = paused_opening(), marker = on_elephant(zuri, edit world)
   expect marker.press(edit world, :backup)
   while world.notebook.rows.has(zuri) { run_beats(edit world, 1) }
-  expect marker.on(world) == :rack(3) and marker.walk(edit world, [:right]) == [Target.rack(4)]
+  expect tips.of_marker(marker, :backup, world)?.hint
+    == "Your elephant has arrived. Press Enter to let go."
+  expect marker.on(world) == :rack(3) and marker.orders(edit world) == []
+  expect marker.orders(edit world).map(order => order.from) == [3]
 }
 
 test "the keys and the pointer can't take or put back what the other is carrying" {
