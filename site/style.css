@@ -37,7 +37,7 @@ main { --glass: rgb(13 12 30 / 78%); --edge: rgb(255 226 176 / 16%); --candle: #
 /* The keyboard's marker is white between two dark lines, so it shows against any sky. */
 .marker { --size: 76; position: fixed; z-index: 1; height: calc(var(--size) * min(100vh / 800, 100vw / 760)); aspect-ratio: 1; translate: -50% -50%; border-radius: 50%; pointer-events: none; }
 .marker.on-branch { --size: 30; }
-.marker.on-trunk { --size: 36; }
+.marker.on-trunk { --size: 36; z-index: auto; }
 .marker:focus { outline: 3px solid white; outline-offset: 2px; box-shadow: 0 0 0 7px #070b24; }
 
 .story { justify-self: center; margin: 0; padding: 0 10px; list-style: none; text-align: center; font-size: 13px; line-height: 19px; border-radius: 10px; background: rgb(13 12 30 / 92%); }
@@ -129,4 +129,6 @@ canvas.lifting { cursor: grabbing; }
   .chart, .ledger, .top hgroup p, .story li:not(:last-child), .story.brief { display: none; }
   .controls { zoom: 0.8; }
   .job { height: 34px; }
+  .middle { grid-template-columns: minmax(0, 1fr); }
+  .tip { justify-self: center; width: max-content; min-width: 100%; max-width: calc(100vw - 20px); }
 }
