@@ -66,7 +66,7 @@ fn elephant_at(at: Vec2, to_rack: F32, world: World) -> Int? {
   var nearest: Int? = none, least = to_rack
   for id, animal in world.animals.all {
     distance = (animal.figure.center() - at).length()
-    if animal.is_elephant and distance < min(animal.figure.size, least) {
+    if animal.is_elephant and animal.figure.has_body_at(at) and distance < least {
       (nearest, least) = (id, distance)
     }
   }

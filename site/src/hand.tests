@@ -106,7 +106,8 @@ fn body_of(id: Int, world: World) -> Vec2 { world.animals.all[id].figure.center(
 
 test "a drag from an elephant's body or tag moves it only if it ends on a trunk, and snips nothing" {
   var world = paused_opening()
-  from = each(body_of(kibo, world), world.name_tags()[0].plot.center)
+  head = body_of(kibo, world) + vec2(29, 6)
+  from = each(body_of(kibo, world), head, world.name_tags()[0].plot.center)
   (to, ends_on) = each(
     (Stage {}.sign(0).center, "jade"),
     (vec2(912, 660), "amber"),

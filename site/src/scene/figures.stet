@@ -57,6 +57,12 @@ fn Figure.local(self, at: Vec2) -> Vec2 {
   (at - @feet).rotate(direction(-@tilt)) / vec2(@size * width, @size)
 }
 
+// An elephant's head and feet stick out past the circle of its size.
+pub fn Figure.has_body_at(self, at: Vec2) -> Bool {
+  (@center() - at).length() < @size
+    or shapes.box(@local(at) - vec2(0.2, -0.9), vec2(1.25, 0.9), 0.4) < 0
+}
+
 fn Figure.mouse(self, standing: Vec2, sky: Sky) -> Rgba {
   at = standing + vec2(0, abs(sin(@stride)) * 0.16)
   body = capsule(at, vec2(-0.2, -0.47), vec2(0.88, -0.36), 0.45, 0.1)
