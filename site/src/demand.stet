@@ -90,8 +90,10 @@ pub fn estimate(routes: Map<Int, Route>, cables: Cables) -> List<Elephant> {
   var herd = routes.map((id, route) => Elephant { id, route })
   var spare = List.filled_by(rack_count, rack => supply(cables, rack))
   for round in 0..capacity {
-    // Each elephant has had a packet in every round so far, or else it's held back for good.
+    // No elephant has had more than a packet a round.
     invariant every one in herd { one.demand <= round }
+
+    // Each has had one in every round so far, or else it's held back for good.
     invariant every one in herd { one.demand == round or is_held_back(one, herd, cables) }
 
     for at in 0..herd.size {

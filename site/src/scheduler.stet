@@ -247,6 +247,7 @@ proof fn others_want_the_rest(herd: [Elephant]) {
       wanted_by_others(herd[at], herd, cable) == wanted_of(herd, cable) - wants(herd[at], cable)
     }
   } by {
+    // The two sums differ only in the elephant's own part.
     sum_differs_at(
       herd,
       at,
