@@ -6,8 +6,11 @@ A data center's network, grown as an acacia at dusk and drawn by WebGPU. Eight r
     stet prove   # proves the claims
     stet test    # runs the tests, of which the page's take a few minutes
 
+## An open question
+**Should Undo return an elephant to a trunk that has no room for it?** The ticket for Undo says that the elephant returns, but the spec allows a move "only to a path with room for its estimated demand". The spec's rule is kept, so Undo is refused while the old path is snipped or has no room, and the story says why. A student who clears a collision therefore can't bring it back: once Kibo has left violet in the opening, it can't return while Zuri is there.
+
 ## What the owner has settled
-The spec doesn't say these things. No question is open.
+The spec doesn't say these things.
 1. **The keyboard reaches every rack, branch and elephant,** even during a pause (see What you can do). The shortcuts rest while Speed has the focus.
 2. **An elephant on a snipped cable needs room for its whole demand,** so it may have to wait for the cable to grow back. Meanwhile it counts against the room on its other cables.
 3. **A transfer that has no whole path waits at its rack, with no trunk.** At the first beat that begins with a path whole, by a mend or by regrowth, it gets a random trunk among those that are, which isn't a move. Meanwhile it counts toward the limits and holds up no other, and its rack's tip counts it. If it was sent from rack to rack, the story says that it "is waiting for a path". One that has a trunk keeps it, snipped or not, until it's moved.
@@ -18,6 +21,7 @@ The spec doesn't say these things. No question is open.
 ## What you can do
 - **Be the owl: drag an elephant to a trunk,** by its body or its name tag. It goes on sending, and each trunk shows the first sign that applies: "Here now" if it gives the path that the elephant has, "Snipped" if a cable on its path is, and otherwise "Has room" or "No room" by the owl's rule. Hold it over a trunk to light that path and read the reason.
 - **Drop it on "Has room",** and it moves at once, even during a pause or with the owl asleep. On "No room" or "Snipped" it stays, and the story says why. Anywhere else, or at Escape, it just goes back. If it finishes first, the carry ends.
+- **Undo your latest move,** by the button beside Pause or by U. The elephant returns at once to the trunk that it came from, even during a pause or with the owl asleep, and any watch on it ends. Packets on their way keep their path. Only one move is remembered, and a refused drop or putting an elephant back doesn't replace it. If that elephant has finished, the owl has moved it since, or its old path is snipped or has no room, nothing moves and the story says why. The owl's moves are never undone. While an elephant is carried, Undo does nothing and writes no line. A screen reader is told each line that it writes.
 - **Drag a job onto a rack:** a swarm of mice, one enormous elephant, or a herd. A click on a rack runs the chosen job, and a drag from one rack to another sends an elephant between them.
 - **Click or swipe a branch to snip it.** It grows back in 40 beats, or at another click.
 - **Point at** an elephant, a branch or a rack to read its figures. An elephant's tip says why it wants what it does, which is a whole cable unless a rack holds it back, and names a snipped cable on its path.
