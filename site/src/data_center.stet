@@ -21,12 +21,19 @@ const quiet_herd = 4
 
 pub data Watch { id: Int, beats: Int = 1 }
 
+// The student's latest move. It's overruled once the owl has moved the same elephant.
+pub data LastMove { id: Int, from: Trunk, is_overruled: Bool = false }
+
+// What came of asking to undo it. `refused` has the sign of the trunk that the elephant came from.
+pub type Undo = hands_full | no_move | finished | overruled | refused(Sign) | moved_back
+
 // `agenda` has the orders that haven't started. One that's due stays there until it has a whole
 // path. `carried` is the id of the elephant that the student has picked up.
 pub type DataCenter {
   pub readonly network: Network = Network(),
   pub readonly watch: Watch? = none,
   pub readonly carried: Int? = none,
+  pub readonly last_move: LastMove? = none,
   pub is_scheduling: Bool = true,
   pub finds_work: Bool = true,
   pub readonly agenda: List<Order> = [],
@@ -35,17 +42,23 @@ pub type DataCenter {
   claim if @watch is some(seen) { 1 <= seen.beats < patience }
   // What's carried is on the tree and past the threshold, and the owl isn't watching it.
   claim if @carried is some(id) { @network.has_elephant(id) and @watch?.id != id }
+  // A remembered id is never given to another transfer.
+  claim if @last_move is some(made) {
+    made.id < @network.next_id
+      and (@network.has_elephant(made.id) or not @network.transfers.has(made.id))
+  }
   // The limits always hold, whoever the work comes from.
   claim is_within_limits(@network, @agenda)
-  // Only a beat starts an order or touches a packet, and only that or a drop touches a transfer,
-  // whatever methods are added later.
+  // Only a beat starts an order or touches a packet, and only that, a drop or an undo touches a
+  // transfer, whatever methods are added later.
   claim every pub method except [beat] {
     @network.packets == old @network.packets and @network.next_id == old @network.next_id
   }
-  claim every pub method except [beat, drop_on] {
+  claim every pub method except [beat, drop_on, undo] {
     identical(@network.transfers, old @network.transfers)
   }
-  claim every pub method except [beat, pick_up] { @watch == old @watch }
+  claim every pub method except [beat, pick_up, undo] { @watch == old @watch }
+  claim every pub method except [beat, drop_on, undo] { @last_move == old @last_move }
   claim every pub method except [beat, pick_up, put_back, drop_on] { @carried == old @carried }
   claim every pub method except [beat, accept, run_job] { @agenda == old @agenda }
   claim every pub method except [beat, snip, mend] {
@@ -169,8 +182,15 @@ pub fn DataCenter.drop_on(edit self, trunk: Trunk) -> Move? {
   claim @carried is none
   claim (result is not none) == ((old self).sign(trunk) == :has_room)
   claim obeys_the_sign(old self, self, trunk)
+  claim if result is not none and old @carried is some(id) {
+    @last_move == LastMove { id, from: (old @network.transfers)[id].route.trunk }
+  } else {
+    @last_move == old @last_move
+  }
 
-  @network.move(try @carried.take(), trunk)
+  move = try @network.move(try @carried.take(), trunk)
+  @last_move = LastMove { id: move.elephant.id, from: move.elephant.route.trunk }
+  move
 }
 
 // If the trunk's sign said that it had room, the carried elephant now goes by it. Nothing else
@@ -182,6 +202,66 @@ pub spec fn obeys_the_sign(before: DataCenter, after: DataCenter, trunk: Trunk) 
       route = if is_moved { was.route.by_way_of(trunk) } else { was.route }
       after.network.transfers.get(id) == Transfer { ..was, route }
     }
+}
+
+// Going back is a move like any other, so it needs a whole path with room.
+pub fn DataCenter.undo(edit self) -> Undo {
+  claim takes_back_the_move(old self, self)
+  claim (result == :moved_back) == (old self).can_undo()
+
+  // The reason that's given is true.
+  claim (result == :hands_full) == (old @carried is not none)
+  claim (result == :no_move) == (old @carried is none and old @last_move is none)
+  claim if old @carried is none and old @last_move is some(made) {
+    (result == :finished) == not (old @network.transfers).has(made.id)
+      and (result == :overruled) == (result != :finished and made.is_overruled)
+      and if result is :refused(sign) { sign == (old @network).sign(made.id, made.from) }
+  }
+
+  // Going back never causes a collision, or strands an elephant on a snipped cable.
+  spec herd = old @network.herd()
+  claim every one in herd {
+    route = @network.transfers[one.id].route
+    route == one.route or scheduler.fits(one, route, herd, @network.cables)
+  }
+
+  if @carried is not none { return :hands_full }
+  made = copy @last_move else return :no_move
+  sign = @network.sign(made.id, made.from) else return :finished
+  if made.is_overruled { return :overruled }
+  if @network.move(made.id, made.from) is none { return :refused(sign) }
+  @last_move = none
+  if @watch?.id == made.id { @watch = none }
+  :moved_back
+}
+
+spec fn DataCenter.can_undo(self) -> Bool {
+  @carried is none
+    and @last_move is some(made)
+    and not made.is_overruled
+    and @network.sign(made.id, made.from) == :has_room
+}
+
+// If the move could be undone, it's forgotten, and its elephant is unwatched and on the trunk that
+// it came from. Nothing else about any transfer has changed.
+pub spec fn takes_back_the_move(before: DataCenter, after: DataCenter) -> Bool {
+  if before.can_undo() and before.last_move is some(made) {
+    after.last_move is none
+      and (if before.watch?.id == made.id {
+        after.watch is none
+      } else {
+        after.watch == before.watch
+      })
+      and (every id, _ in after.network.transfers { before.network.transfers.has(id) })
+      and every id, was in before.network.transfers {
+        route = if id == made.id { was.route.by_way_of(made.from) } else { was.route }
+        after.network.transfers.get(id) == Transfer { ..was, route }
+      }
+  } else {
+    after.last_move == before.last_move
+      and after.watch == before.watch
+      and after.network.transfers == before.network.transfers
+  }
 }
 
 pub fn DataCenter.beat(edit self) -> News {
@@ -228,7 +308,15 @@ pub fn DataCenter.beat(edit self) -> News {
     @carried is none
   }
 
-  // Nothing else in a beat touches its watch.
+  // The student's move stays remembered, and only the owl's moving that elephant overrules it.
+  claim if old @last_move is some(made) {
+    is_overruled = made.is_overruled or result.move?.elephant.id == made.id
+    @last_move == LastMove { ..made, is_overruled }
+  } else {
+    @last_move is none
+  }
+
+  // Nothing else in a beat touches the owl's watch.
   claim before DataCenter.schedule(center) { center.watch == old @watch }
   claim if @is_scheduling and result.move is none {
     @watch?.id
@@ -246,7 +334,9 @@ pub fn DataCenter.beat(edit self) -> News {
   @start_due_orders()
   report = @network.beat()
   if @carried is some(id) and not @network.transfers.has(id) { @carried = none }
-  News { report, move: @schedule(), found_job }
+  move = @schedule()
+  if edit @last_move is some(made) and move?.elephant.id == made.id { made.is_overruled = true }
+  News { report, move, found_job }
 }
 
 // How many transfers are due to leave this rack, and have no whole path.

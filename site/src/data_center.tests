@@ -98,6 +98,7 @@ type Deed =
   | pick_up(u8)
   | put_back
   | drop_on(Trunk)
+  | undo
   | wait
 
 type Deeds = List<Deed> where it.size <= 24
@@ -114,6 +115,7 @@ fn DataCenter.do(edit self, deed: Deed) {
     }
     :put_back => @put_back()
     :drop_on(trunk) => _ = @drop_on(trunk)
+    :undo => _ = @undo()
     :wait => for _ in 0..8 { _ = @beat() }
   }
 }
@@ -412,4 +414,94 @@ test "however they're carried, dropped or refused, transfers finish with their o
   for _ in 0..100 { finished.extend(center.beat().report.finished.values()) }
   whole = List.filled_by(200, number => number)
   expect finished.size == 5 and finished.all(transfer => transfer.received.sorted() == whole)
+}
+
+// Moves are frequent here, so that most undos have one to take back.
+type Play = move(u8, Trunk) | undo | snip(Cable) | mend(Cable) | wait(u8)
+type Plays = List<Play> where it.size <= 40
+
+fn DataCenter.trunks(self) -> Map<Int, Trunk> {
+  Map.of(@network.transfers.keys(), id => (id, @network.transfers[id].route.trunk))
+}
+
+test "however they're moved and moved back, Undo does as a plain one would, and no packet is lost" (
+  seed: u32,
+  plays: Plays,
+) {
+  set_time_limit(4m)
+  var center = idle(seed), finished = List<Transfer>()
+  expect center.accept(List.filled_by(4, from => Order { from, to: 1 + from * 2, size: 300 }))
+  center.do(:wait)
+
+  // The plain one remembers the student's move, and each elephant that the owl has moved since.
+  var latest: (Int, Trunk)? = none, moved_by_owl = List<Int>()
+  for play in plays + [Play.undo] {
+    var trunks = center.trunks()
+    match play {
+      :move(which, trunk) => {
+        id = Int(which) % 4
+        if center.pick_up(id) { _ = center.drop_on(trunk) }
+        if center.trunks() != trunks { (latest, moved_by_owl) = ((id, trunks[id]), []) }
+      }
+      :undo => {
+        (herd, packets) = (center.network.herd(), copy center.network.packets)
+        if latest is some((id, from))
+            and not moved_by_owl.has(id)
+            and herd.first_where(one => one.id == id) is some(one)
+            and room_on(from, one, herd, center.network.cables) is not none {
+          trunks[id] = from
+          latest = none
+        }
+
+        expect center.undo() is not :refused(:here_now | :has_room)
+        expect center.trunks() == trunks and center.network.packets == packets
+      }
+      :snip(cable) => center.snip(cable)
+      :mend(cable) => center.mend(cable)
+      :wait(beats) => for _ in 0..Int(beats) % 8 {
+        news = center.beat()
+        finished.extend(news.report.finished.values())
+        if news.move is some(move) { moved_by_owl.push(move.elephant.id) }
+      }
+    }
+  }
+
+  for _ in 0..150 { finished.extend(center.beat().report.finished.values()) }
+  whole = List.filled_by(300, number => number)
+  expect finished.size == 4 and finished.all(transfer => transfer.received.sorted() == whole)
+}
+
+// Two elephants have jade to themselves, and the student has just moved the first to violet.
+fn after_a_move() -> DataCenter {
+  var center = idle(1)
+  for from in [0, 4] {
+    _ = center.network.start(Route { from, to: from + 2, trunk: 0 }, 900)
+  }
+
+  center.do(:wait)
+  expect center.pick_up(0) and center.drop_on(2) is not none
+  center
+}
+
+test "a move that the owl has overruled stays so, even once it has brought the elephant back" {
+  var center = after_a_move()
+  center.snip(tree.bough(0, 0))
+  for (snipped, ends_on) in [(2, 1), (1, 2)] {
+    center.mend(tree.bough(0, ends_on))
+    center.snip(tree.bough(0, snipped))
+    center.do(:wait)
+    expect center.trunks()[0] == ends_on
+  }
+
+  center.mend(tree.bough(0, 0))
+  expect center.undo() == :overruled and center.trunks()[0] == 2
+}
+
+test "the owl's watch on another elephant, or its move, has nothing to do with an undo" {
+  var center = after_a_move()
+  center.snip(tree.bough(4, 0))
+  (beats, watch, other_trunk) = each((3, some(Watch { id: 1, beats: 3 }), 0), (5, none, 1))
+  for _ in 0..beats { _ = center.beat() }
+  expect center.undo() == :moved_back and center.watch == watch
+  expect center.trunks().values() == [0, other_trunk]
 }
