@@ -27,8 +27,8 @@ claim never uses DataCenter.accept except [
   World.send_elephant,
 ]
 
-// Nor does one move an elephant except by a drop, which obeys the signs.
-claim never uses Network.move except [World.drop_on]
+// Nor does one move an elephant except by a drop or an undo, which both obey the signs.
+claim never uses Network.move except [World.drop_on, World.undo]
 
 view Page() {
   var keys = shortcuts.Listener()

@@ -25,7 +25,13 @@ pub data Watch { id: Int, beats: Int = 1 }
 pub data LastMove { id: Int, from: Trunk, is_overruled: Bool = false }
 
 // What came of asking to undo it. `refused` has the sign of the trunk that the elephant came from.
-pub type Undo = hands_full | no_move | finished | overruled | refused(Sign) | moved_back
+pub type Undo =
+  | hands_full
+  | no_move
+  | finished
+  | overruled
+  | refused(LastMove, Sign)
+  | moved_back(LastMove)
 
 // `agenda` has the orders that haven't started. One that's due stays there until it has a whole
 // path. `carried` is the id of the elephant that the student has picked up.
@@ -207,7 +213,8 @@ pub spec fn obeys_the_sign(before: DataCenter, after: DataCenter, trunk: Trunk) 
 // Going back is a move like any other, so it needs a whole path with room.
 pub fn DataCenter.undo(edit self) -> Undo {
   claim takes_back_the_move(old self, self)
-  claim (result == :moved_back) == (old self).can_undo()
+  claim if result is :moved_back(made) | :refused(made, _) { made == old @last_move }
+  claim (result is :moved_back(_)) == (old self).can_undo()
 
   // The reason that's given is true.
   claim (result == :hands_full) == (old @carried is not none)
@@ -215,7 +222,7 @@ pub fn DataCenter.undo(edit self) -> Undo {
   claim if old @carried is none and old @last_move is some(made) {
     (result == :finished) == not (old @network.transfers).has(made.id)
       and (result == :overruled) == (result != :finished and made.is_overruled)
-      and if result is :refused(sign) { sign == (old @network).sign(made.id, made.from) }
+      and if result is :refused(_, sign) { sign == (old @network).sign(made.id, made.from) }
   }
 
   // Going back never causes a collision, or strands an elephant on a snipped cable.
@@ -229,10 +236,10 @@ pub fn DataCenter.undo(edit self) -> Undo {
   made = copy @last_move else return :no_move
   sign = @network.sign(made.id, made.from) else return :finished
   if made.is_overruled { return :overruled }
-  if @network.move(made.id, made.from) is none { return :refused(sign) }
+  if @network.move(made.id, made.from) is none { return :refused(made, sign) }
   @last_move = none
   if @watch?.id == made.id { @watch = none }
-  :moved_back
+  :moved_back(made)
 }
 
 spec fn DataCenter.can_undo(self) -> Bool {

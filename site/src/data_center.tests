@@ -453,7 +453,7 @@ test "however they're moved and moved back, Undo does as a plain one would, and 
           latest = none
         }
 
-        expect center.undo() is not :refused(:here_now | :has_room)
+        expect center.undo() is not :refused(_, :here_now | :has_room)
         expect center.trunks() == trunks and center.network.packets == packets
       }
       :snip(cable) => center.snip(cable)
@@ -502,6 +502,6 @@ test "the owl's watch on another elephant, or its move, has nothing to do with a
   center.snip(tree.bough(4, 0))
   (beats, watch, other_trunk) = each((3, some(Watch { id: 1, beats: 3 }), 0), (5, none, 1))
   for _ in 0..beats { _ = center.beat() }
-  expect center.undo() == :moved_back and center.watch == watch
+  expect center.undo() is :moved_back(_) and center.watch == watch
   expect center.trunks().values() == [0, other_trunk]
 }

@@ -30,7 +30,8 @@ import ./tree { Cable, Rack, Trunk }
 pub type Hold = at(Vec2) | over(Trunk)
 
 // Only the world's own methods change `center`, so they can keep what's shown in step with it.
-// `phase` is how much of the current beat has passed.
+// `phase` is how much of the current beat has passed. `moved_name` is that of the elephant that the
+// student last moved, whose row goes when it finishes.
 pub type World {
   pub readonly center: DataCenter,
   pub speed: Pace = :usual,
@@ -43,14 +44,15 @@ pub type World {
   pub readonly animals: Animals = Animals(),
   pub readonly owl: Owl = Owl { at: owl.perch(Stage {}) },
   pub readonly embers: Embers = Embers(),
+  moved_name: Text = "",
   sparks: Sparks = Sparks(),
   phase: F32 = 0,
   seconds: F64 = 0.0,
 }
-  // Only a step touches a packet, and only that or a drop touches a transfer, whatever methods are
-  // added later.
+  // Only a step touches a packet, and only that, a drop or an undo touches a transfer, whatever
+  // methods are added later.
   claim every pub method except [step] { @center.network.packets == old @center.network.packets }
-  claim every pub method except [step, drop_on] {
+  claim every pub method except [step, drop_on, undo] {
     identical(@center.network.transfers, old @center.network.transfers)
   }
 
@@ -167,11 +169,16 @@ pub fn World.mend_all(edit self) {
 pub fn World.pick_up(edit self, id: Int, hold: Hold) -> Bool {
   if not @center.pick_up(id) { return false }
   @hold = hold
+  @take_from_the_owl(id)
+  true
+}
+
+// The elephant then moves at the student's pace, and the owl doesn't follow it.
+fn World.take_from_the_owl(edit self, id: Int) {
   @animals.lift(id)
 
   // The owl's beam can't fade during a pause.
   if @quarry() is none { @owl.gaze = 0 }
-  true
 }
 
 pub fn World.put_back(edit self) { @center.put_back() }
@@ -182,13 +189,40 @@ pub fn World.drop_on(edit self, trunk: Trunk) {
   (some(id), some(sign)) = (@center.carried, @center.sign(trunk)) else return
   (name, from) = (@notebook.rows[id].name, @notebook.rows[id].trunk)
   if @center.drop_on(trunk) is not none {
-    @notebook.write("You moved {name} from {from} to {names.of_trunk(trunk)}.", is_move: true)
-    @history.note_drop()
-    @animals.follow(@center.network)
-    @show_change()
+    @moved_name = name
+    @show_move("You moved {name} from {from} to {names.of_trunk(trunk)}.")
   } else if sign != :here_now {
     reason = signs.reason(sign, id, @center.network, @notebook)
     @notebook.write("{name} stays on {from}. {reason}")
+  }
+}
+
+fn World.show_move(edit self, line: Str) {
+  @notebook.write(line, is_move: true)
+  @history.note_drop()
+  @animals.follow(@center.network)
+  @show_change()
+}
+
+pub fn World.undo(edit self) {
+  claim data_center.takes_back_the_move(old @center, @center)
+  claim if old @center.carried is not none { identical(self, old self) }
+
+  name = copy @moved_name
+  match @center.undo() {
+    :hands_full => {}
+    :no_move => @notebook.write("There's no move to undo.")
+    :finished => @notebook.write("{name} has finished, so your move can't be undone.")
+    :overruled => @notebook.write("The owl has moved {name} since, so your move can't be undone.")
+    :refused(made, sign) => {
+      reason = signs.reason(sign, made.id, @center.network, @notebook)
+      @notebook.write("{name} can't go back to {names.of_trunk(made.from)}. {reason}")
+    }
+    :moved_back(made) => {
+      (from, to) = (@notebook.rows[made.id].trunk, names.of_trunk(made.from))
+      @take_from_the_owl(made.id)
+      @show_move("You moved {name} back from {from} to {to}.")
+    }
   }
 }
 

@@ -137,6 +137,7 @@ type Deed =
   | toggle_pause
   | toggle_owl
   | carry(u8, Trunk)
+  | undo
   | wait
 
 type Deeds = List<Deed> where it.size <= 24
@@ -150,6 +151,7 @@ fn World.do(edit self, deed: Deed) {
     :toggle_pause => @is_paused = not @is_paused
     :toggle_owl => @toggle_owl()
     :carry(which, trunk) => if @pick_up(Int(which) % 4, :over(trunk)) { @drop_on(trunk) }
+    :undo => @undo()
     :wait => run_for(edit self, 1)
   }
 }
@@ -229,6 +231,8 @@ test "the story says that a transfer with no whole path is waiting, and not that
 
 pub const kibo = 0
 pub const zuri = 1
+const amara = 2
+const tembo = 3
 
 pub fn paused_opening() -> World {
   var world = World { ..World(), is_paused: true }
@@ -385,4 +389,155 @@ test "in any window, the tags of a full herd stay in view, and clear of each oth
   }
 
   expect most == 16
+}
+
+fn World.move(edit self, id: Int, to: Trunk) {
+  expect @pick_up(id, :over(to))
+  @drop_on(to)
+}
+
+// These are in the order of the elephants' ids.
+fn World.trunks(self) -> List<Text> {
+  @center.network.herd().map(one => "{names.of_trunk(one.route.trunk)}")
+}
+
+// Returns the one line that Undo writes.
+fn World.told_of_undo(edit self) -> Text {
+  latest = @notebook.lines.last()?.number else 0
+  @undo()
+  [line] = @notebook.lines.filter(line => line.number > latest) else panic("that isn't one line")
+  line.text
+}
+
+fn World.marks(self) -> Int { @history.samples.count(sample => sample.has_drop) }
+
+const opening_trunks: List<Text> = ["violet", "violet", "jade", "azure"]
+const nothing_to_undo = "There's no move to undo."
+
+test "Amara goes back to jade at once and only once, and arrives with all of its packets" {
+  var world = paused_opening()
+  world.move(amara, 3)
+  expect world.told_of_undo() == "You moved Amara back from amber to jade."
+  expect world.notebook.rows[amara].trunk == "jade" and world.notebook.lines.last()?.is_move == true
+  expect world.told_of_undo() == nothing_to_undo and world.trunks() == opening_trunks
+  expect world.play_out().has("Amara reached C with 1100 of 1100 packets.")
+}
+
+test "the owl's move is never undone" {
+  var world = paused_opening()
+  expect world.told_of_undo() == nothing_to_undo
+  run_beats(edit world, 5)
+  expect world.trunks()[zuri] == "azure"
+  expect world.told_of_undo() == nothing_to_undo and world.trunks()[zuri] == "azure"
+}
+
+test "only the latest move is remembered" {
+  var world = paused_opening()
+  world.move(amara, 3)
+  world.move(tembo, 0)
+  for line in ["You moved Tembo back from jade to azure.", nothing_to_undo] {
+    expect world.told_of_undo() == line
+    expect world.trunks() == ["violet", "violet", "amber", "azure"]
+  }
+}
+
+test "Undo does nothing during a carry, and a carry that moves nobody doesn't replace the move" {
+  var world = paused_opening()
+  world.move(tembo, 3)
+  (story, carried) = (world.story(), each(kibo, tembo))
+  expect world.pick_up(carried, :over(2))
+  world.undo()
+  expect world.story() == story and world.center.carried == carried
+  if each(true, false) { world.drop_on(3) } else { world.put_back() }
+  expect world.trunks() == ["violet", "violet", "jade", "amber"]
+  expect world.told_of_undo() == "You moved Tembo back from amber to azure."
+  expect world.trunks() == opening_trunks
+}
+
+test "an undo ten beats later gets a mark of its own, and packets on their way keep their path" {
+  var world = paused_opening()
+  world.toggle_owl()
+  world.move(amara, 3)
+  run_beats(edit world, 10)
+  on_their_way = copy world.center.network.packets
+  expect on_their_way.any(packet => packet.transfer == amara and packet.route.trunk == 3)
+  world.undo()
+  expect world.trunks()[amara] == "jade" and world.marks() == 2
+  expect world.center.network.packets == on_their_way
+}
+
+test "a move can't be undone once its elephant has finished" {
+  var world = paused_opening()
+  world.toggle_owl()
+  world.move(tembo, 3)
+  while world.notebook.rows.has(tembo) { world.beat() }
+  expect world.story().last() == "Tembo reached G with 390 of 390 packets."
+  for _ in 0..2 {
+    expect world.told_of_undo() == "Tembo has finished, so your move can't be undone."
+    expect world.trunks() == ["violet", "violet", "jade"] and world.marks() == 1
+  }
+}
+
+// The tree's one elephant has been moved from azure to violet, and that has been snipped under it.
+fn stranded_on_violet() -> World {
+  var world = tree_with([tree.Route { from: 0, to: 2, trunk: 1 }])
+  while world.notebook.rows.is_empty() { world.step(1.0 / 60.0) }
+  world.move(0, 2)
+  world.snip(tree.bough(0, 2), 0.5)
+  world
+}
+
+fn World.owl_status(self) -> Text { history.owl_status(@center, @notebook.rows.values()) }
+
+test "an undo during a pause ends the owl's watch, and the elephant lands without the owl" {
+  var world = stranded_on_violet()
+  while world.center.watch?.beats != 3 { world.step(1.0 / 60.0) }
+  world.is_paused = true
+  expect world.owl_status() == "The owl has its eye on Tembo." and world.owl.gaze > 0.5
+  world.undo()
+  expect world.trunks() == ["azure"] and world.owl_status() == "Every elephant has room."
+  expect world.owl.gaze == 0 and world.quarry() is none
+  run_for(edit world, 1)
+  animal = world.animals.all[0]
+  expect animal.route.trunk == 1 and animal.figure.flight < 0.01
+  expect world.grove.branches[animal.cable()].distance(animal.figure.feet) < 4
+}
+
+test "a move can't be undone once the owl has moved that elephant, but the student's next can" {
+  var world = stranded_on_violet()
+  run_beats(edit world, 5)
+  expect world.told_of_undo() == "The owl has moved Tembo since, so your move can't be undone."
+  expect world.trunks() == ["jade"]
+  world.move(0, 3)
+  expect world.told_of_undo() == "You moved Tembo back from amber to jade."
+}
+
+test "Undo doesn't bring a collision back, and works once the old path has room" {
+  var world = paused_opening()
+  world.move(kibo, 3)
+  expect world.told_of_undo()
+    == "Kibo can't go back to violet. The violet bough to A and B can carry 12 a beat. Zuri wants 12, and Kibo would add 12."
+  expect world.trunks()[kibo] == "amber"
+  while world.notebook.rows.has(zuri) { world.beat() }
+  expect world.told_of_undo() == "You moved Kibo back from amber to violet."
+}
+
+test "Undo is refused while the old path is snipped, which leaves the owl's watch alone" {
+  var world = stranded_on_violet()
+  world.snip(tree.bough(2, 1), 0.5)
+  run_beats(edit world, 2)
+  expect world.told_of_undo()
+    == "Tembo can't go back to azure. The azure bough to C and D is snipped."
+  expect world.trunks() == ["violet"] and world.center.watch?.beats == 2 and world.marks() == 1
+  world.mend(tree.bough(2, 1))
+  expect world.told_of_undo() == "You moved Tembo back from violet to azure."
+}
+
+test "between racks of one pair, Undo goes to the very trunk that it came from, and not its twin" {
+  var world = tree_with([tree.Route { from: 0, to: 1, trunk: 1 }])
+  run_beats(edit world, 10)
+  world.move(0, 2)
+  world.move(0, 3)
+  expect world.told_of_undo() == "You moved Tembo back from violet to azure."
+  expect world.trunks() == ["azure"]
 }
