@@ -119,6 +119,13 @@ canvas.lifting { cursor: grabbing; }
   .controls { zoom: 0.8; }
 }
 
+/* A touch screen's square buttons wouldn't fit in one row, so they keep only their height. */
+@media (width < 680px) {
+  .controls { gap: 0; padding-inline: 8px 0; }
+  .controls label { margin-right: 6px; }
+  .controls .icon { width: 30px; min-width: 0; }
+}
+
 @media (width < 360px) {
   .controls { zoom: 0.8; }
 }

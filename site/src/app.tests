@@ -11,9 +11,10 @@ import ./world { World }
 with test_tabs
 
 // The GPU is drawn in software, so it only draws when a test is about to look.
-fn open_world() -> BrowserTab {
+fn open_world(has_touch_screen: Bool = false) -> BrowserTab {
   tab = open_blank_tab()
   tab.add_gpu()
+  if has_touch_screen { tab.add_touch_screen() }
   tab.set_frame_rate(4)
   tab.visit("/")
   look(tab)
@@ -736,4 +737,111 @@ test "the subtitle and the help invite a student to be the owl, and the help exp
   for words in ["Drag an elephant", "Enter picks up", "red even when every elephant has room"] {
     expect tab.has_text(css("dialog"), words)
   }
+}
+
+fn latest_line(tab: BrowserTab) -> Text { tab.texts(css(".story li:last-child")).join("") }
+
+fn drag_to(tab: BrowserTab, name: Str, trunk: tree.Trunk) {
+  lift(tab, name, Stage {}.trunk(trunk))
+  tab.pointer_up()
+  wait(1s)
+}
+
+test "the Undo button takes back a drag once, and each line that it writes is shown and told" {
+  set_time_limit(16m)
+  tab = open_paused()
+  drag_to(tab, "Amara", 3)
+  expect trunks_of(tab)[2] == "amber"
+  for line in ["You moved Amara back from amber to jade.", "There's no move to undo."] {
+    tab.click("Undo")
+    wait(250ms)
+    expect trunks_of(tab) == ["violet", "violet", "jade", "azure"]
+    expect latest_line(tab) == line and announced(tab) == line
+  }
+}
+
+test "with the owl asleep, a move and a later undo are two of the student's marks on the chart" {
+  set_time_limit(16m)
+  tab = open_paused()
+  tab.press("o")
+  drag_to(tab, "Amara", 3)
+  tab.click("Play")
+  wait(6s)
+  expect tab.count(css(".chart line.yours")) == 1
+  tab.click("Undo")
+  expect trunks_of(tab)[2] == "jade" and tab.count(css(".chart line.yours")) == 2
+}
+
+test "U does nothing during a drag, and afterward its line isn't hidden by the pointer's tip" {
+  set_time_limit(16m)
+  tab = open_paused()
+  drag_to(tab, "Tembo", 3)
+  story = tab.texts(css(".story li"))
+  lift(tab, "Kibo", vec2(1200, 420))
+  tab.press("u")
+  expect tab.texts(css(".story li")) == story and announced(tab) == ""
+  expect signs_of(tab).size == 4 and trunks_of(tab)[3] == "amber"
+  point(tab, Stage {}.trunk(3))
+  tab.pointer_up()
+  expect latest_line(tab).starts_with("Kibo stays on violet.")
+
+  point(tab, Stage {}.house(6))
+  expect tip_of(tab)[0] == "Rack G"
+  tab.press("u")
+  expect trunks_of(tab) == ["violet", "violet", "jade", "azure"]
+  expect latest_line(tab) == "You moved Tembo back from amber to azure."
+}
+
+test "by the keyboard alone, a move is undone and told, and the marker stays on its elephant" {
+  set_time_limit(16m)
+  tab = open_paused()
+  mark(tab, "Amara")
+  for key in ["enter", "left", "enter"] { tab.press(key) }
+  expect trunks_of(tab)[2] == "amber"
+  tab.press("u")
+  wait(1s)
+  expect trunks_of(tab)[2] == "jade" and tip_of(tab)[0] == "Amara, H → C by jade"
+  expect tab.is_focused(css(".marker"))
+  expect announced(tab) == "You moved Amara back from amber to jade."
+}
+
+test "while the keys carry an elephant, a click or a tap on Undo does nothing, as U does" {
+  set_time_limit(16m)
+  tab = open_world(has_touch_screen: true)
+  tab.press("p")
+  mark(tab, "Amara")
+  for key in ["enter", "left", "enter", "enter"] { tab.press(key) }
+  before = (latest_line(tab), announced(tab))
+  tab.press("u")
+  tab.click("Undo")
+  tab.tap("Undo")
+  expect (latest_line(tab), announced(tab)) == before
+  expect signs_of(tab).size == 4 and trunks_of(tab)[2] == "amber"
+
+  tab.press("escape")
+  tab.tap("Undo")
+  wait(250ms)
+  expect announced(tab) == "You moved Amara back from amber to jade."
+}
+
+test "on a laptop or a phone, each control is in view and covers nothing, and the help lists U" {
+  set_time_limit(16m)
+  tab = open_world(has_touch_screen: each(false, true))
+  for (width, height) in [(1366, 768), (390, 800), (360, 760), (320, 568), (568, 320)] {
+    tab.resize(width, height)
+    wait(250ms)
+    boxes = tab.bounding_boxes(css("h1, .controls > *, .job, .rack"))
+    expect boxes.size == 1 + 6 + 4 + 8
+    for k, box in boxes {
+      expect box.x >= 0.0 and box.x + box.width <= F64(width)
+      expect box.y >= 0.0 and box.y + box.height <= F64(height)
+      expect not boxes[..k].any(other => other.overlaps(box))
+    }
+
+    (pause, undo) = (tab.bounding_box("Pause"), tab.bounding_box("Undo"))
+    expect undo.y == pause.y and (undo.x - pause.x - pause.width).abs() < 5.0
+  }
+
+  tab.click("How it works")
+  expect tab.texts(css("dialog dl"))[0].contains("Undo your latest move U ")
 }

@@ -26,7 +26,9 @@ var screen: HTMLCanvasElement? = none
 pub var has_gpu: Bool? = none
 
 // What a screen reader was last told. It doesn't follow the tip's figures, which change each beat.
+// `undo_count` changes with each line of Undo's, so that one that's repeated is told again.
 pub var announcement = ""
+pub var undo_count = 0
 var announced_topic: (Target?, Sign?) = (none, none)
 
 pub live stage = @world.stage
@@ -34,6 +36,7 @@ pub live chosen_job = @pointer.job
 pub live pointer_at = @pointer.at.map(at => @stage.in_percent(at))
 pub live is_carrying = @pointer.grip == :carrying
 pub live is_lifting = @pointer.has_elephant(@world)
+pub live has_elephant = @world.center.carried is not none
 pub live pointed = @pointer.target(@world)
 pub live pointer_tip = tips.of(@pointer, @world)
 pub live marker_tip = tips.of_marker(@keyboard, @pointer.job, @world)
@@ -155,6 +158,16 @@ pub fn run_job(rack: Rack) {
 pub fn set_speed(chosen: Pace) { @world.speed = chosen }
 
 pub fn toggle_pause() { @world.is_paused = not @world.is_paused }
+
+pub fn undo() {
+  latest = copy @lines.last()
+  @world.undo()
+  if @lines.last() is some(line) and line != latest {
+    (@announcement, @announced_topic) = (line.text, @topic)
+    @undo_count += 1
+    rest_pointer()
+  }
+}
 
 pub fn toggle_owl() { @world.toggle_owl() }
 

@@ -5,10 +5,11 @@ import ../pace { Pace }
 import ../session
 import ./help { Help }
 
-pub type Action = pause | owl | work | snip | mend
+pub type Action = pause | undo | owl | work | snip | mend
 
 pub const commands = [
   Command { id: Action.pause, label: "Pause or play", keys: "p" },
+  Command { id: Action.undo, label: "Undo your latest move", keys: "u" },
   Command { id: Action.owl, label: "Send the owl to sleep, or wake it", keys: "o" },
   Command { id: Action.work, label: "Stop or start the background work", keys: "b" },
   Command { id: Action.snip, label: "Snip the busiest cable", keys: "s" },
@@ -18,6 +19,7 @@ pub const commands = [
 pub fn perform(command: Action) {
   match command {
     :pause => session.toggle_pause()
+    :undo => session.undo()
     :owl => session.toggle_owl()
     :work => session.toggle_work()
     :snip => session.snip_busiest()
@@ -53,6 +55,17 @@ pub view Controls() {
       on.click={perform(:pause)}
     >
       <Icon name={if session.is_paused { icons.play } else { icons.pause }}/>
+    </button>
+    <button
+      class="icon ghost"
+      aria-label="Undo"
+      data-tip="Undo your latest move"
+      data-tip-keys="U"
+      // Taking the focus from the tree would end a carry by the keys, just in time for the click.
+      on.mousedown={if session.has_elephant { event.prevent_default() }}
+      on.click={perform(:undo)}
+    >
+      <Icon name={icons.undo_2}/>
     </button>
     <button class="icon ghost" aria-label="How it works" on.click={@shows_help = true}>
       <Icon name={icons.circle_question_mark}/>

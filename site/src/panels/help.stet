@@ -31,6 +31,9 @@ pub view Help(on.close) {
       "on Has room to move it. Point at an elephant to learn why it wants as much as it does."
     </p>
     <p>
+      "Undo, or U, takes back your latest move. Going back is a move too, so the old path needs room."
+    </p>
+    <p>
       "On the chart, the owl's moves are gold dashes and yours are white bars. It can show red even when "
       "every elephant has room. Room counts only elephants, but smaller transfers use the same cables. "
       "And what an elephant gets is its mean over {rate_beats} beats, so it lags after a move, while the old queue drains."

@@ -57,5 +57,7 @@ pub view TreeKeys() {
       if command is :step(_) or not event.repeat { perform(command) }
     }
   ></div>
-  <p class="sr-only announcement" aria-live="polite" aria-atomic="true">{session.announcement}</p>
+  <p class="sr-only announcement" aria-live="polite" aria-atomic="true">
+    <span key={session.undo_count}>{session.announcement}</span>
+  </p>
 }
