@@ -30,27 +30,28 @@ The spec doesn't say these things.
 
 ## Its rules
 These are **proved**, of the network in site/src/network.stet and of the data center that runs it for the page:
-1. **A transfer is moved only after more than 40 of its packets have arrived, and only to a path with room.** That means every cable on it is whole, and could carry the transfer's estimated demand on top of all the other elephants'. By those estimates, a move takes no other's room away. All that holds whether the owl or the student makes it. The owl never moves one that has room already, or one that's being carried. It finds no move only if no single move would give room to any other that lacks it, however small its demand. An owl that's awake stays with one elephant for as long as a move would help it, unless that one is picked up, and makes the move on the fifth beat.
+1. **A transfer is moved only after more than 40 of its packets have arrived, and only to a path with room.** That means every cable on it is whole, and could carry the transfer's estimated demand on top of all the other elephants'. By those estimates, a move takes no other's room away. All that holds whether the owl or the student makes it, and for an undo. The owl never moves one that has room already, or one that's being carried. It finds no move only if no single move would give room to any other that lacks it, however small its demand. An owl that's awake stays with one elephant for as long as a move would help it, unless that one is picked up or moved back, and makes the move on the fifth beat.
 2. **No cable carries more than 12 packets in a beat,** counting both directions, and a snipped one carries none. That goes by how far each packet gets, which is one cable at most. A packet on the tree waits only for a cable that's at its limit, and is received only at the end of its route.
-3. **Every transfer finishes with exactly the packets it began with.** Packets are numbered, and each is always in just one place: with its sender, on the way, or received. A transfer leaves the network only when each of them has been received once. Carrying and dropping touch no packet. Once the cables are whole and the new work has stopped, each beat leaves less to do, until they've all finished.
+3. **Every transfer finishes with exactly the packets it began with.** Packets are numbered, and each is always in just one place: with its sender, on the way, or received. A transfer leaves the network only when each of them has been received once. Carrying, dropping and undoing touch no packet. Once the cables are whole and the new work has stopped, each beat leaves less to do, until they've all finished.
 4. **The estimates are fair shares of the cables as they are now,** snips included, among just the transfers that have passed the threshold. Those at a rack never add up to more than its cables can carry. An elephant is given less than a whole cable only if one of its racks is full, and no other there is given more than one packet over it. The rack that's said to hold it back is such a rack, and the sender if both are.
 5. **An order that's accepted becomes one transfer,** of its size and between its racks, at the first beat that begins with its delay up and a whole path for it. Work is refused only if it would make more than 16 huge transfers or 400 mice, counting those that wait, and there never are more.
 6. **A snip or a mend changes the cable that was named, and no other.** A snipped one comes a beat nearer to being whole with each beat, and nothing else changes a cable.
 7. Every route is an unbroken chain of cables between its two racks. **No transfer is ever given one with a snipped cable,** at its start or by a move.
 8. **A sign never lies.** A drop moves the carried elephant to that trunk exactly when its sign is "Has room", and changes nothing else about any transfer. Each sign is the first that applies. "Snipped" blames the first snipped cable from the sender. "No room" blames the one that the others want most of, or on a tie the first, and that one really couldn't carry them all.
 9. **Only an elephant can be picked up, and only one at a time.** Any can be, if none is carried. The owl isn't watching it, and a beat ends the carry just when the elephant finishes.
+10. **Undo moves only the elephant that the student last moved, and only to the trunk that it came from.** It does so exactly when nothing is carried, that elephant hasn't finished, the owl hasn't moved it since, and that trunk's sign would be "Has room". The move is then forgotten, and a watch on that elephant ends. Otherwise no transfer or watch changes, and the move stays remembered. Only a drop that moves an elephant replaces it.
 
 Where the proofs stop:
 - They use the code's own constants. That those are 12, 40 and so on is only tested.
 - A beat of the data center is proved to end, and the network's beat, estimates and moves never to panic. Elsewhere, as in making up a job or starting a transfer, an index or a sum that isn't proved safe is checked as it runs, and the rules cover the calls that return.
-- They begin with an order, or the number of a cable, a trunk or an elephant, and end before anything is put into words. A step of the world is proved to run one beat at most. No handler can run one by another way, touch a transfer except by a drop, or replace the world.
+- They begin with an order, or the number of a cable, a trunk or an elephant, and end before anything is put into words. A step of the world is proved to run one beat at most. No handler can run one by another way, touch a transfer except by a drop or an undo, or replace the world.
 - Stet assumes that the page's runtime and the GPU behave as its models of them say.
 
 These are **only tested**:
 - That senders keep their cables full, even while others are snipped, and that no transfer is starved while new work keeps coming.
 - Which orders each job makes, and how much work the data center finds for itself.
 - That the first trunks are spread evenly, that the owl turns to the youngest elephant, that it goes to the emptiest trunk, that moves come to an end, and that jobs finish sooner with the owl than without it.
-- All that's drawn or written on the page, and all that the pointer and the keys do, such as which cable a click names, which trunk a drop is on, the words of a sign and its reason, and that name tags keep apart. The page's tests run on a software GPU, and it hasn't been tried on a real one, or with a real screen reader. That the marker's ring is behind the names, and the story's dark backing, were only looked at in pictures.
+- All that's drawn or written on the page, and all that the pointer and the keys do, such as which cable a click names, which trunk a drop is on, the words of a sign and its reason, the lines that Undo writes, and that name tags keep apart. The page's tests run on a software GPU, and it hasn't been tried on a real one, or with a real screen reader. That the marker's ring is behind the names, and the story's dark backing, were only looked at in pictures. No test can hear that a line of Undo's is told again when it's repeated.
 
 ## What was decided
 - A transfer that's waiting for a path has no animal yet, and its age counts from when it gets a trunk.
@@ -62,9 +63,11 @@ These are **only tested**:
 - A press on an elephant becomes a drag after 5 pixels, so a shaky click doesn't end the owl's watch. A trunk takes a drop anywhere from its sign down to its roots.
 - A name tag takes the pointer from whatever is behind it. Where a body overlaps another or a rack, the nearer middle wins.
 - Tags keep clear of each other, the racks and the signs, with the older elephant choosing first. One that has had to move away has a thread to its elephant.
-- While the keys or the pointer are carrying, the other can't pick anything up. A click takes the focus from the tree, which puts back what the keys carry.
+- While the keys or the pointer are carrying, the other can't pick anything up. A click takes the focus from the tree, which puts back what the keys carry. A click on Undo is the exception, and leaves the carry alone.
 - If an elephant finishes while the keys carry it, the marker goes to the rack that it reached, and the Enter that would have dropped it does nothing. A screen reader is told if the marked sign changes.
-- The chart marks the student's move with a white bar, at the beat before it.
+- The chart marks the student's move or undo with a white bar, at the beat before it, so those between the same two beats share a bar.
+- An undo that's refused for a snip or for lack of room can be tried again later. If the owl has moved the elephant and it has also finished, the story says that it has finished.
+- When Undo writes a line, a pointer that's lying on something gives up its tip, so that the line shows. A screen reader is told just that line, without the marker's tip.
 - The story's line about a transfer that's sent goes by the cables at that moment. It adds none when a waiting one starts.
 - A held arrow goes on stepping, and no other key repeats.
 - While an elephant is being aimed by the keys, the marker keeps to the racks, as a drag does. Enter on its own rack does nothing, and leaving the tree cancels it.
