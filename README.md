@@ -29,27 +29,31 @@ The spec doesn't say these things.
 - **Send the owl to sleep,** and watch the chart's gap open between what the elephants want and what they get. You can also stop the background work, pause, or change the speed. The ? button lists the keys.
 
 ## Its rules
-These are **proved**, of the network in site/src/network.stet and of the data center that runs it for the page:
-1. **A transfer is moved only after more than 40 of its packets have arrived, and only to a path with room.** That means every cable on it is whole, and could carry the transfer's estimated demand on top of all the other elephants'. By those estimates, a move takes no other's room away. All that holds whether the owl or the student makes it, and for an undo. The owl never moves one that has room already, or one that's being carried. It finds no move only if no single move would give room to any other that lacks it, however small its demand. An owl that's awake stays with one elephant for as long as a move would help it, unless that one is picked up or moved back, and makes the move on the fifth beat.
-2. **No cable carries more than 12 packets in a beat,** counting both directions, and a snipped one carries none. That goes by how far each packet gets, which is one cable at most. A packet on the tree waits only for a cable that's at its limit, and is received only at the end of its route.
-3. **Every transfer finishes with exactly the packets it began with.** Packets are numbered, and each is always in just one place: with its sender, on the way, or received. A transfer leaves the network only when each of them has been received once. Carrying, dropping and undoing touch no packet. Once the cables are whole and the new work has stopped, each beat leaves less to do, until they've all finished.
-4. **The estimates are fair shares of the cables as they are now,** snips included, among just the transfers that have passed the threshold. Those at a rack never add up to more than its cables can carry. An elephant is given less than a whole cable only if one of its racks is full, and no other there is given more than one packet over it. The rack that's said to hold it back is such a rack, and the sender if both are.
-5. **An order that's accepted becomes one transfer,** of its size and between its racks, at the first beat that begins with its delay up and a whole path for it. Work is refused only if it would make more than 16 huge transfers or 400 mice, counting those that wait, and there never are more.
-6. **A snip or a mend changes the cable that was named, and no other.** A snipped one comes a beat nearer to being whole with each beat, and nothing else changes a cable.
-7. Every route is an unbroken chain of cables between its two racks. **No transfer is ever given one with a snipped cable,** at its start or by a move.
-8. **A sign never lies.** A drop moves the carried elephant to that trunk exactly when its sign is "Has room", and changes nothing else about any transfer. Each sign is the first that applies. "Snipped" blames the first snipped cable from the sender. "No room" blames the one that the others want most of, or on a tie the first, and that one really couldn't carry them all.
-9. **Only an elephant can be picked up, and only one at a time.** Any can be, if none is carried. The owl isn't watching it, and a beat ends the carry just when the elephant finishes.
-10. **Undo moves only the elephant that the student last moved, and only to the trunk that it came from.** It does so exactly when nothing is carried, that elephant hasn't finished, the owl hasn't moved it since, and that trunk's sign would be "Has room". The move is then forgotten, and a watch on that elephant ends. Otherwise no transfer or watch changes, and the move stays remembered. Only a drop that moves an elephant replaces it.
+An elephant's *demand* is the estimate of how many packets a beat it could use. A path has *room* for it if every cable on the path is whole, and could carry that demand on top of all the other elephants'.
+
+These are **proved**, of the network (site/src/network.stet) and of the data center that runs it for the page:
+1. **A transfer is moved only after more than 40 of its packets have arrived, and only to a path with room.** That goes for the owl's moves, the student's and Undo. By the estimates at that moment, a move takes no other elephant's room away.
+2. **No cable carries more than 12 packets in a beat,** counting both directions, and a snipped one carries none. A packet crosses one cable a beat at most, waits only for a cable that's full, and is received only at the end of its path.
+3. **Every transfer finishes with exactly the packets it began with.** Each packet is always in just one place: with its sender, on the way, or received. A transfer ends only when each has been received once. Carrying, dropping and undoing touch no packet. Once the cables are whole and new work has stopped, every transfer does finish.
+4. **The demands are fair shares of each rack's whole cables,** among the elephants alone. Those at a rack never add up to more than its cables can carry. An elephant gets less than a whole cable only if one of its racks is full, and no other there gets more than one packet more. That's the rack that's said to hold it back, or the sender if both do.
+5. **Each transfer that's accepted starts just once,** with the size and racks that were asked for, at the first beat that begins with it due and a whole path for it. Transfers are accepted unless they would make more than 16 huge ones or 400 mice, counting those that wait, and there never are more.
+6. **A snip or a mend changes the cable that was named, and no other.** Each beat brings a snipped cable one beat nearer to being whole, and nothing else changes a cable.
+7. **No transfer is ever given a path with a snipped cable,** at its start or by a move. Every path is an unbroken chain of cables between its two racks.
+8. **A drop moves the carried elephant exactly when that trunk's sign is "Has room",** and changes nothing else about any transfer. Each sign is the first that applies. "Snipped" blames the snipped cable that's nearest the sender. "No room" blames one that really couldn't carry them all: the one that the others want most of, or on a tie the nearest to the sender.
+9. **Only an elephant can be picked up, and only one at a time.** Any can be, if none is carried. The owl neither watches nor moves it, and a beat ends the carry only by finishing that elephant.
+10. **Undo moves only the elephant that the student last moved, and only to the trunk that it came from.** It does so exactly when nothing is carried, that elephant hasn't finished, the owl hasn't moved it since, and that trunk's sign would be "Has room". The move is then forgotten, and any watch on that elephant ends. Otherwise no transfer or watch changes, and the move stays remembered until a drop makes another.
+11. **At each beat, the owl chooses only an elephant that lacks room and would have it on another trunk.** While it's awake it always finds such an elephant, if there's one that isn't being carried. It stays with that one for as long as a move would help, unless the student picks it up or moves it back. It makes the move when its count of beats watched reaches five, but that the count carries over from one beat to the next is only tested.
 
 Where the proofs stop:
 - They use the code's own constants. That those are 12, 40 and so on is only tested.
-- A beat of the data center is proved to end, and the network's beat, estimates and moves never to panic. Elsewhere, as in making up a job or starting a transfer, an index or a sum that isn't proved safe is checked as it runs, and the rules cover the calls that return.
-- They begin with an order, or the number of a cable, a trunk or an elephant, and end before anything is put into words. A step of the world is proved to run one beat at most. No handler can run one by another way, touch a transfer except by a drop or an undo, or replace the world.
+- They start from a list of transfers to accept, or from a cable, trunk or elephant that has been chosen, and end before anything is drawn or put into words. That a job, a click or a key gets that far is only tested.
+- The page is proved to make just one world, to run at most one beat in each of its steps, and to change a transfer only by a beat, a drop or an undo. Nothing proves that it never goes back to an earlier copy of the world, though today it keeps none.
+- A beat is proved to end. The network is proved not to panic as it carries packets, estimates demands or changes a path. Elsewhere, as in making up a job or starting a transfer, a bad index or sum would panic, and the rules cover only the calls that return.
 - Stet assumes that the page's runtime and the GPU behave as its models of them say.
 
 These are **only tested**:
 - That senders keep their cables full, even while others are snipped, and that no transfer is starved while new work keeps coming.
-- Which orders each job makes, and how much work the data center finds for itself.
+- Which transfers each job asks for, and how much work the data center finds for itself.
 - That the first trunks are spread evenly, that the owl turns to the youngest elephant, that it goes to the emptiest trunk, that moves come to an end, and that jobs finish sooner with the owl than without it.
 - All that's drawn or written on the page, and all that the pointer and the keys do, such as which cable a click names, which trunk a drop is on, the words of a sign and its reason, the lines that Undo writes, and that name tags keep apart. The page's tests run on a software GPU, and it hasn't been tried on a real one, or with a real screen reader. That the marker's ring is behind the names, and the story's dark backing, were only looked at in pictures. No test can hear that a line of Undo's is told again when it's repeated.
 
