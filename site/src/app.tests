@@ -845,3 +845,56 @@ test "on a laptop or a phone, each control is in view and covers nothing, and th
   tab.click("How it works")
   expect tab.texts(css("dialog dl"))[0].contains("Undo your latest move U ")
 }
+
+fn is_table_whole(tab: BrowserTab) -> Bool {
+  tab.is_visible(css(".ledger")) and not tab.overflows_horizontally(css(".ledger, .ledger *"))
+}
+
+fn covers(tab: BrowserTab, selector: Str, others: Str) -> Bool {
+  box = tab.bounding_box(css(selector))
+  tab.bounding_boxes(css(others)).any(other => other.overlaps(box))
+}
+
+test "the narrowest table shows its headings, each elephant's racks and a total of four digits" {
+  set_time_limit(16m)
+  tab = open_paused()
+  for (width, height) in [(1180, 820), (1150, 650)] {
+    tab.resize(width, height)
+    wait(250ms)
+    expect tab.texts(css("th")) == ["Elephant", "Racks", "Trunk", "Total", "Wants", "Gets"]
+    expect tab.texts(css("tbody td:nth-child(2)")) == ["A → F", "B → D", "H → C", "E → G"]
+    expect is_table_whole(tab)
+  }
+
+  tab.press("p")
+  wait(54s)
+  expect tab.texts(css("tbody td:first-child")).last() == "Amara" and totals(tab).last()?.size == 4
+  expect is_table_whole(tab) and not covers(tab, ".ledger", ".job")
+}
+
+test "twelve rows show whole beside a scroll bar, and the last can be scrolled to" {
+  set_time_limit(16m)
+  tab = open_world()
+  for button in ["Training", "Run Training on rack A", "Run Training on rack D"] {
+    tab.press_in(button, "enter")
+  }
+
+  expect becomes_true(30s, () => tab.count(css(".tag")) == 12)
+  tab.press("p")
+  for width in [1150, 1366, 1920] {
+    tab.resize(width, 768)
+    wait(250ms)
+    expect is_table_whole(tab)
+
+    // The tests' browser draws no scroll bar, so this looks for the room that's kept for one.
+    (panel, grid) = (tab.bounding_box(css(".ledger")), tab.bounding_box(css(".ledger table")))
+    expect grid.x + grid.width + 15.0 <= panel.x + panel.width
+
+    tab.scroll_by(css(".ledger > div"), 0.0, 1000.0)
+    wait(500ms)
+    last = tab.bounding_box(css("tr[aria-rowindex='13']"))
+    expect panel.y < last.y and last.y + last.height <= panel.y + panel.height
+    expect is_table_whole(tab)
+    tab.scroll_by(css(".ledger > div"), 0.0, -1000.0)
+  }
+}
