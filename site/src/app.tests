@@ -898,3 +898,25 @@ test "twelve rows show whole beside a scroll bar, and the last can be scrolled t
     tab.scroll_by(css(".ledger > div"), 0.0, -1000.0)
   }
 }
+
+test "whoever is on the tree, in any window with a table, no panel cuts off or covers anything" {
+  set_time_limit(16m)
+  tab = open_world()
+  tab.type("Speed", "Fast")
+  tab.press_in("Training", "enter")
+  var unseen = copy names.for_elephants, second = 0
+  while not unseen.is_empty() {
+    expect second < 90
+    tab.press_in("Run Training on rack {names.of_rack(second % 8)}", "enter")
+    tab.resize([1150, 1180, 1240, 1366, 1920][second % 5], [520, 650, 1024][second % 3])
+    wait(1s)
+    second += 1
+
+    // The newest rows are at the bottom, and only those near the view are drawn.
+    tab.scroll_by(css(".ledger > div"), 0.0, 1000.0)
+    expect is_table_whole(tab) and not tab.overflows_horizontally(css(".panel, .panel p"))
+    expect not covers(tab, ".ledger", ".chart, .story, .tip, .job, .controls")
+    drawn = tab.texts(css("tbody td:first-child"))
+    unseen.retain(name => not drawn.has(name))
+  }
+}
