@@ -48,11 +48,16 @@ main { --glass: rgb(13 12 30 / 78%); --edge: rgb(255 226 176 / 16%); --candle: #
 @keyframes appear { from { opacity: 0; } }
 
 .panel { box-sizing: border-box; width: min(100%, 350px); border: 1px solid var(--edge); border-radius: 12px; background: var(--glass); font-size: 12px; overflow: hidden; pointer-events: auto; }
-.ledger { grid-column: 3; justify-self: end; }
-.ledger > div { max-height: 178px; border: 0; background: none; }
-.ledger table { min-width: 0; font-size: 12px; background: none; }
+
+/* Each column is as wide as its words, and the panel grows if they need it to. There's always room
+   for a scroll bar, so nothing shifts when one comes. */
+.ledger { grid-column: 3; justify-self: end; min-width: min-content; }
+.ledger > div { max-height: 178px; margin: 0; padding: 0; border: 0; scrollbar-gutter: stable; background: linear-gradient(#17142f 28px, transparent 0); }
+.ledger table { table-layout: auto; min-width: 0; font-size: 12px; background: none; }
 .ledger tr { height: auto; background: none; }
-.ledger :is(th, td) { height: 21px; padding: 0 7px; border: 0; font-size: 12px; line-height: 21px; background: none; }
+.ledger :is(th, td) { height: 21px; padding: 0 4px; border: 0; font-size: 12px; line-height: 21px; background: none; }
+.ledger :is(th, td):first-child { padding-left: 8px; }
+.ledger :is(th, td):last-child { padding-right: 8px; }
 .ledger th { height: 28px; background: #17142f; }
 .ledger .cramped { color: #ff7b6e; font-weight: 700; }
 .hue::before { content: "● "; }

@@ -6,9 +6,9 @@ import ../transfers { threshold }
 
 pub view Ledger() {
   live columns = [
-    column("name", "Elephant", sortable: false, width: 70),
+    column("name", "Elephant", sortable: false),
     column("racks", "Racks", sortable: false),
-    column("trunk", "Trunk", sortable: false, width: 66),
+    column("trunk", "Trunk", sortable: false),
     column("total", "Total", sortable: false),
     column("wants", "Wants", sortable: false),
     column("gets", "Gets", sortable: false),
