@@ -920,3 +920,59 @@ test "whoever is on the tree, in any window with a table, no panel cuts off or c
     unseen.retain(name => not drawn.has(name))
   }
 }
+
+fn owl_line(tab: BrowserTab) -> Text { tab.texts(css(".owl-status")).join("") }
+
+// How bright the sky is between the owl and Zuri, where the beam falls after two beats.
+fn beam_light(tab: BrowserTab) -> Int {
+  look(tab)
+  owl = twin_after(8).owl
+  color(tab, owl.at.mix(owl.quarry, 0.4)).g
+}
+
+fn paused_after_two_beats() -> BrowserTab {
+  tab = open_world()
+  wait(1500ms)
+  tab.press("p")
+  expect owl_line(tab) == "The owl has its eye on Zuri."
+  tab
+}
+
+test "during a pause, a drop that gives Zuri room takes the owl's eye and beam off it" {
+  set_time_limit(16m)
+  tab = paused_after_two_beats()
+  lit = beam_light(tab)
+  drag_to(tab, "Kibo", 3)
+  expect owl_line(tab) == "Every elephant has room." and beam_light(tab) < lit - 20
+}
+
+test "during a pause, the owl's eye and beam follow a snip and a mend, and its count goes on" {
+  set_time_limit(16m)
+  tab = paused_after_two_beats()
+  lit = beam_light(tab)
+  for key in ["tab", "down", "enter", "right", "enter"] { tab.press(key) }
+  expect owl_line(tab) == "Kibo is cut off." and beam_light(tab) < lit - 20
+  tab.press("m")
+  expect owl_line(tab) == "The owl has its eye on Zuri." and beam_light(tab) > lit - 8
+
+  // The next beats come after 0.2, 1.0 and 1.8 seconds.
+  tab.press("p")
+  wait(1500ms)
+  expect trunks_of(tab)[1] == "violet"
+  wait(500ms)
+  expect trunks_of(tab)[1] == "azure"
+}
+
+test "during a pause, the figures over the chart follow each snip and mend, and its past stays" {
+  set_time_limit(16m)
+  tab = open_paused()
+  past = tab.attribute(css("polygon.wanted"), "points")
+  expect tab.is_visible("Elephants get 34 of the 48 they want each beat")
+  for key in ["tab", "down", "enter", "right", "enter"] { tab.press(key) }
+  expect tab.is_visible("Elephants get 34 of the 36 they want each beat")
+  for key in ["right", "enter", "right", "enter"] { tab.press(key) }
+  expect tab.is_visible("Elephants get 24 of the 24 they want each beat")
+  expect tab.attribute(css("polygon.wanted"), "points") == past
+  tab.press("m")
+  expect tab.is_visible("Elephants get 34 of the 48 they want each beat")
+}
