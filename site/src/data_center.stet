@@ -176,6 +176,19 @@ pub fn DataCenter.put_back(edit self) {
   @carried = none
 }
 
+// The elephant that the owl is shown watching. Only a beat reviews the watch itself, so a snip
+// that's mended before the next one doesn't lose the owl its count.
+pub fn DataCenter.watched(self) -> Int? {
+  spec herd = @network.herd()
+  claim result is none or result == @watch?.id
+  claim (result is not none)
+    == (@is_scheduling and any one in herd {
+      one.id == @watch?.id and scheduler.could_be_helped(one, herd, @network.cables)
+    })
+
+  @watch?.id
+}
+
 // There are signs just while an elephant is carried.
 pub fn DataCenter.sign(self, trunk: Trunk) -> Sign? {
   claim (result is none) == (@carried is none)

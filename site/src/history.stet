@@ -36,7 +36,7 @@ fn got_by(rows: [Row]) -> F64 {
 
 pub fn owl_status(center: DataCenter, rows: [Row]) -> Text {
   if not center.is_scheduling { return "The owl is asleep." }
-  if rows.first_where(row => row.id == center.watch?.id) is some(row) {
+  if rows.first_where(row => row.id == center.watched()) is some(row) {
     return "The owl has its eye on {row.name}."
   }
 

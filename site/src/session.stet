@@ -50,6 +50,7 @@ pub live finds_work = @world.center.finds_work
 pub live rows = @world.notebook.rows.values().sorted_by(row => row.id)
 pub live lines = @world.notebook.lines
 pub live samples = @world.history.samples
+pub live totals = @world.totals()
 pub live owl_status = history.owl_status(@world.center, @rows)
 pub live signs = List.filled_by(tree.trunk_count, trunk => @world.center.sign(trunk))
 pub live name_tags = @world.name_tags()

@@ -5,7 +5,7 @@ import graphics { Frame, RenderPass }
 import shading { Camera2d, Vec2, transparent, vec2 }
 import ./cables
 import ./data_center { DataCenter, News }
-import ./history { History }
+import ./history { History, Sample }
 import ./jobs { Job, Order }
 import ./names
 import ./notebook { Notebook }
@@ -262,6 +262,11 @@ fn World.quarry(self) -> Vec2? {
   herd.values().max_by(animal => animal.is_leaping())?.figure.center()
 }
 
+fn World.shown_owl(self) -> Owl { @owl }
+
+// What the elephants want and get, for the figures over the chart.
+pub fn World.totals(self) -> Sample { @history.samples[@history.samples.size - 1] }
+
 fn World.beat(edit self) {
   news = @center.beat()
   @celebrate(news)
@@ -337,7 +342,7 @@ fn World.draw_scene(self, edit pass: RenderPass, sky: Sky) {
   @sparks.draw(edit pass, sky, @grove)
   @grove.draw_switches(edit pass, sky)
   @animals.draw(edit pass, sky)
-  @owl.draw(edit pass, sky)
+  @shown_owl().draw(edit pass, sky)
   sparks.draw_streaks(edit pass, @embers.streaks() + @grove.branches.flat_map(limbs.scars))
   foliage.draw_grass(edit pass, sky)
 }

@@ -175,6 +175,42 @@ test "whatever has just been done, the notebook says what's true of the network 
   }
 }
 
+test "whatever has just been done, paused or not, the chart's panel and the beam agree with the tree" (
+  deeds: Deeds,
+  is_paused: Bool,
+) {
+  set_time_limit(4m)
+  var world = World()
+
+  // The owl then has its beam on Zuri.
+  run_for(edit world, 2)
+  world.is_paused = is_paused
+  for deed in deeds {
+    world.do(deed)
+    world.step(1.0 / 60.0)
+    (herd, now) = (world.center.network.herd(), world.center.network.cables)
+    expect world.totals().wanted == herd.sum(one => one.demand)
+    var at_a_beat = History()
+    at_a_beat.record(world.notebook.rows.values(), false)
+    expect world.totals().got == at_a_beat.samples[0].got
+
+    owl = world.shown_owl()
+    for one in herd {
+      is_eyed = world.center.is_scheduling
+        and one.id == world.center.watch?.id
+        and scheduler.is_cramped(one, herd, now)
+        and scheduler.best_trunk(one, herd, now) is not none
+      line = "The owl has its eye on {world.notebook.rows[one.id].name}."
+      expect (world.owl_status() == line) == is_eyed
+      if owl.quarry == world.animals.all[one.id].figure.center() {
+        expect owl.gaze == (if is_eyed { world.owl.gaze } else { 0 })
+      }
+    }
+
+    expect owl.gaze == 0 or world.owl_status().starts_with("The owl has its eye on")
+  }
+}
+
 fn empty_tree() -> World {
   var world = World { center: DataCenter(1) }
   world.toggle_work()

@@ -5,15 +5,14 @@ const height = 60
 
 pub view Chart() {
   samples = session.samples
-  latest = samples.last() else return
   ceiling = max(samples.map(sample => max(sample.wanted, sample.got)).max() else 0, 48)
 
   <section class="panel chart">
     <p>
       "Elephants "
-      <b class="got">"get {latest.got}"</b>
+      <b class="got">"get {session.totals.got}"</b>
       " of the "
-      <b class="wanted">"{latest.wanted} they want"</b>
+      <b class="wanted">"{session.totals.wanted} they want"</b>
       " each beat"
     </p>
     <svg
