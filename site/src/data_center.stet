@@ -186,7 +186,10 @@ pub fn DataCenter.watched(self) -> Int? {
       one.id == @watch?.id and scheduler.could_be_helped(one, herd, @network.cables)
     })
 
-  @watch?.id
+  if not @is_scheduling { return none }
+  (id, herd) = (try @watch?.id, @network.herd())
+  one = try herd.first_where(one => one.id == id)
+  scheduler.help(one, herd, @network.cables)?.elephant.id
 }
 
 // There are signs just while an elephant is carried.

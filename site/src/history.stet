@@ -14,15 +14,14 @@ pub type History { pub readonly samples: List<Sample> = [] }
 
 pub fn History.new() -> History { History {} }
 
-pub fn History.record(edit self, rows: [Row], has_move: Bool) {
+pub fn sample_of(rows: [Row], has_move: Bool = false) -> Sample {
   wanted = rows.sum(row => row.wants)
   got = got_by(rows.filter(row => row.is_cramped)) + got_by(rows.filter(row => not row.is_cramped))
-  @samples.push(Sample {
-    wanted,
-    got: got.round().to_int() else panic("a rate isn't a number"),
-    has_move,
-  })
+  Sample { wanted, got: got.round().to_int() else panic("a rate isn't a number"), has_move }
+}
 
+pub fn History.record(edit self, rows: [Row], has_move: Bool) {
+  @samples.push(sample_of(rows, has_move: has_move))
   if @samples.size > most_samples { _ = @samples.remove(0) }
 }
 
@@ -36,7 +35,8 @@ fn got_by(rows: [Row]) -> F64 {
 
 pub fn owl_status(center: DataCenter, rows: [Row]) -> Text {
   if not center.is_scheduling { return "The owl is asleep." }
-  if rows.first_where(row => row.id == center.watched()) is some(row) {
+  watched = center.watched()
+  if rows.first_where(row => row.id == watched) is some(row) {
     return "The owl has its eye on {row.name}."
   }
 

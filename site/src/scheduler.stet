@@ -199,7 +199,7 @@ pub fn choose(
   none
 }
 
-fn help(one: Elephant, herd: [Elephant], cables: Cables) -> Move? {
+pub fn help(one: Elephant, herd: [Elephant], cables: Cables) -> Move? {
   if not is_cramped(one, herd, cables) { return none }
   Move { elephant: one, to: try best_trunk(one, herd, cables) }
 }

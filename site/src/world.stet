@@ -11,7 +11,7 @@ import ./names
 import ./notebook { Notebook }
 import ./pace { Pace }
 import ./packets { Packet }
-import ./scene/animals { Animals }
+import ./scene/animals { Animal, Animals }
 import ./scene/colors
 import ./scene/embers { Embers }
 import ./scene/film
@@ -169,16 +169,8 @@ pub fn World.mend_all(edit self) {
 pub fn World.pick_up(edit self, id: Int, hold: Hold) -> Bool {
   if not @center.pick_up(id) { return false }
   @hold = hold
-  @take_from_the_owl(id)
-  true
-}
-
-// The elephant then moves at the student's pace, and the owl doesn't follow it.
-fn World.take_from_the_owl(edit self, id: Int) {
   @animals.lift(id)
-
-  // The owl's beam can't fade during a pause.
-  if @quarry() is none { @owl.gaze = 0 }
+  true
 }
 
 pub fn World.put_back(edit self) { @center.put_back() }
@@ -220,7 +212,7 @@ pub fn World.undo(edit self) {
     }
     :moved_back(made) => {
       (from, to) = (@notebook.rows[made.id].trunk, names.of_trunk(made.from))
-      @take_from_the_owl(made.id)
+      @animals.lift(made.id)
       @show_move("You moved {name} back from {from} to {to}.")
     }
   }
@@ -253,19 +245,23 @@ pub fn World.step(edit self, seconds: F32) {
   @embers.step(seconds)
   if @center.carried is some(id) { @animals.carry(id, @hanging_place(), seconds) }
   @animals.step(edit @grove, beats, seconds)
-  @owl.step(@stage, @quarry(), @center.is_scheduling, beats)
+  @owl.step(@stage, @quarry()?.figure.center(), @center.is_scheduling, beats)
 }
 
 // The owl stays with an elephant that it has moved until that has landed.
-fn World.quarry(self) -> Vec2? {
+fn World.quarry(self) -> Animal? {
   herd = @animals.all.filter((id, animal) => animal.is_leaping() or id == @center.watch?.id)
-  herd.values().max_by(animal => animal.is_leaping())?.figure.center()
+  herd.values().max_by(animal => animal.is_leaping())
 }
 
-fn World.shown_owl(self) -> Owl { @owl }
+// Its gaze only eases with the beats, so the beam is put out here unless a move would help.
+fn World.shown_owl(self) -> Owl {
+  is_watching = @center.watched() is some(id) and @quarry()?.id == id
+  if is_watching { @owl } else { Owl { ..@owl, gaze: 0 } }
+}
 
-// What the elephants want and get, for the figures over the chart.
-pub fn World.totals(self) -> Sample { @history.samples[@history.samples.size - 1] }
+// What the elephants want and get now, for the figures over the chart.
+pub fn World.totals(self) -> Sample { history.sample_of(@notebook.rows.values()) }
 
 fn World.beat(edit self) {
   news = @center.beat()

@@ -34,9 +34,17 @@ test "the owl flies to the elephant that's to be moved, and then back to its per
   world.center.finds_work = false
   run_for(edit world, 3)
   watched = world.animals.all.get(1)?.figure.center() else panic("the elephant has gone")
-  expect (world.owl.at - watched).length() < 130 and world.owl.gaze > 0.9
+  expect (world.owl.at - watched).length() < 130 and world.shown_owl().gaze > 0.9
   run_for(edit world, 8)
   expect (world.owl.at - owl.perch(world.stage)).length() < 2 and world.owl.gaze < 0.01
+}
+
+test "the owl flies along with an elephant that it has moved, but has no beam on it" {
+  var world = World()
+  while world.notebook.rows[zuri].is_cramped { world.step(1.0 / 60.0) }
+  run_for(edit world, 1)
+  expect (world.owl.at - world.animals.all[zuri].figure.center()).length() < 160
+  expect world.quarry()?.id == zuri and world.shown_owl().gaze == 0
 }
 
 test "with every cable snipped nothing moves, and it all starts again once they've regrown" {
@@ -366,7 +374,8 @@ test "while Zuri is held the owl helps Kibo, and the signs follow each snip, bea
 test "picking up the elephant that the owl is watching ends the watch, and the next counts from one" {
   var world = World { ..paused_opening(), is_paused: false }
   while world.center.watch?.beats != 3 { world.step(1.0 / 60.0) }
-  expect world.owl.gaze > 0.5 and world.pick_up(zuri, :over(2)) and world.owl.gaze == 0
+  expect world.shown_owl().gaze > 0.5 and world.pick_up(zuri, :over(2))
+  expect world.shown_owl().gaze == 0
   expect history.owl_status(world.center, world.notebook.rows.values())
     == "The owl is looking round."
   world.put_back()
@@ -529,10 +538,10 @@ test "an undo during a pause ends the owl's watch, and the elephant lands withou
   var world = stranded_on_violet()
   while world.center.watch?.beats != 3 { world.step(1.0 / 60.0) }
   world.is_paused = true
-  expect world.owl_status() == "The owl has its eye on Tembo." and world.owl.gaze > 0.5
+  expect world.owl_status() == "The owl has its eye on Tembo." and world.shown_owl().gaze > 0.5
   world.undo()
   expect world.trunks() == ["azure"] and world.owl_status() == "Every elephant has room."
-  expect world.owl.gaze == 0 and world.quarry() is none
+  expect world.shown_owl().gaze == 0 and world.quarry() is none
   run_for(edit world, 1)
   animal = world.animals.all[0]
   expect animal.route.trunk == 1 and animal.figure.flight < 0.01

@@ -60,6 +60,7 @@ pub fn Animals.follow(edit self, network: Network) {
   }
 }
 
+// The elephant then moves at the student's pace, and the owl doesn't follow it.
 pub fn Animals.lift(edit self, id: Int) {
   @all[id].take_off()
   @all[id].handling = :held
