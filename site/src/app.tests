@@ -201,10 +201,11 @@ test "a card that's dragged to a rack rings it with dots, and starts a job there
   expect tab.attribute("Training", "aria-pressed") == "true"
 }
 
+const refusal = "The tree is full. Let some transfers finish first."
+
 test "jobs can be started from the keyboard, until the tree is full" {
   set_time_limit(16m)
   tab = open_world()
-  refusal = "The tree is full. Let some transfers finish first."
   tab.press_in("Shuffle", "enter")
   for _ in 0..3 { tab.press_in("Run Shuffle on rack C", "enter") }
   expect not tab.is_visible(refusal)
@@ -564,7 +565,6 @@ test "by the keyboard alone, an elephant is canceled, sent, read, and followed t
 test "a full tree refuses an elephant that's sent by the keys, and the help lists them" {
   set_time_limit(16m)
   tab = open_world()
-  refusal = "The tree is full. Let some transfers finish first."
   for key in ["p", "tab"] { tab.press(key) }
   for _ in 0..13 {
     expect not tab.is_visible(refusal)
@@ -975,4 +975,60 @@ test "during a pause, the figures over the chart follow each snip and mend, and 
   expect tab.attribute(css("polygon.wanted"), "points") == past
   tab.press("m")
   expect tab.is_visible("Elephants get 34 of the 48 they want each beat")
+}
+
+fn warnings(tab: BrowserTab) -> Int { tab.screen().split_text(refusal).list().size - 1 }
+
+fn house_in(window: Vec2, rack: tree.Rack) -> Vec2 {
+  stage = Stage.fitting(window)
+  stage.house(rack) / stage.pixels(1)
+}
+
+// The opening has room for three Training jobs.
+fn open_full(has_touch_screen: Bool = false) -> BrowserTab {
+  tab = open_world(has_touch_screen: has_touch_screen)
+  tab.press("p")
+  tab.press_in("Training", "enter")
+  for rack in ["A", "B", "C"] { tab.press_in("Run Training on rack {rack}", "enter") }
+  expect warnings(tab) == 0
+  tab
+}
+
+test "on a phone, five refused jobs give one warning, and the job cards still take a tap" {
+  set_time_limit(16m)
+  tab = open_world(has_touch_screen: true)
+  tab.resize(390, 800)
+  tab.tap("Pause")
+  wait(250ms)
+  tab.tap("Training")
+  for rack in 0..8 {
+    house = house_in(vec2(390, 800), rack)
+    tab.finger_down(css("canvas"), F64(house.x), F64(house.y))
+    tab.finger_up()
+    expect warnings(tab) == Int(rack >= 3)
+  }
+
+  expect tab.texts(css(".story li"))
+    == ["A", "B", "C"].map(rack => "Training started on rack {rack}.")
+  tab.tap("Search")
+  expect tab.attribute("Search", "aria-pressed") == "true" and warnings(tab) == 1
+}
+
+test "a rack that's clicked 24 times has one warning, until five seconds after the last click" {
+  set_time_limit(16m)
+  tab = open_full()
+  tab.resize(1366, 768)
+  house = house_in(vec2(1366, 768), 7)
+  for _ in 0..24 {
+    wait(333ms)
+    point(tab, house)
+    expect tip_of(tab)[0] == "Rack H"
+    click(tab, house)
+    expect warnings(tab) == 1
+  }
+
+  wait(4900ms)
+  expect warnings(tab) == 1
+  wait(200ms)
+  expect warnings(tab) == 0
 }
