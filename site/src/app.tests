@@ -1032,3 +1032,45 @@ test "a rack that's clicked 24 times has one warning, until five seconds after t
   wait(200ms)
   expect warnings(tab) == 0
 }
+
+// Asks for more work in one of the five ways that there are.
+fn ask_for_work(tab: BrowserTab, way: Int, window: Vec2) {
+  match way {
+    0 => click(tab, house_in(window, 0))
+    1 | 2 => {
+      if way == 1 { tab.hover("Shuffle") } else { point(tab, house_in(window, 2)) }
+      tab.pointer_down()
+      point(tab, house_in(window, 5))
+      tab.pointer_up()
+    }
+    3 => tab.press_in(css(".rack", text: "H"), "enter")
+    else => tab.press_in(css(".marker"), "enter")
+  }
+}
+
+test "in any window, however work is refused, one warning is told afresh and covers nothing" {
+  set_time_limit(16m)
+  tab = open_full()
+  warning = css("[aria-live] *", text: refusal)
+  var told: Text? = none
+  for across, width in widths {
+    for down, height in heights {
+      tab.resize(width, height)
+      wait(250ms)
+      window = vec2(F32(width), F32(height))
+      ask_for_work(tab, (across + down) % 5, window)
+      expect warnings(tab) == 1
+      box = tab.bounding_box(warning)
+      expect box.x >= 0.0 and box.x + box.width <= F64(width) and box.y + box.height <= F64(height)
+      others = tab.bounding_boxes(css(".controls, .rack, .job, .panel, .story"))
+      expect not others.any(other => other.overlaps(box))
+
+      // The outermost racks hang lowest.
+      stage = Stage.fitting(window)
+      expect box.y > F64(stage.rack(0).y / stage.pixels(1))
+
+      expect tab.attribute(warning, "data-number") != told
+      told = tab.attribute(warning, "data-number")
+    }
+  }
+}
