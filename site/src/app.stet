@@ -1,7 +1,6 @@
 // The page: a canvas that fills the window, with the controls laid over it.
 import browser
 import widgets/shortcuts
-import widgets/toasts
 import widgets/tooltips
 import ./data_center { DataCenter }
 import ./network { Network }
@@ -10,7 +9,7 @@ import ./panels/controls { Controls }
 import ./panels/keys { TreeKeys }
 import ./panels/labels { NameTags, RackLabels, Signs }
 import ./panels/ledger { Ledger, Story }
-import ./panels/tray { Carried, Tray }
+import ./panels/tray { Carried, Refusal, Tray }
 import ./session
 import ./world { World }
 
@@ -59,7 +58,6 @@ view Page() {
       <Overlay/>
     }
     <tooltips.Tooltips/>
-    <toasts.ToastList/>
   </main>
 }
 
@@ -80,7 +78,7 @@ view Overlay() {
   </header>
   <footer class="bottom">
     <Chart/>
-    <div class="middle"><Story/><Tray/></div>
+    <div class="middle"><Refusal/><Story/><Tray/></div>
     <Ledger/>
   </footer>
   <RackLabels/>

@@ -4,7 +4,6 @@ import gpu
 import graphics
 import page
 import shading { Vec2, vec2 }
-import widgets/toasts
 import ./hand { Hand, Target }
 import ./history
 import ./jobs { Job }
@@ -24,6 +23,7 @@ var finger = 0
 var keyboard = Marker()
 var screen: HTMLCanvasElement? = none
 pub var has_gpu: Bool? = none
+var refusal_count = 0
 
 // What a screen reader was last told. It doesn't follow the tip's figures, which change each beat.
 // `undo_count` changes with each line of Undo's, so that one that's repeated is told again.
@@ -54,6 +54,7 @@ pub live totals = @world.totals()
 pub live owl_status = history.owl_status(@world.center, @rows)
 pub live signs = List.filled_by(tree.trunk_count, trunk => @world.center.sign(trunk))
 pub live name_tags = @world.name_tags()
+pub live refusal_number: Int? = if refuse.running { @refusal_count } else { none }
 
 pub fn show_on(canvas: HTMLCanvasElement) { @screen = canvas }
 
@@ -178,8 +179,12 @@ pub fn snip_busiest() { @world.snip_busiest() }
 
 pub fn mend_all() { @world.mend_all() }
 
-fn refuse() {
-  toasts.show("The tree is full. Let some transfers finish first.", kind: :warning)
+// The warning shows for as long as this runs.
+action refuse() {
+  restart if running
+
+  @refusal_count += 1
+  await sleep(5s)
 }
 
 // ## Running
