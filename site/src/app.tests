@@ -1074,3 +1074,55 @@ test "in any window, however work is refused, one warning is told afresh and cov
     }
   }
 }
+
+// A screen reader speaks whenever this changes, which it can do with the same words.
+fn heard(tab: BrowserTab) -> (Text?, Text) {
+  (tab.attribute(css(".announcement > *"), "data-number"), announced(tab))
+}
+
+fn spoken_tip(tab: BrowserTab) -> Text {
+  tip = tip_of(tab)
+  "{tip[0]}. {tip[1]} {tip[2]}"
+}
+
+test "a screen reader is told when the marked twig grows back, is snipped again and is mended" {
+  set_time_limit(16m)
+  tab = open_world()
+  tab.press("b")
+
+  // Each frame is then one beat.
+  tab.type("Speed", "Fast")
+  tab.focus(css(".marker"))
+  for key in ["down", "enter"] { tab.press(key) }
+  snipped = heard(tab)
+  expect snipped.1
+    == "Rack A's twig to the left fork. Snipped. It grows back in 40 beats. Press Enter to mend it now."
+  for _ in 0..40 {
+    expect heard(tab) == snipped
+    wait(250ms)
+  }
+
+  regrown = heard(tab)
+  expect regrown.1 == spoken_tip(tab) and regrown.1.ends_with("Press Enter to snip it.")
+  wait(2500ms)
+  expect heard(tab) == regrown
+  tab.press("enter")
+  expect announced(tab) == snipped.1
+  tab.press("m")
+  expect announced(tab) == spoken_tip(tab) and announced(tab).ends_with("Press Enter to snip it.")
+}
+
+test "a screen reader is told of each job that Enter starts, from the marker or a rack's letter" {
+  set_time_limit(16m)
+  tab = open_paused()
+  for target in [css(".marker"), css(".rack", text: "A")] {
+    tab.focus(target)
+    for _ in 0..2 {
+      before = heard(tab)
+      tab.press("enter")
+      expect heard(tab) != before and announced(tab).starts_with("Backup started on rack A.")
+    }
+
+    expect tab.texts(css(".story li"))[1..].all(line => line == "Backup started on rack A.")
+  }
+}

@@ -58,6 +58,6 @@ pub view TreeKeys() {
     }
   ></div>
   <p class="sr-only announcement" aria-live="polite" aria-atomic="true">
-    <span key={session.undo_count}>{session.announcement}</span>
+    <span key={session.undo_count} data-number={session.undo_count}>{session.announcement}</span>
   </p>
 }
