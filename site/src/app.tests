@@ -1,3 +1,4 @@
+import random
 import shading { Vec2, vec2 }
 import test_tabs { BrowserTab, TestColor, becomes_true, css, open_blank_tab, open_tab, wait }
 import ./names
@@ -1125,4 +1126,58 @@ test "a screen reader is told of each job that Enter starts, from the marker or 
 
     expect tab.texts(css(".story li"))[1..].all(line => line == "Backup started on rack A.")
   }
+}
+
+fn is_snipped(tip: [Text]) -> Bool { tip[1].starts_with("Snipped.") }
+
+test "whatever the keys do, each Enter and each change to the marked cable is told, and no figure is" {
+  set_time_limit(16m)
+  tab = open_world()
+  tab.type("Speed", "Fast")
+  tab.focus(css(".marker"))
+  deeds = "enter enter enter enter left right up up down e escape s m p u wait".words().list()
+  var rng = random.new(1), causes = Set<Text>()
+  for _ in 0..300 {
+    deed = rng.choice(deeds) else panic("there are no deeds")
+    (was, told, refused) = (tip_of(tab), heard(tab), refusal_number(tab))
+    if deed == "wait" {
+      wait(if is_snipped(was) { 11s } else { 1s })
+    } else {
+      tab.press(deed)
+    }
+
+    (now, is_told) = (tip_of(tab), heard(tab) != told)
+    if now[0] == was[0] and is_snipped(now) != is_snipped(was) {
+      expect is_told and announced(tab).starts_with(now[0]) and announced(tab).ends_with(now[2])
+      _ = causes.add(deed)
+    } else if deed == "enter" and not was[2].starts_with("Press Left or Right") {
+      expect is_told or refusal_number(tab) != refused
+    } else if deed is "wait" | "s" | "m" | "p" and now[0] == was[0] and signs_of(tab) == [] {
+      expect not is_told
+    }
+  }
+
+  expect ["enter", "m", "wait"].all(cause => causes.has(cause))
+}
+
+fn refusal_number(tab: BrowserTab) -> Text? {
+  if warnings(tab) == 0 { none } else { tab.attribute(css(".refusal"), "data-number") }
+}
+
+test "a screen reader is told when S, a swipe or a click changes the marked cable" {
+  set_time_limit(16m)
+  tab = open_paused()
+  for key in ["tab", "down", "down", "right", "right", "s"] { tab.press(key) }
+  snipped = "The violet bough to A and B. Snipped."
+  expect announced(tab).starts_with(snipped)
+
+  // A click also takes the focus from the tree, which mustn't cut the news short.
+  ring = middle_of(tab.bounding_box(css(".marker")))
+  click(tab, ring)
+  expect announced(tab).ends_with("Press Enter to snip it.")
+
+  tab.focus(css(".marker"))
+  tab.finger_down(css("canvas"), 60.0, F64(ring.y))
+  tab.finger_move(css("canvas"), F64(ring.x) + 40.0, F64(ring.y))
+  expect announced(tab).starts_with(snipped)
 }
