@@ -759,6 +759,10 @@ test "the Undo button takes back a drag once, and each line that it writes is sh
     expect trunks_of(tab) == ["violet", "violet", "jade", "azure"]
     expect latest_line(tab) == line and announced(tab) == line
   }
+
+  before = heard(tab)
+  tab.click("Undo")
+  expect heard(tab) != before and announced(tab) == before.1
 }
 
 test "with the owl asleep, a move and a later undo are two of the student's marks on the chart" {

@@ -8,6 +8,7 @@ import ./hand { Hand, Target }
 import ./history
 import ./jobs { Job }
 import ./marker { Arrow, Marker }
+import ./notebook { Line }
 import ./pace { Pace }
 import ./scene/marks
 import ./scheduler { Sign }
@@ -17,6 +18,12 @@ import ./world { World }
 
 const step_seconds = 1.0 / 60.0
 
+// Each has a new number, so that words that are repeated are told again.
+pub data Announcement { number: Int = 0, text: Text = "" }
+
+// The marker's tip is told when one of these changes, and not when its figures do.
+data Topic { target: Target? = none, sign: Sign? = none, is_snipped: Bool = false }
+
 var world = World()
 var pointer = Hand()
 var finger = 0
@@ -25,11 +32,9 @@ var screen: HTMLCanvasElement? = none
 pub var has_gpu: Bool? = none
 var refusal_count = 0
 
-// What a screen reader was last told. It doesn't follow the tip's figures, which change each beat.
-// `undo_count` changes with each line of Undo's, so that one that's repeated is told again.
-pub var announcement = ""
-pub var undo_count = 0
-var announced_topic: (Target?, Sign?) = (none, none)
+// What a screen reader was last told.
+pub var announcement = Announcement {}
+var announced_topic = Topic {}
 
 pub live stage = @world.stage
 pub live chosen_job = @pointer.job
@@ -41,7 +46,13 @@ pub live pointed = @pointer.target(@world)
 pub live pointer_tip = tips.of(@pointer, @world)
 pub live marker_tip = tips.of_marker(@keyboard, @pointer.job, @world)
 pub live marked = @keyboard.target(@world)
-live topic = (@marked, if @marked is some(:trunk(trunk)) { @signs[trunk] } else { none })
+
+live topic = Topic {
+  target: @marked,
+  sign: if @marked is some(:trunk(trunk)) { @signs[trunk] } else { none },
+  is_snipped: @marked is some(:branch(cable, _)) and @world.center.network.cables.is_cut(cable),
+}
+
 pub live marker_at = @marked.map(target => @stage.in_percent(marker.place_of(target, @world)))
 pub live speed = @world.speed
 pub live is_paused = @world.is_paused
@@ -117,7 +128,7 @@ pub fn press_marker() {
   rest_pointer()
   latest = copy @lines.last()
   if not @keyboard.press(edit @world, @pointer.job) { refuse() }
-  announce(news: if @lines.last() is some(line) and line != latest { "{line.text} " } else { "" })
+  announce(news: line_after(latest))
 }
 
 pub fn start_elephant() {
@@ -137,13 +148,30 @@ fn rest_pointer() {
   if @pointer.grip == :open { @pointer.leave(edit @world) }
 }
 
-fn announce(news: Str = "") {
-  (@announcement, @announced_topic) = ("{news}{@marker_tip?.sentences() else ""}", @topic)
+// ## What a screen reader is told
+
+fn tell(text: Str) {
+  @announcement = Announcement { number: @announcement.number + 1, text }
 }
 
-// With no key pressed, the marker's elephant can finish, or its sign can change. This doesn't talk
-// over a key that has already told of its own result.
-task announce_arrivals {
+// The story's latest line, if it's newer than this one.
+fn line_after(earlier: Line?) -> Text? {
+  if @lines.last() != earlier { @lines.last()?.text } else { none }
+}
+
+// Tells any news and then the marker's tip, unless nothing has happened. A marker that's hidden
+// leaves its last words, which may be of the very click that hid it.
+fn announce(news: Text? = none) {
+  has_happened = news is not none or @topic != @announced_topic
+  @announced_topic = @topic
+  tip = @marker_tip?.sentences() else return
+  text = if news is some(line) { "{line} {tip}" } else { tip }
+  if has_happened or text != @announcement.text { tell(text) }
+}
+
+// The marker's elephant can finish, its sign can change, and its cable can be snipped or become
+// whole. This doesn't talk over a key that has already told of its own result.
+task announce_changes {
   restart on @topic
 
   if @topic != @announced_topic { announce() }
@@ -154,7 +182,9 @@ task announce_arrivals {
 pub fn choose(job: Job) { @pointer.job = job }
 
 pub fn run_job(rack: Rack) {
+  latest = copy @lines.last()
   if not @world.run_job(@pointer.job, rack) { refuse() }
+  if line_after(latest) is some(line) { tell(line) }
 }
 
 pub fn set_speed(chosen: Pace) { @world.speed = chosen }
@@ -164,9 +194,8 @@ pub fn toggle_pause() { @world.is_paused = not @world.is_paused }
 pub fn undo() {
   latest = copy @lines.last()
   @world.undo()
-  if @lines.last() is some(line) and line != latest {
-    (@announcement, @announced_topic) = (line.text, @topic)
-    @undo_count += 1
+  if line_after(latest) is some(line) {
+    tell(line)
     rest_pointer()
   }
 }

@@ -58,6 +58,7 @@ pub view TreeKeys() {
     }
   ></div>
   <p class="sr-only announcement" aria-live="polite" aria-atomic="true">
-    <span key={session.undo_count} data-number={session.undo_count}>{session.announcement}</span>
+    told = session.announcement
+    <span key={told.number} data-number={told.number}>{told.text}</span>
   </p>
 }
