@@ -586,3 +586,16 @@ test "between racks of one pair, Undo goes to the very trunk that it came from, 
   expect world.told_of_undo() == "You moved Tembo back from violet to azure."
   expect world.trunks() == ["azure"]
 }
+
+test "long after Tembo has been moved and has finished, the next elephant isn't called Tembo" {
+  var world = World(), told = Set<Text>()
+  world.move(tembo, 3)
+  for _ in 0..250 * 4 {
+    for _ in 0..15 { world.step(1.0 / 60.0) }
+    for line in world.story() { _ = told.add(line) }
+  }
+
+  expect not world.notebook.rows.any((_, row) => row.name == "Tembo")
+  expect told.has("The owl spotted Amara, an elephant going F → D.")
+  expect world.told_of_undo() == "Tembo has finished, so your move can't be undone."
+}
