@@ -41,6 +41,10 @@ pub type Notebook {
   arrivals: Map<Int, List<Int>> = Map(),
   named: Int = 0,
 }
+  // No two elephants have the same name.
+  claim every id, row in @rows {
+    every other, rival in @rows { id == other or row.name != rival.name }
+  }
 
 pub fn Notebook.new() -> Notebook { Notebook {} }
 

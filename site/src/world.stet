@@ -55,6 +55,10 @@ pub type World {
   claim every pub method except [step, drop_on, undo] {
     identical(@center.network.transfers, old @center.network.transfers)
   }
+  // While a move is remembered, the name in Undo's lines can't be taken for another elephant's.
+  claim if @center.last_move is some(made) {
+    every id, row in @notebook.rows { id == made.id or row.name != @moved_name }
+  }
 
 // With this seed, the first two of these happen to get the same trunk.
 const opening_seed = 311
