@@ -48,7 +48,18 @@ pub type Notebook {
 
 pub fn Notebook.new() -> Notebook { Notebook {} }
 
-pub fn Notebook.record(edit self, network: Network, news: News, is_owl_awake: Bool) {
+// No new elephant is given the `reserved` name.
+pub fn Notebook.record(
+  edit self,
+  network: Network,
+  news: News,
+  is_owl_awake: Bool,
+  reserved: Text? = none,
+) {
+  claim every id, row in @rows {
+    row.name != reserved or (old @rows).get(id)?.name == reserved
+  }
+
   if news.found_job is some((job, rack)) { @note_job(job, rack) }
   for id, transfer in news.report.finished {
     row = @rows.swap_remove(id) else continue
@@ -59,7 +70,7 @@ pub fn Notebook.record(edit self, network: Network, news: News, is_owl_awake: Bo
   }
 
   for one in network.herd() {
-    if not @rows.has(one.id) { @add_row(one, is_owl_awake) }
+    if not @rows.has(one.id) { @add_row(one, is_owl_awake, reserved) }
     @count(one, network)
   }
 
@@ -82,8 +93,8 @@ fn Notebook.note_move(edit self, move: scheduler.Move) {
   )
 }
 
-fn Notebook.add_row(edit self, one: Elephant, is_owl_awake: Bool) {
-  name = @next_name()
+fn Notebook.add_row(edit self, one: Elephant, is_owl_awake: Bool, reserved: Text?) {
+  name = @next_name(reserved)
   racks = names.of_route(one.route)
   @rows[one.id] = Row { id: one.id, name, racks }
   if is_owl_awake {
@@ -118,12 +129,12 @@ pub fn Notebook.assess(edit self, network: Network) {
   }
 }
 
-// Takes the next name that isn't in use.
-fn Notebook.next_name(edit self) -> Text {
+// Takes the next name that isn't in use or reserved.
+fn Notebook.next_name(edit self, reserved: Text?) -> Text {
   loop {
     name = names.for_elephants[@named % names.for_elephants.size]
     @named += 1
-    if not @rows.any((_, row) => row.name == name) { return name }
+    if name != reserved and not @rows.any((_, row) => row.name == name) { return name }
   }
 }
 

@@ -271,7 +271,8 @@ fn World.beat(edit self) {
   news = @center.beat()
   @celebrate(news)
   for packet in news.report.dropped { @spill(packet) }
-  @notebook.record(@center.network, news, @center.is_scheduling)
+  reserved = @center.last_move.map(_ => @moved_name)
+  @notebook.record(@center.network, news, @center.is_scheduling, reserved: reserved)
   @history.record(@notebook.rows.values(), news.move is not none)
   @grove.weigh(@center.network)
   @sparks.follow(@center.network)

@@ -599,3 +599,19 @@ test "long after Tembo has been moved and has finished, the next elephant isn't 
   expect told.has("The owl spotted Amara, an elephant going F → D.")
   expect world.told_of_undo() == "Tembo has finished, so your move can't be undone."
 }
+
+test "a name is free again once its move has been undone or replaced" {
+  var world = World()
+  world.move(tembo, 3)
+  if each(true, false) { world.undo() } else { world.move(kibo, 0) }
+  expect world.center.last_move?.id != tembo
+  var is_reused = false
+  for _ in 0..500 {
+    world.beat()
+    if world.notebook.rows.any((id, row) => row.name == "Tembo" and id != tembo) {
+      is_reused = true
+    }
+  }
+
+  expect is_reused
+}
