@@ -274,6 +274,11 @@ test "with no background work, the tree empties" {
   tab.type("Speed", "Fast")
   wait(22s)
   expect tab.is_visible("No transfer has passed 40 packets.")
+
+  // That message shows whole, without scrolling.
+  tab.resize(1150, 650)
+  (panel, message) = (tab.bounding_box(css(".ledger")), tab.bounding_box(css(".ledger strong")))
+  expect is_table_whole(tab) and message.y + message.height <= panel.y + panel.height
 }
 
 test "the world carries on where it was after the GPU is lost" {
