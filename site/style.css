@@ -60,6 +60,8 @@ main { --glass: rgb(13 12 30 / 78%); --edge: rgb(255 226 176 / 16%); --candle: #
 .ledger :is(th, td):first-child { padding-left: 8px; }
 .ledger :is(th, td):last-child { padding-right: 8px; }
 .ledger th { height: 28px; background: #17142f; }
+.ledger .table-message { padding: 10px 8px; }
+.ledger .table-message strong { font-size: 12px; }
 .ledger .cramped { color: #ff7b6e; font-weight: 700; }
 .hue::before { content: "● "; }
 [data-trunk="jade"] { color: #35e89a; }
