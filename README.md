@@ -6,9 +6,6 @@ A data center's network, grown as an acacia at dusk and drawn by WebGPU. Eight r
     stet prove   # proves the claims
     stet test    # runs the tests, of which the page's take a few minutes
 
-## An open question
-**Should Undo return an elephant to a trunk that has no room for it?** The ticket for Undo says that the elephant returns, but the spec allows a move "only to a path with room for its estimated demand". The spec's rule is kept, so Undo is refused while the old path is snipped or has no room, and the story says why. A student who clears a collision therefore can't bring it back: once Kibo has left violet in the opening, it can't return while Zuri is there.
-
 ## What the owner has settled
 The spec doesn't say these things.
 1. **The keyboard reaches every rack, branch and elephant,** even during a pause (see What you can do). The shortcuts rest while Speed has the focus.
@@ -17,6 +14,12 @@ The spec doesn't say these things.
 4. **The owl stays with the elephant that it's watching,** for as long as that one lacks room and some trunk has room for it. On the fifth beat it moves it, to the emptiest trunk with room at that time. Once it has, or that one no longer needs or can have a move, it turns to the youngest that it can help, and counts from one. A beat spent asleep ends a watch. It leaves a carried elephant alone, though it still counts its demand, and picking up the one that it's watching ends that watch at once.
 5. **A sleeping owl spots nothing.** The story then says "Jabu has grown into an elephant, going A → D." Elephants are named either way, so that the table and the chart go on.
 6. **A swipe that starts on a branch is a click,** so that a shaky hand snips no neighbors. One that starts on an elephant carries it, and snips nothing.
+7. **Undo needs room, like any move,** so it's refused while the old path is snipped or has no room. A student who clears a collision therefore can't bring it back: once Kibo has left violet in the opening, it can't return while Zuri is there.
+8. **While Undo remembers a move, no new elephant takes the name of the one that was moved,** even after that one has finished. It gets the next free name.
+9. **The chart's panel agrees with the tree, paused or not.** Its two figures are worked out from the table's rows. They, and the owl's line and beam, follow a drop, an undo, a snip or a mend at once. The owl is shown watching an elephant only while that one lacks room and some trunk has room for it. That changes neither the chart's past beats nor what the owl does at a beat, so a snip that's mended before the next one doesn't lose the owl its count.
+10. **The table shows each heading and cell whole,** with or without a scroll bar. It's there in a window of 1150 by 520 or more, and covers no other panel.
+11. **"The tree is full" shows once,** for five seconds after each refusal, clear of the racks, the job cards and the controls. A screen reader is told each time.
+12. **A screen reader is told the marked cable's tip whenever that's snipped or becomes whole,** by any cause. It's told the result of every Enter that does something, even in the same words as before. Figures that change with each beat aren't read out.
 
 ## What you can do
 - **Be the owl: drag an elephant to a trunk,** by its body or its name tag. It goes on sending, and each trunk shows the first sign that applies: "Here now" if it gives the path that the elephant has, "Snipped" if a cable on its path is, and otherwise "Has room" or "No room" by the owl's rule. Hold it over a trunk to light that path and read the reason.
@@ -43,6 +46,8 @@ These are **proved**, of the network (site/src/network.stet) and of the data cen
 9. **Only an elephant can be picked up, and only one at a time.** Any can be, if none is carried. The owl neither watches nor moves it, and a beat ends the carry only by finishing that elephant.
 10. **Undo moves only the elephant that the student last moved, and only to the trunk that it came from.** It does so exactly when nothing is carried, that elephant hasn't finished, the owl hasn't moved it since, and that trunk's sign would be "Has room". The move is then forgotten, and any watch on that elephant ends. Otherwise no transfer or watch changes, and the move stays remembered until a drop makes another.
 11. **At each beat, the owl chooses only an elephant that lacks room and would have it on another trunk.** While it's awake it always finds such an elephant, if there's one that isn't being carried. It stays with that one for as long as a move would help, unless the student picks it up or moves it back. It makes the move when its count of beats watched reaches five, but that the count carries over from one beat to the next is only tested.
+12. **The elephant that the owl chose counts as watched exactly while the owl is awake and a move would help it.** No other does. That the owl's line and beam go by this is only tested.
+13. **No two elephants have the same name,** and while a move is remembered, none but the moved one has the name that's kept for Undo's lines. That the right name is kept, and that a free one is always found, are only tested.
 
 Where the proofs stop:
 - They use the code's own constants. That those are 12, 40 and so on is only tested.
@@ -55,7 +60,16 @@ These are **only tested**:
 - That senders keep their cables full, even while others are snipped, and that no transfer is starved while new work keeps coming.
 - Which transfers each job asks for, and how much work the data center finds for itself.
 - That the first trunks are spread evenly, that the owl turns to the youngest elephant, that it goes to the emptiest trunk, that moves come to an end, and that jobs finish sooner with the owl than without it.
-- All that's drawn or written on the page, and all that the pointer and the keys do, such as which cable a click names, which trunk a drop is on, the words of a sign and its reason, the lines that Undo writes, and that name tags keep apart. The page's tests run on a software GPU, and it hasn't been tried on a real one, or with a real screen reader. That the marker's ring is behind the names, and the story's dark backing, were only looked at in pictures. No test can hear that a line of Undo's is told again when it's repeated.
+- All that's drawn or written on the page, and all that the pointer and the keys do, such as which cable a click names, which trunk a drop is on, the words of a sign and its reason, the lines that Undo writes, the chart's figures, that the table's words fit, what a screen reader is told, and that name tags keep apart. The page's tests run on a software GPU, and it hasn't been tried on a real one, or with a real screen reader. That the marker's ring is behind the names, and the story's dark backing, were only looked at in pictures. The tests' browser draws no scroll bar, so they measure the 15 pixels that are kept for one. They know that words are told again by the number on their element. A real scroll bar, and that such an element is drawn afresh, were checked by hand in Chromium.
+
+## Known limits
+The owner has left these as they are. REVIEWS.md has the steps for each.
+- In a window under 520 pixels high, the marker's tip hides the story, so someone who uses the keys sees none of Undo's lines. A screen reader is told them.
+- On a touch screen about 300 pixels high, the controls lie under some racks' letters, and take their touches. The houses below them are clear.
+- By touch, a rack's or a branch's figures can't be read, since a touch runs the job or snips.
+- Escape doesn't cancel the drag of a job or of a new transfer.
+- If the page misses a mouse button's release, just moving the pointer snips.
+- A screen reader isn't told of the owl's moves, or of what S or M does to cables that aren't marked.
 
 ## What was decided
 - A transfer that's waiting for a path has no animal yet, and its age counts from when it gets a trunk.
@@ -73,14 +87,16 @@ These are **only tested**:
 - An undo that's refused for a snip or for lack of room can be tried again later. If the owl has moved the elephant and it has also finished, the story says that it has finished.
 - When Undo writes a line, a pointer that's lying on something gives up its tip, so that the line shows. A screen reader is told just that line, without the marker's tip.
 - The story's line about a transfer that's sent goes by the cables at that moment. It adds none when a waiting one starts.
+- The owl flies along with an elephant that it has moved, but with no beam, since that one now has room. Sending the owl to sleep puts the beam out at once too.
+- Enter on a rack's letter tells a screen reader the job's line, as Enter on the marker does. When the marker is hidden, the last thing that was told stays in the page, so that a click on the marked cable is still heard.
 - A held arrow goes on stepping, and no other key repeats.
 - While an elephant is being aimed by the keys, the marker keeps to the racks, as a drag does. Enter on its own rack does nothing, and leaving the tree cancels it.
 - The marker takes the elephants in the order that they stand in when a key is pressed, so two that pass each other change places.
 - If the pointer and the marker are both on something, the tip is that of whichever was used last. The marker's tip leaves room for the story's latest line, except in a short window.
-- Jobs are refused past 16 huge transfers, or 400 mice.
+- Jobs are refused past 16 huge transfers, or 400 mice. The warning stands just above the story, and the pointer passes through it.
 - Every visit opens on the same collision. It built up while the owl slept, so the story opens with elephants that have "grown".
 
 ## The code
 It's all in site/src. The rules are in whole numbers, and know nothing of the picture: start with network.stet, which uses tree, cables, packets, transfers, demand and scheduler. data_center.stet feeds it jobs. world.stet joins that to scene/, where each thing is cut out of a quad by its shader. session.stet has the page's state, hand.stet the pointer, marker.stet the keyboard, tips.stet and signs.stet the words, and panels/ the views.
 
-The page uses Stet's look, icons, data table, dialog, tooltips, toasts, shortcuts and list keys. It leaves out extra/sortable, since a job or an elephant is dropped on a place in the picture and not into a list, and extra/gestures, since nothing pans or zooms. The tips about things in the picture are its own, because a tooltip needs an element to point at.
+The page uses Stet's look, icons, data table, dialog, tooltips, shortcuts and list keys. It leaves out extra/sortable, since a job or an elephant is dropped on a place in the picture and not into a list, and extra/gestures, since nothing pans or zooms. It leaves out toasts too, since a warning there can't be replaced or given more time, and stays while the pointer lies on it. The tips about things in the picture are its own, because a tooltip needs an element to point at.
