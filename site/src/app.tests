@@ -1,189 +1,21 @@
 import random
 import shading { Vec2, vec2 }
-import test_tabs { BrowserTab, TestColor, becomes_true, css, open_blank_tab, open_tab, wait }
+import test_tabs { BrowserTab, becomes_true, css, open_tab, wait }
 import ./names
+import ./page_tests/helpers {
+  announced, brightness, click, color, drag_to, heard, heights, is_jade, is_table_whole, lift, look,
+  mark, middle_of, open_paused, open_world, point, refusal, shows_jam, signs_of, tip_of, totals,
+  trunks_of, twin_after, warnings, widths,
+}
 import ./panels/controls
 import ./panels/keys
-import ./scene/figures { Figure }
 import ./scene/stage { Stage }
 import ./tree
-import ./world { World }
 
 with test_tabs
 
-// The GPU is drawn in software, so it only draws when a test is about to look.
-fn open_world(has_touch_screen: Bool = false) -> BrowserTab {
-  tab = open_blank_tab()
-  tab.add_gpu()
-  if has_touch_screen { tab.add_touch_screen() }
-  tab.set_frame_rate(4)
-  tab.visit("/")
-  look(tab)
-  tab
-}
-
-// The page's world is the same on every visit, so this twin knows where its animals are. `look`
-// takes two frames.
-fn twin_after(frames: Int) -> World {
-  var twin = World()
-  for _ in 0..frames * 15 { twin.step(1.0 / 60.0) }
-  twin
-}
-
-fn look(tab: BrowserTab) {
-  tab.set_gpu_drawing(true)
-  wait(500ms)
-  tab.set_gpu_drawing(false)
-}
-
-// In a window of the usual size, the stage's units are pixels.
-fn color(tab: BrowserTab, at: Vec2) -> TestColor {
-  tab.color_at(css("canvas"), F64(at.x), F64(at.y))
-}
-
-fn brightness(seen: TestColor) -> Int { seen.r + seen.g + seen.b }
-
-fn is_red(seen: TestColor) -> Bool { seen.r > 200 and seen.g < 130 and seen.b < 130 }
-
-fn is_jade(seen: TestColor) -> Bool {
-  seen.g > 190 and seen.g > seen.r + 60 and seen.g > seen.b + 20
-}
-
-fn is_leafy(seen: TestColor) -> Bool { seen.g > seen.r + 10 and seen.g >= seen.b - 10 }
-
-fn is_violet(seen: TestColor) -> Bool { seen.b > 200 and seen.b > seen.r > seen.g }
-
-// Branches sway, so this looks a little above and below the place too.
-fn shows_near(tab: BrowserTab, at: Vec2, is_wanted: fn(TestColor) -> Bool) -> Bool {
-  [0, -3, 3, -6, 6, -9, 9].any(down => is_wanted(color(tab, at + vec2(0, F32(down)))))
-}
-
-// These places are on the bough that's jammed in the opening. A spark may be passing any one.
-fn shows_jam(tab: BrowserTab) -> Bool {
-  [vec2(640, 540), vec2(660, 545), vec2(680, 549)].any(at => shows_near(tab, at, is_red))
-}
-
 test "a browser without WebGPU is told so" {
   expect open_tab("/").is_visible("This page needs a browser that has WebGPU.")
-}
-
-test "the sun sets over dark ground, and two minutes later it's night" {
-  set_time_limit(16m)
-  tab = open_world()
-  (sun, ground) = (vec2(640, 605), vec2(640, 790))
-  expect color(tab, sun).r > 220 and brightness(color(tab, ground)) < 90
-  wait(2m)
-  look(tab)
-  expect color(tab, sun).r < 110 and color(tab, sun).b > color(tab, sun).r
-  expect brightness(color(tab, vec2(115, 454))) > 500  // The moon is up.
-}
-
-test "a jammed bough sags and glows red until it's cleared, and a busy one has its trunk's color" {
-  set_time_limit(16m)
-  tab = open_world()
-  expect shows_jam(tab) and shows_near(tab, vec2(900, 390), is_jade)
-  expect is_jade(color(tab, vec2(367, 560))) and is_violet(color(tab, vec2(731, 560)))
-
-  // Sparks whiten the busy bough here and there.
-  busy = twin_after(2).grove.branches[tree.bough(7, 0)]
-  along_it = List.filled_by(30, k => color(tab, busy.place(0.75 + F32(k) / 150)))
-  expect 3 <= along_it.count(seen => seen.b > 225) <= 15
-
-  // The jam's queue swarms round the fork, where the sky would otherwise be dark.
-  swarm = List.filled_by(16, k => color(tab, vec2(F32(226 + k), 303)))
-  expect swarm.any(seen => brightness(seen) > 450)
-
-  // The trunk stands out against the sunset.
-  expect color(tab, vec2(912, 640)).r < 140 < color(tab, vec2(960, 630)).r
-
-  wait(20s)
-  look(tab)
-  expect not shows_jam(tab)
-}
-
-fn lights_on(tab: BrowserTab, rack: tree.Rack) -> Int {
-  lamps =
-    List.filled_by(24, k => Stage {}.rack(rack) + vec2(F32(k % 6 * 6 - 15), F32(k / 6 * -10 - 9)))
-  lamps.count(at => color(tab, at).g > 220)
-}
-
-test "eight thatched racks stand in a green crown, over grass" {
-  set_time_limit(16m)
-  tab = open_world()
-  for rack in 0..8 {
-    roof = color(tab, Stage {}.rack(rack) + vec2(5, -52))
-    expect roof.r > roof.g + 20 and roof.g > roof.b
-  }
-
-  // Rack G is busy, and has more lights on than rack D.
-  expect lights_on(tab, 6) > lights_on(tab, 3) > 0
-
-  expect [170, 330, 640, 950].all(x => shows_near(tab, vec2(F32(x), 150), is_leafy))
-
-  // Bare ground would be the same all the way along.
-  blades = List.filled_by(12, k => brightness(color(tab, vec2(F32(100 + k * 3), 700))))
-  expect (blades.max() else 0) > (blades.min() else 0) + 12
-}
-
-fn blanket_of(elephant: Figure) -> Vec2 {
-  elephant.center() + vec2(elephant.facing * -8, -8).rotate(shading.direction(elephant.tilt))
-}
-
-test "elephants are gray under a blanket of their trunk's color, and mice are cream" {
-  set_time_limit(16m)
-  tab = open_world()
-  figures = twin_after(2).animals.all.map((_, animal) => animal.figure)
-  expect is_violet(color(tab, blanket_of(figures[0])))
-    and is_jade(color(tab, blanket_of(figures[2])))
-  belly = color(tab, figures[2].center().mix(figures[2].feet, 0.35))
-  expect 300 < brightness(belly) < 560 and (belly.r - belly.b).abs() < 45
-
-  mice = figures.filter(figure => figure.bulk == 0 and figure.size > 8)
-  creams = mice
-    .map(mouse => color(tab, mouse.center()))
-    .count(seen => seen.r > 185 and seen.r > seen.b > 150)
-  expect mice.size > 8 and creams == mice.size
-}
-
-fn is_tawny(seen: TestColor) -> Bool { seen.r > 130 and seen.r > seen.g > seen.b + 20 }
-
-test "the owl leaves the top of the tree to light up an elephant" {
-  set_time_limit(16m)
-  tab = open_world()
-  brow = vec2(0, -20)
-  expect is_tawny(color(tab, vec2(640, 56) + brow))
-
-  wait(2s)
-  look(tab)
-  owl = twin_after(12).owl
-  expect is_tawny(color(tab, owl.at + brow)) and not is_tawny(color(tab, vec2(640, 56) + brow))
-  (in_beam, beside_it) = (owl.at.mix(owl.quarry, 0.4), owl.at + vec2(-75, 0))
-  expect color(tab, in_beam).g > color(tab, beside_it).g + 25
-}
-
-fn click(tab: BrowserTab, at: Vec2) {
-  tab.point_at(css("canvas"), F64(at.x), F64(at.y))
-  tab.pointer_down()
-  tab.pointer_up()
-}
-
-test "a click opens a gap in a branch, with a bud on its stub and embers falling" {
-  set_time_limit(16m)
-  tab = open_world()
-  var twin = twin_after(2)
-  outermost = tree.bough(7, 3)
-  (cut, beside_it) =
-    (twin.grove.branches[outermost].place(0.5), twin.grove.branches[outermost].place(0.6))
-  expect color(tab, beside_it + vec2(2, 3)).b < 90
-
-  click(tab, cut)
-  twin.snip(outermost, 0.5)
-  look(tab)
-  for _ in 0..30 { twin.step(1.0 / 60.0) }
-  branch = twin.grove.branches[outermost]
-  expect color(tab, beside_it + vec2(2, 3)).b > 90
-  expect color(tab, branch.hanging_place(branch.tip(true), true)).g > 230
-  expect twin.embers.streaks().count(ember => color(tab, ember.head).g > 200) == 14
 }
 
 test "a card that's dragged to a rack rings it with dots, and starts a job there" {
@@ -201,8 +33,6 @@ test "a card that's dragged to a rack rings it with dots, and starts a job there
   expect not tab.is_visible(css(".carried"))
   expect tab.attribute("Training", "aria-pressed") == "true"
 }
-
-const refusal = "The tree is full. Let some transfers finish first."
 
 test "jobs can be started from the keyboard, until the tree is full" {
   set_time_limit(16m)
@@ -240,8 +70,6 @@ test "the notebook shows two cramped elephants, and then tells of the move" {
     == ["The owl moved Zuri from violet to azure, which has room for 12 a beat."]
   expect tab.count(css(".tag.cramped")) == 0 and tab.count(css(".chart line")) == 1
 }
-
-fn totals(tab: BrowserTab) -> List<Text> { tab.texts(css("tbody td:nth-child(4)")) }
 
 test "the jam lasts while the owl sleeps, and a pause holds the totals still" {
   set_time_limit(16m)
@@ -398,10 +226,6 @@ test "in a window that's half of a laptop's screen, the controls don't cover the
   expect not tab.bounding_boxes(css(".rack")).any(letter => letter.overlaps(controls))
 }
 
-// These are on both sides of each size where the layout changes.
-const widths = [320, 359, 360, 375, 519, 520, 568, 679, 680, 819, 820, 1150, 1920]
-const heights = [320, 519, 520, 599, 600, 759, 760, 1024]
-
 test "in any window, all that can be pressed is in view and clear of the racks" {
   set_time_limit(16m)
   tab = open_world()
@@ -464,10 +288,6 @@ test "holding any shortcut does the same as tapping it" {
     expect held.screen() == tapped.screen()
   }
 }
-
-fn tip_of(tab: BrowserTab) -> List<Text> { tab.texts(css(".tip > *")) }
-
-fn announced(tab: BrowserTab) -> Text { tab.texts(css(".announcement")).join("") }
 
 fn press_times(tab: BrowserTab, key: Str, times: Int) {
   for _ in 0..times { tab.press(key) }
@@ -595,28 +415,6 @@ test "a marker that had the focus when the GPU was lost isn't left behind withou
     and announced(tab).ends_with("E to start an elephant.")
 }
 
-fn point(tab: BrowserTab, at: Vec2) { tab.point_at(css("canvas"), F64(at.x), F64(at.y)) }
-
-fn middle_of(box: test_tabs.BoundingBox) -> Vec2 {
-  vec2(F32(box.x + box.width / 2.0), F32(box.y + box.height / 2.0))
-}
-
-fn lift(tab: BrowserTab, name: Str, to: Vec2) {
-  point(tab, middle_of(tab.bounding_box(css(".tag", text: name))))
-  tab.pointer_down()
-  point(tab, to)
-}
-
-fn signs_of(tab: BrowserTab) -> List<Text> { tab.texts(css(".sign")) }
-
-fn trunks_of(tab: BrowserTab) -> List<Text> { tab.texts(css("tbody td:nth-child(3)")) }
-
-fn open_paused() -> BrowserTab {
-  tab = open_world()
-  for key in ["p", "b"] { tab.press(key) }
-  tab
-}
-
 test "a dragged elephant brings out the signs, lights a path, and is refused or moved" {
   set_time_limit(16m)
   tab = open_paused()
@@ -696,11 +494,6 @@ test "with twelve elephants, each tag is clear and picks up its own, and the sig
   }
 }
 
-fn mark(tab: BrowserTab, name: Str) {
-  tab.press("tab")
-  while not tip_of(tab)[0].starts_with(name) { tab.press("left") }
-}
-
 test "by the keyboard alone, with the owl asleep, an elephant is carried and each sign is told" {
   set_time_limit(16m)
   tab = open_paused()
@@ -746,12 +539,6 @@ test "the subtitle and the help invite a student to be the owl, and the help exp
 }
 
 fn latest_line(tab: BrowserTab) -> Text { tab.texts(css(".story li:last-child")).join("") }
-
-fn drag_to(tab: BrowserTab, name: Str, trunk: tree.Trunk) {
-  lift(tab, name, Stage {}.trunk(trunk))
-  tab.pointer_up()
-  wait(1s)
-}
 
 test "the Undo button takes back a drag once, and each line that it writes is shown and told" {
   set_time_limit(16m)
@@ -854,10 +641,6 @@ test "on a laptop or a phone, each control is in view and covers nothing, and th
 
   tab.click("How it works")
   expect tab.texts(css("dialog dl"))[0].contains("Undo your latest move U ")
-}
-
-fn is_table_whole(tab: BrowserTab) -> Bool {
-  tab.is_visible(css(".ledger")) and not tab.overflows_horizontally(css(".ledger, .ledger *"))
 }
 
 fn covers(tab: BrowserTab, selector: Str, others: Str) -> Bool {
@@ -987,8 +770,6 @@ test "during a pause, the figures over the chart follow each snip and mend, and 
   expect tab.is_visible("Elephants get 34 of the 48 they want each beat")
 }
 
-fn warnings(tab: BrowserTab) -> Int { tab.screen().split_text(refusal).list().size - 1 }
-
 fn house_in(window: Vec2, rack: tree.Rack) -> Vec2 {
   stage = Stage.fitting(window)
   stage.house(rack) / stage.pixels(1)
@@ -1083,11 +864,6 @@ test "in any window, however work is refused, one warning is told afresh and cov
       told = tab.attribute(warning, "data-number")
     }
   }
-}
-
-// A screen reader speaks whenever this changes, which it can do with the same words.
-fn heard(tab: BrowserTab) -> (Text?, Text) {
-  (tab.attribute(css(".announcement > *"), "data-number"), announced(tab))
 }
 
 fn spoken_tip(tab: BrowserTab) -> Text {

@@ -1,0 +1,116 @@
+// What the page's tests share. A helper that only one subject needs is at the top of its file.
+import shading { Vec2, vec2 }
+import test_tabs { BrowserTab, TestColor, css, open_blank_tab, wait }
+import ../scene/stage { Stage }
+import ../tree
+import ../world { World }
+
+// The GPU is drawn in software, so it only draws when a test is about to look.
+pub fn open_world(has_touch_screen: Bool = false) -> BrowserTab {
+  tab = open_blank_tab()
+  tab.add_gpu()
+  if has_touch_screen { tab.add_touch_screen() }
+  tab.set_frame_rate(4)
+  tab.visit("/")
+  look(tab)
+  tab
+}
+
+// The page's world is the same on every visit, so this twin knows where its animals are. `look`
+// takes two frames.
+pub fn twin_after(frames: Int) -> World {
+  var twin = World()
+  for _ in 0..frames * 15 { twin.step(1.0 / 60.0) }
+  twin
+}
+
+pub fn look(tab: BrowserTab) {
+  tab.set_gpu_drawing(true)
+  wait(500ms)
+  tab.set_gpu_drawing(false)
+}
+
+// In a window of the usual size, the stage's units are pixels.
+pub fn color(tab: BrowserTab, at: Vec2) -> TestColor {
+  tab.color_at(css("canvas"), F64(at.x), F64(at.y))
+}
+
+pub fn brightness(seen: TestColor) -> Int { seen.r + seen.g + seen.b }
+
+pub fn is_red(seen: TestColor) -> Bool { seen.r > 200 and seen.g < 130 and seen.b < 130 }
+
+pub fn is_jade(seen: TestColor) -> Bool {
+  seen.g > 190 and seen.g > seen.r + 60 and seen.g > seen.b + 20
+}
+
+// Branches sway, so this looks a little above and below the place too.
+pub fn shows_near(tab: BrowserTab, at: Vec2, is_wanted: fn(TestColor) -> Bool) -> Bool {
+  [0, -3, 3, -6, 6, -9, 9].any(down => is_wanted(color(tab, at + vec2(0, F32(down)))))
+}
+
+// These places are on the bough that's jammed in the opening. A spark may be passing any one.
+pub fn shows_jam(tab: BrowserTab) -> Bool {
+  [vec2(640, 540), vec2(660, 545), vec2(680, 549)].any(at => shows_near(tab, at, is_red))
+}
+
+pub fn click(tab: BrowserTab, at: Vec2) {
+  tab.point_at(css("canvas"), F64(at.x), F64(at.y))
+  tab.pointer_down()
+  tab.pointer_up()
+}
+
+pub const refusal = "The tree is full. Let some transfers finish first."
+
+pub fn totals(tab: BrowserTab) -> List<Text> { tab.texts(css("tbody td:nth-child(4)")) }
+
+// These are on both sides of each size where the layout changes.
+pub const widths = [320, 359, 360, 375, 519, 520, 568, 679, 680, 819, 820, 1150, 1920]
+pub const heights = [320, 519, 520, 599, 600, 759, 760, 1024]
+
+pub fn tip_of(tab: BrowserTab) -> List<Text> { tab.texts(css(".tip > *")) }
+
+pub fn announced(tab: BrowserTab) -> Text { tab.texts(css(".announcement")).join("") }
+
+pub fn point(tab: BrowserTab, at: Vec2) { tab.point_at(css("canvas"), F64(at.x), F64(at.y)) }
+
+pub fn middle_of(box: test_tabs.BoundingBox) -> Vec2 {
+  vec2(F32(box.x + box.width / 2.0), F32(box.y + box.height / 2.0))
+}
+
+pub fn lift(tab: BrowserTab, name: Str, to: Vec2) {
+  point(tab, middle_of(tab.bounding_box(css(".tag", text: name))))
+  tab.pointer_down()
+  point(tab, to)
+}
+
+pub fn signs_of(tab: BrowserTab) -> List<Text> { tab.texts(css(".sign")) }
+
+pub fn trunks_of(tab: BrowserTab) -> List<Text> { tab.texts(css("tbody td:nth-child(3)")) }
+
+pub fn open_paused() -> BrowserTab {
+  tab = open_world()
+  for key in ["p", "b"] { tab.press(key) }
+  tab
+}
+
+pub fn mark(tab: BrowserTab, name: Str) {
+  tab.press("tab")
+  while not tip_of(tab)[0].starts_with(name) { tab.press("left") }
+}
+
+pub fn drag_to(tab: BrowserTab, name: Str, trunk: tree.Trunk) {
+  lift(tab, name, Stage {}.trunk(trunk))
+  tab.pointer_up()
+  wait(1s)
+}
+
+pub fn is_table_whole(tab: BrowserTab) -> Bool {
+  tab.is_visible(css(".ledger")) and not tab.overflows_horizontally(css(".ledger, .ledger *"))
+}
+
+pub fn warnings(tab: BrowserTab) -> Int { tab.screen().split_text(refusal).list().size - 1 }
+
+// A screen reader speaks whenever this changes, which it can do with the same words.
+pub fn heard(tab: BrowserTab) -> (Text?, Text) {
+  (tab.attribute(css(".announcement > *"), "data-number"), announced(tab))
+}
