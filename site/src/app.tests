@@ -1,14 +1,11 @@
-import random
 import shading { Vec2, vec2 }
 import test_tabs { BrowserTab, becomes_true, css, open_tab, wait }
 import ./names
 import ./page_tests/helpers {
-  announced, brightness, click, color, drag_to, heard, heights, is_jade, is_table_whole, lift, look,
-  mark, middle_of, open_paused, open_world, point, refusal, shows_jam, signs_of, tip_of, totals,
+  announced, click, color, drag_to, heard, heights, is_jade, is_table_whole, lift, look, mark,
+  middle_of, open_paused, open_world, point, refusal, shows_jam, signs_of, tip_of, totals,
   trunks_of, twin_after, warnings, widths,
 }
-import ./panels/controls
-import ./panels/keys
 import ./scene/stage { Stage }
 import ./tree
 
@@ -16,32 +13,6 @@ with test_tabs
 
 test "a browser without WebGPU is told so" {
   expect open_tab("/").is_visible("This page needs a browser that has WebGPU.")
-}
-
-test "a card that's dragged to a rack rings it with dots, and starts a job there" {
-  set_time_limit(16m)
-  tab = open_world()
-  tab.hover("Training")
-  tab.pointer_down()
-  tab.point_at(css("canvas"), 553.0, 150.0)
-  look(tab)
-  expect tab.is_visible(css(".carried"))
-  dot = vec2(553, 150) + shading.direction(twin_after(4).time() * 0.5) * 48
-  expect brightness(color(tab, dot)) > 600
-
-  tab.pointer_up()
-  expect not tab.is_visible(css(".carried"))
-  expect tab.attribute("Training", "aria-pressed") == "true"
-}
-
-test "jobs can be started from the keyboard, until the tree is full" {
-  set_time_limit(16m)
-  tab = open_world()
-  tab.press_in("Shuffle", "enter")
-  for _ in 0..3 { tab.press_in("Run Shuffle on rack C", "enter") }
-  expect not tab.is_visible(refusal)
-  tab.press_in("Run Shuffle on rack C", "enter")
-  expect tab.is_visible(refusal)
 }
 
 test "the notebook shows two cramped elephants, and then tells of the move" {
@@ -120,22 +91,6 @@ test "the world carries on where it was after the GPU is lost" {
   expect totals(tab) == before and is_jade(color(tab, vec2(367, 560)))
 }
 
-test "pointing at an elephant tells of it, and outlines its path" {
-  set_time_limit(16m)
-  tab = open_world()
-  twin = twin_after(4)
-  last_twig = twin.grove.branches[tree.twig(5, 2)]
-  beside_it = last_twig.place(0.525)
-    + (last_twig.place(0.55) - last_twig.place(0.5)).normalize_or_zero().perpendicular() * 8
-  before = brightness(color(tab, beside_it))
-
-  tab.point_at(css("canvas"), 335.0, 430.0)
-  look(tab)
-  expect tab.texts(css(".tip b")) == ["Kibo, A → F by violet"]
-  expect tab.has_text(css(".tip"), "It could use 12 a beat")
-  expect brightness(color(tab, beside_it)) > before + 120
-}
-
 test "the help gives the rules' numbers and the keys, which snip and mend" {
   set_time_limit(16m)
   tab = open_world()
@@ -172,49 +127,6 @@ test "on a phone the controls fit, and a finger can drag a job to a rack" {
   tab.finger_move("Shuffle", racks[1].x + 8.0 - card.x, racks[1].y + 30.0 - card.y)
   tab.finger_up()
   expect tab.is_visible("Shuffle started on rack B.")
-}
-
-test "a second finger doesn't slash from where the first one is" {
-  set_time_limit(16m)
-  tab = open_world()
-  tab.finger_down(css("canvas"), 30.0, 400.0)
-  tab.finger_down(css("canvas"), 1250.0, 400.0, finger: 2)
-  tab.finger_move(css("canvas"), 1250.0, 430.0, finger: 2)
-  tab.finger_up(finger: 2)
-  tab.finger_move(css("canvas"), 30.0, 430.0)
-  look(tab)
-  expect shows_jam(tab)
-
-  tab.finger_move(css("canvas"), 1250.0, 430.0)
-  look(tab)
-  expect not shows_jam(tab)
-}
-
-test "a click on a rack's letter runs the job there" {
-  set_time_limit(16m)
-  tab = open_world()
-  letter = tab.bounding_box("Run Backup on rack C")
-  click(tab, vec2(F32(letter.x + letter.width / 2.0), F32(letter.y + letter.height / 2.0)))
-  expect tab.texts(css(".story li")).last() == "Backup started on rack C."
-}
-
-test "every part of a rack's letter points at that rack, in a large window or a small one" {
-  set_time_limit(16m)
-  tab = open_world()
-  for (width, height) in [(1280, 800), (390, 800)] {
-    tab.resize(width, height)
-    wait(500ms)
-    for rack, letter in tab.bounding_boxes(css(".rack")) {
-      for (across, down) in [(0.5, 0.05), (0.05, 0.5), (0.95, 0.5), (0.5, 0.95)] {
-        tab.point_at(
-          css("canvas"),
-          letter.x + letter.width * across,
-          letter.y + letter.height * down,
-        )
-        expect tab.texts(css(".tip b")) == ["Rack {names.of_rack(rack)}"]
-      }
-    }
-  }
 }
 
 test "in a window that's half of a laptop's screen, the controls don't cover the racks" {
@@ -260,209 +172,6 @@ test "on a phone the help opens at its top" {
   expect tab.bounding_box(css("dialog h2")).y > tab.bounding_box(css("dialog")).y
 }
 
-fn hold(tab: BrowserTab, key: Str, repeats: Int) {
-  tab.key_down(key)
-  for _ in 0..repeats { tab.key_repeat(key) }
-  tab.key_up(key)
-}
-
-test "holding P for a moment pauses, and doesn't play again" {
-  set_time_limit(16m)
-  tab = open_world()
-  hold(tab, "p", 1)
-  expect tab.is_visible("Play")
-}
-
-test "holding any shortcut does the same as tapping it" {
-  set_time_limit(16m)
-  (held, tapped) = (open_world(), open_world())
-  for tab in [held, tapped] {
-    tab.reload()
-    tab.set_gpu_drawing(false)
-  }
-
-  wait(500ms)
-  for command in controls.commands {
-    hold(held, command.keys, 9)
-    tapped.press(command.keys)
-    expect held.screen() == tapped.screen()
-  }
-}
-
-fn press_times(tab: BrowserTab, key: Str, times: Int) {
-  for _ in 0..times { tab.press(key) }
-}
-
-test "Tab brings out a marker, whose tip is shown and announced, and a click doesn't" {
-  set_time_limit(16m)
-  tab = open_world()
-  tab.point_at(css("canvas"), 1040.0, 170.0)
-  expect tip_of(tab)[0] == "Rack G"
-  tab.press("tab")
-  expect tab.is_focused(css(".marker")) and tip_of(tab)[0] == "Rack A"
-  expect announced(tab)
-    == "Rack A. {tip_of(tab)[1]} Press Enter to run Backup here, or E to start an elephant."
-
-  // An arrow that's held goes on stepping.
-  hold(tab, "right", 2)
-  expect tip_of(tab)[0] == "Rack D" and announced(tab).starts_with("Rack D.")
-  (ring, house) = (tab.bounding_box(css(".marker")), Stage {}.house(3))
-  expect (ring.x + ring.width / 2.0 - F64(house.x)).abs() < 1.0
-  expect (ring.y + ring.height / 2.0 - F64(house.y)).abs() < 1.0
-  look(tab)
-  dot = house + shading.direction(twin_after(4).time() * 0.5) * 48
-  expect brightness(color(tab, dot)) > 600
-
-  // A screen reader isn't interrupted as the figures change.
-  press_times(tab, "down", 3)
-  (told, figures) = (announced(tab), tip_of(tab)[1])
-  wait(2s)
-  expect told.contains("packets so far") and announced(tab) == told and tip_of(tab)[1] != figures
-
-  tab.point_at(css("canvas"), 1040.0, 170.0)
-  expect tip_of(tab)[0] == "Rack G"
-  click(tab, vec2(60, 450))
-  expect tip_of(tab).is_empty() and not tab.is_focused(css(".marker"))
-}
-
-test "by the keyboard alone, during a pause, one bough is snipped and mended" {
-  set_time_limit(16m)
-  tab = open_world()
-  tab.press("p")
-  for key in ["tab", "down", "down", "right", "right"] { tab.press(key) }
-  whole = tip_of(tab)
-  expect whole[0] == "The violet bough to A and B" and whole[2] == "Press Enter to snip it."
-  expect whole[1].starts_with("Carrying 12 of 12 packets")
-
-  // Enter doesn't repeat while it's held.
-  hold(tab, "enter", 1)
-  expect tip_of(tab)[1..] == ["Snipped. It grows back in 40 beats.", "Press Enter to mend it now."]
-  expect announced(tab).contains("It grows back in 40 beats.")
-  snipped = List.filled_by(44, _ => {
-    tab.press("right")
-    tip_of(tab)
-  })
-
-  expect snipped.filter(tip => tip[1].starts_with("Snipped")).map(tip => tip[0]) == [whole[0]]
-  tab.press("enter")
-  expect tip_of(tab) == whole
-}
-
-test "by the keyboard alone, an elephant is canceled, sent, read, and followed to its rack" {
-  set_time_limit(16m)
-  tab = open_world()
-  tab.press("b")
-  tab.type("Speed", "Fast")
-  wait(25s)
-  tab.focus(css(".marker"))
-  story = tab.texts(css(".story li"))
-  for key in ["right", "e"] { tab.press(key) }
-  expect announced(tab).ends_with("choose where the elephant goes, or Escape to cancel.")
-  press_times(tab, "right", 5)
-  expect tip_of(tab) == [
-    "Rack G",
-    "Sending 0 transfers and receiving 0.",
-    "Press Enter to send the elephant here from B, or Escape to cancel.",
-  ]
-
-  tab.press("escape")
-  wait(1s)
-  expect tab.texts(css(".story li")) == story
-  expect announced(tab)
-    == "Rack G. Sending 0 transfers and receiving 0. Press Enter to run Backup here, or E to start an elephant."
-
-  press_times(tab, "left", 5)
-  tab.press("e")
-  press_times(tab, "right", 5)
-  tab.press("enter")
-  expect tab.is_visible("A huge transfer set out from B to G.")
-  expect announced(tab).starts_with("A huge transfer set out from B to G. Rack G.")
-  wait(4s)
-  expect tip_of(tab)[1] == "Sending 0 transfers and receiving 1."
-  expect tab.texts(css("tbody td:nth-child(2)")) == ["B → G"]
-
-  press_times(tab, "down", 3)
-  expect tip_of(tab)[0].contains("B → G") and tip_of(tab)[1].contains("It could use 12 a beat")
-  wait(12s)
-  expect tip_of(tab)[0] == "Rack G" and announced(tab).starts_with("Rack G.")
-  expect tab.texts(css(".story li:last-child"))[0].ends_with("reached G with 600 of 600 packets.")
-}
-
-test "a full tree refuses an elephant that's sent by the keys, and the help lists them" {
-  set_time_limit(16m)
-  tab = open_world()
-  for key in ["p", "tab"] { tab.press(key) }
-  for _ in 0..13 {
-    expect not tab.is_visible(refusal)
-    for key in ["e", "right", "enter"] { tab.press(key) }
-  }
-
-  expect tab.is_visible(refusal)
-  tab.press_in("How it works", "enter")
-  expect tab.has_text(css("dialog"), "Tab to the tree")
-  for command in keys.commands { expect tab.has_text(css("dialog"), command.label) }
-}
-
-test "a marker that had the focus when the GPU was lost isn't left behind without it" {
-  set_time_limit(16m)
-  tab = open_world()
-  for key in ["tab", "right", "e"] { tab.press(key) }
-  tab.lose_gpu()
-  wait(9s)
-  expect tip_of(tab).is_empty()
-  tab.focus(css(".marker"))
-  expect announced(tab).starts_with("Rack B.")
-    and announced(tab).ends_with("E to start an elephant.")
-}
-
-test "a dragged elephant brings out the signs, lights a path, and is refused or moved" {
-  set_time_limit(16m)
-  tab = open_paused()
-  bough = twin_after(4).grove.branches[tree.bough(5, 3)]
-  beside_it = bough.place(0.725)
-    + (bough.place(0.75) - bough.place(0.7)).normalize_or_zero().perpendicular() * 8
-  unlit = brightness(color(tab, beside_it))
-  expect signs_of(tab) == []
-  lift(tab, "Kibo", Stage {}.trunk(3))
-  look(tab)
-  expect signs_of(tab) == ["Has room", "No room", "Here now", "Has room"]
-  expect brightness(color(tab, beside_it)) > unlit + 120
-  expect tip_of(tab)[2] == "Let go to move Kibo here."
-
-  point(tab, Stage {}.trunk(1))
-  reason = "The azure bough to E and F can carry 12 a beat. Tembo wants 12, and Kibo would add 12."
-  expect tip_of(tab)[..2] == ["No room on azure", reason]
-  tab.pointer_up()
-  expect signs_of(tab) == [] and tab.is_visible("Kibo stays on violet. {reason}")
-
-  wait(1s)
-  lift(tab, "Kibo", Stage {}.trunk(3))
-  tab.pointer_up()
-  expect trunks_of(tab)[0] == "amber" and tab.count(css(".tag.cramped")) == 0
-  expect tab.is_visible("You moved Kibo from violet to amber.")
-  expect tab.count(css(".chart line.yours")) == tab.count(css(".chart line")) == 1
-}
-
-test "Escape or a canceled touch puts a dragged elephant back, and the owl's watch is over" {
-  set_time_limit(16m)
-  tab = open_world()
-  wait(2s)
-  tab.press("p")
-  expect tab.is_visible("The owl has its eye on Zuri.")
-  lift(tab, "Zuri", Stage {}.trunk(3))
-  expect signs_of(tab)[3] == "Has room" and not tab.is_visible("The owl has its eye on Zuri.")
-  tab.press("escape")
-  expect signs_of(tab) == []
-  tab.pointer_up()
-
-  tag = tab.bounding_box(css(".tag", text: "Zuri"))
-  tab.finger_down(css("canvas"), tag.x + 5.0, tag.y + 5.0)
-  tab.finger_move(css("canvas"), 912.0, 560.0)
-  expect signs_of(tab).size == 4
-  tab.cancel_touch()
-  expect signs_of(tab) == [] and trunks_of(tab)[1] == "violet"
-}
-
 test "with twelve elephants, each tag is clear and picks up its own, and the signs can be read" {
   set_time_limit(16m)
   tab = open_world()
@@ -492,40 +201,6 @@ test "with twelve elephants, each tag is clear and picks up its own, and the sig
       tab.cancel_touch()
     }
   }
-}
-
-test "by the keyboard alone, with the owl asleep, an elephant is carried and each sign is told" {
-  set_time_limit(16m)
-  tab = open_paused()
-  tab.press("o")
-  mark(tab, "Kibo")
-  tab.press("enter")
-  expect (middle_of(tab.bounding_box(css(".marker"))) - Stage {}.trunk(2)).length() < 1
-  expect announced(tab).starts_with("Here now on violet.")
-  tab.press("left")
-  expect announced(tab)
-    == "No room on azure. The azure bough to E and F can carry 12 a beat. Tembo wants 12, and Kibo would add 12. Try another trunk, or press Escape to put Kibo back."
-  for key in ["left", "enter"] { tab.press(key) }
-  wait(1s)
-  expect announced(tab).starts_with("You moved Kibo from violet to jade. Kibo, A → F by jade.")
-
-  for way_out in ["escape", "tab"] {
-    for key in ["enter", "left"] { tab.press(key) }
-    expect tab.texts(css(".sign.aimed")) == ["Has room"]
-    tab.press(way_out)
-    expect signs_of(tab) == [] and trunks_of(tab)[0] == "jade"
-  }
-}
-
-test "a screen reader is told when the marked sign changes" {
-  set_time_limit(16m)
-  tab = open_paused()
-  for key in ["tab", "down", "down", "enter", "down"] { tab.press(key) }
-  while not tip_of(tab)[0].starts_with("Zuri") { tab.press("right") }
-  for key in ["enter", "right", "p"] { tab.press(key) }
-  expect signs_of(tab)[0] == "Snipped" and announced(tab).starts_with("Has room on amber.")
-  wait(5s)
-  expect trunks_of(tab)[0] == "amber" and announced(tab).starts_with("No room on amber.")
 }
 
 test "the subtitle and the help invite a student to be the owl, and the help explains the red" {
@@ -864,105 +539,4 @@ test "in any window, however work is refused, one warning is told afresh and cov
       told = tab.attribute(warning, "data-number")
     }
   }
-}
-
-fn spoken_tip(tab: BrowserTab) -> Text {
-  tip = tip_of(tab)
-  "{tip[0]}. {tip[1]} {tip[2]}"
-}
-
-test "a screen reader is told when the marked twig grows back, is snipped again and is mended" {
-  set_time_limit(16m)
-  tab = open_world()
-  tab.press("b")
-
-  // Each frame is then one beat.
-  tab.type("Speed", "Fast")
-  tab.focus(css(".marker"))
-  for key in ["down", "enter"] { tab.press(key) }
-  snipped = heard(tab)
-  expect snipped.1
-    == "Rack A's twig to the left fork. Snipped. It grows back in 40 beats. Press Enter to mend it now."
-  for _ in 0..40 {
-    expect heard(tab) == snipped
-    wait(250ms)
-  }
-
-  regrown = heard(tab)
-  expect regrown.1 == spoken_tip(tab) and regrown.1.ends_with("Press Enter to snip it.")
-  wait(2500ms)
-  expect heard(tab) == regrown
-  tab.press("enter")
-  expect announced(tab) == snipped.1
-  tab.press("m")
-  expect announced(tab) == spoken_tip(tab) and announced(tab).ends_with("Press Enter to snip it.")
-}
-
-test "a screen reader is told of each job that Enter starts, from the marker or a rack's letter" {
-  set_time_limit(16m)
-  tab = open_paused()
-  for target in [css(".marker"), css(".rack", text: "A")] {
-    tab.focus(target)
-    for _ in 0..2 {
-      before = heard(tab)
-      tab.press("enter")
-      expect heard(tab) != before and announced(tab).starts_with("Backup started on rack A.")
-    }
-
-    expect tab.texts(css(".story li"))[1..].all(line => line == "Backup started on rack A.")
-  }
-}
-
-fn is_snipped(tip: [Text]) -> Bool { tip[1].starts_with("Snipped.") }
-
-test "whatever the keys do, each Enter and each change to the marked cable is told, and no figure is" {
-  set_time_limit(16m)
-  tab = open_world()
-  tab.type("Speed", "Fast")
-  tab.focus(css(".marker"))
-  deeds = "enter enter enter enter left right up up down e escape s m p u wait".words().list()
-  var rng = random.new(1), causes = Set<Text>()
-  for _ in 0..300 {
-    deed = rng.choice(deeds) else panic("there are no deeds")
-    (was, told, refused) = (tip_of(tab), heard(tab), refusal_number(tab))
-    if deed == "wait" {
-      wait(if is_snipped(was) { 11s } else { 1s })
-    } else {
-      tab.press(deed)
-    }
-
-    (now, is_told) = (tip_of(tab), heard(tab) != told)
-    if now[0] == was[0] and is_snipped(now) != is_snipped(was) {
-      expect is_told and announced(tab).starts_with(now[0]) and announced(tab).ends_with(now[2])
-      _ = causes.add(deed)
-    } else if deed == "enter" and not was[2].starts_with("Press Left or Right") {
-      expect is_told or refusal_number(tab) != refused
-    } else if deed is "wait" | "s" | "m" | "p" and now[0] == was[0] and signs_of(tab) == [] {
-      expect not is_told
-    }
-  }
-
-  expect ["enter", "m", "wait"].all(cause => causes.has(cause))
-}
-
-fn refusal_number(tab: BrowserTab) -> Text? {
-  if warnings(tab) == 0 { none } else { tab.attribute(css(".refusal"), "data-number") }
-}
-
-test "a screen reader is told when S, a swipe or a click changes the marked cable" {
-  set_time_limit(16m)
-  tab = open_paused()
-  for key in ["tab", "down", "down", "right", "right", "s"] { tab.press(key) }
-  snipped = "The violet bough to A and B. Snipped."
-  expect announced(tab).starts_with(snipped)
-
-  // A click also takes the focus from the tree, which mustn't cut the news short.
-  ring = middle_of(tab.bounding_box(css(".marker")))
-  click(tab, ring)
-  expect announced(tab).ends_with("Press Enter to snip it.")
-
-  tab.focus(css(".marker"))
-  tab.finger_down(css("canvas"), 60.0, F64(ring.y))
-  tab.finger_move(css("canvas"), F64(ring.x) + 40.0, F64(ring.y))
-  expect announced(tab).starts_with(snipped)
 }

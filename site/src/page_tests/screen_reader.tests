@@ -1,0 +1,121 @@
+// When a screen reader is told something, and when it's left in peace.
+import random
+import test_tabs { BrowserTab, css, wait }
+import ./helpers {
+  announced, click, heard, middle_of, open_paused, open_world, signs_of, tip_of, trunks_of,
+  warnings,
+}
+
+with test_tabs
+
+fn spoken_tip(tab: BrowserTab) -> Text {
+  tip = tip_of(tab)
+  "{tip[0]}. {tip[1]} {tip[2]}"
+}
+
+fn is_snipped(tip: [Text]) -> Bool { tip[1].starts_with("Snipped.") }
+
+fn refusal_number(tab: BrowserTab) -> Text? {
+  if warnings(tab) == 0 { none } else { tab.attribute(css(".refusal"), "data-number") }
+}
+
+test "a screen reader is told of each job that Enter starts, from the marker or a rack's letter" {
+  set_time_limit(16m)
+  tab = open_paused()
+  for target in [css(".marker"), css(".rack", text: "A")] {
+    tab.focus(target)
+    for _ in 0..2 {
+      before = heard(tab)
+      tab.press("enter")
+      expect heard(tab) != before and announced(tab).starts_with("Backup started on rack A.")
+    }
+
+    expect tab.texts(css(".story li"))[1..].all(line => line == "Backup started on rack A.")
+  }
+}
+
+test "a screen reader is told when the marked sign changes" {
+  set_time_limit(16m)
+  tab = open_paused()
+  for key in ["tab", "down", "down", "enter", "down"] { tab.press(key) }
+  while not tip_of(tab)[0].starts_with("Zuri") { tab.press("right") }
+  for key in ["enter", "right", "p"] { tab.press(key) }
+  expect signs_of(tab)[0] == "Snipped" and announced(tab).starts_with("Has room on amber.")
+  wait(5s)
+  expect trunks_of(tab)[0] == "amber" and announced(tab).starts_with("No room on amber.")
+}
+
+test "a screen reader is told when the marked twig grows back, is snipped again and is mended" {
+  set_time_limit(16m)
+  tab = open_world()
+  tab.press("b")
+
+  // Each frame is then one beat.
+  tab.type("Speed", "Fast")
+  tab.focus(css(".marker"))
+  for key in ["down", "enter"] { tab.press(key) }
+  snipped = heard(tab)
+  expect snipped.1
+    == "Rack A's twig to the left fork. Snipped. It grows back in 40 beats. Press Enter to mend it now."
+  for _ in 0..40 {
+    expect heard(tab) == snipped
+    wait(250ms)
+  }
+
+  regrown = heard(tab)
+  expect regrown.1 == spoken_tip(tab) and regrown.1.ends_with("Press Enter to snip it.")
+  wait(2500ms)
+  expect heard(tab) == regrown
+  tab.press("enter")
+  expect announced(tab) == snipped.1
+  tab.press("m")
+  expect announced(tab) == spoken_tip(tab) and announced(tab).ends_with("Press Enter to snip it.")
+}
+
+test "a screen reader is told when S, a swipe or a click changes the marked cable" {
+  set_time_limit(16m)
+  tab = open_paused()
+  for key in ["tab", "down", "down", "right", "right", "s"] { tab.press(key) }
+  snipped = "The violet bough to A and B. Snipped."
+  expect announced(tab).starts_with(snipped)
+
+  // A click also takes the focus from the tree, which mustn't cut the news short.
+  ring = middle_of(tab.bounding_box(css(".marker")))
+  click(tab, ring)
+  expect announced(tab).ends_with("Press Enter to snip it.")
+
+  tab.focus(css(".marker"))
+  tab.finger_down(css("canvas"), 60.0, F64(ring.y))
+  tab.finger_move(css("canvas"), F64(ring.x) + 40.0, F64(ring.y))
+  expect announced(tab).starts_with(snipped)
+}
+
+test "whatever the keys do, each Enter and each change to the marked cable is told, and no figure is" {
+  set_time_limit(16m)
+  tab = open_world()
+  tab.type("Speed", "Fast")
+  tab.focus(css(".marker"))
+  deeds = "enter enter enter enter left right up up down e escape s m p u wait".words().list()
+  var rng = random.new(1), causes = Set<Text>()
+  for _ in 0..300 {
+    deed = rng.choice(deeds) else panic("there are no deeds")
+    (was, told, refused) = (tip_of(tab), heard(tab), refusal_number(tab))
+    if deed == "wait" {
+      wait(if is_snipped(was) { 11s } else { 1s })
+    } else {
+      tab.press(deed)
+    }
+
+    (now, is_told) = (tip_of(tab), heard(tab) != told)
+    if now[0] == was[0] and is_snipped(now) != is_snipped(was) {
+      expect is_told and announced(tab).starts_with(now[0]) and announced(tab).ends_with(now[2])
+      _ = causes.add(deed)
+    } else if deed == "enter" and not was[2].starts_with("Press Left or Right") {
+      expect is_told or refusal_number(tab) != refused
+    } else if deed is "wait" | "s" | "m" | "p" and now[0] == was[0] and signs_of(tab) == [] {
+      expect not is_told
+    }
+  }
+
+  expect ["enter", "m", "wait"].all(cause => causes.has(cause))
+}
