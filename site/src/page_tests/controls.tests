@@ -1,7 +1,7 @@
 // The switches, the speed and the help.
 import shading { vec2 }
 import test_tabs { css, wait }
-import ./helpers { color, is_table_whole, look, open_world, shows_jam, totals }
+import ./helpers { color, column, is_table_whole, look, open_world, shows_jam }
 
 with test_tabs
 
@@ -18,15 +18,15 @@ test "the jam lasts while the owl sleeps, and a pause holds the totals still" {
   expect color(tab, eye).r < color(tab, eye).b + 60
 
   tab.click("Pause")
-  paused = totals(tab)
+  paused = column(tab, "Total")
   wait(2s)
-  expect totals(tab) == paused
+  expect column(tab, "Total") == paused
 
   tab.press("p")
   tab.press("o")
   tab.type("Speed", "Fast")
   wait(2s)
-  expect totals(tab) != paused and tab.count(css(".story .move")) == 1
+  expect column(tab, "Total") != paused and tab.count(css(".story .move")) == 1
 }
 
 test "with no background work, the tree empties" {
@@ -57,10 +57,10 @@ test "the help gives the rules' numbers and the keys, which snip and mend" {
   expect not shows_jam(tab)
   tab.click("Owl")
   wait(10s)
-  expect tab.texts(css("tbody td:nth-child(6)"))[..2] == ["0", "0"]
+  expect column(tab, "Gets")[..2] == ["0", "0"]
   tab.press("m")
   wait(8s)
-  expect not tab.texts(css("tbody td:nth-child(6)")).has("0")
+  expect not column(tab, "Gets").has("0")
 }
 
 test "the subtitle and the help invite a student to be the owl, and the help explains the red" {

@@ -5,8 +5,8 @@ import ../panels/controls
 import ../panels/keys
 import ../scene/stage { Stage }
 import ./helpers {
-  announced, brightness, click, color, look, mark, middle_of, open_paused, open_world, refusal,
-  signs_of, tip_of, trunks_of, twin_after,
+  announced, brightness, click, color, column, latest_line, look, mark, middle_of, open_paused,
+  open_world, point, press_keys, refusal, signs_of, story_of, tip_of, twin_after,
 }
 
 with test_tabs
@@ -57,7 +57,7 @@ test "jobs can be started from the keyboard, until the tree is full" {
 test "Tab brings out a marker, whose tip is shown and announced, and a click doesn't" {
   set_time_limit(16m)
   tab = open_world()
-  tab.point_at(css("canvas"), 1040.0, 170.0)
+  point(tab, vec2(1040, 170))
   expect tip_of(tab)[0] == "Rack G"
   tab.press("tab")
   expect tab.is_focused(css(".marker")) and tip_of(tab)[0] == "Rack A"
@@ -80,7 +80,7 @@ test "Tab brings out a marker, whose tip is shown and announced, and a click doe
   wait(2s)
   expect told.contains("packets so far") and announced(tab) == told and tip_of(tab)[1] != figures
 
-  tab.point_at(css("canvas"), 1040.0, 170.0)
+  point(tab, vec2(1040, 170))
   expect tip_of(tab)[0] == "Rack G"
   click(tab, vec2(60, 450))
   expect tip_of(tab).is_empty() and not tab.is_focused(css(".marker"))
@@ -89,7 +89,7 @@ test "Tab brings out a marker, whose tip is shown and announced, and a click doe
 test "a marker that had the focus when the GPU was lost isn't left behind without it" {
   set_time_limit(16m)
   tab = open_world()
-  for key in ["tab", "right", "e"] { tab.press(key) }
+  press_keys(tab, ["tab", "right", "e"])
   tab.lose_gpu()
   wait(9s)
   expect tip_of(tab).is_empty()
@@ -102,7 +102,7 @@ test "by the keyboard alone, during a pause, one bough is snipped and mended" {
   set_time_limit(16m)
   tab = open_world()
   tab.press("p")
-  for key in ["tab", "down", "down", "right", "right"] { tab.press(key) }
+  press_keys(tab, ["tab", "down", "down", "right", "right"])
   whole = tip_of(tab)
   expect whole[0] == "The violet bough to A and B" and whole[2] == "Press Enter to snip it."
   expect whole[1].starts_with("Carrying 12 of 12 packets")
@@ -128,8 +128,8 @@ test "by the keyboard alone, an elephant is canceled, sent, read, and followed t
   tab.type("Speed", "Fast")
   wait(25s)
   tab.focus(css(".marker"))
-  story = tab.texts(css(".story li"))
-  for key in ["right", "e"] { tab.press(key) }
+  story = story_of(tab)
+  press_keys(tab, ["right", "e"])
   expect announced(tab).ends_with("choose where the elephant goes, or Escape to cancel.")
   press_times(tab, "right", 5)
   expect tip_of(tab) == [
@@ -140,7 +140,7 @@ test "by the keyboard alone, an elephant is canceled, sent, read, and followed t
 
   tab.press("escape")
   wait(1s)
-  expect tab.texts(css(".story li")) == story
+  expect story_of(tab) == story
   expect announced(tab)
     == "Rack G. Sending 0 transfers and receiving 0. Press Enter to run Backup here, or E to start an elephant."
 
@@ -152,22 +152,22 @@ test "by the keyboard alone, an elephant is canceled, sent, read, and followed t
   expect announced(tab).starts_with("A huge transfer set out from B to G. Rack G.")
   wait(4s)
   expect tip_of(tab)[1] == "Sending 0 transfers and receiving 1."
-  expect tab.texts(css("tbody td:nth-child(2)")) == ["B → G"]
+  expect column(tab, "Racks") == ["B → G"]
 
   press_times(tab, "down", 3)
   expect tip_of(tab)[0].contains("B → G") and tip_of(tab)[1].contains("It could use 12 a beat")
   wait(12s)
   expect tip_of(tab)[0] == "Rack G" and announced(tab).starts_with("Rack G.")
-  expect tab.texts(css(".story li:last-child"))[0].ends_with("reached G with 600 of 600 packets.")
+  expect latest_line(tab).ends_with("reached G with 600 of 600 packets.")
 }
 
 test "a full tree refuses an elephant that's sent by the keys, and the help lists them" {
   set_time_limit(16m)
   tab = open_world()
-  for key in ["p", "tab"] { tab.press(key) }
+  press_keys(tab, ["p", "tab"])
   for _ in 0..13 {
     expect not tab.is_visible(refusal)
-    for key in ["e", "right", "enter"] { tab.press(key) }
+    press_keys(tab, ["e", "right", "enter"])
   }
 
   expect tab.is_visible(refusal)
@@ -187,14 +187,14 @@ test "by the keyboard alone, with the owl asleep, an elephant is carried and eac
   tab.press("left")
   expect announced(tab)
     == "No room on azure. The azure bough to E and F can carry 12 a beat. Tembo wants 12, and Kibo would add 12. Try another trunk, or press Escape to put Kibo back."
-  for key in ["left", "enter"] { tab.press(key) }
+  press_keys(tab, ["left", "enter"])
   wait(1s)
   expect announced(tab).starts_with("You moved Kibo from violet to jade. Kibo, A → F by jade.")
 
   for way_out in ["escape", "tab"] {
-    for key in ["enter", "left"] { tab.press(key) }
+    press_keys(tab, ["enter", "left"])
     expect tab.texts(css(".sign.aimed")) == ["Has room"]
     tab.press(way_out)
-    expect signs_of(tab) == [] and trunks_of(tab)[0] == "jade"
+    expect signs_of(tab) == [] and column(tab, "Trunk")[0] == "jade"
   }
 }

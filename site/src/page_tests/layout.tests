@@ -1,6 +1,9 @@
 // Where things are on the page, in windows of many sizes.
-import test_tabs { becomes_true, css, wait }
-import ./helpers { heights, middle_of, open_world, tip_of, widths }
+import test_tabs { css, wait }
+import ./helpers {
+  heights, is_clear_of, is_in_view, middle_of, open_world, paused_with_twelve_elephants, tip_of,
+  widths,
+}
 
 with test_tabs
 
@@ -14,14 +17,8 @@ test "in any window, all that can be pressed is in view and clear of the racks" 
       tab.resize(width, height)
       wait(250ms)
       letters = tab.bounding_boxes(css(".rack"))
-      fits = tab.bounding_boxes(css(".controls, .job, .chart, .ledger")).all(box => {
-        is_in_view = box.x >= 0.0
-          and box.x + box.width <= F64(width)
-          and box.y >= 0.0
-          and box.y + box.height <= F64(height)
-        is_in_view and not letters.any(letter => letter.overlaps(box))
-      })
-
+      boxes = tab.bounding_boxes(css(".controls, .job, .chart, .ledger"))
+      fits = boxes.all(box => is_in_view(box, width, height) and is_clear_of(box, letters))
       if not fits { spoiled.push((width, height)) }
     }
   }
@@ -38,9 +35,7 @@ test "on a laptop or a phone, each control is in view and covers nothing, and th
     boxes = tab.bounding_boxes(css("h1, .controls > *, .job, .rack"))
     expect boxes.size == 1 + 6 + 4 + 8
     for k, box in boxes {
-      expect box.x >= 0.0 and box.x + box.width <= F64(width)
-      expect box.y >= 0.0 and box.y + box.height <= F64(height)
-      expect not boxes[..k].any(other => other.overlaps(box))
+      expect is_in_view(box, width, height) and is_clear_of(box, boxes[..k])
     }
 
     (pause, undo) = (tab.bounding_box("Pause"), tab.bounding_box("Undo"))
@@ -57,7 +52,7 @@ test "in a window that's half of a laptop's screen, the controls don't cover the
   tab.resize(683, 650)
   wait(500ms)
   controls = tab.bounding_box(css(".controls"))
-  expect not tab.bounding_boxes(css(".rack")).any(letter => letter.overlaps(controls))
+  expect is_clear_of(controls, tab.bounding_boxes(css(".rack")))
 }
 
 test "on a phone the controls fit, and a finger can drag a job to a rack" {
@@ -67,8 +62,7 @@ test "on a phone the controls fit, and a finger can drag a job to a rack" {
   wait(500ms)
   racks = tab.bounding_boxes(css(".rack"))
   for box in tab.bounding_boxes(css("h1, .controls, .job, .chart, .story")) {
-    expect box.x >= 0.0 and box.x + box.width <= 390.0 and box.y + box.height <= 800.0
-    expect not racks.any(rack => rack.overlaps(box))
+    expect is_in_view(box, 390, 800) and is_clear_of(box, racks)
   }
 
   card = tab.bounding_box("Shuffle")
@@ -89,18 +83,12 @@ test "on a phone the help opens at its top" {
 
 test "with twelve elephants, each tag is clear and picks up its own, and the signs can be read" {
   set_time_limit(16m)
-  tab = open_world()
-  for button in ["Training", "Run Training on rack A", "Run Training on rack D"] {
-    tab.press_in(button, "enter")
-  }
-
-  expect becomes_true(30s, () => tab.count(css(".tag")) == 12)
-  tab.press("p")
+  tab = paused_with_twelve_elephants()
   for (width, height) in [(1366, 768), (390, 800)] {
     tab.resize(width, height)
     wait(2s)
     tags = tab.bounding_boxes(css(".tag"))
-    for k, tag in tags { expect not tags[..k].any(other => other.overlaps(tag)) }
+    for k, tag in tags { expect is_clear_of(tag, tags[..k]) }
     for k, name in tab.texts(css(".tag")) {
       tag = middle_of(tab.bounding_box(css(".tag", text: name)))
       tab.finger_down(css("canvas"), F64(tag.x), F64(tag.y))

@@ -1,15 +1,15 @@
 // What the table and the chart's panel say, and that the table's words fit.
-import test_tabs { BrowserTab, becomes_true, css, wait }
+import test_tabs { BrowserTab, css, wait }
 import ../names
 import ./helpers {
-  color, drag_to, is_table_whole, look, open_paused, open_world, totals, trunks_of, twin_after,
+  color, column, drag_to, is_clear_of, is_table_whole, look, open_paused, open_world,
+  paused_with_twelve_elephants, press_keys, twin_after,
 }
 
 with test_tabs
 
-fn covers(tab: BrowserTab, selector: Str, others: Str) -> Bool {
-  box = tab.bounding_box(css(selector))
-  tab.bounding_boxes(css(others)).any(other => other.overlaps(box))
+fn is_table_clear_of(tab: BrowserTab, others: Str) -> Bool {
+  is_clear_of(tab.bounding_box(css(".ledger")), tab.bounding_boxes(css(others)))
 }
 
 fn owl_line(tab: BrowserTab) -> Text { tab.texts(css(".owl-status")).join("") }
@@ -32,15 +32,14 @@ fn paused_after_two_beats() -> BrowserTab {
 test "the notebook shows two cramped elephants, and then tells of the move" {
   set_time_limit(16m)
   tab = open_world()
-  expect tab.texts(css("tbody td:nth-child(-n+3)")) == [
-    "Kibo", "A → F", "violet", "Zuri", "B → D", "violet", "Amara", "H → C", "jade", "Tembo",
-    "E → G", "azure",
-  ]
-  expect tab.texts(css("tbody td:nth-child(5)")) == ["12", "12", "12", "12"]
+  expect column(tab, "Elephant") == ["Kibo", "Zuri", "Amara", "Tembo"]
+  expect column(tab, "Racks") == ["A → F", "B → D", "H → C", "E → G"]
+  expect column(tab, "Trunk") == ["violet", "violet", "jade", "azure"]
+  expect column(tab, "Wants") == ["12", "12", "12", "12"]
   expect tab.texts(css(".tag.cramped")) == ["Kibo", "Zuri"]
 
   // The rates are 5.5, 5.75, 11.5 and 11.625.
-  expect tab.texts(css("tbody td:nth-child(6)")) == ["6", "6", "12", "12"]
+  expect column(tab, "Gets") == ["6", "6", "12", "12"]
   expect tab.is_visible("Elephants get 34 of the 48 they want each beat")
   expect tab.count(css(".chart line")) == 0
 
@@ -61,9 +60,9 @@ test "during a pause, the figures over the chart follow each snip and mend, and 
   tab = open_paused()
   past = tab.attribute(css("polygon.wanted"), "points")
   expect tab.is_visible("Elephants get 34 of the 48 they want each beat")
-  for key in ["tab", "down", "enter", "right", "enter"] { tab.press(key) }
+  press_keys(tab, ["tab", "down", "enter", "right", "enter"])
   expect tab.is_visible("Elephants get 34 of the 36 they want each beat")
-  for key in ["right", "enter", "right", "enter"] { tab.press(key) }
+  press_keys(tab, ["right", "enter", "right", "enter"])
   expect tab.is_visible("Elephants get 24 of the 24 they want each beat")
   expect tab.attribute(css("polygon.wanted"), "points") == past
   tab.press("m")
@@ -82,7 +81,7 @@ test "during a pause, the owl's eye and beam follow a snip and a mend, and its c
   set_time_limit(16m)
   tab = paused_after_two_beats()
   lit = beam_light(tab)
-  for key in ["tab", "down", "enter", "right", "enter"] { tab.press(key) }
+  press_keys(tab, ["tab", "down", "enter", "right", "enter"])
   expect owl_line(tab) == "Kibo is cut off." and beam_light(tab) < lit - 20
   tab.press("m")
   expect owl_line(tab) == "The owl has its eye on Zuri." and beam_light(tab) > lit - 8
@@ -90,9 +89,9 @@ test "during a pause, the owl's eye and beam follow a snip and a mend, and its c
   // The next beats come after 0.2, 1.0 and 1.8 seconds.
   tab.press("p")
   wait(1500ms)
-  expect trunks_of(tab)[1] == "violet"
+  expect column(tab, "Trunk")[1] == "violet"
   wait(500ms)
-  expect trunks_of(tab)[1] == "azure"
+  expect column(tab, "Trunk")[1] == "azure"
 }
 
 test "the narrowest table shows its headings, each elephant's racks and a total of four digits" {
@@ -102,25 +101,19 @@ test "the narrowest table shows its headings, each elephant's racks and a total 
     tab.resize(width, height)
     wait(250ms)
     expect tab.texts(css("th")) == ["Elephant", "Racks", "Trunk", "Total", "Wants", "Gets"]
-    expect tab.texts(css("tbody td:nth-child(2)")) == ["A → F", "B → D", "H → C", "E → G"]
+    expect column(tab, "Racks") == ["A → F", "B → D", "H → C", "E → G"]
     expect is_table_whole(tab)
   }
 
   tab.press("p")
   wait(54s)
-  expect tab.texts(css("tbody td:first-child")).last() == "Amara" and totals(tab).last()?.size == 4
-  expect is_table_whole(tab) and not covers(tab, ".ledger", ".job")
+  expect column(tab, "Elephant").last() == "Amara" and column(tab, "Total").last()?.size == 4
+  expect is_table_whole(tab) and is_table_clear_of(tab, ".job")
 }
 
 test "twelve rows show whole beside a scroll bar, and the last can be scrolled to" {
   set_time_limit(16m)
-  tab = open_world()
-  for button in ["Training", "Run Training on rack A", "Run Training on rack D"] {
-    tab.press_in(button, "enter")
-  }
-
-  expect becomes_true(30s, () => tab.count(css(".tag")) == 12)
-  tab.press("p")
+  tab = paused_with_twelve_elephants()
   for width in [1150, 1366, 1920] {
     tab.resize(width, 768)
     wait(250ms)
@@ -155,8 +148,8 @@ test "whoever is on the tree, in any window with a table, no panel cuts off or c
     // The newest rows are at the bottom, and only those near the view are drawn.
     tab.scroll_by(css(".ledger > div"), 0.0, 1000.0)
     expect is_table_whole(tab) and not tab.overflows_horizontally(css(".panel, .panel p"))
-    expect not covers(tab, ".ledger", ".chart, .story, .tip, .job, .controls")
-    drawn = tab.texts(css("tbody td:first-child"))
+    expect is_table_clear_of(tab, ".chart, .story, .tip, .job, .controls")
+    drawn = column(tab, "Elephant")
     unseen.retain(name => not drawn.has(name))
   }
 }

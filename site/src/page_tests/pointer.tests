@@ -1,26 +1,30 @@
 // What a mouse or a finger does on the tree.
-import shading { vec2 }
+import shading { Vec2, vec2 }
 import test_tabs { css, wait }
 import ../names
+import ../scene/branches { Branch }
 import ../scene/stage { Stage }
 import ../tree
 import ./helpers {
-  brightness, click, color, lift, look, open_paused, open_world, point, shows_jam, signs_of, tip_of,
-  trunks_of, twin_after,
+  brightness, click, color, column, latest_line, lift, look, middle_of, open_paused, open_world,
+  point, shows_jam, signs_of, tip_of, twin_after,
 }
 
 with test_tabs
 
+// Where the line along a branch's side falls, when that's lit.
+fn on_outline(branch: Branch, along: F32) -> Vec2 {
+  heading = branch.place(along + 0.025) - branch.place(along - 0.025)
+  branch.place(along) + heading.normalize_or_zero().perpendicular() * 8
+}
+
 test "pointing at an elephant tells of it, and outlines its path" {
   set_time_limit(16m)
   tab = open_world()
-  twin = twin_after(4)
-  last_twig = twin.grove.branches[tree.twig(5, 2)]
-  beside_it = last_twig.place(0.525)
-    + (last_twig.place(0.55) - last_twig.place(0.5)).normalize_or_zero().perpendicular() * 8
+  beside_it = on_outline(twin_after(4).grove.branches[tree.twig(5, 2)], 0.525)
   before = brightness(color(tab, beside_it))
 
-  tab.point_at(css("canvas"), 335.0, 430.0)
+  point(tab, vec2(335, 430))
   look(tab)
   expect tab.texts(css(".tip b")) == ["Kibo, A → F by violet"]
   expect tab.has_text(css(".tip"), "It could use 12 a beat")
@@ -49,9 +53,8 @@ test "every part of a rack's letter points at that rack, in a large window or a 
 test "a click on a rack's letter runs the job there" {
   set_time_limit(16m)
   tab = open_world()
-  letter = tab.bounding_box("Run Backup on rack C")
-  click(tab, vec2(F32(letter.x + letter.width / 2.0), F32(letter.y + letter.height / 2.0)))
-  expect tab.texts(css(".story li")).last() == "Backup started on rack C."
+  click(tab, middle_of(tab.bounding_box("Run Backup on rack C")))
+  expect latest_line(tab) == "Backup started on rack C."
 }
 
 test "a card that's dragged to a rack rings it with dots, and starts a job there" {
@@ -59,7 +62,7 @@ test "a card that's dragged to a rack rings it with dots, and starts a job there
   tab = open_world()
   tab.hover("Training")
   tab.pointer_down()
-  tab.point_at(css("canvas"), 553.0, 150.0)
+  point(tab, vec2(553, 150))
   look(tab)
   expect tab.is_visible(css(".carried"))
   dot = vec2(553, 150) + shading.direction(twin_after(4).time() * 0.5) * 48
@@ -89,9 +92,7 @@ test "a second finger doesn't slash from where the first one is" {
 test "a dragged elephant brings out the signs, lights a path, and is refused or moved" {
   set_time_limit(16m)
   tab = open_paused()
-  bough = twin_after(4).grove.branches[tree.bough(5, 3)]
-  beside_it = bough.place(0.725)
-    + (bough.place(0.75) - bough.place(0.7)).normalize_or_zero().perpendicular() * 8
+  beside_it = on_outline(twin_after(4).grove.branches[tree.bough(5, 3)], 0.725)
   unlit = brightness(color(tab, beside_it))
   expect signs_of(tab) == []
   lift(tab, "Kibo", Stage {}.trunk(3))
@@ -109,7 +110,7 @@ test "a dragged elephant brings out the signs, lights a path, and is refused or 
   wait(1s)
   lift(tab, "Kibo", Stage {}.trunk(3))
   tab.pointer_up()
-  expect trunks_of(tab)[0] == "amber" and tab.count(css(".tag.cramped")) == 0
+  expect column(tab, "Trunk")[0] == "amber" and tab.count(css(".tag.cramped")) == 0
   expect tab.is_visible("You moved Kibo from violet to amber.")
   expect tab.count(css(".chart line.yours")) == tab.count(css(".chart line")) == 1
 }
@@ -131,5 +132,5 @@ test "Escape or a canceled touch puts a dragged elephant back, and the owl's wat
   tab.finger_move(css("canvas"), 912.0, 560.0)
   expect signs_of(tab).size == 4
   tab.cancel_touch()
-  expect signs_of(tab) == [] and trunks_of(tab)[1] == "violet"
+  expect signs_of(tab) == [] and column(tab, "Trunk")[1] == "violet"
 }

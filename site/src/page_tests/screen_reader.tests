@@ -2,8 +2,8 @@
 import random
 import test_tabs { BrowserTab, css, wait }
 import ./helpers {
-  announced, click, heard, middle_of, open_paused, open_world, signs_of, tip_of, trunks_of,
-  warnings,
+  announced, click, column, heard, middle_of, open_paused, open_world, press_keys, signs_of,
+  story_of, tip_of, warnings,
 }
 
 with test_tabs
@@ -30,19 +30,19 @@ test "a screen reader is told of each job that Enter starts, from the marker or 
       expect heard(tab) != before and announced(tab).starts_with("Backup started on rack A.")
     }
 
-    expect tab.texts(css(".story li"))[1..].all(line => line == "Backup started on rack A.")
+    expect story_of(tab)[1..].all(line => line == "Backup started on rack A.")
   }
 }
 
 test "a screen reader is told when the marked sign changes" {
   set_time_limit(16m)
   tab = open_paused()
-  for key in ["tab", "down", "down", "enter", "down"] { tab.press(key) }
+  press_keys(tab, ["tab", "down", "down", "enter", "down"])
   while not tip_of(tab)[0].starts_with("Zuri") { tab.press("right") }
-  for key in ["enter", "right", "p"] { tab.press(key) }
+  press_keys(tab, ["enter", "right", "p"])
   expect signs_of(tab)[0] == "Snipped" and announced(tab).starts_with("Has room on amber.")
   wait(5s)
-  expect trunks_of(tab)[0] == "amber" and announced(tab).starts_with("No room on amber.")
+  expect column(tab, "Trunk")[0] == "amber" and announced(tab).starts_with("No room on amber.")
 }
 
 test "a screen reader is told when the marked twig grows back, is snipped again and is mended" {
@@ -53,7 +53,7 @@ test "a screen reader is told when the marked twig grows back, is snipped again 
   // Each frame is then one beat.
   tab.type("Speed", "Fast")
   tab.focus(css(".marker"))
-  for key in ["down", "enter"] { tab.press(key) }
+  press_keys(tab, ["down", "enter"])
   snipped = heard(tab)
   expect snipped.1
     == "Rack A's twig to the left fork. Snipped. It grows back in 40 beats. Press Enter to mend it now."
@@ -75,7 +75,7 @@ test "a screen reader is told when the marked twig grows back, is snipped again 
 test "a screen reader is told when S, a swipe or a click changes the marked cable" {
   set_time_limit(16m)
   tab = open_paused()
-  for key in ["tab", "down", "down", "right", "right", "s"] { tab.press(key) }
+  press_keys(tab, ["tab", "down", "down", "right", "right", "s"])
   snipped = "The violet bough to A and B. Snipped."
   expect announced(tab).starts_with(snipped)
 

@@ -3,23 +3,21 @@ import shading { vec2 }
 import test_tabs { BrowserTab, css, wait }
 import ../scene/stage { Stage }
 import ./helpers {
-  announced, drag_to, heard, lift, mark, open_paused, open_world, point, signs_of, tip_of,
-  trunks_of,
+  announced, column, drag_to, heard, latest_line, lift, mark, open_paused, open_world, point,
+  press_keys, signs_of, story_of, tip_of,
 }
 
 with test_tabs
-
-fn latest_line(tab: BrowserTab) -> Text { tab.texts(css(".story li:last-child")).join("") }
 
 test "the Undo button takes back a drag once, and each line that it writes is shown and told" {
   set_time_limit(16m)
   tab = open_paused()
   drag_to(tab, "Amara", 3)
-  expect trunks_of(tab)[2] == "amber"
+  expect column(tab, "Trunk")[2] == "amber"
   for line in ["You moved Amara back from amber to jade.", "There's no move to undo."] {
     tab.click("Undo")
     wait(250ms)
-    expect trunks_of(tab) == ["violet", "violet", "jade", "azure"]
+    expect column(tab, "Trunk") == ["violet", "violet", "jade", "azure"]
     expect latest_line(tab) == line and announced(tab) == line
   }
 
@@ -32,11 +30,11 @@ test "by the keyboard alone, a move is undone and told, and the marker stays on 
   set_time_limit(16m)
   tab = open_paused()
   mark(tab, "Amara")
-  for key in ["enter", "left", "enter"] { tab.press(key) }
-  expect trunks_of(tab)[2] == "amber"
+  press_keys(tab, ["enter", "left", "enter"])
+  expect column(tab, "Trunk")[2] == "amber"
   tab.press("u")
   wait(1s)
-  expect trunks_of(tab)[2] == "jade" and tip_of(tab)[0] == "Amara, H → C by jade"
+  expect column(tab, "Trunk")[2] == "jade" and tip_of(tab)[0] == "Amara, H → C by jade"
   expect tab.is_focused(css(".marker"))
   expect announced(tab) == "You moved Amara back from amber to jade."
 }
@@ -50,18 +48,18 @@ test "with the owl asleep, a move and a later undo are two of the student's mark
   wait(6s)
   expect tab.count(css(".chart line.yours")) == 1
   tab.click("Undo")
-  expect trunks_of(tab)[2] == "jade" and tab.count(css(".chart line.yours")) == 2
+  expect column(tab, "Trunk")[2] == "jade" and tab.count(css(".chart line.yours")) == 2
 }
 
 test "U does nothing during a drag, and afterward its line isn't hidden by the pointer's tip" {
   set_time_limit(16m)
   tab = open_paused()
   drag_to(tab, "Tembo", 3)
-  story = tab.texts(css(".story li"))
+  story = story_of(tab)
   lift(tab, "Kibo", vec2(1200, 420))
   tab.press("u")
-  expect tab.texts(css(".story li")) == story and announced(tab) == ""
-  expect signs_of(tab).size == 4 and trunks_of(tab)[3] == "amber"
+  expect story_of(tab) == story and announced(tab) == ""
+  expect signs_of(tab).size == 4 and column(tab, "Trunk")[3] == "amber"
   point(tab, Stage {}.trunk(3))
   tab.pointer_up()
   expect latest_line(tab).starts_with("Kibo stays on violet.")
@@ -69,7 +67,7 @@ test "U does nothing during a drag, and afterward its line isn't hidden by the p
   point(tab, Stage {}.house(6))
   expect tip_of(tab)[0] == "Rack G"
   tab.press("u")
-  expect trunks_of(tab) == ["violet", "violet", "jade", "azure"]
+  expect column(tab, "Trunk") == ["violet", "violet", "jade", "azure"]
   expect latest_line(tab) == "You moved Tembo back from amber to azure."
 }
 
@@ -78,13 +76,13 @@ test "while the keys carry an elephant, a click or a tap on Undo does nothing, a
   tab = open_world(has_touch_screen: true)
   tab.press("p")
   mark(tab, "Amara")
-  for key in ["enter", "left", "enter", "enter"] { tab.press(key) }
+  press_keys(tab, ["enter", "left", "enter", "enter"])
   before = (latest_line(tab), announced(tab))
   tab.press("u")
   tab.click("Undo")
   tab.tap("Undo")
   expect (latest_line(tab), announced(tab)) == before
-  expect signs_of(tab).size == 4 and trunks_of(tab)[2] == "amber"
+  expect signs_of(tab).size == 4 and column(tab, "Trunk")[2] == "amber"
 
   tab.press("escape")
   tab.tap("Undo")

@@ -3,7 +3,10 @@ import shading { Vec2, vec2 }
 import test_tabs { BrowserTab, css, wait }
 import ../scene/stage { Stage }
 import ../tree
-import ./helpers { click, heights, open_world, point, refusal, tip_of, warnings, widths }
+import ./helpers {
+  click, heights, is_clear_of, is_in_view, open_world, point, refusal, story_of, tip_of, warnings,
+  widths,
+}
 
 with test_tabs
 
@@ -51,8 +54,7 @@ test "on a phone, five refused jobs give one warning, and the job cards still ta
     expect warnings(tab) == Int(rack >= 3)
   }
 
-  expect tab.texts(css(".story li"))
-    == ["A", "B", "C"].map(rack => "Training started on rack {rack}.")
+  expect story_of(tab) == ["A", "B", "C"].map(rack => "Training started on rack {rack}.")
   tab.tap("Search")
   expect tab.attribute("Search", "aria-pressed") == "true" and warnings(tab) == 1
 }
@@ -89,9 +91,8 @@ test "in any window, however work is refused, one warning is told afresh and cov
       ask_for_work(tab, (across + down) % 5, window)
       expect warnings(tab) == 1
       box = tab.bounding_box(warning)
-      expect box.x >= 0.0 and box.x + box.width <= F64(width) and box.y + box.height <= F64(height)
       others = tab.bounding_boxes(css(".controls, .rack, .job, .panel, .story"))
-      expect not others.any(other => other.overlaps(box))
+      expect is_in_view(box, width, height) and is_clear_of(box, others)
 
       // The outermost racks hang lowest.
       stage = Stage.fitting(window)
