@@ -1,5 +1,5 @@
 import shading { vec2 }
-import ./world { kibo, paused_opening, run_beats, sign_labels, tree_with, zuri }
+import ./world { kibo, paused_opening, run_beats, run_steps, sign_labels, tree_with, zuri }
 
 fn snipped(world: World) -> List<Int> {
   List
@@ -13,6 +13,21 @@ fn drag(edit world: World, from: Vec2, to: Vec2) {
   hand.move(edit world, to)
   expect hand.release(edit world)
 }
+
+// The racks of the huge transfers that have started since the opening's four, after the next beat.
+fn newcomers(edit world: World) -> List<(Int, Int)> {
+  world.toggle_work()
+  run_steps(edit world, 60)
+  huge = world.center.network.transfers.filter((id, transfer) => id > 3 and transfer.size > 200)
+  huge.map((_, transfer) => (transfer.route.from, transfer.route.to))
+}
+
+fn body_of(id: Int, world: World) -> Vec2 { world.animals.all[id].figure.center() }
+
+// Places run from a little outside the stage on one side to a little outside it on the other.
+type Deed = press(u8, u8) | move(u8, u8) | carry(Job) | release | wait
+
+fn place(x: u8, y: u8) -> Vec2 { vec2(F32(x) * 5.4 - 40, F32(y) * 3.4 - 30) }
 
 test "a click snips a branch, and another mends it" {
   var world = World()
@@ -37,14 +52,6 @@ test "moving without pressing snips nothing" {
   expect snipped(world).is_empty()
 }
 
-// The racks of the huge transfers that have started since the opening's four, after the next beat.
-fn newcomers(edit world: World) -> List<(Int, Int)> {
-  world.toggle_work()
-  for _ in 0..60 { world.step(1.0 / 60.0) }
-  huge = world.center.network.transfers.filter((id, transfer) => id > 3 and transfer.size > 200)
-  huge.map((_, transfer) => (transfer.route.from, transfer.route.to))
-}
-
 test "a job that's carried to a rack starts there, and one that's dropped elsewhere doesn't" {
   var world = World(), hand = Hand()
   for place in [vec2(640, 420), vec2(870, 150)] {
@@ -65,11 +72,6 @@ test "a click on a rack starts the chosen job, and a drag to another sends an el
   expect started.size == 2 and started[0].0 == 2 and started[1] == (7, 0)
 }
 
-// Places run from a little outside the stage on one side to a little outside it on the other.
-type Deed = press(u8, u8) | move(u8, u8) | carry(Job) | release | wait
-
-fn place(x: u8, y: u8) -> Vec2 { vec2(F32(x) * 5.4 - 40, F32(y) * 3.4 - 30) }
-
 test "whatever the hand does, every animal stays by the tree" (deeds: List<Deed>) {
   set_time_limit(4m)
   var world = World(), hand = Hand()
@@ -80,7 +82,7 @@ test "whatever the hand does, every animal stays by the tree" (deeds: List<Deed>
       :move(x, y) => hand.move(edit world, place(x, y))
       :carry(job) => hand.pick_up(job, vec2(640, 760))
       :release => _ = hand.release(edit world)
-      :wait => for _ in 0..20 { world.step(1.0 / 60.0) }
+      :wait => run_steps(edit world, 20)
     }
 
     expect world.animals.all.all(
@@ -101,8 +103,6 @@ test "a drag between racks is refused once there are sixteen huge transfers" {
   expect taken == List.filled(12, true) + [false]
   expect newcomers(edit world) == List.filled(12, (7, 0))
 }
-
-fn body_of(id: Int, world: World) -> Vec2 { world.animals.all[id].figure.center() }
 
 test "a drag from an elephant's body or tag moves it only if it ends on a trunk, and snips nothing" {
   var world = paused_opening()
@@ -134,7 +134,7 @@ test "a transfer can be carried only from the threshold until it finishes, and t
   var world = tree_with([tree.Route { from: 0, to: 1, trunk: 0 }]), hand = Hand()
   while world.center.network.transfers[0].received.size <= 40 {
     expect not world.pick_up(0, :over(0))
-    world.step(1.0 / 60.0)
+    run_steps(edit world, 1)
   }
 
   story = copy world.notebook.lines

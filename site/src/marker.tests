@@ -3,7 +3,7 @@ import ./cables { Cables }
 import ./hand { Hand }
 import ./jobs { Order }
 import ./tips
-import ./world { kibo, paused_opening, run_beats, zuri }
+import ./world { kibo, paused_opening, run_beats, run_for, run_steps, zuri }
 
 fn shown() -> Marker { Marker { is_shown: true } }
 
@@ -18,8 +18,33 @@ fn Marker.walk(edit self, edit world: World, arrows: [Arrow]) -> List<Target> {
 
 fn branch(cable: tree.Cable) -> Target { :branch(cable, branch_height) }
 
-fn run_for(edit world: World, seconds: Int) {
-  for _ in 0..seconds * 60 { world.step(1.0 / 60.0) }
+// Where to point at a marked thing. A name tag takes the pointer from a branch that's behind it.
+pub fn bare_place_of(target: Target, world: World) -> Vec2 {
+  place = place_of(target, world)
+  if target is :branch(cable, along) and world.name_tags().any(tag => tag.plot.has(place)) {
+    return bare_place_of(:branch(cable, along + 0.05), world)
+  }
+
+  place
+}
+
+fn state_of(world: World) -> (List<Order>, Cables) {
+  (world.center.agenda, world.center.network.cables)
+}
+
+// The orders that Enter adds.
+fn Marker.orders(edit self, edit world: World) -> List<Order> {
+  before = world.center.agenda.size
+  expect @press(edit world, :backup)
+  world.center.agenda[before..]
+}
+
+type Deed = step(Arrow) | press(Job) | start_elephant | cancel | hide | wait
+
+fn on_elephant(id: Int, edit world: World) -> Marker {
+  var marker = shown()
+  while marker.on(world) != :elephant(id) { marker.step(:left, edit world) }
+  marker
 }
 
 test "Right visits each rack, branch and elephant once, row by row, and Left goes back the same way" {
@@ -52,14 +77,11 @@ test "Down and Up go to what's nearest in the next row, and stop at the ends" {
 }
 
 test "when the marked elephant finishes, the marker goes to the rack that it reached" {
-  var world = World(), marker = shown()
+  var world = World(), marker = on_elephant(zuri, edit world)
   world.speed = :fast
-
-  // This is Zuri, going from B to D.
-  while marker.on(world) != :elephant(1) { marker.step(:left, edit world) }
-  while world.center.network.transfers.has(1) {
-    expect marker.on(world) == :elephant(1)
-    world.step(1.0 / 60.0)
+  while world.center.network.transfers.has(zuri) {
+    expect marker.on(world) == :elephant(zuri)
+    run_steps(edit world, 1)
   }
 
   expect marker.on(world) == :rack(3)
@@ -76,20 +98,6 @@ test "a hidden marker is on nothing, and comes back where it was" {
   expect marker.on(world) == :rack(1)
 }
 
-// Where to point at a marked thing. A name tag takes the pointer from a branch that's behind it.
-pub fn bare_place_of(target: Target, world: World) -> Vec2 {
-  place = place_of(target, world)
-  if target is :branch(cable, along) and world.name_tags().any(tag => tag.plot.has(place)) {
-    return bare_place_of(:branch(cable, along + 0.05), world)
-  }
-
-  place
-}
-
-fn state_of(world: World) -> (List<Order>, Cables) {
-  (world.center.agenda, world.center.network.cables)
-}
-
 test "Enter does what a click would, on anything that can be marked" {
   var world = World(), marker = shown()
   world.snip(0, 0.5)
@@ -102,13 +110,6 @@ test "Enter does what a click would, on anything that can be marked" {
     expect (state_of(pressed) == state_of(world)) == (marker.on(world) is :elephant(_))
     marker.step(:right, edit world)
   }
-}
-
-// The orders that Enter adds.
-fn Marker.orders(edit self, edit world: World) -> List<Order> {
-  before = world.center.agenda.size
-  expect @press(edit world, :backup)
-  world.center.agenda[before..]
 }
 
 test "an elephant that's started keeps the marker to the racks, and only another rack takes it" {
@@ -145,8 +146,6 @@ test "a full tree refuses an elephant, which is then dropped as a drag's is" {
   expect taken == List.filled(12, true) + [false] and marker.sending_from is none
 }
 
-type Deed = step(Arrow) | press(Job) | start_elephant | cancel | hide | wait
-
 test "whatever the keys do, the marker is on something that's in the picture" (deeds: List<Deed>) {
   set_time_limit(4m)
   var world = World(), marker = shown()
@@ -170,12 +169,6 @@ test "whatever the keys do, the marker is on something that's in the picture" (d
     place = place_of(marker.on(world), world)
     expect 0 < place.x < 1280 and 0 < place.y < 660
   }
-}
-
-fn on_elephant(id: Int, edit world: World) -> Marker {
-  var marker = shown()
-  while marker.on(world) != :elephant(id) { marker.step(:left, edit world) }
-  marker
 }
 
 test "Enter picks up an elephant, the arrows keep to the trunks, and the marker then returns to it" {

@@ -2,108 +2,45 @@ import ./packets
 import ./scheduler
 import ./tree
 
+// ## Helpers
+
+pub const kibo = 0
+pub const zuri = 1
+const amara = 2
+const tembo = 3
+
 // In the opening, two elephants from the first pod share this bough of the violet trunk.
 const crowded = tree.bough(0, 2)
 
-fn run_for(edit world: World, seconds: Int) {
-  for _ in 0..seconds * 60 { world.step(1.0 / 60.0) }
+const opening_trunks: List<Text> = ["violet", "violet", "jade", "azure"]
+const nothing_to_undo = "There's no move to undo."
+
+pub fn paused_opening() -> World {
+  var world = World { ..World(), is_paused: true }
+  world.toggle_work()
+  world
 }
 
-test "the world opens on a collision, which the scheduler soon clears" {
-  var world = World()
-  expect packets.queue(world.center.network.packets, crowded) > 36
-
-  // A swarm of mice is passing too, so the queue takes a while to drain after the move.
-  run_for(edit world, 20)
-  expect packets.queue(world.center.network.packets, crowded) < 8
+fn empty_tree() -> World {
+  var world = World { center: DataCenter(1) }
+  world.toggle_work()
+  world
 }
 
-test "a branch bends further the more it's asked to carry, and springs back" {
-  var world = World()
-  world.center.finds_work = false
-  jammed = world.grove.branches[crowded].place(0.5).y
-  run_for(edit world, 20)
-  full = world.grove.branches[crowded].place(0.5).y
-  run_for(edit world, 80)
-  idle = world.grove.branches[crowded].place(0.5).y
-  expect jammed > full + 15 and full > idle + 25
-}
-
-test "the owl flies to the elephant that's to be moved, and then back to its perch" {
-  var world = World()
-  world.center.finds_work = false
-  run_for(edit world, 3)
-  watched = world.animals.all.get(1)?.figure.center() else panic("the elephant has gone")
-  expect (world.owl.at - watched).length() < 130 and world.shown_owl().gaze > 0.9
-  run_for(edit world, 8)
-  expect (world.owl.at - owl.perch(world.stage)).length() < 2 and world.owl.gaze < 0.01
-}
-
-test "the owl flies along with an elephant that it has moved, but has no beam on it" {
-  var world = World()
-  while world.notebook.rows[zuri].is_cramped { world.step(1.0 / 60.0) }
-  run_for(edit world, 1)
-  expect (world.owl.at - world.animals.all[zuri].figure.center()).length() < 160
-  expect world.quarry()?.id == zuri and world.shown_owl().gaze == 0
-}
-
-test "with every cable snipped nothing moves, and it all starts again once they've regrown" {
-  var world = World()
-  for cable in 0..tree.cable_count { world.snip(cable, 0.5) }
-  run_for(edit world, 30)
-  expect world.center.network.packets.is_empty()
-  run_for(edit world, 10)
-  expect world.center.network.packets.count(packet => packet.is_moving) > 100
-  expect world.grove.branches.all(branch => branch.shown.gap < 0.001)
-}
-
-fn total_after(seconds: Int, speed: Pace, is_paused: Bool = false) -> Int {
-  var world = World { ..World(), speed, is_paused }
-  run_for(edit world, seconds)
-  world.notebook.rows.get(2)?.total else panic("the elephant has gone")
-}
-
-test "a pause stops the packets, and the speeds run them slower or faster" {
-  start = total_after(0, :usual)
-  expect total_after(8, :fast, is_paused: true) == start
-  gains = Pace.all.map(speed => total_after(8, speed) - start)
-  expect 0 < gains[0] * 2 < gains[1] and gains[1] * 2 < gains[2]
-}
-
-test "the busiest cable is the jammed one" {
-  var world = World()
-  world.snip_busiest()
-  expect world.center.network.cables.regrowth.find_where(beats => beats > 0) == crowded
-}
-
-test "mending everything leaves no gap in any branch" {
-  var world = World()
-  for cable in 0..tree.cable_count { world.snip(cable, 0.5) }
-  expect world.grove.branches.all(branch => branch.is_cut())
-  world.mend_all()
-  expect not world.grove.branches.any(branch => branch.is_cut())
-}
-
-test "with a full herd each elephant has its own name, and the notebook's figures are the network's" {
-  var world = World()
-  world.speed = :fast
-  for rack in [0, 3, 6] { expect world.run_job(:training, rack) }
-  var most = 0
-  for second in 0..40 {
-    // One of the opening's elephants soon finishes, so this keeps the herd topped up.
-    _ = world.send_elephant(second % 8, (second + 3) % 8)
-    run_for(edit world, 1)
-    world.snip_busiest()
-    if second % 2 == 0 { world.mend_all() }
-    rows = world.notebook.rows.values()
-    elephants = world.center.network.transfers.filter((_, transfer) => transfer.received.size > 40)
-    expect Map.of(rows, row => (row.id, row.total))
-      == Map.of(elephants.keys(), id => (id, elephants[id].received.size))
-    expect Set.of(rows.map(row => row.name)).size == rows.size
-    most = max(most, rows.size)
+// A tree that has just started 600 packets on each route. Seeds are tried until one gives those
+// trunks.
+pub fn tree_with(routes: [tree.Route]) -> World {
+  for seed in 0..10_000 {
+    var world = World { center: DataCenter(u32(seed)) }
+    world.toggle_work()
+    for route in routes { expect world.send_elephant(route.from, route.to) }
+    world.beat()
+    if world.center.network.transfers.map((_, transfer) => transfer.route) == routes {
+      return world
+    }
   }
 
-  expect most == 16
+  panic("no seed gives those trunks")
 }
 
 // Sixteen elephants share rack C, and nothing else is running.
@@ -117,24 +54,34 @@ fn four_shuffles() -> World {
   world
 }
 
-test "the chart shows no gap for elephants that all have room, and fill their rack's cables" {
-  var world = four_shuffles()
-  run_for(edit world, 10)
-  expect not world.notebook.rows.any((_, row) => row.is_cramped)
-  expect world.history.samples.reversed()[..16].all(sample => sample.got == sample.wanted == 24)
+// The tree's one elephant has been moved from azure to violet, and that has been snipped under it.
+fn stranded_on_violet() -> World {
+  var world = tree_with([tree.Route { from: 0, to: 2, trunk: 1 }])
+  while world.notebook.rows.is_empty() { run_steps(edit world, 1) }
+  world.move(0, 2)
+  world.snip(tree.bough(0, 2), 0.5)
+  world
 }
 
-test "elephants whose shares round down to nothing are rescued from a snip, and aren't called cut off" {
-  var world = four_shuffles()
+pub fn run_steps(edit world: World, steps: Int) {
+  for _ in 0..steps { world.step(1.0 / 60.0) }
+}
 
-  // This leaves them twelve packets a beat between them.
-  world.snip(tree.twig(2, 0), 0.5)
-  run_for(edit world, 9)
-  network = world.center.network
-  youngest = network.herd()[12..]
-  expect youngest.map(one => one.demand) == [0, 0, 0, 0]
-  expect youngest.all(one => network.cables.is_open(one.route))
-  expect not history.owl_status(world.center, world.notebook.rows.values()).contains("cut off")
+pub fn run_for(edit world: World, seconds: Int) { run_steps(edit world, seconds * 60) }
+
+pub fn run_beats(edit world: World, beats: Int) {
+  for _ in 0..beats { world.beat() }
+}
+
+fn total_after(seconds: Int, speed: Pace, is_paused: Bool = false) -> Int {
+  var world = World { ..World(), speed, is_paused }
+  run_for(edit world, seconds)
+  world.notebook.rows.get(2)?.total else panic("the elephant has gone")
+}
+
+fn World.move(edit self, id: Int, to: Trunk) {
+  expect @pick_up(id, :over(to))
+  @drop_on(to)
 }
 
 type Deed =
@@ -164,6 +111,157 @@ fn World.do(edit self, deed: Deed) {
   }
 }
 
+fn World.story(self) -> List<Text> { @notebook.lines.map(line => line.text) }
+
+// The lines that something adds to the story.
+fn World.new_lines(edit self, deed: fn(edit World)) -> List<Text> {
+  latest = @notebook.lines.last()?.number else 0
+  deed(edit self)
+  @notebook.lines.filter(line => line.number > latest).map(line => line.text)
+}
+
+// All that the story says until the tree is empty.
+fn World.play_out(edit self) -> List<Text> {
+  var told = List<Text>()
+  while not @center.network.transfers.is_empty() {
+    told.extend(@new_lines((edit world) => world.beat()))
+  }
+
+  told
+}
+
+// Returns the one line that Undo writes.
+fn World.told_of_undo(edit self) -> Text {
+  [line] = @new_lines((edit world) => world.undo()) else panic("that isn't one line")
+  line
+}
+
+fn World.owl_status(self) -> Text { history.owl_status(@center, @notebook.rows.values()) }
+
+// These are in the order of the elephants' ids.
+fn World.trunks(self) -> List<Text> {
+  @center.network.herd().map(one => "{names.of_trunk(one.route.trunk)}")
+}
+
+fn World.marks(self) -> Int { @history.samples.count(sample => sample.has_drop) }
+
+// From jade to amber.
+pub fn sign_labels(world: World) -> List<Text> {
+  [0, 1, 2, 3].filter_map(trunk => world.center.sign(trunk).map(sign => "{signs.label(sign)}"))
+}
+
+// ## The opening and the pace
+
+test "the world opens on a collision, which the scheduler soon clears" {
+  var world = World()
+  expect packets.queue(world.center.network.packets, crowded) > 36
+
+  // A swarm of mice is passing too, so the queue takes a while to drain after the move.
+  run_for(edit world, 20)
+  expect packets.queue(world.center.network.packets, crowded) < 8
+}
+
+test "a pause stops the packets, and the speeds run them slower or faster" {
+  start = total_after(0, :usual)
+  expect total_after(8, :fast, is_paused: true) == start
+  gains = Pace.all.map(speed => total_after(8, speed) - start)
+  expect 0 < gains[0] * 2 < gains[1] and gains[1] * 2 < gains[2]
+}
+
+// ## Branches and snips
+
+test "a branch bends further the more it's asked to carry, and springs back" {
+  var world = World()
+  world.center.finds_work = false
+  jammed = world.grove.branches[crowded].place(0.5).y
+  run_for(edit world, 20)
+  full = world.grove.branches[crowded].place(0.5).y
+  run_for(edit world, 80)
+  idle = world.grove.branches[crowded].place(0.5).y
+  expect jammed > full + 15 and full > idle + 25
+}
+
+test "with every cable snipped nothing moves, and it all starts again once they've regrown" {
+  var world = World()
+  for cable in 0..tree.cable_count { world.snip(cable, 0.5) }
+  run_for(edit world, 30)
+  expect world.center.network.packets.is_empty()
+  run_for(edit world, 10)
+  expect world.center.network.packets.count(packet => packet.is_moving) > 100
+  expect world.grove.branches.all(branch => branch.shown.gap < 0.001)
+}
+
+test "the busiest cable is the jammed one" {
+  var world = World()
+  world.snip_busiest()
+  expect world.center.network.cables.regrowth.find_where(beats => beats > 0) == crowded
+}
+
+test "mending everything leaves no gap in any branch" {
+  var world = World()
+  for cable in 0..tree.cable_count { world.snip(cable, 0.5) }
+  expect world.grove.branches.all(branch => branch.is_cut())
+  world.mend_all()
+  expect not world.grove.branches.any(branch => branch.is_cut())
+}
+
+// ## The owl
+
+test "the owl flies to the elephant that's to be moved, and then back to its perch" {
+  var world = World()
+  world.center.finds_work = false
+  run_for(edit world, 3)
+  watched = world.animals.all.get(1)?.figure.center() else panic("the elephant has gone")
+  expect (world.owl.at - watched).length() < 130 and world.shown_owl().gaze > 0.9
+  run_for(edit world, 8)
+  expect (world.owl.at - owl.perch(world.stage)).length() < 2 and world.owl.gaze < 0.01
+}
+
+test "the owl flies along with an elephant that it has moved, but has no beam on it" {
+  var world = World()
+  while world.notebook.rows[zuri].is_cramped { run_steps(edit world, 1) }
+  run_for(edit world, 1)
+  expect (world.owl.at - world.animals.all[zuri].figure.center()).length() < 160
+  expect world.quarry()?.id == zuri and world.shown_owl().gaze == 0
+}
+
+test "elephants whose shares round down to nothing are rescued from a snip, and aren't called cut off" {
+  var world = four_shuffles()
+
+  // This leaves them twelve packets a beat between them.
+  world.snip(tree.twig(2, 0), 0.5)
+  run_for(edit world, 9)
+  network = world.center.network
+  youngest = network.herd()[12..]
+  expect youngest.map(one => one.demand) == [0, 0, 0, 0]
+  expect youngest.all(one => network.cables.is_open(one.route))
+  expect not world.owl_status().contains("cut off")
+}
+
+// ## The table and the chart's panel
+
+test "with a full herd each elephant has its own name, and the notebook's figures are the network's" {
+  var world = World()
+  world.speed = :fast
+  for rack in [0, 3, 6] { expect world.run_job(:training, rack) }
+  var most = 0
+  for second in 0..40 {
+    // One of the opening's elephants soon finishes, so this keeps the herd topped up.
+    _ = world.send_elephant(second % 8, (second + 3) % 8)
+    run_for(edit world, 1)
+    world.snip_busiest()
+    if second % 2 == 0 { world.mend_all() }
+    rows = world.notebook.rows.values()
+    elephants = world.center.network.transfers.filter((_, transfer) => transfer.received.size > 40)
+    expect Map.of(rows, row => (row.id, row.total))
+      == Map.of(elephants.keys(), id => (id, elephants[id].received.size))
+    expect Set.of(rows.map(row => row.name)).size == rows.size
+    most = max(most, rows.size)
+  }
+
+  expect most == 16
+}
+
 test "whatever has just been done, the notebook says what's true of the network now" (
   deeds: Deeds,
 ) {
@@ -183,6 +281,13 @@ test "whatever has just been done, the notebook says what's true of the network 
   }
 }
 
+test "the chart shows no gap for elephants that all have room, and fill their rack's cables" {
+  var world = four_shuffles()
+  run_for(edit world, 10)
+  expect not world.notebook.rows.any((_, row) => row.is_cramped)
+  expect world.history.samples.reversed()[..16].all(sample => sample.got == sample.wanted == 24)
+}
+
 test "whatever has just been done, paused or not, the chart's panel and the beam agree with the tree" (
   deeds: Deeds,
   is_paused: Bool,
@@ -195,7 +300,7 @@ test "whatever has just been done, paused or not, the chart's panel and the beam
   world.is_paused = is_paused
   for deed in deeds {
     world.do(deed)
-    world.step(1.0 / 60.0)
+    run_steps(edit world, 1)
     (herd, now) = (world.center.network.herd(), world.center.network.cables)
     expect world.totals().wanted == herd.sum(one => one.demand)
     var at_a_beat = History()
@@ -219,13 +324,7 @@ test "whatever has just been done, paused or not, the chart's panel and the beam
   }
 }
 
-fn empty_tree() -> World {
-  var world = World { center: DataCenter(1) }
-  world.toggle_work()
-  world
-}
-
-fn World.story(self) -> List<Text> { @notebook.lines.map(line => line.text) }
+// ## The story
 
 test "an elephant is said to have grown while the owl sleeps, and is spotted once it's awake" {
   var world = empty_tree()
@@ -241,7 +340,7 @@ test "an elephant is said to have grown while the owl sleeps, and is spotted onc
 
   world.toggle_owl()
   expect world.send_elephant(4, 7)
-  for _ in 0..8 { world.beat() }
+  run_beats(edit world, 8)
   expect world.story().last() == "The owl spotted Amara, an elephant going E → H."
 }
 
@@ -252,10 +351,8 @@ test "whatever is done, the story credits the owl only while it's awake" (deeds:
   for deed in deeds {
     world.do(deed)
     for _ in 0..3 {
-      latest = world.notebook.lines.last()?.number else 0
-      world.beat()
-      for line in world.notebook.lines.filter(line => line.number > latest) {
-        expect not line.text.contains(if world.center.is_scheduling { "has grown" } else { "owl" })
+      for line in world.new_lines((edit same) => same.beat()) {
+        expect not line.contains(if world.center.is_scheduling { "has grown" } else { "owl" })
       }
     }
   }
@@ -273,53 +370,7 @@ test "the story says that a transfer with no whole path is waiting, and not that
   ]
 }
 
-pub const kibo = 0
-pub const zuri = 1
-const amara = 2
-const tembo = 3
-
-pub fn paused_opening() -> World {
-  var world = World { ..World(), is_paused: true }
-  world.toggle_work()
-  world
-}
-
-// A tree that has just started 600 packets on each route. Seeds are tried until one gives those
-// trunks.
-pub fn tree_with(routes: [tree.Route]) -> World {
-  for seed in 0..10_000 {
-    var world = World { center: DataCenter(u32(seed)) }
-    world.toggle_work()
-    for route in routes { expect world.send_elephant(route.from, route.to) }
-    world.beat()
-    if world.center.network.transfers.map((_, transfer) => transfer.route) == routes {
-      return world
-    }
-  }
-
-  panic("no seed gives those trunks")
-}
-
-pub fn run_beats(edit world: World, beats: Int) {
-  for _ in 0..beats { world.beat() }
-}
-
-// From jade to amber.
-pub fn sign_labels(world: World) -> List<Text> {
-  [0, 1, 2, 3].filter_map(trunk => world.center.sign(trunk).map(sign => "{signs.label(sign)}"))
-}
-
-// All that the story says until the tree is empty.
-fn World.play_out(edit self) -> List<Text> {
-  var told = List<Text>()
-  while not @center.network.transfers.is_empty() {
-    latest = @notebook.lines.last()?.number else 0
-    @beat()
-    told.extend(@notebook.lines.filter(line => line.number > latest).map(line => line.text))
-  }
-
-  told
-}
+// ## Carrying an elephant
 
 test "Kibo is refused on azure and moves to amber at once, which leaves the owl nothing to do" {
   var world = paused_opening()
@@ -373,11 +424,10 @@ test "while Zuri is held the owl helps Kibo, and the signs follow each snip, bea
 
 test "picking up the elephant that the owl is watching ends the watch, and the next counts from one" {
   var world = World { ..paused_opening(), is_paused: false }
-  while world.center.watch?.beats != 3 { world.step(1.0 / 60.0) }
+  while world.center.watch?.beats != 3 { run_steps(edit world, 1) }
   expect world.shown_owl().gaze > 0.5 and world.pick_up(zuri, :over(2))
   expect world.shown_owl().gaze == 0
-  expect history.owl_status(world.center, world.notebook.rows.values())
-    == "The owl is looking round."
+  expect world.owl_status() == "The owl is looking round."
   world.put_back()
   run_beats(edit world, 4)
   expect world.notebook.rows[zuri].trunk == "violet"
@@ -413,6 +463,8 @@ test "during a pause a carried elephant follows the hand, and lands on its path 
   expect figure.flight < 0.01 and (figure.color.b - colors.of_trunk(ends_on).b).abs() < 0.01
 }
 
+// ## Name tags
+
 test "in any window, the tags of a full herd stay in view, and clear of each other and the racks" {
   set_time_limit(4m)
   var world = World { ..empty_tree(), speed: :fast }
@@ -436,28 +488,7 @@ test "in any window, the tags of a full herd stay in view, and clear of each oth
   expect most == 16
 }
 
-fn World.move(edit self, id: Int, to: Trunk) {
-  expect @pick_up(id, :over(to))
-  @drop_on(to)
-}
-
-// These are in the order of the elephants' ids.
-fn World.trunks(self) -> List<Text> {
-  @center.network.herd().map(one => "{names.of_trunk(one.route.trunk)}")
-}
-
-// Returns the one line that Undo writes.
-fn World.told_of_undo(edit self) -> Text {
-  latest = @notebook.lines.last()?.number else 0
-  @undo()
-  [line] = @notebook.lines.filter(line => line.number > latest) else panic("that isn't one line")
-  line.text
-}
-
-fn World.marks(self) -> Int { @history.samples.count(sample => sample.has_drop) }
-
-const opening_trunks: List<Text> = ["violet", "violet", "jade", "azure"]
-const nothing_to_undo = "There's no move to undo."
+// ## Undo
 
 test "Amara goes back to jade at once and only once, and arrives with all of its packets" {
   var world = paused_opening()
@@ -523,20 +554,9 @@ test "a move can't be undone once its elephant has finished" {
   }
 }
 
-// The tree's one elephant has been moved from azure to violet, and that has been snipped under it.
-fn stranded_on_violet() -> World {
-  var world = tree_with([tree.Route { from: 0, to: 2, trunk: 1 }])
-  while world.notebook.rows.is_empty() { world.step(1.0 / 60.0) }
-  world.move(0, 2)
-  world.snip(tree.bough(0, 2), 0.5)
-  world
-}
-
-fn World.owl_status(self) -> Text { history.owl_status(@center, @notebook.rows.values()) }
-
 test "an undo during a pause ends the owl's watch, and the elephant lands without the owl" {
   var world = stranded_on_violet()
-  while world.center.watch?.beats != 3 { world.step(1.0 / 60.0) }
+  while world.center.watch?.beats != 3 { run_steps(edit world, 1) }
   world.is_paused = true
   expect world.owl_status() == "The owl has its eye on Tembo." and world.shown_owl().gaze > 0.5
   world.undo()
@@ -591,7 +611,7 @@ test "long after Tembo has been moved and has finished, the next elephant isn't 
   var world = World(), told = Set<Text>()
   world.move(tembo, 3)
   for _ in 0..250 * 4 {
-    for _ in 0..15 { world.step(1.0 / 60.0) }
+    run_steps(edit world, 15)
     for line in world.story() { _ = told.add(line) }
   }
 

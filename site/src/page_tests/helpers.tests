@@ -3,7 +3,7 @@ import shading { Vec2, vec2 }
 import test_tabs { BoundingBox, BrowserTab, TestColor, becomes_true, css, open_blank_tab, wait }
 import ../scene/stage { Stage }
 import ../tree
-import ../world { World }
+import ../world { World, run_steps }
 
 // ## Opening the page
 
@@ -40,7 +40,7 @@ pub fn paused_with_twelve_elephants() -> BrowserTab {
 // takes two frames.
 pub fn twin_after(frames: Int) -> World {
   var twin = World()
-  for _ in 0..frames * 15 { twin.step(1.0 / 60.0) }
+  run_steps(edit twin, frames * 15)
   twin
 }
 

@@ -4,6 +4,7 @@ import test_tabs { BrowserTab, TestColor, wait }
 import ../scene/figures { Figure }
 import ../scene/stage { Stage }
 import ../tree
+import ../world { run_steps }
 import ./helpers {
   brightness, click, color, is_jade, look, open_world, shows_jam, shows_near, twin_after,
 }
@@ -90,7 +91,7 @@ test "a click opens a gap in a branch, with a bud on its stub and embers falling
   click(tab, cut)
   twin.snip(outermost, 0.5)
   look(tab)
-  for _ in 0..30 { twin.step(1.0 / 60.0) }
+  run_steps(edit twin, 30)
   branch = twin.grove.branches[outermost]
   expect color(tab, beside_it + vec2(2, 3)).b > 90
   expect color(tab, branch.hanging_place(branch.tip(true), true)).g > 230
