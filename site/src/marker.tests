@@ -41,6 +41,20 @@ fn Marker.orders(edit self, edit world: World) -> List<Order> {
 
 type Deed = step(Arrow) | press(Job) | start_elephant | cancel | hide | wait
 
+// The marker is shown again afterward.
+fn Marker.do(edit self, deed: Deed, edit world: World) {
+  match deed {
+    :step(arrow) => @step(arrow, edit world)
+    :press(job) => _ = @press(edit world, job)
+    :start_elephant => @start_elephant(world)
+    :cancel => @cancel(edit world)
+    :hide => @hide(edit world)
+    :wait => run_for(edit world, 1)
+  }
+
+  @show()
+}
+
 fn on_elephant(id: Int, edit world: World) -> Marker {
   var marker = shown()
   while marker.on(world) != :elephant(id) { marker.step(:left, edit world) }
@@ -154,16 +168,7 @@ test "whatever the keys do, the marker is on something that's in the picture" (d
   // It begins on an elephant, which may finish under it.
   marker.step(:left, edit world)
   for deed in deeds {
-    match deed {
-      :step(arrow) => marker.step(arrow, edit world)
-      :press(job) => _ = marker.press(edit world, job)
-      :start_elephant => marker.start_elephant(world)
-      :cancel => marker.cancel(edit world)
-      :hide => marker.hide(edit world)
-      :wait => run_for(edit world, 1)
-    }
-
-    marker.show()
+    marker.do(deed, edit world)
     expect marker.rows(world).any(row => row.has(marker.on(world)))
     expect (marker.on(world) is :trunk(_)) == (world.center.carried is not none)
     place = place_of(marker.on(world), world)
@@ -196,6 +201,16 @@ test "when a carried elephant finishes, the marker goes to its rack, and the dro
     == "Your elephant has arrived. Press Enter to let go."
   expect marker.on(world) == :rack(3) and marker.orders(edit world) == []
   expect marker.orders(edit world).map(order => order.from) == [3]
+}
+
+test "once a carried elephant has finished, Escape or leaving the tree lets go, and Up doesn't" {
+  var world = paused_opening(), marker = on_elephant(zuri, edit world)
+  expect marker.press(edit world, :backup)
+  while world.notebook.rows.has(zuri) { run_beats(edit world, 1) }
+  deed = each(Deed.cancel, Deed.hide, Deed.step(:up))
+  marker.do(deed, edit world)
+  expect marker.on(world) == :rack(3)
+  expect marker.orders(edit world).is_empty() == (deed == :step(:up))
 }
 
 test "the keys and the pointer can't take or put back what the other is carrying" {

@@ -130,6 +130,13 @@ fn World.play_out(edit self) -> List<Text> {
   told
 }
 
+fn World.play_until(edit self, line: Str) {
+  while not @story().has(line) {
+    expect not @center.network.transfers.is_empty()
+    @beat()
+  }
+}
+
 // Returns the one line that Undo writes.
 fn World.told_of_undo(edit self) -> Text {
   [line] = @new_lines((edit world) => world.undo()) else panic("that isn't one line")
@@ -575,6 +582,16 @@ test "a move can't be undone once the owl has moved that elephant, but the stude
   expect world.trunks() == ["jade"]
   world.move(0, 3)
   expect world.told_of_undo() == "You moved Tembo back from amber to jade."
+}
+
+test "Undo blames the owl for moving an elephant, until that one has finished" {
+  var world = paused_opening()
+  world.move(amara, 3)
+  world.snip(tree.bough(7, 3), 0.5)
+  world.play_until("The owl moved Amara from amber to jade, which has room for 12 a beat.")
+  expect world.told_of_undo() == "The owl has moved Amara since, so your move can't be undone."
+  world.play_until("Amara reached C with 1100 of 1100 packets.")
+  expect world.told_of_undo() == "Amara has finished, so your move can't be undone."
 }
 
 test "Undo doesn't bring a collision back, and works once the old path has room" {

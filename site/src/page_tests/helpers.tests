@@ -101,6 +101,10 @@ pub fn press_keys(tab: BrowserTab, keys: [Str]) {
   for key in keys { tab.press(key) }
 }
 
+pub fn press_times(tab: BrowserTab, key: Str, times: Int) {
+  for _ in 0..times { tab.press(key) }
+}
+
 pub fn mark(tab: BrowserTab, name: Str) {
   tab.press("tab")
   while not tip_of(tab)[0].starts_with(name) { tab.press("left") }

@@ -1,12 +1,12 @@
 // The shortcuts, and the marker that the keys move over the tree.
 import shading { vec2 }
-import test_tabs { BrowserTab, css, wait }
+import test_tabs { BrowserTab, becomes_true, css, wait }
 import ../panels/controls
 import ../panels/keys
 import ../scene/stage { Stage }
 import ./helpers {
   announced, brightness, click, color, column, latest_line, look, mark, middle_of, open_paused,
-  open_world, point, press_keys, refusal, signs_of, story_of, tip_of, twin_after,
+  open_world, point, press_keys, press_times, refusal, signs_of, story_of, tip_of, twin_after,
 }
 
 with test_tabs
@@ -15,10 +15,6 @@ fn hold(tab: BrowserTab, key: Str, repeats: Int) {
   tab.key_down(key)
   for _ in 0..repeats { tab.key_repeat(key) }
   tab.key_up(key)
-}
-
-fn press_times(tab: BrowserTab, key: Str, times: Int) {
-  for _ in 0..times { tab.press(key) }
 }
 
 test "holding P for a moment pauses, and doesn't play again" {
@@ -197,4 +193,21 @@ test "by the keyboard alone, with the owl asleep, an elephant is carried and eac
     tab.press(way_out)
     expect signs_of(tab) == [] and column(tab, "Trunk")[0] == "jade"
   }
+}
+
+test "once a carried elephant has arrived, E or an arrow lets go of it, as Enter would" {
+  set_time_limit(16m)
+  (presses, line) = each(
+    ("e right enter", "A huge transfer set out from D to E."),
+    ("right enter", "Backup started on rack E."),
+  )
+  tab = open_paused()
+  mark(tab, "Zuri")
+  press_keys(tab, ["enter", "p"])
+  expect becomes_true(60s, () => not column(tab, "Elephant").has("Zuri"))
+  tab.press("p")
+  expect tip_of(tab)[0] == "Rack D"
+  expect tip_of(tab)[2] == "Your elephant has arrived. Press Enter to let go."
+  press_keys(tab, presses.words().list())
+  expect latest_line(tab) == line
 }

@@ -1,9 +1,9 @@
 // What the table and the chart's panel say, and that the table's words fit.
-import test_tabs { BrowserTab, css, wait }
+import test_tabs { BrowserTab, becomes_true, css, wait }
 import ../names
 import ./helpers {
-  color, column, drag_to, is_clear_of, is_table_whole, look, open_paused, open_world,
-  paused_with_twelve_elephants, press_keys, twin_after,
+  color, column, drag_to, is_clear_of, is_table_whole, latest_line, look, open_paused, open_world,
+  paused_with_twelve_elephants, press_keys, press_times, tip_of, twin_after,
 }
 
 with test_tabs
@@ -27,6 +27,15 @@ fn paused_after_two_beats() -> BrowserTab {
   tab.press("p")
   expect owl_line(tab) == "The owl has its eye on Zuri."
   tab
+}
+
+// This plays on from there, and the next beats come after 0.2, 1.0 and 1.8 seconds.
+fn expect_zuri_moved_on_third_beat(tab: BrowserTab) {
+  tab.press("p")
+  wait(1500ms)
+  expect column(tab, "Trunk")[1] == "violet"
+  wait(500ms)
+  expect column(tab, "Trunk")[1] == "azure"
 }
 
 test "the notebook shows two cramped elephants, and then tells of the move" {
@@ -85,13 +94,49 @@ test "during a pause, the owl's eye and beam follow a snip and a mend, and its c
   expect owl_line(tab) == "Kibo is cut off." and beam_light(tab) < lit - 20
   tab.press("m")
   expect owl_line(tab) == "The owl has its eye on Zuri." and beam_light(tab) > lit - 8
+  expect_zuri_moved_on_third_beat(tab)
+}
 
-  // The next beats come after 0.2, 1.0 and 1.8 seconds.
+test "the owl's line names the oldest elephant that's cut off, and the youngest that's stuck" {
+  set_time_limit(16m)
+  tab = open_paused()
+  press_keys(tab, ["tab", "down"])
+  press_times(tab, "right", 8)
+  press_keys(tab, ["enter", "right", "enter"])
+  expect tip_of(tab)[0] == "Rack E's twig to the right fork"
+  expect owl_line(tab) == "The owl is looking round."
+
+  press_times(tab, "left", 8)
+  press_keys(tab, ["enter", "left", "enter"])
+  expect owl_line(tab) == "Kibo is cut off."
+
+  tab.press("m")
+  press_times(tab, "right", 15)
+  for _ in 0..16 { press_keys(tab, ["right", "enter"]) }
+  expect tab.count(css(".tag.cramped")) == 4 and owl_line(tab) == "No trunk has room for Tembo."
+}
+
+test "an owl that's sent to sleep and woken within a pause keeps its count" {
+  set_time_limit(16m)
+  tab = paused_after_two_beats()
+  tab.press("o")
+  expect owl_line(tab) == "The owl is asleep."
+  tab.press("o")
+  expect owl_line(tab) == "The owl has its eye on Zuri."
+  expect_zuri_moved_on_third_beat(tab)
+}
+
+test "the owl's move and the student's in the same beat each have their own mark on the chart" {
+  set_time_limit(16m)
+  tab = open_world()
+  tab.press("b")
+  expect becomes_true(5s, () => latest_line(tab).starts_with("The owl moved Zuri"))
   tab.press("p")
-  wait(1500ms)
-  expect column(tab, "Trunk")[1] == "violet"
-  wait(500ms)
-  expect column(tab, "Trunk")[1] == "azure"
+  drag_to(tab, "Amara", 3)
+  (owls, yours) = (css(".chart line:not(.yours)"), css(".chart line.yours"))
+  expect tab.count(owls) == 1 and tab.count(yours) == 1
+  expect tab.attribute(owls, "x1") == tab.attribute(yours, "x1")
+  expect tab.attribute(owls, "y1") == "0" and tab.attribute(yours, "y1") == "20"
 }
 
 test "the narrowest table shows its headings, each elephant's racks and a total of four digits" {

@@ -2,7 +2,7 @@
 import random
 import test_tabs { BrowserTab, css, wait }
 import ./helpers {
-  announced, click, column, heard, middle_of, open_paused, open_world, press_keys, signs_of,
+  announced, click, column, heard, mark, middle_of, open_paused, open_world, press_keys, signs_of,
   story_of, tip_of, warnings,
 }
 
@@ -32,6 +32,21 @@ test "a screen reader is told of each job that Enter starts, from the marker or 
 
     expect story_of(tab)[1..].all(line => line == "Backup started on rack A.")
   }
+}
+
+test "a drop on Here now is told as just the elephant's tip, and a refused one has its line first" {
+  set_time_limit(16m)
+  tab = open_paused()
+  mark(tab, "Kibo")
+  story = story_of(tab)
+  press_keys(tab, ["enter", "enter"])
+  tip = spoken_tip(tab)
+  expect tip.starts_with("Kibo, A → F by violet. 132 packets so far.")
+  expect announced(tab) == tip and story_of(tab) == story
+
+  press_keys(tab, ["enter", "left", "enter"])
+  expect announced(tab)
+    == "Kibo stays on violet. The azure bough to E and F can carry 12 a beat. Tembo wants 12, and Kibo would add 12. {tip}"
 }
 
 test "a screen reader is told when the marked sign changes" {

@@ -89,3 +89,21 @@ test "while the keys carry an elephant, a click or a tap on Undo does nothing, a
   wait(250ms)
   expect announced(tab) == "You moved Amara back from amber to jade."
 }
+
+test "a job's card isn't an elephant, so it brings out no signs, and U works while it's held" {
+  set_time_limit(16m)
+  tab = open_paused()
+  drag_to(tab, "Amara", 3)
+  tab.hover("Training")
+  tab.pointer_down()
+  point(tab, Stage {}.house(2))
+  expect signs_of(tab) == []
+  tab.press("u")
+  told = heard(tab)
+  expect column(tab, "Trunk")[2] == "jade" and told.1 == "You moved Amara back from amber to jade."
+  expect tab.is_visible(css(".carried"))
+
+  tab.pointer_up()
+  wait(250ms)
+  expect latest_line(tab) == "Training started on rack C." and heard(tab) == told
+}
