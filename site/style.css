@@ -20,8 +20,8 @@ main { --glass: rgb(13 12 30 / 78%); --edge: rgb(255 226 176 / 16%); --candle: #
 .job { height: 46px; padding: 0 6px; border: 1px solid var(--edge); border-radius: 12px; color: inherit; background: var(--glass); cursor: grab; touch-action: none; pointer-events: auto; }
 .job svg { width: 20px; height: 20px; color: var(--candle); }
 .job:hover { background: #2a2548; }
-.job[aria-pressed="true"], .carried { border-color: #ffb45e; box-shadow: 0 0 14px rgb(255 180 94 / 35%); }
-.carried { position: fixed; z-index: 3; width: 46px; display: grid; place-items: center; translate: -50% -50%; pointer-events: none; }
+.job[aria-pressed="true"], .dragged { border-color: #ffb45e; box-shadow: 0 0 14px rgb(255 180 94 / 35%); }
+.dragged { position: fixed; z-index: 3; width: 46px; display: grid; place-items: center; translate: -50% -50%; pointer-events: none; }
 
 /* Labels are solid and in front of the marker, so its ring hides no name or letter. */
 .label { position: fixed; z-index: 2; translate: -50% -50%; font-size: 12px; font-weight: 600; white-space: nowrap; pointer-events: none; }
@@ -84,7 +84,7 @@ main { --glass: rgb(13 12 30 / 78%); --edge: rgb(255 226 176 / 16%); --candle: #
 
 canvas { cursor: crosshair; }
 canvas.pointing { cursor: pointer; }
-canvas.lifting { cursor: grabbing; }
+canvas.carrying { cursor: grabbing; }
 .tip { width: 100%; padding: 5px 10px; text-align: center; font-size: 13px; line-height: 18px; pointer-events: none; }
 .tip p { margin: 0; }
 .tip .hint { color: #ffd35c; }

@@ -9,7 +9,7 @@ import ./panels/controls { Controls }
 import ./panels/keys { TreeKeys }
 import ./panels/labels { NameTags, RackLabels, Signs }
 import ./panels/ledger { Ledger, Story }
-import ./panels/tray { Carried, Refusal, Tray }
+import ./panels/tray { DraggedCard, Refusal, Tray }
 import ./session
 import ./world { World }
 
@@ -44,7 +44,7 @@ view Page() {
       role="img"
       aria-label="A glowing tree with four trunks and eight racks, where mice and elephants cross the branches."
       class.pointing={session.pointer_tip is not none}
-      class.lifting={session.is_lifting}
+      class.carrying={session.is_pointer_carrying}
       on.mount={session.show_on(element)}
       on.pointerdown={session.press(event)}
       on.pointermove={session.move(event)}
@@ -83,5 +83,5 @@ view Overlay() {
   </footer>
   <RackLabels/>
   <Signs/>
-  <Carried/>
+  <DraggedCard/>
 }

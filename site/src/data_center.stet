@@ -12,12 +12,13 @@ import ./tree { Cable, Rack, Route, Trunk, rack_count, trunk_count }
 // The scheduler watches an elephant for this many beats before it moves it.
 pub const patience = 5
 
-// Past these numbers the picture is a blur, so further jobs are refused.
-pub const most_elephants = 16
+// Past these numbers the picture is a blur, so further jobs are refused. A transfer is huge by its
+// size from the start, and only becomes an elephant once it has passed the threshold.
+pub const most_huge_transfers = 16
 const most_mice = 400
 
 // The data center finds itself a job when fewer huge transfers than this are running.
-const quiet_herd = 4
+const enough_huge_transfers = 4
 
 pub data Watch { id: Int, beats: Int = 1 }
 
@@ -47,11 +48,11 @@ pub type DataCenter {
 }
   claim if @watch is some(seen) { 1 <= seen.beats < patience }
   // What's carried is on the tree and past the threshold, and the owl isn't watching it.
-  claim if @carried is some(id) { @network.has_elephant(id) and @watch?.id != id }
+  claim if @carried is some(id) { @network.is_elephant(id) and @watch?.id != id }
   // A remembered id is never given to another transfer.
   claim if @last_move is some(made) {
     made.id < @network.next_id
-      and (@network.has_elephant(made.id) or not @network.transfers.has(made.id))
+      and (@network.is_elephant(made.id) or not @network.transfers.has(made.id))
   }
   // The limits always hold, whoever the work comes from.
   claim is_within_limits(@network, @agenda)
@@ -72,7 +73,7 @@ pub type DataCenter {
   }
 
 spec fn is_within_limits(network: Network, agenda: [Order]) -> Bool {
-  network.count_over(largest_mouse) + huge_in(agenda) <= most_elephants
+  network.count_over(largest_mouse) + huge_in(agenda) <= most_huge_transfers
     and network.count_up_to(largest_mouse) + mice_in(agenda) <= most_mice
 }
 
@@ -138,7 +139,7 @@ pub fn DataCenter.accept(edit self, orders: [Order]) -> Bool {
 
   huge = @huge_count() + orders.count(order => order.is_huge())
   mice = @network.transfers.size + @agenda.size + orders.size - huge
-  if huge > most_elephants or (mice > most_mice and not orders.all(order => order.is_huge())) {
+  if huge > most_huge_transfers or (mice > most_mice and not orders.all(order => order.is_huge())) {
     return false
   }
 
@@ -160,11 +161,11 @@ pub fn DataCenter.mend(edit self, cable: Cable) {
 
 // Returns false unless it's an elephant, and no other is being carried.
 pub fn DataCenter.pick_up(edit self, id: Int) -> Bool {
-  claim result == (old @carried is none and @network.has_elephant(id))
+  claim result == (old @carried is none and @network.is_elephant(id))
   claim if result { @carried == id } else { identical(self, old self) }
   claim if result and (old @watch)?.id == id { @watch is none } else { @watch == old @watch }
 
-  if @carried is not none or not @network.has_elephant(id) { return false }
+  if @carried is not none or not @network.is_elephant(id) { return false }
   @carried = id
   if @watch?.id == id { @watch = none }
   true
@@ -391,7 +392,7 @@ fn DataCenter.find_work(edit self) -> (Job, Rack)? {
 
 fn DataCenter.pick_job(edit self) -> Job? {
   if @rng.chance(0.02) { return :search }
-  if @huge_count() >= quiet_herd or not @rng.chance(0.3) { return none }
+  if @huge_count() >= enough_huge_transfers or not @rng.chance(0.3) { return none }
   @rng.choice([Job.backup, Job.backup, Job.backup, Job.shuffle, Job.training])
 }
 
@@ -417,7 +418,7 @@ fn DataCenter.start_due_orders(edit self) {
 
   for done, order in due {
     invariant @network.count_over(largest_mouse) + huge_in(@agenda) + huge_in(due[done..])
-      <= most_elephants
+      <= most_huge_transfers
     invariant @network.count_up_to(largest_mouse) + mice_in(@agenda) + mice_in(due[done..])
       <= most_mice
     invariant @network.next_id == old @network.next_id + done

@@ -55,7 +55,7 @@ test "the same jobs finish sooner with the scheduler than without it" {
   expect with_it * 5 < without_it * 4
 }
 
-test "a crowded tree refuses more elephants, but still takes mice" {
+test "a crowded tree refuses more huge transfers, but still takes mice" {
   var center = idle(1)
   expect List.filled_by(5, rack => center.run_job(:training, rack))
     == [true, true, true, true, false]

@@ -16,16 +16,16 @@ const click_slack: F32 = 5
 pub type Target = rack(Rack) | elephant(id: Int) | branch(cable: Cable, along: F32) | trunk(Trunk)
 
 // Slashing snips every branch that's crossed. Linking draws a line out from a rack, to send an
-// elephant along. Carrying is for a job. An elephant is first pinched, and lifted by a drag.
+// elephant along. An elephant is first pinched, and is picked up and carried once that's a drag.
 pub type Grip =
   | open
   | slashing
-  | carrying
+  | dragging_card
   | linking(from: Rack)
   | pinching(id: Int, at: Vec2)
-  | lifting(id: Int)
+  | carrying(id: Int)
 
-// `job` is the one that's carried, or that a click on a rack would start.
+// `job` is the one whose card is dragged, or that a click on a rack would start.
 pub type Hand {
   pub readonly at: Vec2? = none,
   pub readonly grip: Grip = :open,
@@ -37,13 +37,13 @@ pub fn Hand.new() -> Hand { Hand {} }
 pub fn Hand.target(self, world: World) -> Target? {
   at = try @at
   if @grip is :pinching(id, _) { return :elephant(id) }
-  if @grip is :lifting(id) {
+  if @grip is :carrying(id) {
     if world.center.carried != id { return none }
     landings = List.filled_by(tree.trunk_count, trunk => world.stage.landing(trunk))
     return :trunk(try landings.find_where(landing => landing.has(at)))
   }
 
-  is_placing = @grip is :carrying | :linking(_)
+  is_placing = @grip is :dragging_card | :linking(_)
   distances = List.filled_by(tree.rack_count, rack => distance_to(rack, at, world.stage))
   closest = try distances.min()
   if not is_placing and elephant_at(at, closest, world) is some(id) { return :elephant(id) }
@@ -80,11 +80,13 @@ fn distance_to(rack: Rack, at: Vec2, stage: Stage) -> F32 {
 }
 
 // The grip outlasts an elephant that finishes in it, so that the rest of that drag does nothing.
-pub fn Hand.has_elephant(self, world: World) -> Bool {
-  @grip is :lifting(id) and world.center.carried == id
+pub fn Hand.is_carrying(self, world: World) -> Bool {
+  @grip is :carrying(id) and world.center.carried == id
 }
 
-pub fn Hand.pick_up(edit self, job: Job, at: Vec2) { (@job, @grip, @at) = (job, :carrying, at) }
+pub fn Hand.grab_card(edit self, job: Job, at: Vec2) {
+  (@job, @grip, @at) = (job, :dragging_card, at)
+}
 
 pub fn Hand.press(edit self, edit world: World, at: Vec2) {
   @at = at
@@ -101,10 +103,10 @@ pub fn Hand.move(edit self, edit world: World, to: Vec2) {
   from = @at else to
   @at = to
   if @grip is :pinching(id, start) and (to - start).length() > world.stage.pixels(click_slack) {
-    @grip = if world.pick_up(id, :at(to)) { :lifting(id) } else { :open }
+    @grip = if world.pick_up(id, :at(to)) { :carrying(id) } else { :open }
   }
 
-  if @has_elephant(world) { world.hold = :at(to) }
+  if @is_carrying(world) { world.hold = :at(to) }
   if @grip != :slashing { return }
   for cable in 0..tree.cable_count {
     if world.grove.branches[cable].crossing(from, to) is some(along) { world.snip(cable, along) }
@@ -121,12 +123,12 @@ pub fn Hand.release(edit self, edit world: World) -> Bool {
   some(:rack(rack)) = target else return true
   match grip {
     :linking(from) if from != rack => world.send_elephant(from, rack)
-    :linking(_) | :carrying => world.run_job(@job, rack)
-    :open | :slashing | :pinching(_, _) | :lifting(_) => true
+    :linking(_) | :dragging_card => world.run_job(@job, rack)
+    :open | :slashing | :pinching(_, _) | :carrying(_) => true
   }
 }
 
 pub fn Hand.leave(edit self, edit world: World) {
-  if @has_elephant(world) { world.put_back() }
+  if @is_carrying(world) { world.put_back() }
   (@at, @grip) = (none, :open)
 }

@@ -25,7 +25,7 @@ fn newcomers(edit world: World) -> List<(Int, Int)> {
 fn body_of(id: Int, world: World) -> Vec2 { world.animals.all[id].figure.center() }
 
 // Places run from a little outside the stage on one side to a little outside it on the other.
-type Deed = press(u8, u8) | move(u8, u8) | carry(Job) | release | wait
+type Deed = press(u8, u8) | move(u8, u8) | grab_card(Job) | release | wait
 
 fn place(x: u8, y: u8) -> Vec2 { vec2(F32(x) * 5.4 - 40, F32(y) * 3.4 - 30) }
 
@@ -52,10 +52,10 @@ test "moving without pressing snips nothing" {
   expect snipped(world).is_empty()
 }
 
-test "a job that's carried to a rack starts there, and one that's dropped elsewhere doesn't" {
+test "a job that's dragged to a rack starts there, and one that's dropped elsewhere doesn't" {
   var world = World(), hand = Hand()
   for place in [vec2(640, 420), vec2(870, 150)] {
-    hand.pick_up(:backup, vec2(600, 760))
+    hand.grab_card(:backup, vec2(600, 760))
     hand.move(edit world, place)
     expect hand.release(edit world)
   }
@@ -80,7 +80,7 @@ test "whatever the hand does, every animal stays by the tree" (deeds: List<Deed>
     match deed {
       :press(x, y) => hand.press(edit world, place(x, y))
       :move(x, y) => hand.move(edit world, place(x, y))
-      :carry(job) => hand.pick_up(job, vec2(640, 760))
+      :grab_card(job) => hand.grab_card(job, vec2(640, 760))
       :release => _ = hand.release(edit world)
       :wait => run_steps(edit world, 20)
     }
@@ -146,7 +146,7 @@ test "a transfer can be carried only from the threshold until it finishes, and t
 
   hand.press(edit world, body_of(0, world))
   hand.move(edit world, Stage {}.trunk(3))
-  expect hand.has_elephant(world)
+  expect hand.is_carrying(world)
   run_beats(edit world, 50)
   expect sign_labels(world) == [] and hand.target(world) is none
   for to in [vec2(100, 400), Stage {}.house(6)] { hand.move(edit world, to) }

@@ -6,26 +6,25 @@ const most_samples = 120
 
 // These are totals for the whole herd, in packets per beat. What the elephants with room get
 // over their shares isn't counted, since that's at the cramped ones' expense, and nor is the
-// reverse. `has_move` marks a move of the owl's in that beat, and `has_drop` one of the student's
-// before the next.
-pub data Sample { wanted: Int, got: Int, has_move: Bool, has_drop: Bool = false }
+// reverse. The owl moves in a beat, and the student by a drop or an undo before the next.
+pub data Sample { wanted: Int, got: Int, has_owl_move: Bool, has_student_move: Bool = false }
 
 pub type History { pub readonly samples: List<Sample> = [] }
 
 pub fn History.new() -> History { History {} }
 
-pub fn sample_of(rows: [Row], has_move: Bool = false) -> Sample {
+pub fn sample_of(rows: [Row], has_owl_move: Bool = false) -> Sample {
   wanted = rows.sum(row => row.wants)
   got = got_by(rows.filter(row => row.is_cramped)) + got_by(rows.filter(row => not row.is_cramped))
-  Sample { wanted, got: got.round().to_int() else panic("a rate isn't a number"), has_move }
+  Sample { wanted, got: got.round().to_int() else panic("a rate isn't a number"), has_owl_move }
 }
 
-pub fn History.record(edit self, rows: [Row], has_move: Bool) {
-  @samples.push(sample_of(rows, has_move: has_move))
+pub fn History.record(edit self, rows: [Row], has_owl_move: Bool) {
+  @samples.push(sample_of(rows, has_owl_move: has_owl_move))
   if @samples.size > most_samples { _ = @samples.remove(0) }
 }
 
-pub fn History.note_drop(edit self) { @samples[@samples.size - 1].has_drop = true }
+pub fn History.note_student_move(edit self) { @samples[@samples.size - 1].has_student_move = true }
 
 // Elephants take turns on a crowded cable, so in any few beats some are over their shares and some
 // under. Only their total is steady.

@@ -20,7 +20,7 @@ test "it adds up the herd, and keeps only the latest samples" {
   for _ in 0..200 { history.record([content], false) }
   history.record([content, cramped, Row { ..content, wants: 4 }], true)
   expect history.samples.size == 120
-  expect history.samples.last() == Sample { wanted: 24, got: 19, has_move: true }
+  expect history.samples.last() == Sample { wanted: 24, got: 19, has_owl_move: true }
 }
 
 // Runs a huge transfer on each route, until even sixteen on one cable have long been elephants.
@@ -43,7 +43,7 @@ fn charted(notebook: Notebook) -> Sample {
 
 test "eight elephants on one cable get no more than it carries" {
   routes = List.filled_by(8, k => Route { from: k % 2, to: 2 + k % 6, trunk: 0 })
-  expect charted(settled(routes).1) == Sample { wanted: 48, got: 12, has_move: false }
+  expect charted(settled(routes).1) == Sample { wanted: 48, got: 12, has_owl_move: false }
 }
 
 type Routes = List<Route> where it.size <= 16

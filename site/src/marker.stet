@@ -32,20 +32,20 @@ pub fn Marker.hide(edit self, edit world: World) {
   @is_shown = false
 }
 
-fn Marker.has_elephant(self, world: World) -> Bool {
+fn Marker.is_carrying(self, world: World) -> Bool {
   @mark is :trunk(_) and world.center.carried == @picked_up
 }
 
 // The elephant that it was carrying has finished, and no key has been pressed since.
 pub fn Marker.is_empty_handed(self, world: World) -> Bool {
-  @mark is :trunk(_) and not @has_elephant(world)
+  @mark is :trunk(_) and not @is_carrying(world)
 }
 
 pub fn Marker.target(self, world: World) -> Target? {
   if not @is_shown { return none }
   match @mark {
     :elephant(id) if not world.notebook.rows.has(id) => :rack(@bound_for)
-    :trunk(_) if not @has_elephant(world) => :rack(@bound_for)
+    :trunk(_) if not @is_carrying(world) => :rack(@bound_for)
     else => @mark
   }
 }
@@ -62,7 +62,7 @@ pub fn place_of(target: Target, world: World) -> Vec2 {
 // The racks, the twigs, the boughs and any elephants, each from left to right. A new elephant can
 // only be sent to a rack, and a carried one dropped on a trunk.
 fn Marker.rows(self, world: World) -> List<List<Target>> {
-  if @has_elephant(world) {
+  if @is_carrying(world) {
     return [List.filled_by(trunk_count, trunk => Target.trunk(trunk))]
   }
 
@@ -103,7 +103,7 @@ pub fn Marker.start_elephant(edit self, world: World) {
 pub fn Marker.cancel(edit self, edit world: World) {
   @sending_from = none
   if @is_empty_handed(world) { @mark = :rack(@bound_for) }
-  if not @has_elephant(world) { return }
+  if not @is_carrying(world) { return }
   world.put_back()
   @mark = :elephant(@picked_up)
 }

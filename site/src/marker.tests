@@ -220,13 +220,13 @@ test "the keys and the pointer can't take or put back what the other is carrying
   hand.move(edit world, world.stage.trunk(3))
   expect marker.press(edit world, :backup) and marker.on(world) == marked
   marker.hide(edit world)
-  expect hand.has_elephant(world)
+  expect hand.is_carrying(world)
   hand.leave(edit world)
 
   marker.show()
   expect marker.press(edit world, :backup)
   hand.press(edit world, body)
   hand.move(edit world, world.stage.trunk(3))
-  expect hand.release(edit world) and marker.has_elephant(world)
+  expect hand.release(edit world) and marker.is_carrying(world)
   expect [kibo, zuri].all(id => world.notebook.rows[id].trunk == "violet")
 }

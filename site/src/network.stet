@@ -189,7 +189,7 @@ pub fn Network.reschedule(edit self, watched: Int? = none, carried: Int? = none)
 
 // A transfer has no signs until it has passed the threshold, or once it has finished.
 pub fn Network.sign(self, id: Int, trunk: Trunk) -> Sign? {
-  claim (result is not none) == @has_elephant(id)
+  claim (result is not none) == @is_elephant(id)
   claim every one in @herd() {
     if one.id == id { result == scheduler.sign(one, trunk, @herd(), @cables) }
   }
@@ -198,7 +198,7 @@ pub fn Network.sign(self, id: Int, trunk: Trunk) -> Sign? {
   scheduler.sign(try herd.first_where(one => one.id == id), trunk, herd, @cables)
 }
 
-pub fn Network.has_elephant(self, id: Int) -> Bool {
+pub fn Network.is_elephant(self, id: Int) -> Bool {
   claim result == (@transfers.get(id) is some(transfer) and transfer.received.size > threshold)
 
   @transfers.get(id)?.is_elephant() == true

@@ -92,4 +92,4 @@ test "an elephant is cut off only if a rack has lost both twigs, however small i
 }
 
 // A full herd needs a name each, besides the one that's reserved for Undo.
-expect names.for_elephants.size > data_center.most_elephants
+expect names.for_elephants.size > data_center.most_huge_transfers

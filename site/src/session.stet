@@ -39,9 +39,9 @@ var announced_topic = Topic {}
 pub live stage = @world.stage
 pub live chosen_job = @pointer.job
 pub live pointer_at = @pointer.at.map(at => @stage.in_percent(at))
-pub live is_carrying = @pointer.grip == :carrying
-pub live is_lifting = @pointer.has_elephant(@world)
-pub live has_elephant = @world.center.carried is not none
+pub live is_dragging_card = @pointer.grip == :dragging_card
+pub live is_pointer_carrying = @pointer.is_carrying(@world)
+pub live is_carrying = @world.center.carried is not none
 pub live pointed = @pointer.target(@world)
 pub live pointer_tip = tips.of(@pointer, @world)
 pub live marker_tip = tips.of_marker(@keyboard, @pointer.job, @world)
@@ -86,8 +86,8 @@ fn grabs(event: PointerEvent) -> Bool {
 
 fn is_followed(event: PointerEvent) -> Bool { @pointer.grip == :open or event.id == @finger }
 
-pub fn pick_up(job: Job, event: PointerEvent) {
-  if grabs(event) { @pointer.pick_up(job, place_of(event)) }
+pub fn grab_card(job: Job, event: PointerEvent) {
+  if grabs(event) { @pointer.grab_card(job, place_of(event)) }
 }
 
 pub fn press(event: PointerEvent) {
@@ -107,7 +107,7 @@ pub fn leave(event: PointerEvent) {
 }
 
 pub fn put_back() {
-  if @is_lifting { @pointer.leave(edit @world) }
+  if @is_pointer_carrying { @pointer.leave(edit @world) }
 }
 
 // ## The keyboard's marker

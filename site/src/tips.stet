@@ -19,7 +19,7 @@ pub data Tip { title: Text, facts: Text, hint: Text = "" }
 pub fn Tip.sentences(self) -> Text { "{@title}. {@facts} {@hint}" }
 
 pub fn of(hand: Hand, world: World) -> Tip? {
-  if hand.grip is :slashing | :carrying | :linking(_) { return none }
+  if hand.grip is :slashing | :dragging_card | :linking(_) { return none }
   at_rack = "Click to run {hand.job.title} here, or drag to another rack to send an elephant."
   about(try hand.target(world), world, Gestures {
     press: "Click",

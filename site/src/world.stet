@@ -173,7 +173,7 @@ pub fn World.mend_all(edit self) {
 pub fn World.pick_up(edit self, id: Int, hold: Hold) -> Bool {
   if not @center.pick_up(id) { return false }
   @hold = hold
-  @animals.lift(id)
+  @animals.hand_to_student(id)
   true
 }
 
@@ -195,7 +195,7 @@ pub fn World.drop_on(edit self, trunk: Trunk) {
 
 fn World.show_move(edit self, line: Str) {
   @notebook.write(line, is_move: true)
-  @history.note_drop()
+  @history.note_student_move()
   @animals.follow(@center.network)
   @show_change()
 }
@@ -216,7 +216,7 @@ pub fn World.undo(edit self) {
     }
     :moved_back(made) => {
       (from, to) = (@notebook.rows[made.id].trunk, names.of_trunk(made.from))
-      @animals.lift(made.id)
+      @animals.hand_to_student(made.id)
       @show_move("You moved {name} back from {from} to {to}.")
     }
   }

@@ -150,7 +150,7 @@ fn World.trunks(self) -> List<Text> {
   @center.network.herd().map(one => "{names.of_trunk(one.route.trunk)}")
 }
 
-fn World.marks(self) -> Int { @history.samples.count(sample => sample.has_drop) }
+fn World.marks(self) -> Int { @history.samples.count(sample => sample.has_student_move) }
 
 // From jade to amber.
 pub fn sign_labels(world: World) -> List<Text> {
@@ -387,7 +387,7 @@ test "Kibo is refused on azure and moves to amber at once, which leaves the owl 
   expect world.notebook.rows[kibo].trunk == "violet" and sign_labels(world) == []
   expect world.story().last()
     == "Kibo stays on violet. The azure bough to E and F can carry 12 a beat. Tembo wants 12, and Kibo would add 12."
-  expect not world.history.samples.any(sample => sample.has_drop)
+  expect not world.history.samples.any(sample => sample.has_student_move)
 
   expect world.pick_up(kibo, :over(2))
   world.drop_on(3)
@@ -395,7 +395,7 @@ test "Kibo is refused on azure and moves to amber at once, which leaves the owl 
   expect not world.notebook.rows.any((_, row) => row.is_cramped)
   expect world.story().last() == "You moved Kibo from violet to amber."
   expect world.history.samples.last()
-    is some(history.Sample { has_drop: true, has_move: false, .. })
+    is some(history.Sample { has_student_move: true, has_owl_move: false, .. })
 
   told = world.play_out()
   expect told.has("Kibo reached F with 760 of 760 packets.")

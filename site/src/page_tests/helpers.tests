@@ -85,14 +85,14 @@ pub fn click(tab: BrowserTab, at: Vec2) {
   tab.pointer_up()
 }
 
-pub fn lift(tab: BrowserTab, name: Str, to: Vec2) {
+pub fn carry(tab: BrowserTab, name: Str, to: Vec2) {
   point(tab, middle_of(tab.bounding_box(css(".tag", text: name))))
   tab.pointer_down()
   point(tab, to)
 }
 
 pub fn drag_to(tab: BrowserTab, name: Str, trunk: tree.Trunk) {
-  lift(tab, name, Stage {}.trunk(trunk))
+  carry(tab, name, Stage {}.trunk(trunk))
   tab.pointer_up()
   wait(1s)
 }

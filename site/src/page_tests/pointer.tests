@@ -6,7 +6,7 @@ import ../scene/branches { Branch }
 import ../scene/stage { Stage }
 import ../tree
 import ./helpers {
-  brightness, click, color, column, latest_line, lift, look, middle_of, open_paused, open_world,
+  brightness, carry, click, color, column, latest_line, look, middle_of, open_paused, open_world,
   point, shows_jam, signs_of, tip_of, twin_after,
 }
 
@@ -64,12 +64,12 @@ test "a card that's dragged to a rack rings it with dots, and starts a job there
   tab.pointer_down()
   point(tab, vec2(553, 150))
   look(tab)
-  expect tab.is_visible(css(".carried"))
+  expect tab.is_visible(css(".dragged"))
   dot = vec2(553, 150) + shading.direction(twin_after(4).time() * 0.5) * 48
   expect brightness(color(tab, dot)) > 600
 
   tab.pointer_up()
-  expect not tab.is_visible(css(".carried"))
+  expect not tab.is_visible(css(".dragged"))
   expect tab.attribute("Training", "aria-pressed") == "true"
 }
 
@@ -95,7 +95,7 @@ test "a dragged elephant brings out the signs, lights a path, and is refused or 
   beside_it = on_outline(twin_after(4).grove.branches[tree.bough(5, 3)], 0.725)
   unlit = brightness(color(tab, beside_it))
   expect signs_of(tab) == []
-  lift(tab, "Kibo", Stage {}.trunk(3))
+  carry(tab, "Kibo", Stage {}.trunk(3))
   look(tab)
   expect signs_of(tab) == ["Has room", "No room", "Here now", "Has room"]
   expect brightness(color(tab, beside_it)) > unlit + 120
@@ -108,7 +108,7 @@ test "a dragged elephant brings out the signs, lights a path, and is refused or 
   expect signs_of(tab) == [] and tab.is_visible("Kibo stays on violet. {reason}")
 
   wait(1s)
-  lift(tab, "Kibo", Stage {}.trunk(3))
+  carry(tab, "Kibo", Stage {}.trunk(3))
   tab.pointer_up()
   expect column(tab, "Trunk")[0] == "amber" and tab.count(css(".tag.cramped")) == 0
   expect tab.is_visible("You moved Kibo from violet to amber.")
@@ -121,7 +121,7 @@ test "Escape or a canceled touch puts a dragged elephant back, and the owl's wat
   wait(2s)
   tab.press("p")
   expect tab.is_visible("The owl has its eye on Zuri.")
-  lift(tab, "Zuri", Stage {}.trunk(3))
+  carry(tab, "Zuri", Stage {}.trunk(3))
   expect signs_of(tab)[3] == "Has room" and not tab.is_visible("The owl has its eye on Zuri.")
   tab.press("escape")
   expect signs_of(tab) == []

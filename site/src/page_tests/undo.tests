@@ -3,7 +3,7 @@ import shading { vec2 }
 import test_tabs { BrowserTab, css, wait }
 import ../scene/stage { Stage }
 import ./helpers {
-  announced, column, drag_to, heard, latest_line, lift, mark, open_paused, open_world, point,
+  announced, carry, column, drag_to, heard, latest_line, mark, open_paused, open_world, point,
   press_keys, signs_of, story_of, tip_of,
 }
 
@@ -56,7 +56,7 @@ test "U does nothing during a drag, and afterward its line isn't hidden by the p
   tab = open_paused()
   drag_to(tab, "Tembo", 3)
   story = story_of(tab)
-  lift(tab, "Kibo", vec2(1200, 420))
+  carry(tab, "Kibo", vec2(1200, 420))
   tab.press("u")
   expect story_of(tab) == story and announced(tab) == ""
   expect signs_of(tab).size == 4 and column(tab, "Trunk")[3] == "amber"
@@ -101,7 +101,7 @@ test "a job's card isn't an elephant, so it brings out no signs, and U works whi
   tab.press("u")
   told = heard(tab)
   expect column(tab, "Trunk")[2] == "jade" and told.1 == "You moved Amara back from amber to jade."
-  expect tab.is_visible(css(".carried"))
+  expect tab.is_visible(css(".dragged"))
 
   tab.pointer_up()
   wait(250ms)

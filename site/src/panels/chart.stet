@@ -23,10 +23,10 @@ pub view Chart() {
       <polygon class="wanted" points={outline(samples.map(sample => sample.wanted), ceiling)}/>
       <polygon class="got" points={outline(samples.map(sample => sample.got), ceiling)}/>
       for k, sample in samples key k {
-        if sample.has_move { <line x1={k} x2={k} y1="0" y2={height}/> }
+        if sample.has_owl_move { <line x1={k} x2={k} y1="0" y2={height}/> }
 
         // The student's mark is shorter, so that it never hides the owl's.
-        if sample.has_drop {
+        if sample.has_student_move {
           <line class="yours" x1={k} x2={k} y1={height / 3} y2={height}/>
         }
       }

@@ -62,7 +62,7 @@ pub view Controls() {
       data-tip="Undo your latest move"
       data-tip-keys="U"
       // Taking the focus from the tree would end a carry by the keys, just in time for the click.
-      on.mousedown={if session.has_elephant { event.prevent_default() }}
+      on.mousedown={if session.is_carrying { event.prevent_default() }}
       on.click={perform(:undo)}
     >
       <Icon name={icons.undo_2}/>

@@ -10,7 +10,7 @@ pub view Tray() {
         class="job"
         aria-pressed={session.chosen_job == job}
         data-tip={job.summary}
-        on.pointerdown={session.pick_up(job, event)}
+        on.pointerdown={session.grab_card(job, event)}
         on.pointermove={session.move(event)}
         on.pointerup={session.release(event)}
         on.pointercancel={session.leave(event)}
@@ -35,12 +35,12 @@ pub view Refusal() {
 }
 
 // The card that follows the pointer.
-pub view Carried() {
-  if not session.is_carrying { return }
+pub view DraggedCard() {
+  if not session.is_dragging_card { return }
 
   at = session.pointer_at else return
 
-  <div class="job carried" style.left="{at.x}%" style.top="{at.y}%">
+  <div class="job dragged" style.left="{at.x}%" style.top="{at.y}%">
     <JobIcon job={session.chosen_job}/>
   </div>
 }

@@ -61,14 +61,14 @@ pub fn Animals.follow(edit self, network: Network) {
 }
 
 // The elephant then moves at the student's pace, and the owl doesn't follow it.
-pub fn Animals.lift(edit self, id: Int) {
+pub fn Animals.hand_to_student(edit self, id: Int) {
   @all[id].take_off()
   @all[id].handling = :held
 }
 
 // Holds an elephant up for the next step. After that it goes back to its path.
 pub fn Animals.carry(edit self, id: Int, to: Vec2, seconds: F32) {
-  @lift(id)
+  @hand_to_student(id)
   edit animal = @all[id]
   animal.leap_from = animal.leap_from.mix(to + vec2(0, animal.figure.size), saturate(seconds * 24))
 }

@@ -13,9 +13,9 @@ import ./tags { NameTag }
 
 pub fn of(hand: Hand, world: World) -> List<Streak> {
   on_target(hand.target(world), world) + match hand.grip {
-    :carrying => landing_places(world)
+    :dragging_card => landing_places(world)
     :linking(from) => link(from, hand.at, world)
-    :open | :slashing | :pinching(_, _) | :lifting(_) => []
+    :open | :slashing | :pinching(_, _) | :carrying(_) => []
   }
 }
 
