@@ -3,7 +3,7 @@ import shading { Vec2 }
 import widgets/list_keys
 import ./hand { Target }
 import ./jobs { Job }
-import ./tree { Rack, cable_count, rack_count, trunk_count, twig_count }
+import ./tree { Cable, Rack, Trunk, cable_count, rack_count, trunk_count, twig_count }
 import ./world { World }
 
 // A branch is marked this far up. Lower down they cross, and aren't in the order of their numbers.
@@ -11,16 +11,20 @@ const branch_height: F32 = 0.78
 
 pub type Arrow = left | right | up | down
 
-// `bound_for` is the rack that the marked elephant is going to, if an elephant is marked.
-// `sending_from` is where a new one has been started, until it's sent or canceled. A trunk is
-// marked while the keys carry an elephant, and `picked_up` then says which.
-pub type Marker {
-  is_shown: Bool = false,
-  mark: Target = :rack(0),
-  bound_for: Rack = 0,
-  picked_up: Int = 0,
-  pub readonly sending_from: Rack? = none,
-}
+// The marker goes to `bound_for` if its elephant finishes.
+pub data MarkedElephant { id: Int, bound_for: Rack }
+
+// It's sending from when a new elephant is started, until that's sent or canceled. It's
+// empty-handed once the elephant that it was carrying has finished, until it lets go or steps away.
+pub type Mode =
+  | on_rack(Rack)
+  | on_branch(Cable)
+  | on_elephant(MarkedElephant)
+  | sending(from: Rack, to: Rack)
+  | carrying(elephant: MarkedElephant, over: Trunk)
+  | empty_handed(Rack)
+
+pub type Marker { is_shown: Bool = false, left_in: Mode = :on_rack(0) }
 
 pub fn Marker.new() -> Marker { Marker {} }
 
@@ -32,21 +36,22 @@ pub fn Marker.hide(edit self, edit world: World) {
   @is_shown = false
 }
 
-fn Marker.is_carrying(self, world: World) -> Bool {
-  @mark is :trunk(_) and world.center.carried == @picked_up
-}
-
-// The elephant that it was carrying has finished, and no key has been pressed since.
-pub fn Marker.is_empty_handed(self, world: World) -> Bool {
-  @mark is :trunk(_) and not @is_carrying(world)
+// The mode that the last key left it in, unless its elephant has finished since.
+pub fn Marker.mode(self, world: World) -> Mode {
+  match @left_in {
+    :on_elephant(one) if not world.notebook.rows.has(one.id) => :on_rack(one.bound_for)
+    :carrying(one, _) if world.center.carried != one.id => :empty_handed(one.bound_for)
+    else => @left_in
+  }
 }
 
 pub fn Marker.target(self, world: World) -> Target? {
   if not @is_shown { return none }
-  match @mark {
-    :elephant(id) if not world.notebook.rows.has(id) => :rack(@bound_for)
-    :trunk(_) if not @is_carrying(world) => :rack(@bound_for)
-    else => @mark
+  match @mode(world) {
+    :on_rack(rack) | :sending(_, rack) | :empty_handed(rack) => :rack(rack)
+    :on_branch(cable) => :branch(cable, branch_height)
+    :on_elephant(one) => :elephant(one.id)
+    :carrying(_, trunk) => :trunk(trunk)
   }
 }
 
@@ -62,12 +67,12 @@ pub fn place_of(target: Target, world: World) -> Vec2 {
 // The racks, the twigs, the boughs and any elephants, each from left to right. A new elephant can
 // only be sent to a rack, and a carried one dropped on a trunk.
 fn Marker.rows(self, world: World) -> List<List<Target>> {
-  if @is_carrying(world) {
+  if @mode(world) is :carrying(_, _) {
     return [List.filled_by(trunk_count, trunk => Target.trunk(trunk))]
   }
 
   racks = List.filled_by(rack_count, rack => Target.rack(rack))
-  if @sending_from is not none { return [racks] }
+  if @mode(world) is :sending(_, _) { return [racks] }
   branches = List.filled_by(cable_count, cable => Target.branch(cable, branch_height))
   elephants = world.notebook.rows
     .map((id, _) => Target.elephant(id))
@@ -91,49 +96,59 @@ pub fn Marker.step(edit self, arrow: Arrow, edit world: World) {
     rows[next].min_by(other => (place_of(other, world).x - place_of(from, world).x).abs())
   }
 
-  @mark = to else panic("the tree has nothing to mark")
-  if @mark is :elephant(id) { @bound_for = world.center.network.transfers[id].route.to }
-  if @mark is :trunk(trunk) { world.hold = :over(trunk) }
+  @go_to(to else panic("the tree has nothing to mark"), edit world)
+}
+
+fn Marker.go_to(edit self, target: Target, edit world: World) {
+  @left_in = match (target, @mode(world)) {
+    (:rack(rack), :sending(from, _)) => :sending(from, rack)
+    (:rack(rack), _) => :on_rack(rack)
+    (:branch(cable, _), _) => :on_branch(cable)
+    (:elephant(id), _) =>
+      :on_elephant(MarkedElephant { id, bound_for: world.center.network.transfers[id].route.to })
+    (:trunk(trunk), :carrying(one, _)) => :carrying(one, trunk)
+    (:trunk(_), _) => panic("a trunk is marked only during a carry")
+  }
+
+  if target is :trunk(trunk) { world.hold = :over(trunk) }
 }
 
 pub fn Marker.start_elephant(edit self, world: World) {
-  if @target(world) is some(:rack(rack)) { (@mark, @sending_from) = (:rack(rack), rack) }
+  if @target(world) is some(:rack(rack)) { @left_in = :sending(rack, rack) }
 }
 
 pub fn Marker.cancel(edit self, edit world: World) {
-  @sending_from = none
-  if @is_empty_handed(world) { @mark = :rack(@bound_for) }
-  if not @is_carrying(world) { return }
-  world.put_back()
-  @mark = :elephant(@picked_up)
+  match @mode(world) {
+    :on_rack(_) | :on_branch(_) | :on_elephant(_) => {}
+    :sending(_, rack) | :empty_handed(rack) => @left_in = :on_rack(rack)
+    :carrying(one, _) => {
+      world.put_back()
+      @left_in = :on_elephant(one)
+    }
+  }
 }
 
 // Does what a click would, or sends, picks up or drops an elephant. Returns false if the tree was
 // too crowded to take the work.
 pub fn Marker.press(edit self, edit world: World, job: Job) -> Bool {
-  // A press that was meant as a drop mustn't run a job.
-  if @is_empty_handed(world) {
-    @cancel(edit world)
-    return true
-  }
-
-  match @target(world) {
-    some(:rack(rack)) => {
-      from = @sending_from else return world.run_job(job, rack)
-      if from == rack { return true }
-      @sending_from = none
-      return world.send_elephant(from, rack)
+  if not @is_shown { return true }
+  match @mode(world) {
+    :on_rack(rack) => return world.run_job(job, rack)
+    :on_branch(cable) => world.snip_or_mend(cable, branch_height)
+    :on_elephant(one) => {
+      trunk = world.center.network.transfers[one.id].route.trunk
+      if world.pick_up(one.id, :over(trunk)) { @left_in = :carrying(one, trunk) }
     }
-    some(:branch(cable, along)) => world.snip_or_mend(cable, along)
-    some(:elephant(id)) => {
-      trunk = world.center.network.transfers[id].route.trunk
-      if world.pick_up(id, :over(trunk)) { (@mark, @picked_up) = (:trunk(trunk), id) }
+    :sending(from, to) => if from != to {
+      @left_in = :on_rack(to)
+      return world.send_elephant(from, to)
     }
-    some(:trunk(trunk)) => {
+    :carrying(one, trunk) => {
+      @left_in = :on_elephant(one)
       world.drop_on(trunk)
-      @mark = :elephant(@picked_up)
     }
-    none => {}
+    // A press that was meant as a drop mustn't run a job.
+    :empty_handed(rack) => @left_in = :on_rack(rack)
   }
 
   true

@@ -80,7 +80,7 @@ test "Right visits each rack, branch and elephant once, row by row, and Left goe
 
 test "Down and Up go to what's nearest in the next row, and stop at the ends" {
   var world = World()
-  var marker = Marker { ..shown(), mark: :rack(7) }
+  var marker = Marker { ..shown(), left_in: :on_rack(7) }
   expect marker.walk(edit world, [:up, :down, :down])
     == [:rack(7), branch(tree.twig(7, 2)), branch(tree.bough(7, 3))]
 
@@ -145,7 +145,7 @@ test "Escape cancels an elephant, as does leaving the tree, and a branch can't s
 
   marker.step(:down, edit world)
   marker.start_elephant(world)
-  expect marker.sending_from is none
+  expect marker.mode(world) is :on_branch(_)
 }
 
 test "a full tree refuses an elephant, which is then dropped as a drag's is" {
@@ -157,7 +157,7 @@ test "a full tree refuses an elephant, which is then dropped as a drag's is" {
   })
 
   // The opening has four already.
-  expect taken == List.filled(12, true) + [false] and marker.sending_from is none
+  expect taken == List.filled(12, true) + [false] and marker.mode(world) is :on_rack(_)
 }
 
 test "whatever the keys do, the marker is on something that's in the picture" (deeds: List<Deed>) {
@@ -227,6 +227,6 @@ test "the keys and the pointer can't take or put back what the other is carrying
   expect marker.press(edit world, :backup)
   hand.press(edit world, body)
   hand.move(edit world, world.stage.trunk(3))
-  expect hand.release(edit world) and marker.is_carrying(world)
+  expect hand.release(edit world) and marker.mode(world) is :carrying(_, _)
   expect [kibo, zuri].all(id => world.notebook.rows[id].trunk == "violet")
 }

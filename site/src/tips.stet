@@ -31,13 +31,13 @@ pub fn of(hand: Hand, world: World) -> Tip? {
 
 pub fn of_marker(marker: Marker, job: Job, world: World) -> Tip? {
   target = try marker.target(world)
-  at_rack = match marker.sending_from {
-    none if marker.is_empty_handed(world) => "Your elephant has arrived. Press Enter to let go."
-    none => "Press Enter to run {job.title} here, or E to start an elephant."
-    some(from) if target == :rack(from) =>
+  at_rack = match marker.mode(world) {
+    :empty_handed(_) => "Your elephant has arrived. Press Enter to let go."
+    :sending(from, to) if from == to =>
       "Press Left or Right to choose where the elephant goes, or Escape to cancel."
-    some(from) =>
+    :sending(from, _) =>
       "Press Enter to send the elephant here from {names.of_rack(from)}, or Escape to cancel."
+    else => "Press Enter to run {job.title} here, or E to start an elephant."
   }
 
   enter = "Press Enter"

@@ -20,10 +20,9 @@ pub fn of(hand: Hand, world: World) -> List<Streak> {
 }
 
 pub fn of_marker(keyboard: Marker, world: World) -> List<Streak> {
-  target = keyboard.target(world)
-  on_target(target, world) + match keyboard.sending_from {
-    some(from) => link(from, target.map(to => marker.place_of(to, world)), world)
-    none => []
+  on_target(keyboard.target(world), world) + match keyboard.mode(world) {
+    :sending(from, to) => link(from, world.stage.house(to), world)
+    else => []
   }
 }
 
