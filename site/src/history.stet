@@ -15,7 +15,8 @@ pub fn History.new() -> History { History {} }
 
 pub fn sample_of(rows: [Row], has_owl_move: Bool = false) -> Sample {
   wanted = rows.sum(row => row.wants)
-  got = got_by(rows.filter(row => row.is_cramped)) + got_by(rows.filter(row => not row.is_cramped))
+  got = got_by(rows.filter(row => row.is_cramped()))
+    + got_by(rows.filter(row => not row.is_cramped()))
   Sample { wanted, got: got.round().to_int() else panic("a rate isn't a number"), has_owl_move }
 }
 
@@ -39,11 +40,14 @@ pub fn owl_status(center: DataCenter, rows: [Row]) -> Text {
     return "The owl has its eye on {row.name}."
   }
 
-  if rows.last_where(row => row.is_stuck) is some(row) {
+  if rows.last_where(row => row.standing == :stuck) is some(row) {
     return "No trunk has room for {row.name}."
   }
 
-  if rows.any(row => row.is_cramped) { return "The owl is looking round." }
-  if rows.first_where(row => row.is_cut_off) is some(row) { return "{row.name} is cut off." }
+  if rows.any(row => row.is_cramped()) { return "The owl is looking round." }
+  if rows.first_where(row => row.standing == :cut_off) is some(row) {
+    return "{row.name} is cut off."
+  }
+
   if rows.is_empty() { "The owl is looking out for elephants." } else { "Every elephant has room." }
 }

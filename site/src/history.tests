@@ -6,13 +6,13 @@ import ./tree { Route }
 fn status(rows: [Row]) -> Text { owl_status(DataCenter(1), rows) }
 
 const content = Row { id: 0, name: "Kibo", wants: 12, gets: 11 }
-const cramped = Row { id: 1, name: "Zuri", wants: 8, gets: 3, is_cramped: true }
+const cramped = Row { id: 1, name: "Zuri", wants: 8, gets: 3, standing: :movable }
 
 expect status([]) == "The owl is looking out for elephants."
 expect status([content]) == "Every elephant has room."
 expect status([content, cramped]) == "The owl is looking round."
-expect status([content, Row { ..cramped, is_stuck: true }]) == "No trunk has room for Zuri."
-expect status([Row { ..content, wants: 0, is_cut_off: true }]) == "Kibo is cut off."
+expect status([content, Row { ..cramped, standing: :stuck }]) == "No trunk has room for Zuri."
+expect status([Row { ..content, wants: 0, standing: :cut_off }]) == "Kibo is cut off."
 expect status([Row { ..content, wants: 0 }]) == "Every elephant has room."
 
 test "it adds up the herd, and keeps only the latest samples" {
@@ -61,6 +61,6 @@ test "the chart's total is what really arrives, less what's taken at another's e
   really = min((delivered + 4) / 8, sample.wanted)
   expect sample.got <= really
 
-  short = notebook.rows.count((_, row) => row.is_cramped)
+  short = notebook.rows.count((_, row) => row.is_cramped())
   if short == 0 or short == routes.size { expect sample.got == really }
 }

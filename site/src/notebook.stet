@@ -1,5 +1,6 @@
 // The owl's notebook. It names each elephant, keeps its figures, and tells what has happened.
 import fields
+import ./cables { Cables }
 import ./data_center { News }
 import ./demand { Elephant }
 import ./jobs { Job }
@@ -12,8 +13,11 @@ import ./tree { Rack }
 pub const rate_beats = 8
 const most_lines = 3
 
-// `total` is the running total. `wants` and `gets` are in packets per beat. A cramped elephant is
-// stuck if no trunk has room for it. One that's cut off is neither.
+// All but the first lack room. A movable elephant would have it on another trunk, and a stuck one
+// wouldn't. One that's cut off has a rack with no twig left.
+pub type Standing = has_room | movable | stuck | cut_off
+
+// `total` is the running total. `wants` and `gets` are in packets per beat.
 pub data Row {
   id: Int,
   name: Text,
@@ -22,12 +26,13 @@ pub data Row {
   total: Int = 0,
   wants: Int = 0,
   gets: F64 = 0.0,
-  is_cramped: Bool = false,
-  is_stuck: Bool = false,
-  is_cut_off: Bool = false,
+  standing: Standing = :has_room,
 }
 
 pub Row is fields.Fields
+
+// It's shown in red. One that's cut off isn't, since it wants nothing.
+pub fn Row.is_cramped(self) -> Bool { @standing is :movable | :stuck }
 
 // A rate is rounded only to be shown, since rounded ones add up to more than a cable carries.
 pub fn Row.shown_rate(self) -> Text { @gets.round().to_fixed(0) }
@@ -123,10 +128,14 @@ pub fn Notebook.assess(edit self, network: Network) {
     edit row = @rows.get(one.id) else panic("an elephant has no row")
     row.trunk = names.of_trunk(one.route.trunk)
     row.wants = one.demand
-    row.is_cut_off = one.is_cut_off(network.cables)
-    row.is_cramped = not row.is_cut_off and scheduler.is_cramped(one, herd, network.cables)
-    row.is_stuck = row.is_cramped and scheduler.best_trunk(one, herd, network.cables) is none
+    row.standing = standing_of(one, herd, network.cables)
   }
+}
+
+fn standing_of(one: Elephant, herd: [Elephant], cables: Cables) -> Standing {
+  if one.is_cut_off(cables) { return :cut_off }
+  if not scheduler.lacks_room(one, herd, cables) { return :has_room }
+  if scheduler.best_trunk(one, herd, cables) is none { :stuck } else { :movable }
 }
 
 // Takes the next name that isn't in use or reserved.

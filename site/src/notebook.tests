@@ -13,7 +13,7 @@ fn Study.run_for(edit self, beats: Int, reschedules: Bool = false) {
 fn Study.story(self) -> List<Text> { @notebook.lines.map(line => line.text) }
 
 fn Study.figures(self) -> List<(Text, Int, F64, Bool)> {
-  @notebook.rows.map((_, row) => (row.name, row.wants, row.gets, row.is_cramped))
+  @notebook.rows.map((_, row) => (row.name, row.wants, row.gets, row.is_cramped()))
 }
 
 test "it tells of two elephants that collide and are moved apart, and says nothing of a mouse" {
@@ -57,7 +57,7 @@ test "three elephants can't all have two thirds of a rack's two cables" {
   }
 
   study.run_for(30, reschedules: true)
-  expect study.notebook.rows.count((_, row) => row.is_stuck and row.wants == 8) == 2
+  expect study.notebook.rows.count((_, row) => row.standing == :stuck and row.wants == 8) == 2
 }
 
 test "the story gives the demand that a move was judged by, and each transfer's own size" {
@@ -84,11 +84,11 @@ test "an elephant is cut off only if a rack has lost both twigs, however small i
   study.run_for(1, reschedules: true)
   expect study.story().last()
     == "The owl moved Moyo from jade to violet, which has room for under 1 a beat."
-  expect not study.notebook.rows.any((_, row) => row.is_cut_off)
+  expect not study.notebook.rows.any((_, row) => row.standing == :cut_off)
 
   study.network.snip(tree.twig(0, 2))
   study.run_for(1)
-  expect study.notebook.rows.all((_, row) => row.is_cut_off and not row.is_cramped)
+  expect study.notebook.rows.all((_, row) => row.standing == :cut_off and not row.is_cramped())
 }
 
 // A full herd needs a name each, besides the one that's reserved for Undo.

@@ -59,7 +59,8 @@ fn room(one: Elephant, route: Route, herd: [Elephant], cables: Cables) -> Int {
   least
 }
 
-pub fn is_cramped(one: Elephant, herd: [Elephant], cables: Cables) -> Bool {
+// One that's on a snipped cable, or cut off altogether, lacks room too.
+pub fn lacks_room(one: Elephant, herd: [Elephant], cables: Cables) -> Bool {
   claim result == not fits(one, one.route, herd, cables)
 
   room(one, one.route, herd, cables) < one.demand
@@ -200,7 +201,7 @@ pub fn choose(
 }
 
 pub fn help(one: Elephant, herd: [Elephant], cables: Cables) -> Move? {
-  if not is_cramped(one, herd, cables) { return none }
+  if not lacks_room(one, herd, cables) { return none }
   Move { elephant: one, to: try best_trunk(one, herd, cables) }
 }
 

@@ -122,16 +122,12 @@ fn why_it_wants(id: Int, network: Network) -> Text {
 }
 
 fn about_elephant(row: Row, why: Str) -> Tip {
-  hint = if row.is_stuck {
-    "No trunk has room for it, so it has to stay."
-  } else if row.is_cramped {
-    "It's short of room, and another trunk has enough."
-  } else if row.is_cut_off {
-    "One of its racks is cut off."
-  } else if row.wants == 0 {
-    "One of its racks has more elephants than packets to share."
-  } else {
-    "Its path has room for it."
+  hint = match row.standing {
+    :has_room if row.wants == 0 => "One of its racks has more elephants than packets to share."
+    :has_room => "Its path has room for it."
+    :movable => "It's short of room, and another trunk has enough."
+    :stuck => "No trunk has room for it, so it has to stay."
+    :cut_off => "One of its racks is cut off."
   }
 
   Tip {

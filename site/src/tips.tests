@@ -59,23 +59,15 @@ test "a branch's tip counts packets and beats" {
 }
 
 test "an elephant's tip gives its own figures, and says why it has no room" {
-  row = Row {
-    id: 0,
-    name: "Kibo",
-    total: 90,
-    wants: 8,
-    gets: 4.5,
-    is_cramped: true,
-    is_stuck: true,
-  }
+  row = Row { id: 0, name: "Kibo", total: 90, wants: 8, gets: 4.5, standing: :stuck }
 
   expect about_elephant(row, "Why.").facts
     == "90 packets so far. It could use 8 a beat, and gets 5. Why."
   expect about_elephant(row, "").hint == "No trunk has room for it, so it has to stay."
 
-  roomy = Row { ..row, is_cramped: false, is_stuck: false }
+  roomy = Row { ..row, standing: :has_room }
   expect about_elephant(roomy, "").hint == "Its path has room for it."
-  expect about_elephant(Row { ..roomy, wants: 0, is_cut_off: true }, "").hint
+  expect about_elephant(Row { ..roomy, wants: 0, standing: :cut_off }, "").hint
     == "One of its racks is cut off."
   expect about_elephant(Row { ..roomy, wants: 0 }, "").hint
     == "One of its racks has more elephants than packets to share."

@@ -314,7 +314,13 @@ pub fn World.name_tags(self) -> List<NameTag> {
     plot = tags.clear_of(taken, home, @stage)
     is_astray = (plot.center - home.center).length() > home.size.y / 2
     taken.push(plot)
-    placed.push(NameTag { id: row.id, name: row.name, plot, is_astray, is_cramped: row.is_cramped })
+    placed.push(NameTag {
+      id: row.id,
+      name: row.name,
+      plot,
+      is_astray,
+      is_cramped: row.is_cramped(),
+    })
   }
 
   placed

@@ -226,7 +226,7 @@ test "the owl flies to the elephant that's to be moved, and then back to its per
 
 test "the owl flies along with an elephant that it has moved, but has no beam on it" {
   var world = World()
-  while world.notebook.rows[zuri].is_cramped { run_steps(edit world, 1) }
+  while world.notebook.rows[zuri].is_cramped() { run_steps(edit world, 1) }
   run_for(edit world, 1)
   expect (world.owl.at - world.animals.all[zuri].figure.center()).length() < 160
   expect world.quarry()?.id == zuri and world.shown_owl().gaze == 0
@@ -281,9 +281,9 @@ test "whatever has just been done, the notebook says what's true of the network 
     for one in herd {
       row = world.notebook.rows[one.id]
       expect row.trunk == names.of_trunk(one.route.trunk)
-      expect row.wants == one.demand and row.is_cut_off == one.is_cut_off(now)
-      expect (row.is_cramped or row.is_cut_off) == scheduler.is_cramped(one, herd, now)
-      expect (row.is_stuck or row.is_cut_off) == (scheduler.best_trunk(one, herd, now) is none)
+      expect row.wants == one.demand and (row.standing == :cut_off) == one.is_cut_off(now)
+      expect (row.standing != :has_room) == scheduler.lacks_room(one, herd, now)
+      expect (row.standing is :stuck | :cut_off) == (scheduler.best_trunk(one, herd, now) is none)
     }
   }
 }
@@ -291,7 +291,7 @@ test "whatever has just been done, the notebook says what's true of the network 
 test "the chart shows no gap for elephants that all have room, and fill their rack's cables" {
   var world = four_shuffles()
   run_for(edit world, 10)
-  expect not world.notebook.rows.any((_, row) => row.is_cramped)
+  expect not world.notebook.rows.any((_, row) => row.is_cramped())
   expect world.history.samples.reversed()[..16].all(sample => sample.got == sample.wanted == 24)
 }
 
@@ -318,7 +318,7 @@ test "whatever has just been done, paused or not, the chart's panel and the beam
     for one in herd {
       is_eyed = world.center.is_scheduling
         and one.id == world.center.watch?.id
-        and scheduler.is_cramped(one, herd, now)
+        and scheduler.lacks_room(one, herd, now)
         and scheduler.best_trunk(one, herd, now) is not none
       line = "The owl has its eye on {world.notebook.rows[one.id].name}."
       expect (world.owl_status() == line) == is_eyed
@@ -392,7 +392,7 @@ test "Kibo is refused on azure and moves to amber at once, which leaves the owl 
   expect world.pick_up(kibo, :over(2))
   world.drop_on(3)
   expect world.notebook.rows[kibo].trunk == "amber"
-  expect not world.notebook.rows.any((_, row) => row.is_cramped)
+  expect not world.notebook.rows.any((_, row) => row.is_cramped())
   expect world.story().last() == "You moved Kibo from violet to amber."
   expect world.history.samples.last()
     is some(history.Sample { has_student_move: true, has_owl_move: false, .. })
@@ -446,14 +446,15 @@ test "moving an elephant that has room already can let the owl help one that was
   wishes = [(0, 3, 2), (0, 7, 2), (1, 4, 0), (2, 6, 1)]
   var world = tree_with(wishes.map(((from, to, trunk)) => tree.Route { from, to, trunk }))
   run_beats(edit world, 16)
-  expect [0, 1, 2, 3].map(id => world.notebook.rows[id].is_stuck) == [true, true, false, false]
-  expect not world.notebook.rows[2].is_cramped and world.pick_up(2, :over(0))
+  expect [0, 1, 2, 3].map(id => world.notebook.rows[id].standing == :stuck)
+    == [true, true, false, false]
+  expect not world.notebook.rows[2].is_cramped() and world.pick_up(2, :over(0))
   world.drop_on(3)
   run_beats(edit world, 4)
   expect world.center.network.herd().map(one => one.route.trunk) == [2, 2, 3, 1]
   world.beat()
   expect world.center.network.herd().map(one => one.route.trunk) == [2, 0, 3, 1]
-  expect not world.notebook.rows.any((_, row) => row.is_cramped)
+  expect not world.notebook.rows.any((_, row) => row.is_cramped())
 }
 
 test "during a pause a carried elephant follows the hand, and lands on its path without the owl" {

@@ -25,7 +25,7 @@ pub view Ledger() {
       view cell(row, field) {
         match field {
           "trunk" => <span class="hue" data-trunk={row.trunk}>{row.trunk}</span>
-          "gets" => <span class.cramped={row.is_cramped}>{row.shown_rate()}</span>
+          "gets" => <span class.cramped={row.is_cramped()}>{row.shown_rate()}</span>
           else => "{@table.cell_text(row, field)}"
         }
       }
