@@ -26,8 +26,10 @@ claim never uses DataCenter.accept except [
   World.send_elephant,
 ]
 
-// Nor does one move an elephant except by a drop or an undo, which both obey the signs.
+// Nor does one move an elephant except by a drop or an undo, which both obey the signs. The owl's
+// moves come in a step.
 claim never uses Network.move except [World.drop_on, World.undo]
+claim never uses Network.reroute except [World.new, World.step, World.drop_on, World.undo]
 
 view Page() {
   var keys = shortcuts.Listener()

@@ -20,7 +20,8 @@ const most_mice = 400
 // The data center finds itself a job when fewer huge transfers than this are running.
 const enough_huge_transfers = 4
 
-pub data Watch { id: Int, beats: Int = 1 }
+// The elephant that the owl has chosen to move, and for how many beats running it has chosen it.
+pub data Watch { id: Int, beats: Int }
 
 // The student's latest move. It's overruled once the owl has moved the same elephant.
 pub data LastMove { id: Int, from: Trunk, is_overruled: Bool = false }
@@ -319,10 +320,10 @@ pub fn DataCenter.beat(edit self) -> News {
       or carries_on(id, was, result.report.finished.get(id), arrived, none)
   }
 
-  // The owl has one turn in each beat, and any move is one that the network has judged.
+  // The owl has one turn in each beat, and any move is one that was shown to have room.
   claim DataCenter.schedule.calls.size == 1
   claim result.move is none
-    or (@is_scheduling and last Network.reschedule returned move and move == result.move)
+    or (@is_scheduling and last Network.reroute(move: made) returned _ and made == result.move)
 
   // It never moves a carried elephant, which stays carried until it finishes.
   claim if result.move is some(move) { move.elephant.id != old @carried }
@@ -452,6 +453,7 @@ fn DataCenter.arbitrary_route(edit self, order: Order) -> Route {
   @rng.choice(whole_routes(order, @network.cables)) else panic("an order has no whole path")
 }
 
+// The owl's turn. It goes on with its watch or begins another, and moves the elephant at the end.
 fn DataCenter.schedule(edit self) -> Move? {
   claim every id, was in old @network.transfers {
     carries_on(id, was, @network.transfers.get(id), [], result)
@@ -461,11 +463,16 @@ fn DataCenter.schedule(edit self) -> Move? {
   spec herd = old @network.herd()
   claim if @is_scheduling
       and scheduler.choose(herd, @network.cables, (old @watch)?.id, @carried) is some(move) {
-    watched = if old @watch is some(seen) and seen.id == move.elephant.id { seen.beats } else { 0 }
-    if watched + 1 == patience {
+    beats_so_far = if old @watch is some(seen) and seen.id == move.elephant.id {
+      seen.beats
+    } else {
+      0
+    }
+
+    if beats_so_far + 1 == patience {
       result == move and @watch is none
     } else {
-      result is none and @watch == Watch { id: move.elephant.id, beats: watched + 1 }
+      result is none and @watch == Watch { id: move.elephant.id, beats: beats_so_far + 1 }
     }
   } else {
     result is none and @watch is none
@@ -480,23 +487,15 @@ fn DataCenter.schedule(edit self) -> Move? {
     }
   }
 
-  watched_id = @watch?.id
-  plan = if @is_scheduling {
-    scheduler.choose(@network.herd(), @network.cables, watched_id, @carried)
-  } else {
-    none
+  watch = @watch.take()
+  if not @is_scheduling { return none }
+  move = try scheduler.choose(@network.herd(), @network.cables, watch?.id, @carried)
+  beats = if watch is some(seen) and seen.id == move.elephant.id { seen.beats + 1 } else { 1 }
+  if beats < patience {
+    @watch = Watch { id: move.elephant.id, beats }
+    return none
   }
 
-  @watch = plan.map(move => keep_watching(@watch, move.elephant.id))
-  if @watch?.beats != patience { return none }
-  @watch = none
-  @network.reschedule(watched_id, @carried)
-}
-
-fn keep_watching(watch: Watch?, id: Int) -> Watch {
-  if watch is some(seen) and seen.id == id {
-    Watch { id, beats: seen.beats + 1 }
-  } else {
-    Watch { id }
-  }
+  @network.reroute(move)
+  move
 }

@@ -33,7 +33,7 @@ pub type Network {
   // These hold of any method that's added later, too.
   claim every pub method except [snip, mend, beat] { identical(@cables, old @cables) }
   claim every pub method except [beat] { @packets == old @packets }
-  claim every pub method except [reschedule, move, beat] {
+  claim every pub method except [reroute, move, beat] {
     every id, was in old @transfers { @transfers.get(id) == was }
   }
   claim every method except [start] { @is_no_fuller_than(old self) }
@@ -165,28 +165,6 @@ pub fn Network.herd(self) -> List<Elephant> {
   demand.estimate(routes, @cables)
 }
 
-// Moves at most one transfer to another trunk, which is the `watched` one if that can be helped.
-// Only this and `move` change a route.
-pub fn Network.reschedule(edit self, watched: Int? = none, carried: Int? = none) -> Move? {
-  spec herd = old @herd()
-  claim result == scheduler.choose(herd, @cables, watched, carried)
-  claim @work_left() == (old self).work_left()
-  claim never panics
-  claim every id, was in old @transfers {
-    if result is some(move) and move.elephant.id == id {
-      was.received.size > threshold
-        and scheduler.fits(move.elephant, move.new_route(), herd, @cables)
-        and @transfers.get(id) == Transfer { ..was, route: was.route.by_way_of(move.to) }
-    } else {
-      @transfers.get(id) == was
-    }
-  }
-
-  move = try scheduler.choose(@herd(), @cables, watched, carried)
-  @reroute(move)
-  move
-}
-
 // A transfer has no signs until it has passed the threshold, or once it has finished.
 pub fn Network.sign(self, id: Int, trunk: Trunk) -> Sign? {
   claim (result is not none) == @is_elephant(id)
@@ -233,8 +211,22 @@ pub fn Network.move(edit self, id: Int, to: Trunk) -> Move? {
   move
 }
 
-fn Network.reroute(edit self, move: Move) {
-  proved require @transfers.get(move.elephant.id)?.route == move.elephant.route
+// Only this changes a route, for the owl and the student alike.
+pub fn Network.reroute(edit self, move: Move) {
+  // Whoever moves a transfer has to show that it's an elephant, and that its new path has room.
+  proved require @herd().has(move.elephant)
+  proved require scheduler.fits(move.elephant, move.new_route(), @herd(), @cables)
+
+  claim @work_left() == (old self).work_left()
+  claim never panics
+  claim every id, was in old @transfers {
+    if id == move.elephant.id {
+      was.received.size > threshold
+        and @transfers.get(id) == Transfer { ..was, route: was.route.by_way_of(move.to) }
+    } else {
+      @transfers.get(id) == was
+    }
+  }
 
   edit transfer = @transfers.get(move.elephant.id) else panic("an elephant has no transfer")
   transfer.route = move.new_route()

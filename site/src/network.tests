@@ -7,6 +7,13 @@ fn run_for(edit network: Network, beats: Int) -> Int {
   delivered
 }
 
+// Makes the move that the owl would choose, without its five beats of watching.
+pub fn reschedule(edit network: Network) -> Move? {
+  move = try scheduler.choose(network.herd(), network.cables)
+  network.reroute(move)
+  move
+}
+
 test "a small transfer takes a beat for each cable, and finishes in the next" {
   var network = Network()
   id = network.start(across, 3)
@@ -82,7 +89,7 @@ test "once the snipping stops, every transfer finishes with its own packets" (st
       }
       :snip(cable) => network.snip(cable)
       :mend(cable) => network.mend(cable)
-      :reschedule => _ = network.reschedule()
+      :reschedule => _ = reschedule(edit network)
       :move(which, to) => _ = network.move(Int(which) % max(network.next_id, 1), to)
       :beat => for id, transfer in network.beat().finished { finished[id] = transfer }
     }
@@ -109,7 +116,7 @@ test "a transfer is moved at 41 packets, and not at 40" {
   expect network.transfers.get(id)?.running_total() == size
   var by_hand = copy network
   expect (by_hand.move(id, 1) is not none) == (size == 41)
-  expect (network.reschedule() is not none) == (size == 41)
+  expect (reschedule(edit network) is not none) == (size == 41)
 }
 
 test "moving two elephants apart doubles what they deliver" {
@@ -117,9 +124,9 @@ test "moving two elephants apart doubles what they deliver" {
   _ = network.start(across, 900)
   _ = network.start(Route { from: 1, to: 4, trunk: 0 }, 900)
   expect run_for(edit network, 20) == 12
-  expect network.reschedule()?.to == 1
+  expect reschedule(edit network)?.to == 1
   expect run_for(edit network, 20) == 24
-  expect network.reschedule() is none
+  expect reschedule(edit network) is none
 }
 
 test "a snip at a rack lowers its elephants' estimates, and the move is judged by those" {
@@ -132,7 +139,7 @@ test "a snip at a rack lowers its elephants' estimates, and the move is judged b
   // They have to share the one twig that's left, where there's room for half a cable each.
   network.snip(tree.twig(0, 0))
   expect network.herd().map(one => one.demand) == [6, 6]
-  expect network.reschedule()?.new_route() == across.by_way_of(2)
+  expect reschedule(edit network)?.new_route() == across.by_way_of(2)
 }
 
 test "the younger of two that collide is moved, even once an older transfer has left" {
@@ -141,7 +148,7 @@ test "the younger of two that collide is moved, even once an older transfer has 
   _ = network.start(across, 900)
   younger = network.start(Route { from: 1, to: 4, trunk: 0 }, 900)
   _ = run_for(edit network, 20)
-  expect network.reschedule()?.elephant.id == younger
+  expect reschedule(edit network)?.elephant.id == younger
 }
 
 test "when an elephant is moved by hand, the packets on their way keep their old path" {

@@ -1,3 +1,4 @@
+import ./network { reschedule }
 import ./tree { Route }
 
 data Study { network: Network = Network(), notebook: Notebook = Notebook() }
@@ -5,7 +6,7 @@ data Study { network: Network = Network(), notebook: Notebook = Notebook() }
 fn Study.run_for(edit self, beats: Int, reschedules: Bool = false) {
   for _ in 0..beats {
     report = @network.beat()
-    move = if reschedules { @network.reschedule() } else { none }
+    move = if reschedules { reschedule(edit @network) } else { none }
     @notebook.record(@network, News { report, move, found_job: none }, true)
   }
 }

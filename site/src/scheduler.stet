@@ -155,12 +155,12 @@ pub spec fn could_be_helped(one: Elephant, herd: [Elephant], cables: Cables) -> 
 }
 
 // Finds an elephant that's short of room and could have enough on another trunk. The one whose id
-// is `watched` comes first. After that it's the youngest, so that the newcomer gives way. The one
+// is `preferred` comes first. After that it's the youngest, so that the newcomer gives way. The one
 // that's `carried` is left alone, but its demand counts.
 pub fn choose(
   herd: [Elephant],
   cables: Cables,
-  watched: Int? = none,
+  preferred: Int? = none,
   carried: Int? = none,
 ) -> Move? {
   claim if result is some(move) { move.elephant.id != carried }
@@ -179,7 +179,7 @@ pub fn choose(
   }
 
   claim every one in herd {
-    if one.id == watched and one.id != carried and could_be_helped(one, herd, cables) {
+    if one.id == preferred and one.id != carried and could_be_helped(one, herd, cables) {
       result?.elephant.id == one.id
     }
   }
@@ -188,7 +188,7 @@ pub fn choose(
   claim terminates
 
   for one in herd {
-    if one.id == watched and one.id != carried and help(one, herd, cables) is some(move) {
+    if one.id == preferred and one.id != carried and help(one, herd, cables) is some(move) {
       return move
     }
   }

@@ -1,3 +1,4 @@
+import ../network { reschedule }
 import ./stage { Stage }
 
 data Zoo { network: Network = Network(), grove: Grove = Grove(), animals: Animals = Animals() }
@@ -49,7 +50,7 @@ test "an elephant that's moved flies to its new branch" {
 
   zoo.run_for(25)
   expect zoo.animal(1).cable() == tree.bough(1, 3)
-  expect zoo.network.reschedule()?.to == 0
+  expect reschedule(edit zoo.network)?.to == 0
   zoo.run_for(1)
   expect zoo.animal(1).figure.flight > 0.9 and zoo.animal(0).figure.flight == 0
   zoo.run_for(2)
