@@ -178,9 +178,10 @@ pub fn DataCenter.put_back(edit self) {
   @carried = none
 }
 
-// The elephant that the owl is shown watching. Only a beat reviews the watch itself, so a snip
-// that's mended before the next one doesn't lose the owl its count.
-pub fn DataCenter.watched(self) -> Int? {
+// The elephant that the owl is shown to have its eye on, which is that of its watch while a move
+// would help. Only a beat reviews the watch itself, so a snip that's mended before the next one
+// doesn't lose the owl its count.
+pub fn DataCenter.eyed_elephant(self) -> Int? {
   spec herd = @network.herd()
   claim result is none or result == @watch?.id
   claim (result is not none)

@@ -314,8 +314,8 @@ fn expect_owls_turn(center: DataCenter, watched: Watch?, move: Move?) {
   })
 
   // The one that it's watching comes first, and then the youngest.
-  quarry = needy.max_by(one => (one.id == watched?.id, one.id))
-  if center.is_scheduling and quarry is some(one) {
+  chosen = needy.max_by(one => (one.id == watched?.id, one.id))
+  if center.is_scheduling and chosen is some(one) {
     beats = if watched is some(seen) and seen.id == one.id { seen.beats + 1 } else { 1 }
     if beats < 5 {
       expect move is none and center.watch == Watch { id: one.id, beats }

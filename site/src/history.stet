@@ -35,8 +35,8 @@ fn got_by(rows: [Row]) -> F64 {
 
 pub fn owl_status(center: DataCenter, rows: [Row]) -> Text {
   if not center.is_scheduling { return "The owl is asleep." }
-  watched = center.watched()
-  if rows.first_where(row => row.id == watched) is some(row) {
+  eyed = center.eyed_elephant()
+  if rows.first_where(row => row.id == eyed) is some(row) {
     return "The owl has its eye on {row.name}."
   }
 

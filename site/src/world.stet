@@ -249,19 +249,19 @@ pub fn World.step(edit self, seconds: F32) {
   @embers.step(seconds)
   if @center.carried is some(id) { @animals.carry(id, @hanging_place(), seconds) }
   @animals.step(edit @grove, beats, seconds)
-  @owl.step(@stage, @quarry()?.figure.center(), @center.is_scheduling, beats)
+  @owl.step(@stage, @escorted()?.figure.center(), @center.is_scheduling, beats)
 }
 
-// The owl stays with an elephant that it has moved until that has landed.
-fn World.quarry(self) -> Animal? {
+// The owl flies to the elephant of its watch, and stays with one that it has moved until it lands.
+fn World.escorted(self) -> Animal? {
   herd = @animals.all.filter((id, animal) => animal.is_leaping() or id == @center.watch?.id)
   herd.values().max_by(animal => animal.is_leaping())
 }
 
-// Its gaze only eases with the beats, so the beam is put out here unless a move would help.
-fn World.shown_owl(self) -> Owl {
-  is_watching = @center.watched() is some(id) and @quarry()?.id == id
-  if is_watching { @owl } else { Owl { ..@owl, gaze: 0 } }
+// The beam is on only while the owl has its eye on the elephant that it's with. So it follows the
+// tree during a pause too, when the owl's gaze stands still.
+fn World.beam(self) -> F32 {
+  if @center.eyed_elephant() is some(id) and @escorted()?.id == id { @owl.gaze } else { 0 }
 }
 
 // What the elephants want and get now, for the figures over the chart.
@@ -349,7 +349,7 @@ fn World.draw_scene(self, edit pass: RenderPass, sky: Sky) {
   @sparks.draw(edit pass, sky, @grove)
   @grove.draw_switches(edit pass, sky)
   @animals.draw(edit pass, sky)
-  @shown_owl().draw(edit pass, sky)
+  @owl.draw(edit pass, sky, @beam())
   sparks.draw_streaks(edit pass, @embers.streaks() + @grove.branches.flat_map(limbs.scars))
   foliage.draw_grass(edit pass, sky)
 }

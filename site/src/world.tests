@@ -219,7 +219,7 @@ test "the owl flies to the elephant that's to be moved, and then back to its per
   world.center.finds_work = false
   run_for(edit world, 3)
   watched = world.animals.all.get(1)?.figure.center() else panic("the elephant has gone")
-  expect (world.owl.at - watched).length() < 130 and world.shown_owl().gaze > 0.9
+  expect (world.owl.at - watched).length() < 130 and world.beam() > 0.9
   run_for(edit world, 8)
   expect (world.owl.at - owl.perch(world.stage)).length() < 2 and world.owl.gaze < 0.01
 }
@@ -229,7 +229,7 @@ test "the owl flies along with an elephant that it has moved, but has no beam on
   while world.notebook.rows[zuri].is_cramped() { run_steps(edit world, 1) }
   run_for(edit world, 1)
   expect (world.owl.at - world.animals.all[zuri].figure.center()).length() < 160
-  expect world.quarry()?.id == zuri and world.shown_owl().gaze == 0
+  expect world.escorted()?.id == zuri and world.beam() == 0
 }
 
 test "elephants whose shares round down to nothing are rescued from a snip, and aren't called cut off" {
@@ -314,7 +314,6 @@ test "whatever has just been done, paused or not, the chart's panel and the beam
     at_a_beat.record(world.notebook.rows.values(), false)
     expect world.totals().got == at_a_beat.samples[0].got
 
-    owl = world.shown_owl()
     for one in herd {
       is_eyed = world.center.is_scheduling
         and one.id == world.center.watch?.id
@@ -322,12 +321,12 @@ test "whatever has just been done, paused or not, the chart's panel and the beam
         and scheduler.best_trunk(one, herd, now) is not none
       line = "The owl has its eye on {world.notebook.rows[one.id].name}."
       expect (world.owl_status() == line) == is_eyed
-      if owl.quarry == world.animals.all[one.id].figure.center() {
-        expect owl.gaze == (if is_eyed { world.owl.gaze } else { 0 })
+      if world.owl.focus == world.animals.all[one.id].figure.center() {
+        expect world.beam() == (if is_eyed { world.owl.gaze } else { 0 })
       }
     }
 
-    expect owl.gaze == 0 or world.owl_status().starts_with("The owl has its eye on")
+    expect world.beam() == 0 or world.owl_status().starts_with("The owl has its eye on")
   }
 }
 
@@ -432,8 +431,8 @@ test "while Zuri is held the owl helps Kibo, and the signs follow each snip, bea
 test "picking up the elephant that the owl is watching ends the watch, and the next counts from one" {
   var world = World { ..paused_opening(), is_paused: false }
   while world.center.watch?.beats != 3 { run_steps(edit world, 1) }
-  expect world.shown_owl().gaze > 0.5 and world.pick_up(zuri, :over(2))
-  expect world.shown_owl().gaze == 0
+  expect world.beam() > 0.5 and world.pick_up(zuri, :over(2))
+  expect world.beam() == 0
   expect world.owl_status() == "The owl is looking round."
   world.put_back()
   run_beats(edit world, 4)
@@ -464,7 +463,7 @@ test "during a pause a carried elephant follows the hand, and lands on its path 
   run_for(edit world, 1)
   expect (world.animals.all[kibo].figure.center() - vec2(1100, 500)).length() < 2
   world.drop_on(trunk)
-  expect world.quarry() is none
+  expect world.escorted() is none
   run_for(edit world, 1)
   figure = world.animals.all[kibo].figure
   expect world.grove.branches[tree.bough(0, ends_on)].distance(figure.feet) < 4
@@ -566,10 +565,10 @@ test "an undo during a pause ends the owl's watch, and the elephant lands withou
   var world = stranded_on_violet()
   while world.center.watch?.beats != 3 { run_steps(edit world, 1) }
   world.is_paused = true
-  expect world.owl_status() == "The owl has its eye on Tembo." and world.shown_owl().gaze > 0.5
+  expect world.owl_status() == "The owl has its eye on Tembo." and world.beam() > 0.5
   world.undo()
   expect world.trunks() == ["azure"] and world.owl_status() == "Every elephant has room."
-  expect world.shown_owl().gaze == 0 and world.quarry() is none
+  expect world.beam() == 0 and world.escorted() is none
   run_for(edit world, 1)
   animal = world.animals.all[0]
   expect animal.route.trunk == 1 and animal.figure.flight < 0.01

@@ -18,7 +18,7 @@ fn owl_line(tab: BrowserTab) -> Text { tab.texts(css(".owl-status")).join("") }
 fn beam_light(tab: BrowserTab) -> Int {
   look(tab)
   owl = twin_after(8).owl
-  color(tab, owl.at.mix(owl.quarry, 0.4)).g
+  color(tab, owl.at.mix(owl.focus, 0.4)).g
 }
 
 fn paused_after_two_beats() -> BrowserTab {

@@ -124,6 +124,6 @@ test "the owl leaves the top of the tree to light up an elephant" {
   look(tab)
   owl = twin_after(12).owl
   expect is_tawny(color(tab, owl.at + brow)) and not is_tawny(color(tab, vec2(640, 56) + brow))
-  (in_beam, beside_it) = (owl.at.mix(owl.quarry, 0.4), owl.at + vec2(-75, 0))
+  (in_beam, beside_it) = (owl.at.mix(owl.focus, 0.4), owl.at + vec2(-75, 0))
   expect color(tab, in_beam).g > color(tab, beside_it).g + 25
 }

@@ -16,11 +16,11 @@ const breast = srgb(0xfff0d8)
 const gold = srgb(0xffd35c)
 const ink = srgb(0x1c1220)
 
-// `flight`, `gaze` and `sleep` each ease between 0.0 and 1.0. It gazes at `quarry`.
+// `flight`, `gaze` and `sleep` each ease between 0.0 and 1.0. Its gaze comes to rest on `focus`.
 pub data Owl {
   at: Vec2,
   velocity: Vec2 = Vec2.zero(),
-  quarry: Vec2 = Vec2.zero(),
+  focus: Vec2 = Vec2.zero(),
   flight: F32 = 0,
   gaze: F32 = 0,
   sleep: F32 = 0,
@@ -28,8 +28,9 @@ pub data Owl {
 
 pub fn perch(stage: Stage) -> Vec2 { vec2(stage.across(0), stage.eaves(0) - 124) }
 
-pub fn Owl.step(edit self, stage: Stage, quarry: Vec2?, is_awake: Bool, beats: F32) {
-  goal = if quarry is some(at) {
+// `escorted` is where the elephant is that it flies along with, if there is one.
+pub fn Owl.step(edit self, stage: Stage, escorted: Vec2?, is_awake: Bool, beats: F32) {
+  goal = if escorted is some(at) {
     at + vec2(if at.x < stage.across(0) { 62 } else { -62 }, -92)
   } else {
     perch(stage)
@@ -40,38 +41,39 @@ pub fn Owl.step(edit self, stage: Stage, quarry: Vec2?, is_awake: Bool, beats: F
 
   ease = saturate(beats * 5)
   is_near = (goal - @at).length() < 110
-  @quarry = quarry else @quarry
-  @gaze = mix(@gaze, if quarry is not none and is_near { 1 } else { 0 }, ease)
+  @focus = escorted else @focus
+  @gaze = mix(@gaze, if escorted is not none and is_near { 1 } else { 0 }, ease)
   @flight = mix(@flight, smoothstep(2, 14, (perch(stage) - @at).length()), ease)
   @sleep = mix(@sleep, if is_awake { 0 } else { 1 - @flight }, ease)
 }
 
-pub fn Owl.draw(self, edit pass: RenderPass, sky: Sky) {
+// `beam` is how brightly its eyes shine, from 0.0 to 1.0.
+pub fn Owl.draw(self, edit pass: RenderPass, sky: Sky, beam: F32) {
   owls = Buffer.of([self])
   pass.draw_quads(
     owls,
     :add,
-    owl => Quad.stroke(owl.at, owl.quarry, if owl.gaze > 0.01 { 56 } else { 0 }),
-    (pixel, owl) => gold.with_alpha(owl.beam(pixel.position_2d(), sky.time)),
+    owl => Quad.stroke(owl.at, owl.focus, if beam > 0.01 { 56 } else { 0 }),
+    (pixel, owl) => gold.with_alpha(owl.light_at(pixel.position_2d(), sky.time) * beam),
   )
   pass.draw_quads(
     owls,
     :premultiplied,
     owl => Quad.square(owl.at, size * 3.4),
-    (pixel, owl) => owl.color_at(pixel.position_2d(), sky.zoomed(size)),
+    (pixel, owl) => owl.color_at(pixel.position_2d(), sky.zoomed(size), beam),
   )
 }
 
 // A cone of light, which ends in a turning ring of dashes.
-fn Owl.beam(self, at: Vec2, time: F32) -> F32 {
-  cone = smoothstep(2, -9, capsule(at, @at - vec2(0, size * 0.5), @quarry, 7, 46))
-  offset = at - @quarry
+fn Owl.light_at(self, at: Vec2, time: F32) -> F32 {
+  cone = smoothstep(2, -9, capsule(at, @at - vec2(0, size * 0.5), @focus, 7, 46))
+  offset = at - @focus
   dashes = smoothstep(-0.4, 0, sin(offset.y.atan2(offset.x + 0.001) * 12 + time * 5))
-  (cone * 0.13 + smoothstep(1.8, 0.4, abs(offset.length() - 47)) * dashes * 1.3) * @gaze
+  cone * 0.13 + smoothstep(1.8, 0.4, abs(offset.length() - 47)) * dashes * 1.3
 }
 
 // It faces the viewer, so only its right half is described.
-fn Owl.color_at(self, pixel: Vec2, sky: Sky) -> Rgba {
+fn Owl.color_at(self, pixel: Vec2, sky: Sky, beam: F32) -> Rgba {
   banked = (pixel - @at).rotate(direction(clamp(@velocity.x * -0.001, -0.5, 0.5))) / size
   at = vec2(abs(banked.x), banked.y + sin(sky.time * 11) * 0.08 * @flight - @sleep * 0.12)
   head = min(
@@ -91,7 +93,7 @@ fn Owl.color_at(self, pixel: Vec2, sky: Sky) -> Rgba {
     ellipse(at - vec2(0, 0.52), vec2(0.48, 0.62)),
   )
   paint = sky.paint(paint, feathers * (0.45 + speckles * 0.3 + @flight * 0.25), wing)
-  @with_face(paint, at, sky)
+  @with_face(paint, at, sky, beam)
 }
 
 // The wing hangs from its shoulder when it's folded. Its lower edge is scalloped into feathers.
@@ -104,11 +106,11 @@ fn Owl.wing(self, at: Vec2, time: F32) -> F32 {
     - scallops
 }
 
-fn Owl.with_face(self, under: Rgba, at: Vec2, sky: Sky) -> Rgba {
+fn Owl.with_face(self, under: Rgba, at: Vec2, sky: Sky, beam: F32) -> Rgba {
   eye = at - vec2(0.35, -0.55)
   blink = smoothstep(0.03, 0.01, abs(fract(sky.time * 0.23) - 0.5))
   lid = mix(-0.3, 0.17, max(@sleep, blink)) - eye.y
-  iris = (gold * (1.3 + @gaze * 2)).mix(ink, max(@sleep, blink))
+  iris = (gold * (1.3 + beam * 2)).mix(ink, max(@sleep, blink))
 
   var paint = sky.paint(under, breast * 0.9, eye.length() - 0.39)
   paint = sky.paint(paint, iris, max(eye.length() - 0.26, lid))
