@@ -5,13 +5,13 @@ import graphics
 import page
 import shading { Vec2, vec2 }
 import ./hand { Hand, Target }
-import ./history
 import ./jobs { Job }
 import ./marker { Arrow, Marker }
 import ./notebook { Line }
 import ./pace { Pace }
 import ./scene/marks
 import ./scheduler { Sign }
+import ./status
 import ./tips
 import ./tree { Rack }
 import ./world { World }
@@ -62,7 +62,7 @@ pub live rows = @world.notebook.rows.values().sorted_by(row => row.id)
 pub live lines = @world.notebook.lines
 pub live samples = @world.history.samples
 pub live totals = @world.totals()
-pub live owl_status = history.owl_status(@world.center, @rows)
+pub live owl_status = status.of_owl(@world.center, @rows)
 pub live signs = List.filled_by(tree.trunk_count, trunk => @world.center.sign(trunk))
 pub live name_tags = @world.name_tags()
 pub live refusal_number: Int? = if refuse.running { @refusal_count } else { none }

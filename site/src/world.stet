@@ -5,7 +5,7 @@ import graphics { Frame, RenderPass }
 import shading { Camera2d, Vec2, transparent, vec2 }
 import ./cables
 import ./data_center { DataCenter, News }
-import ./history { History, Sample }
+import ./history { History }
 import ./jobs { Job, Order }
 import ./names
 import ./notebook { Notebook }
@@ -24,6 +24,7 @@ import ./scene/sparks { Sparks, Streak }
 import ./scene/stage { Stage }
 import ./scene/tags { NameTag }
 import ./signs
+import ./status { Totals }
 import ./tree { Cable, Rack, Trunk }
 
 // A carried elephant hangs at the pointer, or over the trunk that the keys have chosen.
@@ -265,7 +266,7 @@ fn World.beam(self) -> F32 {
 }
 
 // What the elephants want and get now, for the figures over the chart.
-pub fn World.totals(self) -> Sample { history.sample_of(@notebook.rows.values()) }
+pub fn World.totals(self) -> Totals { status.totals_of(@notebook.rows.values()) }
 
 fn World.beat(edit self) {
   news = @center.beat()
@@ -273,7 +274,7 @@ fn World.beat(edit self) {
   for packet in news.report.dropped { @spill(packet) }
   reserved = @center.last_move.map(_ => @moved_name)
   @notebook.record(@center.network, news, @center.is_scheduling, reserved: reserved)
-  @history.record(@notebook.rows.values(), news.move is not none)
+  @history.record(@totals(), news.move is not none)
   @grove.weigh(@center.network)
   @sparks.follow(@center.network)
   @animals.follow(@center.network)

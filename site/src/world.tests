@@ -143,7 +143,7 @@ fn World.told_of_undo(edit self) -> Text {
   line
 }
 
-fn World.owl_status(self) -> Text { history.owl_status(@center, @notebook.rows.values()) }
+fn World.owl_status(self) -> Text { status.of_owl(@center, @notebook.rows.values()) }
 
 // These are in the order of the elephants' ids.
 fn World.trunks(self) -> List<Text> {
@@ -292,7 +292,8 @@ test "the chart shows no gap for elephants that all have room, and fill their ra
   var world = four_shuffles()
   run_for(edit world, 10)
   expect not world.notebook.rows.any((_, row) => row.is_cramped())
-  expect world.history.samples.reversed()[..16].all(sample => sample.got == sample.wanted == 24)
+  expect world.history.samples.reversed()[..16]
+    .all(sample => sample.totals == Totals { wanted: 24, got: 24 })
 }
 
 test "whatever has just been done, paused or not, the chart's panel and the beam agree with the tree" (
@@ -310,9 +311,7 @@ test "whatever has just been done, paused or not, the chart's panel and the beam
     run_steps(edit world, 1)
     (herd, now) = (world.center.network.herd(), world.center.network.cables)
     expect world.totals().wanted == herd.sum(one => one.demand)
-    var at_a_beat = History()
-    at_a_beat.record(world.notebook.rows.values(), false)
-    expect world.totals().got == at_a_beat.samples[0].got
+    expect world.totals().got == status.totals_of(world.notebook.rows.values()).got
 
     for one in herd {
       is_eyed = world.center.is_scheduling

@@ -5,7 +5,9 @@ const height = 60
 
 pub view Chart() {
   samples = session.samples
-  ceiling = max(samples.map(sample => max(sample.wanted, sample.got)).max() else 0, 48)
+  wanted = samples.map(sample => sample.totals.wanted)
+  got = samples.map(sample => sample.totals.got)
+  ceiling = max((wanted + got).max() else 0, 48)
 
   <section class="panel chart">
     <p>
@@ -20,8 +22,8 @@ pub view Chart() {
       preserveAspectRatio="none"
       aria-hidden="true"
     >
-      <polygon class="wanted" points={outline(samples.map(sample => sample.wanted), ceiling)}/>
-      <polygon class="got" points={outline(samples.map(sample => sample.got), ceiling)}/>
+      <polygon class="wanted" points={outline(wanted, ceiling)}/>
+      <polygon class="got" points={outline(got, ceiling)}/>
       for k, sample in samples key k {
         if sample.has_owl_move { <line x1={k} x2={k} y1="0" y2={height}/> }
 
