@@ -1,12 +1,14 @@
-// The owl's notebook. It names each elephant, keeps its figures, and tells what has happened.
+// The owl's notebook. It names each elephant, keeps its figures, and words every line of the
+// story.
 import fields
 import ./cables { Cables }
-import ./data_center { News }
+import ./data_center { News, Undo }
 import ./demand { Elephant }
-import ./jobs { Job }
+import ./jobs { Job, Order }
 import ./names
 import ./network { Network }
-import ./scheduler
+import ./scheduler { Move, Sign }
+import ./signs
 import ./tree { Rack }
 
 // Packets arrive in clumps, so a rate is the mean over this many beats.
@@ -39,10 +41,15 @@ pub fn Row.shown_rate(self) -> Text { @gets.round().to_fixed(0) }
 
 pub data Line { key number: Int, text: Text, is_move: Bool }
 
+// The elephant of the move that Undo remembers. Its row goes when it finishes, and Undo's lines
+// still need its name.
+pub data Moved { id: Int, name: Text }
+
 // `arrivals` has what each elephant has delivered in each of the last few beats.
 pub type Notebook {
   pub readonly rows: Map<Int, Row> = Map(),
   pub readonly lines: List<Line> = [],
+  pub readonly moved: Moved? = none,
   arrivals: Map<Int, List<Int>> = Map(),
   named: Int = 0,
 }
@@ -50,20 +57,17 @@ pub type Notebook {
   claim every id, row in @rows {
     every other, rival in @rows { id == other or row.name != rival.name }
   }
+  // Nor has any other the name in Undo's lines.
+  claim if @moved is some(kept) {
+    every id, row in @rows { id == kept.id or row.name != kept.name }
+  }
 
 pub fn Notebook.new() -> Notebook { Notebook {} }
 
-// No new elephant is given the `reserved` name.
-pub fn Notebook.record(
-  edit self,
-  network: Network,
-  news: News,
-  is_owl_awake: Bool,
-  reserved: Text? = none,
-) {
-  claim every id, row in @rows {
-    row.name != reserved or (old @rows).get(id)?.name == reserved
-  }
+// ## Each beat
+
+pub fn Notebook.record(edit self, network: Network, news: News, is_owl_awake: Bool) {
+  claim @moved == old @moved
 
   if news.found_job is some((job, rack)) { @note_job(job, rack) }
   for id, transfer in news.report.finished {
@@ -75,20 +79,16 @@ pub fn Notebook.record(
   }
 
   for one in network.herd() {
-    if not @rows.has(one.id) { @add_row(one, is_owl_awake, reserved) }
+    if not @rows.has(one.id) { @add_row(one, is_owl_awake) }
     @count(one, network)
   }
 
   @assess(network)
 
-  if news.move is some(move) { @note_move(move) }
+  if news.move is some(move) { @note_owl_move(move) }
 }
 
-pub fn Notebook.note_job(edit self, job: Job, rack: Rack) {
-  @write("{job.title} started on rack {names.of_rack(rack)}.")
-}
-
-fn Notebook.note_move(edit self, move: scheduler.Move) {
+fn Notebook.note_owl_move(edit self, move: Move) {
   name = @rows.get(move.elephant.id)?.name else panic("an elephant has no row")
   (from, to) = (names.of_trunk(move.elephant.route.trunk), names.of_trunk(move.to))
   share = if move.elephant.demand == 0 { "under 1" } else { "{move.elephant.demand}" }
@@ -98,8 +98,8 @@ fn Notebook.note_move(edit self, move: scheduler.Move) {
   )
 }
 
-fn Notebook.add_row(edit self, one: Elephant, is_owl_awake: Bool, reserved: Text?) {
-  name = @next_name(reserved)
+fn Notebook.add_row(edit self, one: Elephant, is_owl_awake: Bool) {
+  name = @next_name()
   racks = names.of_route(one.route)
   @rows[one.id] = Row { id: one.id, name, racks }
   if is_owl_awake {
@@ -138,16 +138,64 @@ fn standing_of(one: Elephant, herd: [Elephant], cables: Cables) -> Standing {
   if scheduler.best_trunk(one, herd, cables) is none { :stuck } else { :movable }
 }
 
-// Takes the next name that isn't in use or reserved.
-fn Notebook.next_name(edit self, reserved: Text?) -> Text {
+// Takes the next name that isn't in use, or kept for Undo.
+fn Notebook.next_name(edit self) -> Text {
   loop {
     name = names.for_elephants[@named % names.for_elephants.size]
     @named += 1
-    if name != reserved and not @rows.any((_, row) => row.name == name) { return name }
+    if name != @moved?.name and not @rows.any((_, row) => row.name == name) { return name }
   }
 }
 
-pub fn Notebook.write(edit self, text: Str, is_move: Bool = false) {
+// ## What the student does
+
+pub fn Notebook.note_job(edit self, job: Job, rack: Rack) {
+  @write("{job.title} started on rack {names.of_rack(rack)}.")
+}
+
+pub fn Notebook.note_send(edit self, order: Order, has_path: Bool) {
+  racks = "from {names.of_rack(order.from)} to {names.of_rack(order.to)}"
+  if has_path {
+    @write("A huge transfer set out {racks}.")
+  } else {
+    @write("A huge transfer {racks} is waiting for a path.")
+  }
+}
+
+pub fn Notebook.note_student_move(edit self, move: Move) {
+  (id, name) = (move.elephant.id, copy @rows[move.elephant.id].name)
+  (from, to) = (names.of_trunk(move.elephant.route.trunk), names.of_trunk(move.to))
+  @moved = Moved { id, name }
+  @write("You moved {name} from {from} to {to}.", is_move: true)
+}
+
+pub fn Notebook.note_refused_drop(edit self, id: Int, sign: Sign, network: Network) {
+  reason = signs.reason(sign, id, network, self)
+  @write("{@rows[id].name} stays on {@rows[id].trunk}. {reason}")
+}
+
+// This comes before `assess`, while the row still has the trunk that the elephant is leaving.
+pub fn Notebook.note_undo(edit self, undo: Undo, network: Network) {
+  match undo {
+    :hands_full => {}
+    :no_move => @write("There's no move to undo.")
+    :finished => @write("{@moved_name()} has finished, so your move can't be undone.")
+    :overruled => @write("The owl has moved {@moved_name()} since, so your move can't be undone.")
+    :refused(made, sign) => {
+      reason = signs.reason(sign, made.id, network, self)
+      @write("{@moved_name()} can't go back to {names.of_trunk(made.from)}. {reason}")
+    }
+    :moved_back(made) => {
+      (name, from, to) = (@moved_name(), @rows[made.id].trunk, names.of_trunk(made.from))
+      @moved = none
+      @write("You moved {name} back from {from} to {to}.", is_move: true)
+    }
+  }
+}
+
+fn Notebook.moved_name(self) -> Text { @moved?.name else panic("no move is remembered") }
+
+fn Notebook.write(edit self, text: Str, is_move: Bool = false) {
   @lines.push(Line { number: (@lines.last()?.number else 0) + 1, text, is_move })
   if @lines.size > most_lines { _ = @lines.remove(0) }
 }

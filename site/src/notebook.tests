@@ -92,5 +92,5 @@ test "an elephant is cut off only if a rack has lost both twigs, however small i
   expect study.notebook.rows.all((_, row) => row.standing == :cut_off and not row.is_cramped())
 }
 
-// A full herd needs a name each, besides the one that's reserved for Undo.
+// A full herd needs a name each, besides the one that's kept for Undo.
 expect names.for_elephants.size > data_center.most_huge_transfers

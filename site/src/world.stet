@@ -7,7 +7,6 @@ import ./cables
 import ./data_center { DataCenter, News }
 import ./history { History }
 import ./jobs { Job, Order }
-import ./names
 import ./notebook { Notebook }
 import ./pace { Pace }
 import ./packets { Packet }
@@ -23,7 +22,6 @@ import ./scene/sky { Sky }
 import ./scene/sparks { Sparks, Streak }
 import ./scene/stage { Stage }
 import ./scene/tags { NameTag }
-import ./signs
 import ./status { Totals }
 import ./tree { Cable, Rack, Trunk }
 
@@ -31,8 +29,7 @@ import ./tree { Cable, Rack, Trunk }
 pub type Hold = at(Vec2) | over(Trunk)
 
 // Only the world's own methods change `center`, so they can keep what's shown in step with it.
-// `phase` is how much of the current beat has passed. `moved_name` is that of the elephant that the
-// student last moved, whose row goes when it finishes.
+// `phase` is how much of the current beat has passed.
 pub type World {
   pub readonly center: DataCenter,
   pub speed: Pace = :usual,
@@ -45,7 +42,6 @@ pub type World {
   pub readonly animals: Animals = Animals(),
   pub readonly owl: Owl = Owl { at: owl.perch(Stage {}) },
   pub readonly embers: Embers = Embers(),
-  moved_name: Text = "",
   sparks: Sparks = Sparks(),
   phase: F32 = 0,
   seconds: F64 = 0.0,
@@ -56,10 +52,9 @@ pub type World {
   claim every pub method except [step, drop_on, undo] {
     identical(@center.network.transfers, old @center.network.transfers)
   }
-  // While a move is remembered, the name in Undo's lines can't be taken for another elephant's.
-  claim if @center.last_move is some(made) {
-    every id, row in @notebook.rows { id == made.id or row.name != @moved_name }
-  }
+  // The notebook keeps a name for Undo's lines just while a move is remembered, and for the
+  // elephant that was moved.
+  claim @notebook.moved?.id == @center.last_move?.id
 
 // With this seed, the first two of these happen to get the same trunk.
 const opening_seed = 311
@@ -108,13 +103,7 @@ pub fn World.send_elephant(edit self, from: Rack, to: Rack) -> Bool {
 
   order = jobs.elephant_between(from, to)
   if not @center.accept([order]) { return false }
-  racks = "from {names.of_rack(from)} to {names.of_rack(to)}"
-  if data_center.is_ready(order, @center.network.cables) {
-    @notebook.write("A huge transfer set out {racks}.")
-  } else {
-    @notebook.write("A huge transfer {racks} is waiting for a path.")
-  }
-
+  @notebook.note_send(order, data_center.is_ready(order, @center.network.cables))
   for rack in [from, to] { @embers.burst(@stage.house(rack), colors.candle) }
   true
 }
@@ -184,18 +173,15 @@ pub fn World.drop_on(edit self, trunk: Trunk) {
   claim data_center.obeys_the_sign(old @center, @center, trunk)
 
   (some(id), some(sign)) = (@center.carried, @center.sign(trunk)) else return
-  (name, from) = (@notebook.rows[id].name, @notebook.rows[id].trunk)
-  if @center.drop_on(trunk) is not none {
-    @moved_name = name
-    @show_move("You moved {name} from {from} to {names.of_trunk(trunk)}.")
+  if @center.drop_on(trunk) is some(move) {
+    @notebook.note_student_move(move)
+    @show_student_move()
   } else if sign != :here_now {
-    reason = signs.reason(sign, id, @center.network, @notebook)
-    @notebook.write("{name} stays on {from}. {reason}")
+    @notebook.note_refused_drop(id, sign, @center.network)
   }
 }
 
-fn World.show_move(edit self, line: Str) {
-  @notebook.write(line, is_move: true)
+fn World.show_student_move(edit self) {
   @history.note_student_move()
   @animals.follow(@center.network)
   @show_change()
@@ -205,21 +191,11 @@ pub fn World.undo(edit self) {
   claim data_center.takes_back_the_move(old @center, @center)
   claim if old @center.carried is not none { identical(self, old self) }
 
-  name = copy @moved_name
-  match @center.undo() {
-    :hands_full => {}
-    :no_move => @notebook.write("There's no move to undo.")
-    :finished => @notebook.write("{name} has finished, so your move can't be undone.")
-    :overruled => @notebook.write("The owl has moved {name} since, so your move can't be undone.")
-    :refused(made, sign) => {
-      reason = signs.reason(sign, made.id, @center.network, @notebook)
-      @notebook.write("{name} can't go back to {names.of_trunk(made.from)}. {reason}")
-    }
-    :moved_back(made) => {
-      (from, to) = (@notebook.rows[made.id].trunk, names.of_trunk(made.from))
-      @animals.hand_to_student(made.id)
-      @show_move("You moved {name} back from {from} to {to}.")
-    }
+  attempt = @center.undo()
+  @notebook.note_undo(attempt, @center.network)
+  if attempt is :moved_back(made) {
+    @animals.hand_to_student(made.id)
+    @show_student_move()
   }
 }
 
@@ -272,8 +248,7 @@ fn World.beat(edit self) {
   news = @center.beat()
   @celebrate(news)
   for packet in news.report.dropped { @spill(packet) }
-  reserved = @center.last_move.map(_ => @moved_name)
-  @notebook.record(@center.network, news, @center.is_scheduling, reserved: reserved)
+  @notebook.record(@center.network, news, @center.is_scheduling)
   @history.record(@totals(), news.move is not none)
   @grove.weigh(@center.network)
   @sparks.follow(@center.network)

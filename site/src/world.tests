@@ -1,5 +1,7 @@
+import ./names
 import ./packets
 import ./scheduler
+import ./signs
 import ./tree
 
 // ## Helpers
