@@ -277,29 +277,8 @@ fn World.spill(edit self, packet: Packet) {
   )
 }
 
-// Older elephants choose their plots first, and a carried one last, so that it shoves no others.
 pub fn World.name_tags(self) -> List<NameTag> {
-  var taken = List.filled_by(tree.rack_count, rack => @stage.premises(rack))
-  if @center.carried is not none {
-    for trunk in 0..tree.trunk_count { taken.push(@stage.sign(trunk)) }
-  }
-
-  var placed = List<NameTag>()
-  for row in @notebook.rows.values().sorted_by(row => (row.id == @center.carried, row.id)) {
-    home = tags.home(row.name, @animals.all[row.id].figure, @stage)
-    plot = tags.clear_of(taken, home, @stage)
-    is_astray = (plot.center - home.center).length() > home.size.y / 2
-    taken.push(plot)
-    placed.push(NameTag {
-      id: row.id,
-      name: row.name,
-      plot,
-      is_astray,
-      is_cramped: row.is_cramped(),
-    })
-  }
-
-  placed
+  tags.lay_out(@notebook.rows.values(), @animals, @center.carried, @stage)
 }
 
 // The shaders' clock starts again each hour, before an F32 gets too coarse for smooth motion.
