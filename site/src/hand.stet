@@ -3,7 +3,7 @@ import shading { Vec2 }
 import ./jobs { Job }
 import ./scene/stage { Stage }
 import ./tree { Cable, Rack, Trunk }
-import ./world { World }
+import ./world { Outcome, World }
 
 // How far the pointer can be from the middle of a thing, and still be on it.
 const branch_reach: F32 = 13
@@ -114,18 +114,16 @@ pub fn Hand.move(edit self, edit world: World, to: Vec2) {
 }
 
 // The hand then points at nothing until it next moves, so no tip hides the news of what it did.
-// Returns false if it was let go on a rack, and the tree was too crowded to take the work.
-pub fn Hand.release(edit self, edit world: World) -> Bool {
-  target = @target(world)
-  grip = copy @grip
-  if target is some(:trunk(trunk)) { world.drop_on(trunk) }
-  @leave(edit world)
-  some(:rack(rack)) = target else return true
-  match grip {
-    :linking(from) if from != rack => world.send_elephant(from, rack)
-    :linking(_) | :dragging_card => world.run_job(@job, rack)
-    :open | :slashing | :pinching(_, _) | :carrying(_) => true
+pub fn Hand.release(edit self, edit world: World) -> Outcome {
+  outcome: Outcome = match (@grip, @target(world)) {
+    (:carrying(_), some(:trunk(trunk))) => world.drop_on(trunk)
+    (:linking(from), some(:rack(rack))) if from != rack => world.send_elephant(from, rack)
+    (:linking(_) | :dragging_card, some(:rack(rack))) => world.run_job(@job, rack)
+    else => :no_line
   }
+
+  @leave(edit world)
+  outcome
 }
 
 pub fn Hand.leave(edit self, edit world: World) {

@@ -11,7 +11,7 @@ fn drag(edit world: World, from: Vec2, to: Vec2) {
   var hand = Hand()
   hand.press(edit world, from)
   hand.move(edit world, to)
-  expect hand.release(edit world)
+  expect hand.release(edit world) != :tree_full
 }
 
 // The racks of the huge transfers that have started since the opening's four, after the next beat.
@@ -47,7 +47,7 @@ test "a swipe snips just the branches that it crosses" {
 test "moving without pressing snips nothing" {
   var world = World(), hand = Hand()
   hand.press(edit world, vec2(20, 400))
-  expect hand.release(edit world)
+  expect hand.release(edit world) != :tree_full
   hand.move(edit world, vec2(1260, 400))
   expect snipped(world).is_empty()
 }
@@ -57,7 +57,7 @@ test "a job that's dragged to a rack starts there, and one that's dropped elsewh
   for place in [vec2(640, 420), vec2(870, 150)] {
     hand.grab_card(:backup, vec2(600, 760))
     hand.move(edit world, place)
-    expect hand.release(edit world)
+    expect hand.release(edit world) != :tree_full
   }
 
   expect newcomers(edit world).map(racks => racks.0) == [5]
@@ -96,7 +96,7 @@ test "a drag between racks is refused once there are sixteen huge transfers" {
   taken = List.filled_by(13, _ => {
     hand.press(edit world, vec2(1180, 180))
     hand.move(edit world, vec2(100, 180))
-    hand.release(edit world)
+    hand.release(edit world) != :tree_full
   })
 
   // The opening has four already.
@@ -141,7 +141,7 @@ test "a transfer can be carried only from the threshold until it finishes, and t
   hand.press(edit world, body_of(0, world))
   hand.move(edit world, Stage {}.trunk(1))
   expect sign_labels(world) == ["Here now", "Here now", "Has room", "Has room"]
-  expect hand.release(edit world)
+  expect hand.release(edit world) != :tree_full
   expect world.notebook.rows[0].trunk == "jade" and world.notebook.lines == story
 
   hand.press(edit world, body_of(0, world))
@@ -150,7 +150,7 @@ test "a transfer can be carried only from the threshold until it finishes, and t
   run_beats(edit world, 50)
   expect sign_labels(world) == [] and hand.target(world) is none
   for to in [vec2(100, 400), Stage {}.house(6)] { hand.move(edit world, to) }
-  expect hand.release(edit world)
+  expect hand.release(edit world) != :tree_full
   expect snipped(world).is_empty() and world.center.agenda.is_empty()
   expect world.notebook.lines.last()?.text == "Tembo reached B with 600 of 600 packets."
 }

@@ -4,7 +4,7 @@ import widgets/list_keys
 import ./hand { Target }
 import ./jobs { Job }
 import ./tree { Cable, Rack, Trunk, cable_count, rack_count, trunk_count, twig_count }
-import ./world { World }
+import ./world { Outcome, World }
 
 // A branch is marked this far up. Lower down they cross, and aren't in the order of their numbers.
 const branch_height: F32 = 0.78
@@ -128,10 +128,9 @@ pub fn Marker.cancel(edit self, edit world: World) {
   }
 }
 
-// Does what a click would, or sends, picks up or drops an elephant. Returns false if the tree was
-// too crowded to take the work.
-pub fn Marker.press(edit self, edit world: World, job: Job) -> Bool {
-  if not @is_shown { return true }
+// Does what a click would, or sends, picks up or drops an elephant.
+pub fn Marker.press(edit self, edit world: World, job: Job) -> Outcome {
+  if not @is_shown { return :no_line }
   match @mode(world) {
     :on_rack(rack) => return world.run_job(job, rack)
     :on_branch(cable) => world.snip_or_mend(cable, branch_height)
@@ -145,11 +144,11 @@ pub fn Marker.press(edit self, edit world: World, job: Job) -> Bool {
     }
     :carrying(one, trunk) => {
       @left_in = :on_elephant(one)
-      world.drop_on(trunk)
+      return world.drop_on(trunk)
     }
     // A press that was meant as a drop mustn't run a job.
     :empty_handed(rack) => @left_in = :on_rack(rack)
   }
 
-  true
+  :no_line
 }

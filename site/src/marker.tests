@@ -35,7 +35,7 @@ fn state_of(world: World) -> (List<Order>, Cables) {
 // The orders that Enter adds.
 fn Marker.orders(edit self, edit world: World) -> List<Order> {
   before = world.center.agenda.size
-  expect @press(edit world, :backup)
+  expect @press(edit world, :backup) != :tree_full
   world.center.agenda[before..]
 }
 
@@ -119,7 +119,8 @@ test "Enter does what a click would, on anything that can be marked" {
     var clicked = copy world, pressed = copy world, keys = copy marker, hand = Hand()
     hand.job = :search
     hand.press(edit clicked, bare_place_of(marker.on(world), world))
-    expect hand.release(edit clicked) and keys.press(edit pressed, :search)
+    expect hand.release(edit clicked) != :tree_full
+      and keys.press(edit pressed, :search) != :tree_full
     expect state_of(pressed) == state_of(clicked)
     expect (state_of(pressed) == state_of(world)) == (marker.on(world) is :elephant(_))
     marker.step(:right, edit world)
@@ -153,7 +154,7 @@ test "a full tree refuses an elephant, which is then dropped as a drag's is" {
   taken = List.filled_by(13, _ => {
     marker.start_elephant(world)
     marker.step(:right, edit world)
-    marker.press(edit world, :backup)
+    marker.press(edit world, :backup) != :tree_full
   })
 
   // The opening has four already.
@@ -178,12 +179,12 @@ test "whatever the keys do, the marker is on something that's in the picture" (d
 
 test "Enter picks up an elephant, the arrows keep to the trunks, and the marker then returns to it" {
   var world = paused_opening(), marker = on_elephant(kibo, edit world)
-  expect marker.press(edit world, :backup) and marker.on(world) == :trunk(2)
+  expect marker.press(edit world, :backup) != :tree_full and marker.on(world) == :trunk(2)
   expect marker.walk(edit world, [:up, :down, :right, :right, :left])
     == [2, 2, 3, 0, 3].map(trunk => Target.trunk(trunk))
   ending = each(Deed.press(:backup), Deed.cancel, Deed.hide)
   match ending {
-    :press(job) => expect marker.press(edit world, job)
+    :press(job) => expect marker.press(edit world, job) != :tree_full
     :cancel => marker.cancel(edit world)
     else => marker.hide(edit world)
   }
@@ -195,7 +196,7 @@ test "Enter picks up an elephant, the arrows keep to the trunks, and the marker 
 
 test "when a carried elephant finishes, the marker goes to its rack, and the drop runs no job there" {
   var world = paused_opening(), marker = on_elephant(zuri, edit world)
-  expect marker.press(edit world, :backup)
+  expect marker.press(edit world, :backup) != :tree_full
   while world.notebook.rows.has(zuri) { run_beats(edit world, 1) }
   expect tips.of_marker(marker, :backup, world)?.hint
     == "Your elephant has arrived. Press Enter to let go."
@@ -205,7 +206,7 @@ test "when a carried elephant finishes, the marker goes to its rack, and the dro
 
 test "once a carried elephant has finished, Escape or leaving the tree lets go, and Up doesn't" {
   var world = paused_opening(), marker = on_elephant(zuri, edit world)
-  expect marker.press(edit world, :backup)
+  expect marker.press(edit world, :backup) != :tree_full
   while world.notebook.rows.has(zuri) { run_beats(edit world, 1) }
   deed = each(Deed.cancel, Deed.hide, Deed.step(:up))
   marker.do(deed, edit world)
@@ -218,15 +219,15 @@ test "the keys and the pointer can't take or put back what the other is carrying
   (marked, body) = (marker.on(world), place_of(:elephant(kibo), world))
   hand.press(edit world, body)
   hand.move(edit world, world.stage.trunk(3))
-  expect marker.press(edit world, :backup) and marker.on(world) == marked
+  expect marker.press(edit world, :backup) != :tree_full and marker.on(world) == marked
   marker.hide(edit world)
   expect hand.is_carrying(world)
   hand.leave(edit world)
 
   marker.show()
-  expect marker.press(edit world, :backup)
+  expect marker.press(edit world, :backup) != :tree_full
   hand.press(edit world, body)
   hand.move(edit world, world.stage.trunk(3))
-  expect hand.release(edit world) and marker.mode(world) is :carrying(_, _)
+  expect hand.release(edit world) != :tree_full and marker.mode(world) is :carrying(_, _)
   expect [kibo, zuri].all(id => world.notebook.rows[id].trunk == "violet")
 }

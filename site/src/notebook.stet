@@ -69,11 +69,11 @@ pub fn Notebook.new() -> Notebook { Notebook {} }
 pub fn Notebook.record(edit self, network: Network, news: News, is_owl_awake: Bool) {
   claim @moved == old @moved
 
-  if news.found_job is some((job, rack)) { @note_job(job, rack) }
+  if news.found_job is some((job, rack)) { _ = @note_job(job, rack) }
   for id, transfer in news.report.finished {
     row = @rows.swap_remove(id) else continue
     _ = @arrivals.swap_remove(id)
-    @write(
+    _ = @write(
       "{row.name} reached {names.of_rack(transfer.route.to)} with {transfer.received.size} of {transfer.size} packets."
     )
   }
@@ -92,7 +92,7 @@ fn Notebook.note_owl_move(edit self, move: Move) {
   name = @rows.get(move.elephant.id)?.name else panic("an elephant has no row")
   (from, to) = (names.of_trunk(move.elephant.route.trunk), names.of_trunk(move.to))
   share = if move.elephant.demand == 0 { "under 1" } else { "{move.elephant.demand}" }
-  @write(
+  _ = @write(
     "The owl moved {name} from {from} to {to}, which has room for {share} a beat.",
     is_move: true,
   )
@@ -103,9 +103,9 @@ fn Notebook.add_row(edit self, one: Elephant, is_owl_awake: Bool) {
   racks = names.of_route(one.route)
   @rows[one.id] = Row { id: one.id, name, racks }
   if is_owl_awake {
-    @write("The owl spotted {name}, an elephant going {racks}.")
+    _ = @write("The owl spotted {name}, an elephant going {racks}.")
   } else {
-    @write("{name} has grown into an elephant, going {racks}.")
+    _ = @write("{name} has grown into an elephant, going {racks}.")
   }
 }
 
@@ -149,11 +149,13 @@ fn Notebook.next_name(edit self) -> Text {
 
 // ## What the student does
 
-pub fn Notebook.note_job(edit self, job: Job, rack: Rack) {
+// Each of these returns the line that it has written.
+
+pub fn Notebook.note_job(edit self, job: Job, rack: Rack) -> Text {
   @write("{job.title} started on rack {names.of_rack(rack)}.")
 }
 
-pub fn Notebook.note_send(edit self, order: Order, has_path: Bool) {
+pub fn Notebook.note_send(edit self, order: Order, has_path: Bool) -> Text {
   racks = "from {names.of_rack(order.from)} to {names.of_rack(order.to)}"
   if has_path {
     @write("A huge transfer set out {racks}.")
@@ -162,22 +164,22 @@ pub fn Notebook.note_send(edit self, order: Order, has_path: Bool) {
   }
 }
 
-pub fn Notebook.note_student_move(edit self, move: Move) {
+pub fn Notebook.note_student_move(edit self, move: Move) -> Text {
   (id, name) = (move.elephant.id, copy @rows[move.elephant.id].name)
   (from, to) = (names.of_trunk(move.elephant.route.trunk), names.of_trunk(move.to))
   @moved = Moved { id, name }
   @write("You moved {name} from {from} to {to}.", is_move: true)
 }
 
-pub fn Notebook.note_refused_drop(edit self, id: Int, sign: Sign, network: Network) {
+pub fn Notebook.note_refused_drop(edit self, id: Int, sign: Sign, network: Network) -> Text {
   reason = signs.reason(sign, id, network, self)
   @write("{@rows[id].name} stays on {@rows[id].trunk}. {reason}")
 }
 
 // This comes before `assess`, while the row still has the trunk that the elephant is leaving.
-pub fn Notebook.note_undo(edit self, undo: Undo, network: Network) {
+pub fn Notebook.note_undo(edit self, undo: Undo, network: Network) -> Text? {
   match undo {
-    :hands_full => {}
+    :hands_full => none
     :no_move => @write("There's no move to undo.")
     :finished => @write("{@moved_name()} has finished, so your move can't be undone.")
     :overruled => @write("The owl has moved {@moved_name()} since, so your move can't be undone.")
@@ -195,7 +197,8 @@ pub fn Notebook.note_undo(edit self, undo: Undo, network: Network) {
 
 fn Notebook.moved_name(self) -> Text { @moved?.name else panic("no move is remembered") }
 
-fn Notebook.write(edit self, text: Str, is_move: Bool = false) {
+fn Notebook.write(edit self, text: Str, is_move: Bool = false) -> Text {
   @lines.push(Line { number: (@lines.last()?.number else 0) + 1, text, is_move })
   if @lines.size > most_lines { _ = @lines.remove(0) }
+  text
 }

@@ -7,7 +7,6 @@ import shading { Vec2, vec2 }
 import ./hand { Hand, Target }
 import ./jobs { Job }
 import ./marker { Arrow, Marker }
-import ./notebook { Line }
 import ./pace { Pace }
 import ./scene/marks
 import ./scheduler { Sign }
@@ -99,7 +98,7 @@ pub fn move(event: PointerEvent) {
 }
 
 pub fn release(event: PointerEvent) {
-  if is_followed(event) and not @pointer.release(edit @world) { refuse() }
+  if is_followed(event) and @pointer.release(edit @world) == :tree_full { refuse() }
 }
 
 pub fn leave(event: PointerEvent) {
@@ -126,9 +125,9 @@ pub fn step_marker(arrow: Arrow) {
 
 pub fn press_marker() {
   rest_pointer()
-  latest = copy @lines.last()
-  if not @keyboard.press(edit @world, @pointer.job) { refuse() }
-  announce(news: line_after(latest))
+  outcome = @keyboard.press(edit @world, @pointer.job)
+  if outcome == :tree_full { refuse() }
+  announce(news: if outcome is :wrote(line) { line } else { none })
 }
 
 pub fn start_elephant() {
@@ -154,11 +153,6 @@ fn tell(text: Str) {
   @announcement = Announcement { number: @announcement.number + 1, text }
 }
 
-// The story's latest line, if it's newer than this one.
-fn line_after(earlier: Line?) -> Text? {
-  if @lines.last() != earlier { @lines.last()?.text } else { none }
-}
-
 // Tells any news and then the marker's tip, unless nothing has happened. A marker that's hidden
 // leaves its last words, which may be of the very click that hid it.
 fn announce(news: Text? = none) {
@@ -182,9 +176,11 @@ task announce_changes {
 pub fn choose(job: Job) { @pointer.job = job }
 
 pub fn run_job(rack: Rack) {
-  latest = copy @lines.last()
-  if not @world.run_job(@pointer.job, rack) { refuse() }
-  if line_after(latest) is some(line) { tell(line) }
+  match @world.run_job(@pointer.job, rack) {
+    :wrote(line) => tell(line)
+    :tree_full => refuse()
+    :no_line => {}
+  }
 }
 
 pub fn set_speed(chosen: Pace) { @world.speed = chosen }
@@ -192,9 +188,7 @@ pub fn set_speed(chosen: Pace) { @world.speed = chosen }
 pub fn toggle_pause() { @world.is_paused = not @world.is_paused }
 
 pub fn undo() {
-  latest = copy @lines.last()
-  @world.undo()
-  if line_after(latest) is some(line) {
+  if @world.undo() is :wrote(line) {
     tell(line)
     rest_pointer()
   }

@@ -28,6 +28,10 @@ import ./tree { Cable, Rack, Trunk }
 // A carried elephant hangs at the pointer, or over the trunk that the keys have chosen.
 pub type Hold = at(Vec2) | over(Trunk)
 
+// What came of something that the student did. It may have added a line to the story, or have asked
+// for work that the tree was too crowded to take.
+pub type Outcome = no_line | wrote(line: Text) | tree_full
+
 // Only the world's own methods change `center`, so they can keep what's shown in step with it.
 // `phase` is how much of the current beat has passed.
 pub type World {
@@ -86,26 +90,24 @@ pub fn World.toggle_owl(edit self) { @center.is_scheduling = not @center.is_sche
 
 pub fn World.toggle_work(edit self) { @center.finds_work = not @center.finds_work }
 
-// These two return false if the tree is too crowded to take the work.
-pub fn World.run_job(edit self, job: Job, rack: Rack) -> Bool {
+pub fn World.run_job(edit self, job: Job, rack: Rack) -> Outcome {
   claim last Job.orders(job, rack) returned orders
-    and @center.agenda == old @center.agenda + (if result { orders } else { [] })
+    and @center.agenda == old @center.agenda + (if result == :tree_full { [] } else { orders })
 
-  if not @center.run_job(job, rack) { return false }
+  if not @center.run_job(job, rack) { return :tree_full }
   @embers.burst(@stage.house(rack), colors.candle)
-  @notebook.note_job(job, rack)
-  true
+  :wrote(@notebook.note_job(job, rack))
 }
 
-pub fn World.send_elephant(edit self, from: Rack, to: Rack) -> Bool {
+pub fn World.send_elephant(edit self, from: Rack, to: Rack) -> Outcome {
   claim @center.agenda
-    == old @center.agenda + (if result { [Order { from, to, size: 600 }] } else { [] })
+    == old @center.agenda
+      + (if result == :tree_full { [] } else { [Order { from, to, size: 600 }] })
 
   order = jobs.elephant_between(from, to)
-  if not @center.accept([order]) { return false }
-  @notebook.note_send(order, data_center.is_ready(order, @center.network.cables))
+  if not @center.accept([order]) { return :tree_full }
   for rack in [from, to] { @embers.burst(@stage.house(rack), colors.candle) }
-  true
+  :wrote(@notebook.note_send(order, data_center.is_ready(order, @center.network.cables)))
 }
 
 // `along` is how far up its branch the cable is snipped.
@@ -169,16 +171,18 @@ pub fn World.pick_up(edit self, id: Int, hold: Hold) -> Bool {
 
 pub fn World.put_back(edit self) { @center.put_back() }
 
-pub fn World.drop_on(edit self, trunk: Trunk) {
+pub fn World.drop_on(edit self, trunk: Trunk) -> Outcome {
   claim data_center.obeys_the_sign(old @center, @center, trunk)
 
-  (some(id), some(sign)) = (@center.carried, @center.sign(trunk)) else return
+  (some(id), some(sign)) = (@center.carried, @center.sign(trunk)) else return :no_line
   if @center.drop_on(trunk) is some(move) {
-    @notebook.note_student_move(move)
+    line = @notebook.note_student_move(move)
     @show_student_move()
-  } else if sign != :here_now {
-    @notebook.note_refused_drop(id, sign, @center.network)
+    return :wrote(line)
   }
+
+  if sign == :here_now { return :no_line }
+  :wrote(@notebook.note_refused_drop(id, sign, @center.network))
 }
 
 fn World.show_student_move(edit self) {
@@ -187,16 +191,18 @@ fn World.show_student_move(edit self) {
   @show_change()
 }
 
-pub fn World.undo(edit self) {
+pub fn World.undo(edit self) -> Outcome {
   claim data_center.takes_back_the_move(old @center, @center)
   claim if old @center.carried is not none { identical(self, old self) }
 
   attempt = @center.undo()
-  @notebook.note_undo(attempt, @center.network)
+  line = @notebook.note_undo(attempt, @center.network) else return :no_line
   if attempt is :moved_back(made) {
     @animals.hand_to_student(made.id)
     @show_student_move()
   }
+
+  :wrote(line)
 }
 
 // It stays in the picture, wherever the pointer goes.

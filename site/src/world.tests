@@ -35,7 +35,10 @@ pub fn tree_with(routes: [tree.Route]) -> World {
   for seed in 0..10_000 {
     var world = World { center: DataCenter(u32(seed)) }
     world.toggle_work()
-    for route in routes { expect world.send_elephant(route.from, route.to) }
+    for route in routes {
+      expect world.send_elephant(route.from, route.to) is :wrote(_)
+    }
+
     world.beat()
     if world.center.network.transfers.map((_, transfer) => transfer.route) == routes {
       return world
@@ -51,7 +54,7 @@ fn four_shuffles() -> World {
   world.center.finds_work = false
   world.speed = :fast
   run_for(edit world, 30)
-  for _ in 0..4 { expect world.run_job(:shuffle, 2) }
+  for _ in 0..4 { expect world.run_job(:shuffle, 2) is :wrote(_) }
   run_for(edit world, 15)
   world
 }
@@ -83,7 +86,7 @@ fn total_after(seconds: Int, speed: Pace, is_paused: Bool = false) -> Int {
 
 fn World.move(edit self, id: Int, to: Trunk) {
   expect @pick_up(id, :over(to))
-  @drop_on(to)
+  _ = @drop_on(to)
 }
 
 type Deed =
@@ -107,8 +110,8 @@ fn World.do(edit self, deed: Deed) {
     :run(job, rack) => _ = @run_job(job, rack)
     :toggle_pause => @is_paused = not @is_paused
     :toggle_owl => @toggle_owl()
-    :carry(which, trunk) => if @pick_up(Int(which) % 4, :over(trunk)) { @drop_on(trunk) }
-    :undo => @undo()
+    :carry(which, trunk) => if @pick_up(Int(which) % 4, :over(trunk)) { _ = @drop_on(trunk) }
+    :undo => _ = @undo()
     :wait => run_for(edit self, 1)
   }
 }
@@ -141,7 +144,9 @@ fn World.play_until(edit self, line: Str) {
 
 // Returns the one line that Undo writes.
 fn World.told_of_undo(edit self) -> Text {
-  [line] = @new_lines((edit world) => world.undo()) else panic("that isn't one line")
+  var outcome = Outcome.no_line
+  [line] = @new_lines((edit world) => { outcome = world.undo() }) else panic("that isn't one line")
+  expect outcome == :wrote(line)
   line
 }
 
@@ -252,7 +257,7 @@ test "elephants whose shares round down to nothing are rescued from a snip, and 
 test "with a full herd each elephant has its own name, and the notebook's figures are the network's" {
   var world = World()
   world.speed = :fast
-  for rack in [0, 3, 6] { expect world.run_job(:training, rack) }
+  for rack in [0, 3, 6] { expect world.run_job(:training, rack) is :wrote(_) }
   var most = 0
   for second in 0..40 {
     // One of the opening's elephants soon finishes, so this keeps the herd topped up.
@@ -336,7 +341,7 @@ test "whatever has just been done, paused or not, the chart's panel and the beam
 test "an elephant is said to have grown while the owl sleeps, and is spotted once it's awake" {
   var world = empty_tree()
   world.toggle_owl()
-  expect world.send_elephant(0, 3)
+  expect world.send_elephant(0, 3) is :wrote(_)
   while (world.center.network.transfers.get(0)?.running_total() else 0) < 41 {
     expect world.notebook.rows.is_empty()
     world.beat()
@@ -346,7 +351,7 @@ test "an elephant is said to have grown while the owl sleeps, and is spotted onc
   expect world.notebook.rows.map((_, row) => row.name) == ["Tembo"]
 
   world.toggle_owl()
-  expect world.send_elephant(4, 7)
+  expect world.send_elephant(4, 7) is :wrote(_)
   run_beats(edit world, 8)
   expect world.story().last() == "The owl spotted Amara, an elephant going E → H."
 }
@@ -354,7 +359,7 @@ test "an elephant is said to have grown while the owl sleeps, and is spotted onc
 test "whatever is done, the story credits the owl only while it's awake" (deeds: Deeds) {
   set_time_limit(4m)
   var world = World()
-  expect world.run_job(:training, 0)
+  expect world.run_job(:training, 0) is :wrote(_)
   for deed in deeds {
     world.do(deed)
     for _ in 0..3 {
@@ -370,7 +375,7 @@ test "the story says that a transfer with no whole path is waiting, and not that
 
   // Neither rack is cut off, but no path joins A to F.
   for cable in [tree.twig(0, 0), tree.twig(5, 2)] { world.snip(cable, 0.5) }
-  expect world.send_elephant(0, 5) and world.send_elephant(0, 4)
+  expect world.send_elephant(0, 5) is :wrote(_) and world.send_elephant(0, 4) is :wrote(_)
   expect world.story() == [
     "A huge transfer from A to F is waiting for a path.",
     "A huge transfer set out from A to E.",
@@ -383,14 +388,14 @@ test "Kibo is refused on azure and moves to amber at once, which leaves the owl 
   var world = paused_opening()
   expect world.pick_up(kibo, :over(2)) and not world.pick_up(zuri, :over(2))
   expect sign_labels(world) == ["Has room", "No room", "Here now", "Has room"]
-  world.drop_on(1)
+  _ = world.drop_on(1)
   expect world.notebook.rows[kibo].trunk == "violet" and sign_labels(world) == []
   expect world.story().last()
     == "Kibo stays on violet. The azure bough to E and F can carry 12 a beat. Tembo wants 12, and Kibo would add 12."
   expect not world.history.samples.any(sample => sample.has_student_move)
 
   expect world.pick_up(kibo, :over(2))
-  world.drop_on(3)
+  _ = world.drop_on(3)
   expect world.notebook.rows[kibo].trunk == "amber"
   expect not world.notebook.rows.any((_, row) => row.is_cramped())
   expect world.story().last() == "You moved Kibo from violet to amber."
@@ -414,9 +419,9 @@ test "while Zuri is held the owl helps Kibo, and the signs follow each snip, bea
 
   expect world.notebook.rows[zuri].total > total and world.notebook.rows[kibo].trunk == "amber"
   expect sign_labels(world) == ["Snipped", "Has room", "Here now", "No room"]
-  world.drop_on(3)
+  _ = world.drop_on(3)
   expect world.pick_up(zuri, :over(2))
-  world.drop_on(0)
+  _ = world.drop_on(0)
   expect world.story()[1..] == [
     "Zuri stays on violet. The amber bough to A and B can carry 12 a beat. Kibo wants 12, and Zuri would add 12.",
     "Zuri stays on violet. The jade bough to A and B is snipped.",
@@ -449,7 +454,7 @@ test "moving an elephant that has room already can let the owl help one that was
   expect [0, 1, 2, 3].map(id => world.notebook.rows[id].standing == :stuck)
     == [true, true, false, false]
   expect not world.notebook.rows[2].is_cramped() and world.pick_up(2, :over(0))
-  world.drop_on(3)
+  _ = world.drop_on(3)
   run_beats(edit world, 4)
   expect world.center.network.herd().map(one => one.route.trunk) == [2, 2, 3, 1]
   world.beat()
@@ -463,7 +468,7 @@ test "during a pause a carried elephant follows the hand, and lands on its path 
   expect world.pick_up(kibo, :at(vec2(1100, 500)))
   run_for(edit world, 1)
   expect (world.animals.all[kibo].figure.center() - vec2(1100, 500)).length() < 2
-  world.drop_on(trunk)
+  _ = world.drop_on(trunk)
   expect world.escorted() is none
   run_for(edit world, 1)
   figure = world.animals.all[kibo].figure
@@ -505,9 +510,9 @@ test "Undo does nothing during a carry, and a carry that moves nobody doesn't re
   world.move(tembo, 3)
   (story, carried) = (world.story(), each(kibo, tembo))
   expect world.pick_up(carried, :over(2))
-  world.undo()
+  _ = world.undo()
   expect world.story() == story and world.center.carried == carried
-  if each(true, false) { world.drop_on(3) } else { world.put_back() }
+  if each(true, false) { _ = world.drop_on(3) } else { world.put_back() }
   expect world.trunks() == ["violet", "violet", "jade", "amber"]
   expect world.told_of_undo() == "You moved Tembo back from amber to azure."
   expect world.trunks() == opening_trunks
@@ -520,7 +525,7 @@ test "an undo ten beats later gets a mark of its own, and packets on their way k
   run_beats(edit world, 10)
   on_their_way = copy world.center.network.packets
   expect on_their_way.any(packet => packet.transfer == amara and packet.route.trunk == 3)
-  world.undo()
+  _ = world.undo()
   expect world.trunks()[amara] == "jade" and world.marks() == 2
   expect world.center.network.packets == on_their_way
 }
@@ -542,7 +547,7 @@ test "an undo during a pause ends the owl's watch, and the elephant lands withou
   while world.center.watch?.beats != 3 { run_steps(edit world, 1) }
   world.is_paused = true
   expect world.owl_status() == "The owl has its eye on Tembo." and world.beam() > 0.5
-  world.undo()
+  _ = world.undo()
   expect world.trunks() == ["azure"] and world.owl_status() == "Every elephant has room."
   expect world.beam() == 0 and world.escorted() is none
   run_for(edit world, 1)
@@ -616,7 +621,7 @@ test "long after Tembo has been moved and has finished, the next elephant isn't 
 test "a name is free again once its move has been undone or replaced" {
   var world = World()
   world.move(tembo, 3)
-  if each(true, false) { world.undo() } else { world.move(kibo, 0) }
+  if each(true, false) { _ = world.undo() } else { world.move(kibo, 0) }
   expect world.center.last_move?.id != tembo
   var is_reused = false
   for _ in 0..500 {

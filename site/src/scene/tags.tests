@@ -7,7 +7,7 @@ test "in any window, the tags of a full herd stay in view, and clear of each oth
   world.resize(each(vec2(1366, 768), vec2(390, 800), vec2(320, 320)))
 
   // They all leave one rack, so they walk in a bunch.
-  for k in 0..16 { expect world.send_elephant(0, 6 + k % 2) }
+  for k in 0..16 { expect world.send_elephant(0, 6 + k % 2) is :wrote(_) }
   var most = 0
   for _ in 0..70 {
     run_for(edit world, 1)
