@@ -46,7 +46,7 @@ main { --glass: rgb(13 12 30 / 78%); --edge: rgb(255 226 176 / 16%); --candle: #
 .story .move { color: #ffd35c; }
 .story.brief li:not(:last-child) { display: none; }
 @keyframes appear { from { opacity: 0; } }
-.refusal { width: fit-content; margin: 0 auto; padding: 4px 12px; text-align: center; font-size: 13px; line-height: 18px; font-weight: 600; border-radius: 10px; color: #2b1700; background: #ffb45e; }
+.warning { width: fit-content; margin: 0 auto; padding: 4px 12px; text-align: center; font-size: 13px; line-height: 18px; font-weight: 600; border-radius: 10px; color: #2b1700; background: #ffb45e; }
 
 .panel { box-sizing: border-box; width: min(100%, 350px); border: 1px solid var(--edge); border-radius: 12px; background: var(--glass); font-size: 12px; overflow: hidden; pointer-events: auto; }
 
@@ -100,7 +100,7 @@ canvas.carrying { cursor: grabbing; }
 @media (width < 820px), (height < 520px) {
   .top, .bottom { padding: 8px 10px; gap: 8px; }
   .top h1 { font-size: 19px; }
-  .top hgroup p, .story, .tip, .refusal { font-size: 12px; line-height: 16px; }
+  .top hgroup p, .story, .tip, .warning { font-size: 12px; line-height: 16px; }
   .controls label { margin-right: 4px; }
   .optional { display: none; }
   .job { height: 42px; gap: 4px; padding: 0; font-size: 13px; }

@@ -9,7 +9,8 @@ import ./panels/controls { Controls }
 import ./panels/keys { TreeKeys }
 import ./panels/labels { NameTags, RackLabels, Signs }
 import ./panels/ledger { Ledger, Story }
-import ./panels/tray { DraggedCard, Refusal, Tray }
+import ./panels/notices { Announcement, Warning }
+import ./panels/tray { DraggedCard, Tray }
 import ./session
 import ./world { World }
 
@@ -65,6 +66,7 @@ view Page() {
 
 view Overlay() {
   <TreeKeys/>
+  <Announcement/>
   <NameTags/>
   <header class="top">
     <hgroup>
@@ -80,7 +82,7 @@ view Overlay() {
   </header>
   <footer class="bottom">
     <Chart/>
-    <div class="middle"><Refusal/><Story/><Tray/></div>
+    <div class="middle"><Warning/><Story/><Tray/></div>
     <Ledger/>
   </footer>
   <RackLabels/>

@@ -4,24 +4,18 @@ import gpu
 import graphics
 import page
 import shading { Vec2, vec2 }
-import ./hand { Hand, Target }
+import ./announcer { Announcer, Cause, Notice, topic_of }
+import ./hand { Hand }
 import ./jobs { Job }
 import ./marker { Arrow, Marker }
 import ./pace { Pace }
 import ./scene/marks
-import ./scheduler { Sign }
 import ./status
 import ./tips
 import ./tree { Rack }
-import ./world { World }
+import ./world { Outcome, World }
 
 const step_seconds = 1.0 / 60.0
-
-// Each has a new number, so that words that are repeated are told again.
-pub data Announcement { number: Int = 0, text: Text = "" }
-
-// The marker's tip is told when one of these changes, and not when its figures do.
-data Topic { target: Target? = none, sign: Sign? = none, is_snipped: Bool = false }
 
 var world = World()
 var pointer = Hand()
@@ -29,11 +23,8 @@ var finger = 0
 var keyboard = Marker()
 var screen: HTMLCanvasElement? = none
 pub var has_gpu: Bool? = none
-var refusal_count = 0
-
-// What a screen reader was last told.
-pub var announcement = Announcement {}
-var announced_topic = Topic {}
+var reader = Announcer()
+var latest_warning = Notice {}
 
 pub live stage = @world.stage
 pub live chosen_job = @pointer.job
@@ -45,13 +36,6 @@ pub live pointed = @pointer.target(@world)
 pub live pointer_tip = tips.of(@pointer, @world)
 pub live marker_tip = tips.of_marker(@keyboard, @pointer.job, @world)
 pub live marked = @keyboard.target(@world)
-
-live topic = Topic {
-  target: @marked,
-  sign: if @marked is some(:trunk(trunk)) { @signs[trunk] } else { none },
-  is_snipped: @marked is some(:branch(cable, _)) and @world.center.network.cables.is_cut(cable),
-}
-
 pub live marker_at = @marked.map(target => @stage.in_percent(marker.place_of(target, @world)))
 pub live speed = @world.speed
 pub live is_paused = @world.is_paused
@@ -64,7 +48,9 @@ pub live totals = @world.totals()
 pub live owl_status = status.of_owl(@world.center, @rows)
 pub live signs = List.filled_by(tree.trunk_count, trunk => @world.center.sign(trunk))
 pub live name_tags = @world.name_tags()
-pub live refusal_number: Int? = if refuse.running { @refusal_count } else { none }
+pub live announcement = @reader.notice
+pub live warning: Notice? = if warn.running { @latest_warning } else { none }
+live topic = topic_of(@marked, @signs, @world.center.network.cables)
 
 pub fn show_on(canvas: HTMLCanvasElement) { @screen = canvas }
 
@@ -98,7 +84,7 @@ pub fn move(event: PointerEvent) {
 }
 
 pub fn release(event: PointerEvent) {
-  if is_followed(event) and @pointer.release(edit @world) == :tree_full { refuse() }
+  if is_followed(event) { report(:pointer, @pointer.release(edit @world)) }
 }
 
 pub fn leave(event: PointerEvent) {
@@ -125,21 +111,19 @@ pub fn step_marker(arrow: Arrow) {
 
 pub fn press_marker() {
   rest_pointer()
-  outcome = @keyboard.press(edit @world, @pointer.job)
-  if outcome == :tree_full { refuse() }
-  announce(news: if outcome is :wrote(line) { line } else { none })
+  report(:marker_key, @keyboard.press(edit @world, @pointer.job))
 }
 
 pub fn start_elephant() {
   rest_pointer()
   @keyboard.start_elephant(@world)
-  announce()
+  report(:marker_key)
 }
 
 pub fn cancel_elephant() {
   rest_pointer()
   @keyboard.cancel(edit @world)
-  announce()
+  report(:marker_key)
 }
 
 // A pointer that's just lying on something gives up the tip, until it next moves.
@@ -147,51 +131,22 @@ fn rest_pointer() {
   if @pointer.grip == :open { @pointer.leave(edit @world) }
 }
 
-// ## What a screen reader is told
-
-fn tell(text: Str) {
-  @announcement = Announcement { number: @announcement.number + 1, text }
-}
-
-// Tells any news and then the marker's tip, unless nothing has happened. A marker that's hidden
-// leaves its last words, which may be of the very click that hid it.
-fn announce(news: Text? = none) {
-  has_happened = news is not none or @topic != @announced_topic
-  @announced_topic = @topic
-  tip = @marker_tip?.sentences() else return
-  text = if news is some(line) { "{line} {tip}" } else { tip }
-  if has_happened or text != @announcement.text { tell(text) }
-}
-
-// The marker's elephant can finish, its sign can change, and its cable can be snipped or become
-// whole. This doesn't talk over a key that has already told of its own result.
-task announce_changes {
-  restart on @topic
-
-  if @topic != @announced_topic { announce() }
-}
-
 // ## The controls
 
 pub fn choose(job: Job) { @pointer.job = job }
 
-pub fn run_job(rack: Rack) {
-  match @world.run_job(@pointer.job, rack) {
-    :wrote(line) => tell(line)
-    :tree_full => refuse()
-    :no_line => {}
-  }
-}
+pub fn run_job(rack: Rack) { report(:control, @world.run_job(@pointer.job, rack)) }
 
 pub fn set_speed(chosen: Pace) { @world.speed = chosen }
 
 pub fn toggle_pause() { @world.is_paused = not @world.is_paused }
 
 pub fn undo() {
-  if @world.undo() is :wrote(line) {
-    tell(line)
-    rest_pointer()
-  }
+  outcome = @world.undo()
+  report(:control, outcome)
+
+  // The pointer's tip would hide the line.
+  if outcome is :wrote(_) { rest_pointer() }
 }
 
 pub fn toggle_owl() { @world.toggle_owl() }
@@ -202,11 +157,24 @@ pub fn snip_busiest() { @world.snip_busiest() }
 
 pub fn mend_all() { @world.mend_all() }
 
+// ## Telling the student
+
+fn report(cause: Cause, outcome: Outcome = :no_line) {
+  if outcome == :tree_full { warn() }
+  @reader.report(cause, outcome, @topic, @marker_tip)
+}
+
+task follow_topic {
+  restart on @topic
+
+  report(:topic_change)
+}
+
 // The warning shows for as long as this runs.
-action refuse() {
+action warn() {
   restart if running
 
-  @refusal_count += 1
+  @latest_warning.say("The tree is full. Let some transfers finish first.")
   await sleep(5s)
 }
 

@@ -133,9 +133,9 @@ pub fn heard(tab: BrowserTab) -> (Text?, Text) {
   (tab.attribute(css(".announcement > *"), "data-number"), announced(tab))
 }
 
-pub const refusal = "The tree is full. Let some transfers finish first."
+pub const tree_is_full = "The tree is full. Let some transfers finish first."
 
-pub fn warnings(tab: BrowserTab) -> Int { tab.screen().split_text(refusal).list().size - 1 }
+pub fn warnings(tab: BrowserTab) -> Int { tab.screen().split_text(tree_is_full).list().size - 1 }
 
 // ## Where things are
 

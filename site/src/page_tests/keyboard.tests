@@ -6,7 +6,7 @@ import ../panels/keys
 import ../scene/stage { Stage }
 import ./helpers {
   announced, brightness, click, color, column, latest_line, look, mark, middle_of, open_paused,
-  open_world, point, press_keys, press_times, refusal, signs_of, story_of, tip_of, twin_after,
+  open_world, point, press_keys, press_times, signs_of, story_of, tip_of, tree_is_full, twin_after,
 }
 
 with test_tabs
@@ -45,9 +45,9 @@ test "jobs can be started from the keyboard, until the tree is full" {
   tab = open_world()
   tab.press_in("Shuffle", "enter")
   for _ in 0..3 { tab.press_in("Run Shuffle on rack C", "enter") }
-  expect not tab.is_visible(refusal)
+  expect not tab.is_visible(tree_is_full)
   tab.press_in("Run Shuffle on rack C", "enter")
-  expect tab.is_visible(refusal)
+  expect tab.is_visible(tree_is_full)
 }
 
 test "Tab brings out a marker, whose tip is shown and announced, and a click doesn't" {
@@ -162,11 +162,11 @@ test "a full tree refuses an elephant that's sent by the keys, and the help list
   tab = open_world()
   press_keys(tab, ["p", "tab"])
   for _ in 0..13 {
-    expect not tab.is_visible(refusal)
+    expect not tab.is_visible(tree_is_full)
     press_keys(tab, ["e", "right", "enter"])
   }
 
-  expect tab.is_visible(refusal)
+  expect tab.is_visible(tree_is_full)
   tab.press_in("How it works", "enter")
   expect tab.has_text(css("dialog"), "Tab to the tree")
   for command in keys.commands { expect tab.has_text(css("dialog"), command.label) }

@@ -15,8 +15,8 @@ fn spoken_tip(tab: BrowserTab) -> Text {
 
 fn is_snipped(tip: [Text]) -> Bool { tip[1].starts_with("Snipped.") }
 
-fn refusal_number(tab: BrowserTab) -> Text? {
-  if warnings(tab) == 0 { none } else { tab.attribute(css(".refusal"), "data-number") }
+fn warning_number(tab: BrowserTab) -> Text? {
+  if warnings(tab) == 0 { none } else { tab.attribute(css(".warning"), "data-number") }
 }
 
 test "a screen reader is told of each job that Enter starts, from the marker or a rack's letter" {
@@ -114,7 +114,7 @@ test "whatever the keys do, each Enter and each change to the marked cable is to
   var rng = random.new(1), causes = Set<Text>()
   for _ in 0..300 {
     deed = rng.choice(deeds) else panic("there are no deeds")
-    (was, told, refused) = (tip_of(tab), heard(tab), refusal_number(tab))
+    (was, told, refused) = (tip_of(tab), heard(tab), warning_number(tab))
     if deed == "wait" {
       wait(if is_snipped(was) { 11s } else { 1s })
     } else {
@@ -126,7 +126,7 @@ test "whatever the keys do, each Enter and each change to the marked cable is to
       expect is_told and announced(tab).starts_with(now[0]) and announced(tab).ends_with(now[2])
       _ = causes.add(deed)
     } else if deed == "enter" and not was[2].starts_with("Press Left or Right") {
-      expect is_told or refusal_number(tab) != refused
+      expect is_told or warning_number(tab) != refused
     } else if deed is "wait" | "s" | "m" | "p" and now[0] == was[0] and signs_of(tab) == [] {
       expect not is_told
     }

@@ -4,8 +4,8 @@ import test_tabs { BrowserTab, css, wait }
 import ../scene/stage { Stage }
 import ../tree
 import ./helpers {
-  click, heights, is_clear_of, is_in_view, open_world, point, refusal, story_of, tip_of, warnings,
-  widths,
+  click, heights, is_clear_of, is_in_view, open_world, point, story_of, tip_of, tree_is_full,
+  warnings, widths,
 }
 
 with test_tabs
@@ -81,7 +81,7 @@ test "a rack that's clicked 24 times has one warning, until five seconds after t
 test "in any window, however work is refused, one warning is told afresh and covers nothing" {
   set_time_limit(16m)
   tab = open_full()
-  warning = css("[aria-live] *", text: refusal)
+  warning = css("[aria-live] *", text: tree_is_full)
   var told: Text? = none
   for across, width in widths {
     for down, height in heights {

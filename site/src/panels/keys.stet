@@ -57,8 +57,4 @@ pub view TreeKeys() {
       if command is :step(_) or not event.repeat { perform(command) }
     }
   ></div>
-  <p class="sr-only announcement" aria-live="polite" aria-atomic="true">
-    told = session.announcement
-    <span key={told.number} data-number={told.number}>{told.text}</span>
-  </p>
 }

@@ -23,17 +23,6 @@ pub view Tray() {
   </div>
 }
 
-// Each refusal draws the warning afresh, so that a screen reader is told it again.
-pub view Refusal() {
-  <div aria-live="polite">
-    if session.refusal_number is some(number) {
-      <p class="refusal" key={number} data-number={number}>
-        "The tree is full. Let some transfers finish first."
-      </p>
-    }
-  </div>
-}
-
 // The card that follows the pointer.
 pub view DraggedCard() {
   if not session.is_dragging_card { return }
