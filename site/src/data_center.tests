@@ -1,93 +1,15 @@
 import ./demand { Elephant }
 
+// ## Helpers that several subjects share
+
 fn idle(seed: u32) -> DataCenter { DataCenter { ..DataCenter(seed), finds_work: false } }
 
-fn DataCenter.beats_to_finish(edit self) -> Int {
-  var beats = 0
-  while not @agenda.is_empty() or not @network.transfers.is_empty() {
-    _ = @beat()
-    beats += 1
-  }
-
-  beats
+fn DataCenter.routes(self) -> List<Route> {
+  @network.transfers.map((_, transfer) => transfer.route)
 }
 
-fn trunks_given(edit center: DataCenter, count: Size) -> List<Int> {
-  expect center.accept(List.filled(count, Order { from: 0, to: 7, size: 1 }))
-  _ = center.beat()
-  routes = center.network.transfers.map((_, transfer) => transfer.route)
-  List.filled_by(trunk_count, trunk => routes.count(route => route.trunk == trunk))
-}
-
-test "new transfers are spread over all of the trunks" {
-  var center = idle(1)
-  expect trunks_given(edit center, 400).all(count => 70 < count < 130)
-}
-
-test "a new transfer avoids a snipped cable if it can" {
-  var center = idle(1)
-  center.snip(tree.bough(7, 2))
-  expect trunks_given(edit center, 100).map(count => count > 0) == [true, true, false, true]
-}
-
-test "the scheduler watches a collision for five beats, and then moves one elephant" {
-  var center = idle(1)
-  for from in 0..2 {
-    _ = center.network.start(Route { from, to: 4 + from, trunk: 0 }, 900)
-  }
-
-  while center.watch is none { expect center.beat().move is none }
-  moves = List.filled_by(20, _ => center.beat().move)
-  expect moves.find_where(move => move is not none) == 3
-  expect moves.count(move => move is not none) == 1
-}
-
-test "the same jobs finish sooner with the scheduler than without it" {
-  var with_it = 0, without_it = 0
-  for seed in 0..12 {
-    var center = idle(u32(seed))
-    for rack in [0, 2, 5, 7] { expect center.run_job(:backup, rack) }
-    var unscheduled = DataCenter { ..center, is_scheduling: false }
-    with_it += center.beats_to_finish()
-    without_it += unscheduled.beats_to_finish()
-  }
-
-  expect with_it * 5 < without_it * 4
-}
-
-test "a crowded tree refuses more huge transfers, but still takes mice" {
-  var center = idle(1)
-  expect List.filled_by(5, rack => center.run_job(:training, rack))
-    == [true, true, true, true, false]
-  expect not center.run_job(:backup, 0)
-  expect List.filled_by(6, rack => center.run_job(:search, rack)).count(is_taken => is_taken) == 5
-}
-
-test "left alone for ten minutes, it stays busy and never piles up" {
-  var center = DataCenter(1), moves = 0
-  for beat in 0..1000 {
-    if center.beat().move is not none { moves += 1 }
-    expect beat < 10 or 3 <= center.network.transfers.size < 200
-  }
-
-  expect moves > 20
-}
-
-test "a backup delivers all 800 of its packets, from the rack that it was run on" {
-  var center = idle(1), finished = List<Transfer>()
-  expect center.run_job(:backup, 3)
-  for _ in 0..75 { finished.extend(center.beat().report.finished.values()) }
-  expect finished.map(transfer => (transfer.route.from, transfer.received.size)) == [(3, 800)]
-}
-
-test "the sixteenth huge transfer is taken and the next isn't, and so for the 400th mouse" {
-  (size, limit) = each((4, 16), (3, 400))
-  order = Order { from: 0, to: 7, size }
-  var center = idle(1)
-  expect center.accept(List.filled(limit - 2, order))
-  _ = center.beat()
-  expect not center.accept([order, order, order])
-  expect center.accept([order, order]) and not center.accept([order])
+fn DataCenter.cut_off(edit self, rack: Rack) {
+  for trunk in [0, 2] { @snip(tree.twig(rack, trunk)) }
 }
 
 type Deed =
@@ -120,38 +42,42 @@ fn DataCenter.do(edit self, deed: Deed) {
   }
 }
 
-// The proof that transfers finish needs the new work to stop, and on the page it seldom does.
-test "no transfer is starved while new work keeps coming" (seed: u32, deeds: Deeds) {
-  set_time_limit(4m)
-  var center = DataCenter(seed)
-  for deed in deeds { center.do(deed) }
-
-  // By then every cable has grown back, so all that was ordered has started.
-  var beats = cables.regrowth_beats + 1
-  for _ in 0..beats { _ = center.beat() }
-
-  // This is long enough even if sixteen backups have to share one cable.
-  first_latecomer = center.network.next_id
-  while center.network.transfers.any((id, _) => id < first_latecomer) {
-    expect beats < 1300
-    _ = center.beat()
-    beats += 1
+// What's left for an elephant on the tightest cable of a trunk's path, if it has room there.
+fn room_on(trunk: Trunk, one: Elephant, herd: [Elephant], cables: Cables) -> Int? {
+  var least = 12
+  for cable in 0..tree.cable_count {
+    if not one.route.by_way_of(trunk).crosses(cable) { continue }
+    if cables.is_cut(cable) { return none }
+    others = herd.filter(other => other.id != one.id and other.route.crosses(cable))
+    least = min(least, 12 - others.sum(other => other.demand))
   }
+
+  if least >= one.demand { least } else { none }
 }
 
-test "a mouse gets through sixteen elephants on its own route, behind just their queue" {
-  var center = DataCenter { ..idle(1), is_scheduling: false }
-  route = Route { from: 0, to: 7, trunk: 0 }
-  for _ in 0..16 { _ = center.network.start(route, 800) }
-  for _ in 0..20 { _ = center.beat() }
+// ## Starting transfers
 
-  // Each elephant has 48 packets on the way, which makes 64 beats' worth, and the route takes four.
-  mouse = center.network.start(route, 1)
-  expect List.filled_by(69, _ => center.beat().report.finished.has(mouse)).has(true)
+fn trunks_given(edit center: DataCenter, count: Size) -> List<Int> {
+  expect center.accept(List.filled(count, Order { from: 0, to: 7, size: 1 }))
+  _ = center.beat()
+  routes = center.network.transfers.map((_, transfer) => transfer.route)
+  List.filled_by(trunk_count, trunk => routes.count(route => route.trunk == trunk))
 }
 
-fn DataCenter.cut_off(edit self, rack: Rack) {
-  for trunk in [0, 2] { @snip(tree.twig(rack, trunk)) }
+// Only racks A to D are used, so that the snips often leave an order with no path.
+type NearRack = Int where 0 <= it < 4
+type Turn = order(NearRack, NearRack) | cut_off(NearRack) | snip(Cable) | mend(Cable) | beat
+type Turns = List<Turn> where it.size <= 40
+
+test "new transfers are spread over all of the trunks" {
+  var center = idle(1)
+  expect trunks_given(edit center, 400).all(count => 70 < count < 130)
+}
+
+test "a new transfer avoids a snipped cable if it can" {
+  var center = idle(1)
+  center.snip(tree.bough(7, 2))
+  expect trunks_given(edit center, 100).map(count => count > 0) == [true, true, false, true]
 }
 
 test "an elephant that's sent from a rack that's cut off takes the twig that's mended" {
@@ -167,10 +93,6 @@ test "an elephant that's sent from a rack that's cut off takes the twig that's m
   news = List.filled_by(60, _ => center.beat())
   expect news.all(one => one.move is none)
   expect news.flat_map(one => one.report.finished.map((_, done) => done.received.size)) == [600]
-}
-
-fn DataCenter.routes(self) -> List<Route> {
-  @network.transfers.map((_, transfer) => transfer.route)
 }
 
 test "a transfer with no path holds up no other, and starts at the beat after a mend" {
@@ -195,33 +117,6 @@ test "transfers that have waited are spread over the trunks that are whole" {
   counts = trunks_given(edit center, 0)
   expect counts[..2] == [0, 0] and counts[2..].all(count => 160 < count < 240)
 }
-
-test "waiting transfers fill the tree, and all start within a beat of the twigs' growing back" {
-  (size, limit) = each((600, 16), (3, 400))
-  var center = idle(1), finished = List<Int>()
-  center.cut_off(0)
-  for k in 0..limit {
-    expect center.accept([Order { from: 0, to: 1 + k % 7, size }])
-  }
-
-  for _ in 0..40 {
-    expect center.waiting_at(0) == limit and not center.accept([Order { from: 2, to: 7, size }])
-    _ = center.beat()
-  }
-
-  _ = center.beat()
-  expect center.network.transfers.size == limit and center.agenda.is_empty()
-  for _ in 0..820 {
-    finished.extend(center.beat().report.finished.map((_, done) => done.received.size))
-  }
-
-  expect finished == List.filled(limit, size)
-}
-
-// Only racks A to D are used, so that the snips often leave an order with no path.
-type NearRack = Int where 0 <= it < 4
-type Turn = order(NearRack, NearRack) | cut_off(NearRack) | snip(Cable) | mend(Cable) | beat
-type Turns = List<Turn> where it.size <= 40
 
 test "whatever is snipped, each order sets out on a whole path, and finishes just once" (
   seed: u32,
@@ -253,6 +148,109 @@ test "whatever is snipped, each order sets out on a whole path, and finishes jus
   expect finished.sorted() == ordered.sorted()
 }
 
+// ## The limits
+
+test "a crowded tree refuses more huge transfers, but still takes mice" {
+  var center = idle(1)
+  expect List.filled_by(5, rack => center.run_job(:training, rack))
+    == [true, true, true, true, false]
+  expect not center.run_job(:backup, 0)
+  expect List.filled_by(6, rack => center.run_job(:search, rack)).count(is_taken => is_taken) == 5
+}
+
+test "the sixteenth huge transfer is taken and the next isn't, and so for the 400th mouse" {
+  (size, limit) = each((4, 16), (3, 400))
+  order = Order { from: 0, to: 7, size }
+  var center = idle(1)
+  expect center.accept(List.filled(limit - 2, order))
+  _ = center.beat()
+  expect not center.accept([order, order, order])
+  expect center.accept([order, order]) and not center.accept([order])
+}
+
+test "waiting transfers fill the tree, and all start within a beat of the twigs' growing back" {
+  (size, limit) = each((600, 16), (3, 400))
+  var center = idle(1), finished = List<Int>()
+  center.cut_off(0)
+  for k in 0..limit {
+    expect center.accept([Order { from: 0, to: 1 + k % 7, size }])
+  }
+
+  for _ in 0..40 {
+    expect center.waiting_at(0) == limit and not center.accept([Order { from: 2, to: 7, size }])
+    _ = center.beat()
+  }
+
+  _ = center.beat()
+  expect center.network.transfers.size == limit and center.agenda.is_empty()
+  for _ in 0..820 {
+    finished.extend(center.beat().report.finished.map((_, done) => done.received.size))
+  }
+
+  expect finished == List.filled(limit, size)
+}
+
+test "left alone for ten minutes, it stays busy and never piles up" {
+  var center = DataCenter(1), moves = 0
+  for beat in 0..1000 {
+    if center.beat().move is not none { moves += 1 }
+    expect beat < 10 or 3 <= center.network.transfers.size < 200
+  }
+
+  expect moves > 20
+}
+
+// ## Finishing
+
+test "a backup delivers all 800 of its packets, from the rack that it was run on" {
+  var center = idle(1), finished = List<Transfer>()
+  expect center.run_job(:backup, 3)
+  for _ in 0..75 { finished.extend(center.beat().report.finished.values()) }
+  expect finished.map(transfer => (transfer.route.from, transfer.received.size)) == [(3, 800)]
+}
+
+// The proof that transfers finish needs the new work to stop, and on the page it seldom does.
+test "no transfer is starved while new work keeps coming" (seed: u32, deeds: Deeds) {
+  set_time_limit(4m)
+  var center = DataCenter(seed)
+  for deed in deeds { center.do(deed) }
+
+  // By then every cable has grown back, so all that was ordered has started.
+  var beats = cables.regrowth_beats + 1
+  for _ in 0..beats { _ = center.beat() }
+
+  // This is long enough even if sixteen backups have to share one cable.
+  first_latecomer = center.network.next_id
+  while center.network.transfers.any((id, _) => id < first_latecomer) {
+    expect beats < 1300
+    _ = center.beat()
+    beats += 1
+  }
+}
+
+test "a mouse gets through sixteen elephants on its own route, behind just their queue" {
+  var center = DataCenter { ..idle(1), is_scheduling: false }
+  route = Route { from: 0, to: 7, trunk: 0 }
+  for _ in 0..16 { _ = center.network.start(route, 800) }
+  for _ in 0..20 { _ = center.beat() }
+
+  // Each elephant has 48 packets on the way, which makes 64 beats' worth, and the route takes four.
+  mouse = center.network.start(route, 1)
+  expect List.filled_by(69, _ => center.beat().report.finished.has(mouse)).has(true)
+}
+
+// ## The owl
+
+fn DataCenter.beats_to_finish(edit self) -> Int {
+  var beats = 0
+  while not @agenda.is_empty() or not @network.transfers.is_empty() {
+    _ = @beat()
+    beats += 1
+  }
+
+  beats
+}
+
 // A → C and B → D start on violet in beat 1, and E → G and F → H on amber in beat 4, so their ids
 // are 0 to 3. Returns the beat and the id of each watch that begins, and of each move.
 fn two_collisions(snipped_after_13: [Cable]) -> (List<(Int, Int)>, List<(Int, Int)>) {
@@ -273,31 +271,6 @@ fn two_collisions(snipped_after_13: [Cable]) -> (List<(Int, Int)>, List<(Int, In
   }
 
   (watches, moves)
-}
-
-test "the owl moves the elephant that it's watching before it turns to a younger one" {
-  (watches, moves) = two_collisions([])
-  expect moves == [(16, 1), (21, 3)]
-  expect watches == [(12, 1), (17, 3)]
-}
-
-test "the owl gives up on an elephant once no trunk has room for it" {
-  (watches, moves) = two_collisions([tree.bough(0, 0), tree.bough(0, 1), tree.bough(0, 3)])
-  expect moves == [(19, 3)]
-  expect watches == [(12, 1), (15, 3)]
-}
-
-// What's left for an elephant on the tightest cable of a trunk's path, if it has room there.
-fn room_on(trunk: Trunk, one: Elephant, herd: [Elephant], cables: Cables) -> Int? {
-  var least = 12
-  for cable in 0..tree.cable_count {
-    if not one.route.by_way_of(trunk).crosses(cable) { continue }
-    if cables.is_cut(cable) { return none }
-    others = herd.filter(other => other.id != one.id and other.route.crosses(cable))
-    least = min(least, 12 - others.sum(other => other.demand))
-  }
-
-  if least >= one.demand { least } else { none }
 }
 
 // A plain owl, which shares no code with the scheduler. It's shown the herd as it was before the
@@ -330,6 +303,30 @@ fn expect_owls_turn(center: DataCenter, watched: Watch?, move: Move?) {
   }
 }
 
+test "the scheduler watches a collision for five beats, and then moves one elephant" {
+  var center = idle(1)
+  for from in 0..2 {
+    _ = center.network.start(Route { from, to: 4 + from, trunk: 0 }, 900)
+  }
+
+  while center.watch is none { expect center.beat().move is none }
+  moves = List.filled_by(20, _ => center.beat().move)
+  expect moves.find_where(move => move is not none) == 3
+  expect moves.count(move => move is not none) == 1
+}
+
+test "the owl moves the elephant that it's watching before it turns to a younger one" {
+  (watches, moves) = two_collisions([])
+  expect moves == [(16, 1), (21, 3)]
+  expect watches == [(12, 1), (17, 3)]
+}
+
+test "the owl gives up on an elephant once no trunk has room for it" {
+  (watches, moves) = two_collisions([tree.bough(0, 0), tree.bough(0, 1), tree.bough(0, 3)])
+  expect moves == [(19, 3)]
+  expect watches == [(12, 1), (15, 3)]
+}
+
 test "whatever is done, the owl takes each turn as a plain one would" (seed: u32, deeds: Deeds) {
   set_time_limit(4m)
   var center = DataCenter(seed)
@@ -343,6 +340,21 @@ test "whatever is done, the owl takes each turn as a plain one would" (seed: u32
     }
   }
 }
+
+test "the same jobs finish sooner with the scheduler than without it" {
+  var with_it = 0, without_it = 0
+  for seed in 0..12 {
+    var center = idle(u32(seed))
+    for rack in [0, 2, 5, 7] { expect center.run_job(:backup, rack) }
+    var unscheduled = DataCenter { ..center, is_scheduling: false }
+    with_it += center.beats_to_finish()
+    without_it += unscheduled.beats_to_finish()
+  }
+
+  expect with_it * 5 < without_it * 4
+}
+
+// ## Carrying and dropping
 
 fn cables_of(route: Route) -> List<Cable> {
   List.filled_by(route.length(), hop => route.cable(hop))
@@ -366,6 +378,8 @@ fn DataCenter.ids_with_room(self) -> List<Int> {
     .filter(one => room_on(one.route.trunk, one, herd, @network.cables) is not none)
     .map(one => one.id)
 }
+
+type Carries = List<(u8, Cable, Trunk)> where it.size <= 24
 
 test "whatever is done, each sign is a plain one's, and a drop obeys it and takes nobody's room" (
   seed: u32,
@@ -393,8 +407,6 @@ test "whatever is done, each sign is a plain one's, and a drop obeys it and take
   }
 }
 
-type Carries = List<(u8, Cable, Trunk)> where it.size <= 24
-
 test "however they're carried, dropped or refused, transfers finish with their own packets" (
   seed: u32,
   carries: Carries,
@@ -416,12 +428,26 @@ test "however they're carried, dropped or refused, transfers finish with their o
   expect finished.size == 5 and finished.all(transfer => transfer.received.sorted() == whole)
 }
 
+// ## Undo
+
 // Moves are frequent here, so that most undos have one to take back.
 type Play = move(u8, Trunk) | undo | snip(Cable) | mend(Cable) | wait(u8)
 type Plays = List<Play> where it.size <= 40
 
 fn DataCenter.trunks(self) -> Map<Int, Trunk> {
   Map.of(@network.transfers.keys(), id => (id, @network.transfers[id].route.trunk))
+}
+
+// Two elephants have jade to themselves, and the student has just moved the first to violet.
+fn after_a_move() -> DataCenter {
+  var center = idle(1)
+  for from in [0, 4] {
+    _ = center.network.start(Route { from, to: from + 2, trunk: 0 }, 900)
+  }
+
+  center.do(:wait)
+  expect center.pick_up(0) and center.drop_on(2) is not none
+  center
 }
 
 test "however they're moved and moved back, Undo does as a plain one would, and no packet is lost" (
@@ -469,18 +495,6 @@ test "however they're moved and moved back, Undo does as a plain one would, and 
   for _ in 0..150 { finished.extend(center.beat().report.finished.values()) }
   whole = List.filled_by(300, number => number)
   expect finished.size == 4 and finished.all(transfer => transfer.received.sorted() == whole)
-}
-
-// Two elephants have jade to themselves, and the student has just moved the first to violet.
-fn after_a_move() -> DataCenter {
-  var center = idle(1)
-  for from in [0, 4] {
-    _ = center.network.start(Route { from, to: from + 2, trunk: 0 }, 900)
-  }
-
-  center.do(:wait)
-  expect center.pick_up(0) and center.drop_on(2) is not none
-  center
 }
 
 test "a move that the owl has overruled stays so, even once it has brought the elephant back" {

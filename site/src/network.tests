@@ -1,7 +1,7 @@
 const across = Route { from: 0, to: 7, trunk: 0 }
 
 // Runs this many beats, and returns how many packets were delivered in the last.
-fn run_for(edit network: Network, beats: Int) -> Int {
+fn run_beats(edit network: Network, beats: Int) -> Int {
   var delivered = 0
   for _ in 0..beats { delivered = network.beat().delivered }
   delivered
@@ -17,7 +17,7 @@ pub fn reschedule(edit network: Network) -> Move? {
 test "a small transfer takes a beat for each cable, and finishes in the next" {
   var network = Network()
   id = network.start(across, 3)
-  expect run_for(edit network, 4) == 0
+  expect run_beats(edit network, 4) == 0
   expect network.beat().finished.get(id)?.received == [0, 1, 2]
   expect network.transfers.is_empty() and network.packets.is_empty()
 }
@@ -25,14 +25,14 @@ test "a small transfer takes a beat for each cable, and finishes in the next" {
 test "a huge transfer that's alone fills its route" {
   var network = Network()
   _ = network.start(across, 500)
-  expect run_for(edit network, 10) == 12
+  expect run_beats(edit network, 10) == 12
   expect network.packets.all(packet => packet.is_moving)
 }
 
 test "two that collide get half each, and a queue builds up where they meet" {
   var network = Network()
   ids = [network.start(across, 900), network.start(Route { from: 1, to: 4, trunk: 0 }, 900)]
-  expect run_for(edit network, 44) == 12
+  expect run_beats(edit network, 44) == 12
   expect ids.map(id => network.transfers.get(id)?.running_total() else 0) == [240, 240]
   expect packets.queue(network.packets, tree.bough(0, 0)) == 48
 }
@@ -40,14 +40,14 @@ test "two that collide get half each, and a queue builds up where they meet" {
 test "packets that meet a snipped cable go back to their sender, which waits" {
   var network = Network()
   id = network.start(across, 500)
-  _ = run_for(edit network, 10)
+  _ = run_beats(edit network, 10)
   network.snip(tree.bough(7, 0))
   expect network.beat().dropped.size == 12
-  expect run_for(edit network, 5) == 0 and network.packets.is_empty()
+  expect run_beats(edit network, 5) == 0 and network.packets.is_empty()
   expect network.transfers.get(id)?.waiting.size == 500 - 96
 
   network.mend(tree.bough(7, 0))
-  expect run_for(edit network, 5) == 12
+  expect run_beats(edit network, 5) == 12
 }
 
 test "a snipped cable is whole again on the fortieth beat, and carries nothing until then" {
@@ -74,7 +74,7 @@ test "a transfer runs at full speed whatever is snipped off its route" (
   }
 
   _ = network.start(route, 500)
-  expect run_for(edit network, 10) == 12
+  expect run_beats(edit network, 10) == 12
 }
 
 type Step = start(Route, u8) | snip(Cable) | mend(Cable) | reschedule | move(u8, Trunk) | beat
@@ -123,9 +123,9 @@ test "moving two elephants apart doubles what they deliver" {
   var network = Network()
   _ = network.start(across, 900)
   _ = network.start(Route { from: 1, to: 4, trunk: 0 }, 900)
-  expect run_for(edit network, 20) == 12
+  expect run_beats(edit network, 20) == 12
   expect reschedule(edit network)?.to == 1
-  expect run_for(edit network, 20) == 24
+  expect run_beats(edit network, 20) == 24
   expect reschedule(edit network) is none
 }
 
@@ -133,7 +133,7 @@ test "a snip at a rack lowers its elephants' estimates, and the move is judged b
   var network = Network()
   _ = network.start(across, 900)
   _ = network.start(Route { from: 0, to: 4, trunk: 2 }, 900)
-  _ = run_for(edit network, 10)
+  _ = run_beats(edit network, 10)
   expect network.herd().map(one => one.demand) == [12, 12]
 
   // They have to share the one twig that's left, where there's room for half a cable each.
@@ -147,16 +147,16 @@ test "the younger of two that collide is moved, even once an older transfer has 
   _ = network.start(Route { from: 2, to: 3, trunk: 0 }, 1)
   _ = network.start(across, 900)
   younger = network.start(Route { from: 1, to: 4, trunk: 0 }, 900)
-  _ = run_for(edit network, 20)
+  _ = run_beats(edit network, 20)
   expect reschedule(edit network)?.elephant.id == younger
 }
 
 test "when an elephant is moved by hand, the packets on their way keep their old path" {
   var network = Network()
   id = network.start(across, 900)
-  _ = run_for(edit network, 10)
+  _ = run_beats(edit network, 10)
   expect network.move(id, 0) is none and network.move(id, 3)?.to == 3
-  expect run_for(edit network, 1) == 12
+  expect run_beats(edit network, 1) == 12
   expect network.packets.map(packet => packet.route.trunk)
     == List.filled(36, 0) + List.filled(12, 3)
 }
