@@ -38,6 +38,7 @@ fn expect_zuri_moved_on_third_beat(tab: BrowserTab) {
   expect column(tab, "Trunk")[1] == "azure"
 }
 
+// This is README's example.
 test "the notebook shows two cramped elephants, and then tells of the move" {
   set_time_limit(16m)
   tab = open_world()
@@ -62,6 +63,7 @@ test "the notebook shows two cramped elephants, and then tells of the move" {
   expect tab.texts(css(".story .move"))
     == ["The owl moved Zuri from violet to azure, which has room for 12 a beat."]
   expect tab.count(css(".tag.cramped")) == 0 and tab.count(css(".chart line")) == 1
+  expect owl_line(tab) == "Every elephant has room."
 }
 
 test "during a pause, the figures over the chart follow each snip and mend, and its past stays" {
